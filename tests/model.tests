@@ -1,0 +1,62 @@
+// A slow, plain version of clipping, which the tests compare the package with. It works in exact
+// fractions, suits only small numbers, and shares no code with the package.
+import ../clip/geometry { Bounds, Point, Segment }
+
+pub fn at(x: Int, y: Int) -> Point { Point { x, y } }
+
+// A fraction of the way along a segment. `whole` is positive.
+pub data Fraction { part: Int, whole: Int }
+
+pub fn Fraction.is_below(self, other: Fraction) -> Bool {
+  @part * other.whole < other.part * @whole
+}
+
+// The stretch of a segment that's in a rectangle.
+pub data Stretch { first: Fraction, last: Fraction }
+
+pub fn stretch_in(bounds: Bounds, segment: Segment) -> Stretch? {
+  Segment { from, to } = segment
+  var first = Fraction { part: 0, whole: 1 }, last = Fraction { part: 1, whole: 1 }
+
+  // How far inside each side the segment is, at its start and at its end.
+  depths = [
+    (from.x - bounds.left, to.x - bounds.left),
+    (bounds.right - from.x, bounds.right - to.x),
+    (from.y - bounds.top, to.y - bounds.top),
+    (bounds.bottom - from.y, bounds.bottom - to.y),
+  ]
+
+  for (start, end) in depths {
+    if start < 0 and end < 0 { return none }
+    meeting = Fraction { part: start.abs(), whole: (end - start).abs() }
+    if start < 0 and first.is_below(meeting) { first = meeting }
+    if end < 0 and meeting.is_below(last) { last = meeting }
+  }
+
+  if last.is_below(first) { none } else { Stretch { first, last } }
+}
+
+// Whether a segment has a point that's in a rectangle and off its border. If it has one, the middle
+// of its stretch is one.
+pub fn enters(bounds: Bounds, segment: Segment) -> Bool {
+  Stretch { first, last } = stretch_in(bounds, segment) else return false
+  part = first.part * last.whole + last.part * first.whole
+  whole = 2 * first.whole * last.whole
+  x = segment.from.x * (whole - part) + segment.to.x * part
+  y = segment.from.y * (whole - part) + segment.to.y * part
+  bounds.left * whole < x < bounds.right * whole and bounds.top * whole < y < bounds.bottom * whole
+}
+
+fn nearest(start: Int, end: Int, along: Fraction) -> Int {
+  scaled = start * (along.whole - along.part) + end * along.part
+  below = scaled.floor_div(along.whole)
+  if 2 * (scaled - below * along.whole) >= along.whole { below + 1 } else { below }
+}
+
+pub fn rounded(segment: Segment, stretch: Stretch) -> Segment {
+  Segment { from, to } = segment
+  Segment {
+    from: at(nearest(from.x, to.x, stretch.first), nearest(from.y, to.y, stretch.first)),
+    to: at(nearest(from.x, to.x, stretch.last), nearest(from.y, to.y, stretch.last)),
+  }
+}
