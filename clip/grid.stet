@@ -1,0 +1,92 @@
+// The squares of the pyramid, their margins, and which of them a point belongs to.
+import ./geometry { Bounds, Point }
+
+// Within these limits, every difference of coordinates fits in an Int, and every product of two
+// differences in an i128.
+pub const max_coordinate = 1 << 60
+pub const max_side = 2 * max_coordinate
+pub const deepest_zoom = 61
+
+// At zoom z there are 2^z columns and rows, which x and y count from the top left.
+pub data TileId { zoom: Int, x: Int, y: Int }
+
+TileId is Shown {
+  fn text(self) -> Text { "{@zoom}/{@x}/{@y}" }
+}
+
+pub data Square { left: Int = 0, top: Int = 0, side: Int }
+
+pub fn Square.bounds(self) -> Bounds {
+  Bounds { left: @left, top: @top, right: @left + @side, bottom: @top + @side }
+}
+
+// How far each tile reaches past its sides. `:units(8)` is 8 of the drawing's units at every level.
+// `:fraction(8, 256)` is that much of the tile's side, rounded up, and so is 8 pixels at every
+// level if tiles are drawn 256 pixels wide.
+pub type Margin = units(Int) | fraction(Int, Int)
+
+// Returns none for a margin that's negative, undefined or wider than `max_side`.
+pub fn Margin.width(self, side: Int) -> Int? {
+  width = match self {
+    :units(units) => units
+    :fraction(part, whole) if part >= 0 and whole > 0 => try side.mul_div(part, whole, :ceiling)
+    :fraction(_, _) => return none
+  }
+
+  if 0 <= width <= max_side { width } else { none }
+}
+
+// A tile's place in the pyramid.
+pub data Cell { id: TileId, square: Square, is_last_column: Bool, is_last_row: Bool }
+
+pub fn Cell.root(world: Square) -> Cell {
+  Cell {
+    id: TileId { zoom: 0, x: 0, y: 0 },
+    square: world,
+    is_last_column: true,
+    is_last_row: true,
+  }
+}
+
+pub table Quarter | column: Int | row: Int {
+  top_left        | 0           | 0
+  top_right       | 1           | 0
+  bottom_left     | 0           | 1
+  bottom_right    | 1           | 1
+}
+
+pub fn Cell.quarter(self, quarter: Quarter) -> Cell {
+  side = @square.side / 2
+  Cell {
+    id: TileId { zoom: @id.zoom + 1, x: 2 * @id.x + quarter.column, y: 2 * @id.y + quarter.row },
+    square: Square {
+      left: @square.left + quarter.column * side,
+      top: @square.top + quarter.row * side,
+      side,
+    },
+    is_last_column: @is_last_column and quarter.column == 1,
+    is_last_row: @is_last_row and quarter.row == 1,
+  }
+}
+
+// What a tile shows: its square and its margin. It owns its left and top borders. The other two
+// belong to its neighbors, unless it has none there.
+pub data Window { bounds: Bounds, owns_right: Bool, owns_bottom: Bool }
+
+pub fn Cell.window(self, margin: Int) -> Window {
+  Bounds { left, top, right, bottom } = @square.bounds()
+  bounds = Bounds {
+    left: left - margin,
+    top: top - margin,
+    right: right + margin,
+    bottom: bottom + margin,
+  }
+
+  Window { bounds, owns_right: @is_last_column, owns_bottom: @is_last_row }
+}
+
+pub fn Window.owns(self, point: Point) -> Bool {
+  @bounds.has(point)
+    and (point.x < @bounds.right or @owns_right)
+    and (point.y < @bounds.bottom or @owns_bottom)
+}
