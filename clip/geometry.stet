@@ -41,6 +41,26 @@ fn Segment.at_y(self, y: Int) -> Point {
 // A rectangle, including its border.
 pub data Bounds { left: Int, top: Int, right: Int, bottom: Int }
 
+// The least rectangle that holds the points, or none if there aren't any.
+pub fn Bounds.around(points: [Point]) -> Bounds? {
+  Bounds.join_all(points.map(p => Bounds { left: p.x, top: p.y, right: p.x, bottom: p.y }))
+}
+
+pub fn Bounds.join_all(parts: [Bounds]) -> Bounds? {
+  var all = try parts.first()
+  for part in parts { all = all.joined(part) }
+  all
+}
+
+pub fn Bounds.joined(self, other: Bounds) -> Bounds {
+  Bounds {
+    left: min(@left, other.left),
+    top: min(@top, other.top),
+    right: max(@right, other.right),
+    bottom: max(@bottom, other.bottom),
+  }
+}
+
 pub fn Bounds.top_left(self) -> Point { Point { x: @left, y: @top } }
 
 pub fn Bounds.has(self, point: Point) -> Bool {

@@ -16,6 +16,8 @@ TileId is Shown {
 
 pub data Square { left: Int = 0, top: Int = 0, side: Int }
 
+pub fn Square.top_left(self) -> Point { Point { x: @left, y: @top } }
+
 pub fn Square.bounds(self) -> Bounds {
   Bounds { left: @left, top: @top, right: @left + @side, bottom: @top + @side }
 }
