@@ -4,7 +4,7 @@
 
 pub data Point { x: Int, y: Int }
 
-pub fn Point.relative_to(self, origin: Point) -> Point {
+internal fn Point.relative_to(self, origin: Point) -> Point {
   Point { x: @x - origin.x, y: @y - origin.y }
 }
 

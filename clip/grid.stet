@@ -18,7 +18,7 @@ pub data Square { left: Int = 0, top: Int = 0, side: Int }
 
 pub fn Square.top_left(self) -> Point { Point { x: @left, y: @top } }
 
-pub fn Square.bounds(self) -> Bounds {
+internal fn Square.bounds(self) -> Bounds {
   Bounds { left: @left, top: @top, right: @left + @side, bottom: @top + @side }
 }
 
@@ -28,7 +28,7 @@ pub fn Square.bounds(self) -> Bounds {
 pub type Margin = units(Int) | fraction(Int, Int)
 
 // Returns none for a margin that's negative, undefined or wider than `max_side`.
-pub fn Margin.width(self, side: Int) -> Int? {
+internal fn Margin.width(self, side: Int) -> Int? {
   width = match self {
     :units(units) => units
     :fraction(part, whole) if part >= 0 and whole > 0 => try side.mul_div(part, whole, :ceiling)
