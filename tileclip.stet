@@ -6,6 +6,7 @@ pub module
 import ./clip/geometry
 import ./clip/grid { Cell, Quarter, Window }
 import ./clip/layout { Layout }
+import ./clip/lines
 import ./clip/shapes { Share, Source }
 
 pub type Point = geometry.Point
@@ -16,6 +17,7 @@ pub type Square = grid.Square
 pub type Problem = layout.Problem
 pub type TileId = grid.TileId
 pub type Piece = shapes.Piece
+pub type LinePart = lines.LinePart
 
 // A label is copied into each tile that shows its shape, so make a large one `Frozen`.
 pub data Feature<Label: Owned + Copy> { label: Label, shape: Shape }
@@ -86,7 +88,7 @@ fn Pyramid.cut(self, node: Node) -> Tile<Label>? {
   Cell { id, square, .. } = node.cell
   var features = List<TileFeature<Label>>()
   for share in node.shares {
-    piece = @sources[share.feature].clip(node.window, square.top_left()) else continue
+    piece = @sources[share.feature].clip(share, node.window, square.top_left()) else continue
     features.push(TileFeature { index: share.feature, label: @labels[share.feature], piece })
   }
 

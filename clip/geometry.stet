@@ -10,6 +10,11 @@ internal fn Point.relative_to(self, origin: Point) -> Point {
 
 pub data Segment { from: Point, to: Point }
 
+// Edge i of a path runs from vertex i to vertex i + 1.
+pub fn Segment.in_path(vertices: [Point], index: Int) -> Segment {
+  Segment { from: vertices[index], to: vertices[index + 1] }
+}
+
 pub fn Segment.reversed(self) -> Segment { Segment { from: @to, to: @from } }
 
 // This is positive for a point to the right of the segment's line, as seen when traveling along it,

@@ -1,5 +1,5 @@
 // The squares of the pyramid, their margins, and which of them a point belongs to.
-import ./geometry { Bounds, Point }
+import ./geometry { Bounds, Point, Segment }
 
 // Within these limits, every difference of coordinates fits in an Int, and every product of two
 // differences in an i128.
@@ -71,8 +71,8 @@ pub fn Cell.quarter(self, quarter: Quarter) -> Cell {
   }
 }
 
-// What a tile shows: its square and its margin. It owns its left and top borders. The other two
-// belong to its neighbors, unless it has none there.
+// What a tile shows: its square and its margin. Without a margin, its right and bottom borders
+// belong to its neighbors, if it has any there.
 pub data Window { bounds: Bounds, owns_right: Bool, owns_bottom: Bool }
 
 pub fn Cell.window(self, margin: Int) -> Window {
@@ -84,11 +84,22 @@ pub fn Cell.window(self, margin: Int) -> Window {
     bottom: bottom + margin,
   }
 
-  Window { bounds, owns_right: @is_last_column, owns_bottom: @is_last_row }
+  Window {
+    bounds,
+    owns_right: @is_last_column or margin > 0,
+    owns_bottom: @is_last_row or margin > 0,
+  }
 }
 
 pub fn Window.owns(self, point: Point) -> Bool {
   @bounds.has(point)
     and (point.x < @bounds.right or @owns_right)
     and (point.y < @bounds.bottom or @owns_bottom)
+}
+
+// Whether a segment lies along a border that belongs to a neighbor.
+pub fn Window.disowns_line_of(self, segment: Segment) -> Bool {
+  Segment { from, to } = segment
+  (from.x == to.x == @bounds.right and not @owns_right)
+    or (from.y == to.y == @bounds.bottom and not @owns_bottom)
 }

@@ -22,7 +22,8 @@ test owners {
   at(9, 0), 0 => []
   at(3, 0), 1 => [:top_left, :top_right]
   at(4, 0), 1 => [:top_left, :top_right]
-  at(5, 0), 1 => [:top_right]
+  at(5, 0), 1 => [:top_left, :top_right]
+  at(6, 0), 1 => [:top_right]
 }
 
 test "a margin's width is rounded up, and a senseless one has none" {

@@ -43,6 +43,11 @@ pub fn Scene.window(self, id: TileId) -> Bounds {
   Bounds { left: -margin, top: -margin, right: side + margin, bottom: side + margin }
 }
 
+// Whether a tile shows what's exactly on the far border of its window, given its column or its row.
+pub fn Scene.shows_far_border(self, zoom: Int, position: Int) -> Bool {
+  @margin != :units(0) or position == (1 << zoom) - 1
+}
+
 pub fn Scene.localize(self, id: TileId, points: [Point]) -> List<Point> {
   origin = @origin(id)
   points.map(point => at(point.x - origin.x, point.y - origin.y))

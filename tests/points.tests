@@ -35,10 +35,9 @@ test "a tile has the points of its square and margin, in order" (spots: Spots, b
 
   for id in all_ids() {
     window = scene.window(id)
-    last = (1 << id.zoom) - 1
     for index, point in scene.localize(id, points) {
-      is_shown = window.left <= point.x < window.right + Int(id.x == last)
-        and window.top <= point.y < window.bottom + Int(id.y == last)
+      is_shown = window.left <= point.x < window.right + Int(scene.shows_far_border(id.zoom, id.x))
+        and window.top <= point.y < window.bottom + Int(scene.shows_far_border(id.zoom, id.y))
       expect piece_in(tiles, id, index) == if is_shown { Piece.point(point) } else { none }
     }
   }
