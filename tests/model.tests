@@ -60,3 +60,18 @@ pub fn rounded(segment: Segment, stretch: Stretch) -> Segment {
     to: at(nearest(from.x, to.x, stretch.last), nearest(from.y, to.y, stretch.last)),
   }
 }
+
+pub fn edges_of(ring: [Point]) -> List<Segment> {
+  List.filled_by(ring.size, i => Segment { from: ring[i], to: ring[(i + 1) % ring.size] })
+}
+
+// How many times the edges go clockwise around the place (sample.x / scale, sample.y / scale),
+// which mustn't be on any of them. It's inside them by the even-odd rule if that's odd.
+pub fn winding(edges: [Segment], sample: Point, scale: Int) -> Int {
+  edges.sum(edge => {
+    a = at(edge.from.x * scale - sample.x, edge.from.y * scale - sample.y)
+    b = at(edge.to.x * scale - sample.x, edge.to.y * scale - sample.y)
+    area = a.x * b.y - a.y * b.x
+    Int(a.y <= 0 < b.y and area > 0) - Int(b.y <= 0 < a.y and area < 0)
+  })
+}
