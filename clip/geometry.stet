@@ -113,7 +113,8 @@ pub fn Bounds.clip(self, segment: Segment) -> Segment {
   Segment { from: @first_point_of(segment), to: @first_point_of(segment.reversed()) }
 }
 
-fn Bounds.first_point_of(self, segment: Segment) -> Point {
+// Where a segment that touches the rectangle first does so.
+pub fn Bounds.first_point_of(self, segment: Segment) -> Point {
   from = segment.from
   if @has(from) { return from }
 
