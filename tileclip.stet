@@ -7,6 +7,8 @@ import ./clip/geometry
 import ./clip/grid { Cell, Quarter, Window }
 import ./clip/layout { Layout }
 import ./clip/lines
+import ./clip/polygons
+import ./clip/rim
 import ./clip/shapes { Share, Source }
 
 pub type Point = geometry.Point
@@ -18,6 +20,8 @@ pub type Problem = layout.Problem
 pub type TileId = grid.TileId
 pub type Piece = shapes.Piece
 pub type LinePart = lines.LinePart
+pub type Polygon = polygons.Polygon
+pub type Vertex = rim.Vertex
 
 // A label is copied into each tile that shows its shape, so make a large one `Frozen`.
 pub data Feature<Label: Owned + Copy> { label: Label, shape: Shape }
@@ -50,7 +54,7 @@ pub fn Pyramid.new(features: [Feature<Label>], options: Options) -> Pyramid<Labe
   cell = Cell.root(checked.world)
   var root = Node { cell, window: checked.window_of(cell), shares: [] }, sources = List<Source>()
   for index, feature in features {
-    (source, share) = shapes.prepare(index, feature.shape)
+    (source, share) = shapes.prepare(index, feature.shape, root.window.bounds)
     sources.push(source)
     root.shares.push(share)
   }
@@ -79,7 +83,10 @@ fn Pyramid.collect(self, node: Node, edit tiles: List<Tile<Label>>) {
 fn Pyramid.quarter_of(self, node: Node, quarter: Quarter) -> Node {
   cell = node.cell.quarter(quarter)
   window = @layout.window_of(cell)
-  shares = node.shares.filter_map(share => @sources[share.feature].narrow(share, window.bounds))
+  shares = node.shares.filter_map(share => {
+    @sources[share.feature].narrow(share, node.window.bounds, window.bounds)
+  })
+
   Node { cell, window, shares }
 }
 

@@ -2,30 +2,37 @@
 import ./geometry { Bounds, Point, Segment }
 import ./grid { Window }
 import ./lines { LinePart }
+import ./parity
+import ./polygons { Polygon }
 
-pub type Shape = point(Point) | line(List<Point>)
+// A polygon is any number of rings, and its inside is given by the even-odd rule. A ring may repeat
+// its first point at its end, and needn't.
+pub type Shape = point(Point) | line(List<Point>) | polygon(List<List<Point>>)
 
 pub fn extent_of(shape: Shape) -> Bounds? {
   match shape {
     :point(point) => Bounds.around([point])
     :line(points) => Bounds.around(points)
+    :polygon(rings) => Bounds.join_all(rings.filter_map(ring => Bounds.around(ring)))
   }
 }
 
 // What a tile shows of one shape, measured from the top left corner of the tile's square.
-pub type Piece = point(Point) | line(List<LinePart>)
+pub type Piece = point(Point) | line(List<LinePart>) | polygon(Polygon)
 
-// A shape that's ready for cutting. No edge has length zero, unless it's the whole of a line.
-pub type Source = point(Point) | line(List<Point>)
+// A shape that's ready for cutting. No edge has length zero, unless it's the whole of a line. A
+// polygon's rings follow each other in one list, and each ends with its first vertex again.
+pub type Source = point(Point) | line(List<Point>) | polygon(List<Point>)
 
-// What one window needs of a feature's source: the edges that touch it, in order.
+// What one window needs of a feature's source: the edges that touch it, in order, and for a
+// polygon, whether the window's top left corner is inside it.
 //
 // A share only names the edges. Nothing is cut until a tile is made, and then it's the original
 // edges that are, so rounding never passes from one level to the next.
-pub data Share { feature: Int, edges: List<Int> = [] }
+pub data Share { feature: Int, edges: List<Int> = [], is_corner_inside: Bool = false }
 
-// Returns the shape's source, and the share that holds all of it.
-pub fn prepare(feature: Int, shape: Shape) -> (Source, Share) {
+// Returns the shape's source, and its share of a window that holds all of it.
+pub fn prepare(feature: Int, shape: Shape, bounds: Bounds) -> (Source, Share) {
   match shape {
     :point(point) => (:point(point), Share { feature })
     :line(points) => {
@@ -34,7 +41,25 @@ pub fn prepare(feature: Int, shape: Shape) -> (Source, Share) {
       edges = List.filled_by(max(vertices.size - 1, 0), index => index)
       (:line(vertices), Share { feature, edges })
     }
+    :polygon(rings) => {
+      (vertices, edges) = flatten(rings)
+      outside = Point { x: bounds.left - 1, y: bounds.top }
+      is_corner_inside = parity.differs(vertices, edges, outside, bounds.top_left())
+      (:polygon(vertices), Share { feature, edges, is_corner_inside })
+    }
   }
+}
+
+// Returns the vertices of all the rings, and the indexes at which an edge starts.
+fn flatten(rings: [List<Point>]) -> (List<Point>, List<Int>) {
+  var vertices = List<Point>(), edges = List<Int>()
+  for ring in rings {
+    path = without_repeats(ring + ring.first_items(1))
+    for index in 0..path.size - 1 { edges.push(vertices.size + index) }
+    vertices.append(path)
+  }
+
+  (vertices, edges)
 }
 
 fn without_repeats(points: [Point]) -> List<Point> {
@@ -43,13 +68,21 @@ fn without_repeats(points: [Point]) -> List<Point> {
   kept
 }
 
-// Narrows a share to a window that's inside its own. Returns none if nothing of it is left.
-pub fn Source.narrow(self, share: Share, inner: Bounds) -> Share? {
+// Narrows the share of one window to another that's inside it. Returns none if nothing of it is
+// left.
+pub fn Source.narrow(self, share: Share, outer: Bounds, inner: Bounds) -> Share? {
   match self {
     :point(point) => if inner.has(point) { share } else { none }
     :line(vertices) => {
       edges = touching(vertices, share.edges, inner)
       if edges.is_empty() { none } else { Share { feature: share.feature, edges } }
+    }
+    :polygon(vertices) => {
+      edges = touching(vertices, share.edges, inner)
+      has_changed = parity.differs(vertices, share.edges, outer.top_left(), inner.top_left())
+      is_corner_inside = share.is_corner_inside != has_changed
+      if edges.is_empty() and not is_corner_inside { return none }
+      Share { feature: share.feature, edges, is_corner_inside }
     }
   }
 }
@@ -65,6 +98,11 @@ pub fn Source.clip(self, share: Share, window: Window, origin: Point) -> Piece? 
     :line(vertices) => {
       parts = lines.clip(vertices, share.edges, window, origin)
       if parts.is_empty() { none } else { :line(parts) }
+    }
+    :polygon(vertices) => {
+      :polygon(
+        try polygons.clip(vertices, share.edges, share.is_corner_inside, window.bounds, origin)
+      )
     }
   }
 }

@@ -1,0 +1,133 @@
+// Cuts a polygon into the rings that a window shows.
+import ./geometry { Bounds, Point, Segment }
+import ./rim { Rim, Vertex }
+
+// Fill the rings together, by the even-odd rule. A ring doesn't repeat its first vertex.
+// `fills_tile` says that the tile and its margin lie wholly inside the polygon. Then there's just
+// one ring, which goes round the margin.
+pub data Polygon { rings: List<List<Vertex>>, fills_tile: Bool }
+
+// An unbroken part of a ring that stays off the window's border, except perhaps at its ends.
+// `first` and `last` are the original edges that it begins and ends on.
+type Strand { points: List<Point>, first: Segment, last: Segment }
+
+// `edges` are the polygon's edges that touch the window, in order. Returns none if the window shows
+// nothing of the polygon.
+pub fn clip(
+  vertices: [Point],
+  edges: [Int],
+  is_corner_inside: Bool,
+  bounds: Bounds,
+  origin: Point,
+) -> Polygon? {
+  (strands, outline) = trace_edges(vertices, edges, bounds)
+  fills_tile = strands.is_empty() and is_corner_inside
+  (open, closed) = join_at_ring_starts(strands, bounds)
+
+  var rings = List<List<Vertex>>()
+  if not open.is_empty() {
+    gates = open.flat_map(strand => [strand.first, strand.last.reversed()])
+    rings = link(open, Rim.new(bounds, is_corner_inside, gates, outline))
+  } else if is_corner_inside {
+    rings.push(Rim.new(bounds, is_corner_inside, [], outline).lap())
+  }
+
+  for strand in closed { rings.push(strand.points.map(point => real(point))) }
+  for edit ring in rings { tidy(edit ring, origin) }
+  rings.retain(ring => not ring.is_empty())
+  if rings.is_empty() { none } else { Polygon { rings, fills_tile } }
+}
+
+fn real(point: Point) -> Vertex { Vertex { point, is_edge_artificial: false } }
+
+// Returns the strands, and the parts of edges that lie along the border.
+fn trace_edges(vertices: [Point], edges: [Int], bounds: Bounds) -> (List<Strand>, List<Segment>) {
+  var strands = List<Strand>(), outline = List<Segment>()
+
+  // The vertex at which the last strand ends, unless it ends on the border.
+  var open_end: Int? = none
+  for index in edges {
+    edge = Segment.in_path(vertices, index)
+    part = bounds.clip(edge)
+    if not bounds.is_entered_by(edge) {
+      if part.from != part.to { outline.push(part) }
+      continue
+    }
+
+    if open_end != index {
+      strands.push(Strand { points: [part.from], first: edge, last: edge })
+    }
+
+    edit strand = strands[strands.size - 1]
+    strand.points.push(part.to)
+    strand.last = edge
+    open_end = if bounds.has_off_border(edge.to) { index + 1 } else { none }
+  }
+
+  (strands, outline)
+}
+
+// A strand only begins or ends off the border where its ring does, so a ring's last strand goes on
+// into its first. Returns the strands that then run from border to border, and those that are whole
+// rings.
+fn join_at_ring_starts(take strands: List<Strand>, bounds: Bounds) -> (List<Strand>, List<Strand>) {
+  var open = List<Strand>(), closed = List<Strand>(), ring_start: Strand? = none
+  for strand in take strands {
+    match (bounds.has_off_border(strand.first.from), bounds.has_off_border(strand.last.to)) {
+      (false, false) => open.push(strand)
+      (true, true) => closed.push(strand)
+      (true, false) => ring_start = strand
+      (false, true) => {
+        rest = ring_start.take() else panic("a ring ends where it began")
+        open.push(Strand { ..strand, points: strand.points + rest.points, last: rest.last })
+      }
+    }
+  }
+
+  (open, closed)
+}
+
+// Strand i begins at the rim's gate 2i, and ends at gate 2i + 1. One has to be followed backward
+// only if the polygon crosses itself, or a hole goes the same way round as the ring outside it.
+fn link(strands: [Strand], border: Rim) -> List<List<Vertex>> {
+  var rings = List<List<Vertex>>(), is_used = List.filled(strands.size, false)
+  for first in 0..strands.size {
+    if is_used[first] { continue }
+
+    var ring = List<Vertex>(), gate = 2 * first
+    while not is_used[gate / 2] {
+      decreases is_used.count(used => not used)
+
+      is_used[gate / 2] = true
+      points = strands[gate / 2].points
+      if gate % 2 == 0 {
+        for point in points { ring.push(real(point)) }
+      } else {
+        for point in reverse points { ring.push(real(point)) }
+      }
+
+      gate = border.follow(gate ^ 1, edit ring)
+    }
+
+    rings.push(ring)
+  }
+
+  rings
+}
+
+// Drops the edges that have no length, and changes to local coordinates. Of several vertices at one
+// point it's the last that stays, since its flag is the one for the edge that leaves the point.
+fn tidy(edit ring: List<Vertex>, origin: Point) {
+  start = ring[0].point
+  var kept = 0
+  for index in 0..ring.size {
+    vertex = ring[index]
+    next = if index + 1 < ring.size { ring[index + 1].point } else { start }
+    if vertex.point == next { continue }
+
+    ring[kept] = Vertex { ..vertex, point: vertex.point.relative_to(origin) }
+    kept += 1
+  }
+
+  ring.truncate(kept)
+}

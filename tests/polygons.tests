@@ -1,0 +1,72 @@
+import tileclip { Feature, Options, Point, Polygon, Pyramid, Square, TileId }
+import ./drawings { piece_in }
+import ./model { at }
+
+fn box(left: Int, top: Int, right: Int, bottom: Int) -> List<Point> {
+  [at(left, top), at(right, top), at(right, bottom), at(left, bottom)]
+}
+
+// The polygon in one of the sixteen tiles, of side 10, that make up a world.
+fn polygon_in(x: Int, y: Int, rings: [List<Point>], margin: Int = 0) -> Polygon? {
+  options = Options { max_zoom: 2, margin: :units(margin), world: Square { side: 40 } }
+  tiles = Pyramid.new([Feature { label: 0, shape: :polygon(copy rings) }], options).tiles()
+  :polygon(polygon) = try piece_in(tiles, TileId { zoom: 2, x, y }) else panic("it's a polygon")
+  polygon
+}
+
+// Writes ~ after a vertex whose edge is artificial, and - after one whose edge is real.
+fn sketch(x: Int, y: Int, rings: [List<Point>], margin: Int = 0) -> Text {
+  polygon = polygon_in(x, y, rings, margin) else return "nothing"
+  texts = polygon.rings.map(ring => {
+    ring
+      .map(v => "{v.point.x},{v.point.y} {if v.is_edge_artificial { "~" } else { "-" }}")
+      .join(" ")
+  })
+
+  "{if polygon.fills_tile { "full: " } else { "" }}{texts.join(" | ")}"
+}
+
+test "a polygon that fits in a tile is unchanged, whether or not it repeats points" {
+  ring = each(box(12, 2, 18, 8), box(12, 2, 18, 8) + [at(12, 8), at(12, 2)])
+  expect sketch(1, 0, [ring]) == "2,2 - 8,2 - 8,8 - 2,8 -"
+  expect sketch(0, 0, [ring]) == "nothing"
+}
+
+test "the edges that cutting makes are flagged, and are at the edge of the margin" {
+  expect sketch(0, 0, [box(5, 5, 35, 35)]) == "5,10 - 5,5 - 10,5 ~ 10,10 ~"
+  expect sketch(0, 0, [box(5, 5, 35, 35)], 2) == "5,12 - 5,5 - 12,5 ~ 12,12 ~"
+}
+
+test "a tile is full only if its margin is inside the polygon too" {
+  expect sketch(1, 1, [box(5, 5, 35, 35)]) == "full: 0,0 ~ 10,0 ~ 10,10 ~ 0,10 ~"
+  expect sketch(1, 1, [box(5, 5, 35, 35)], 2) == "full: -2,-2 ~ 12,-2 ~ 12,12 ~ -2,12 ~"
+  expect sketch(1, 1, [box(5, 5, 35, 35)], 6) == "-5,16 - -5,-5 - 16,-5 ~ 16,16 ~"
+}
+
+test "a tile with a hole isn't full, and one that's in a hole is empty" {
+  land = box(5, 5, 35, 35)
+  expect sketch(1, 1, [land, box(12, 12, 14, 14)])
+    == "0,0 ~ 10,0 ~ 10,10 ~ 0,10 ~ | 2,2 - 4,2 - 4,4 - 2,4 -"
+  expect sketch(1, 1, [land, box(8, 8, 22, 22)]) == "nothing"
+}
+
+test "a polygon that reaches into a tile twice gives two rings, with no bridge between them" {
+  fork = [at(5, 1), at(15, 1), at(15, 3), at(8, 3), at(8, 6), at(15, 6), at(15, 8), at(5, 8)]
+  expect sketch(1, 0, [fork]) == "0,1 - 5,1 - 5,3 - 0,3 ~ | 0,6 - 5,6 - 5,8 - 0,8 ~"
+}
+
+test "a real edge along a border is real, and is in the tile that has the polygon" {
+  expect sketch(1, 1, [box(10, 10, 30, 20)]) == "full: 0,0 - 10,0 ~ 10,10 - 0,10 -"
+  expect sketch(each(0, 3), 1, [box(10, 10, 30, 20)]) == "nothing"
+  expect sketch(1, each(0, 2), [box(10, 10, 30, 20)]) == "nothing"
+}
+
+test "a sliver that rounding flattens keeps its real edge" {
+  // The first edge crosses y = 10 at x = 17, and is at y = 9.8 when it leaves the tile.
+  expect sketch(1, 0, [[at(2, 11), at(32, 9), at(32, 20)]]) == "7,10 - 10,10 ~"
+}
+
+test "a ring with fewer than two different points shows nothing" {
+  expect sketch(0, 0, [[], [at(3, 3)], [at(4, 4), at(4, 4)]]) == "nothing"
+  expect sketch(0, 0, []) == "nothing"
+}
