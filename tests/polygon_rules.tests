@@ -1,0 +1,160 @@
+// Checks every tile of generated polygons, which may cross themselves, against the model.
+import random
+import tileclip { Point, Polygon, Tile, TileId }
+import ../clip/geometry { Bounds, Segment }
+import ./drawings { Border, Scene, Spots, all_ids, piece_in }
+import ./model { at }
+
+fn polygon_of(tiles: [Tile<Int>], id: TileId) -> Polygon {
+  piece = piece_in(tiles, id) else return Polygon { rings: [], fills_tile: false }
+  :polygon(polygon) = piece else panic("a polygon's piece should be a polygon")
+  expect not polygon.rings.is_empty()
+  polygon
+}
+
+fn edges_where(polygon: Polygon, is_artificial: Bool) -> List<Segment> {
+  var edges = List<Segment>()
+  for ring in polygon.rings {
+    for index, edge in model.edges_of(ring.map(vertex => vertex.point)) {
+      expect edge.from != edge.to
+      if ring[index].is_edge_artificial == is_artificial { edges.push(edge) }
+    }
+  }
+
+  edges
+}
+
+fn is_along_border(window: Bounds, edge: Segment) -> Bool {
+  model.stretch_in(window, edge) is some(stretch)
+    and model.rounded(edge, stretch) == edge
+    and not model.enters(window, edge)
+}
+
+// Whether an edge shares some length with one that's level or upright.
+fn overlaps(edge: Segment, straight: Segment) -> Bool {
+  Segment { from, to } = straight
+  line = Bounds {
+    left: min(from.x, to.x),
+    top: min(from.y, to.y),
+    right: max(from.x, to.x),
+    bottom: max(from.y, to.y),
+  }
+
+  edge.from != edge.to and model.stretch_in(line, edge) is some(s) and s.first.is_below(s.last)
+}
+
+// Whether an edge that's level or upright is all part of another.
+fn lies_on(straight: Segment, edge: Segment) -> Bool {
+  [straight.from, straight.to].all(p => {
+    model.stretch_in(Bounds { left: p.x, top: p.y, right: p.x, bottom: p.y }, edge) is not none
+  })
+}
+
+fn expect_true_flags(polygon: Polygon, original: [Segment], window: Bounds) {
+  // Each original edge that passes through the window is there once, as a real edge.
+  var real = edges_where(polygon, false)
+  for edge in original {
+    if not model.enters(window, edge) { continue }
+    part = model.rounded(edge, model.stretch_in(window, edge) else panic("it enters"))
+    if part.from == part.to { continue }
+    found = real.find(part) else real.find(Segment { from: part.to, to: part.from })
+    real.remove(found else panic("the edge {part} is missing"))
+  }
+
+  // The rest run along the border, once, and are artificial just where the original has no edge.
+  artificial = edges_where(polygon, true)
+  expect real.all(edge => original.any(source => lies_on(edge, source)))
+  expect artificial.all(edge => not original.any(source => overlaps(source, edge)))
+
+  border = real + artificial
+  expect border.all(edge => is_along_border(window, edge))
+  expect border.all(edge => border.count(other => overlaps(other, edge)) == 1)
+}
+
+// Places in the window, in eighths of a unit, that are too far from any edge for rounding to
+// matter.
+fn samples(original: [Segment], window: Bounds) -> List<Point> {
+  side = window.right - window.left
+  scaled = original.map(edge => {
+    Segment { from: at(8 * edge.from.x, 8 * edge.from.y), to: at(8 * edge.to.x, 8 * edge.to.y) }
+  })
+
+  List
+    .filled_by(16, i => {
+      at(8 * window.left + (2 * (i % 4) + 1) * side, 8 * window.top + (2 * (i / 4) + 1) * side)
+    })
+    .filter(p => {
+      near = Bounds { left: p.x - 4, top: p.y - 4, right: p.x + 4, bottom: p.y + 4 }
+      scaled.all(edge => model.stretch_in(near, edge) is none)
+    })
+}
+
+fn expect_true_tiles(scene: Scene, rings: [List<Point>]) {
+  tiles = scene.pyramid([:polygon(copy rings)]).tiles()
+  for id in all_ids() {
+    window = scene.window(id)
+    original = rings
+      .flat_map(ring => model.edges_of(scene.localize(id, ring)))
+      .filter(edge => edge.from != edge.to)
+    polygon = polygon_of(tiles, id)
+    expect_true_flags(polygon, original, window)
+
+    shown = edges_where(polygon, false) + edges_where(polygon, true)
+    for sample in samples(original, window) {
+      expect (model.winding(shown, sample, 8) - model.winding(original, sample, 8)) % 2 == 0
+    }
+
+    middle = at(window.left + window.right, window.top + window.bottom)
+    is_crossed = original.any(edge => model.enters(window, edge))
+    expect polygon.fills_tile == (not is_crossed and model.winding(original, middle, 2) % 2 != 0)
+  }
+}
+
+table Scale | step: Int {
+  tiny      | 1
+  small     | 3
+  large     | 100
+}
+
+test "each tile has the right inside, edges and flags" (
+  a: Spots,
+  b: Spots,
+  scale: Scale,
+  border: Border,
+) {
+  scene = Scene { step: scale.step, margin: border.margin }
+  expect_true_tiles(scene, [scene.points(a), scene.points(b)])
+}
+
+// Generated rings are mostly short, and their edges seldom level or upright.
+test "so does each tile of a long ring that often runs along borders" (seed: u32, scale: Scale) {
+  var rng = random.new(seed), spot = (4, 4), ring = List<Point>()
+  scene = Scene { step: scale.step, margin: :units(rng.below(2) * scale.step) }
+  for _ in 0..14 {
+    way = rng.below(3)
+    spot =
+      (if way == 0 { spot.0 } else { rng.below(9) }, if way == 1 { spot.1 } else { rng.below(9) })
+    ring.push(scene.point(spot))
+  }
+
+  expect_true_tiles(scene, [ring])
+}
+
+test "a polygon near the size limit is cut like a small copy of it" (spots: Spots) {
+  // At a multiple of 840, every crossing is at a whole number, so there's no rounding to differ.
+  factor = 1 << 47
+  small = Scene { step: 840, margin: :fraction(1, 1) }
+  large = Scene { ..small, step: small.step * factor }
+  small_tiles = small.pyramid([:polygon([small.points(spots)])]).tiles()
+  large_tiles = large.pyramid([:polygon([large.points(spots)])]).tiles()
+  for id in all_ids() {
+    var expected = polygon_of(small_tiles, id)
+    for edit ring in expected.rings {
+      for edit vertex in ring {
+        vertex.point = at(vertex.point.x * factor, vertex.point.y * factor)
+      }
+    }
+
+    expect polygon_of(large_tiles, id) == expected
+  }
+}
