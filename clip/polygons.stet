@@ -1,11 +1,27 @@
 // Cuts a polygon into the rings that a window shows.
 import ./geometry { Bounds, Point, Segment }
-import ./rim { Rim, Vertex }
+import ./rim { Passage, Rim, Vertex }
 
 // Fill the rings together, by the even-odd rule. A ring doesn't repeat its first vertex.
 // `fills_tile` says that the tile and its margin lie wholly inside the polygon. Then there's just
 // one ring, which goes round the margin.
 pub data Polygon { rings: List<List<Vertex>>, fills_tile: Bool }
+
+// A polygon that's ready for cutting. Its rings follow each other in `vertices`, and each ends with
+// its first vertex again. `is_clockwise` is the direction of its outer ring.
+pub data Rings { vertices: List<Point>, is_clockwise: Bool }
+
+// `edges` are the indexes of all the vertices at which an edge starts.
+pub fn Rings.new(take vertices: List<Point>, edges: [Int]) -> Rings {
+  // The sum may wrap on the way. It ends at twice the polygon's area, which fits, if holes go the
+  // other way from outer rings. If they don't, the polygon has no direction to keep.
+  var area: i128 = 0
+  for index in edges {
+    area = area +% Segment.in_path(vertices, index).turn_to(0, 0)
+  }
+
+  Rings { vertices, is_clockwise: area >= 0 }
+}
 
 // An unbroken part of a ring that stays off the window's border, except perhaps at its ends.
 // `first` and `last` are the original edges that it begins and ends on.
@@ -13,23 +29,22 @@ type Strand { points: List<Point>, first: Segment, last: Segment }
 
 // `edges` are the polygon's edges that touch the window, in order. Returns none if the window shows
 // nothing of the polygon.
-pub fn clip(
-  vertices: [Point],
+pub fn Rings.clip(
+  self,
   edges: [Int],
   is_corner_inside: Bool,
   bounds: Bounds,
   origin: Point,
 ) -> Polygon? {
-  (strands, outline) = trace_edges(vertices, edges, bounds)
+  (strands, outline) = trace_edges(@vertices, edges, bounds)
   fills_tile = strands.is_empty() and is_corner_inside
   (open, closed) = join_at_ring_starts(strands, bounds)
 
   var rings = List<List<Vertex>>()
-  if not open.is_empty() {
-    gates = open.flat_map(strand => [strand.first, strand.last.reversed()])
-    rings = link(open, Rim.new(bounds, is_corner_inside, gates, outline))
-  } else if is_corner_inside {
-    rings.push(Rim.new(bounds, is_corner_inside, [], outline).lap())
+  if is_corner_inside or not open.is_empty() {
+    passages = open.map(strand => Passage { inward: strand.first, outward: strand.last })
+    border = Rim.new(bounds, passages, outline, is_corner_inside, @is_clockwise)
+    rings = if open.is_empty() { [border.lap(@is_clockwise)] } else { link(open, border) }
   }
 
   for strand in closed { rings.push(strand.points.map(point => real(point))) }

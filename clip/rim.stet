@@ -69,6 +69,17 @@ fn place_of_gate(bounds: Bounds, gate: Segment) -> Place {
 type Event = corner | outline_starts | outline_ends | gate(Int)
 type Stop { place: Place, point: Point, event: Event }
 
+fn sort_clockwise(edit stops: [Stop]) { stops.sort_with((a, b) => a.place.is_before(b.place)) }
+
+// `edge` is pointed so that it enters the window, from outside or from the border.
+fn stop_of_gate(bounds: Bounds, edge: Segment, gate: Int) -> Stop {
+  Stop {
+    place: place_of_gate(bounds, edge),
+    point: bounds.first_point_of(edge),
+    event: :gate(gate),
+  }
+}
+
 // The two stops of a segment that lies along the border.
 fn stops_of_outline(bounds: Bounds, segment: Segment) -> [Stop; 2] {
   for side in Side.all {
@@ -90,30 +101,47 @@ fn stops_of_outline(bounds: Bounds, segment: Segment) -> [Stop; 2] {
 // The stretch of the border from one stop to the next, going clockwise.
 type Stretch { start: Point, gate: Int?, is_inside: Bool, is_artificial: Bool }
 
+// The original edges on which a ring comes into the window, and next goes out of it.
+pub data Passage { inward: Segment, outward: Segment }
+
+// Returns the gates, with ways in and ways out taking turns. That's their order round the border if
+// the rings' directions agree, and it's the only thing that can order edges which lie on each
+// other.
+fn gates_in_turn(bounds: Bounds, passages: [Passage], is_way_out_first: Bool) -> List<Stop> {
+  var ways_in = List<Stop>(), ways_out = List<Stop>()
+  for index, passage in passages {
+    ways_in.push(stop_of_gate(bounds, passage.inward, 2 * index))
+    ways_out.push(stop_of_gate(bounds, passage.outward.reversed(), 2 * index + 1))
+  }
+
+  sort_clockwise(edit ways_in)
+  sort_clockwise(edit ways_out)
+  List.filled_by(2 * passages.size, i => {
+    if (i % 2 == 0) == is_way_out_first { ways_out[i / 2] } else { ways_in[i / 2] }
+  })
+}
+
 // Gate i is at the start of `stretches[gate_positions[i]]`.
 pub type Rim { stretches: List<Stretch>, gate_positions: List<Int> }
 
-// Each of `gates` is an original edge, pointed so that it enters the window from outside or from
-// the border. `outline` is the parts of the polygon's edges that lie along the border.
+// Passage i comes in by gate 2i, and goes out by gate 2i + 1. `outline` is the parts of the
+// polygon's edges that lie along the border, and `is_clockwise` is the polygon's direction.
 pub fn Rim.new(
   bounds: Bounds,
-  is_corner_inside: Bool,
-  gates: [Segment],
+  passages: [Passage],
   outline: [Segment],
+  is_corner_inside: Bool,
+  is_clockwise: Bool,
 ) -> Rim {
   var stops = Side.all.map(side => {
     Stop { place: Place { side, whole: 0 }, point: side.start(bounds), event: :corner }
   })
 
   for segment in outline { stops.extend(stops_of_outline(bounds, segment)) }
-  for index, gate in gates {
-    point = bounds.first_point_of(gate)
-    stops.push(Stop { place: place_of_gate(bounds, gate), point, event: :gate(index) })
-  }
+  stops.append(gates_in_turn(bounds, passages, is_clockwise != is_corner_inside))
+  sort_clockwise(edit stops)
 
-  stops.sort_with((a, b) => a.place.is_before(b.place))
-
-  var rim = Rim { stretches: [], gate_positions: List.filled(gates.size, 0) }
+  var rim = Rim { stretches: [], gate_positions: List.filled(2 * passages.size, 0) }
   var is_inside = is_corner_inside, outline_count = 0
   for position, stop in stops {
     var gate: Int? = none
@@ -138,13 +166,11 @@ pub fn Rim.new(
 // Adds to a ring the border that's inside the polygon, from this gate up to the next one, and
 // returns that gate. Points may repeat.
 pub fn Rim.follow(self, gate: Int, edit ring: List<Vertex>) -> Int {
-  count = @stretches.size
   var here = @gate_positions[gate]
   is_clockwise = @stretches[here].is_inside
-  for _ in 0..count {
-    next = (here + if is_clockwise { 1 } else { count - 1 }) % count
-    passed = @stretches[if is_clockwise { here } else { next }]
-    ring.push(Vertex { point: @stretches[here].start, is_edge_artificial: passed.is_artificial })
+  for _ in 0..@stretches.size {
+    (vertex, next) = @step_from(here, is_clockwise)
+    ring.push(vertex)
     if @stretches[next].gate is some(found) { return found }
     here = next
   }
@@ -153,9 +179,18 @@ pub fn Rim.follow(self, gate: Int, edit ring: List<Vertex>) -> Int {
 }
 
 // The whole border as a ring. Points may repeat.
-pub fn Rim.lap(self) -> List<Vertex> {
-  @stretches.map(stretch => Vertex {
-    point: stretch.start,
-    is_edge_artificial: stretch.is_artificial,
+pub fn Rim.lap(self, is_clockwise: Bool) -> List<Vertex> {
+  count = @stretches.size
+  List.filled_by(count, step => {
+    here = if is_clockwise { step } else { (count - step) % count }
+    @step_from(here, is_clockwise).0
   })
+}
+
+// Returns the vertex at a stop, flagged for the stretch that leaves it, and the stop that's next.
+fn Rim.step_from(self, here: Int, is_clockwise: Bool) -> (Vertex, Int) {
+  count = @stretches.size
+  next = (here + if is_clockwise { 1 } else { count - 1 }) % count
+  passed = @stretches[if is_clockwise { here } else { next }]
+  (Vertex { point: @stretches[here].start, is_edge_artificial: passed.is_artificial }, next)
 }

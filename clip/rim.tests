@@ -6,6 +6,15 @@ fn segment(x0: Int, y0: Int, x1: Int, y1: Int) -> Segment {
   Segment { from: at(x0, y0), to: at(x1, y1) }
 }
 
+// Each gate's edge points into the square.
+fn rim_of(gates: [Segment], outline: [Segment] = [], is_corner_inside: Bool = false) -> Rim {
+  passages = List.filled_by(gates.size / 2, i => {
+    Passage { inward: gates[2 * i], outward: gates[2 * i + 1].reversed() }
+  })
+
+  Rim.new(square, passages, outline, is_corner_inside, true)
+}
+
 // Writes ~ after a vertex whose edge is artificial, and - after one whose edge is real.
 fn route(rim: Rim, gate: Int) -> Text {
   var ring = List<Vertex>()
@@ -16,14 +25,14 @@ fn route(rim: Rim, gate: Int) -> Text {
 
 test "a ring follows the side of the border that's inside the polygon, either way round" {
   gates = [segment(4, -5, 4, 5), segment(15, 6, 5, 6)]
-  expect route(Rim.new(square, false, gates, []), 0) == "4,0 ~ 10,0 ~ gate 1"
-  expect route(Rim.new(square, false, gates, []), 1) == "10,6 ~ 10,0 ~ gate 0"
-  expect route(Rim.new(square, true, gates, []), 1) == "10,6 ~ 10,10 ~ 0,10 ~ 0,0 ~ gate 0"
+  expect route(rim_of(gates), 0) == "4,0 ~ 10,0 ~ gate 1"
+  expect route(rim_of(gates), 1) == "10,6 ~ 10,0 ~ gate 0"
+  expect route(rim_of(gates, is_corner_inside: true), 1) == "10,6 ~ 10,10 ~ 0,10 ~ 0,0 ~ gate 0"
 }
 
 test "the polygon's own outline along the border isn't artificial" {
   gates = [segment(1, -5, 1, 5), segment(9, -5, 9, 5)]
-  rim = Rim.new(square, false, gates, [segment(6, 0, 3, 0)])
+  rim = rim_of(gates, [segment(6, 0, 3, 0)])
   expect route(rim, 0) == "1,0 ~ 3,0 - 6,0 ~ gate 1"
   expect route(rim, 1) == "9,0 ~ 6,0 - 3,0 ~ gate 0"
 }
@@ -31,7 +40,7 @@ test "the polygon's own outline along the border isn't artificial" {
 test "gates that round to one point keep their true order" {
   // These cross the top at 5.4, at 5.1, at 5 leaning right, and at 5 leaning left.
   gates = [segment(5, -4, 6, 6), segment(5, -1, 6, 9), segment(5, 0, 6, 9), segment(5, 0, 4, 9)]
-  rim = Rim.new(square, false, gates, [])
+  rim = rim_of(gates)
   expect route(rim, 3) == "5,0 ~ gate 2"
   expect route(rim, 1) == "5,0 ~ gate 0"
 }

@@ -3,7 +3,7 @@ import ./geometry { Bounds, Point, Segment }
 import ./grid { Window }
 import ./lines { LinePart }
 import ./parity
-import ./polygons { Polygon }
+import ./polygons { Polygon, Rings }
 
 // A polygon is any number of rings, and its inside is given by the even-odd rule. A ring may repeat
 // its first point at its end, and needn't.
@@ -20,9 +20,8 @@ pub fn extent_of(shape: Shape) -> Bounds? {
 // What a tile shows of one shape, measured from the top left corner of the tile's square.
 pub type Piece = point(Point) | line(List<LinePart>) | polygon(Polygon)
 
-// A shape that's ready for cutting. No edge has length zero, unless it's the whole of a line. A
-// polygon's rings follow each other in one list, and each ends with its first vertex again.
-pub type Source = point(Point) | line(List<Point>) | polygon(List<Point>)
+// A shape that's ready for cutting. No edge has length zero, unless it's the whole of a line.
+pub type Source = point(Point) | line(List<Point>) | polygon(Rings)
 
 // What one window needs of a feature's source: the edges that touch it, in order, and for a
 // polygon, whether the window's top left corner is inside it.
@@ -45,7 +44,7 @@ pub fn prepare(feature: Int, shape: Shape, bounds: Bounds) -> (Source, Share) {
       (vertices, edges) = flatten(rings)
       outside = Point { x: bounds.left - 1, y: bounds.top }
       is_corner_inside = parity.differs(vertices, edges, outside, bounds.top_left())
-      (:polygon(vertices), Share { feature, edges, is_corner_inside })
+      (:polygon(Rings.new(vertices, edges)), Share { feature, edges, is_corner_inside })
     }
   }
 }
@@ -77,9 +76,9 @@ pub fn Source.narrow(self, share: Share, outer: Bounds, inner: Bounds) -> Share?
       edges = touching(vertices, share.edges, inner)
       if edges.is_empty() { none } else { Share { feature: share.feature, edges } }
     }
-    :polygon(vertices) => {
-      edges = touching(vertices, share.edges, inner)
-      has_changed = parity.differs(vertices, share.edges, outer.top_left(), inner.top_left())
+    :polygon(rings) => {
+      edges = touching(rings.vertices, share.edges, inner)
+      has_changed = parity.differs(rings.vertices, share.edges, outer.top_left(), inner.top_left())
       is_corner_inside = share.is_corner_inside != has_changed
       if edges.is_empty() and not is_corner_inside { return none }
       Share { feature: share.feature, edges, is_corner_inside }
@@ -99,10 +98,9 @@ pub fn Source.clip(self, share: Share, window: Window, origin: Point) -> Piece? 
       parts = lines.clip(vertices, share.edges, window, origin)
       if parts.is_empty() { none } else { :line(parts) }
     }
-    :polygon(vertices) => {
-      :polygon(
-        try polygons.clip(vertices, share.edges, share.is_corner_inside, window.bounds, origin)
-      )
+    :polygon(rings) => {
+      polygon = try rings.clip(share.edges, share.is_corner_inside, window.bounds, origin)
+      :polygon(polygon)
     }
   }
 }

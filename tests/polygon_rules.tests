@@ -2,7 +2,7 @@
 import random
 import tileclip { Point, Polygon, Tile, TileId }
 import ../clip/geometry { Bounds, Segment }
-import ./drawings { Border, Scene, Spots, all_ids, piece_in }
+import ./drawings { Border, Scene, Spot, Spots, all_ids, piece_in }
 import ./model { at }
 
 fn polygon_of(tiles: [Tile<Int>], id: TileId) -> Polygon {
@@ -157,4 +157,57 @@ test "a polygon near the size limit is cut like a small copy of it" (spots: Spot
 
     expect polygon_of(large_tiles, id) == expected
   }
+}
+
+fn expect_same_winding(scene: Scene, clockwise: [List<Point>], is_reversed: Bool) {
+  rings = clockwise.map(ring => if is_reversed { ring.reversed() } else { copy ring })
+  tiles = scene.pyramid([:polygon(rings)]).tiles()
+  for id in all_ids() {
+    original = rings.flat_map(ring => model.edges_of(scene.localize(id, ring)))
+    polygon = polygon_of(tiles, id)
+    shown = edges_where(polygon, false) + edges_where(polygon, true)
+    for sample in samples(original, scene.window(id)) {
+      expect model.winding(shown, sample, 8) == model.winding(original, sample, 8)
+    }
+  }
+}
+
+type Level = Int where 1 <= it <= 4
+type Columns = List<(Level, Level)> where 2 <= it.size <= 9
+
+const frame: List<Spot> = [(0, 0), (8, 0), (8, 8), (0, 8)]
+
+test "rings keep their direction, so nonzero filling works too" (columns: Columns, scale: Scale) {
+  // This ring never crosses itself, since half of it is above the middle and half is below.
+  scene = Scene { step: scale.step, margin: :units(0) }
+  upper = List.filled_by(columns.size, x => scene.point((x, 4 - columns[x].0)))
+  lower = List.filled_by(columns.size, x => scene.point((x, 4 + columns[x].1)))
+  ring = upper + lower.reversed()
+  is_reversed = each(false, true)
+  expect_same_winding(scene, [ring], is_reversed)
+  expect_same_winding(scene, [ring.reversed(), scene.points(frame)], is_reversed)
+}
+
+test "rings keep their direction when a hole is flush with the outer ring" {
+  scene = Scene { step: 100, margin: :units(0) }
+  hole = scene.points([(0, 5), (1, 5), (1, 0), (0, 0)])
+  expect_same_winding(scene, [hole, scene.points(frame)], each(false, true))
+}
+
+test "rings keep their direction when they share edges" (chosen: [Bool; 9], is_reversed: Bool) {
+  scene = Scene { step: 100, margin: :units(0) }
+  var plots = List<List<Point>>()
+  for i, is_chosen in chosen {
+    (x, y) = (1 + 2 * (i % 3), 1 + 2 * (i / 3))
+    if is_chosen {
+      plots.push(scene.points([(x, y), (x + 2, y), (x + 2, y + 2), (x, y + 2)]))
+    }
+  }
+
+  expect_same_winding(scene, plots, is_reversed)
+  expect_same_winding(
+    scene,
+    plots.map(plot => plot.reversed()) + [scene.points(frame)],
+    is_reversed,
+  )
 }

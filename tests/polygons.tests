@@ -50,6 +50,11 @@ test "a tile with a hole isn't full, and one that's in a hole is empty" {
   expect sketch(1, 1, [land, box(8, 8, 22, 22)]) == "nothing"
 }
 
+test "the ring round a tile goes the same way as the polygon's outer ring" {
+  (land, lake) = (box(5, 5, 35, 35).reversed(), box(12, 12, 14, 14))
+  expect sketch(1, 1, [lake, land]) == "0,0 ~ 0,10 ~ 10,10 ~ 10,0 ~ | 2,2 - 4,2 - 4,4 - 2,4 -"
+}
+
 test "a polygon that reaches into a tile twice gives two rings, with no bridge between them" {
   fork = [at(5, 1), at(15, 1), at(15, 3), at(8, 3), at(8, 6), at(15, 6), at(15, 8), at(5, 8)]
   expect sketch(1, 0, [fork]) == "0,1 - 5,1 - 5,3 - 0,3 ~ | 0,6 - 5,6 - 5,8 - 0,8 ~"
