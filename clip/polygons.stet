@@ -7,6 +7,28 @@ import ./rim { Passage, Rim, Vertex }
 // one ring, which goes round the margin.
 pub data Polygon { rings: List<List<Vertex>>, fills_tile: Bool }
 
+// Returns the real edges, joined into paths, so that stroking them doesn't show the grid. A ring
+// with no artificial edge becomes a path that ends at its first point.
+pub fn Polygon.outline(self) -> List<List<Point>> {
+  var paths = List<List<Point>>()
+  for ring in @rings {
+    // Starting at an artificial edge keeps a path whole if it passes the ring's first vertex.
+    start = ring.find_where(vertex => vertex.is_edge_artificial) else 0
+    var is_in_path = false
+    for index in start..start + ring.size {
+      vertex = ring[index % ring.size]
+      if not vertex.is_edge_artificial {
+        if not is_in_path { paths.push([vertex.point]) }
+        paths[paths.size - 1].push(ring[(index + 1) % ring.size].point)
+      }
+
+      is_in_path = not vertex.is_edge_artificial
+    }
+  }
+
+  paths
+}
+
 // A polygon that's ready for cutting. Its rings follow each other in `vertices`, and each ends with
 // its first vertex again. `is_clockwise` is the direction of its outer ring.
 pub data Rings { vertices: List<Point>, is_clockwise: Bool }

@@ -99,7 +99,11 @@ fn expect_true_tiles(scene: Scene, rings: [List<Point>]) {
     polygon = polygon_of(tiles, id)
     expect_true_flags(polygon, original, window)
 
-    shown = edges_where(polygon, false) + edges_where(polygon, true)
+    real = edges_where(polygon, false)
+    stroked = polygon.outline().flat_map(path => copy model.edges_of(path)[..path.size - 1])
+    expect stroked.size == real.size and Set.of(stroked) == Set.of(real)
+
+    shown = real + edges_where(polygon, true)
     for sample in samples(original, window) {
       expect (model.winding(shown, sample, 8) - model.winding(original, sample, 8)) % 2 == 0
     }

@@ -75,3 +75,12 @@ test "a ring with fewer than two different points shows nothing" {
   expect sketch(0, 0, [[], [at(3, 3)], [at(4, 4), at(4, 4)]]) == "nothing"
   expect sketch(0, 0, []) == "nothing"
 }
+
+test "an outline has the real edges, in unbroken paths" {
+  land = box(5, 5, 35, 35)
+  expect polygon_in(0, 0, [land])?.outline() == [[at(5, 10), at(5, 5), at(10, 5)]]
+  expect polygon_in(1, 1, [land])?.outline() == []
+  expect polygon_in(1, 1, [land, box(12, 12, 14, 14)])?.outline() == [box(2, 2, 4, 4) + [at(2, 2)]]
+  expect polygon_in(1, 1, [box(10, 10, 20, 30)])?.outline()
+    == [[at(0, 10), at(0, 0), at(10, 0), at(10, 10)]]
+}
