@@ -65,23 +65,70 @@ pub fn Pyramid.new(features: [Feature<Label>], options: Options) -> Pyramid<Labe
 // The square of tile 0/0/0.
 pub fn Pyramid.world(self) -> Square { @layout.world }
 
-// Returns every tile that shows anything. Each comes before its quarters, which are in reading
-// order.
+// Returns every tile that shows anything, in the order of `walk`. A polygon's tiles are four times
+// as many at each level, so for a deep pyramid use `walk` or `tile`.
 pub fn Pyramid.tiles(self) -> List<Tile<Label>> {
   var tiles = List<Tile<Label>>()
-  @collect(@root, edit tiles)
+  @walk(tile => {
+    tiles.push(tile)
+    :descend
+  })
+
   tiles
 }
 
-fn Pyramid.collect(self, node: Node, edit tiles: List<Tile<Label>>) {
-  if node.shares.is_empty() { return }
-  if node.cell.id.zoom >= @layout.min_zoom and @cut(node) is some(tile) { tiles.push(tile) }
-  if node.cell.id.zoom >= @layout.max_zoom { return }
-  for quarter in Quarter.all { @collect(@quarter_of(node, quarter), edit tiles) }
+// What a walk does after a tile: go on to its quarters, leave out all that's below it, or end.
+pub type Next = descend | skip | stop
+
+// Passes `visit` each tile that shows anything, and keeps none of them. A tile comes before its
+// quarters, which are in reading order. If `visit` fails, the walk ends with that failure.
+pub fn Pyramid.walk<Label: Owned + Copy, E>(self, visit: fn(take Tile<Label>) -> Next fails E)
+    fails E {
+  _ = @walk_from(@root, visit)
 }
 
-fn Pyramid.quarter_of(self, node: Node, quarter: Quarter) -> Node {
-  cell = node.cell.quarter(quarter)
+// Returns false if the walk was stopped.
+fn Pyramid.walk_from<Label: Owned + Copy, E>(
+  self,
+  node: Node,
+  visit: fn(take Tile<Label>) -> Next fails E,
+) -> Bool fails E {
+  decreases @layout.max_zoom - node.cell.id.zoom
+
+  zoom = node.cell.id.zoom
+  if node.shares.is_empty() { return true }
+  if zoom >= @layout.min_zoom and @cut(node) is some(tile) {
+    match visit(tile) {
+      :descend => {}
+      :skip => return true
+      :stop => return false
+    }
+  }
+
+  if zoom >= @layout.max_zoom { return true }
+  for quarter in Quarter.all {
+    if not @walk_from(@narrow(node, node.cell.quarter(quarter)), visit) { return false }
+  }
+
+  true
+}
+
+// Cuts just one tile. Returns none if it shows nothing, or if the pyramid has no such tile. Each
+// call reads the whole drawing, so `walk` is much faster for many tiles.
+pub fn Pyramid.tile(self, id: TileId) -> Tile<Label>? {
+  if not (@layout.min_zoom <= id.zoom <= @layout.max_zoom) { return none }
+  if not (0 <= id.x < 1 << id.zoom and 0 <= id.y < 1 << id.zoom) { return none }
+
+  var cell = @root.cell
+  for level in reverse 0..id.zoom {
+    cell = cell.quarter(grid.quarter_at((id.x >> level) % 2, (id.y >> level) % 2))
+  }
+
+  @cut(@narrow(@root, cell))
+}
+
+// `cell` has to be inside the node's own.
+fn Pyramid.narrow(self, node: Node, cell: Cell) -> Node {
   window = @layout.window_of(cell)
   shares = node.shares.filter_map(share => {
     @sources[share.feature].narrow(share, node.window.bounds, window.bounds)

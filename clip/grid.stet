@@ -57,6 +57,8 @@ pub table Quarter | column: Int | row: Int {
   bottom_right    | 1           | 1
 }
 
+pub fn quarter_at(column: Int, row: Int) -> Quarter { Quarter.all[2 * row + column] }
+
 pub fn Cell.quarter(self, quarter: Quarter) -> Cell {
   side = @square.side / 2
   Cell {
