@@ -107,6 +107,7 @@ fn Pyramid.walk_from<Label: Owned + Copy, E>(
 
   if zoom >= @layout.max_zoom { return true }
   for quarter in Quarter.all {
+    // allow(deep-input): It goes one call deeper for each zoom level, and there are at most 62.
     if not @walk_from(@narrow(node, node.cell.quarter(quarter)), visit) { return false }
   }
 
@@ -129,6 +130,8 @@ pub fn Pyramid.tile(self, id: TileId) -> Tile<Label>? {
 
 // `cell` has to be inside the node's own.
 fn Pyramid.narrow(self, node: Node, cell: Cell) -> Node {
+  claim result.cell == cell
+
   window = @layout.window_of(cell)
   shares = node.shares.filter_map(share => {
     @sources[share.feature].narrow(share, node.window.bounds, window.bounds)

@@ -23,22 +23,66 @@ pub fn Segment.turn_to(self, x: Int, y: Int) -> i128 {
   i128(@to.x - @from.x) * i128(y - @from.y) - i128(@to.y - @from.y) * i128(x - @from.x)
 }
 
+// Whether n is the integer nearest to a fraction, with a half going up.
+spec fn is_rounded(n: Int, numerator: Int, denominator: Int) -> Bool {
+  (2 * n - 1) * denominator <= 2 * numerator < (2 * n + 1) * denominator
+}
+
+// A segment's exact crossing of the line u = `u`, where u is one of its coordinates and v is the
+// other. It's at v = numerator / denominator.
+pub spec data Crossing { is_reached: Bool, numerator: Int, denominator: Int }
+
+spec fn exact_crossing(u0: Int, v0: Int, u1: Int, v1: Int, u: Int) -> Crossing {
+  if u0 < u1 {
+    Crossing {
+      is_reached: u0 <= u <= u1,
+      numerator: v0 * (u1 - u) + v1 * (u - u0),
+      denominator: u1 - u0,
+    }
+  } else {
+    Crossing {
+      is_reached: u1 <= u <= u0 and u1 < u0,
+      numerator: v1 * (u0 - u) + v0 * (u - u1),
+      denominator: u0 - u1,
+    }
+  }
+}
+
+pub spec fn Segment.across_x(self, x: Int) -> Crossing {
+  exact_crossing(@from.x, @from.y, @to.x, @to.y, x)
+}
+
+pub spec fn Segment.across_y(self, y: Int) -> Crossing {
+  exact_crossing(@from.y, @from.x, @to.y, @to.x, y)
+}
+
+pub spec fn Crossing.is_within(self, low: Int, high: Int) -> Bool {
+  @is_reached and low * @denominator <= @numerator <= high * @denominator
+}
+
+pub spec fn Crossing.rounds_to(self, n: Int) -> Bool { is_rounded(n, @numerator, @denominator) }
+
 // Returns the v at which the line from (u0, v0) to (u1, v1) reaches u, as the nearest integer. A
 // half goes up, and not away from zero or from the start, so that the answer doesn't depend on the
 // line's direction or on where the drawing's origin is.
 fn crossing(u0: Int, v0: Int, u1: Int, v1: Int, u: Int) -> Int {
   require u0 < u1
+  claim is_rounded(result, v0 * (u1 - u) + v1 * (u - u0), u1 - u0)
 
   run = i128(u1 - u0)
   v0 + Int((2 * i128(v1 - v0) * i128(u - u0) + run).floor_div(2 * run))
 }
 
 fn Segment.at_x(self, x: Int) -> Point {
+  claim result.x == x and @across_x(x).rounds_to(result.y)
+
   (a, b) = if @from.x < @to.x { (@from, @to) } else { (@to, @from) }
   Point { x, y: crossing(a.x, a.y, b.x, b.y, x) }
 }
 
 fn Segment.at_y(self, y: Int) -> Point {
+  claim result.y == y and @across_y(y).rounds_to(result.x)
+
   (a, b) = if @from.y < @to.y { (@from, @to) } else { (@to, @from) }
   Point { x: crossing(a.y, a.x, b.y, b.x, y), y }
 }
@@ -78,7 +122,19 @@ pub fn Bounds.has_off_border(self, point: Point) -> Bool {
 
 // Whether the segment has any point in the rectangle or on its border.
 pub fn Bounds.is_touched_by(self, segment: Segment) -> Bool {
+  // No segment that reaches a side is missed.
+  claim if @left <= @right and segment.across_x(@left).is_within(@top, @bottom) { result }
+  claim if @left <= @right and segment.across_x(@right).is_within(@top, @bottom) { result }
+  claim if @top <= @bottom and segment.across_y(@top).is_within(@left, @right) { result }
+  claim if @top <= @bottom and segment.across_y(@bottom).is_within(@left, @right) { result }
+
   Segment { from, to } = segment
+  proof passes_between_corners(from.x, from.y, to.x, to.y, @left, self)
+  proof passes_between_corners(from.x, from.y, to.x, to.y, @right, self)
+  spec flipped = Bounds { left: @top, top: @left, right: @bottom, bottom: @right }
+  proof passes_between_corners(from.y, from.x, to.y, to.x, @top, flipped)
+  proof passes_between_corners(from.y, from.x, to.y, to.x, @bottom, flipped)
+
   if max(from.x, to.x) < @left or min(from.x, to.x) > @right { return false }
   if max(from.y, to.y) < @top or min(from.y, to.y) > @bottom { return false }
   if @has(from) { return true }
@@ -115,6 +171,31 @@ pub fn Bounds.clip(self, segment: Segment) -> Segment {
 
 // Where a segment that touches the rectangle first does so.
 pub fn Bounds.first_point_of(self, segment: Segment) -> Point {
+  // A segment that comes in across a side does so at its true crossing, rounded.
+  claim if @left < @right
+      and segment.from.x <= @left
+      and segment.across_x(@left).is_within(@top, @bottom) {
+    result.x == @left and segment.across_x(@left).rounds_to(result.y)
+  }
+
+  claim if @left < @right
+      and segment.from.x >= @right
+      and segment.across_x(@right).is_within(@top, @bottom) {
+    result.x == @right and segment.across_x(@right).rounds_to(result.y)
+  }
+
+  claim if @top < @bottom
+      and segment.from.y <= @top
+      and segment.across_y(@top).is_within(@left, @right) {
+    result.y == @top and segment.across_y(@top).rounds_to(result.x)
+  }
+
+  claim if @top < @bottom
+      and segment.from.y >= @bottom
+      and segment.across_y(@bottom).is_within(@left, @right) {
+    result.y == @bottom and segment.across_y(@bottom).rounds_to(result.x)
+  }
+
   from = segment.from
   if @has(from) { return from }
 
@@ -125,6 +206,40 @@ pub fn Bounds.first_point_of(self, segment: Segment) -> Point {
   if @left <= from.x <= @right { return segment.at_y(y) }
 
   // Two sides face it, so it depends on which way the segment passes the corner between them.
+  turn = segment.turn_to(x, y)
+  proof crossings_near_corner(segment, x, y, turn)
   is_on_main_diagonal = (from.x < @left) == (from.y < @top)
-  if (segment.turn_to(x, y) < 0) == is_on_main_diagonal { segment.at_x(x) } else { segment.at_y(y) }
+  if (turn < 0) == is_on_main_diagonal { segment.at_x(x) } else { segment.at_y(y) }
+}
+
+// The turn to a corner says on which side of it the line crosses the two lines through the corner.
+// If the turn is zero, both crossings are at the corner.
+proof fn crossings_near_corner(segment: Segment, x: Int, y: Int, turn: Int) {
+  spec (a, b) = (segment.from, segment.to)
+  spec (upright, level) = (segment.across_x(x), segment.across_y(y))
+
+  require turn == (b.x - a.x) * (y - a.y) - (b.y - a.y) * (x - a.x)
+
+  claim y * upright.denominator - upright.numerator == if a.x < b.x { turn } else { -turn }
+  claim x * level.denominator - level.numerator == if a.y < b.y { -turn } else { turn }
+  claim if turn == 0 {
+    every n: Int {
+      (if upright.rounds_to(n) { n == y }) and (if level.rounds_to(n) { n == x })
+    }
+  }
+}
+
+// A segment that crosses an upright line inside a rectangle overlaps it in y, and has a corner on
+// each side of it.
+proof fn passes_between_corners(x0: Int, y0: Int, x1: Int, y1: Int, x: Int, bounds: Bounds) {
+  spec (dx, dy) = (x1 - x0, y1 - y0)
+  spec least_x = if dy > 0 { bounds.right } else { bounds.left }
+  spec least_y = if dx > 0 { bounds.top } else { bounds.bottom }
+  spec most_x = if dy > 0 { bounds.left } else { bounds.right }
+  spec most_y = if dx > 0 { bounds.bottom } else { bounds.top }
+  spec is_crossed = bounds.left <= x <= bounds.right
+    and exact_crossing(x0, y0, x1, y1, x).is_within(bounds.top, bounds.bottom)
+  claim if is_crossed { max(y0, y1) >= bounds.top and min(y0, y1) <= bounds.bottom }
+  claim if is_crossed { dx * (least_y - y0) <= dy * (least_x - x0) }
+  claim if is_crossed { dx * (most_y - y0) >= dy * (most_x - x0) }
 }

@@ -1,0 +1,67 @@
+// Laws that compare several calls. This file is only here for its proofs, and users can't import
+// it.
+import ./clip/geometry { Bounds, Crossing, Point, Segment }
+import ./clip/grid { Cell, Square }
+
+// With no margin, tile 0/0/0 has every point of the world, even one on its border.
+pub proof fn the_root_owns_the_world(world: Square, point: Point) {
+  claim Cell.root(world).window(0).owns(point)
+    == (world.left <= point.x <= world.left + world.side
+      and world.top <= point.y <= world.top + world.side)
+}
+
+// With no margin, each point of a tile is in exactly one of its quarters, and they have no others.
+pub proof fn one_quarter_owns_each_point(cell: Cell, point: Point) {
+  require cell.square.side > 0, cell.square.side % 2 == 0
+  claim Int(cell.quarter(:top_left).window(0).owns(point))
+      + Int(cell.quarter(:top_right).window(0).owns(point))
+      + Int(cell.quarter(:bottom_left).window(0).owns(point))
+      + Int(cell.quarter(:bottom_right).window(0).owns(point))
+    == Int(cell.window(0).owns(point))
+}
+
+// Where a segment crosses the border between two tiles, in either direction, its part in one ends
+// at the very point where its part in the other begins.
+pub fn agree_side_by_side(west: Bounds, east: Bounds, segment: Segment) -> Bool {
+  proved require west.left < west.right, west.right == east.left, east.left < east.right
+  proved require west.top == east.top, west.bottom == east.bottom
+  proved require segment.across_x(east.left).is_within(east.top, east.bottom)
+  claim result
+
+  prove segment.reversed().across_x(east.left) == segment.across_x(east.left)
+  proof rounds_one_way(segment.across_x(east.left))
+  if not (west.is_touched_by(segment) and east.is_touched_by(segment)) { return false }
+
+  (in_west, in_east) = (west.clip(segment), east.clip(segment))
+  if segment.from.x < segment.to.x {
+    in_west.to == in_east.from
+  } else {
+    in_east.to == in_west.from
+  }
+}
+
+pub fn agree_one_above_the_other(north: Bounds, south: Bounds, segment: Segment) -> Bool {
+  proved require north.top < north.bottom, north.bottom == south.top, south.top < south.bottom
+  proved require north.left == south.left, north.right == south.right
+  proved require segment.across_y(south.top).is_within(south.left, south.right)
+  claim result
+
+  prove segment.reversed().across_y(south.top) == segment.across_y(south.top)
+  proof rounds_one_way(segment.across_y(south.top))
+  if not (north.is_touched_by(segment) and south.is_touched_by(segment)) { return false }
+
+  (in_north, in_south) = (north.clip(segment), south.clip(segment))
+  if segment.from.y < segment.to.y {
+    in_north.to == in_south.from
+  } else {
+    in_south.to == in_north.from
+  }
+}
+
+proof fn rounds_one_way(crossing: Crossing) {
+  claim every m: Int {
+    every n: Int {
+      if crossing.rounds_to(m) and crossing.rounds_to(n) { m == n }
+    }
+  }
+}
