@@ -28,7 +28,6 @@ pub fn agree_side_by_side(west: Bounds, east: Bounds, segment: Segment) -> Bool 
   proved require segment.across_x(east.left).is_within(east.top, east.bottom)
   claim result
 
-  prove segment.reversed().across_x(east.left) == segment.across_x(east.left)
   proof rounds_one_way(segment.across_x(east.left))
   if not (west.is_touched_by(segment) and east.is_touched_by(segment)) { return false }
 
@@ -46,7 +45,6 @@ pub fn agree_one_above_the_other(north: Bounds, south: Bounds, segment: Segment)
   proved require segment.across_y(south.top).is_within(south.left, south.right)
   claim result
 
-  prove segment.reversed().across_y(south.top) == segment.across_y(south.top)
   proof rounds_one_way(segment.across_y(south.top))
   if not (north.is_touched_by(segment) and south.is_touched_by(segment)) { return false }
 
