@@ -73,6 +73,12 @@ fn first_outside(bounds: Bounds, extents: [Bounds?]) -> Int? {
 fn fitted_world(extents: [Bounds?], max_zoom: Int) -> Square {
   var side = 1 << max_zoom
   all = Bounds.join_all(extents.filter_map(extent => extent)) else return Square { side }
-  while side < max(all.right - all.left, all.bottom - all.top) { side *= 2 }
+  needed = max(all.right - all.left, all.bottom - all.top)
+  while side < needed {
+    decreases needed - side
+
+    side *= 2
+  }
+
   Square { left: all.left, top: all.top, side }
 }
