@@ -13,3 +13,13 @@
 4. A tile shows just what the drawing has in its square and margin, under the original labels: nothing is lost, and nothing is made up.
 5. A tile is said to lie wholly inside a polygon exactly when it does.
 6. Cutting doesn't bend a shape: a cut is within half a unit of the original edge, however deep the level.
+
+## Other rules
+- A crossing that's halfway between two units is rounded toward the greater.
+- With no margin, a stretch of line along a border is in one tile, the same one that its points would be in. A line that only touches a border isn't split, and leaves nothing in the neighbor.
+- A margin includes all four of its borders.
+- A part of a line or an edge that rounds to no length is left out. So a line that barely clips a corner goes straight from one tile to the diagonal one.
+- A polygon's own edge along a border is real, and is in the tile on the polygon's side of it. That tile can still be full. A spike of no width that lies exactly along a border is in neither tile.
+- A sliver of a polygon that rounding flattens is kept, as a ring of no area and perhaps only two vertices, so that its real edge is still drawn.
+- Repeated points are dropped. A line with only one place is kept as a dot: that point, twice. A line with no points, and a ring with fewer than two places, show nothing.
+- A ring that was cut may start at any of its vertices, and a tile's rings aren't grouped into outer rings and holes.
