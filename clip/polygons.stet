@@ -127,6 +127,8 @@ fn join_at_ring_starts(take strands: List<Strand>, bounds: Bounds) -> (List<Stra
 // Strand i begins at the rim's gate 2i, and ends at gate 2i + 1. One has to be followed backward
 // only if the polygon crosses itself, or a hole goes the same way round as the ring outside it.
 fn link(strands: [Strand], border: Rim) -> List<List<Vertex>> {
+  claim terminates
+
   var rings = List<List<Vertex>>(), is_used = List.filled(strands.size, false)
   for first in 0..strands.size {
     if is_used[first] { continue }
