@@ -1,0 +1,79 @@
+// Checks the vertices that a tile with a margin has where edges cross the sides of its square.
+import tileclip { Feature, Margin, Options, Piece, Point, Pyramid, Shape, Square }
+import ./model { at }
+
+// What each tile of level 1 shows of a shape. A ~ marks a line's artificial end, or follows a
+// ring's vertex whose edge is artificial.
+fn sketches(shape: Shape, margin: Margin, side: Int = 20) -> List<Text> {
+  options = Options { min_zoom: 1, max_zoom: 1, margin, world: Square { side } }
+  tiles = Pyramid.new([Feature { label: 0, shape }], options).tiles()
+  tiles.map(tile => "{tile.id}: {sketch(tile.features[0].piece).join(" | ")}")
+}
+
+fn sketch(piece: Piece) -> List<Text> {
+  match piece {
+    :point(point) => [text_of(point)]
+    :line(parts) => parts.map(part => {
+      points = part.points.map(point => text_of(point)).join(" ")
+      "{mark(part.is_start_artificial)}{points}{mark(part.is_end_artificial)}"
+    })
+    :polygon(polygon) => polygon.rings.map(ring => {
+      ring.map(vertex => "{text_of(vertex.point)}{mark(vertex.is_edge_artificial)}").join(" ")
+    })
+  }
+}
+
+fn text_of(point: Point) -> Text { "({point.x},{point.y})" }
+
+fn mark(is_artificial: Bool) -> Str {
+  if is_artificial { "~" } else { "" }
+}
+
+test "neighbors with a margin agree on where a road crosses their border" {
+  expect sketches(:line([at(250, 10), at(270, 360)]), :units(8), 512) == [
+    "1/0/0: (250,10) (256,115) (264,255)~",
+    "1/1/0: (-6,10) (0,115) (8,256) (9,264)~",
+    "1/0/1: ~(264,-8) (264,-1)~",
+    "1/1/1: ~(8,-8) (8,0) (14,104)",
+  ]
+}
+
+test "a crossing at a half is rounded the same way in both directions" {
+  expect sketches(:line([at(0, 0), at(20, 3)]), :units(1))
+    == ["1/0/0: (0,0) (10,2) (11,2)~", "1/1/0: ~(-1,1) (0,2) (10,3)"]
+  expect sketches(:line([at(20, 3), at(0, 0)]), :units(1))
+    == ["1/0/0: ~(11,2) (10,2) (0,0)", "1/1/0: (10,3) (0,2) (-1,1)~"]
+}
+
+test "crossings near a corner come in the edge's order" {
+  expect sketches(:line([at(2, 4), at(18, 17)]), :units(3)) == [
+    "1/0/0: (2,4) (9,10) (10,11) (13,13)~",
+    "1/1/0: ~(-3,8) (-1,10) (0,11) (3,13)~",
+    "1/0/1: ~(6,-3) (9,0) (10,1) (13,3)~",
+    "1/1/1: ~(-3,-2) (-1,0) (0,1) (8,7)",
+  ]
+}
+
+test "a line through a corner gains one vertex, and a level or upright line gains none" {
+  expect sketches(:line([at(2, 2), at(18, 18)]), :units(2))[0] == "1/0/0: (2,2) (10,10) (12,12)~"
+  expect sketches(:line([at(2, 5), at(18, 5)]), :units(2))[0] == "1/0/0: (2,5) (12,5)~"
+  expect sketches(:line([at(5, 2), at(5, 18)]), :units(2))[0] == "1/0/0: (5,2) (5,12)~"
+}
+
+test "a line that isn't cut still has a vertex at the border" {
+  expect sketches(:line([at(7, 2), at(13, 5)]), :fraction(1, 2))
+    == ["1/0/0: (7,2) (10,4) (13,5)", "1/1/0: (-3,2) (0,4) (3,5)"]
+}
+
+test "a polygon's real edges have vertices at the border, and its outline stays one path" {
+  shape = Shape.polygon([[at(2, 1), at(18, 4), at(2, 7)]])
+  expect sketches(shape, :units(2)) == [
+    "1/0/0: (12,5) (10,6) (2,7) (2,1) (10,3) (12,3)~",
+    "1/1/0: (-2,2) (0,3) (8,4) (0,6) (-2,6)~",
+  ]
+
+  options = Options { max_zoom: 1, margin: :units(2), world: Square { side: 20 } }
+  for tile in Pyramid.new([Feature { label: 0, shape }], options).tiles() {
+    expect tile.features[0].piece is :polygon(polygon) and polygon.outline().size == 1
+  }
+}
