@@ -32,6 +32,12 @@ pub fn Scene.origin(self, id: TileId) -> Point {
   at(@world().left + id.x * side, @world().top + id.y * side)
 }
 
+// A tile without its margin, in its own coordinates.
+pub fn Scene.square(self, id: TileId) -> Bounds {
+  side = @world().side >> id.zoom
+  Bounds { left: 0, top: 0, right: side, bottom: side }
+}
+
 // A tile with its margin, in its own coordinates.
 pub fn Scene.window(self, id: TileId) -> Bounds {
   side = @world().side >> id.zoom

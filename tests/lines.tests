@@ -26,7 +26,8 @@ test "a line that leaves and returns is split, and the ends that were cut are fl
   expect parts_in(0, 0, line)
     == [part(false, [at(2, 2), at(10, 4)], true), part(true, [at(10, 8), at(2, 8)], false)]
   expect parts_in(1, 0, line) == [part(true, [at(0, 4), at(4, 5), at(4, 8), at(0, 8)], true)]
-  expect parts_in(0, 0, line, 4) == [part(false, line, false)]
+  expect parts_in(0, 0, line, 4)
+    == [part(false, [at(2, 2), at(10, 4), at(14, 5), at(14, 8), at(2, 8)], false)]
 }
 
 test "a line that only touches a border stays whole" {
@@ -70,16 +71,15 @@ test "each tile has the model's parts" (spots: Spots, step: Scale, border: Borde
       edge = Segment { from: line[i - 1], to: line[i] }
       follows = replace(edit was_at_vertex, false)
       stretch = model.stretch_in(window, edge) else continue
-      Segment { from, to } = model.rounded(edge, stretch)
-      if from == to { continue }
+      path = model.path(edge, stretch, scene.square(id))
+      if path.size < 2 { continue }
       if edge.from.x == edge.to.x == window.right and not shows_right { continue }
       if edge.from.y == edge.to.y == window.bottom and not shows_bottom { continue }
 
       was_at_vertex = stretch.last.part == stretch.last.whole
-      var next =
-        part(i > 1 or stretch.first.part > 0, [from, to], i < line.size - 1 or not was_at_vertex)
+      var next = part(i > 1 or stretch.first.part > 0, path, i < line.size - 1 or not was_at_vertex)
       if follows and expected.pop() is some(before) {
-        next = part(before.is_start_artificial, before.points + [to], next.is_end_artificial)
+        next = part(before.is_start_artificial, before.points + path[1..], next.is_end_artificial)
       }
 
       expected.push(next)

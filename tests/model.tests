@@ -14,19 +14,20 @@ pub fn Fraction.is_below(self, other: Fraction) -> Bool {
 // The stretch of a segment that's in a rectangle.
 pub data Stretch { first: Fraction, last: Fraction }
 
-pub fn stretch_in(bounds: Bounds, segment: Segment) -> Stretch? {
+// How far inside each side the segment is, at its start and at its end.
+fn depths(bounds: Bounds, segment: Segment) -> [(Int, Int); 4] {
   Segment { from, to } = segment
-  var first = Fraction { part: 0, whole: 1 }, last = Fraction { part: 1, whole: 1 }
-
-  // How far inside each side the segment is, at its start and at its end.
-  depths = [
+  [
     (from.x - bounds.left, to.x - bounds.left),
     (bounds.right - from.x, bounds.right - to.x),
     (from.y - bounds.top, to.y - bounds.top),
     (bounds.bottom - from.y, bounds.bottom - to.y),
   ]
+}
 
-  for (start, end) in depths {
+pub fn stretch_in(bounds: Bounds, segment: Segment) -> Stretch? {
+  var first = Fraction { part: 0, whole: 1 }, last = Fraction { part: 1, whole: 1 }
+  for (start, end) in depths(bounds, segment) {
     if start < 0 and end < 0 { return none }
     meeting = Fraction { part: start.abs(), whole: (end - start).abs() }
     if start < 0 and first.is_below(meeting) { first = meeting }
@@ -59,6 +60,30 @@ pub fn rounded(segment: Segment, stretch: Stretch) -> Segment {
     from: at(nearest(from.x, to.x, stretch.first), nearest(from.y, to.y, stretch.first)),
     to: at(nearest(from.x, to.x, stretch.last), nearest(from.y, to.y, stretch.last)),
   }
+}
+
+// The vertices that a tile has for a stretch of an edge: its ends, and for a slanted edge, each
+// place where it meets the line of one of the square's sides. None is repeated.
+pub fn path(segment: Segment, stretch: Stretch, square: Bounds) -> List<Point> {
+  Segment { from, to } = segment
+  var stops: List<Fraction> = [stretch.first, stretch.last]
+  if from.x != to.x and from.y != to.y {
+    for (start, end) in depths(square, segment) {
+      meeting = Fraction { part: start.abs(), whole: (end - start).abs() }
+      if start * end < 0 and stretch.first.is_below(meeting) and meeting.is_below(stretch.last) {
+        stops.push(meeting)
+      }
+    }
+  }
+
+  stops.sort_with((a, b) => a.is_below(b))
+  var points = stops.map(stop => at(nearest(from.x, to.x, stop), nearest(from.y, to.y, stop)))
+  points.dedup()
+  points
+}
+
+pub fn edges_along(points: [Point]) -> List<Segment> {
+  List.filled_by(points.size - 1, i => Segment { from: points[i], to: points[i + 1] })
 }
 
 pub fn edges_of(ring: [Point]) -> List<Segment> {

@@ -50,15 +50,16 @@ fn lies_on(straight: Segment, edge: Segment) -> Bool {
   })
 }
 
-fn expect_true_flags(polygon: Polygon, original: [Segment], window: Bounds) {
-  // Each original edge that passes through the window is there once, as a real edge.
+fn expect_true_flags(polygon: Polygon, original: [Segment], window: Bounds, square: Bounds) {
+  // Each original edge that passes through the window is there once, as a run of real edges.
   var real = edges_where(polygon, false)
   for edge in original {
     if not model.enters(window, edge) { continue }
-    part = model.rounded(edge, model.stretch_in(window, edge) else panic("it enters"))
-    if part.from == part.to { continue }
-    found = real.find(part) else real.find(Segment { from: part.to, to: part.from })
-    real.remove(found else panic("the edge {part} is missing"))
+    stretch = model.stretch_in(window, edge) else panic("it enters")
+    for part in model.edges_along(model.path(edge, stretch, square)) {
+      found = real.find(part) else real.find(Segment { from: part.to, to: part.from })
+      real.remove(found else panic("the edge {part} is missing"))
+    }
   }
 
   // The rest run along the border, once, and are artificial just where the original has no edge.
@@ -97,10 +98,10 @@ fn expect_true_tiles(scene: Scene, rings: [List<Point>]) {
       .flat_map(ring => model.edges_of(scene.localize(id, ring)))
       .filter(edge => edge.from != edge.to)
     polygon = polygon_of(tiles, id)
-    expect_true_flags(polygon, original, window)
+    expect_true_flags(polygon, original, window, scene.square(id))
 
     real = edges_where(polygon, false)
-    stroked = polygon.outline().flat_map(path => copy model.edges_of(path)[..path.size - 1])
+    stroked = polygon.outline().flat_map(path => model.edges_along(path))
     expect stroked.size == real.size and Set.of(stroked) == Set.of(real)
 
     shown = real + edges_where(polygon, true)

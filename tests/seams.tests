@@ -1,5 +1,8 @@
 // Checks the vertices that a tile with a margin has where edges cross the sides of its square.
-import tileclip { Feature, Margin, Options, Piece, Point, Pyramid, Shape, Square }
+import random
+import tileclip { Feature, Margin, Options, Piece, Point, Pyramid, Shape, Square, Tile, TileId }
+import ../clip/geometry { Bounds, Segment }
+import ./drawings { Border, Scene, Spots, all_ids, piece_in }
 import ./model { at }
 
 // What each tile of level 1 shows of a shape. A ~ marks a line's artificial end, or follows a
@@ -75,5 +78,77 @@ test "a polygon's real edges have vertices at the border, and its outline stays 
   options = Options { max_zoom: 1, margin: :units(2), world: Square { side: 20 } }
   for tile in Pyramid.new([Feature { label: 0, shape }], options).tiles() {
     expect tile.features[0].piece is :polygon(polygon) and polygon.outline().size == 1
+  }
+}
+
+// The straight strokes that draw a tile's line, or its polygon's outline.
+fn strokes_in(tiles: [Tile<Int>], id: TileId) -> List<Segment> {
+  piece = piece_in(tiles, id) else return []
+  paths = match piece {
+    :point(_) => panic("a point isn't stroked")
+    :line(parts) => parts.map(part => part.points)
+    :polygon(polygon) => polygon.outline()
+  }
+
+  paths.flat_map(path => model.edges_along(path))
+}
+
+// What's seen of the strokes inside a square, in an order that ignores their directions.
+fn seen_in(square: Bounds, strokes: [Segment]) -> List<List<(Int, Int)>> {
+  var seen = List<List<(Int, Int)>>()
+  for stroke in strokes {
+    if not model.enters(square, stroke) { continue }
+
+    stretch = model.stretch_in(square, stroke) else panic("it enters")
+    Segment { from, to } = model.rounded(stroke, stretch)
+
+    // Hiding a margin rounds nothing, so the stroke has to pass through these very points.
+    expect passes_through(stroke, from) and passes_through(stroke, to)
+    seen.push([(from.x, from.y), (to.x, to.y)].sorted())
+  }
+
+  seen.sorted()
+}
+
+fn passes_through(stroke: Segment, p: Point) -> Bool {
+  model.stretch_in(Bounds { left: p.x, top: p.y, right: p.x, bottom: p.y }, stroke) is not none
+}
+
+type Scale = Int where 1 <= it <= 40
+
+// Tiles with no margin meet their neighbors, so tiles that look just like them do too.
+test "with its margin hidden, a tile is drawn as it is with no margin" (
+  spots: Spots,
+  step: Scale,
+  border: Border,
+) {
+  scene = Scene { step, margin: border.margin }
+  for shape in [Shape.line(scene.points(spots)), :polygon([scene.points(spots)])] {
+    tiles = scene.pyramid([shape]).tiles()
+    bare_tiles = Scene { step, margin: :units(0) }.pyramid([shape]).tiles()
+    for id in all_ids() {
+      (strokes, bare) = (strokes_in(tiles, id), strokes_in(bare_tiles, id))
+      expect seen_in(scene.square(id), strokes) == seen_in(scene.square(id), bare)
+
+      // This also covers the strokes that lie along the border.
+      for Segment { from, to } in bare {
+        expect strokes.any(stroke => passes_through(stroke, from) and passes_through(stroke, to))
+      }
+    }
+  }
+}
+
+test "a margin moves no slanted stroke in a world near the size limit" (seed: u32, border: Border) {
+  scene = Scene { step: 1 << 57, margin: border.margin }
+  Square { left, top, side } = scene.world()
+  var rng = random.new(seed)
+  points = List.filled_by(4, _ => at(left + rng.below(side), top + rng.below(side)))
+  for shape in [Shape.line(points), :polygon([points])] {
+    tiles = scene.pyramid([shape]).tiles()
+    bare_tiles = Scene { ..scene, margin: :units(0) }.pyramid([shape]).tiles()
+    for id in all_ids() {
+      slanted = strokes_in(bare_tiles, id).filter(s => s.from.x != s.to.x and s.from.y != s.to.y)
+      expect Set.of(strokes_in(tiles, id)).has_all(Set.of(slanted))
+    }
   }
 }
