@@ -67,6 +67,11 @@ A tile has its `id`, its `square`, its `margin` and its `features`, in their ori
 
 Each cut is worked out from the original edge and rounded once, so errors don't grow with depth.
 
+**With a margin, slanted edges gain vertices,** so that neighbors meet exactly where they would with no margin. A line, or a polygon's real edge, has a vertex wherever it crosses a side of the tile's square, or that side's continuation through the margin, even if the shape isn't cut at all. In a tile of side 10 with a margin of 5, the line (7,2) (13,5) comes back as (7,2) (10,4) (13,5).
+- Each is the original edge's true crossing, rounded as a cut is. They come in the edge's order, and one that rounds to the same place as the vertex beside it isn't repeated.
+- They aren't cuts: they split no line into parts, and make no end or edge artificial.
+- Level, upright and artificial edges gain none.
+
 ## How sure it is
 **Proved,** for calls that don't overflow (proved.stet and clip/geometry.stet):
 - With no margin, tile 0/0/0 owns every point of the world, and each point that a tile owns is owned by exactly one of its quarters.

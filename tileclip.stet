@@ -145,7 +145,7 @@ fn Pyramid.cut(self, node: Node) -> Tile<Label>? {
   Cell { id, square, .. } = node.cell
   var features = List<TileFeature<Label>>()
   for share in node.shares {
-    piece = @sources[share.feature].clip(share, node.window, square.top_left()) else continue
+    piece = @sources[share.feature].clip(share, node.window) else continue
     features.push(TileFeature { index: share.feature, label: @labels[share.feature], piece })
   }
 

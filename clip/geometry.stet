@@ -212,6 +212,28 @@ pub fn Bounds.first_point_of(self, segment: Segment) -> Point {
   if (turn < 0) == is_on_main_diagonal { segment.at_x(x) } else { segment.at_y(y) }
 }
 
+// Returns a segment's seam points: the places in the rectangle at which it reaches the line of one
+// of the square's sides. They're rounded as cuts are, in the segment's order, and not repeated. A
+// level or upright segment has none, since rounding can't move it.
+pub fn Bounds.seam_points(self, square: Bounds, segment: Segment) -> List<Point> {
+  Segment { from, to } = segment
+  if from.x == to.x or from.y == to.y { return [] }
+
+  var points = List<Point>()
+  for x in [square.left, square.right] {
+    if Bounds { ..self, left: x, right: x }.is_touched_by(segment) { points.push(segment.at_x(x)) }
+  }
+
+  for y in [square.top, square.bottom] {
+    if Bounds { ..self, top: y, bottom: y }.is_touched_by(segment) { points.push(segment.at_y(y)) }
+  }
+
+  // Rounding never makes x or y go backward, so this is the order of the true crossings.
+  points.sort_by(point => (point.x - from.x).abs() + (point.y - from.y).abs())
+  points.dedup()
+  points
+}
+
 // The turn to a corner says on which side of it the line crosses the two lines through the corner.
 // If the turn is zero, both crossings are at the corner.
 proof fn crossings_near_corner(segment: Segment, x: Int, y: Int, turn: Int) {

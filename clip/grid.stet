@@ -75,10 +75,11 @@ pub fn Cell.quarter(self, quarter: Quarter) -> Cell {
 
 // What a tile shows: its square and its margin. Without a margin, its right and bottom borders
 // belong to its neighbors, if it has any there.
-pub data Window { bounds: Bounds, owns_right: Bool, owns_bottom: Bool }
+pub data Window { square: Bounds, bounds: Bounds, owns_right: Bool, owns_bottom: Bool }
 
 pub fn Cell.window(self, margin: Int) -> Window {
-  Bounds { left, top, right, bottom } = @square.bounds()
+  square = @square.bounds()
+  Bounds { left, top, right, bottom } = square
   bounds = Bounds {
     left: left - margin,
     top: top - margin,
@@ -87,6 +88,7 @@ pub fn Cell.window(self, margin: Int) -> Window {
   }
 
   Window {
+    square,
     bounds,
     owns_right: @is_last_column or margin > 0,
     owns_bottom: @is_last_row or margin > 0,
@@ -104,4 +106,11 @@ pub fn Window.disowns_line_of(self, segment: Segment) -> Bool {
   Segment { from, to } = segment
   (from.x == to.x == @bounds.right and not @owns_right)
     or (from.y == to.y == @bounds.bottom and not @owns_bottom)
+}
+
+// The vertices that an edge needs in order to meet itself in the neighboring tiles. Each tile
+// rounds its cuts at the rim of its own margin, so a straight stroke between them would pass the
+// common border at a different place in each. With no margin, the cuts are those vertices.
+pub fn Window.seam_points(self, edge: Segment) -> List<Point> {
+  if @bounds == @square { [] } else { @bounds.seam_points(@square, edge) }
 }

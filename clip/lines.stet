@@ -7,7 +7,8 @@ import ./grid { Window }
 pub data LinePart { points: List<Point>, is_start_artificial: Bool, is_end_artificial: Bool }
 
 // `edges` are the line's edges that touch the window, in order.
-pub fn clip(vertices: [Point], edges: [Int], window: Window, origin: Point) -> List<LinePart> {
+pub fn clip(vertices: [Point], edges: [Int], window: Window) -> List<LinePart> {
+  origin = window.square.top_left()
   var parts = List<LinePart>()
 
   // The vertex at which the last part ends, unless it ends between two.
@@ -24,6 +25,10 @@ pub fn clip(vertices: [Point], edges: [Int], window: Window, origin: Point) -> L
     }
 
     edit part = parts[parts.size - 1]
+    for point in window.seam_points(edge) {
+      if point != shown.from and point != shown.to { part.points.push(point.relative_to(origin)) }
+    }
+
     part.points.push(shown.to.relative_to(origin))
     open_end = if window.bounds.has(edge.to) { index + 1 } else { none }
     part.is_end_artificial = open_end != vertices.size - 1

@@ -1,5 +1,6 @@
 // Cuts a polygon into the rings that a window shows.
 import ./geometry { Bounds, Point, Segment }
+import ./grid { Window }
 import ./rim { Passage, Rim, Vertex }
 
 // Fill the rings together, by the even-odd rule. A ring doesn't repeat its first vertex.
@@ -51,14 +52,9 @@ type Strand { points: List<Point>, first: Segment, last: Segment }
 
 // `edges` are the polygon's edges that touch the window, in order. Returns none if the window shows
 // nothing of the polygon.
-pub fn Rings.clip(
-  self,
-  edges: [Int],
-  is_corner_inside: Bool,
-  bounds: Bounds,
-  origin: Point,
-) -> Polygon? {
-  (strands, outline) = trace_edges(@vertices, edges, bounds)
+pub fn Rings.clip(self, edges: [Int], is_corner_inside: Bool, window: Window) -> Polygon? {
+  bounds = window.bounds
+  (strands, outline) = trace_edges(@vertices, edges, window)
   fills_tile = strands.is_empty() and is_corner_inside
   (open, closed) = join_at_ring_starts(strands, bounds)
 
@@ -70,7 +66,7 @@ pub fn Rings.clip(
   }
 
   for strand in closed { rings.push(strand.points.map(point => real(point))) }
-  for edit ring in rings { tidy(edit ring, origin) }
+  for edit ring in rings { tidy(edit ring, window.square.top_left()) }
   rings.retain(ring => not ring.is_empty())
   if rings.is_empty() { none } else { Polygon { rings, fills_tile } }
 }
@@ -78,7 +74,8 @@ pub fn Rings.clip(
 fn real(point: Point) -> Vertex { Vertex { point, is_edge_artificial: false } }
 
 // Returns the strands, and the parts of edges that lie along the border.
-fn trace_edges(vertices: [Point], edges: [Int], bounds: Bounds) -> (List<Strand>, List<Segment>) {
+fn trace_edges(vertices: [Point], edges: [Int], window: Window) -> (List<Strand>, List<Segment>) {
+  bounds = window.bounds
   var strands = List<Strand>(), outline = List<Segment>()
 
   // The vertex at which the last strand ends, unless it ends on the border.
@@ -96,6 +93,7 @@ fn trace_edges(vertices: [Point], edges: [Int], bounds: Bounds) -> (List<Strand>
     }
 
     edit strand = strands[strands.size - 1]
+    for point in window.seam_points(edge) { strand.points.push(point) }
     strand.points.push(part.to)
     strand.last = edge
     open_end = if bounds.has_off_border(edge.to) { index + 1 } else { none }

@@ -91,15 +91,17 @@ fn touching(vertices: [Point], edges: [Int], bounds: Bounds) -> List<Int> {
 }
 
 // Returns none if the window shows nothing of the shape, as when that only touches its border.
-pub fn Source.clip(self, share: Share, window: Window, origin: Point) -> Piece? {
+pub fn Source.clip(self, share: Share, window: Window) -> Piece? {
   match self {
-    :point(point) => if window.owns(point) { :point(point.relative_to(origin)) } else { none }
+    :point(point) => {
+      if window.owns(point) { :point(point.relative_to(window.square.top_left())) } else { none }
+    }
     :line(vertices) => {
-      parts = lines.clip(vertices, share.edges, window, origin)
+      parts = lines.clip(vertices, share.edges, window)
       if parts.is_empty() { none } else { :line(parts) }
     }
     :polygon(rings) => {
-      polygon = try rings.clip(share.edges, share.is_corner_inside, window.bounds, origin)
+      polygon = try rings.clip(share.edges, share.is_corner_inside, window)
       :polygon(polygon)
     }
   }

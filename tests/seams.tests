@@ -81,6 +81,16 @@ test "a polygon's real edges have vertices at the border, and its outline stays 
   }
 }
 
+test "it's the true crossing that has to be in the margin, wherever the cuts are rounded to" {
+  // This crosses x = 10 at y = 13.3. At y = 12, where the upper margins end, x is 9.8.
+  line = Shape.line([at(8, 0), at(11, 20)])
+  expect sketches(line, :units(2))[0] == "1/0/0: (8,0) (10,10) (10,12)~"
+  expect sketches(line, :units(2))[2] == "1/0/1: ~(9,-2) (10,0) (10,3) (11,10)"
+
+  // At y = 15 it has crossed, though the cut is rounded back onto the border.
+  expect sketches(line, :units(5))[0] == "1/0/0: (8,0) (10,10) (10,13) (10,15)~"
+}
+
 // The straight strokes that draw a tile's line, or its polygon's outline.
 fn strokes_in(tiles: [Tile<Int>], id: TileId) -> List<Segment> {
   piece = piece_in(tiles, id) else return []
