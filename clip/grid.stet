@@ -112,5 +112,9 @@ pub fn Window.disowns_line_of(self, segment: Segment) -> Bool {
 // rounds its cuts at the rim of its own margin, so a straight stroke between them would pass the
 // common border at a different place in each. With no margin, the cuts are those vertices.
 pub fn Window.seam_points(self, edge: Segment) -> List<Point> {
-  if @bounds == @square { [] } else { @bounds.seam_points(@square, edge) }
+  if @bounds == @square { return [] }
+
+  // Most edges are well inside their tile, and this spares them the exact tests.
+  if @square.has_off_border(edge.from) and @square.has_off_border(edge.to) { return [] }
+  @bounds.seam_points(@square, edge)
 }
