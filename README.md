@@ -77,9 +77,10 @@ Each cut is worked out from the original edge and rounded once, so errors don't 
 - With no margin, tile 0/0/0 owns every point of the world, and each point that a tile owns is owned by exactly one of its quarters.
 - When a segment crosses the common border of two tiles with no margin, it's found to touch both, and its part in one ends at exactly the point where its part in the other begins.
 - Where a segment comes into a tile across a side, the cut is the true crossing, rounded to the nearest unit.
+- With a margin, when a slanted segment crosses the common border of two tiles, a vertex is worked out for both at exactly the point where they'd meet with no margin. The search for such vertices finds each true crossing of the square's sides and their continuations, rounded, and nothing else.
 
-**Only tested:** that the pyramid hands each shape down to the right tiles, and everything that's built from the clipped segments: line parts, rings, flags, full tiles and local coordinates. The tests compare every tile of generated drawings, including polygons that cross themselves or run along borders, with a plain model in exact fractions.
+**Only tested:** that the pyramid hands each shape down to the right tiles, and everything that's built from the clipped segments: line parts, rings, flags, full tiles and local coordinates. That includes putting a margin's extra vertices into lines and rings, in order and without repeats. The tests compare every tile of generated drawings, including polygons that cross themselves or run along borders, with a plain model in exact fractions. They also check that a tile with its margin hidden has the strokes that it has with no margin.
 
 **Checked at run time:** the options and coordinates, when a pyramid is made. Those limits are meant to rule out overflow, which is tested at their extremes, and would panic and not give a wrong tile.
 
-test/large.stet cuts drawings of a million vertices. Eleven levels, with up to a million tiles, took 1 to 2 seconds on one core.
+test/large.stet cuts drawings of a million vertices, with and without a margin. Eleven levels, with up to a million tiles, took 1 to 3 seconds on one core.

@@ -1,6 +1,6 @@
 // Laws that compare several calls. This file is only here for its proofs, and users can't import
 // it.
-import ./clip/geometry { Bounds, Crossing, Point, Segment }
+import ./clip/geometry { Bounds, Point, Segment, rounds_one_way }
 import ./clip/grid { Cell, Square }
 
 // With no margin, tile 0/0/0 has every point of the world, even one on its border.
@@ -56,10 +56,41 @@ pub fn agree_one_above_the_other(north: Bounds, south: Bounds, segment: Segment)
   }
 }
 
-proof fn rounds_one_way(crossing: Crossing) {
-  claim every m: Int {
-    every n: Int {
-      if crossing.rounds_to(m) and crossing.rounds_to(n) { m == n }
-    }
-  }
+// With a margin, two tiles both have a seam point just where a slanted segment would pass from one
+// to the other with no margin.
+pub fn share_a_seam_side_by_side(west: Cell, east: Cell, margin: Int, segment: Segment) -> Bool {
+  spec a = west.square
+  spec b = east.square
+
+  proved require margin > 0, segment.is_slanted()
+  proved require a.side > 0, a.side == b.side, a.top == b.top, a.left + a.side == b.left
+  proved require segment.across_x(b.left).is_within(b.top, b.top + b.side)
+  claim result
+
+  proof rounds_one_way(segment.across_x(b.left))
+  bare = east.window(0).bounds.clip(segment)
+  meeting = if segment.from.x < segment.to.x { bare.from } else { bare.to }
+  west.window(margin).seam_points(segment).has(meeting)
+    and east.window(margin).seam_points(segment).has(meeting)
+}
+
+pub fn share_a_seam_one_above_the_other(
+  north: Cell,
+  south: Cell,
+  margin: Int,
+  segment: Segment,
+) -> Bool {
+  spec a = north.square
+  spec b = south.square
+
+  proved require margin > 0, segment.is_slanted()
+  proved require a.side > 0, a.side == b.side, a.left == b.left, a.top + a.side == b.top
+  proved require segment.across_y(b.top).is_within(b.left, b.left + b.side)
+  claim result
+
+  proof rounds_one_way(segment.across_y(b.top))
+  bare = south.window(0).bounds.clip(segment)
+  meeting = if segment.from.y < segment.to.y { bare.from } else { bare.to }
+  north.window(margin).seam_points(segment).has(meeting)
+    and south.window(margin).seam_points(segment).has(meeting)
 }

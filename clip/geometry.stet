@@ -62,6 +62,14 @@ pub spec fn Crossing.is_within(self, low: Int, high: Int) -> Bool {
 
 pub spec fn Crossing.rounds_to(self, n: Int) -> Bool { is_rounded(n, @numerator, @denominator) }
 
+pub proof fn rounds_one_way(crossing: Crossing) {
+  claim every m: Int {
+    every n: Int {
+      if crossing.rounds_to(m) and crossing.rounds_to(n) { m == n }
+    }
+  }
+}
+
 // Returns the v at which the line from (u0, v0) to (u1, v1) reaches u, as the nearest integer. A
 // half goes up, and not away from zero or from the start, so that the answer doesn't depend on the
 // line's direction or on where the drawing's origin is.
@@ -216,22 +224,63 @@ pub fn Bounds.first_point_of(self, segment: Segment) -> Point {
 // of the square's sides. They're rounded as cuts are, in the segment's order, and not repeated. A
 // level or upright segment has none, since rounding can't move it.
 pub fn Bounds.seam_points(self, square: Bounds, segment: Segment) -> List<Point> {
+  require @left <= @right, @top <= @bottom
+
+  // No crossing is missed, and none is made up.
+  claim every point: Point { result.has(point) == @is_seam_point(square, segment, point) }
+
   Segment { from, to } = segment
   if from.x == to.x or from.y == to.y { return [] }
 
   var points = List<Point>()
-  for x in [square.left, square.right] {
-    if Bounds { ..self, left: x, right: x }.is_touched_by(segment) { points.push(segment.at_x(x)) }
-  }
-
-  for y in [square.top, square.bottom] {
-    if Bounds { ..self, top: y, bottom: y }.is_touched_by(segment) { points.push(segment.at_y(y)) }
-  }
+  if @crossing_of_x(segment, square.left) is some(point) { points.push(point) }
+  if @crossing_of_x(segment, square.right) is some(point) { points.push(point) }
+  if @crossing_of_y(segment, square.top) is some(point) { points.push(point) }
+  if @crossing_of_y(segment, square.bottom) is some(point) { points.push(point) }
+  prove every point: Point { points.has(point) == @is_seam_point(square, segment, point) }
 
   // Rounding never makes x or y go backward, so this is the order of the true crossings.
   points.sort_by(point => (point.x - from.x).abs() + (point.y - from.y).abs())
   points.dedup()
   points
+}
+
+fn Bounds.crossing_of_x(self, segment: Segment, x: Int) -> Point? {
+  proved require @top <= @bottom, segment.is_slanted()
+  claim every point: Point { (result == point) == @has_crossing_of_x(segment, x, point) }
+
+  proof rounds_one_way(segment.across_x(x))
+  if Bounds { ..self, left: x, right: x }.is_touched_by(segment) { segment.at_x(x) } else { none }
+}
+
+fn Bounds.crossing_of_y(self, segment: Segment, y: Int) -> Point? {
+  proved require @left <= @right, segment.is_slanted()
+  claim every point: Point { (result == point) == @has_crossing_of_y(segment, y, point) }
+
+  proof rounds_one_way(segment.across_y(y))
+  if Bounds { ..self, top: y, bottom: y }.is_touched_by(segment) { segment.at_y(y) } else { none }
+}
+
+pub spec fn Segment.is_slanted(self) -> Bool { @from.x != @to.x and @from.y != @to.y }
+
+spec fn Bounds.is_seam_point(self, square: Bounds, segment: Segment, point: Point) -> Bool {
+  is_crossing = @has_crossing_of_x(segment, square.left, point)
+    or @has_crossing_of_x(segment, square.right, point)
+    or @has_crossing_of_y(segment, square.top, point)
+    or @has_crossing_of_y(segment, square.bottom, point)
+  segment.is_slanted() and is_crossing
+}
+
+// Whether the segment crosses an upright line between the rectangle's top and bottom, at a place
+// that rounds to the point.
+spec fn Bounds.has_crossing_of_x(self, segment: Segment, x: Int, point: Point) -> Bool {
+  exact = segment.across_x(x)
+  exact.is_within(@top, @bottom) and point.x == x and exact.rounds_to(point.y)
+}
+
+spec fn Bounds.has_crossing_of_y(self, segment: Segment, y: Int, point: Point) -> Bool {
+  exact = segment.across_y(y)
+  exact.is_within(@left, @right) and point.y == y and exact.rounds_to(point.x)
 }
 
 // The turn to a corner says on which side of it the line crosses the two lines through the corner.
