@@ -67,7 +67,6 @@ pub fn share_a_seam_side_by_side(west: Cell, east: Cell, margin: Int, segment: S
   proved require segment.across_x(b.left).is_within(b.top, b.top + b.side)
   claim result
 
-  proof rounds_one_way(segment.across_x(b.left))
   bare = east.window(0).bounds.clip(segment)
   meeting = if segment.from.x < segment.to.x { bare.from } else { bare.to }
   west.window(margin).seam_points(segment).has(meeting)
@@ -88,7 +87,6 @@ pub fn share_a_seam_one_above_the_other(
   proved require segment.across_y(b.top).is_within(b.left, b.left + b.side)
   claim result
 
-  proof rounds_one_way(segment.across_y(b.top))
   bare = south.window(0).bounds.clip(segment)
   meeting = if segment.from.y < segment.to.y { bare.from } else { bare.to }
   north.window(margin).seam_points(segment).has(meeting)
