@@ -191,6 +191,7 @@ test "rings keep their direction, so nonzero filling works too" (columns: Column
   is_reversed = each(false, true)
   expect_same_winding(scene, [ring], is_reversed)
   expect_same_winding(scene, [ring.reversed(), scene.points(frame)], is_reversed)
+  expect_same_winding(Scene { ..scene, margin: :fraction(1, 2) }, [ring], is_reversed)
 }
 
 test "rings keep their direction when a hole is flush with the outer ring" {

@@ -91,6 +91,13 @@ test "it's the true crossing that has to be in the margin, wherever the cuts are
   expect sketches(line, :units(5))[0] == "1/0/0: (8,0) (10,10) (10,13) (10,15)~"
 }
 
+test "a sliver keeps its order when a rounded crossing moves one edge past another" {
+  // The first edge passes just above (9,4), and then just below it, with a margin or without.
+  sliver = Shape.polygon([[at(2, 0), at(18, 9), at(9, 4)]])
+  expect sketches(sliver, :units(0))[0] == "1/0/0: (2,0) (10,5) (9,4)"
+  expect sketches(sliver, :units(10))[0] == "1/0/0: (2,0) (10,5) (18,9) (10,5) (9,4)"
+}
+
 // The straight strokes that draw a tile's line, or its polygon's outline.
 fn strokes_in(tiles: [Tile<Int>], id: TileId) -> List<Segment> {
   piece = piece_in(tiles, id) else return []
