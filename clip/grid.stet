@@ -95,6 +95,8 @@ pub fn Cell.window(self, margin: Int) -> Window {
   }
 }
 
+pub fn Window.has_margin(self) -> Bool { @bounds.left < @square.left }
+
 pub fn Window.owns(self, point: Point) -> Bool {
   @bounds.has(point)
     and (point.x < @bounds.right or @owns_right)
@@ -110,10 +112,9 @@ pub fn Window.disowns_line_of(self, segment: Segment) -> Bool {
 
 // The vertices that an edge needs in order to meet itself in the neighboring tiles. Each tile
 // rounds its cuts at the rim of its own margin, so a straight stroke between them would pass the
-// common border at a different place in each. With no margin, the cuts are those vertices.
+// common border at a different place in each. With no margin they're just the cuts, so callers skip
+// this.
 pub fn Window.seam_points(self, edge: Segment) -> List<Point> {
-  if @bounds == @square { return [] }
-
   // Most edges are well inside their tile, and this spares them the exact tests.
   if @square.has_off_border(edge.from) and @square.has_off_border(edge.to) { return [] }
   @bounds.seam_points(@square, edge)

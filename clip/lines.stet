@@ -25,8 +25,10 @@ pub fn clip(vertices: [Point], edges: [Int], window: Window) -> List<LinePart> {
     }
 
     edit part = parts[parts.size - 1]
-    for point in window.seam_points(edge) {
-      if point != shown.from and point != shown.to { part.points.push(point.relative_to(origin)) }
+    if window.has_margin() {
+      for point in window.seam_points(edge) {
+        if point != shown.from and point != shown.to { part.points.push(point.relative_to(origin)) }
+      }
     }
 
     part.points.push(shown.to.relative_to(origin))

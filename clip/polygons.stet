@@ -93,7 +93,7 @@ fn trace_edges(vertices: [Point], edges: [Int], window: Window) -> (List<Strand>
     }
 
     edit strand = strands[strands.size - 1]
-    for point in window.seam_points(edge) { strand.points.push(point) }
+    if window.has_margin() { strand.points.append(window.seam_points(edge)) }
     strand.points.push(part.to)
     strand.last = edge
     open_end = if bounds.has_off_border(edge.to) { index + 1 } else { none }
