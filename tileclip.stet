@@ -133,9 +133,8 @@ fn Pyramid.narrow(self, node: Node, cell: Cell) -> Node {
   claim result.cell == cell
 
   window = @layout.window_of(cell)
-  shares = node.shares.filter_map(share => {
-    @sources[share.feature].narrow(share, node.window.bounds, window.bounds)
-  })
+  shares =
+    node.shares.filter_map(share => { @sources[share.feature].narrow(share, node.window, window) })
 
   Node { cell, window, shares }
 }

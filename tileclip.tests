@@ -47,6 +47,26 @@ test "a walk can skip what's below a tile, and stop" {
   expect seen == ["1/0/0", "1/1/0", "2/2/0", "2/3/0", "2/2/1"]
 }
 
+// A visitor never sees an empty tile, so it can't skip the 2^60 that are below it along a border.
+test "a walk doesn't go down through empty tiles that a shape only borders" {
+  half = 1 << 60
+  (shape, margin) = each(
+    (Shape.polygon([[at(0, -half), at(half, 0), at(0, half)]]), 0),
+    (Shape.line([at(0, -half), at(0, half)]), 0),
+    (Shape.line([at(half / 2, 0), at(half, 0)]), half / 2),
+  )
+
+  world = Square { left: -half, top: -half, side: 2 * half }
+  options = Options { min_zoom: 1, max_zoom: 61, margin: :units(margin), world }
+  var seen = List<Text>()
+  Pyramid.new([Feature { label: 0, shape }], options).walk(tile => {
+    seen.push("{tile.id}")
+    :skip
+  })
+
+  expect seen == ["1/1/0", "1/1/1"]
+}
+
 type DiskFull {}
 
 test "a visitor's failure ends the walk" {

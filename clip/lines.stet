@@ -39,6 +39,10 @@ pub fn clip(vertices: [Point], edges: [Int], window: Window) -> List<LinePart> {
   parts
 }
 
+pub fn shows_any(vertices: [Point], edges: [Int], window: Window) -> Bool {
+  edges.any(index => shown_part(window, Segment.in_path(vertices, index)) is not none)
+}
+
 fn shown_part(window: Window, edge: Segment) -> Segment? {
   if edge.from == edge.to {
     return if window.owns(edge.from) { edge } else { none }

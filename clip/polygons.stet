@@ -46,6 +46,10 @@ pub fn Rings.new(take vertices: List<Point>, edges: [Int]) -> Rings {
   Rings { vertices, is_clockwise: area >= 0 }
 }
 
+pub fn Rings.enters(self, edges: [Int], bounds: Bounds) -> Bool {
+  edges.any(index => bounds.is_entered_by(Segment.in_path(@vertices, index)))
+}
+
 // An unbroken part of a ring that stays off the window's border, except perhaps at its ends.
 // `first` and `last` are the original edges that it begins and ends on.
 type Strand { points: List<Point>, first: Segment, last: Segment }

@@ -67,20 +67,24 @@ fn without_repeats(points: [Point]) -> List<Point> {
   kept
 }
 
-// Narrows the share of one window to another that's inside it. Returns none if nothing of it is
-// left.
-pub fn Source.narrow(self, share: Share, outer: Bounds, inner: Bounds) -> Share? {
+// Narrows the share of one window to another that's inside it. Returns none if nothing of it can
+// show there, even if it touches the border. Otherwise a walk would follow that border down through
+// every level, in empty tiles that its visitor can't skip.
+pub fn Source.narrow(self, share: Share, outer: Window, inner: Window) -> Share? {
+  bounds = inner.bounds
   match self {
-    :point(point) => if inner.has(point) { share } else { none }
+    :point(point) => if inner.owns(point) { share } else { none }
     :line(vertices) => {
-      edges = touching(vertices, share.edges, inner)
-      if edges.is_empty() { none } else { Share { feature: share.feature, edges } }
+      edges = touching(vertices, share.edges, bounds)
+      if not lines.shows_any(vertices, edges, inner) { return none }
+      Share { feature: share.feature, edges }
     }
     :polygon(rings) => {
-      edges = touching(rings.vertices, share.edges, inner)
-      has_changed = parity.differs(rings.vertices, share.edges, outer.top_left(), inner.top_left())
+      edges = touching(rings.vertices, share.edges, bounds)
+      has_changed =
+        parity.differs(rings.vertices, share.edges, outer.bounds.top_left(), bounds.top_left())
       is_corner_inside = share.is_corner_inside != has_changed
-      if edges.is_empty() and not is_corner_inside { return none }
+      if not (is_corner_inside or rings.enters(edges, bounds)) { return none }
       Share { feature: share.feature, edges, is_corner_inside }
     }
   }
