@@ -1,4 +1,4 @@
-import ../tests/model { at }
+import ../tests/model { Sample, at }
 
 type Small = Int where 0 <= it <= 4
 
@@ -8,8 +8,8 @@ test "two probes differ exactly when the model has one inside" (spots: [(Small, 
   edges = List.filled_by(ring.size, index => index)
   corners = List.filled_by(36, i => at(i % 6 - 1, i / 6 - 1))
   inside = corners.map(corner => {
-    probe = at(corner.x * 1000 + 1, corner.y * 1000 + 30)
-    model.winding(model.edges_of(ring), probe, 1000) % 2 != 0
+    probe = Sample { x: corner.x * 1000 + 1, y: corner.y * 1000 + 30, scale: 1000 }
+    model.winding(model.edges_of(ring), probe) % 2 != 0
   })
 
   for i, start in corners {

@@ -1,6 +1,7 @@
+import random
 import tileclip { Feature, LinePart, Options, Piece, Point, Pyramid, Square, Tile, TileId }
 import ../clip/geometry { Segment }
-import ./drawings { Border, Scene, Spots, all_ids, max_zoom, piece_in }
+import ./drawings { Border, Depth, Scene, Spots, max_zoom, piece_in }
 import ./model { at }
 
 // The parts of a line in one of the four tiles, of side 10, that make up a world.
@@ -53,12 +54,22 @@ type Scale = Int where 1 <= it <= 5
 
 test "each tile has the model's parts" (spots: Spots, step: Scale, border: Border) {
   scene = Scene { step, margin: border.margin }
-  var points = scene.points(spots)
-  tiles = scene.pyramid([:line(points)]).tiles()
+  expect_model_parts(scene, scene.points(spots))
+}
+
+test "so do the tiles of the deepest levels" (seed: u32, depth: Depth, border: Border) {
+  set_time_limit(120s)
+  var rng = random.new(seed)
+  scene = Scene.deep(depth, border.margin, edit rng)
+  expect_model_parts(scene, scene.scatter(8, edit rng))
+}
+
+fn expect_model_parts(scene: Scene, take points: List<Point>) {
+  tiles = scene.tiles([:line(points)])
   points.dedup()
   if points.size < 2 { return }
 
-  for id in all_ids() {
+  for id in scene.ids() {
     window = scene.window(id)
     line = scene.localize(id, points)
     (shows_right, shows_bottom) =

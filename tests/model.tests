@@ -1,5 +1,5 @@
 // A slow, plain version of clipping, which the tests compare the package with. It works in exact
-// fractions, suits only small numbers, and shares no code with the package.
+// fractions, even in the largest world, and shares no code with the package.
 import ../clip/geometry { Bounds, Point, Segment }
 
 pub fn at(x: Int, y: Int) -> Point { Point { x, y } }
@@ -8,7 +8,7 @@ pub fn at(x: Int, y: Int) -> Point { Point { x, y } }
 pub data Fraction { part: Int, whole: Int }
 
 pub fn Fraction.is_below(self, other: Fraction) -> Bool {
-  @part * other.whole < other.part * @whole
+  i128(@part) * other.whole < i128(other.part) * @whole
 }
 
 // The stretch of a segment that's in a rectangle.
@@ -38,20 +38,23 @@ pub fn stretch_in(bounds: Bounds, segment: Segment) -> Stretch? {
 }
 
 // Whether a segment has a point that's in a rectangle and off its border. If it has one, the middle
-// of its stretch is one.
+// of its stretch is one, and that's on a side only if both ends are.
 pub fn enters(bounds: Bounds, segment: Segment) -> Bool {
   Stretch { first, last } = stretch_in(bounds, segment) else return false
-  part = first.part * last.whole + last.part * first.whole
-  whole = 2 * first.whole * last.whole
-  x = segment.from.x * (whole - part) + segment.to.x * part
-  y = segment.from.y * (whole - part) + segment.to.y * part
-  bounds.left * whole < x < bounds.right * whole and bounds.top * whole < y < bounds.bottom * whole
+  depths(bounds, segment).all(((start, end)) => {
+    scaled(start, end, first) > 0 or scaled(start, end, last) > 0
+  })
+}
+
+// The number that's a fraction of the way from one to another, times the fraction's `whole`.
+fn scaled(start: Int, end: Int, along: Fraction) -> i128 {
+  i128(start) * (along.whole - along.part) + i128(end) * along.part
 }
 
 fn nearest(start: Int, end: Int, along: Fraction) -> Int {
-  scaled = start * (along.whole - along.part) + end * along.part
-  below = scaled.floor_div(along.whole)
-  if 2 * (scaled - below * along.whole) >= along.whole { below + 1 } else { below }
+  exact = scaled(start, end, along)
+  below = exact.floor_div(along.whole)
+  Int(if 2 * (exact - below * along.whole) >= along.whole { below + 1 } else { below })
 }
 
 pub fn rounded(segment: Segment, stretch: Stretch) -> Segment {
@@ -70,7 +73,8 @@ pub fn path(segment: Segment, stretch: Stretch, square: Bounds) -> List<Point> {
   if from.x != to.x and from.y != to.y {
     for (start, end) in depths(square, segment) {
       meeting = Fraction { part: start.abs(), whole: (end - start).abs() }
-      if start * end < 0 and stretch.first.is_below(meeting) and meeting.is_below(stretch.last) {
+      is_crossed = start.sign() * end.sign() < 0
+      if is_crossed and stretch.first.is_below(meeting) and meeting.is_below(stretch.last) {
         stops.push(meeting)
       }
     }
@@ -90,13 +94,35 @@ pub fn edges_of(ring: [Point]) -> List<Segment> {
   List.filled_by(ring.size, i => Segment { from: ring[i], to: ring[(i + 1) % ring.size] })
 }
 
-// How many times the edges go clockwise around the place (sample.x / scale, sample.y / scale),
-// which mustn't be on any of them. It's inside them by the even-odd rule if that's odd.
-pub fn winding(edges: [Segment], sample: Point, scale: Int) -> Int {
+// The place (x / scale, y / scale).
+pub data Sample { x: i128, y: i128, scale: i128 }
+
+fn Sample.offset_to(self, point: Point) -> Sample {
+  Sample { ..self, x: @scale * point.x - @x, y: @scale * point.y - @y }
+}
+
+// Twice the area that an edge sweeps clockwise around the sample, times the scale.
+fn Sample.swept_by(self, edge: Segment) -> i128 {
+  start = @offset_to(edge.from)
+  start.x * (edge.to.y - edge.from.y) - start.y * (edge.to.x - edge.from.x)
+}
+
+// Whether some point of the edge is within half a unit of the sample, in both x and y.
+pub fn Sample.is_near(self, edge: Segment) -> Bool {
+  (a, b, half) = (@offset_to(edge.from), @offset_to(edge.to), @scale / 2)
+  length = (edge.to.x - edge.from.x).abs() + (edge.to.y - edge.from.y).abs()
+  min(a.x, b.x) <= half
+    and max(a.x, b.x) >= -half
+    and min(a.y, b.y) <= half
+    and max(a.y, b.y) >= -half
+    and @swept_by(edge).abs() <= half * length
+}
+
+// How many times the edges go clockwise around a sample, which mustn't be on any of them. It's
+// inside them by the even-odd rule if that's odd.
+pub fn winding(edges: [Segment], sample: Sample) -> Int {
   edges.sum(edge => {
-    a = at(edge.from.x * scale - sample.x, edge.from.y * scale - sample.y)
-    b = at(edge.to.x * scale - sample.x, edge.to.y * scale - sample.y)
-    area = a.x * b.y - a.y * b.x
+    (a, b, area) = (sample.offset_to(edge.from), sample.offset_to(edge.to), sample.swept_by(edge))
     Int(a.y <= 0 < b.y and area > 0) - Int(b.y <= 0 < a.y and area < 0)
   })
 }

@@ -1,5 +1,8 @@
-import tileclip { Feature, Options, Piece, Pyramid, Shape, Square, Tile, TileFeature, TileId }
-import ./drawings { Border, Scene, Spots, all_ids, max_zoom, piece_in }
+import random
+import tileclip {
+  Feature, Options, Piece, Point, Pyramid, Shape, Square, Tile, TileFeature, TileId,
+}
+import ./drawings { Border, Depth, Scene, Spots, max_zoom, piece_in }
 import ./model { at }
 
 test "a point comes back with its label, in local coordinates, at the levels asked for" {
@@ -28,12 +31,21 @@ test "with no margin, every point of the world is in exactly one tile per level"
 
 test "a tile has the points of its square and margin, in order" (spots: Spots, border: Border) {
   scene = Scene { step: 2, margin: border.margin }
-  points = scene.points(spots)
-  tiles = scene.pyramid(points.map(point => Shape.point(point))).tiles()
+  expect_true_points(scene, scene.points(spots))
+}
+
+test "so do the tiles of the deepest levels" (seed: u32, depth: Depth, border: Border) {
+  var rng = random.new(seed)
+  scene = Scene.deep(depth, border.margin, edit rng)
+  expect_true_points(scene, scene.scatter(8, edit rng))
+}
+
+fn expect_true_points(scene: Scene, points: [Point]) {
+  tiles = scene.tiles(points.map(point => Shape.point(point)))
   expect tiles.all(tile => tile.features.size > 0 and tile.features.map(f => f.index).is_sorted())
   expect tiles.all(tile => tile.margin == -scene.window(tile.id).left)
 
-  for id in all_ids() {
+  for id in scene.ids() {
     window = scene.window(id)
     for index, point in scene.localize(id, points) {
       is_shown = window.left <= point.x < window.right + Int(scene.shows_far_border(id.zoom, id.x))

@@ -2,8 +2,8 @@
 import random
 import tileclip { Point, Polygon, Tile, TileId }
 import ../clip/geometry { Bounds, Segment }
-import ./drawings { Border, Scene, Spot, Spots, all_ids, piece_in }
-import ./model { at }
+import ./drawings { Border, Depth, Scene, Spot, Spots, all_ids, piece_in }
+import ./model { Sample, at }
 
 fn polygon_of(tiles: [Tile<Int>], id: TileId) -> Polygon {
   piece = piece_in(tiles, id) else return Polygon { rings: [], fills_tile: false }
@@ -74,25 +74,24 @@ fn expect_true_flags(polygon: Polygon, original: [Segment], window: Bounds, squa
 
 // Places in the window, in eighths of a unit, that are too far from any edge for rounding to
 // matter.
-fn samples(original: [Segment], window: Bounds) -> List<Point> {
-  side = window.right - window.left
-  scaled = original.map(edge => {
-    Segment { from: at(8 * edge.from.x, 8 * edge.from.y), to: at(8 * edge.to.x, 8 * edge.to.y) }
-  })
-
+fn samples(original: [Segment], window: Bounds) -> List<Sample> {
   List
-    .filled_by(16, i => {
-      at(8 * window.left + (2 * (i % 4) + 1) * side, 8 * window.top + (2 * (i / 4) + 1) * side)
-    })
-    .filter(p => {
-      near = Bounds { left: p.x - 4, top: p.y - 4, right: p.x + 4, bottom: p.y + 4 }
-      scaled.all(edge => model.stretch_in(near, edge) is none)
-    })
+    .filled_by(16, i => sample_at(window, 2 * (i % 4) + 1, 2 * (i / 4) + 1))
+    .filter(sample => not original.any(edge => sample.is_near(edge)))
+}
+
+// The place that's so many eighths of the way across and down a window.
+fn sample_at(window: Bounds, across: i128, down: i128) -> Sample {
+  Sample {
+    x: (8 - across) * window.left + across * window.right,
+    y: (8 - down) * window.top + down * window.bottom,
+    scale: 8,
+  }
 }
 
 fn expect_true_tiles(scene: Scene, rings: [List<Point>]) {
-  tiles = scene.pyramid([:polygon(copy rings)]).tiles()
-  for id in all_ids() {
+  tiles = scene.tiles([:polygon(copy rings)])
+  for id in scene.ids() {
     window = scene.window(id)
     original = rings
       .flat_map(ring => model.edges_of(scene.localize(id, ring)))
@@ -106,12 +105,12 @@ fn expect_true_tiles(scene: Scene, rings: [List<Point>]) {
 
     shown = real + edges_where(polygon, true)
     for sample in samples(original, window) {
-      expect (model.winding(shown, sample, 8) - model.winding(original, sample, 8)) % 2 == 0
+      expect (model.winding(shown, sample) - model.winding(original, sample)) % 2 == 0
     }
 
-    middle = at(window.left + window.right, window.top + window.bottom)
+    middle = sample_at(window, 4, 4)
     is_crossed = original.any(edge => model.enters(window, edge))
-    expect polygon.fills_tile == (not is_crossed and model.winding(original, middle, 2) % 2 != 0)
+    expect polygon.fills_tile == (not is_crossed and model.winding(original, middle) % 2 != 0)
   }
 }
 
@@ -145,6 +144,13 @@ test "so does each tile of a long ring that often runs along borders" (seed: u32
   expect_true_tiles(scene, [ring])
 }
 
+test "so do the tiles of the deepest levels" (seed: u32, depth: Depth, border: Border) {
+  set_time_limit(120s)
+  var rng = random.new(seed)
+  scene = Scene.deep(depth, border.margin, edit rng)
+  expect_true_tiles(scene, [scene.scatter(6, edit rng), scene.scatter(3, edit rng)])
+}
+
 test "a polygon near the size limit is cut like a small copy of it" (spots: Spots) {
   // At a multiple of 840, every crossing is at a whole number, so there's no rounding to differ.
   factor = 1 << 47
@@ -172,7 +178,7 @@ fn expect_same_winding(scene: Scene, clockwise: [List<Point>], is_reversed: Bool
     polygon = polygon_of(tiles, id)
     shown = edges_where(polygon, false) + edges_where(polygon, true)
     for sample in samples(original, scene.window(id)) {
-      expect model.winding(shown, sample, 8) == model.winding(original, sample, 8)
+      expect model.winding(shown, sample) == model.winding(original, sample)
     }
   }
 }
