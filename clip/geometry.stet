@@ -2,6 +2,8 @@
 //
 // As on a screen, x grows to the right and y grows downward.
 
+part exact, proofs/geometry
+
 pub data Point { x: Int, y: Int }
 
 internal fn Point.relative_to(self, origin: Point) -> Point {
@@ -83,14 +85,24 @@ fn crossing(u0: Int, v0: Int, u1: Int, v1: Int, u: Int) -> Int {
 
 fn Segment.at_x(self, x: Int) -> Point {
   claim result.x == x and @across_x(x).rounds_to(result.y)
+  claim if reaching(@from.x, @to.x, x).is_valid() {
+    result == @rounded_at(reaching(@from.x, @to.x, x))
+  }
 
+  proof crossing_is_nearest(@from.x, @from.y, @to.x, @to.y, x)
+  proof rounds_one_way(@across_x(x))
   (a, b) = if @from.x < @to.x { (@from, @to) } else { (@to, @from) }
   Point { x, y: crossing(a.x, a.y, b.x, b.y, x) }
 }
 
 fn Segment.at_y(self, y: Int) -> Point {
   claim result.y == y and @across_y(y).rounds_to(result.x)
+  claim if reaching(@from.y, @to.y, y).is_valid() {
+    result == @rounded_at(reaching(@from.y, @to.y, y))
+  }
 
+  proof crossing_is_nearest(@from.y, @from.x, @to.y, @to.x, y)
+  proof rounds_one_way(@across_y(y))
   (a, b) = if @from.y < @to.y { (@from, @to) } else { (@to, @from) }
   Point { x: crossing(a.y, a.x, b.y, b.x, y), y }
 }
@@ -130,6 +142,8 @@ pub fn Bounds.has_off_border(self, point: Point) -> Bool {
 
 // Whether the segment has any point in the rectangle or on its border.
 pub fn Bounds.is_touched_by(self, segment: Segment) -> Bool {
+  claim if @left <= @right and @top <= @bottom { result == @meets(segment) }
+
   // No segment that reaches a side is missed.
   claim if @left <= @right and segment.across_x(@left).is_within(@top, @bottom) { result }
   claim if @left <= @right and segment.across_x(@right).is_within(@top, @bottom) { result }
@@ -137,6 +151,7 @@ pub fn Bounds.is_touched_by(self, segment: Segment) -> Bool {
   claim if @top <= @bottom and segment.across_y(@bottom).is_within(@left, @right) { result }
 
   Segment { from, to } = segment
+  proof meets_by_corners(self, segment)
   proof passes_between_corners(from.x, from.y, to.x, to.y, @left, self)
   proof passes_between_corners(from.x, from.y, to.x, to.y, @right, self)
   spec flipped = Bounds { left: @top, top: @left, right: @bottom, bottom: @right }
@@ -153,6 +168,10 @@ pub fn Bounds.is_touched_by(self, segment: Segment) -> Bool {
 
 // Whether the segment has any point that's in the rectangle and off its border.
 pub fn Bounds.is_entered_by(self, segment: Segment) -> Bool {
+  claim if @left < @right and @top < @bottom { result == @is_crossed_by(segment) }
+
+  proof crossed_by_corners(self, segment)
+
   Segment { from, to } = segment
   if max(from.x, to.x) <= @left or min(from.x, to.x) >= @right { return false }
   if max(from.y, to.y) <= @top or min(from.y, to.y) >= @bottom { return false }
@@ -173,12 +192,15 @@ fn Bounds.turns_to_corners(self, segment: Segment) -> (i128, i128) {
 // one that was clipped before, or rounding would add up and neighbors would disagree.
 pub fn Bounds.clip(self, segment: Segment) -> Segment {
   require @is_touched_by(segment)
+  claim if @meets(segment) { result == @part_of(segment) } by { holds_both_ends(self, segment) }
 
   Segment { from: @first_point_of(segment), to: @first_point_of(segment.reversed()) }
 }
 
 // Where a segment that touches the rectangle first does so.
 pub fn Bounds.first_point_of(self, segment: Segment) -> Point {
+  claim if @meets(segment) { result == @part_of(segment).from }
+
   // A segment that comes in across a side does so at its true crossing, rounded.
   claim if @left < @right
       and segment.from.x <= @left
@@ -204,6 +226,7 @@ pub fn Bounds.first_point_of(self, segment: Segment) -> Point {
     result.y == @bottom and segment.across_y(@bottom).rounds_to(result.x)
   }
 
+  proof entry_by_corner(self, segment)
   from = segment.from
   if @has(from) { return from }
 

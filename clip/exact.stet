@@ -1,0 +1,97 @@
+// What it means for a segment to meet a rectangle, in exact fractions. Only claims use this.
+part of geometry
+
+// A fraction of the way along a segment.
+pub spec data Along { part: Int, whole: Int }
+
+pub spec fn Along.is_valid(self) -> Bool { 0 <= @part <= @whole and @whole > 0 }
+
+pub spec fn Along.is_at_most(self, other: Along) -> Bool {
+  @part * other.whole <= other.part * @whole
+}
+
+pub spec fn Along.reversed(self) -> Along { Along { part: @whole - @part, whole: @whole } }
+
+// The number that's this far from `start` to `end`, times `whole`.
+spec fn Along.mix(self, start: Int, end: Int) -> Int { start * (@whole - @part) + end * @part }
+
+spec fn Along.is_within(self, start: Int, end: Int, low: Int, high: Int) -> Bool {
+  @is_valid() and low * @whole <= @mix(start, end) <= high * @whole
+}
+
+spec fn Along.is_strictly_within(self, start: Int, end: Int, low: Int, high: Int) -> Bool {
+  @is_valid() and low * @whole < @mix(start, end) < high * @whole
+}
+
+spec fn Along.nearest(self, start: Int, end: Int) -> Int {
+  opaque
+
+  claim if @is_valid() { is_rounded(result, @mix(start, end), @whole) }
+  claim min(start, end) <= result <= max(start, end)
+
+  if not @is_valid() { return start }
+  (2 * @mix(start, end) + @whole).floor_div(2 * @whole)
+}
+
+// The whole point that's nearest to a place on the segment, and so within half a unit of it.
+pub spec fn Segment.rounded_at(self, along: Along) -> Point {
+  Point { x: along.nearest(@from.x, @to.x), y: along.nearest(@from.y, @to.y) }
+}
+
+// Whether a place on the segment is in the rectangle or on its border.
+pub spec fn Bounds.holds(self, segment: Segment, along: Along) -> Bool {
+  along.is_within(segment.from.x, segment.to.x, @left, @right)
+    and along.is_within(segment.from.y, segment.to.y, @top, @bottom)
+}
+
+pub spec fn Bounds.holds_off_border(self, segment: Segment, along: Along) -> Bool {
+  along.is_strictly_within(segment.from.x, segment.to.x, @left, @right)
+    and along.is_strictly_within(segment.from.y, segment.to.y, @top, @bottom)
+}
+
+// When a number that goes from `start` to `end` first comes into a range, if it ever does.
+spec fn arrival(start: Int, end: Int, low: Int, high: Int) -> Along {
+  if start < low <= end { return Along { part: low - start, whole: end - start } }
+  if end <= high < start { return Along { part: start - high, whole: start - end } }
+  Along { part: 0, whole: 1 }
+}
+
+// The first place on the segment that the rectangle holds, if it holds any: see `entry_is_first`.
+pub spec fn Bounds.entry(self, segment: Segment) -> Along {
+  opaque
+
+  claim result.is_valid()
+
+  in_x = arrival(segment.from.x, segment.to.x, @left, @right)
+  in_y = arrival(segment.from.y, segment.to.y, @top, @bottom)
+  if in_x.is_at_most(in_y) { in_y } else { in_x }
+}
+
+pub spec fn Bounds.meets(self, segment: Segment) -> Bool {
+  opaque
+
+  @holds(segment, @entry(segment))
+}
+
+pub spec fn Bounds.contains(self, inner: Bounds) -> Bool {
+  @left <= inner.left and inner.right <= @right and @top <= inner.top and inner.bottom <= @bottom
+}
+
+// Whether some place on the segment is in the rectangle and off its border.
+pub spec fn Bounds.is_crossed_by(self, segment: Segment) -> Bool {
+  opaque
+
+  any along: Along { @holds_off_border(segment, along) }
+}
+
+// The segment from its first place in the rectangle to its last, each rounded.
+pub spec fn Bounds.part_of(self, segment: Segment) -> Segment {
+  back = segment.reversed()
+  Segment { from: segment.rounded_at(@entry(segment)), to: back.rounded_at(@entry(back)) }
+}
+
+// Whether a point is between the segment's ends, in both x and y.
+pub spec fn Segment.spans(self, point: Point) -> Bool {
+  min(@from.x, @to.x) <= point.x <= max(@from.x, @to.x)
+    and min(@from.y, @to.y) <= point.y <= max(@from.y, @to.y)
+}

@@ -1,0 +1,471 @@
+// Why the tests and cuts in geometry.stet mean what exact.stet says.
+part of geometry
+
+pub proof fn entry_is_first(bounds: Bounds, segment: Segment, along: Along) {
+  require bounds.holds(segment, along)
+  claim bounds.meets(segment) and bounds.entry(segment).is_at_most(along)
+
+  Segment { from, to } = segment
+  entry = bounds.entry(segment)
+  arrival_is_first(from.x, to.x, bounds.left, bounds.right, along)
+  arrival_is_first(from.y, to.y, bounds.top, bounds.bottom, along)
+  unfold bounds.entry(segment)
+  stays_within(
+    from.x,
+    to.x,
+    bounds.left,
+    bounds.right,
+    arrival(from.x, to.x, bounds.left, bounds.right),
+    entry,
+    along,
+  )
+  stays_within(
+    from.y,
+    to.y,
+    bounds.top,
+    bounds.bottom,
+    arrival(from.y, to.y, bounds.top, bounds.bottom),
+    entry,
+    along,
+  )
+}
+
+proof fn arrival_is_first(start: Int, end: Int, low: Int, high: Int, along: Along) {
+  require along.is_within(start, end, low, high)
+  claim low <= high and low <= max(start, end) and min(start, end) <= high
+  claim arrival(start, end, low, high).is_at_most(along)
+  claim arrival(start, end, low, high).is_within(start, end, low, high)
+}
+
+proof fn stays_within(start: Int, end: Int, low: Int, high: Int, a: Along, b: Along, c: Along) {
+  require a.is_within(start, end, low, high), c.is_within(start, end, low, high)
+  require b.is_valid(), a.is_at_most(b), b.is_at_most(c)
+  claim b.is_within(start, end, low, high)
+
+  keeps_sign(start - low, end - low, a, b, c)
+  keeps_sign(high - start, high - end, a, b, c)
+}
+
+proof fn keeps_sign(start: Int, end: Int, a: Along, b: Along, c: Along) {
+  require a.is_valid(), b.is_valid(), c.is_valid(), a.is_at_most(b), b.is_at_most(c)
+  claim if a.mix(start, end) >= 0 and c.mix(start, end) >= 0 { b.mix(start, end) >= 0 }
+  claim if a.mix(start, end) > 0 and c.mix(start, end) > 0 { b.mix(start, end) > 0 }
+
+  if start <= end { rises(start, end, a, b) } else { rises(end, start, c.reversed(), b.reversed()) }
+}
+
+proof fn rises(start: Int, end: Int, a: Along, b: Along) {
+  require start <= end, a.is_valid(), b.is_valid(), a.is_at_most(b)
+  claim if a.mix(start, end) >= 0 { b.mix(start, end) >= 0 }
+  claim if a.mix(start, end) > 0 { b.mix(start, end) > 0 }
+
+  mul_monotonic(a.part * b.whole, b.part * a.whole, end - start)
+  prove a.mix(start, end) * b.whole <= b.mix(start, end) * a.whole
+  compare_signs(a.mix(start, end), b.whole, b.mix(start, end), a.whole)
+}
+
+proof fn compare_signs(a: Int, m: Int, b: Int, n: Int) {
+  require m > 0, n > 0, a * m <= b * n
+  claim if a >= 0 { b >= 0 }
+  claim if a > 0 { b > 0 }
+}
+
+pub spec fn Segment.turn(self, x: Int, y: Int) -> Int {
+  (@to.x - @from.x) * (y - @from.y) - (@to.y - @from.y) * (x - @from.x)
+}
+
+spec fn Bounds.least_turn(self, s: Segment) -> Int {
+  s.turn(
+    if s.from.y < s.to.y { @right } else { @left },
+    if s.from.x < s.to.x { @top } else { @bottom },
+  )
+}
+
+spec fn Bounds.most_turn(self, s: Segment) -> Int {
+  s.turn(
+    if s.from.y < s.to.y { @left } else { @right },
+    if s.from.x < s.to.x { @bottom } else { @top },
+  )
+}
+
+spec fn Bounds.straddles(self, s: Segment) -> Bool {
+  max(s.from.x, s.to.x) >= @left
+    and min(s.from.x, s.to.x) <= @right
+    and max(s.from.y, s.to.y) >= @top
+    and min(s.from.y, s.to.y) <= @bottom
+    and @least_turn(s) <= 0 <= @most_turn(s)
+}
+
+proof fn straddles_if_held(bounds: Bounds, segment: Segment, along: Along) {
+  require bounds.holds(segment, along)
+  claim bounds.straddles(segment)
+
+  turns_both_ways(bounds, segment, along)
+}
+
+proof fn turns_both_ways(bounds: Bounds, segment: Segment, along: Along) {
+  spec (least, most) = (bounds.least_turn(segment), bounds.most_turn(segment))
+
+  require bounds.holds(segment, along)
+
+  claim least <= 0 <= most
+  claim if bounds.holds_off_border(segment, along) and segment.from != segment.to {
+    least < 0 < most
+  }
+
+  Segment { from, to } = segment
+  (x, y, whole) = (along.mix(from.x, to.x), along.mix(from.y, to.y), along.whole)
+  (left, right) = (x - bounds.left * whole, bounds.right * whole - x)
+  (top, bottom) = (y - bounds.top * whole, bounds.bottom * whole - y)
+  (dx, dy) = (to.x - from.x, to.y - from.y)
+  match (dx > 0, dy > 0) {
+    (true, true) => {
+      sum_has_sign(-least, whole, dx, top, dy, right)
+      sum_has_sign(most, whole, dx, bottom, dy, left)
+    }
+    (true, false) => {
+      sum_has_sign(-least, whole, dx, top, -dy, left)
+      sum_has_sign(most, whole, dx, bottom, -dy, right)
+    }
+    (false, true) => {
+      sum_has_sign(-least, whole, -dx, bottom, dy, right)
+      sum_has_sign(most, whole, -dx, top, dy, left)
+    }
+    (false, false) => {
+      sum_has_sign(-least, whole, -dx, bottom, -dy, left)
+      sum_has_sign(most, whole, -dx, top, -dy, right)
+    }
+  }
+}
+
+proof fn sum_has_sign(n: Int, whole: Int, a: Int, b: Int, c: Int, d: Int) {
+  require n * whole == a * b + c * d, whole > 0, a >= 0, b >= 0, c >= 0, d >= 0
+  claim n >= 0
+  claim if b > 0 and d > 0 and a + c > 0 { n > 0 }
+}
+
+// A segment is in range in one coordinate by the time that it leaves the range in the other.
+proof fn arrives_in_time(bounds: Bounds, segment: Segment) {
+  spec (from, to) = (segment.from, segment.to)
+  spec in_x = arrival(from.x, to.x, bounds.left, bounds.right)
+  spec in_y = arrival(from.y, to.y, bounds.top, bounds.bottom)
+  spec out_x = arrival(to.x, from.x, bounds.left, bounds.right).reversed()
+  spec out_y = arrival(to.y, from.y, bounds.top, bounds.bottom).reversed()
+
+  require bounds.left <= bounds.right, bounds.top <= bounds.bottom, bounds.straddles(segment)
+
+  claim in_x.is_at_most(out_x), in_y.is_at_most(out_y)
+  claim in_x.is_at_most(out_y), in_y.is_at_most(out_x)
+  claim if bounds.left < bounds.right and bounds.straddles_strictly(segment) {
+    not out_x.is_at_most(in_x)
+  }
+
+  claim if bounds.top < bounds.bottom and bounds.straddles_strictly(segment) {
+    not out_y.is_at_most(in_y)
+  }
+
+  claim if bounds.straddles_strictly(segment) { not out_x.is_at_most(in_y) }
+  claim if bounds.straddles_strictly(segment) { not out_y.is_at_most(in_x) }
+}
+
+proof fn is_within_between_arrivals(start: Int, end: Int, low: Int, high: Int, along: Along) {
+  spec (first, last) = (arrival(start, end, low, high), arrival(end, start, low, high).reversed())
+
+  require low <= high, low <= max(start, end), min(start, end) <= high
+  require along.is_valid(), first.is_at_most(along), along.is_at_most(last)
+
+  claim along.is_within(start, end, low, high)
+
+  stays_within(start, end, low, high, first, along, last)
+}
+
+proof fn meets_if_straddled(bounds: Bounds, segment: Segment) {
+  require bounds.left <= bounds.right, bounds.top <= bounds.bottom, bounds.straddles(segment)
+  claim bounds.meets(segment)
+
+  unfold bounds.meets(segment)
+  unfold bounds.entry(segment)
+  arrives_in_time(bounds, segment)
+  Segment { from, to } = segment
+  is_within_between_arrivals(from.x, to.x, bounds.left, bounds.right, bounds.entry(segment))
+  is_within_between_arrivals(from.y, to.y, bounds.top, bounds.bottom, bounds.entry(segment))
+}
+
+spec fn Bounds.straddles_strictly(self, s: Segment) -> Bool {
+  max(s.from.x, s.to.x) > @left
+    and min(s.from.x, s.to.x) < @right
+    and max(s.from.y, s.to.y) > @top
+    and min(s.from.y, s.to.y) < @bottom
+    and (s.from == s.to or @least_turn(s) < 0 < @most_turn(s))
+}
+
+proof fn straddles_if_crossed(bounds: Bounds, segment: Segment, along: Along) {
+  require bounds.holds_off_border(segment, along)
+  claim bounds.straddles_strictly(segment)
+
+  turns_both_ways(bounds, segment, along)
+}
+
+// A place between the first that the rectangle holds and the last is off its border.
+proof fn crossed_if_straddled(bounds: Bounds, segment: Segment) {
+  require bounds.left < bounds.right, bounds.top < bounds.bottom, bounds.straddles_strictly(segment)
+  claim bounds.is_crossed_by(segment)
+
+  (first, last) = (bounds.entry(segment), bounds.entry(segment.reversed()).reversed())
+  meets_if_straddled(bounds, segment)
+  holds_both_ends(bounds, segment)
+  entry_is_before_exit(bounds, segment)
+  between = Along { part: first.part + last.part, whole: first.whole + last.whole }
+  is_off_the_ends(segment.from.x, segment.to.x, bounds.left, bounds.right, first, last)
+  is_off_the_ends(segment.from.y, segment.to.y, bounds.top, bounds.bottom, first, last)
+  prove bounds.holds_off_border(segment, between)
+  unfold bounds.is_crossed_by(segment)
+}
+
+proof fn entry_is_before_exit(bounds: Bounds, segment: Segment) {
+  require bounds.left < bounds.right, bounds.top < bounds.bottom, bounds.straddles_strictly(segment)
+  claim not bounds.entry(segment.reversed()).reversed().is_at_most(bounds.entry(segment))
+
+  unfold bounds.entry(segment)
+  unfold bounds.entry(segment.reversed())
+  arrives_in_time(bounds, segment)
+}
+
+proof fn is_off_the_ends(start: Int, end: Int, low: Int, high: Int, a: Along, b: Along) {
+  require a.is_within(start, end, low, high),
+    b.is_within(start, end, low, high),
+    not b.is_at_most(a)
+  require low < max(start, end), min(start, end) < high
+  claim Along { part: a.part + b.part, whole: a.whole + b.whole }.is_strictly_within(
+    start, end, low, high,
+  )
+
+  reaches_once(start, end, low, a, b)
+  reaches_once(start, end, high, a, b)
+}
+
+proof fn reaches_once(start: Int, end: Int, n: Int, a: Along, b: Along) {
+  claim if start != end and a.mix(start, end) == n * a.whole and b.mix(start, end) == n * b.whole {
+    a.part * b.whole == b.part * a.whole
+  }
+
+  prove (end - start) * (a.part * b.whole - b.part * a.whole)
+    == (a.mix(start, end) - n * a.whole) * b.whole - (b.mix(start, end) - n * b.whole) * a.whole
+}
+
+// The two ends of a segment's part are places that the rectangle holds, rounded.
+pub proof fn holds_both_ends(bounds: Bounds, segment: Segment) {
+  spec last = bounds.entry(segment.reversed()).reversed()
+
+  require bounds.meets(segment)
+
+  claim bounds.meets(segment.reversed())
+  claim bounds.holds(segment, bounds.entry(segment)) and bounds.holds(segment, last)
+  claim bounds.part_of(segment).to == segment.rounded_at(last)
+
+  unfold bounds.meets(segment)
+  turns_round(bounds, segment, bounds.entry(segment))
+  entry_is_first(bounds, segment.reversed(), bounds.entry(segment).reversed())
+  unfold bounds.meets(segment.reversed())
+  turns_round(bounds, segment.reversed(), bounds.entry(segment.reversed()))
+}
+
+proof fn turns_round(bounds: Bounds, segment: Segment, along: Along) {
+  require bounds.holds(segment, along)
+  claim bounds.holds(segment.reversed(), along.reversed())
+  claim segment.reversed().rounded_at(along.reversed()) == segment.rounded_at(along)
+
+  rounds_both_ways(segment.from.x, segment.to.x, along)
+  rounds_both_ways(segment.from.y, segment.to.y, along)
+}
+
+proof fn rounds_both_ways(start: Int, end: Int, along: Along) {
+  require along.is_valid()
+  claim along.reversed().nearest(end, start) == along.nearest(start, end)
+
+  unfold along.nearest(start, end)
+  unfold along.reversed().nearest(end, start)
+}
+
+// When a number that goes from `start` to `end` reaches n.
+spec fn reaching(start: Int, end: Int, n: Int) -> Along {
+  if start < end {
+    Along { part: n - start, whole: end - start }
+  } else {
+    Along { part: start - n, whole: start - end }
+  }
+}
+
+proof fn crossing_is_nearest(u0: Int, v0: Int, u1: Int, v1: Int, u: Int) {
+  spec (exact, along) = (exact_crossing(u0, v0, u1, v1, u), reaching(u0, u1, u))
+
+  claim exact.is_reached == along.is_valid()
+  claim if exact.is_reached {
+    along.nearest(u0, u1) == u and exact.rounds_to(along.nearest(v0, v1))
+  }
+}
+
+// Says where a segment comes in as `first_point_of` works it out.
+proof fn entry_by_corner(bounds: Bounds, segment: Segment) {
+  spec (from, to) = (segment.from, segment.to)
+  spec x = if from.x < bounds.left { bounds.left } else { bounds.right }
+  spec y = if from.y < bounds.top { bounds.top } else { bounds.bottom }
+  spec is_by_x = bounds.top <= from.y <= bounds.bottom
+    or (not (bounds.left <= from.x <= bounds.right)
+      and (segment.turn(x, y) < 0) == ((from.x < bounds.left) == (from.y < bounds.top)))
+  spec along = if is_by_x { reaching(from.x, to.x, x) } else { reaching(from.y, to.y, y) }
+  spec entry = bounds.entry(segment)
+
+  claim if bounds.has(from) { segment.rounded_at(entry) == from }
+  claim if bounds.meets(segment) and not bounds.has(from) {
+    along.is_valid() and segment.rounded_at(entry) == segment.rounded_at(along)
+  }
+
+  if bounds.has(from) {
+    unfold bounds.entry(segment)
+  } else if bounds.meets(segment) {
+    prove bounds.straddles(segment)
+        and bounds.left <= bounds.right
+        and bounds.top <= bounds.bottom by {
+      unfold bounds.meets(segment)
+      straddles_if_held(bounds, segment, entry)
+    }
+
+    prove along.is_valid() and along.is_at_most(entry) and entry.is_at_most(along) by {
+      unfold bounds.entry(segment)
+    }
+
+    rounds_in_order(from.x, to.x, along, entry)
+    rounds_in_order(from.x, to.x, entry, along)
+    rounds_in_order(from.y, to.y, along, entry)
+    rounds_in_order(from.y, to.y, entry, along)
+  }
+}
+
+// Rounding never makes a coordinate go backward.
+proof fn rounds_in_order(start: Int, end: Int, a: Along, b: Along) {
+  spec (m, n) = (a.nearest(start, end), b.nearest(start, end))
+
+  require a.is_valid(), b.is_valid(), a.is_at_most(b)
+
+  claim if start <= end { m <= n } else { n <= m }
+
+  if start <= end {
+    mul_monotonic(a.part * b.whole, b.part * a.whole, end - start)
+    rounding_rises(m, a.mix(start, end), a.whole, n, b.mix(start, end), b.whole)
+  } else {
+    mul_monotonic(a.part * b.whole, b.part * a.whole, start - end)
+    rounding_rises(n, b.mix(start, end), b.whole, m, a.mix(start, end), a.whole)
+  }
+}
+
+proof fn rounding_rises(m: Int, a: Int, b: Int, n: Int, c: Int, d: Int) {
+  require b > 0, d > 0, a * d <= c * b, is_rounded(m, a, b), is_rounded(n, c, d)
+  claim m <= n
+
+  mul_monotonic((2 * m - 1) * b, 2 * a, d)
+  mul_monotonic(2 * c + 1, (2 * n + 1) * d, b)
+  if m > n { mul_monotonic(2 * n + 1, 2 * m - 1, b * d) }
+}
+
+proof fn meets_by_corners(bounds: Bounds, segment: Segment) {
+  claim if bounds.left <= bounds.right and bounds.top <= bounds.bottom {
+    bounds.meets(segment) == bounds.straddles(segment)
+  }
+
+  claim if bounds.has(segment.from) { bounds.meets(segment) }
+
+  if bounds.has(segment.from) { entry_is_first(bounds, segment, Along { part: 0, whole: 1 }) }
+  if bounds.meets(segment) {
+    unfold bounds.meets(segment)
+    straddles_if_held(bounds, segment, bounds.entry(segment))
+  } else if bounds.left <= bounds.right
+      and bounds.top <= bounds.bottom
+      and bounds.straddles(segment) {
+    meets_if_straddled(bounds, segment)
+  }
+}
+
+proof fn crossed_by_corners(bounds: Bounds, segment: Segment) {
+  claim bounds.is_crossed_by(segment)
+    == (bounds.left < bounds.right
+      and bounds.top < bounds.bottom
+      and bounds.straddles_strictly(segment))
+  claim if bounds.has_off_border(segment.from) { bounds.is_crossed_by(segment) }
+
+  unfold bounds.is_crossed_by(segment)
+  prove if bounds.has_off_border(segment.from) {
+    bounds.holds_off_border(segment, Along { part: 0, whole: 1 })
+  }
+
+  prove every along: Along {
+    if bounds.holds_off_border(segment, along) {
+      bounds.left < bounds.right
+        and bounds.top < bounds.bottom
+        and bounds.straddles_strictly(segment)
+    }
+  } by {
+    straddles_if_crossed(bounds, segment, along)
+  }
+
+  if bounds.left < bounds.right
+      and bounds.top < bounds.bottom
+      and bounds.straddles_strictly(segment) {
+    crossed_if_straddled(bounds, segment)
+  }
+}
+
+// What meets or crosses a rectangle does the same to any that contains it.
+pub proof fn meets_the_outer(outer: Bounds, inner: Bounds, segment: Segment) {
+  require outer.contains(inner)
+  claim if inner.meets(segment) { outer.meets(segment) }
+  claim if inner.is_crossed_by(segment) { outer.is_crossed_by(segment) and inner.meets(segment) }
+
+  if inner.meets(segment) {
+    holds_both_ends(inner, segment)
+    outer_holds(outer, inner, segment, inner.entry(segment))
+    entry_is_first(outer, segment, inner.entry(segment))
+  }
+
+  unfold inner.is_crossed_by(segment)
+  unfold outer.is_crossed_by(segment)
+  prove every along: Along {
+    if inner.holds_off_border(segment, along) {
+      outer.holds_off_border(segment, along) and inner.meets(segment)
+    }
+  } by {
+    outer_holds(outer, inner, segment, along)
+    entry_is_first(inner, segment, along)
+  }
+}
+
+proof fn outer_holds(outer: Bounds, inner: Bounds, segment: Segment, along: Along) {
+  require outer.contains(inner), inner.holds(segment, along)
+  claim outer.holds(segment, along)
+  claim if inner.holds_off_border(segment, along) { outer.holds_off_border(segment, along) }
+}
+
+// Clipping loses nothing: each place that the rectangle holds rounds to between the part's ends.
+pub proof fn part_spans_all(bounds: Bounds, segment: Segment, along: Along) {
+  require bounds.holds(segment, along)
+  claim bounds.part_of(segment).spans(segment.rounded_at(along))
+  claim bounds.has(segment.rounded_at(along))
+
+  Segment { from, to } = segment
+  (first, last) = (bounds.entry(segment), bounds.entry(segment.reversed()).reversed())
+  entry_is_first(bounds, segment, along)
+  turns_round(bounds, segment, along)
+  entry_is_first(bounds, segment.reversed(), along.reversed())
+  holds_both_ends(bounds, segment)
+  rounds_in_order(from.x, to.x, first, along)
+  rounds_in_order(from.y, to.y, first, along)
+  rounds_in_order(from.x, to.x, along, last)
+  rounds_in_order(from.y, to.y, along, last)
+  rounds_within(from.x, to.x, bounds.left, bounds.right, along)
+  rounds_within(from.y, to.y, bounds.top, bounds.bottom, along)
+}
+
+proof fn rounds_within(start: Int, end: Int, low: Int, high: Int, along: Along) {
+  require along.is_within(start, end, low, high)
+  claim low <= along.nearest(start, end) <= high
+}
