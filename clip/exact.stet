@@ -95,3 +95,15 @@ pub spec fn Segment.spans(self, point: Point) -> Bool {
   min(@from.x, @to.x) <= point.x <= max(@from.x, @to.x)
     and min(@from.y, @to.y) <= point.y <= max(@from.y, @to.y)
 }
+
+// The limits within which nothing overflows.
+pub spec fn Point.is_in_range(self) -> Bool {
+  -(1 << 60) <= @x <= 1 << 60 and -(1 << 60) <= @y <= 1 << 60
+}
+
+pub spec fn Bounds.is_in_range(self) -> Bool {
+  -(3 << 60) <= @left <= @right <= min(5 << 60, @left + (6 << 60))
+    and -(3 << 60) <= @top <= @bottom <= min(5 << 60, @top + (6 << 60))
+}
+
+pub spec fn Bounds.has_area(self) -> Bool { @left < @right and @top < @bottom }

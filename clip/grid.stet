@@ -14,6 +14,24 @@ TileId is Shown {
   fn text(self) -> Text { "{@zoom}/{@x}/{@y}" }
 }
 
+pub spec fn count_at(zoom: Int) -> Int {
+  claim result >= 1
+
+  if zoom <= 0 { 1 } else { 2 * count_at(zoom - 1) }
+}
+
+pub spec fn TileId.parent(self) -> TileId {
+  TileId { zoom: max(@zoom - 1, 0), x: @x / 2, y: @y / 2 }
+}
+
+// Whether the other tile is this one, or comes from it by quartering.
+pub spec fn TileId.covers(self, other: TileId) -> Bool {
+  decreases max(other.zoom, 0)
+  claim if result { other == self or other.zoom > @zoom }
+
+  other == self or (other.zoom > 0 and @covers(other.parent()))
+}
+
 pub data Square { left: Int = 0, top: Int = 0, side: Int }
 
 pub fn Square.top_left(self) -> Point { Point { x: @left, y: @top } }
@@ -22,13 +40,34 @@ internal fn Square.bounds(self) -> Bounds {
   Bounds { left: @left, top: @top, right: @left + @side, bottom: @top + @side }
 }
 
+pub spec fn Square.holds(self, point: Point) -> Bool {
+  @left <= point.x <= @left + @side and @top <= point.y <= @top + @side
+}
+
 // How far each tile reaches past its sides. `:units(8)` is 8 of the drawing's units at every level.
 // `:fraction(8, 256)` is that much of the tile's side, rounded up, and so is 8 pixels at every
 // level if tiles are drawn 256 pixels wide.
 pub type Margin = units(Int) | fraction(Int, Int)
 
+pub spec fn Margin.is_valid(self) -> Bool {
+  match self {
+    :units(units) => units >= 0
+    :fraction(part, whole) => part >= 0 and whole > 0
+  }
+}
+
+pub spec fn Margin.exact_width(self, side: Int) -> Int {
+  match self {
+    :units(units) => units
+    :fraction(part, whole) => if whole > 0 { (side * part).ceil_div(whole) } else { 0 }
+  }
+}
+
 // Returns none for a margin that's negative, undefined or wider than `max_side`.
 internal fn Margin.width(self, side: Int) -> Int? {
+  claim (result is not none) == (@is_valid() and 0 <= @exact_width(side) <= 1 << 61)
+  claim if result is some(width) { width == @exact_width(side) }
+
   width = match self {
     :units(units) => units
     :fraction(part, whole) if part >= 0 and whole > 0 => try side.mul_div(part, whole, :ceiling)
@@ -59,6 +98,15 @@ pub table Quarter | column: Int | row: Int {
 
 pub fn quarter_at(column: Int, row: Int) -> Quarter { Quarter.all[2 * row + column] }
 
+pub spec fn Cell.is_quarter_of(self, whole: Cell) -> Bool {
+  (is_right, is_lower) = (@id.x % 2 == 1, @id.y % 2 == 1)
+  2 * @square.side == whole.square.side
+    and @square.left == whole.square.left + (if is_right { @square.side } else { 0 })
+    and @square.top == whole.square.top + (if is_lower { @square.side } else { 0 })
+    and @is_last_column == (whole.is_last_column and is_right)
+    and @is_last_row == (whole.is_last_row and is_lower)
+}
+
 pub fn Cell.quarter(self, quarter: Quarter) -> Cell {
   side = @square.side / 2
   Cell {
@@ -76,6 +124,27 @@ pub fn Cell.quarter(self, quarter: Quarter) -> Cell {
 // What a tile shows: its square and its margin. Without a margin, its right and bottom borders
 // belong to its neighbors, if it has any there.
 pub data Window { square: Bounds, bounds: Bounds, owns_right: Bool, owns_bottom: Bool }
+
+pub spec fn Window.is_valid(self) -> Bool {
+  @bounds.is_in_range() and @bounds.contains(@square) and @square.has_area()
+}
+
+// Whether it owns every place that the other window does.
+pub spec fn Window.contains(self, inner: Window) -> Bool {
+  @bounds.contains(inner.bounds)
+    and (inner.bounds.right < @bounds.right or @owns_right or not inner.owns_right)
+    and (inner.bounds.bottom < @bounds.bottom or @owns_bottom or not inner.owns_bottom)
+}
+
+pub spec fn Window.surrounds(self, cell: Cell, margin: Int) -> Bool {
+  Square { left, top, side } = cell.square
+  @square.left == left == @bounds.left + margin
+    and @square.top == top == @bounds.top + margin
+    and @square.right == left + side == @bounds.right - margin
+    and @square.bottom == top + side == @bounds.bottom - margin
+    and @owns_right == (cell.is_last_column or margin > 0)
+    and @owns_bottom == (cell.is_last_row or margin > 0)
+}
 
 pub fn Cell.window(self, margin: Int) -> Window {
   square = @square.bounds()

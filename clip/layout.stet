@@ -1,6 +1,10 @@
 // Checks a caller's options against the drawing, and settles which square is tiled.
-import ./geometry { Bounds }
-import ./grid { Cell, Margin, Square, Window, deepest_zoom, max_coordinate, max_side }
+part proofs/layout
+
+import ./geometry { Bounds, Point }
+import ./grid {
+  Cell, Margin, Square, TileId, Window, count_at, deepest_zoom, max_coordinate, max_side,
+}
 
 pub data Options {
   min_zoom: Int = 0,
@@ -41,11 +45,77 @@ pub type Layout {
   pub readonly min_zoom: Int,
   pub readonly max_zoom: Int,
   pub readonly world: Square,
-  margin: Margin,
+  pub readonly margin: Margin,
+}
+  claim 0 <= @min_zoom <= @max_zoom <= 61
+  claim @world.top_left().is_in_range() and 1 <= @world.side <= 1 << 61
+  claim @world.side % count_at(@max_zoom) == 0
+  claim @margin.is_valid() and @margin.exact_width(@world.side) <= 1 << 61
+
+pub spec fn Layout.has_no_margin(self) -> Bool { @margin.exact_width(@world.side) == 0 }
+
+// This includes the levels above `min_zoom`, which are passed through but not cut.
+pub spec fn Layout.has(self, id: TileId) -> Bool {
+  0 <= id.zoom <= @max_zoom and 0 <= id.x < count_at(id.zoom) and 0 <= id.y < count_at(id.zoom)
+}
+
+pub spec fn Layout.side_at(self, zoom: Int) -> Int {
+  opaque
+
+  @world.side / count_at(zoom)
+}
+
+// Where a tile is, from its id alone, with no quartering.
+pub spec fn Layout.cell_at(self, id: TileId) -> Cell {
+  opaque
+
+  claim if @has(id) { result.id == id and result.square.side == @side_at(id.zoom) }
+  claim if @has(id) { id.x < 1 << 61 and id.y < 1 << 61 }
+  claim result.square.side >= 1
+  claim @world.left <= result.square.left <= @world.left + @world.side - result.square.side
+  claim @world.top <= result.square.top <= @world.top + @world.side - result.square.side
+
+  if not @has(id) { return Cell.root(@world) }
+  is_in_the_world(self, id.zoom, id.x)
+  is_in_the_world(self, id.zoom, id.y)
+  (side, last) = (@side_at(id.zoom), count_at(id.zoom) - 1)
+  square = Square { left: @world.left + id.x * side, top: @world.top + id.y * side, side }
+  Cell { id, square, is_last_column: id.x == last, is_last_row: id.y == last }
+}
+
+pub spec fn Layout.margin_at(self, id: TileId) -> Int {
+  claim 0 <= result <= 1 << 61
+
+  margin_shrinks(@margin, @cell_at(id).square.side, @world.side)
+  @margin.exact_width(@cell_at(id).square.side)
+}
+
+pub spec fn Layout.window_at(self, id: TileId) -> Window {
+  opaque
+
+  claim result.surrounds(@cell_at(id), @margin_at(id)) and result.is_valid()
+
+  @cell_at(id).window(@margin_at(id))
+}
+
+pub spec fn Layout.has_cell(self, cell: Cell) -> Bool {
+  @has(cell.id) and cell == @cell_at(cell.id)
 }
 
 // `extents` has the bounds of each feature, or none for one that has no points.
 pub fn Layout.new(options: Options, extents: [Bounds?]) -> Layout fails Problem {
+  claim if succeeds {
+    (result.min_zoom, result.max_zoom, result.margin)
+        == (options.min_zoom, options.max_zoom, options.margin)
+      and (options.world is none or options.world == result.world)
+  }
+
+  claim if succeeds {
+    every extent in extents {
+      if extent is some(inner) { result.world.bounds().contains(inner) }
+    }
+  }
+
   Options { min_zoom, max_zoom, margin, .. } = options
   if not (0 <= min_zoom <= max_zoom <= deepest_zoom) { fail :bad_zoom_range }
   if first_outside(allowed, extents) is some(index) { fail :too_far(index) }
@@ -56,15 +126,22 @@ pub fn Layout.new(options: Options, extents: [Bounds?]) -> Layout fails Problem 
   if first_outside(world.bounds(), extents) is some(index) { fail :outside_world(index) }
   if margin.width(world.side) is none { fail :bad_margin }
 
+  proof count_is_a_shift(max_zoom)
   Layout { min_zoom, max_zoom, world, margin }
 }
 
 pub fn Layout.margin_of(self, cell: Cell) -> Int {
+  claim if @has_cell(cell) { result == @margin_at(cell.id) }
+
   @margin.width(cell.square.side)
     else panic("no margin is wider than the world's, which was checked")
 }
 
-pub fn Layout.window_of(self, cell: Cell) -> Window { cell.window(@margin_of(cell)) }
+pub fn Layout.window_of(self, cell: Cell) -> Window {
+  claim if @has_cell(cell) { result == @window_at(cell.id) }
+
+  cell.window(@margin_of(cell))
+}
 
 fn first_outside(bounds: Bounds, extents: [Bounds?]) -> Int? {
   extents.find_where(extent => extent is some(inner) and bounds.joined(inner) != bounds)

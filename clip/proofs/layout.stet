@@ -1,0 +1,143 @@
+// How the tiles of one level fit into those above it.
+part of layout
+
+pub proof fn halves_evenly(layout: Layout, zoom: Int) {
+  spec side = layout.side_at(zoom)
+
+  require 0 <= zoom <= layout.max_zoom
+
+  claim 1 <= side <= layout.world.side and side * count_at(zoom) == layout.world.side
+  claim if zoom < layout.max_zoom { side == 2 * layout.side_at(zoom + 1) }
+
+  decreases layout.max_zoom - zoom
+
+  unfold layout.side_at(zoom)
+  if zoom < layout.max_zoom {
+    halves_evenly(layout, zoom + 1)
+    divides_exactly(layout.world.side, 2 * layout.side_at(zoom + 1), count_at(zoom))
+  } else {
+    count_is_a_shift(zoom)
+  }
+}
+
+proof fn divides_exactly(product: Int, a: Int, b: Int) {
+  require b > 0, product == a * b
+  claim product / b == a
+}
+
+pub proof fn count_is_a_shift(zoom: Int) {
+  require 0 <= zoom <= 61
+  claim count_at(zoom) == 1 << zoom
+}
+
+proof fn is_in_the_world(layout: Layout, zoom: Int, position: Int) {
+  spec side = layout.side_at(zoom)
+
+  require 0 <= zoom <= layout.max_zoom, 0 <= position < count_at(zoom)
+
+  claim side >= 1 and 0 <= position <= position * side <= layout.world.side - side
+
+  halves_evenly(layout, zoom)
+  mul_monotonic(position + 1, count_at(zoom), side)
+}
+
+proof fn margin_shrinks(margin: Margin, small: Int, large: Int) {
+  require margin.is_valid(), 1 <= small <= large
+  claim 0 <= margin.exact_width(small) <= margin.exact_width(large)
+  claim (margin.exact_width(small) == 0) == (margin.exact_width(large) == 0)
+
+  if margin is :fraction(part, _) { mul_monotonic(small, large, part) }
+}
+
+pub proof fn the_root_is_the_world(layout: Layout) {
+  spec root = Cell.root(layout.world)
+
+  claim layout.has(root.id) and layout.cell_at(root.id) == root
+
+  halves_evenly(layout, 0)
+  unfold layout.cell_at(root.id)
+}
+
+// Quartering gives the tile that has the quarter's id, whose window is inside its parent's.
+pub proof fn is_a_quarter_of_its_parent(layout: Layout, id: TileId) {
+  require layout.has(id), id.zoom > 0
+  claim layout.has(id.parent())
+  claim layout.cell_at(id).is_quarter_of(layout.cell_at(id.parent()))
+  claim layout.window_at(id.parent()).contains(layout.window_at(id))
+
+  halves_evenly(layout, id.zoom - 1)
+  unfold layout.cell_at(id)
+  unfold layout.cell_at(id.parent())
+  prove layout.has(id.parent())
+  splits_in_two(id.x, layout.side_at(id.zoom))
+  splits_in_two(id.y, layout.side_at(id.zoom))
+  prove layout.cell_at(id).is_quarter_of(layout.cell_at(id.parent()))
+  margin_shrinks(layout.margin, layout.side_at(id.zoom), layout.side_at(id.zoom - 1))
+}
+
+proof fn splits_in_two(position: Int, side: Int) {
+  require position >= 0
+  claim position * side == position / 2 * (2 * side) + if position % 2 == 1 { side } else { 0 }
+}
+
+pub proof fn windows_nest(layout: Layout, outer: TileId, inner: TileId) {
+  require layout.has(inner), outer.covers(inner)
+  claim layout.has(outer) and layout.window_at(outer).contains(layout.window_at(inner))
+  decreases inner.zoom
+
+  if outer != inner {
+    is_a_quarter_of_its_parent(layout, inner)
+    windows_nest(layout, outer, inner.parent())
+  }
+}
+
+pub proof fn the_root_covers_all(layout: Layout, id: TileId) {
+  require layout.has(id)
+  claim TileId { zoom: 0, x: 0, y: 0 }.covers(id)
+  decreases id.zoom
+
+  if id.zoom > 0 { the_root_covers_all(layout, id.parent()) }
+}
+
+// The column or row of the tiles that own an offset from the world's corner.
+spec fn Layout.position_of(self, zoom: Int, offset: Int) -> Int {
+  min(offset / max(@side_at(zoom), 1), count_at(zoom) - 1)
+}
+
+proof fn one_position_owns(layout: Layout, zoom: Int, offset: Int, position: Int) {
+  spec (side, last) = (layout.side_at(zoom), count_at(zoom) - 1)
+  spec rest = offset - position * side
+
+  require 0 <= zoom <= layout.max_zoom, 0 <= offset <= layout.world.side, 0 <= position <= last
+
+  claim (0 <= rest < side or (rest == side and position == last))
+    == (position == layout.position_of(zoom, offset))
+
+  halves_evenly(layout, zoom)
+  if position < offset / side { mul_monotonic(position + 1, offset / side, side) }
+  if position > offset / side { mul_monotonic(offset / side + 1, position, side) }
+}
+
+// With no margin, each point of the world is owned by exactly one tile of each level.
+pub proof fn one_tile_owns_each_point(layout: Layout, zoom: Int, point: Point) {
+  require layout.has_no_margin(), 0 <= zoom <= layout.max_zoom, layout.world.holds(point)
+  claim any owner: TileId {
+    every id: TileId {
+      (layout.has(id) and id.zoom == zoom and layout.window_at(id).owns(point)) == (id == owner)
+    }
+  }
+
+  (x, y) = (point.x - layout.world.left, point.y - layout.world.top)
+  count_is_a_shift(zoom)
+  owner = TileId { zoom, x: layout.position_of(zoom, x), y: layout.position_of(zoom, y) }
+  prove layout.has(owner)
+  prove every id: TileId {
+    if layout.has(id) and id.zoom == zoom { layout.window_at(id).owns(point) == (id == owner) }
+  } by {
+    halves_evenly(layout, zoom)
+    margin_shrinks(layout.margin, layout.side_at(zoom), layout.world.side)
+    one_position_owns(layout, zoom, x, id.x)
+    one_position_owns(layout, zoom, y, id.y)
+    unfold layout.cell_at(id)
+  }
+}
