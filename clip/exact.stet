@@ -107,3 +107,18 @@ pub spec fn Bounds.is_in_range(self) -> Bool {
 }
 
 pub spec fn Bounds.has_area(self) -> Bool { @left < @right and @top < @bottom }
+
+// Edge i of a path. A path that has no such edge gives a dot at the origin.
+pub spec fn segment_at(vertices: [Point], index: Int) -> Segment {
+  origin = Point { x: 0, y: 0 }
+  if not (0 <= index < vertices.size - 1) { return Segment { from: origin, to: origin } }
+  Segment { from: vertices[index], to: vertices[index + 1] }
+}
+
+pub spec fn segments_at(vertices: [Point], edges: [Int]) -> [Segment] {
+  edges.map(index => segment_at(vertices, index))
+}
+
+pub spec fn Bounds.edges_met(self, vertices: [Point], edges: [Int]) -> [Int] {
+  edges.filter(index => @meets(segment_at(vertices, index)))
+}

@@ -74,14 +74,14 @@ pub spec fn Segment.turn(self, x: Int, y: Int) -> Int {
   (@to.x - @from.x) * (y - @from.y) - (@to.y - @from.y) * (x - @from.x)
 }
 
-spec fn Bounds.least_turn(self, s: Segment) -> Int {
+pub spec fn Bounds.least_turn(self, s: Segment) -> Int {
   s.turn(
     if s.from.y < s.to.y { @right } else { @left },
     if s.from.x < s.to.x { @top } else { @bottom },
   )
 }
 
-spec fn Bounds.most_turn(self, s: Segment) -> Int {
+pub spec fn Bounds.most_turn(self, s: Segment) -> Int {
   s.turn(
     if s.from.y < s.to.y { @left } else { @right },
     if s.from.x < s.to.x { @bottom } else { @top },
@@ -386,7 +386,7 @@ proof fn meets_by_corners(bounds: Bounds, segment: Segment) {
   }
 }
 
-proof fn crossed_by_corners(bounds: Bounds, segment: Segment) {
+pub proof fn crossed_by_corners(bounds: Bounds, segment: Segment) {
   claim bounds.is_crossed_by(segment)
     == (bounds.left < bounds.right
       and bounds.top < bounds.bottom

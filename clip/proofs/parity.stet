@@ -1,0 +1,120 @@
+// Why counting crossings between two probes keeps track of a polygon's inside.
+part of parity
+
+// Whether a vertex is in the strip between the two probes' rays, left of the way between them.
+spec fn is_in_strip(vertex: Point, start: Point, end: Point) -> Bool {
+  vertex.x <= end.x and (vertex.y <= start.y) != (vertex.y <= end.y)
+}
+
+// The two rays and the way between the probes fence off that strip. An edge crosses the fence an
+// odd number of times if just one of its ends is in there.
+proof fn crosses_the_fence(edge: Segment, start: Point, end: Point) {
+  claim (
+    crossings_of(edge, start, end) + Int(passes_left_of(edge, start))
+      + Int(passes_left_of(edge, end)) + Int(is_in_strip(edge.from, start, end))
+      + Int(is_in_strip(edge.to, start, end))
+  ) % 2 == 0
+
+  side_by_position(edge, start)
+  side_by_position(edge, Point { x: end.x, y: start.y })
+  side_by_position(edge, end)
+}
+
+// Beside an edge's bounding box, or above or below it, a probe's side needs no multiplication.
+proof fn side_by_position(edge: Segment, corner: Point) {
+  spec (is_from_left, is_to_left) = (edge.from.x <= corner.x, edge.to.x <= corner.x)
+  spec (is_from_above, is_to_above) = (edge.from.y <= corner.y, edge.to.y <= corner.y)
+
+  claim passes_left_of(edge, corner)
+    == (is_from_above != is_to_above and is_on_right(edge, corner) == is_to_above)
+  claim if is_from_above != is_to_above and is_from_left == is_to_left {
+    is_on_right(edge, corner) == (is_from_left == is_to_above)
+  }
+
+  claim if is_from_left != is_to_left and is_from_above == is_to_above {
+    is_on_right(edge, corner) == (is_from_left == is_to_above)
+  }
+
+  unfold is_on_right(edge, corner)
+  unfold passes_left_of(edge, corner)
+}
+
+proof fn all_cross_the_fence(edges: [Segment], start: Point, end: Point) {
+  claim (
+    edges.sum(edge => crossings_of(edge, start, end))
+      + edges.count(edge => passes_left_of(edge, start))
+      + edges.count(edge => passes_left_of(edge, end))
+      + edges.map(edge => edge.from).count(vertex => is_in_strip(vertex, start, end))
+      + edges.map(edge => edge.to).count(vertex => is_in_strip(vertex, start, end))
+  ) % 2 == 0
+
+  if edges.last() is some(last) {
+    all_cross_the_fence(edges[..edges.size - 1], start, end)
+    crosses_the_fence(last, start, end)
+  }
+}
+
+// Rings leave the strip as often as they go into it.
+pub proof fn odd_crossings_change_sides(edges: [Segment], start: Point, end: Point) {
+  require is_closed(edges)
+  claim (edges.sum(edge => crossings_of(edge, start, end)) % 2 == 1)
+    == (is_inside(edges, start) != is_inside(edges, end))
+
+  all_cross_the_fence(edges, start, end)
+}
+
+// The way between two probes of a rectangle stays off its border.
+pub proof fn is_crossed_on_the_way(edge: Segment, bounds: Bounds, start: Point, end: Point) {
+  require has_probe(bounds, start), has_probe(bounds, end)
+  claim crossings_of(edge, start, end) == 0 or (bounds.is_crossed_by(edge) and bounds.meets(edge))
+
+  bend = Point { x: end.x, y: start.y }
+  side_by_position(edge, start)
+  side_by_position(edge, bend)
+  side_by_position(edge, end)
+  has_a_corner_on_that_side(edge, bounds, start)
+  has_a_corner_on_that_side(edge, bounds, bend)
+  has_a_corner_on_that_side(edge, bounds, end)
+  geometry.crossed_by_corners(bounds, edge)
+  geometry.meets_the_outer(bounds, bounds, edge)
+}
+
+proof fn has_a_corner_on_that_side(edge: Segment, bounds: Bounds, corner: Point) {
+  require has_probe(bounds, corner)
+  claim edge.from == edge.to
+    or if is_on_right(edge, corner) {
+      bounds.most_turn(edge) > 0
+    } else {
+      bounds.least_turn(edge) < 0
+    }
+
+  unfold is_on_right(edge, corner)
+}
+
+// A rectangle that no edge crosses is wholly inside a polygon, or wholly outside it.
+pub proof fn is_all_on_one_side(edges: [Segment], bounds: Bounds, corner: Point) {
+  require is_closed(edges), has_probe(bounds, corner)
+  require every edge in edges { not bounds.is_crossed_by(edge) }
+  claim is_inside(edges, corner) == is_inside(edges, bounds.top_left())
+
+  odd_crossings_change_sides(edges, bounds.top_left(), corner)
+  prove every edge in edges { crossings_of(edge, bounds.top_left(), corner) == 0 } by {
+    is_crossed_on_the_way(edge, bounds, bounds.top_left(), corner)
+  }
+}
+
+// So the edges that meet the rectangle are all that `differs` needs.
+pub proof fn far_edges_add_nothing(vertices: [Point], edges: [Int], bounds: Bounds, end: Point) {
+  spec start = bounds.top_left()
+
+  require has_probe(bounds, end)
+
+  claim segments_at(vertices, bounds.edges_met(vertices, edges))
+      .sum(edge => crossings_of(edge, start, end))
+    == segments_at(vertices, edges).sum(edge => crossings_of(edge, start, end))
+
+  if edges.last() is some(last) {
+    far_edges_add_nothing(vertices, edges[..edges.size - 1], bounds, end)
+    is_crossed_on_the_way(segment_at(vertices, last), bounds, start, end)
+  }
+}
