@@ -122,3 +122,93 @@ pub spec fn segments_at(vertices: [Point], edges: [Int]) -> [Segment] {
 pub spec fn Bounds.edges_met(self, vertices: [Point], edges: [Int]) -> [Int] {
   edges.filter(index => @meets(segment_at(vertices, index)))
 }
+
+// Whether a point is a place on the segment that the rectangle holds, rounded.
+pub spec fn Bounds.shows_point_of(self, segment: Segment, point: Point) -> Bool {
+  opaque
+
+  any along: Along {
+    @holds(segment, along) and segment.rounded_at(along) == point
+  }
+}
+
+pub spec fn Segment.distance_to(self, point: Point) -> Int {
+  (point.x - @from.x).abs() + (point.y - @from.y).abs()
+}
+
+// A segment's seam points, each once, in order of their distance from its start.
+pub spec fn Bounds.seams(self, square: Bounds, segment: Segment) -> [Point] {
+  opaque
+
+  claim every point: Point { result.has(point) == @is_seam_point(square, segment, point) }
+  claim every i in 1..result.size {
+    result[i - 1] != result[i]
+      and segment.distance_to(result[i - 1]) <= segment.distance_to(result[i])
+  }
+
+  if not segment.is_slanted() { return [] }
+  found = @seams_at_x(segment, square.left)
+    + @seams_at_x(segment, square.right)
+    + @seams_at_y(segment, square.top)
+    + @seams_at_y(segment, square.bottom)
+  prove every point: Point { found.has(point) == @is_seam_point(square, segment, point) }
+  dedup_keeps_order(segment.in_order(found), segment)
+  segment.in_order(found).deduped()
+}
+
+spec fn Segment.in_order(self, points: [Point]) -> [Point] {
+  opaque
+
+  claim is_permutation(result, points)
+  claim result.sorted((a, b) => @distance_to(a) < @distance_to(b))
+
+  last = points.last() else return []
+  @inserted(@in_order(points[..points.size - 1]), last)
+}
+
+spec fn Segment.inserted(self, points: [Point], point: Point) -> [Point] {
+  claim is_permutation(result, points + [point])
+  claim if points.sorted((a, b) => @distance_to(a) < @distance_to(b)) {
+    result.sorted((a, b) => @distance_to(a) < @distance_to(b))
+  }
+
+  at = points.find_where(other => @distance_to(point) < @distance_to(other)) else points.size
+  points[..at] + [point] + points[at..]
+}
+
+spec fn Bounds.seams_at_x(self, segment: Segment, x: Int) -> [Point] {
+  opaque
+
+  claim result.size <= 1
+  claim every point: Point { result.has(point) == @has_crossing_of_x(segment, x, point) }
+
+  Segment { from, to } = segment
+  crossing_is_nearest(from.x, from.y, to.x, to.y, x)
+  rounds_one_way(segment.across_x(x))
+  if not segment.across_x(x).is_within(@top, @bottom) { return [] }
+  [segment.rounded_at(reaching(from.x, to.x, x))]
+}
+
+spec fn Bounds.seams_at_y(self, segment: Segment, y: Int) -> [Point] {
+  opaque
+
+  claim result.size <= 1
+  claim every point: Point { result.has(point) == @has_crossing_of_y(segment, y, point) }
+
+  Segment { from, to } = segment
+  crossing_is_nearest(from.y, from.x, to.y, to.x, y)
+  rounds_one_way(segment.across_y(y))
+  if not segment.across_y(y).is_within(@left, @right) { return [] }
+  [segment.rounded_at(reaching(from.y, to.y, y))]
+}
+
+// Whether these are edges of the path, in order.
+pub spec fn are_edges_of(vertices: [Point], edges: [Int]) -> Bool {
+  (every index in edges { 0 <= index < vertices.size - 1 }) and every j in 0..edges.size {
+    every i in 0..j { edges[i] < edges[j] }
+  }
+}
+
+pub spec fn Bounds.meets_all(self, vertices: [Point], edges: [Int]) -> Bool {
+  are_edges_of(vertices, edges) and every index in edges { @meets(segment_at(vertices, index)) }
+}

@@ -251,6 +251,9 @@ pub fn Bounds.seam_points(self, square: Bounds, segment: Segment) -> List<Point>
 
   // No crossing is missed, and none is made up.
   claim every point: Point { result.has(point) == @is_seam_point(square, segment, point) }
+  claim if @contains(square) and square.has_area() { result == @seams(square, segment) } by {
+    unfold @seams(square, segment)
+  }
 
   Segment { from, to } = segment
   if from.x == to.x or from.y == to.y { return [] }
@@ -262,8 +265,14 @@ pub fn Bounds.seam_points(self, square: Bounds, segment: Segment) -> List<Point>
   if @crossing_of_y(segment, square.bottom) is some(point) { points.push(point) }
   prove every point: Point { points.has(point) == @is_seam_point(square, segment, point) }
 
+  spec found = points
+
   // Rounding never makes x or y go backward, so this is the order of the true crossings.
   points.sort_by(point => (point.x - from.x).abs() + (point.y - from.y).abs())
+  prove if @contains(square) and square.has_area() { points == segment.in_order(found) } by {
+    seams_sort_one_way(self, square, segment, found, points)
+  }
+
   points.dedup()
   points
 }
@@ -271,6 +280,7 @@ pub fn Bounds.seam_points(self, square: Bounds, segment: Segment) -> List<Point>
 fn Bounds.crossing_of_x(self, segment: Segment, x: Int) -> Point? {
   proved require @top <= @bottom, segment.is_slanted()
   claim every point: Point { (result == point) == @has_crossing_of_x(segment, x, point) }
+  claim @seams_at_x(segment, x) == if result is some(point) { [point] } else { [] }
 
   proof rounds_one_way(segment.across_x(x))
   if Bounds { ..self, left: x, right: x }.is_touched_by(segment) { segment.at_x(x) } else { none }
@@ -279,6 +289,7 @@ fn Bounds.crossing_of_x(self, segment: Segment, x: Int) -> Point? {
 fn Bounds.crossing_of_y(self, segment: Segment, y: Int) -> Point? {
   proved require @left <= @right, segment.is_slanted()
   claim every point: Point { (result == point) == @has_crossing_of_y(segment, y, point) }
+  claim @seams_at_y(segment, y) == if result is some(point) { [point] } else { [] }
 
   proof rounds_one_way(segment.across_y(y))
   if Bounds { ..self, top: y, bottom: y }.is_touched_by(segment) { segment.at_y(y) } else { none }

@@ -184,6 +184,12 @@ pub fn Window.disowns_line_of(self, segment: Segment) -> Bool {
 // common border at a different place in each. With no margin they're just the cuts, so callers skip
 // this.
 pub fn Window.seam_points(self, edge: Segment) -> List<Point> {
+  claim if @is_valid() { result == @bounds.seams(@square, edge) } by {
+    if @bounds.seams(@square, edge).first() is some(point) {
+      geometry.seam_is_shown(@bounds, @square, edge, point)
+    }
+  }
+
   // Most edges are well inside their tile, and this spares them the exact tests.
   if @square.has_off_border(edge.from) and @square.has_off_border(edge.to) { return [] }
   @bounds.seam_points(@square, edge)

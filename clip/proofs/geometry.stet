@@ -469,3 +469,165 @@ proof fn rounds_within(start: Int, end: Int, low: Int, high: Int, along: Along) 
   require along.is_within(start, end, low, high)
   claim low <= along.nearest(start, end) <= high
 }
+
+pub proof fn ends_are_shown(bounds: Bounds, segment: Segment) {
+  spec part = bounds.part_of(segment)
+
+  require bounds.meets(segment)
+
+  claim bounds.shows_point_of(segment, part.from) and bounds.shows_point_of(segment, part.to)
+  claim if bounds.has(segment.from) { part.from == segment.from }
+  claim if bounds.has(segment.to) { part.to == segment.to }
+
+  holds_both_ends(bounds, segment)
+  unfold bounds.shows_point_of(segment, part.from)
+  unfold bounds.shows_point_of(segment, part.to)
+  entry_by_corner(bounds, segment)
+  entry_by_corner(bounds, segment.reversed())
+}
+
+pub proof fn ends_are_in_order(bounds: Bounds, segment: Segment) {
+  spec part = bounds.part_of(segment)
+
+  require bounds.meets(segment)
+
+  claim Segment { from: segment.from, to: part.to }.spans(part.from)
+
+  (first, last) = (bounds.entry(segment), bounds.entry(segment.reversed()).reversed())
+  holds_both_ends(bounds, segment)
+  entry_is_first(bounds, segment, last)
+  rounds_in_order(segment.from.x, segment.to.x, first, last)
+  rounds_in_order(segment.from.y, segment.to.y, first, last)
+}
+
+pub proof fn shown_point_is_in_part(outer: Bounds, inner: Bounds, segment: Segment, point: Point) {
+  require outer.contains(inner), inner.shows_point_of(segment, point)
+  claim inner.has(point) and segment.spans(point) and outer.part_of(segment).spans(point)
+
+  unfold inner.shows_point_of(segment, point)
+  prove every along: Along {
+    if inner.holds(segment, along) and segment.rounded_at(along) == point {
+      inner.has(point) and segment.spans(point) and outer.part_of(segment).spans(point)
+    }
+  } by {
+    outer_holds(outer, inner, segment, along)
+    part_spans_all(inner, segment, along)
+    part_spans_all(outer, segment, along)
+  }
+}
+
+pub proof fn seam_is_shown(bounds: Bounds, square: Bounds, segment: Segment, point: Point) {
+  require bounds.contains(square), square.has_area(), bounds.seams(square, segment).has(point)
+  claim bounds.shows_point_of(segment, point)
+  claim segment.spans(point) and not square.has_off_border(point)
+
+  Segment { from, to } = segment
+  unfold bounds.shows_point_of(segment, point)
+  prove bounds.is_seam_point(square, segment, point)
+  if bounds.has_crossing_of_x(segment, square.left, point)
+      or bounds.has_crossing_of_x(segment, square.right, point) {
+    crossing_is_held(
+      from.x, from.y, to.x, to.y, point.x, point.y, bounds.left, bounds.right, bounds.top,
+      bounds.bottom,
+    )
+    along = reaching(from.x, to.x, point.x)
+    prove bounds.holds(segment, along) and segment.rounded_at(along) == point
+  } else {
+    crossing_is_held(
+      from.y, from.x, to.y, to.x, point.y, point.x, bounds.top, bounds.bottom, bounds.left,
+      bounds.right,
+    )
+    along = reaching(from.y, to.y, point.y)
+    prove bounds.holds(segment, along) and segment.rounded_at(along) == point
+  }
+}
+
+proof fn crossing_is_held(
+  u0: Int,
+  v0: Int,
+  u1: Int,
+  v1: Int,
+  u: Int,
+  v: Int,
+  low_u: Int,
+  high_u: Int,
+  low_v: Int,
+  high_v: Int,
+) {
+  spec (exact, along) = (exact_crossing(u0, v0, u1, v1, u), reaching(u0, u1, u))
+
+  require low_u <= u <= high_u, exact.is_within(low_v, high_v), exact.rounds_to(v)
+
+  claim along.is_within(u0, u1, low_u, high_u) and along.is_within(v0, v1, low_v, high_v)
+  claim along.nearest(u0, u1) == u and along.nearest(v0, v1) == v
+
+  crossing_is_nearest(u0, v0, u1, v1, u)
+}
+
+proof fn dedup_keeps_order(points: [Point], segment: Segment) {
+  spec kept = points.deduped()
+
+  require points.sorted((a, b) => segment.distance_to(a) < segment.distance_to(b))
+
+  claim every point: Point { kept.has(point) == points.has(point) }
+  claim every i in 1..kept.size {
+    segment.distance_to(kept[i - 1]) <= segment.distance_to(kept[i])
+  }
+
+  if points.size > 0 { dedup_keeps_order(points[..points.size - 1], segment) }
+}
+
+// Sorting rounded places by their distance puts them in the order in which the segment passes them.
+pub proof fn distance_gives_the_order(bounds: Bounds, segment: Segment, a: Point, b: Point) {
+  require bounds.shows_point_of(segment, a), bounds.shows_point_of(segment, b)
+  require segment.distance_to(a) <= segment.distance_to(b)
+  claim Segment { from: segment.from, to: b }.spans(a)
+
+  unfold bounds.shows_point_of(segment, a)
+  unfold bounds.shows_point_of(segment, b)
+  prove every s: Along {
+    every t: Along {
+      if bounds.holds(segment, s)
+          and bounds.holds(segment, t)
+          and segment.rounded_at(s) == a
+          and segment.rounded_at(t) == b {
+        Segment { from: segment.from, to: b }.spans(a)
+      }
+    }
+  } by {
+    (first, last) = if s.is_at_most(t) { (s, t) } else { (t, s) }
+    rounds_in_order(segment.from.x, segment.to.x, first, last)
+    rounds_in_order(segment.from.y, segment.to.y, first, last)
+  }
+}
+
+proof fn seams_sort_one_way(
+  bounds: Bounds,
+  square: Bounds,
+  segment: Segment,
+  found: [Point],
+  sorted: [Point],
+) {
+  require bounds.contains(square), square.has_area(), is_permutation(sorted, found)
+  require every point in sorted { bounds.seams(square, segment).has(point) }
+  require every i in 1..sorted.size {
+    segment.distance_to(sorted[i - 1]) <= segment.distance_to(sorted[i])
+  }
+
+  claim sorted == segment.in_order(found)
+
+  prove every i in 1..sorted.size {
+    segment.distance_to(sorted[i - 1]) < segment.distance_to(sorted[i])
+      or sorted[i - 1] == sorted[i]
+  } by {
+    seam_is_shown(bounds, square, segment, sorted[i - 1])
+    seam_is_shown(bounds, square, segment, sorted[i])
+    distance_gives_the_order(bounds, segment, sorted[i - 1], sorted[i])
+  }
+
+  permutation_sorted(
+    segment.in_order(found),
+    sorted,
+    (a, b) => segment.distance_to(a) < segment.distance_to(b),
+  )
+}
