@@ -4,12 +4,22 @@
 pub module
 
 import ./clip/geometry
-import ./clip/grid { Cell, Quarter, Window }
+import ./clip/grid { Cell, Window }
 import ./clip/layout { Layout }
 import ./clip/lines
 import ./clip/polygons
 import ./clip/rim
 import ./clip/shapes { Share, Source }
+
+pub type Quarter = grid.Quarter
+
+pub type Along = geometry.Along
+
+pub type Crossing = geometry.Crossing
+
+pub type Segment = geometry.Segment
+
+pub type Bounds = geometry.Bounds
 
 pub type Point = geometry.Point
 pub type Shape = shapes.Shape
@@ -45,16 +55,43 @@ pub type Pyramid<Label: Owned + Copy> {
   sources: List<Source>,
   root: Node,
 }
+  claim @labels.size == @sources.size
+  claim @root.cell == Cell.root(@layout.world) and @root.is_right(@layout, @sources)
 
 // A tile that hasn't been cut yet, with its share of each feature that reaches it.
 type Node { cell: Cell, window: Window, shares: List<Share> }
+
+spec fn Node.is_right(self, plan: Layout, sources: [Source]) -> Bool {
+  plan.has_cell(@cell)
+    and @window == plan.window_at(@cell.id)
+    and (every j in 0..@shares.size {
+      every i in 0..j { @shares[i].feature < @shares[j].feature }
+    })
+    and (every share in @shares {
+      0 <= share.feature < sources.size and sources[share.feature].is_shared(share, @window)
+    })
+    and every index, source in sources {
+      if source.reaches(@window) {
+        any share in @shares { share.feature == index }
+      }
+    }
+}
 
 pub fn Pyramid.new(features: [Feature<Label>], options: Options) -> Pyramid<Label> fails Problem {
   checked = Layout.new(options, features.map(feature => shapes.extent_of(feature.shape)))
   cell = Cell.root(checked.world)
   var root = Node { cell, window: checked.window_of(cell), shares: [] }, sources = List<Source>()
+  proof layout.the_root_is_the_world(checked)
+  prove every feature in features { feature.shape.is_within(root.window.bounds) }
   for index, feature in features {
-    (source, share) = shapes.prepare(index, feature.shape, root.window.bounds)
+    invariant sources.size == index and root.shares.size == index
+    invariant every i in 0..index {
+      root.shares[i].feature == i
+        and sources[i].is_shared(root.shares[i], root.window)
+        and sources[i].is_made_from(features[i].shape)
+    }
+
+    (source, share) = shapes.prepare(index, feature.shape, root.window)
     sources.push(source)
     root.shares.push(share)
   }
@@ -93,6 +130,7 @@ fn Pyramid.walk_from<Label: Owned + Copy, E>(
   node: Node,
   visit: fn(take Tile<Label>) -> Next fails E,
 ) -> Bool fails E {
+  proved require node.is_right(@layout, @sources)
   decreases @layout.max_zoom - node.cell.id.zoom
 
   zoom = node.cell.id.zoom
@@ -107,6 +145,8 @@ fn Pyramid.walk_from<Label: Owned + Copy, E>(
 
   if zoom >= @layout.max_zoom { return true }
   for quarter in Quarter.all {
+    proof layout.quarters_nest(@layout, node.cell.id, quarter)
+
     // allow(deep-input): It goes one call deeper for each zoom level, and there are at most 62.
     if not @walk_from(@narrow(node, node.cell.quarter(quarter)), visit) { return false }
   }
@@ -121,26 +161,66 @@ pub fn Pyramid.tile(self, id: TileId) -> Tile<Label>? {
   if not (0 <= id.x < 1 << id.zoom and 0 <= id.y < 1 << id.zoom) { return none }
 
   var cell = @root.cell
+  proof layout.count_is_a_shift(id.zoom)
   for level in reverse 0..id.zoom {
-    cell = cell.quarter(grid.quarter_at((id.x >> level) % 2, (id.y >> level) % 2))
+    invariant @layout.has_cell(cell)
+    invariant cell.id.zoom == id.zoom - level
+      and cell.id.x == id.x >> level
+      and cell.id.y == id.y >> level
+
+    quarter = grid.quarter_at((id.x >> level) % 2, (id.y >> level) % 2)
+    proof layout.quarters_nest(@layout, cell.id, quarter)
+    cell = cell.quarter(quarter)
   }
 
+  proof layout.the_root_covers_all(@layout, id)
   @cut(@narrow(@root, cell))
 }
 
-// `cell` has to be inside the node's own.
 fn Pyramid.narrow(self, node: Node, cell: Cell) -> Node {
+  proved require node.is_right(@layout, @sources)
+  proved require @layout.has_cell(cell), node.cell.id.covers(cell.id)
+  claim result.is_right(@layout, @sources)
   claim result.cell == cell
 
   window = @layout.window_of(cell)
-  shares =
-    node.shares.filter_map(share => { @sources[share.feature].narrow(share, node.window, window) })
+  proof layout.windows_nest(@layout, node.cell.id, cell.id)
+  prove every source in @sources {
+    if source.reaches(window) { source.reaches(node.window) }
+  } by {
+    shapes.reaches_the_outer(source, node.window, window)
+  }
+
+  var shares = List<Share>()
+  for at, share in node.shares {
+    invariant every kept in shares {
+      at > 0
+        and 0 <= kept.feature <= node.shares[at - 1].feature
+        and @sources[kept.feature].is_shared(kept, window)
+    }
+
+    invariant every j in 0..shares.size {
+      every i in 0..j { shares[i].feature < shares[j].feature }
+    }
+
+    invariant every done in node.shares[..at] {
+      if @sources[done.feature].reaches(window) {
+        any kept in shares { kept.feature == done.feature }
+      }
+    }
+
+    if @sources[share.feature].narrow(share, node.window, window) is some(kept) {
+      shares.push(kept)
+    }
+  }
 
   Node { cell, window, shares }
 }
 
 // Returns none if the tile would be empty.
 fn Pyramid.cut(self, node: Node) -> Tile<Label>? {
+  proved require node.is_right(@layout, @sources)
+
   Cell { id, square, .. } = node.cell
   var features = List<TileFeature<Label>>()
   for share in node.shares {

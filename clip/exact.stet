@@ -212,3 +212,11 @@ pub spec fn are_edges_of(vertices: [Point], edges: [Int]) -> Bool {
 pub spec fn Bounds.meets_all(self, vertices: [Point], edges: [Int]) -> Bool {
   are_edges_of(vertices, edges) and every index in edges { @meets(segment_at(vertices, index)) }
 }
+
+pub spec fn Bounds.has_all(self, points: [Point]) -> Bool {
+  every point in points { @has(point) }
+}
+
+pub spec fn Bounds.is_crossed_by_any(self, edges: [Segment]) -> Bool {
+  any edge in edges { @is_crossed_by(edge) }
+}

@@ -112,10 +112,18 @@ pub data Bounds { left: Int, top: Int, right: Int, bottom: Int }
 
 // The least rectangle that holds the points, or none if there aren't any.
 pub fn Bounds.around(points: [Point]) -> Bounds? {
+  claim if result is some(all) { all.has_all(points) } else { points.is_empty() }
+
   Bounds.join_all(points.map(p => Bounds { left: p.x, top: p.y, right: p.x, bottom: p.y }))
 }
 
 pub fn Bounds.join_all(parts: [Bounds]) -> Bounds? {
+  claim if result is some(around) {
+    every part in parts { around.contains(part) }
+  } else {
+    parts.is_empty()
+  }
+
   var all = try parts.first()
   for part in parts { all = all.joined(part) }
   all

@@ -24,6 +24,12 @@ pub spec fn TileId.parent(self) -> TileId {
   TileId { zoom: max(@zoom - 1, 0), x: @x / 2, y: @y / 2 }
 }
 
+// An id that no pyramid has is left as it is.
+pub spec fn TileId.child(self, quarter: Quarter) -> TileId {
+  if not (0 <= @zoom <= 61 and 0 <= @x < 1 << 61 and 0 <= @y < 1 << 61) { return self }
+  TileId { zoom: @zoom + 1, x: 2 * @x + quarter.column, y: 2 * @y + quarter.row }
+}
+
 // Whether the other tile is this one, or comes from it by quartering.
 pub spec fn TileId.covers(self, other: TileId) -> Bool {
   decreases max(other.zoom, 0)

@@ -1,6 +1,7 @@
 // Cuts a polygon into the rings that a window shows.
-import ./geometry { Bounds, Point, Segment }
+import ./geometry { Bounds, Point, Segment, are_edges_of, segments_at }
 import ./grid { Window }
+import ./parity { is_closed }
 import ./rim { Passage, Rim, Vertex }
 
 // Fill the rings together, by the even-odd rule. A ring doesn't repeat its first vertex.
@@ -32,10 +33,20 @@ pub fn Polygon.outline(self) -> List<List<Point>> {
 
 // A polygon that's ready for cutting. Its rings follow each other in `vertices`, and each ends with
 // its first vertex again. `is_clockwise` is the direction of its outer ring.
-pub data Rings { vertices: List<Point>, is_clockwise: Bool }
+pub type Rings {
+  pub readonly vertices: List<Point>,
+  is_clockwise: Bool,
+  pub readonly edges: ProofOnly<List<Int>>,
+}
+  claim are_edges_of(@vertices, @edges)
+  claim is_closed(segments_at(@vertices, @edges))
+
+pub spec fn Rings.outline(self) -> [Segment] { segments_at(@vertices, @edges) }
 
 // `edges` are the indexes of all the vertices at which an edge starts.
 pub fn Rings.new(take vertices: List<Point>, edges: [Int]) -> Rings {
+  proved require are_edges_of(vertices, edges), is_closed(segments_at(vertices, edges))
+
   // The sum may wrap on the way. It ends at twice the polygon's area, which fits, if holes go the
   // other way from outer rings. If they don't, the polygon has no direction to keep.
   var area: i128 = 0
@@ -43,10 +54,13 @@ pub fn Rings.new(take vertices: List<Point>, edges: [Int]) -> Rings {
     area = area +% Segment.in_path(vertices, index).turn_to(0, 0)
   }
 
-  Rings { vertices, is_clockwise: area >= 0 }
+  Rings { vertices, is_clockwise: area >= 0, edges: proof_only(edges) }
 }
 
 pub fn Rings.enters(self, edges: [Int], bounds: Bounds) -> Bool {
+  proved require are_edges_of(@vertices, edges), bounds.has_area()
+  claim result == bounds.is_crossed_by_any(segments_at(@vertices, edges))
+
   edges.any(index => bounds.is_entered_by(Segment.in_path(@vertices, index)))
 }
 

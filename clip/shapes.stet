@@ -1,15 +1,31 @@
 // Shapes as a caller gives them, as they're kept for cutting, and as a tile shows them.
-import ./geometry { Bounds, Point, Segment }
+part proofs/shapes
+
+import ./geometry { Bounds, Point, Segment, are_edges_of, segment_at, segments_at }
 import ./grid { Window }
 import ./lines { LinePart }
-import ./parity
+import ./parity { is_closed, is_inside }
 import ./polygons { Polygon, Rings }
 
 // A polygon is any number of rings, and its inside is given by the even-odd rule. A ring may repeat
 // its first point at its end, and needn't.
 pub type Shape = point(Point) | line(List<Point>) | polygon(List<List<Point>>)
 
+pub spec fn Shape.is_within(self, bounds: Bounds) -> Bool {
+  match self {
+    :point(point) => bounds.has(point)
+    :line(points) => bounds.has_all(points)
+    :polygon(rings) => every ring in rings { bounds.has_all(ring) }
+  }
+}
+
 pub fn extent_of(shape: Shape) -> Bounds? {
+  claim every bounds: Bounds {
+    if result is none or (result is some(extent) and bounds.contains(extent)) {
+      shape.is_within(bounds)
+    }
+  }
+
   match shape {
     :point(point) => Bounds.around([point])
     :line(points) => Bounds.around(points)
@@ -30,20 +46,92 @@ pub type Source = point(Point) | line(List<Point>) | polygon(Rings)
 // edges that are, so rounding never passes from one level to the next.
 pub data Share { feature: Int, edges: List<Int> = [], is_corner_inside: Bool = false }
 
+// A source is the caller's shape, but for its repeated points.
+pub spec fn Source.is_made_from(self, shape: Shape) -> Bool {
+  opaque
+
+  match shape {
+    :point(point) => self is :point(kept) and kept == point
+    :line(points) => {
+      path = points.deduped()
+      self is :line(vertices) and vertices == if path.size == 1 { path + path } else { path }
+    }
+    :polygon(given) => self is :polygon(rings) and rings.outline() == outline_of(given)
+  }
+}
+
+spec fn outline_of(rings: [List<Point>]) -> [Segment] {
+  rings.flat_map(ring => edges_along(loop_of(ring)))
+}
+
+spec fn loop_of(ring: [Point]) -> [Point] {
+  claim result.first() == result.last()
+  claim every point in result { ring.has(point) }
+
+  dedup_keeps_the_ends(ring + ring.first_items(1))
+  (ring + ring.first_items(1)).deduped()
+}
+
+spec fn edges_along(path: [Point]) -> [Segment] { segments_at(path, range_list(0, path.size - 1)) }
+
+// Whether a share is right for a window, going by the whole shape and not by any window above.
+pub spec fn Source.is_shared(self, share: Share, window: Window) -> Bool {
+  opaque
+
+  bounds = window.bounds
+  match self {
+    :point(_) => true
+    :line(vertices) => share.edges == bounds.edges_met(vertices, range_list(0, vertices.size - 1))
+    :polygon(rings) => share.edges == bounds.edges_met(rings.vertices, rings.edges)
+      and share.is_corner_inside == is_inside(rings.outline(), bounds.top_left())
+  }
+}
+
+// Whether any of the shape is in a window.
+pub spec fn Source.reaches(self, window: Window) -> Bool {
+  opaque
+
+  match self {
+    :point(point) => window.owns(point)
+    :line(vertices) => any index in 0..vertices.size - 1 {
+      lines.shows(window, segment_at(vertices, index))
+    }
+    :polygon(rings) => window.bounds.is_crossed_by_any(rings.outline())
+      or is_inside(rings.outline(), window.bounds.top_left())
+  }
+}
+
 // Returns the shape's source, and its share of a window that holds all of it.
-pub fn prepare(feature: Int, shape: Shape, bounds: Bounds) -> (Source, Share) {
+pub fn prepare(feature: Int, shape: Shape, window: Window) -> (Source, Share) {
+  proved require window.is_valid(), shape.is_within(window.bounds)
+  claim result.1.feature == feature
+  claim result.0.is_made_from(shape)
+  claim result.0.is_shared(result.1, window)
+
+  bounds = window.bounds
   match shape {
     :point(point) => (:point(point), Share { feature })
     :line(points) => {
       var vertices = without_repeats(points)
       if vertices.size == 1 { vertices.push(vertices[0]) }
       edges = List.filled_by(max(vertices.size - 1, 0), index => index)
+      prove edges == range_list(0, vertices.size - 1)
+      proof geometry.all_are_met(bounds, vertices, edges)
       (:line(vertices), Share { feature, edges })
     }
     :polygon(rings) => {
       (vertices, edges) = flatten(rings)
       outside = Point { x: bounds.left - 1, y: bounds.top }
       is_corner_inside = parity.differs(vertices, edges, outside, bounds.top_left())
+      proof outline_is_closed(rings)
+      prove bounds.has_all(vertices)
+      proof geometry.all_are_met(bounds, vertices, edges)
+      proof parity.is_outside_on_the_left(segments_at(vertices, edges), outside)
+      proof parity.odd_crossings_change_sides(
+        segments_at(vertices, edges),
+        outside,
+        bounds.top_left(),
+      )
       (:polygon(Rings.new(vertices, edges)), Share { feature, edges, is_corner_inside })
     }
   }
@@ -51,10 +139,30 @@ pub fn prepare(feature: Int, shape: Shape, bounds: Bounds) -> (Source, Share) {
 
 // Returns the vertices of all the rings, and the indexes at which an edge starts.
 fn flatten(rings: [List<Point>]) -> (List<Point>, List<Int>) {
+  claim are_edges_of(result.0, result.1)
+  claim segments_at(result.0, result.1) == outline_of(rings)
+  claim every vertex in result.0 {
+    any ring in rings { ring.has(vertex) }
+  }
+
   var vertices = List<Point>(), edges = List<Int>()
-  for ring in rings {
+  for at, ring in rings {
+    invariant are_edges_of(vertices, edges)
+    invariant segments_at(vertices, edges) == outline_of(rings[..at])
+    invariant every vertex in vertices {
+      any given in rings { given.has(vertex) }
+    }
+
+    spec earlier = edges
     path = without_repeats(ring + ring.first_items(1))
-    for index in 0..path.size - 1 { edges.push(vertices.size + index) }
+    for index in 0..path.size - 1 {
+      invariant edges == earlier + range_list(vertices.size, vertices.size + index)
+
+      edges.push(vertices.size + index)
+    }
+
+    prove path == loop_of(ring)
+    proof appending_adds_edges(vertices, earlier, path)
     vertices.append(path)
   }
 
@@ -71,6 +179,11 @@ fn without_repeats(points: [Point]) -> List<Point> {
 // show there, even if it touches the border. Otherwise a walk would follow that border down through
 // every level, in empty tiles that its visitor can't skip.
 pub fn Source.narrow(self, share: Share, outer: Window, inner: Window) -> Share? {
+  proved require outer.is_valid(), inner.is_valid(), outer.contains(inner), @is_shared(share, outer)
+  claim (result is not none) == @reaches(inner)
+  claim if result is some(kept) { kept.feature == share.feature and @is_shared(kept, inner) }
+
+  proof share_is_enough(self, share, outer, inner)
   bounds = inner.bounds
   match self {
     :point(point) => if inner.owns(point) { share } else { none }
@@ -91,16 +204,22 @@ pub fn Source.narrow(self, share: Share, outer: Window, inner: Window) -> Share?
 }
 
 fn touching(vertices: [Point], edges: [Int], bounds: Bounds) -> List<Int> {
+  proved require are_edges_of(vertices, edges), bounds.has_area()
+  claim result == bounds.edges_met(vertices, edges)
+
   edges.filter(index => bounds.is_touched_by(Segment.in_path(vertices, index)))
 }
 
 // Returns none if the window shows nothing of the shape, as when that only touches its border.
 pub fn Source.clip(self, share: Share, window: Window) -> Piece? {
+  proved require window.is_valid(), @is_shared(share, window)
+
   match self {
     :point(point) => {
       if window.owns(point) { :point(point.relative_to(window.square.top_left())) } else { none }
     }
     :line(vertices) => {
+      proof geometry.met_edges_are_enough(window.bounds, vertices, range_list(0, vertices.size - 1))
       parts = lines.clip(vertices, share.edges, window)
       if parts.is_empty() { none } else { :line(parts) }
     }

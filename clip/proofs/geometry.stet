@@ -631,3 +631,28 @@ proof fn seams_sort_one_way(
     (a, b) => segment.distance_to(a) < segment.distance_to(b),
   )
 }
+
+pub proof fn met_edges_are_enough(bounds: Bounds, vertices: [Point], edges: [Int]) {
+  spec met = bounds.edges_met(vertices, edges)
+
+  require are_edges_of(vertices, edges)
+
+  claim bounds.meets_all(vertices, met)
+  claim bounds.is_crossed_by_any(segments_at(vertices, met))
+    == bounds.is_crossed_by_any(segments_at(vertices, edges))
+
+  prove every index in edges {
+    if bounds.is_crossed_by(segment_at(vertices, index)) { met.has(index) }
+  } by {
+    meets_the_outer(bounds, bounds, segment_at(vertices, index))
+  }
+}
+
+pub proof fn all_are_met(bounds: Bounds, vertices: [Point], edges: [Int]) {
+  require bounds.has_all(vertices), are_edges_of(vertices, edges)
+  claim bounds.edges_met(vertices, edges) == edges
+
+  prove every index in edges { bounds.meets(segment_at(vertices, index)) } by {
+    meets_by_corners(bounds, segment_at(vertices, index))
+  }
+}

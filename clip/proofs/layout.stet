@@ -141,3 +141,14 @@ pub proof fn one_tile_owns_each_point(layout: Layout, zoom: Int, point: Point) {
     unfold layout.cell_at(id)
   }
 }
+
+pub proof fn quarters_nest(layout: Layout, id: TileId, quarter: grid.Quarter) {
+  require layout.has(id), id.zoom < layout.max_zoom
+  claim layout.has(id.child(quarter)) and id.covers(id.child(quarter))
+  claim layout.cell_at(id.child(quarter)).is_quarter_of(layout.cell_at(id))
+
+  prove layout.cell_at(id).id == id
+  prove id.child(quarter).parent() == id and id.covers(id)
+
+  is_a_quarter_of_its_parent(layout, id.child(quarter))
+}

@@ -118,3 +118,12 @@ pub proof fn far_edges_add_nothing(vertices: [Point], edges: [Int], bounds: Boun
     is_crossed_on_the_way(segment_at(vertices, last), bounds, start, end)
   }
 }
+
+pub proof fn is_outside_on_the_left(edges: [Segment], corner: Point) {
+  require every edge in edges { corner.x < edge.from.x and corner.x < edge.to.x }
+  claim not is_inside(edges, corner)
+
+  prove every edge in edges { not passes_left_of(edge, corner) } by {
+    side_by_position(edge, corner)
+  }
+}
