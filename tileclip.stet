@@ -3,6 +3,8 @@
 
 pub module
 
+part promises, proofs/tileclip
+
 import ./clip/geometry
 import ./clip/grid { Cell, Window }
 import ./clip/layout { Layout }
@@ -61,23 +63,9 @@ pub type Pyramid<Label: Owned + Copy> {
 // A tile that hasn't been cut yet, with its share of each feature that reaches it.
 type Node { cell: Cell, window: Window, shares: List<Share> }
 
-spec fn Node.is_right(self, plan: Layout, sources: [Source]) -> Bool {
-  plan.has_cell(@cell)
-    and @window == plan.window_at(@cell.id)
-    and (every j in 0..@shares.size {
-      every i in 0..j { @shares[i].feature < @shares[j].feature }
-    })
-    and (every share in @shares {
-      0 <= share.feature < sources.size and sources[share.feature].is_shared(share, @window)
-    })
-    and every index, source in sources {
-      if source.reaches(@window) {
-        any share in @shares { share.feature == index }
-      }
-    }
-}
-
 pub fn Pyramid.new(features: [Feature<Label>], options: Options) -> Pyramid<Label> fails Problem {
+  claim if succeeds { result.is_made_from(features, options) }
+
   checked = Layout.new(options, features.map(feature => shapes.extent_of(feature.shape)))
   cell = Cell.root(checked.world)
   var root = Node { cell, window: checked.window_of(cell), shares: [] }, sources = List<Source>()
@@ -105,13 +93,63 @@ pub fn Pyramid.world(self) -> Square { @layout.world }
 // Returns every tile that shows anything, in the order of `walk`. A polygon's tiles are four times
 // as many at each level, so for a deep pyramid use `walk` or `tile`.
 pub fn Pyramid.tiles(self) -> List<Tile<Label>> {
-  var tiles = List<Tile<Label>>()
-  @walk(tile => {
-    tiles.push(tile)
-    :descend
-  })
+  claim every tile in result { @is_true(tile) }
+  claim every j in 0..result.size {
+    every i in 0..j { result[i].id != result[j].id }
+  }
 
+  claim every id: TileId {
+    if @has(id) {
+      @is_blank(id) or any tile in result { tile.id == id }
+    }
+  } by {
+    layout.the_root_covers_all(@layout, id)
+  }
+
+  var tiles = List<Tile<Label>>()
+  @collect_from(@root, edit tiles)
   tiles
+}
+
+// This is a walk that keeps its tiles. It has no visitor, since a proof can't follow one through a
+// recursion.
+fn Pyramid.collect_from(self, node: Node, edit tiles: List<Tile<Label>>) {
+  spec top = node.cell.id
+  spec start = old tiles.size
+
+  proved require node.is_right(@layout, @sources)
+  claim tiles.size >= start and identical(tiles[..start], old tiles)
+  claim tiles.size >= start and @are_all_from(top, tiles[start..])
+  decreases @layout.max_zoom - node.cell.id.zoom
+
+  zoom = node.cell.id.zoom
+  if node.shares.is_empty() {
+    prove every id: TileId {
+      if @has(id) and top.covers(id) { @is_blank(id) }
+    } by {
+      unshared_shapes_show_nothing(@layout, @sources, node, id)
+    }
+
+    return
+  }
+
+  if zoom >= @layout.min_zoom and @cut(node) is some(tile) { tiles.push(tile) }
+  if zoom >= @layout.max_zoom { return }
+
+  proof branches_are_quarters(@layout, top, :top_left)
+  for at, quarter in Quarter.all {
+    invariant tiles.size >= start and identical(tiles[..start], old tiles)
+    invariant @are_all_before(top, at, tiles[start..])
+
+    spec earlier = tiles
+    proof layout.quarters_nest(@layout, top, quarter)
+
+    // allow(deep-input): It goes one call deeper for each zoom level, and there are at most 62.
+    @collect_from(@narrow(node, node.cell.quarter(quarter)), edit tiles)
+    prove Int(quarter) == at
+    prove identical(tiles[start..], earlier[start..] + tiles[earlier.size..])
+    proof @adds_a_quarter(top, quarter, earlier[start..], tiles[earlier.size..])
+  }
 }
 
 // What a walk does after a tile: go on to its quarters, leave out all that's below it, or end.
@@ -136,7 +174,7 @@ fn Pyramid.walk_from<Label: Owned + Copy, E>(
   zoom = node.cell.id.zoom
   if node.shares.is_empty() { return true }
   if zoom >= @layout.min_zoom and @cut(node) is some(tile) {
-    match visit(tile) {
+    match @hand_over(tile, visit) {
       :descend => {}
       :skip => return true
       :stop => return false
@@ -154,14 +192,31 @@ fn Pyramid.walk_from<Label: Owned + Copy, E>(
   true
 }
 
+fn Pyramid.hand_over<Label: Owned + Copy, E>(
+  self,
+  take tile: Tile<Label>,
+  visit: fn(take Tile<Label>) -> Next fails E,
+) -> Next fails E {
+  // A visitor only ever gets true tiles.
+  proved require @is_true(tile)
+
+  visit(tile)
+}
+
 // Cuts just one tile. Returns none if it shows nothing, or if the pyramid has no such tile. Each
 // call reads the whole drawing, so `walk` is much faster for many tiles.
 pub fn Pyramid.tile(self, id: TileId) -> Tile<Label>? {
+  claim if result is some(tile) {
+    tile.id == id and @is_true(tile)
+  } else {
+    not @has(id) or @is_blank(id)
+  }
+
   if not (@layout.min_zoom <= id.zoom <= @layout.max_zoom) { return none }
+  proof layout.count_is_a_shift(id.zoom)
   if not (0 <= id.x < 1 << id.zoom and 0 <= id.y < 1 << id.zoom) { return none }
 
   var cell = @root.cell
-  proof layout.count_is_a_shift(id.zoom)
   for level in reverse 0..id.zoom {
     invariant @layout.has_cell(cell)
     invariant cell.id.zoom == id.zoom - level
@@ -219,11 +274,28 @@ fn Pyramid.narrow(self, node: Node, cell: Cell) -> Node {
 
 // Returns none if the tile would be empty.
 fn Pyramid.cut(self, node: Node) -> Tile<Label>? {
-  proved require node.is_right(@layout, @sources)
+  proved require node.is_right(@layout, @sources), @has(node.cell.id)
+  claim if result is some(tile) {
+    tile.id == node.cell.id and @is_true(tile)
+  } else {
+    @is_blank(node.cell.id)
+  }
 
   Cell { id, square, .. } = node.cell
   var features = List<TileFeature<Label>>()
-  for share in node.shares {
+  proof unshared_shapes_show_nothing(@layout, @sources, node, id)
+  for at, share in node.shares {
+    invariant every feature in features { @is_true_feature(feature, node.window) }
+    invariant every feature in features { at > 0 and feature.index <= node.shares[at - 1].feature }
+    invariant every j in 0..features.size {
+      every i in 0..j { features[i].index < features[j].index }
+    }
+
+    invariant every done in node.shares[..at] {
+      @sources[done.feature].is_cut_to(none, node.window)
+        or any feature in features { feature.index == done.feature }
+    }
+
     piece = @sources[share.feature].clip(share, node.window) else continue
     features.push(TileFeature { index: share.feature, label: @labels[share.feature], piece })
   }

@@ -13,6 +13,47 @@ test "a tile that's cut alone is the one that a walk gives" (a: Spots, b: Spots,
   }
 }
 
+test "a walk gives what `tiles` does, less what's skipped" (
+  a: Spots,
+  b: Spots,
+  border: Border,
+  answers: [Next],
+) {
+  scene = Scene { step: 3, margin: border.margin }
+  features = [
+    Feature { label: 0, shape: :polygon([scene.points(a)]) },
+    Feature { label: 1, shape: :line(scene.points(b)) },
+  ]
+  options = Options {
+    min_zoom: each(0, 2),
+    max_zoom: 3,
+    margin: scene.margin,
+    world: scene.world(),
+  }
+
+  pyramid = Pyramid.new(features, options)
+  var walked = List<Tile<Int>>()
+  pyramid.walk(tile => {
+    walked.push(tile)
+    answers.get(walked.size - 1) else :descend
+  })
+
+  var expected = List<Tile<Int>>(), skipped = List<TileId>()
+  for tile in pyramid.tiles() {
+    if skipped.any(top => is_below(tile.id, top)) { continue }
+    expected.push(tile)
+    if answers.get(expected.size - 1) == :skip { skipped.push(tile.id) }
+    if answers.get(expected.size - 1) == :stop { break }
+  }
+
+  expect walked == expected
+}
+
+fn is_below(id: TileId, top: TileId) -> Bool {
+  levels = id.zoom - top.zoom
+  levels > 0 and id.x >> levels == top.x and id.y >> levels == top.y
+}
+
 // A square polygon that's as large as any can be.
 fn everything(min_zoom: Int, max_zoom: Int) -> Pyramid<Int> {
   far = 1 << 60

@@ -35,7 +35,7 @@ pub spec fn TileId.covers(self, other: TileId) -> Bool {
   decreases max(other.zoom, 0)
   claim if result { other == self or other.zoom > @zoom }
 
-  other == self or (other.zoom > 0 and @covers(other.parent()))
+  other == self or (other.zoom > 0 and other.x >= 0 and other.y >= 0 and @covers(other.parent()))
 }
 
 pub data Square { left: Int = 0, top: Int = 0, side: Int }

@@ -1,7 +1,7 @@
 // Cuts a polygon into the rings that a window shows.
 import ./geometry { Bounds, Point, Segment, are_edges_of, segments_at }
 import ./grid { Window }
-import ./parity { is_closed }
+import ./parity { has_probe, is_closed, is_inside }
 import ./rim { Passage, Rim, Vertex }
 
 // Fill the rings together, by the even-odd rule. A ring doesn't repeat its first vertex.
@@ -68,9 +68,38 @@ pub fn Rings.enters(self, edges: [Int], bounds: Bounds) -> Bool {
 // `first` and `last` are the original edges that it begins and ends on.
 type Strand { points: List<Point>, first: Segment, last: Segment }
 
+// Whether a rectangle lies wholly inside the polygon: no edge passes through it, and the probe of
+// each of its unit squares is inside.
+pub spec fn Rings.fills(self, bounds: Bounds) -> Bool {
+  not bounds.is_crossed_by_any(@outline()) and every corner: Point {
+    if has_probe(bounds, corner) { is_inside(@outline(), corner) }
+  }
+}
+
+pub proof fn one_corner_decides(rings: Rings, bounds: Bounds) {
+  spec is_crossed = bounds.is_crossed_by_any(rings.outline())
+
+  require bounds.has_area()
+
+  claim rings.fills(bounds) == (not is_crossed and is_inside(rings.outline(), bounds.top_left()))
+
+  prove has_probe(bounds, bounds.top_left())
+  prove every corner: Point {
+    if not is_crossed and has_probe(bounds, corner) {
+      is_inside(rings.outline(), corner) == is_inside(rings.outline(), bounds.top_left())
+    }
+  } by {
+    parity.is_all_on_one_side(rings.outline(), bounds, corner)
+  }
+}
+
 // `edges` are the polygon's edges that touch the window, in order. Returns none if the window shows
 // nothing of the polygon.
 pub fn Rings.clip(self, edges: [Int], is_corner_inside: Bool, window: Window) -> Polygon? {
+  proved require window.is_valid(), window.bounds.meets_all(@vertices, edges)
+  claim (result is some(polygon) and polygon.fills_tile)
+    == (is_corner_inside and not window.bounds.is_crossed_by_any(segments_at(@vertices, edges)))
+
   bounds = window.bounds
   (strands, outline) = trace_edges(@vertices, edges, window)
   fills_tile = strands.is_empty() and is_corner_inside
@@ -84,7 +113,19 @@ pub fn Rings.clip(self, edges: [Int], is_corner_inside: Bool, window: Window) ->
   }
 
   for strand in closed { rings.push(strand.points.map(point => real(point))) }
-  for edit ring in rings { tidy(edit ring, window.square.top_left()) }
+  spec untidy = rings
+  prove if fills_tile {
+    rings.size > 0 and any vertex in rings[0] { vertex.point != rings[0][0].point }
+  }
+
+  for at in 0..rings.size {
+    invariant rings.size == untidy.size
+    invariant every i in at..rings.size { rings[i] == untidy[i] }
+    invariant if fills_tile { rings[0].size > 0 }
+
+    tidy(edit rings[at], window.square.top_left())
+  }
+
   rings.retain(ring => not ring.is_empty())
   if rings.is_empty() { none } else { Polygon { rings, fills_tile } }
 }
@@ -93,12 +134,17 @@ fn real(point: Point) -> Vertex { Vertex { point, is_edge_artificial: false } }
 
 // Returns the strands, and the parts of edges that lie along the border.
 fn trace_edges(vertices: [Point], edges: [Int], window: Window) -> (List<Strand>, List<Segment>) {
+  proved require window.is_valid(), window.bounds.meets_all(vertices, edges)
+  claim result.0.is_empty() != window.bounds.is_crossed_by_any(segments_at(vertices, edges))
+
   bounds = window.bounds
   var strands = List<Strand>(), outline = List<Segment>()
 
   // The vertex at which the last strand ends, unless it ends on the border.
   var open_end: Int? = none
-  for index in edges {
+  for at, index in edges {
+    invariant strands.is_empty() != bounds.is_crossed_by_any(segments_at(vertices, edges[..at]))
+
     edge = Segment.in_path(vertices, index)
     part = bounds.clip(edge)
     if not bounds.is_entered_by(edge) {
@@ -173,9 +219,19 @@ fn link(strands: [Strand], border: Rim) -> List<List<Vertex>> {
 // Drops the edges that have no length, and changes to local coordinates. Of several vertices at one
 // point it's the last that stays, since its flag is the one for the edge that leaves the point.
 fn tidy(edit ring: List<Vertex>, origin: Point) {
+  claim if ring.is_empty() {
+    every vertex in old ring { vertex.point == (old ring)[0].point }
+  }
+
   start = ring[0].point
   var kept = 0
   for index in 0..ring.size {
+    invariant ring.size == old ring.size and 0 <= kept <= index
+    invariant every i in index..ring.size { ring[i] == (old ring)[i] }
+    invariant if kept == 0 {
+      every i in 0..min(index + 1, ring.size) { (old ring)[i].point == start }
+    }
+
     vertex = ring[index]
     next = if index + 1 < ring.size { ring[index + 1].point } else { start }
     if vertex.point == next { continue }

@@ -124,6 +124,10 @@ fn gates_in_turn(bounds: Bounds, passages: [Passage], is_way_out_first: Bool) ->
 // Gate i is at the start of `stretches[gate_positions[i]]`.
 pub type Rim { stretches: List<Stretch>, gate_positions: List<Int> }
 
+pub spec fn Rim.passes(self, point: Point) -> Bool {
+  any stretch in @stretches { stretch.start == point }
+}
+
 // Passage i comes in by gate 2i, and goes out by gate 2i + 1. `outline` is the parts of the
 // polygon's edges that lie along the border, and `is_clockwise` is the polygon's direction.
 pub fn Rim.new(
@@ -133,17 +137,24 @@ pub fn Rim.new(
   is_corner_inside: Bool,
   is_clockwise: Bool,
 ) -> Rim {
+  claim result.passes(bounds.top_left()) and result.passes(Point { x: bounds.right, y: bounds.top })
+
   var stops = Side.all.map(side => {
     Stop { place: Place { side, whole: 0 }, point: side.start(bounds), event: :corner }
   })
 
   for segment in outline { stops.extend(stops_of_outline(bounds, segment)) }
   stops.append(gates_in_turn(bounds, passages, is_clockwise != is_corner_inside))
+  prove stops[0].point == bounds.top_left()
+    and stops[1].point == Point { x: bounds.right, y: bounds.top }
   sort_clockwise(edit stops)
 
   var rim = Rim { stretches: [], gate_positions: List.filled(2 * passages.size, 0) }
   var is_inside = is_corner_inside, outline_count = 0
   for position, stop in stops {
+    invariant rim.stretches.size == position
+    invariant every i in 0..position { rim.stretches[i].start == stops[i].point }
+
     var gate: Int? = none
     match stop.event {
       :corner => {}
@@ -180,11 +191,24 @@ pub fn Rim.follow(self, gate: Int, edit ring: List<Vertex>) -> Int {
 
 // The whole border as a ring. Points may repeat.
 pub fn Rim.lap(self, is_clockwise: Bool) -> List<Vertex> {
+  claim every point: Point {
+    if @passes(point) {
+      any vertex in result { vertex.point == point }
+    }
+  }
+
   count = @stretches.size
-  List.filled_by(count, step => {
+  ring = List.filled_by(count, step => {
     here = if is_clockwise { step } else { (count - step) % count }
     @step_from(here, is_clockwise).0
   })
+
+  prove every here in 0..count {
+    ring[if is_clockwise or here == 0 { here } else { count - here }].point
+      == @stretches[here].start
+  }
+
+  ring
 }
 
 // Returns the vertex at a stop, flagged for the stretch that leaves it, and the stop that's next.

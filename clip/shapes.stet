@@ -6,6 +6,7 @@ import ./grid { Window }
 import ./lines { LinePart }
 import ./parity { is_closed, is_inside }
 import ./polygons { Polygon, Rings }
+import ./strokes
 
 // A polygon is any number of rings, and its inside is given by the even-odd rule. A ring may repeat
 // its first point at its end, and needn't.
@@ -210,20 +211,42 @@ fn touching(vertices: [Point], edges: [Int], bounds: Bounds) -> List<Int> {
   edges.filter(index => bounds.is_touched_by(Segment.in_path(vertices, index)))
 }
 
+// Whether this is what a window should show of the shape.
+pub spec fn Source.is_cut_to(self, piece: Piece?, window: Window) -> Bool {
+  opaque
+
+  match (self, piece) {
+    (:point(point), none) => not window.owns(point)
+    (:point(point), some(:point(shown))) =>
+      window.owns(point) and shown == strokes.local(window, point)
+    (:line(_), none) => not @reaches(window)
+    (:line(vertices), some(:line(parts))) =>
+      @reaches(window) and parts.size > 0 and lines.is_true_cut(parts, vertices, window)
+    (:polygon(rings), none) => not rings.fills(window.bounds)
+    (:polygon(rings), some(:polygon(shown))) => shown.fills_tile == rings.fills(window.bounds)
+    else => false
+  }
+}
+
 // Returns none if the window shows nothing of the shape, as when that only touches its border.
 pub fn Source.clip(self, share: Share, window: Window) -> Piece? {
   proved require window.is_valid(), @is_shared(share, window)
+  claim @is_cut_to(result, window) by { unfold @is_cut_to(result, window) }
 
+  proof share_is_enough(self, share, window, window)
   match self {
     :point(point) => {
       if window.owns(point) { :point(point.relative_to(window.square.top_left())) } else { none }
     }
     :line(vertices) => {
       proof geometry.met_edges_are_enough(window.bounds, vertices, range_list(0, vertices.size - 1))
+      proof lines.far_edges_add_nothing(vertices, window)
       parts = lines.clip(vertices, share.edges, window)
       if parts.is_empty() { none } else { :line(parts) }
     }
     :polygon(rings) => {
+      proof geometry.met_edges_are_enough(window.bounds, rings.vertices, rings.edges)
+      proof polygons.one_corner_decides(rings, window.bounds)
       polygon = try rings.clip(share.edges, share.is_corner_inside, window)
       :polygon(polygon)
     }

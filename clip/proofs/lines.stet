@@ -68,3 +68,27 @@ pub proof fn shows_in_the_outer(outer: Window, inner: Window, edge: Segment) {
     geometry.shown_point_is_in_part(outer.bounds, inner.bounds, edge, part.to)
   }
 }
+
+pub proof fn far_edges_add_nothing(vertices: [Point], window: Window) {
+  spec all = range_list(0, vertices.size - 1)
+  spec met = window.bounds.edges_met(vertices, all)
+
+  claim strokes_due(vertices, met, window) == strokes_due(vertices, all, window)
+  claim if all.first() is some(first) and shows(window, segment_at(vertices, first)) {
+    met.first() == first
+  }
+
+  claim if all.last() is some(last) and shows(window, segment_at(vertices, last)) {
+    met.last() == last
+  }
+
+  filter_flat_map(
+    all,
+    index => window.bounds.meets(segment_at(vertices, index)),
+    index => strokes_shown(window, segment_at(vertices, index)),
+  )
+  if all.size > 0 {
+    filter_join([all[0]], all[1..], index => window.bounds.meets(segment_at(vertices, index)))
+    prove all == [all[0]] + all[1..]
+  }
+}

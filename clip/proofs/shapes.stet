@@ -136,3 +136,13 @@ proof fn dedup_keeps_the_ends(points: [Point]) {
 
   if points.size > 0 { dedup_keeps_the_ends(points[..points.size - 1]) }
 }
+
+pub proof fn shows_nothing_below(source: Source, outer: Window, inner: Window) {
+  require outer.contains(inner), inner.is_valid(), not source.reaches(outer)
+  claim source.is_cut_to(none, inner)
+
+  reaches_the_outer(source, outer, inner)
+  unfold source.reaches(inner)
+  unfold source.is_cut_to(none, inner)
+  if source is :polygon(rings) { polygons.one_corner_decides(rings, inner.bounds) }
+}

@@ -1,0 +1,77 @@
+// The terms in which tileclip.stet says what its tiles are.
+part of tileclip
+
+spec fn Pyramid.is_made_from(self, features: [Feature<Label>], options: Options) -> Bool {
+  @layout.min_zoom == options.min_zoom
+    and @layout.max_zoom == options.max_zoom
+    and @layout.margin == options.margin
+    and (options.world is none or options.world == @layout.world)
+    and @sources.size == features.size
+    and every index, feature in features {
+      identical(@labels[index], feature.label)
+        and @sources[index].is_made_from(feature.shape)
+        and feature.shape.is_within(@root.window.square)
+    }
+}
+
+spec fn Pyramid.has(self, id: TileId) -> Bool { @layout.has(id) and id.zoom >= @layout.min_zoom }
+
+// Whether a tile is where its id says, and shows just what the drawing has there, in the drawing's
+// order and under its labels.
+spec fn Pyramid.is_true(self, tile: Tile<Label>) -> Bool {
+  opaque
+
+  (window, features) = (@layout.window_at(tile.id), tile.features)
+  @has(tile.id)
+    and tile.square == @layout.cell_at(tile.id).square
+    and tile.margin == @layout.margin_at(tile.id)
+    and features.size > 0
+    and (every j in 0..features.size {
+      every i in 0..j { features[i].index < features[j].index }
+    })
+    and (every feature in features { @is_true_feature(feature, window) })
+    and every index, source in @sources {
+      source.is_cut_to(none, window) or any feature in features { feature.index == index }
+    }
+}
+
+spec fn Pyramid.is_true_feature(self, feature: TileFeature<Label>, window: Window) -> Bool {
+  0 <= feature.index < @sources.size
+    and identical(feature.label, @labels[feature.index])
+    and @sources[feature.index].is_cut_to(feature.piece, window)
+}
+
+spec fn Pyramid.is_blank(self, id: TileId) -> Bool {
+  every source in @sources { source.is_cut_to(none, @layout.window_at(id)) }
+}
+
+// Whether these are the tiles from `top` down: each is true, none is there twice, and any that's
+// left out is blank.
+spec fn Pyramid.are_all_from(self, top: TileId, tiles: [Tile<Label>]) -> Bool {
+  (every tile in tiles { @is_true(tile) and top.covers(tile.id) })
+    and (every j in 0..tiles.size {
+      every i in 0..j { tiles[i].id != tiles[j].id }
+    })
+    and every id: TileId {
+      if @has(id) and top.covers(id) {
+        @is_blank(id) or any tile in tiles { tile.id == id }
+      }
+    }
+}
+
+// Whether a node has its share of every feature that reaches it, in order.
+spec fn Node.is_right(self, plan: Layout, sources: [Source]) -> Bool {
+  plan.has_cell(@cell)
+    and @window == plan.window_at(@cell.id)
+    and (every j in 0..@shares.size {
+      every i in 0..j { @shares[i].feature < @shares[j].feature }
+    })
+    and (every share in @shares {
+      0 <= share.feature < sources.size and sources[share.feature].is_shared(share, @window)
+    })
+    and every index, source in sources {
+      if source.reaches(@window) {
+        any share in @shares { share.feature == index }
+      }
+    }
+}

@@ -1,0 +1,88 @@
+// Lemmas for the claims in tileclip.stet.
+part of tileclip
+
+proof fn unshared_shapes_show_nothing(plan: Layout, sources: [Source], node: Node, id: TileId) {
+  require node.is_right(plan, sources), plan.has(id), node.cell.id.covers(id)
+  claim every index, source in sources {
+    source.is_cut_to(none, plan.window_at(id))
+      or any share in node.shares { share.feature == index }
+  }
+
+  layout.windows_nest(plan, node.cell.id, id)
+  prove every source in sources {
+    if not source.reaches(node.window) { source.is_cut_to(none, plan.window_at(id)) }
+  } by {
+    shapes.shows_nothing_below(source, node.window, plan.window_at(id))
+  }
+}
+
+// The position of the quarter of `top` that covers a tile, or -1 if none does.
+spec fn branch_to(top: TileId, id: TileId) -> Int {
+  opaque
+
+  claim -1 <= result < 4
+
+  if top.child(:top_left).covers(id) { return 0 }
+  if top.child(:top_right).covers(id) { return 1 }
+  if top.child(:bottom_left).covers(id) { return 2 }
+  if top.child(:bottom_right).covers(id) { 3 } else { -1 }
+}
+
+proof fn one_quarter_covers(top: TileId, id: TileId) {
+  require 0 <= top.zoom <= 61, 0 <= top.x < 1 << 61, 0 <= top.y < 1 << 61
+  claim Int(top.child(:top_left).covers(id))
+      + Int(top.child(:top_right).covers(id))
+      + Int(top.child(:bottom_left).covers(id))
+      + Int(top.child(:bottom_right).covers(id))
+    == Int(top.covers(id) and id != top)
+  decreases max(id.zoom, 0)
+
+  if id.zoom > 0 { one_quarter_covers(top, id.parent()) }
+}
+
+proof fn branches_are_quarters(plan: Layout, top: TileId, quarter: Quarter) {
+  require plan.has(top)
+  claim every id: TileId {
+    top.child(quarter).covers(id) == (branch_to(top, id) == Int(quarter))
+  } by {
+    prove plan.cell_at(top).id == top
+    one_quarter_covers(top, id)
+    unfold branch_to(top, id)
+  }
+
+  claim every id: TileId { (top.covers(id) and id != top) == (branch_to(top, id) >= 0) } by {
+    prove plan.cell_at(top).id == top
+    one_quarter_covers(top, id)
+    unfold branch_to(top, id)
+  }
+}
+
+// Like `are_all_from`, but for only the first few quarters of `top`.
+spec fn Pyramid.are_all_before(self, top: TileId, count: Int, tiles: [Tile<Label>]) -> Bool {
+  (every tile in tiles {
+    @is_true(tile) and top.covers(tile.id) and branch_to(top, tile.id) < count
+  })
+    and (every j in 0..tiles.size {
+      every i in 0..j { tiles[i].id != tiles[j].id }
+    })
+    and every id: TileId {
+      if @has(id) and top.covers(id) and branch_to(top, id) < count {
+        @is_blank(id) or any tile in tiles { tile.id == id }
+      }
+    }
+}
+
+proof fn Pyramid.adds_a_quarter(
+  self,
+  top: TileId,
+  quarter: Quarter,
+  earlier: [Tile<Label>],
+  added: [Tile<Label>],
+) {
+  require @layout.has(top),
+    @are_all_before(top, Int(quarter), earlier),
+    @are_all_from(top.child(quarter), added)
+  claim @are_all_before(top, Int(quarter) + 1, earlier + added)
+
+  branches_are_quarters(@layout, top, quarter)
+}
