@@ -220,3 +220,29 @@ pub spec fn Bounds.has_all(self, points: [Point]) -> Bool {
 pub spec fn Bounds.is_crossed_by_any(self, edges: [Segment]) -> Bool {
   any edge in edges { @is_crossed_by(edge) }
 }
+
+// Whether a segment is all on one side of the rectangle.
+pub spec fn Bounds.has_on_border(self, segment: Segment) -> Bool {
+  @has(segment.from) and @has(segment.to) and @is_in_line_with(segment)
+}
+
+// Whether a segment is on the line of one of the rectangle's sides.
+pub spec fn Bounds.is_in_line_with(self, segment: Segment) -> Bool {
+  Segment { from, to } = segment
+  (from.x == to.x and (to.x == @left or to.x == @right))
+    or (from.y == to.y and (to.y == @top or to.y == @bottom))
+}
+
+// Whether two segments are both level or both upright, and share some length.
+pub spec fn Segment.overlaps(self, other: Segment) -> Bool {
+  (a, b, c, d) = (@from, @to, other.from, other.to)
+  (a.y == b.y == c.y == d.y
+      and max(min(a.x, b.x), min(c.x, d.x)) < min(max(a.x, b.x), max(c.x, d.x)))
+    or (a.x == b.x == c.x == d.x
+      and max(min(a.y, b.y), min(c.y, d.y)) < min(max(a.y, b.y), max(c.y, d.y)))
+}
+
+// Whether a segment leaves some length in the rectangle, and all of it on the border.
+pub spec fn Bounds.is_skirted_by(self, segment: Segment) -> Bool {
+  @meets(segment) and not @is_crossed_by(segment) and @part_of(segment).from != @part_of(segment).to
+}

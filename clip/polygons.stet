@@ -1,4 +1,6 @@
 // Cuts a polygon into the rings that a window shows.
+part proofs/polygons
+
 import ./geometry { Bounds, Point, Segment, are_edges_of, segments_at }
 import ./grid { Window }
 import ./parity { has_probe, is_closed, is_inside }
@@ -108,6 +110,7 @@ pub fn Rings.clip(self, edges: [Int], is_corner_inside: Bool, window: Window) ->
   var rings = List<List<Vertex>>()
   if is_corner_inside or not open.is_empty() {
     passages = open.map(strand => Passage { inward: strand.first, outward: strand.last })
+    proof parts_are_on_border(bounds, segments_at(@vertices, edges))
     border = Rim.new(bounds, passages, outline, is_corner_inside, @is_clockwise)
     rings = if open.is_empty() { [border.lap(@is_clockwise)] } else { link(open, border) }
   }
@@ -135,6 +138,8 @@ fn real(point: Point) -> Vertex { Vertex { point, is_edge_artificial: false } }
 // Returns the strands, and the parts of edges that lie along the border.
 fn trace_edges(vertices: [Point], edges: [Int], window: Window) -> (List<Strand>, List<Segment>) {
   proved require window.is_valid(), window.bounds.meets_all(vertices, edges)
+  claim every strand in result.0 { strand.is_cut_by(window.bounds) }
+  claim result.1 == parts_on_border(window.bounds, segments_at(vertices, edges))
   claim result.0.is_empty() != window.bounds.is_crossed_by_any(segments_at(vertices, edges))
 
   bounds = window.bounds
@@ -143,6 +148,8 @@ fn trace_edges(vertices: [Point], edges: [Int], window: Window) -> (List<Strand>
   // The vertex at which the last strand ends, unless it ends on the border.
   var open_end: Int? = none
   for at, index in edges {
+    invariant every strand in strands { strand.is_cut_by(bounds) }
+    invariant outline == parts_on_border(bounds, segments_at(vertices, edges[..at]))
     invariant strands.is_empty() != bounds.is_crossed_by_any(segments_at(vertices, edges[..at]))
 
     edge = Segment.in_path(vertices, index)
@@ -152,6 +159,7 @@ fn trace_edges(vertices: [Point], edges: [Int], window: Window) -> (List<Strand>
       continue
     }
 
+    proof geometry.holds_both_ends(bounds, edge)
     if open_end != index {
       strands.push(Strand { points: [part.from], first: edge, last: edge })
     }
@@ -170,8 +178,14 @@ fn trace_edges(vertices: [Point], edges: [Int], window: Window) -> (List<Strand>
 // into its first. Returns the strands that then run from border to border, and those that are whole
 // rings.
 fn join_at_ring_starts(take strands: List<Strand>, bounds: Bounds) -> (List<Strand>, List<Strand>) {
+  proved require every strand in strands { strand.is_cut_by(bounds) }
+  claim every strand in result.0 { strand.is_cut_by(bounds) }
+
   var open = List<Strand>(), closed = List<Strand>(), ring_start: Strand? = none
   for strand in take strands {
+    invariant every done in open { done.is_cut_by(bounds) }
+    invariant if ring_start is some(start) { start.is_cut_by(bounds) }
+
     match (bounds.has_off_border(strand.first.from), bounds.has_off_border(strand.last.to)) {
       (false, false) => open.push(strand)
       (true, true) => closed.push(strand)

@@ -3,11 +3,33 @@
 // The polygon's outline reaches the border from within at a number of gates. Going round the
 // border, each gate switches between inside the polygon and outside it. So a ring that comes out at
 // one gate follows the inside stretch of the border, and goes back in at the next.
+part proofs/rim
+
 import ./geometry { Bounds, Point, Segment }
 
 // A corner of a ring. The flag is about the edge that runs from here to the ring's next vertex, or
 // from the last to the first. An edge is artificial if cutting made it.
 pub data Vertex { point: Point, is_edge_artificial: Bool }
+
+// Whether an edge runs along the border with the right flag: it's real if it's all part of an edge
+// of the outline, and artificial if it shares no length with any.
+pub spec fn is_true_border(
+  bounds: Bounds,
+  outline: [Segment],
+  edge: Segment,
+  is_artificial: Bool,
+) -> Bool {
+  opaque
+
+  bounds.has_on_border(edge)
+    and if is_artificial {
+      every own in outline { not own.overlaps(edge) }
+    } else {
+      any own in outline {
+        own.overlaps(edge) and own.spans(edge.from) and own.spans(edge.to)
+      }
+    }
+}
 
 // These go clockwise, and each includes the corner where it starts.
 type Side = top | right | bottom | left
@@ -15,6 +37,8 @@ type Side = top | right | bottom | left
 // Measures a point as if this side were the top: x is the distance along it, and y is the distance
 // inward.
 fn Side.measure(self, bounds: Bounds, point: Point) -> Point {
+  claim result.x == @along(bounds, point) and result.y == @inward(bounds, point)
+
   match self {
     :top => Point { x: point.x - bounds.left, y: point.y - bounds.top }
     :right => Point { x: point.y - bounds.top, y: bounds.right - point.x }
@@ -43,6 +67,9 @@ type Place { side: Side, whole: Int, remainder: Int = 0, depth: Int = 1, drift: 
 // Gates are ordered before rounding, and those at one place by which way their edges lean.
 // Otherwise two that are close could swap, and the rings through them would cross.
 fn Place.is_before(self, other: Place) -> Bool {
+  claim never panics
+  claim result == @precedes(other)
+
   if @side != other.side { return Int(@side) < Int(other.side) }
   if @whole != other.whole { return @whole < other.whole }
   (ours, theirs) = (i128(@remainder) * other.depth, i128(other.remainder) * @depth)
@@ -51,6 +78,8 @@ fn Place.is_before(self, other: Place) -> Bool {
 }
 
 fn place_of_gate(bounds: Bounds, gate: Segment) -> Place {
+  claim result.is_crossing_of(bounds, gate)
+
   for side in Side.all {
     (from, to) = (side.measure(bounds, gate.from), side.measure(bounds, gate.to))
     if not (from.y <= 0 < to.y) { continue }
@@ -58,6 +87,7 @@ fn place_of_gate(bounds: Bounds, gate: Segment) -> Place {
     (depth, drift) = (to.y - from.y, to.x - from.x)
     moved = i128(drift) * -from.y
     whole = from.x + Int(moved.floor_div(depth))
+    prove whole * depth + moved.floor_mod(depth) == from.x * depth - drift * from.y
     if 0 <= whole < side.length(bounds) {
       return Place { side, whole, remainder: Int(moved.floor_mod(depth)), depth, drift }
     }
@@ -69,19 +99,60 @@ fn place_of_gate(bounds: Bounds, gate: Segment) -> Place {
 type Event = corner | outline_starts | outline_ends | gate(Int)
 type Stop { place: Place, point: Point, event: Event }
 
-fn sort_clockwise(edit stops: [Stop]) { stops.sort_with((a, b) => a.place.is_before(b.place)) }
+fn sort_clockwise(edit stops: [Stop]) {
+  proved require every stop in stops { stop.place.is_valid() }
+  claim is_permutation(stops, old stops)
+  claim is_clockwise_order(stops)
+
+  prove every a in stops {
+    every b in stops {
+      every c in stops {
+        not a.place.precedes(c.place) or a.place.precedes(b.place) or b.place.precedes(c.place)
+      }
+    }
+  } by {
+    places_are_ordered(a.place, b.place, c.place)
+  }
+
+  prove every a in stops {
+    every b in stops {
+      if a.place.precedes(b.place) {
+        not b.place.precedes(a.place)
+      } else {
+        b.place.is_at_most(a.place)
+      }
+    }
+  } by {
+    places_are_ordered(a.place, b.place, a.place)
+  }
+
+  stops.sort_with((a, b) => a.place.is_before(b.place))
+}
 
 // `edge` is pointed so that it enters the window, from outside or from the border.
 fn stop_of_gate(bounds: Bounds, edge: Segment, gate: Int) -> Stop {
-  Stop {
-    place: place_of_gate(bounds, edge),
-    point: bounds.first_point_of(edge),
-    event: :gate(gate),
-  }
+  proved require bounds.has_area(), bounds.meets(edge)
+  claim result.is_on(bounds)
+    and result.event == :gate(gate)
+    and result.point == bounds.part_of(edge).from
+
+  (place, point) = (place_of_gate(bounds, edge), bounds.first_point_of(edge))
+  proof gate_is_at_its_place(bounds, edge, place, point)
+  Stop { place, point, event: :gate(gate) }
 }
 
 // The two stops of a segment that lies along the border.
 fn stops_of_outline(bounds: Bounds, segment: Segment) -> [Stop; 2] {
+  proved require bounds.has_area(), bounds.has_on_border(segment), segment.from != segment.to
+  claim every stop in result {
+    stop.is_on(bounds) and stop.event is not :gate(_) and stop.place.remainder == 0
+  }
+
+  claim every side: Side { has_stops_for(result, bounds, segment, side) }
+  claim every place: Place {
+    result[0].opens(place) + result[1].opens(place) == Int(place.is_covered_by(bounds, segment))
+  }
+
   for side in Side.all {
     (from, to) = (side.measure(bounds, segment.from), side.measure(bounds, segment.to))
     if from.y != 0 or to.y != 0 { continue }
@@ -104,28 +175,96 @@ type Stretch { start: Point, gate: Int?, is_inside: Bool, is_artificial: Bool }
 // The original edges on which a ring comes into the window, and next goes out of it.
 pub data Passage { inward: Segment, outward: Segment }
 
+pub spec fn Passage.goes_through(self, bounds: Bounds) -> Bool {
+  bounds.meets(@inward) and bounds.meets(@outward.reversed())
+}
+
 // Returns the gates, with ways in and ways out taking turns. That's their order round the border if
 // the rings' directions agree, and it's the only thing that can order edges which lie on each
 // other.
 fn gates_in_turn(bounds: Bounds, passages: [Passage], is_way_out_first: Bool) -> List<Stop> {
+  proved require bounds.has_area(), every passage in passages { passage.goes_through(bounds) }
+  claim every stop in result { stop.is_gate_of(bounds, passages) }
+  claim every gate in 0..2 * passages.size { has_gate(result, gate) }
+
   var ways_in = List<Stop>(), ways_out = List<Stop>()
   for index, passage in passages {
+    invariant ways_in.size == index and ways_out.size == index
+    invariant every i, stop in ways_in {
+      stop.is_gate_of(bounds, passages) and stop.gate() == 2 * i
+    }
+
+    invariant every i, stop in ways_out {
+      stop.is_gate_of(bounds, passages) and stop.gate() == 2 * i + 1
+    }
+
     ways_in.push(stop_of_gate(bounds, passage.inward, 2 * index))
     ways_out.push(stop_of_gate(bounds, passage.outward.reversed(), 2 * index + 1))
   }
 
+  prove every gate in 0..2 * passages.size {
+    has_gate(ways_in, gate) or has_gate(ways_out, gate)
+  } by {
+    prove ways_in[gate / 2].gate() == gate or ways_out[gate / 2].gate() == gate
+  }
+
   sort_clockwise(edit ways_in)
   sort_clockwise(edit ways_out)
-  List.filled_by(2 * passages.size, i => {
+  gates = List.filled_by(2 * passages.size, i => {
     if (i % 2 == 0) == is_way_out_first { ways_out[i / 2] } else { ways_in[i / 2] }
   })
+
+  prove every i, stop in ways_in { gates[2 * i + Int(is_way_out_first)] == stop }
+  prove every i, stop in ways_out { gates[2 * i + Int(not is_way_out_first)] == stop }
+  gates
 }
 
 // Gate i is at the start of `stretches[gate_positions[i]]`.
 pub type Rim { stretches: List<Stretch>, gate_positions: List<Int> }
+  claim @stretches.size > 0
+  claim every gate, position in @gate_positions {
+    0 <= position < @stretches.size and @stretches[position].gate == gate
+  }
+  claim every stretch in @stretches {
+    if stretch.gate is some(gate) {
+      @gate_positions.get(gate) is some(at)
+        and @stretches.get(at) is some(own)
+        and own.start == stretch.start
+    }
+  }
+
+pub spec fn Rim.gate_count(self) -> Int { @gate_positions.size }
+
+pub spec fn Rim.point_of(self, gate: Int) -> Point {
+  @stretches[@gate_positions.get(gate) else 0].start
+}
+
+// Whether a stretch joins these two points, in either direction, and has this flag.
+pub spec fn Rim.has_edge(self, edge: Segment, is_artificial: Bool) -> Bool {
+  opaque
+
+  any at, stretch in @stretches {
+    own = Segment {
+      from: stretch.start,
+      to: @stretches[if at + 1 < @stretches.size { at + 1 } else { 0 }].start,
+    }
+
+    stretch.is_artificial == is_artificial and (edge == own or edge == own.reversed())
+  }
+}
 
 pub spec fn Rim.passes(self, point: Point) -> Bool {
   any stretch in @stretches { stretch.start == point }
+}
+
+pub spec fn Rim.has_true_flags(self, bounds: Bounds, outline: [Segment]) -> Bool {
+  every edge: Segment {
+    every is_artificial: Bool {
+      if @has_edge(edge, is_artificial) and edge.from != edge.to {
+        is_true_border(bounds, outline, edge, is_artificial)
+      }
+    }
+  }
 }
 
 // Passage i comes in by gate 2i, and goes out by gate 2i + 1. `outline` is the parts of the
@@ -137,23 +276,29 @@ pub fn Rim.new(
   is_corner_inside: Bool,
   is_clockwise: Bool,
 ) -> Rim {
+  proved require bounds.has_area(), every passage in passages { passage.goes_through(bounds) }
+  proved require every part in outline { bounds.has_on_border(part) and part.from != part.to }
   claim result.passes(bounds.top_left()) and result.passes(Point { x: bounds.right, y: bounds.top })
+  claim result.gate_count() == 2 * passages.size
+  claim every i, passage in passages {
+    result.point_of(2 * i) == bounds.part_of(passage.inward).from
+      and result.point_of(2 * i + 1) == bounds.part_of(passage.outward).to
+  }
 
-  var stops = Side.all.map(side => {
-    Stop { place: Place { side, whole: 0 }, point: side.start(bounds), event: :corner }
-  })
+  claim result.has_true_flags(bounds, outline)
 
-  for segment in outline { stops.extend(stops_of_outline(bounds, segment)) }
-  stops.append(gates_in_turn(bounds, passages, is_clockwise != is_corner_inside))
-  prove stops[0].point == bounds.top_left()
-    and stops[1].point == Point { x: bounds.right, y: bounds.top }
-  sort_clockwise(edit stops)
-
-  var rim = Rim { stretches: [], gate_positions: List.filled(2 * passages.size, 0) }
+  stops = all_stops(bounds, passages, outline, is_clockwise != is_corner_inside)
+  var stretches = List<Stretch>(), gate_positions = List.filled(2 * passages.size, 0)
   var is_inside = is_corner_inside, outline_count = 0
   for position, stop in stops {
-    invariant rim.stretches.size == position
-    invariant every i in 0..position { rim.stretches[i].start == stops[i].point }
+    invariant stretches.size == position and gate_positions.size == 2 * passages.size
+    invariant outline_count == open_count(stops[..position])
+    invariant every i, stretch in stretches { stretch.is_after(stops, i) }
+    invariant every done in stops[..position] {
+      if done.event is :gate(index) {
+        0 <= gate_positions[index] < position and stops[gate_positions[index]].gate() == index
+      }
+    }
 
     var gate: Int? = none
     match stop.event {
@@ -163,15 +308,69 @@ pub fn Rim.new(
       :gate(index) => {
         gate = index
         is_inside = not is_inside
-        rim.gate_positions[index] = position
+        gate_positions[index] = position
       }
     }
 
     is_artificial = outline_count == 0
-    rim.stretches.push(Stretch { start: stop.point, gate, is_inside, is_artificial })
+    stretches.push(Stretch { start: stop.point, gate, is_inside, is_artificial })
   }
 
+  prove every gate, position in gate_positions {
+    0 <= position < stops.size and stops[position].gate() == gate
+  } by {
+    prove has_gate(stops, gate)
+  }
+
+  prove every i, stop in stops { stretches[i].start == stop.point }
+  rim = Rim { stretches, gate_positions }
+  proof flags_are_true(rim, bounds, outline, stops)
   rim
+}
+
+// The corners, the gates and the ends of the outline's parts, going clockwise.
+fn all_stops(
+  bounds: Bounds,
+  passages: [Passage],
+  outline: [Segment],
+  is_way_out_first: Bool,
+) -> List<Stop> {
+  proved require bounds.has_area(), every passage in passages { passage.goes_through(bounds) }
+  proved require every part in outline { bounds.has_on_border(part) and part.from != part.to }
+  claim go_round(result, bounds, outline)
+  claim every stop in result {
+    if stop.event is :gate(_) { stop.is_gate_of(bounds, passages) }
+  }
+
+  claim every gate in 0..2 * passages.size { has_gate(result, gate) }
+
+  var stops = Side.all.map(side => {
+    Stop { place: Place { side, whole: 0 }, point: side.start(bounds), event: :corner }
+  })
+
+  prove stops[0].is_corner_of(:top)
+    and stops[1].is_corner_of(:right)
+    and stops[2].is_corner_of(:bottom)
+    and stops[3].is_corner_of(:left)
+  for at, segment in outline {
+    invariant has_corners(stops)
+    invariant every stop in stops {
+      stop.is_on(bounds) and stop.event is not :gate(_) and stop.place.remainder == 0
+    }
+
+    invariant counts_the_outline(stops, bounds, outline[..at])
+    invariant marks_the_outline(stops, bounds, outline[..at])
+
+    stops.extend(stops_of_outline(bounds, segment))
+  }
+
+  gates = gates_in_turn(bounds, passages, is_way_out_first)
+  proof gates_open_nothing(stops, gates, bounds, outline)
+  stops.append(gates)
+  spec unsorted = stops
+  sort_clockwise(edit stops)
+  proof sorting_keeps_the_count(unsorted, stops, bounds, outline)
+  stops
 }
 
 // Adds to a ring the border that's inside the polygon, from this gate up to the next one, and

@@ -232,13 +232,15 @@ proof fn entry_is_before_exit(bounds: Bounds, segment: Segment) {
 }
 
 proof fn is_off_the_ends(start: Int, end: Int, low: Int, high: Int, a: Along, b: Along) {
+  spec between = Along { part: a.part + b.part, whole: a.whole + b.whole }
+
   require a.is_within(start, end, low, high),
     b.is_within(start, end, low, high),
     not b.is_at_most(a)
-  require low < max(start, end), min(start, end) < high
-  claim Along { part: a.part + b.part, whole: a.whole + b.whole }.is_strictly_within(
-    start, end, low, high,
-  )
+
+  claim start == end == low
+    or start == end == high
+    or between.is_strictly_within(start, end, low, high)
 
   reaches_once(start, end, low, a, b)
   reaches_once(start, end, high, a, b)
@@ -654,5 +656,87 @@ pub proof fn all_are_met(bounds: Bounds, vertices: [Point], edges: [Int]) {
 
   prove every index in edges { bounds.meets(segment_at(vertices, index)) } by {
     meets_by_corners(bounds, segment_at(vertices, index))
+  }
+}
+
+pub proof fn skirts_along_a_side(bounds: Bounds, segment: Segment) {
+  require bounds.has_area(), bounds.is_skirted_by(segment)
+  claim bounds.is_in_line_with(segment) and bounds.has_on_border(bounds.part_of(segment))
+
+  Segment { from, to } = segment
+  (first, last) = (bounds.entry(segment), bounds.entry(segment.reversed()).reversed())
+  holds_both_ends(bounds, segment)
+  entry_is_first(bounds, segment, last)
+  prove not last.is_at_most(first) by {
+    if last.is_at_most(first) {
+      ends_are_in_order(bounds, segment)
+      rounds_in_order(from.x, to.x, last, first)
+      rounds_in_order(from.y, to.y, last, first)
+    }
+  }
+
+  prove bounds.is_in_line_with(segment) by {
+    unfold bounds.is_crossed_by(segment)
+    prove not bounds.holds_off_border(segment, Along {
+      part: first.part + last.part,
+      whole: first.whole + last.whole,
+    })
+
+    is_off_the_ends(from.x, to.x, bounds.left, bounds.right, first, last)
+    is_off_the_ends(from.y, to.y, bounds.top, bounds.bottom, first, last)
+  }
+
+  part_spans_all(bounds, segment, first)
+  part_spans_all(bounds, segment, last)
+}
+
+proof fn straight_entry_is_clamped(bounds: Bounds, segment: Segment) {
+  spec (from, start) = (segment.from, segment.rounded_at(bounds.entry(segment)))
+
+  require bounds.has_area(), bounds.meets(segment), bounds.is_in_line_with(segment)
+
+  claim start.x == max(bounds.left, min(from.x, bounds.right))
+    and start.y == max(bounds.top, min(from.y, bounds.bottom))
+
+  to = segment.to
+  entry_by_corner(bounds, segment)
+  crossing_is_nearest(
+    from.x,
+    from.y,
+    to.x,
+    to.y,
+    if from.x < bounds.left { bounds.left } else { bounds.right },
+  )
+  crossing_is_nearest(
+    from.y,
+    from.x,
+    to.y,
+    to.x,
+    if from.y < bounds.top { bounds.top } else { bounds.bottom },
+  )
+}
+
+// Along the border, an edge's part can stand in for the edge.
+pub proof fn overlaps_as_its_part_does(bounds: Bounds, segment: Segment, border: Segment) {
+  spec part = bounds.part_of(segment)
+
+  require bounds.has_area(), bounds.has_on_border(border)
+
+  claim segment.overlaps(border) == (bounds.is_skirted_by(segment) and part.overlaps(border))
+  claim if part.spans(border.from) and part.spans(border.to) {
+    segment.spans(border.from) and segment.spans(border.to)
+  }
+
+  if bounds.is_skirted_by(segment) { skirts_along_a_side(bounds, segment) }
+  if segment.overlaps(border) {
+    prove bounds.is_in_line_with(segment)
+    prove bounds.meets(segment) by { meets_by_corners(bounds, segment) }
+    prove not bounds.is_crossed_by(segment) by { crossed_by_corners(bounds, segment) }
+  }
+
+  if bounds.meets(segment) and bounds.is_in_line_with(segment) {
+    prove bounds.meets(segment.reversed()) by { holds_both_ends(bounds, segment) }
+    straight_entry_is_clamped(bounds, segment)
+    straight_entry_is_clamped(bounds, segment.reversed())
   }
 }

@@ -1,0 +1,382 @@
+// Why each stretch of a rim runs along the border, and has the right flag.
+part of rim
+
+spec fn Side.along(self, bounds: Bounds, point: Point) -> Int {
+  match self {
+    :top => point.x - bounds.left
+    :right => point.y - bounds.top
+    :bottom => bounds.right - point.x
+    :left => bounds.bottom - point.y
+  }
+}
+
+spec fn Side.inward(self, bounds: Bounds, point: Point) -> Int { @next().along(bounds, point) }
+
+spec fn Side.next(self) -> Side {
+  match self {
+    :top => :right
+    :right => :bottom
+    :bottom => :left
+    :left => :top
+  }
+}
+
+spec fn Side.exact_length(self, bounds: Bounds) -> Int {
+  if self is :top | :bottom { bounds.right - bounds.left } else { bounds.bottom - bounds.top }
+}
+
+spec fn Place.is_valid(self) -> Bool { 0 <= @remainder < @depth }
+
+spec fn Place.ceiling(self) -> Int { @whole + Int(@remainder > 0) }
+
+// Whether the place is on the border, and the point is one that it may round to.
+spec fn Place.is_near(self, bounds: Bounds, point: Point) -> Bool {
+  @is_valid()
+    and @side.inward(bounds, point) == 0
+    and 0 <= @whole <= @side.along(bounds, point) <= @ceiling() <= @side.exact_length(bounds)
+}
+
+spec fn Stop.is_on(self, bounds: Bounds) -> Bool { @place.is_near(bounds, @point) }
+
+spec fn Place.is_crossing_of(self, bounds: Bounds, edge: Segment) -> Bool {
+  (outside, inside) = (-@side.inward(bounds, edge.from), @side.inward(bounds, edge.to))
+  @is_valid()
+    and outside >= 0
+    and inside > 0
+    and @depth == outside + inside
+    and 0 <= @whole < @side.exact_length(bounds)
+    and @whole * @depth + @remainder
+      == @side.along(bounds, edge.from) * inside + @side.along(bounds, edge.to) * outside
+}
+
+proof fn gate_is_at_its_place(bounds: Bounds, edge: Segment, place: Place, point: Point) {
+  spec start = place.side.start(bounds)
+  spec is_level = place.side is :top | :bottom
+  spec exact = if is_level { edge.across_y(start.y) } else { edge.across_x(start.x) }
+
+  require place.is_crossing_of(bounds, edge)
+
+  claim if is_level {
+    exact.is_within(bounds.left, bounds.right)
+  } else {
+    exact.is_within(bounds.top, bounds.bottom)
+  }
+
+  claim if exact.rounds_to(if is_level { point.x } else { point.y }) {
+    place.whole <= place.side.along(bounds, point) <= place.ceiling()
+  }
+
+  Bounds { left, top, right, bottom } = bounds
+  (near, far) = (place.whole, place.ceiling())
+  match place.side {
+    :top => rounds_between(exact, left, left + near, left + far, right, point.x)
+    :right => rounds_between(exact, top, top + near, top + far, bottom, point.y)
+    :bottom => rounds_between(exact, left, right - far, right - near, right, point.x)
+    :left => rounds_between(exact, top, bottom - far, bottom - near, bottom, point.y)
+  }
+}
+
+proof fn rounds_between(
+  exact: geometry.Crossing,
+  least: Int,
+  low: Int,
+  high: Int,
+  most: Int,
+  n: Int,
+) {
+  require exact.denominator > 0, exact.is_within(low, high), least <= low, high <= most
+  claim exact.is_within(least, most)
+  claim if exact.rounds_to(n) { low <= n <= high }
+}
+
+spec fn Place.precedes(self, other: Place) -> Bool {
+  opaque
+
+  (Int(@side), @whole, @remainder * other.depth, @drift * other.depth)
+    < (Int(other.side), other.whole, other.remainder * @depth, other.drift * @depth)
+}
+
+// The order of places, with all those inside one unit counted as equal.
+spec fn Place.is_at_most(self, other: Place) -> Bool {
+  Int(@side) < Int(other.side)
+    or (@side == other.side and @whole <= other.whole and @ceiling() <= other.ceiling())
+}
+
+proof fn places_are_ordered(a: Place, b: Place, c: Place) {
+  require a.is_valid(), b.is_valid(), c.is_valid()
+  claim if a.precedes(b) { not b.precedes(a) } else { b.is_at_most(a) }
+  claim not a.precedes(c) or a.precedes(b) or b.precedes(c)
+
+  unfold a.precedes(b)
+  unfold b.precedes(a)
+  unfold a.precedes(c)
+  unfold b.precedes(c)
+  fractions_are_ordered(c.remainder, c.depth, b.remainder, b.depth, a.remainder, a.depth)
+  fractions_are_ordered(c.drift, c.depth, b.drift, b.depth, a.drift, a.depth)
+}
+
+// For a / p, b / q and c / r.
+proof fn fractions_are_ordered(a: Int, p: Int, b: Int, q: Int, c: Int, r: Int) {
+  require p > 0, q > 0, r > 0
+  claim if a * q <= b * p and b * r <= c * q {
+    a * r <= c * p and (a * r < c * p or (a * q == b * p and b * r == c * q))
+  }
+
+  prove (c * p - a * r) * q == (b * p - a * q) * r + (c * q - b * r) * p
+}
+
+// The stop's gate, or -1.
+spec fn Stop.gate(self) -> Int {
+  if @event is :gate(gate) { gate } else { -1 }
+}
+
+spec fn has_gate(stops: [Stop], gate: Int) -> Bool {
+  any stop in stops { stop.gate() == gate }
+}
+
+spec fn Stop.is_gate_of(self, bounds: Bounds, passages: [Passage]) -> Bool {
+  if not (0 <= @gate() < 2 * passages.size) { return false }
+  passage = passages[@gate() / 2]
+  @is_on(bounds)
+    and @point
+      == if @gate() % 2 == 0 {
+        bounds.part_of(passage.inward).from
+      } else {
+        bounds.part_of(passage.outward).to
+      }
+}
+
+spec fn Stop.is_corner_of(self, side: Side) -> Bool {
+  @place.side == side and @place.whole == 0 and @place.remainder == 0
+}
+
+spec fn has_corner(stops: [Stop], side: Side) -> Bool {
+  any stop in stops { stop.is_corner_of(side) }
+}
+
+spec fn has_corners(stops: [Stop]) -> Bool {
+  has_corner(stops, :top)
+    and has_corner(stops, :right)
+    and has_corner(stops, :bottom)
+    and has_corner(stops, :left)
+}
+
+spec fn Stop.change(self) -> Int {
+  Int(@event is :outline_starts) - Int(@event is :outline_ends)
+}
+
+// How many of the outline's parts have started and not ended.
+spec fn open_count(stops: [Stop]) -> Int { stops.sum(stop => stop.change()) }
+
+// What a stop adds to that count, for the unit of the border that starts at `place.whole`.
+spec fn Stop.opens(self, place: Place) -> Int {
+  is_behind = Int(@place.side) < Int(place.side)
+    or (@place.side == place.side and @place.whole <= place.whole)
+  if is_behind { @change() } else { 0 }
+}
+
+spec fn Place.is_covered_by(self, bounds: Bounds, part: Segment) -> Bool {
+  (a, b) = (@side.along(bounds, part.from), @side.along(bounds, part.to))
+  @side.inward(bounds, part.from) == 0
+    and @side.inward(bounds, part.to) == 0
+    and min(a, b) <= @whole < max(a, b)
+}
+
+spec fn counts_the_outline(stops: [Stop], bounds: Bounds, outline: [Segment]) -> Bool {
+  every place: Place {
+    stops.sum(stop => stop.opens(place)) == outline.count(part => place.is_covered_by(bounds, part))
+  }
+}
+
+proof fn gates_open_nothing(stops: [Stop], gates: [Stop], bounds: Bounds, outline: [Segment]) {
+  require counts_the_outline(stops, bounds, outline), every stop in gates { stop.gate() >= 0 }
+  claim counts_the_outline(stops + gates, bounds, outline)
+}
+
+proof fn sorting_keeps_the_count(
+  stops: [Stop],
+  sorted: [Stop],
+  bounds: Bounds,
+  outline: [Segment],
+) {
+  require counts_the_outline(stops, bounds, outline), is_permutation(sorted, stops)
+  claim counts_the_outline(sorted, bounds, outline)
+}
+
+spec fn is_clockwise_order(stops: [Stop]) -> Bool {
+  every j in 0..stops.size {
+    every i in 0..j { stops[i].place.is_at_most(stops[j].place) }
+  }
+}
+
+spec fn go_round(stops: [Stop], bounds: Bounds, outline: [Segment]) -> Bool {
+  is_clockwise_order(stops)
+    and has_corners(stops)
+    and counts_the_outline(stops, bounds, outline)
+    and marks_the_outline(stops, bounds, outline)
+    and every stop in stops {
+      stop.is_on(bounds) and (stop.change() == 0 or stop.place.remainder == 0)
+    }
+}
+
+spec fn Stretch.is_after(self, stops: [Stop], at: Int) -> Bool {
+  0 <= at < stops.size
+    and @start == stops[at].point
+    and @gate == (if stops[at].event is :gate(gate) { some(gate) } else { none })
+    and @is_artificial == (open_count(stops[..at + 1]) == 0)
+}
+
+proof fn flags_are_true(rim: Rim, bounds: Bounds, outline: [Segment], stops: [Stop]) {
+  require bounds.has_area(),
+    go_round(stops, bounds, outline),
+    every part in outline { bounds.has_on_border(part) }
+  require rim.stretches.size == stops.size,
+    every i, stretch in rim.stretches { stretch.is_after(stops, i) }
+  claim rim.has_true_flags(bounds, outline)
+
+  prove every at, stretch in rim.stretches {
+    edge = Segment {
+      from: stretch.start,
+      to: rim.stretches[if at + 1 < stops.size { at + 1 } else { 0 }].start,
+    }
+
+    edge.from == edge.to
+      or (is_true_border(bounds, outline, edge, stretch.is_artificial)
+        and is_true_border(bounds, outline, edge.reversed(), stretch.is_artificial))
+  } by {
+    flag_is_true(bounds, outline, stops, at)
+  }
+
+  prove every edge: Segment {
+    every is_artificial: Bool {
+      if rim.has_edge(edge, is_artificial) and edge.from != edge.to {
+        is_true_border(bounds, outline, edge, is_artificial)
+      }
+    }
+  } by {
+    unfold rim.has_edge(edge, is_artificial)
+  }
+}
+
+// Since there's a stop at each corner, a stretch ends on the side where it starts. It passes no
+// stop on the way.
+proof fn stays_on_its_side(bounds: Bounds, stops: [Stop], at: Int) {
+  require bounds.has_area(), is_clockwise_order(stops), has_corners(stops), 0 <= at < stops.size
+  require every stop in stops { stop.is_on(bounds) }
+
+  spec (here, end) = (stops[at], stops[if at + 1 < stops.size { at + 1 } else { 0 }].point)
+  spec side = here.place.side
+
+  claim side.inward(bounds, end) == 0
+    and here.place.whole <= side.along(bounds, end) <= side.exact_length(bounds)
+  claim every i in at + 1..stops.size {
+    if stops[i].place.side == side {
+      max(side.along(bounds, here.point), side.along(bounds, end)) <= stops[i].place.ceiling()
+    }
+  }
+
+  next = stops[if at + 1 < stops.size { at + 1 } else { 0 }]
+  prove here.is_on(bounds) and next.is_on(bounds)
+  if at + 1 == stops.size or next.place.side != side {
+    prove has_corner(stops, side.next())
+    if stops.find_where(stop => stop.is_corner_of(side.next())) is some(corner) {
+      prove if side is :left { at + 1 == stops.size } else { corner > at }
+      prove next.place.is_at_most(stops[corner].place)
+    }
+
+    prove next.is_corner_of(side.next())
+  }
+}
+
+proof fn flag_is_true(bounds: Bounds, outline: [Segment], stops: [Stop], at: Int) {
+  require bounds.has_area(), go_round(stops, bounds, outline), 0 <= at < stops.size
+
+  spec edge = Segment {
+    from: stops[at].point,
+    to: stops[if at + 1 < stops.size { at + 1 } else { 0 }].point,
+  }
+
+  spec is_artificial = open_count(stops[..at + 1]) == 0
+
+  claim edge.from == edge.to
+    or (is_true_border(bounds, outline, edge, is_artificial)
+      and is_true_border(bounds, outline, edge.reversed(), is_artificial))
+
+  if edge.from != edge.to {
+    place = stops[at].place
+    stays_on_its_side(bounds, stops, at)
+    prove every i, stop in stops {
+      stop.opens(place) == if i <= at { stop.change() } else { 0 }
+    }
+
+    counts_up_to(stops, at + 1, place)
+    prove is_artificial == every part in outline { not place.is_covered_by(bounds, part) }
+    prove every part in outline {
+      part.overlaps(edge) == place.is_covered_by(bounds, part)
+        and part.overlaps(edge.reversed()) == part.overlaps(edge)
+        and if part.overlaps(edge) { part.spans(edge.from) and part.spans(edge.to) }
+    } by {
+      prove has_stops_for(stops, bounds, part, place.side)
+      covers_all_or_nothing(bounds, place, edge, part)
+    }
+
+    prove bounds.has_on_border(edge) by { cases place.side }
+    unfold is_true_border(bounds, outline, edge, is_artificial)
+    unfold is_true_border(bounds, outline, edge.reversed(), is_artificial)
+  }
+}
+
+proof fn counts_up_to(stops: [Stop], end: Int, place: Place) {
+  require 0 <= end <= stops.size
+  require every i, stop in stops {
+    stop.opens(place) == if i < end { stop.change() } else { 0 }
+  }
+
+  claim stops.sum(stop => stop.opens(place)) == open_count(stops[..end])
+
+  prove stops[..end].sum(stop => stop.opens(place)) == open_count(stops[..end])
+  prove stops[end..].sum(stop => stop.opens(place)) == 0
+}
+
+spec fn Side.carries(self, bounds: Bounds, part: Segment) -> Bool {
+  @inward(bounds, part.from) == 0 and @inward(bounds, part.to) == 0
+}
+
+spec fn has_stop_at(stops: [Stop], side: Side, whole: Int) -> Bool {
+  any stop in stops {
+    stop.place.side == side and stop.place.whole == whole and stop.place.remainder == 0
+  }
+}
+
+spec fn has_stops_for(stops: [Stop], bounds: Bounds, part: Segment, side: Side) -> Bool {
+  not side.carries(bounds, part)
+    or (has_stop_at(stops, side, side.along(bounds, part.from))
+      and has_stop_at(stops, side, side.along(bounds, part.to)))
+}
+
+spec fn marks_the_outline(stops: [Stop], bounds: Bounds, outline: [Segment]) -> Bool {
+  every part in outline {
+    every side: Side { has_stops_for(stops, bounds, part, side) }
+  }
+}
+
+// A part of the outline has no end inside a stretch, so it covers all of that or none.
+proof fn covers_all_or_nothing(bounds: Bounds, place: Place, edge: Segment, part: Segment) {
+  spec side = place.side
+  spec (a, b) = (side.along(bounds, edge.from), side.along(bounds, edge.to))
+
+  require side.carries(bounds, edge), edge.from != edge.to, place.whole <= min(a, b)
+  require if side.carries(bounds, part) {
+    not (place.whole < side.along(bounds, part.from) < max(a, b))
+  }
+
+  require if side.carries(bounds, part) {
+    not (place.whole < side.along(bounds, part.to) < max(a, b))
+  }
+
+  claim part.overlaps(edge) == place.is_covered_by(bounds, part) by { cases side }
+  claim part.overlaps(edge.reversed()) == part.overlaps(edge)
+  claim if place.is_covered_by(bounds, part) { part.spans(edge.from) and part.spans(edge.to) } by {
+    cases side
+  }
+}
