@@ -4,7 +4,9 @@ part proofs/polygons
 import ./geometry { Bounds, Point, Segment, are_edges_of, segments_at }
 import ./grid { Window }
 import ./parity { has_probe, is_closed, is_inside }
-import ./rim { Passage, Rim, Vertex }
+import ./rim { Passage, Rim, Vertex, is_true_border }
+import ./strokes { path_of }
+import ./tallies { Edge, all_real, is_local_copy, start_of, tidied, zero }
 
 // Fill the rings together, by the even-odd rule. A ring doesn't repeat its first vertex.
 // `fills_tile` says that the tile and its margin lie wholly inside the polygon. Then there's just
@@ -78,29 +80,34 @@ pub spec fn Rings.fills(self, bounds: Bounds) -> Bool {
   }
 }
 
-pub proof fn one_corner_decides(rings: Rings, bounds: Bounds) {
-  spec is_crossed = bounds.is_crossed_by_any(rings.outline())
-
-  require bounds.has_area()
-
-  claim rings.fills(bounds) == (not is_crossed and is_inside(rings.outline(), bounds.top_left()))
-
-  prove has_probe(bounds, bounds.top_left())
-  prove every corner: Point {
-    if not is_crossed and has_probe(bounds, corner) {
-      is_inside(rings.outline(), corner) == is_inside(rings.outline(), bounds.top_left())
-    }
-  } by {
-    parity.is_all_on_one_side(rings.outline(), bounds, corner)
+// Whether a tile's rings have the right edges and flags. Each stroke of an original edge that
+// passes through the window is there, and is real. Any other edge runs along the border, and is
+// artificial just where the polygon has no edge of its own.
+pub spec fn has_true_edges(rings: [List<Vertex>], outline: [Segment], window: Window) -> Bool {
+  every edge: Edge {
+    extra = edge.count_in_rings(rings, window.square.top_left()) - count_due(edge, outline, window)
+    extra == 0
+      or (extra > 0 and is_true_border(window.bounds, outline, edge.segment, edge.is_artificial))
   }
+}
+
+spec fn count_due(edge: Edge, outline: [Segment], window: Window) -> Int {
+  outline.sum(own => if window.bounds.is_crossed_by(own) {
+    edge.count_along(path_of(window, own))
+  } else {
+    0
+  })
 }
 
 // `edges` are the polygon's edges that touch the window, in order. Returns none if the window shows
 // nothing of the polygon.
 pub fn Rings.clip(self, edges: [Int], is_corner_inside: Bool, window: Window) -> Polygon? {
+  spec near = segments_at(@vertices, edges)
+
   proved require window.is_valid(), window.bounds.meets_all(@vertices, edges)
   claim (result is some(polygon) and polygon.fills_tile)
-    == (is_corner_inside and not window.bounds.is_crossed_by_any(segments_at(@vertices, edges)))
+    == (is_corner_inside and not window.bounds.is_crossed_by_any(near))
+  claim has_true_edges(if result is some(polygon) { polygon.rings } else { [] }, near, window)
 
   bounds = window.bounds
   (strands, outline) = trace_edges(@vertices, edges, window)
@@ -110,26 +117,47 @@ pub fn Rings.clip(self, edges: [Int], is_corner_inside: Bool, window: Window) ->
   var rings = List<List<Vertex>>()
   if is_corner_inside or not open.is_empty() {
     passages = open.map(strand => Passage { inward: strand.first, outward: strand.last })
-    proof parts_are_on_border(bounds, segments_at(@vertices, edges))
+    proof parts_are_on_border(bounds, near)
     border = Rim.new(bounds, passages, outline, is_corner_inside, @is_clockwise)
     rings = if open.is_empty() { [border.lap(@is_clockwise)] } else { link(open, border) }
+    prove if open.is_empty() { has_length(rings[0]) } by {
+      prove any vertex in rings[0] { vertex.point == bounds.top_left() }
+      prove any vertex in rings[0] { vertex.point == Point { x: bounds.right, y: bounds.top } }
+    }
+
+    prove every edge: Edge {
+      border.may_add(edge, edge.count_in_rings(rings, zero()) - count_in(edge, open))
+    }
   }
 
-  for strand in closed { rings.push(strand.points.map(point => real(point))) }
-  spec untidy = rings
-  prove if fills_tile {
-    rings.size > 0 and any vertex in rings[0] { vertex.point != rings[0][0].point }
+  spec linked = rings
+  prove every edge: Edge {
+    extra = edge.count_in_rings(rings, zero()) - count_in(edge, open)
+    extra == 0 or (extra > 0 and is_true_border(bounds, near, edge.segment, edge.is_artificial))
+  } by {
+    parts_stand_for_edges(bounds, near, edge)
   }
 
-  for at in 0..rings.size {
-    invariant rings.size == untidy.size
-    invariant every i in at..rings.size { rings[i] == untidy[i] }
-    invariant if fills_tile { rings[0].size > 0 }
+  prove if fills_tile { rings.size > 0 and has_length(rings[0]) }
+  for at, strand in closed {
+    invariant rings.size >= linked.size and if fills_tile { has_length(rings[0]) }
+    invariant every edge: Edge {
+      edge.count_in_rings(rings, zero())
+        == edge.count_in_rings(linked, zero()) + count_in(edge, closed[..at])
+    }
 
-    tidy(edit rings[at], window.square.top_left())
+    ring = strand.points.map(point => real(point))
+    prove ring == all_real(strand.points)
+    prove every edge: Edge {
+      edge.count_in_ring(ring, zero()) == edge.count_along(strand.points)
+    } by {
+      tallies.real_vertices_count(edge, [], strand.points)
+    }
+
+    rings.push(ring)
   }
 
-  rings.retain(ring => not ring.is_empty())
+  tidy_all(edit rings, window.square.top_left())
   if rings.is_empty() { none } else { Polygon { rings, fills_tile } }
 }
 
@@ -140,6 +168,10 @@ fn trace_edges(vertices: [Point], edges: [Int], window: Window) -> (List<Strand>
   proved require window.is_valid(), window.bounds.meets_all(vertices, edges)
   claim every strand in result.0 { strand.is_cut_by(window.bounds) }
   claim result.1 == parts_on_border(window.bounds, segments_at(vertices, edges))
+  claim every edge: Edge {
+    count_in(edge, result.0) == count_due(edge, segments_at(vertices, edges), window)
+  }
+
   claim result.0.is_empty() != window.bounds.is_crossed_by_any(segments_at(vertices, edges))
 
   bounds = window.bounds
@@ -150,6 +182,17 @@ fn trace_edges(vertices: [Point], edges: [Int], window: Window) -> (List<Strand>
   for at, index in edges {
     invariant every strand in strands { strand.is_cut_by(bounds) }
     invariant outline == parts_on_border(bounds, segments_at(vertices, edges[..at]))
+    invariant every tallied: Edge {
+      count_in(tallied, strands) == count_due(tallied, segments_at(vertices, edges[..at]), window)
+    }
+
+    invariant if open_end is some(end) {
+      0 < end < vertices.size
+        and bounds.has(vertices[end])
+        and strands.last() is some(last)
+        and last.points.last() == vertices[end]
+    }
+
     invariant strands.is_empty() != bounds.is_crossed_by_any(segments_at(vertices, edges[..at]))
 
     edge = Segment.in_path(vertices, index)
@@ -160,15 +203,29 @@ fn trace_edges(vertices: [Point], edges: [Int], window: Window) -> (List<Strand>
     }
 
     proof geometry.holds_both_ends(bounds, edge)
+    proof geometry.ends_are_shown(bounds, edge)
+    spec earlier = strands
     if open_end != index {
       strands.push(Strand { points: [part.from], first: edge, last: edge })
     }
 
+    spec begun = strands
     edit strand = strands[strands.size - 1]
     if window.has_margin() { strand.points.append(window.seam_points(edge)) }
     strand.points.push(part.to)
     strand.last = edge
     open_end = if bounds.has_off_border(edge.to) { index + 1 } else { none }
+
+    prove strands[..strands.size - 1] == begun[..begun.size - 1]
+    prove strands[strands.size - 1].points
+      == begun[begun.size - 1].points + path_of(window, edge)[1..]
+    prove every tallied: Edge {
+      count_in(tallied, strands)
+        == count_in(tallied, earlier) + tallied.count_along(path_of(window, edge))
+    } by {
+      prove count_in(tallied, begun) == count_in(tallied, earlier)
+      tallies.counts_join(tallied, begun[begun.size - 1].points, path_of(window, edge))
+    }
   }
 
   (strands, outline)
@@ -179,60 +236,176 @@ fn trace_edges(vertices: [Point], edges: [Int], window: Window) -> (List<Strand>
 // rings.
 fn join_at_ring_starts(take strands: List<Strand>, bounds: Bounds) -> (List<Strand>, List<Strand>) {
   proved require every strand in strands { strand.is_cut_by(bounds) }
+  claim result.0.size <= old strands.size
   claim every strand in result.0 { strand.is_cut_by(bounds) }
+  claim every strand in result.1 {
+    strand.is_cut_by(bounds) and strand.points.first() == strand.points.last()
+  }
+
+  claim every edge: Edge {
+    count_in(edge, result.0) + count_in(edge, result.1) == count_in(edge, old strands)
+  }
 
   var open = List<Strand>(), closed = List<Strand>(), ring_start: Strand? = none
-  for strand in take strands {
+  for at, strand in take strands {
     invariant every done in open { done.is_cut_by(bounds) }
+    invariant every done in closed {
+      done.is_cut_by(bounds) and done.points.first() == done.points.last()
+    }
+
     invariant if ring_start is some(start) { start.is_cut_by(bounds) }
+    invariant every edge: Edge {
+      waiting = if ring_start is some(start) { edge.count_along(start.points) } else { 0 }
+      count_in(edge, open) + count_in(edge, closed) + waiting == count_in(edge, (old strands)[..at])
+    }
 
     match (bounds.has_off_border(strand.first.from), bounds.has_off_border(strand.last.to)) {
       (false, false) => open.push(strand)
-      (true, true) => closed.push(strand)
-      (true, false) => ring_start = strand
+      (true, true) => {
+        if strand.points.first() != strand.points.last() { ring_is_broken() }
+        closed.push(strand)
+      }
+      (true, false) => {
+        if ring_start is not none { ring_is_broken() }
+        ring_start = strand
+      }
       (false, true) => {
-        rest = ring_start.take() else panic("a ring ends where it began")
+        rest = ring_start.take() else ring_is_broken()
+        if rest.points.first() != strand.points.last() { ring_is_broken() }
+        prove every edge: Edge {
+          edge.count_along(strand.points + rest.points)
+            == edge.count_along(strand.points) + edge.count_along(rest.points)
+        } by {
+          tallies.counts_join(edge, strand.points, rest.points)
+        }
+
         open.push(Strand { ..strand, points: strand.points + rest.points, last: rest.last })
       }
     }
   }
 
+  if ring_start is not none { ring_is_broken() }
   (open, closed)
 }
+
+// That each ring ends where it began is checked on every cut, and the proofs rely on those checks.
+pub fn ring_is_broken() -> never { panic("a ring ends where it began") }
 
 // Strand i begins at the rim's gate 2i, and ends at gate 2i + 1. One has to be followed backward
 // only if the polygon crosses itself, or a hole goes the same way round as the ring outside it.
 fn link(strands: [Strand], border: Rim) -> List<List<Vertex>> {
+  proved require border.gate_count() == 2 * strands.size
+  proved require every i, strand in strands {
+    strand.points.first() == border.point_of(2 * i)
+      and strand.points.last() == border.point_of(2 * i + 1)
+  }
+
   claim terminates
+  claim every edge: Edge {
+    border.may_add(edge, edge.count_in_rings(result, zero()) - count_in(edge, strands))
+  }
 
   var rings = List<List<Vertex>>(), is_used = List.filled(strands.size, false)
+  proof counts_the_used(strands, is_used)
   for first in 0..strands.size {
+    invariant is_used.size == strands.size and every i in 0..first { is_used[i] }
+    invariant every edge: Edge {
+      border.may_add(
+        edge,
+        edge.count_in_rings(rings, zero()) - count_in_used(edge, strands, is_used),
+      )
+    }
+
     if is_used[first] { continue }
 
     var ring = List<Vertex>(), gate = 2 * first
     while not is_used[gate / 2] {
-      decreases is_used.count(used => not used)
-
-      is_used[gate / 2] = true
-      points = strands[gate / 2].points
-      if gate % 2 == 0 {
-        for point in points { ring.push(real(point)) }
-      } else {
-        for point in reverse points { ring.push(real(point)) }
+      invariant is_used.size == strands.size and every i in 0..first { is_used[i] }
+      invariant 0 <= gate < 2 * strands.size and (gate == 2 * first or is_used[first])
+      invariant start_of(ring, border.point_of(gate)) == border.point_of(2 * first)
+      invariant every edge: Edge {
+        count = edge.count_in_rings(rings, zero())
+          + edge.count_in_path(ring, border.point_of(gate), zero())
+        border.may_add(edge, count - count_in_used(edge, strands, is_used))
       }
 
+      decreases is_used.count(used => not used)
+
+      proof using_adds_a_strand(strands, is_used, gate / 2)
+      is_used[gate / 2] = true
+      add_strand(edit ring, strands[gate / 2].points, gate % 2 == 0)
+      prove (gate ^ 1) == 2 * (gate / 2) + 1 - gate % 2
       gate = border.follow(gate ^ 1, edit ring)
     }
 
+    if gate != 2 * first { ring_is_broken() }
     rings.push(ring)
   }
 
+  proof counts_the_used(strands, is_used)
   rings
+}
+
+fn add_strand(edit ring: List<Vertex>, points: [Point], is_forward: Bool) {
+  proved require points.size > 0
+
+  spec start = points[if is_forward { 0 } else { points.size - 1 }]
+  spec end = points[if is_forward { points.size - 1 } else { 0 }]
+
+  claim ring.size > 0 and ring[0].point == start_of(old ring, start)
+  claim every edge: Edge {
+    edge.count_in_path(ring, end, zero())
+      == edge.count_in_path(old ring, start, zero()) + edge.count_along(points)
+  } by {
+    tallies.counts_backward(edge, points)
+    tallies.real_vertices_count(edge, old ring, if is_forward { points } else { points.reversed() })
+  }
+
+  if is_forward {
+    for at, point in points {
+      invariant ring == old ring + all_real(points[..at])
+
+      ring.push(real(point))
+    }
+  } else {
+    for at, point in reverse points {
+      invariant ring == old ring + all_real(points[at..].reversed())
+
+      ring.push(real(point))
+    }
+  }
+}
+
+// Leaves out the rings that have no length.
+fn tidy_all(edit rings: List<List<Vertex>>, origin: Point) {
+  claim every edge: Edge {
+    edge.count_in_rings(rings, origin) == edge.count_in_rings(old rings, zero())
+  }
+
+  claim if (old rings).first() is some(first) and has_length(first) { rings.size > 0 }
+
+  for at in 0..rings.size {
+    invariant rings.size == old rings.size
+    invariant every i in at..rings.size { rings[i] == (old rings)[i] }
+    invariant if (old rings).first() is some(first) and has_length(first) { rings[0].size > 0 }
+    invariant every edge: Edge {
+      edge.count_in_rings(rings[..at], origin) == edge.count_in_rings((old rings)[..at], zero())
+    }
+
+    tidy(edit rings[at], origin)
+  }
+
+  proof empty_rings_count_for_nothing(rings, origin)
+  rings.retain(ring => not ring.is_empty())
 }
 
 // Drops the edges that have no length, and changes to local coordinates. Of several vertices at one
 // point it's the last that stays, since its flag is the one for the edge that leaves the point.
 fn tidy(edit ring: List<Vertex>, origin: Point) {
+  claim every edge: Edge {
+    edge.count_in_ring(ring, origin) == edge.count_in_ring(old ring, zero())
+  }
+
   claim if ring.is_empty() {
     every vertex in old ring { vertex.point == (old ring)[0].point }
   }
@@ -242,6 +415,11 @@ fn tidy(edit ring: List<Vertex>, origin: Point) {
   for index in 0..ring.size {
     invariant ring.size == old ring.size and 0 <= kept <= index
     invariant every i in index..ring.size { ring[i] == (old ring)[i] }
+    invariant is_local_copy(
+      ring[..kept],
+      origin,
+      tidied((old ring)[..index], start_of((old ring)[index..], start)),
+    )
     invariant if kept == 0 {
       every i in 0..min(index + 1, ring.size) { (old ring)[i].point == start }
     }
@@ -255,4 +433,18 @@ fn tidy(edit ring: List<Vertex>, origin: Point) {
   }
 
   ring.truncate(kept)
+  prove is_local_copy(ring, origin, tidied(old ring, start))
+  prove every edge: Edge {
+    edge.count_in_ring(ring, origin) == edge.count_in_ring(old ring, zero())
+  } by {
+    tallies.tidying_keeps_counts(edge, old ring, start)
+    tallies.moving_keeps_counts(
+      edge,
+      ring,
+      start_of(ring, origin),
+      origin,
+      tidied(old ring, start),
+      start,
+    )
+  }
 }

@@ -6,6 +6,7 @@
 part proofs/rim
 
 import ./geometry { Bounds, Point, Segment }
+import ./tallies { Edge, start_of, zero }
 
 // A corner of a ring. The flag is about the edge that runs from here to the ring's next vertex, or
 // from the last to the first. An edge is artificial if cutting made it.
@@ -373,12 +374,42 @@ fn all_stops(
   stops
 }
 
+// Whether the longer path is the shorter one, and then only stretches of the rim.
+pub spec fn Rim.extends(
+  self,
+  short: [Vertex],
+  short_end: Point,
+  long: [Vertex],
+  long_end: Point,
+) -> Bool {
+  start_of(long, long_end) == start_of(short, short_end) and every edge: Edge {
+    @may_add(
+      edge,
+      edge.count_in_path(long, long_end, zero()) - edge.count_in_path(short, short_end, zero()),
+    )
+  }
+}
+
+pub spec fn Rim.may_add(self, edge: Edge, count: Int) -> Bool {
+  count == 0
+    or (count > 0
+      and edge.segment.from != edge.segment.to
+      and @has_edge(edge.segment, edge.is_artificial))
+}
+
 // Adds to a ring the border that's inside the polygon, from this gate up to the next one, and
 // returns that gate. Points may repeat.
 pub fn Rim.follow(self, gate: Int, edit ring: List<Vertex>) -> Int {
+  proved require 0 <= gate < @gate_count()
+  claim 0 <= result < @gate_count()
+  claim @extends(old ring, @point_of(gate), ring, @point_of(result))
+
   var here = @gate_positions[gate]
   is_clockwise = @stretches[here].is_inside
   for _ in 0..@stretches.size {
+    invariant 0 <= here < @stretches.size
+    invariant @extends(old ring, @point_of(gate), ring, @stretches[here].start)
+
     (vertex, next) = @step_from(here, is_clockwise)
     ring.push(vertex)
     if @stretches[next].gate is some(found) { return found }
@@ -390,6 +421,7 @@ pub fn Rim.follow(self, gate: Int, edit ring: List<Vertex>) -> Int {
 
 // The whole border as a ring. Points may repeat.
 pub fn Rim.lap(self, is_clockwise: Bool) -> List<Vertex> {
+  claim every edge: Edge { @may_add(edge, edge.count_in_ring(result, zero())) }
   claim every point: Point {
     if @passes(point) {
       any vertex in result { vertex.point == point }
@@ -402,6 +434,31 @@ pub fn Rim.lap(self, is_clockwise: Bool) -> List<Vertex> {
     @step_from(here, is_clockwise).0
   })
 
+  prove every edge: Edge {
+    @has_edge(edge.segment, edge.is_artificial) or edge.count_in_ring(ring, zero()) == 0
+  } by {
+    if not @has_edge(edge.segment, edge.is_artificial) {
+      prove every i, vertex in ring {
+        @has_edge(
+          Segment {
+            from: vertex.point,
+            to: if i + 1 < count { ring[i + 1].point } else { ring[0].point },
+          },
+          vertex.is_edge_artificial,
+        )
+          and @has_edge(
+            Segment {
+              to: vertex.point,
+              from: if i + 1 < count { ring[i + 1].point } else { ring[0].point },
+            },
+            vertex.is_edge_artificial,
+          )
+      }
+
+      tallies.is_counted_somewhere(edge, ring, ring[0].point)
+    }
+  }
+
   prove every here in 0..count {
     ring[if is_clockwise or here == 0 { here } else { count - here }].point
       == @stretches[here].start
@@ -412,8 +469,43 @@ pub fn Rim.lap(self, is_clockwise: Bool) -> List<Vertex> {
 
 // Returns the vertex at a stop, flagged for the stretch that leaves it, and the stop that's next.
 fn Rim.step_from(self, here: Int, is_clockwise: Bool) -> (Vertex, Int) {
+  proved require 0 <= here < @stretches.size
+  claim result.1
+    == if is_clockwise {
+      if here + 1 < @stretches.size { here + 1 } else { 0 }
+    } else if here > 0 {
+      here - 1
+    } else {
+      @stretches.size - 1
+    }
+
+  claim result.0.point == @stretches[here].start
+  claim @has_edge(
+    Segment { from: result.0.point, to: @stretches[result.1].start },
+    result.0.is_edge_artificial,
+  )
+  claim @has_edge(
+    Segment { to: result.0.point, from: @stretches[result.1].start },
+    result.0.is_edge_artificial,
+  )
+
   count = @stretches.size
   next = (here + if is_clockwise { 1 } else { count - 1 }) % count
   passed = @stretches[if is_clockwise { here } else { next }]
+  spec edge = Segment { from: @stretches[here].start, to: @stretches[next].start }
+  prove next
+    == if is_clockwise {
+      if here + 1 < count { here + 1 } else { 0 }
+    } else if here > 0 {
+      here - 1
+    } else {
+      count - 1
+    }
+
+  prove @has_edge(edge, passed.is_artificial) by { unfold @has_edge(edge, passed.is_artificial) }
+  prove @has_edge(edge.reversed(), passed.is_artificial) by {
+    unfold @has_edge(edge.reversed(), passed.is_artificial)
+  }
+
   (Vertex { point: @stretches[here].start, is_edge_artificial: passed.is_artificial }, next)
 }

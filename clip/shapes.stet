@@ -5,7 +5,7 @@ import ./geometry { Bounds, Point, Segment, are_edges_of, segment_at, segments_a
 import ./grid { Window }
 import ./lines { LinePart }
 import ./parity { is_closed, is_inside }
-import ./polygons { Polygon, Rings }
+import ./polygons { Polygon, Rings, has_true_edges }
 import ./strokes
 
 // A polygon is any number of rings, and its inside is given by the even-odd rule. A ring may repeat
@@ -222,8 +222,10 @@ pub spec fn Source.is_cut_to(self, piece: Piece?, window: Window) -> Bool {
     (:line(_), none) => not @reaches(window)
     (:line(vertices), some(:line(parts))) =>
       @reaches(window) and parts.size > 0 and lines.is_true_cut(parts, vertices, window)
-    (:polygon(rings), none) => not rings.fills(window.bounds)
+    (:polygon(rings), none) =>
+      not rings.fills(window.bounds) and has_true_edges([], rings.outline(), window)
     (:polygon(rings), some(:polygon(shown))) => shown.fills_tile == rings.fills(window.bounds)
+      and has_true_edges(shown.rings, rings.outline(), window)
     else => false
   }
 }
@@ -247,8 +249,13 @@ pub fn Source.clip(self, share: Share, window: Window) -> Piece? {
     :polygon(rings) => {
       proof geometry.met_edges_are_enough(window.bounds, rings.vertices, rings.edges)
       proof polygons.one_corner_decides(rings, window.bounds)
-      polygon = try rings.clip(share.edges, share.is_corner_inside, window)
-      :polygon(polygon)
+      polygon = rings.clip(share.edges, share.is_corner_inside, window)
+      proof polygons.far_edges_add_nothing(
+        rings,
+        if polygon is some(shown) { shown.rings } else { [] },
+        window,
+      )
+      :polygon(try polygon)
     }
   }
 }

@@ -26,3 +26,149 @@ proof fn parts_are_on_border(bounds: Bounds, edges: [Segment]) {
     geometry.skirts_along_a_side(bounds, edge)
   }
 }
+
+pub proof fn one_corner_decides(rings: Rings, bounds: Bounds) {
+  spec is_crossed = bounds.is_crossed_by_any(rings.outline())
+
+  require bounds.has_area()
+
+  claim rings.fills(bounds) == (not is_crossed and is_inside(rings.outline(), bounds.top_left()))
+
+  prove has_probe(bounds, bounds.top_left())
+  prove every corner: Point {
+    if not is_crossed and has_probe(bounds, corner) {
+      is_inside(rings.outline(), corner) == is_inside(rings.outline(), bounds.top_left())
+    }
+  } by {
+    parity.is_all_on_one_side(rings.outline(), bounds, corner)
+  }
+}
+
+spec fn has_length(ring: [Vertex]) -> Bool {
+  any vertex in ring { vertex.point != ring[0].point }
+}
+
+spec fn count_in(edge: Edge, strands: [Strand]) -> Int {
+  strands.sum(strand => edge.count_along(strand.points))
+}
+
+spec fn count_in_used(edge: Edge, strands: [Strand], is_used: [Bool]) -> Int {
+  last = strands.last() else return 0
+  count_in_used(edge, strands[..strands.size - 1], is_used)
+    + if is_used.get(strands.size - 1) == true { edge.count_along(last.points) } else { 0 }
+}
+
+proof fn counts_the_used(strands: [Strand], is_used: [Bool]) {
+  require strands.size <= is_used.size
+  claim if every used in is_used { used } {
+    every edge: Edge {
+      count_in_used(edge, strands, is_used) == count_in(edge, strands)
+    }
+  }
+
+  claim if every used in is_used { not used } {
+    every edge: Edge { count_in_used(edge, strands, is_used) == 0 }
+  }
+
+  if strands.size > 0 { counts_the_used(strands[..strands.size - 1], is_used) }
+}
+
+proof fn using_adds_a_strand(strands: [Strand], is_used: [Bool], at: Int) {
+  require strands.size <= is_used.size, 0 <= at < is_used.size, not is_used[at]
+  claim every edge: Edge {
+    count_in_used(edge, strands, is_used.with_item_at(at, true))
+      == count_in_used(edge, strands, is_used)
+        + if at < strands.size { edge.count_along(strands[at].points) } else { 0 }
+  }
+
+  if strands.size > 0 {
+    using_adds_a_strand(strands[..strands.size - 1], is_used, at)
+  }
+}
+
+proof fn empty_rings_count_for_nothing(rings: [List<Vertex>], origin: Point) {
+  claim every edge: Edge {
+    edge.count_in_rings(rings.filter(ring => not ring.is_empty()), origin)
+      == edge.count_in_rings(rings, origin)
+  }
+
+  if rings.size > 0 {
+    empty_rings_count_for_nothing(rings[..rings.size - 1], origin)
+  }
+}
+
+proof fn parts_stand_for_edges(bounds: Bounds, edges: [Segment], edge: Edge) {
+  spec parts = parts_on_border(bounds, edges)
+
+  require bounds.has_area()
+
+  claim if is_true_border(bounds, parts, edge.segment, edge.is_artificial) {
+    is_true_border(bounds, edges, edge.segment, edge.is_artificial)
+  }
+
+  border = edge.segment
+  unfold is_true_border(bounds, parts, border, edge.is_artificial)
+  unfold is_true_border(bounds, edges, border, edge.is_artificial)
+  if bounds.has_on_border(border) {
+    prove every own in edges {
+      if own.overlaps(border) {
+        parts.has(bounds.part_of(own)) and bounds.part_of(own).overlaps(border)
+      }
+    } by {
+      geometry.overlaps_as_its_part_does(bounds, own, border)
+    }
+
+    prove every own in edges {
+      part = bounds.part_of(own)
+      if bounds.is_skirted_by(own)
+          and part.overlaps(border)
+          and part.spans(border.from)
+          and part.spans(border.to) {
+        own.overlaps(border) and own.spans(border.from) and own.spans(border.to)
+      }
+    } by {
+      geometry.overlaps_as_its_part_does(bounds, own, border)
+    }
+  }
+}
+
+// Edges that don't meet a window make no difference to which edges it should have.
+pub proof fn far_edges_add_nothing(source: Rings, rings: [List<Vertex>], window: Window) {
+  spec bounds = window.bounds
+  spec near = segments_at(source.vertices, bounds.edges_met(source.vertices, source.edges))
+
+  require window.is_valid(), has_true_edges(rings, near, window)
+
+  claim has_true_edges(rings, source.outline(), window)
+
+  prove near == source.outline().filter(own => bounds.meets(own))
+  prove every edge: Edge {
+    count_due(edge, near, window) == count_due(edge, source.outline(), window)
+  } by {
+    far_edges_are_not_due(edge, source.outline(), window)
+  }
+
+  prove every edge: Edge {
+    if is_true_border(bounds, near, edge.segment, edge.is_artificial) {
+      is_true_border(bounds, source.outline(), edge.segment, edge.is_artificial)
+    }
+  } by {
+    unfold is_true_border(bounds, near, edge.segment, edge.is_artificial)
+    unfold is_true_border(bounds, source.outline(), edge.segment, edge.is_artificial)
+    prove every own in source.outline() {
+      if own.overlaps(edge.segment) { near.has(own) }
+    } by {
+      geometry.overlaps_as_its_part_does(bounds, own, edge.segment)
+    }
+  }
+}
+
+proof fn far_edges_are_not_due(edge: Edge, outline: [Segment], window: Window) {
+  claim count_due(edge, outline.filter(own => window.bounds.meets(own)), window)
+    == count_due(edge, outline, window)
+
+  if outline.last() is some(last) {
+    far_edges_are_not_due(edge, outline[..outline.size - 1], window)
+    geometry.meets_the_outer(window.bounds, window.bounds, last)
+  }
+}
