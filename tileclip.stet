@@ -64,6 +64,7 @@ pub type Pyramid<Label: Owned + Copy> {
 type Node { cell: Cell, window: Window, shares: List<Share> }
 
 pub fn Pyramid.new(features: [Feature<Label>], options: Options) -> Pyramid<Label> fails Problem {
+  claim never panics
   claim if succeeds { result.is_made_from(features, options) }
 
   checked = Layout.new(options, features.map(feature => shapes.extent_of(feature.shape)))
@@ -93,6 +94,7 @@ pub fn Pyramid.world(self) -> Square { @layout.world }
 // Returns every tile that shows anything, in the order of `walk`. A polygon's tiles are four times
 // as many at each level, so for a deep pyramid use `walk` or `tile`.
 pub fn Pyramid.tiles(self) -> List<Tile<Label>> {
+  claim never panics except [polygons.ring_is_broken, "deep recursion"]
   claim every tile in result { @is_true(tile) }
   claim every j in 0..result.size {
     every i in 0..j { result[i].id != result[j].id }
@@ -118,6 +120,7 @@ fn Pyramid.collect_from(self, node: Node, edit tiles: List<Tile<Label>>) {
   spec start = old tiles.size
 
   proved require node.is_right(@layout, @sources)
+  claim never panics except [polygons.ring_is_broken, "deep recursion"]
   claim tiles.size >= start and identical(tiles[..start], old tiles)
   claim tiles.size >= start and @are_all_from(top, tiles[start..])
   decreases @layout.max_zoom - node.cell.id.zoom
@@ -206,6 +209,7 @@ fn Pyramid.hand_over<Label: Owned + Copy, E>(
 // Cuts just one tile. Returns none if it shows nothing, or if the pyramid has no such tile. Each
 // call reads the whole drawing, so `walk` is much faster for many tiles.
 pub fn Pyramid.tile(self, id: TileId) -> Tile<Label>? {
+  claim never panics except [polygons.ring_is_broken]
   claim if result is some(tile) {
     tile.id == id and @is_true(tile)
   } else {
@@ -235,6 +239,7 @@ pub fn Pyramid.tile(self, id: TileId) -> Tile<Label>? {
 fn Pyramid.narrow(self, node: Node, cell: Cell) -> Node {
   proved require node.is_right(@layout, @sources)
   proved require @layout.has_cell(cell), node.cell.id.covers(cell.id)
+  claim never panics
   claim result.is_right(@layout, @sources)
   claim result.cell == cell
 
@@ -275,6 +280,7 @@ fn Pyramid.narrow(self, node: Node, cell: Cell) -> Node {
 // Returns none if the tile would be empty.
 fn Pyramid.cut(self, node: Node) -> Tile<Label>? {
   proved require node.is_right(@layout, @sources), @has(node.cell.id)
+  claim never panics except [polygons.ring_is_broken]
   claim if result is some(tile) {
     tile.id == node.cell.id and @is_true(tile)
   } else {

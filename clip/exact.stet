@@ -101,6 +101,16 @@ pub spec fn Point.is_in_range(self) -> Bool {
   -(1 << 60) <= @x <= 1 << 60 and -(1 << 60) <= @y <= 1 << 60
 }
 
+pub spec fn limits() -> Bounds {
+  Bounds { left: -(1 << 60), top: -(1 << 60), right: 1 << 60, bottom: 1 << 60 }
+}
+
+pub spec fn Segment.is_in_range(self) -> Bool { @from.is_in_range() and @to.is_in_range() }
+
+pub spec fn are_in_range(points: [Point]) -> Bool {
+  every point in points { point.is_in_range() }
+}
+
 pub spec fn Bounds.is_in_range(self) -> Bool {
   -(3 << 60) <= @left <= @right <= min(5 << 60, @left + (6 << 60))
     and -(3 << 60) <= @top <= @bottom <= min(5 << 60, @top + (6 << 60))
@@ -202,11 +212,13 @@ spec fn Bounds.seams_at_y(self, segment: Segment, y: Int) -> [Point] {
   [segment.rounded_at(reaching(from.y, to.y, y))]
 }
 
-// Whether these are edges of the path, in order.
+// Whether these are edges of a path that's within the limits, in order.
 pub spec fn are_edges_of(vertices: [Point], edges: [Int]) -> Bool {
-  (every index in edges { 0 <= index < vertices.size - 1 }) and every j in 0..edges.size {
-    every i in 0..j { edges[i] < edges[j] }
-  }
+  are_in_range(vertices)
+    and (every index in edges { 0 <= index < vertices.size - 1 })
+    and every j in 0..edges.size {
+      every i in 0..j { edges[i] < edges[j] }
+    }
 }
 
 pub spec fn Bounds.meets_all(self, vertices: [Point], edges: [Int]) -> Bool {

@@ -22,6 +22,10 @@ pub fn Segment.reversed(self) -> Segment { Segment { from: @to, to: @from } }
 // This is positive for a point to the right of the segment's line, as seen when traveling along it,
 // negative for one to the left, and zero for one that's on it.
 pub fn Segment.turn_to(self, x: Int, y: Int) -> i128 {
+  proved require @is_in_range(), x.abs() <= 6 << 60, y.abs() <= 6 << 60
+  claim never panics
+  claim result == @turn(x, y)
+
   i128(@to.x - @from.x) * i128(y - @from.y) - i128(@to.y - @from.y) * i128(x - @from.x)
 }
 
@@ -77,6 +81,10 @@ pub proof fn rounds_one_way(crossing: Crossing) {
 // line's direction or on where the drawing's origin is.
 fn crossing(u0: Int, v0: Int, u1: Int, v1: Int, u: Int) -> Int {
   require u0 < u1
+  proved require Point { x: u0, y: v0 }.is_in_range(),
+    Point { x: u1, y: v1 }.is_in_range(),
+    u0 <= u <= u1
+  claim never panics
   claim is_rounded(result, v0 * (u1 - u) + v1 * (u - u0), u1 - u0)
 
   run = i128(u1 - u0)
@@ -84,6 +92,8 @@ fn crossing(u0: Int, v0: Int, u1: Int, v1: Int, u: Int) -> Int {
 }
 
 fn Segment.at_x(self, x: Int) -> Point {
+  proved require @is_in_range(), @across_x(x).is_reached
+  claim never panics
   claim result.x == x and @across_x(x).rounds_to(result.y)
   claim if reaching(@from.x, @to.x, x).is_valid() {
     result == @rounded_at(reaching(@from.x, @to.x, x))
@@ -96,6 +106,8 @@ fn Segment.at_x(self, x: Int) -> Point {
 }
 
 fn Segment.at_y(self, y: Int) -> Point {
+  proved require @is_in_range(), @across_y(y).is_reached
+  claim never panics
   claim result.y == y and @across_y(y).rounds_to(result.x)
   claim if reaching(@from.y, @to.y, y).is_valid() {
     result == @rounded_at(reaching(@from.y, @to.y, y))
@@ -112,12 +124,19 @@ pub data Bounds { left: Int, top: Int, right: Int, bottom: Int }
 
 // The least rectangle that holds the points, or none if there aren't any.
 pub fn Bounds.around(points: [Point]) -> Bounds? {
+  claim if result is some(all) { all.has(all.top_left()) }
   claim if result is some(all) { all.has_all(points) } else { points.is_empty() }
 
   Bounds.join_all(points.map(p => Bounds { left: p.x, top: p.y, right: p.x, bottom: p.y }))
 }
 
 pub fn Bounds.join_all(parts: [Bounds]) -> Bounds? {
+  claim every outer: Bounds {
+    if result is some(around) and (every part in parts { outer.contains(part) }) {
+      outer.contains(around)
+    }
+  }
+
   claim if result is some(around) {
     every part in parts { around.contains(part) }
   } else {
@@ -150,7 +169,9 @@ pub fn Bounds.has_off_border(self, point: Point) -> Bool {
 
 // Whether the segment has any point in the rectangle or on its border.
 pub fn Bounds.is_touched_by(self, segment: Segment) -> Bool {
-  claim if @left <= @right and @top <= @bottom { result == @meets(segment) }
+  proved require @is_in_range(), segment.is_in_range()
+  claim never panics
+  claim result == @meets(segment)
 
   // No segment that reaches a side is missed.
   claim if @left <= @right and segment.across_x(@left).is_within(@top, @bottom) { result }
@@ -176,6 +197,8 @@ pub fn Bounds.is_touched_by(self, segment: Segment) -> Bool {
 
 // Whether the segment has any point that's in the rectangle and off its border.
 pub fn Bounds.is_entered_by(self, segment: Segment) -> Bool {
+  proved require @is_in_range(), segment.is_in_range()
+  claim never panics
   claim if @left < @right and @top < @bottom { result == @is_crossed_by(segment) }
 
   proof crossed_by_corners(self, segment)
@@ -191,6 +214,10 @@ pub fn Bounds.is_entered_by(self, segment: Segment) -> Bool {
 
 // The turns to the corner that's farthest to the segment's left, and to the one farthest right.
 fn Bounds.turns_to_corners(self, segment: Segment) -> (i128, i128) {
+  proved require @is_in_range(), segment.is_in_range()
+  claim never panics
+  claim result.0 == @least_turn(segment) and result.1 == @most_turn(segment)
+
   (x0, x1) = if segment.from.y < segment.to.y { (@right, @left) } else { (@left, @right) }
   (y0, y1) = if segment.from.x < segment.to.x { (@top, @bottom) } else { (@bottom, @top) }
   (segment.turn_to(x0, y0), segment.turn_to(x1, y1))
@@ -199,15 +226,19 @@ fn Bounds.turns_to_corners(self, segment: Segment) -> (i128, i128) {
 // Returns the part of a segment that's in the rectangle. Always pass an original segment, and never
 // one that was clipped before, or rounding would add up and neighbors would disagree.
 pub fn Bounds.clip(self, segment: Segment) -> Segment {
-  require @is_touched_by(segment)
-  claim if @meets(segment) { result == @part_of(segment) } by { holds_both_ends(self, segment) }
+  proved require @is_in_range(), segment.is_in_range(), @meets(segment)
+  claim never panics
+  claim result == @part_of(segment)
 
+  proof holds_both_ends(self, segment)
   Segment { from: @first_point_of(segment), to: @first_point_of(segment.reversed()) }
 }
 
 // Where a segment that touches the rectangle first does so.
 pub fn Bounds.first_point_of(self, segment: Segment) -> Point {
-  claim if @meets(segment) { result == @part_of(segment).from }
+  proved require @is_in_range(), segment.is_in_range(), @meets(segment)
+  claim never panics
+  claim result == @part_of(segment).from
 
   // A segment that comes in across a side does so at its true crossing, rounded.
   claim if @left < @right
@@ -258,6 +289,8 @@ pub fn Bounds.seam_points(self, square: Bounds, segment: Segment) -> List<Point>
   require @left <= @right, @top <= @bottom
 
   // No crossing is missed, and none is made up.
+  proved require @is_in_range(), segment.is_in_range(), square.is_in_range()
+  claim never panics
   claim every point: Point { result.has(point) == @is_seam_point(square, segment, point) }
   claim if @contains(square) and square.has_area() { result == @seams(square, segment) } by {
     unfold @seams(square, segment)
@@ -287,19 +320,25 @@ pub fn Bounds.seam_points(self, square: Bounds, segment: Segment) -> List<Point>
 
 fn Bounds.crossing_of_x(self, segment: Segment, x: Int) -> Point? {
   proved require @top <= @bottom, segment.is_slanted()
+  proved require @is_in_range(), segment.is_in_range(), -(3 << 60) <= x <= 5 << 60
+  claim never panics
   claim every point: Point { (result == point) == @has_crossing_of_x(segment, x, point) }
   claim @seams_at_x(segment, x) == if result is some(point) { [point] } else { [] }
 
   proof rounds_one_way(segment.across_x(x))
+  proof meets_an_upright_line(Bounds { ..self, left: x, right: x }, segment)
   if Bounds { ..self, left: x, right: x }.is_touched_by(segment) { segment.at_x(x) } else { none }
 }
 
 fn Bounds.crossing_of_y(self, segment: Segment, y: Int) -> Point? {
   proved require @left <= @right, segment.is_slanted()
+  proved require @is_in_range(), segment.is_in_range(), -(3 << 60) <= y <= 5 << 60
+  claim never panics
   claim every point: Point { (result == point) == @has_crossing_of_y(segment, y, point) }
   claim @seams_at_y(segment, y) == if result is some(point) { [point] } else { [] }
 
   proof rounds_one_way(segment.across_y(y))
+  proof meets_a_level_line(Bounds { ..self, top: y, bottom: y }, segment)
   if Bounds { ..self, top: y, bottom: y }.is_touched_by(segment) { segment.at_y(y) } else { none }
 }
 

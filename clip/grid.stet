@@ -71,6 +71,7 @@ pub spec fn Margin.exact_width(self, side: Int) -> Int {
 
 // Returns none for a margin that's negative, undefined or wider than `max_side`.
 internal fn Margin.width(self, side: Int) -> Int? {
+  claim never panics
   claim (result is not none) == (@is_valid() and 0 <= @exact_width(side) <= 1 << 61)
   claim if result is some(width) { width == @exact_width(side) }
 
@@ -190,7 +191,9 @@ pub fn Window.disowns_line_of(self, segment: Segment) -> Bool {
 // common border at a different place in each. With no margin they're just the cuts, so callers skip
 // this.
 pub fn Window.seam_points(self, edge: Segment) -> List<Point> {
-  claim if @is_valid() { result == @bounds.seams(@square, edge) } by {
+  proved require @is_valid(), edge.is_in_range()
+  claim never panics
+  claim result == @bounds.seams(@square, edge) by {
     if @bounds.seams(@square, edge).first() is some(point) {
       geometry.seam_is_shown(@bounds, @square, edge, point)
     }

@@ -95,7 +95,20 @@ pub spec fn Layout.window_at(self, id: TileId) -> Window {
 
   claim result.surrounds(@cell_at(id), @margin_at(id)) and result.is_valid()
 
-  @cell_at(id).window(@margin_at(id))
+  (cell, margin) = (@cell_at(id), @margin_at(id))
+  Square { left, top, side } = cell.square
+  (right, bottom) = (left + side, top + side)
+  Window {
+    square: Bounds { left, top, right, bottom },
+    bounds: Bounds {
+      left: left - margin,
+      top: top - margin,
+      right: right + margin,
+      bottom: bottom + margin,
+    },
+    owns_right: cell.is_last_column or margin > 0,
+    owns_bottom: cell.is_last_row or margin > 0,
+  }
 }
 
 pub spec fn Layout.has_cell(self, cell: Cell) -> Bool {
@@ -104,6 +117,11 @@ pub spec fn Layout.has_cell(self, cell: Cell) -> Bool {
 
 // `extents` has the bounds of each feature, or none for one that has no points.
 pub fn Layout.new(options: Options, extents: [Bounds?]) -> Layout fails Problem {
+  proved require every extent in extents {
+    if extent is some(inner) { inner.has(inner.top_left()) }
+  }
+
+  claim never panics
   claim if succeeds {
     (result.min_zoom, result.max_zoom, result.margin)
         == (options.min_zoom, options.max_zoom, options.margin)
@@ -112,7 +130,9 @@ pub fn Layout.new(options: Options, extents: [Bounds?]) -> Layout fails Problem 
 
   claim if succeeds {
     every extent in extents {
-      if extent is some(inner) { result.world.bounds().contains(inner) }
+      if extent is some(inner) {
+        result.world.bounds().contains(inner) and geometry.limits().contains(inner)
+      }
     }
   }
 
@@ -131,31 +151,61 @@ pub fn Layout.new(options: Options, extents: [Bounds?]) -> Layout fails Problem 
 }
 
 pub fn Layout.margin_of(self, cell: Cell) -> Int {
-  claim if @has_cell(cell) { result == @margin_at(cell.id) }
+  proved require @has_cell(cell)
+  claim never panics
+  claim result == @margin_at(cell.id)
 
   @margin.width(cell.square.side)
     else panic("no margin is wider than the world's, which was checked")
 }
 
 pub fn Layout.window_of(self, cell: Cell) -> Window {
-  claim if @has_cell(cell) { result == @window_at(cell.id) }
+  proved require @has_cell(cell)
+  claim never panics
+  claim result == @window_at(cell.id)
 
   cell.window(@margin_of(cell))
 }
 
 fn first_outside(bounds: Bounds, extents: [Bounds?]) -> Int? {
+  claim (result is none) == every extent in extents {
+    if extent is some(inner) { bounds.contains(inner) }
+  }
+
   extents.find_where(extent => extent is some(inner) and bounds.joined(inner) != bounds)
 }
 
 fn fitted_world(extents: [Bounds?], max_zoom: Int) -> Square {
+  proved require 0 <= max_zoom <= 61
+  proved require every extent in extents {
+    if extent is some(inner) {
+      inner.has(inner.top_left()) and geometry.limits().contains(inner)
+    }
+  }
+
+  claim never panics
+  claim result.top_left().is_in_range()
+    and 1 <= result.side <= 1 << 61
+    and result.side % (1 << max_zoom) == 0
+  claim every extent in extents {
+    if extent is some(inner) {
+      result.holds(inner.top_left()) and result.holds(Point { x: inner.right, y: inner.bottom })
+    }
+  }
+
   var side = 1 << max_zoom
   all = Bounds.join_all(extents.filter_map(extent => extent)) else return Square { side }
+  prove geometry.limits().contains(all) and all.has(all.top_left())
   needed = max(all.right - all.left, all.bottom - all.top)
+  spec var zoom = max_zoom
   while side < needed {
+    invariant max_zoom <= zoom <= 61 and side == 1 << zoom
     decreases needed - side
 
     side *= 2
+    spec zoom += 1
   }
 
+  proof shift_of_sum(max_zoom, zoom - max_zoom)
   Square { left: all.left, top: all.top, side }
 }

@@ -59,6 +59,7 @@ pub spec fn has_true_ends(
 // `edges` are the line's edges that touch the window, in order.
 pub fn clip(vertices: [Point], edges: [Int], window: Window) -> List<LinePart> {
   proved require window.is_valid(), window.bounds.meets_all(vertices, edges)
+  claim never panics
   claim strokes_in(result) == strokes_due(vertices, edges, window)
   claim has_true_ends(result, vertices, edges, window)
   claim result.is_empty() == every index in edges { not shows(window, segment_at(vertices, index)) }
@@ -129,6 +130,7 @@ pub fn clip(vertices: [Point], edges: [Int], window: Window) -> List<LinePart> {
 
 pub fn shows_any(vertices: [Point], edges: [Int], window: Window) -> Bool {
   proved require window.is_valid(), window.bounds.meets_all(vertices, edges)
+  claim never panics
   claim result == any index in edges { shows(window, segment_at(vertices, index)) }
 
   edges.any(index => shown_part(window, Segment.in_path(vertices, index)) is not none)
@@ -136,6 +138,8 @@ pub fn shows_any(vertices: [Point], edges: [Int], window: Window) -> Bool {
 
 fn shown_part(window: Window, edge: Segment) -> Segment? {
   proved require window.is_valid(), window.bounds.meets(edge)
+  proved require edge.is_in_range()
+  claim never panics
   claim result == if shows(window, edge) { window.bounds.part_of(edge) } else { none }
 
   if edge.from == edge.to {

@@ -34,6 +34,8 @@ pub spec fn has_probe(bounds: Bounds, corner: Point) -> Bool {
 // Whether one of the two corners' probes is inside the polygon and the other isn't. `edges` has to
 // include every edge that touches a window which holds both probes.
 pub fn differs(vertices: [Point], edges: [Int], start: Point, end: Point) -> Bool {
+  proved require geometry.are_edges_of(vertices, edges), is_near(start), is_near(end)
+  claim never panics
   claim result
     == (segments_at(vertices, edges).sum(edge => crossings_of(edge, start, end)) % 2 == 1)
 
@@ -58,10 +60,14 @@ pub fn differs(vertices: [Point], edges: [Int], start: Point, end: Point) -> Boo
 }
 
 fn separates(line: Segment, a: Point, b: Point) -> Bool {
+  proved require line.is_in_range(), is_near(a), is_near(b)
+
   has_probe_on_right(line, a) != has_probe_on_right(line, b)
 }
 
 fn has_probe_on_right(line: Segment, corner: Point) -> Bool {
+  proved require line.is_in_range(), is_near(corner)
+  claim never panics
   claim result == is_on_right(line, corner) by { unfold is_on_right(line, corner) }
 
   turn = line.turn_to(corner.x, corner.y)
@@ -83,4 +89,9 @@ pub spec fn crossings_of(edge: Segment, start: Point, end: Point) -> Int {
   at_bend = is_on_right(edge, Point { x: end.x, y: start.y })
   Int((from.y <= start.y) != (to.y <= start.y) and is_on_right(edge, start) != at_bend)
     + Int((from.x <= end.x) != (to.x <= end.x) and at_bend != is_on_right(edge, end))
+}
+
+// Whether a corner is near enough to the drawing for nothing to overflow.
+pub spec fn is_near(corner: Point) -> Bool {
+  corner.x.abs() <= 6 << 60 and corner.y.abs() <= 6 << 60
 }

@@ -4,7 +4,7 @@ part proofs/polygons
 import ./geometry { Bounds, Point, Segment, are_edges_of, segments_at }
 import ./grid { Window }
 import ./parity { has_probe, is_closed, is_inside }
-import ./rim { Passage, Rim, Vertex, is_true_border }
+import ./rim { Passage, Rim, Vertex, is_ring_in, is_true_border }
 import ./strokes { path_of }
 import ./tallies { Edge, all_real, is_local_copy, start_of, tidied, zero }
 
@@ -50,6 +50,7 @@ pub spec fn Rings.outline(self) -> [Segment] { segments_at(@vertices, @edges) }
 // `edges` are the indexes of all the vertices at which an edge starts.
 pub fn Rings.new(take vertices: List<Point>, edges: [Int]) -> Rings {
   proved require are_edges_of(vertices, edges), is_closed(segments_at(vertices, edges))
+  claim never panics
 
   // The sum may wrap on the way. It ends at twice the polygon's area, which fits, if holes go the
   // other way from outer rings. If they don't, the polygon has no direction to keep.
@@ -62,7 +63,8 @@ pub fn Rings.new(take vertices: List<Point>, edges: [Int]) -> Rings {
 }
 
 pub fn Rings.enters(self, edges: [Int], bounds: Bounds) -> Bool {
-  proved require are_edges_of(@vertices, edges), bounds.has_area()
+  proved require are_edges_of(@vertices, edges), bounds.has_area(), bounds.is_in_range()
+  claim never panics
   claim result == bounds.is_crossed_by_any(segments_at(@vertices, edges))
 
   edges.any(index => bounds.is_entered_by(Segment.in_path(@vertices, index)))
@@ -105,6 +107,7 @@ pub fn Rings.clip(self, edges: [Int], is_corner_inside: Bool, window: Window) ->
   spec near = segments_at(@vertices, edges)
 
   proved require window.is_valid(), window.bounds.meets_all(@vertices, edges)
+  claim never panics except [ring_is_broken]
   claim (result is some(polygon) and polygon.fills_tile)
     == (is_corner_inside and not window.bounds.is_crossed_by_any(near))
   claim has_true_edges(if result is some(polygon) { polygon.rings } else { [] }, near, window)
@@ -119,7 +122,12 @@ pub fn Rings.clip(self, edges: [Int], is_corner_inside: Bool, window: Window) ->
     passages = open.map(strand => Passage { inward: strand.first, outward: strand.last })
     proof parts_are_on_border(bounds, near)
     border = Rim.new(bounds, passages, outline, is_corner_inside, @is_clockwise)
-    rings = if open.is_empty() { [border.lap(@is_clockwise)] } else { link(open, border) }
+    rings = if open.is_empty() {
+      [border.lap(@is_clockwise)]
+    } else {
+      link(open, border, proof_only(bounds))
+    }
+
     prove if open.is_empty() { has_length(rings[0]) } by {
       prove any vertex in rings[0] { vertex.point == bounds.top_left() }
       prove any vertex in rings[0] { vertex.point == Point { x: bounds.right, y: bounds.top } }
@@ -157,7 +165,7 @@ pub fn Rings.clip(self, edges: [Int], is_corner_inside: Bool, window: Window) ->
     rings.push(ring)
   }
 
-  tidy_all(edit rings, window.square.top_left())
+  tidy_all(edit rings, window)
   if rings.is_empty() { none } else { Polygon { rings, fills_tile } }
 }
 
@@ -166,6 +174,7 @@ fn real(point: Point) -> Vertex { Vertex { point, is_edge_artificial: false } }
 // Returns the strands, and the parts of edges that lie along the border.
 fn trace_edges(vertices: [Point], edges: [Int], window: Window) -> (List<Strand>, List<Segment>) {
   proved require window.is_valid(), window.bounds.meets_all(vertices, edges)
+  claim never panics
   claim every strand in result.0 { strand.is_cut_by(window.bounds) }
   claim result.1 == parts_on_border(window.bounds, segments_at(vertices, edges))
   claim every edge: Edge {
@@ -204,6 +213,8 @@ fn trace_edges(vertices: [Point], edges: [Int], window: Window) -> (List<Strand>
 
     proof geometry.holds_both_ends(bounds, edge)
     proof geometry.ends_are_shown(bounds, edge)
+    proof geometry.crosses_both_ways(bounds, edge)
+    proof strokes.stays_on_the_edge(window, edge)
     spec earlier = strands
     if open_end != index {
       strands.push(Strand { points: [part.from], first: edge, last: edge })
@@ -236,8 +247,9 @@ fn trace_edges(vertices: [Point], edges: [Int], window: Window) -> (List<Strand>
 // rings.
 fn join_at_ring_starts(take strands: List<Strand>, bounds: Bounds) -> (List<Strand>, List<Strand>) {
   proved require every strand in strands { strand.is_cut_by(bounds) }
+  claim never panics except [ring_is_broken]
   claim result.0.size <= old strands.size
-  claim every strand in result.0 { strand.is_cut_by(bounds) }
+  claim every strand in result.0 { strand.is_cut_by(bounds) and strand.is_open(bounds) }
   claim every strand in result.1 {
     strand.is_cut_by(bounds) and strand.points.first() == strand.points.last()
   }
@@ -248,12 +260,15 @@ fn join_at_ring_starts(take strands: List<Strand>, bounds: Bounds) -> (List<Stra
 
   var open = List<Strand>(), closed = List<Strand>(), ring_start: Strand? = none
   for at, strand in take strands {
-    invariant every done in open { done.is_cut_by(bounds) }
+    invariant every done in open { done.is_cut_by(bounds) and done.is_open(bounds) }
     invariant every done in closed {
       done.is_cut_by(bounds) and done.points.first() == done.points.last()
     }
 
-    invariant if ring_start is some(start) { start.is_cut_by(bounds) }
+    invariant if ring_start is some(start) {
+      start.is_cut_by(bounds) and not bounds.has_off_border(start.last.to)
+    }
+
     invariant every edge: Edge {
       waiting = if ring_start is some(start) { edge.count_along(start.points) } else { 0 }
       count_in(edge, open) + count_in(edge, closed) + waiting == count_in(edge, (old strands)[..at])
@@ -293,14 +308,17 @@ pub fn ring_is_broken() -> never { panic("a ring ends where it began") }
 
 // Strand i begins at the rim's gate 2i, and ends at gate 2i + 1. One has to be followed backward
 // only if the polygon crosses itself, or a hole goes the same way round as the ring outside it.
-fn link(strands: [Strand], border: Rim) -> List<List<Vertex>> {
+fn link(strands: [Strand], border: Rim, bounds: ProofOnly<Bounds>) -> List<List<Vertex>> {
+  proved require border.is_in(bounds), every strand in strands { bounds.has_all(strand.points) }
   proved require border.gate_count() == 2 * strands.size
   proved require every i, strand in strands {
     strand.points.first() == border.point_of(2 * i)
       and strand.points.last() == border.point_of(2 * i + 1)
   }
 
+  claim never panics except [ring_is_broken]
   claim terminates
+  claim every ring in result { ring.size > 0 and is_ring_in(bounds, ring) }
   claim every edge: Edge {
     border.may_add(edge, edge.count_in_rings(result, zero()) - count_in(edge, strands))
   }
@@ -308,6 +326,7 @@ fn link(strands: [Strand], border: Rim) -> List<List<Vertex>> {
   var rings = List<List<Vertex>>(), is_used = List.filled(strands.size, false)
   proof counts_the_used(strands, is_used)
   for first in 0..strands.size {
+    invariant every done in rings { done.size > 0 and is_ring_in(bounds, done) }
     invariant is_used.size == strands.size and every i in 0..first { is_used[i] }
     invariant every edge: Edge {
       border.may_add(
@@ -321,6 +340,7 @@ fn link(strands: [Strand], border: Rim) -> List<List<Vertex>> {
     var ring = List<Vertex>(), gate = 2 * first
     while not is_used[gate / 2] {
       invariant is_used.size == strands.size and every i in 0..first { is_used[i] }
+      invariant is_ring_in(bounds, ring) and (ring.size > 0 or not is_used[gate / 2])
       invariant 0 <= gate < 2 * strands.size and (gate == 2 * first or is_used[first])
       invariant start_of(ring, border.point_of(gate)) == border.point_of(2 * first)
       invariant every edge: Edge {
@@ -352,6 +372,8 @@ fn add_strand(edit ring: List<Vertex>, points: [Point], is_forward: Bool) {
   spec start = points[if is_forward { 0 } else { points.size - 1 }]
   spec end = points[if is_forward { points.size - 1 } else { 0 }]
 
+  claim never panics
+  claim ring == old ring + all_real(if is_forward { points } else { points.reversed() })
   claim ring.size > 0 and ring[0].point == start_of(old ring, start)
   claim every edge: Edge {
     edge.count_in_path(ring, end, zero())
@@ -377,13 +399,17 @@ fn add_strand(edit ring: List<Vertex>, points: [Point], is_forward: Bool) {
 }
 
 // Leaves out the rings that have no length.
-fn tidy_all(edit rings: List<List<Vertex>>, origin: Point) {
+fn tidy_all(edit rings: List<List<Vertex>>, window: Window) {
+  proved require window.is_valid(),
+    every ring in rings { ring.size > 0 and is_ring_in(window.bounds, ring) }
+  claim never panics
   claim every edge: Edge {
-    edge.count_in_rings(rings, origin) == edge.count_in_rings(old rings, zero())
+    edge.count_in_rings(rings, window.square.top_left()) == edge.count_in_rings(old rings, zero())
   }
 
   claim if (old rings).first() is some(first) and has_length(first) { rings.size > 0 }
 
+  origin = window.square.top_left()
   for at in 0..rings.size {
     invariant rings.size == old rings.size
     invariant every i in at..rings.size { rings[i] == (old rings)[i] }
@@ -402,6 +428,12 @@ fn tidy_all(edit rings: List<List<Vertex>>, origin: Point) {
 // Drops the edges that have no length, and changes to local coordinates. Of several vertices at one
 // point it's the last that stays, since its flag is the one for the edge that leaves the point.
 fn tidy(edit ring: List<Vertex>, origin: Point) {
+  proved require ring.size > 0,
+    every vertex in ring {
+      (vertex.point.x - origin.x).abs() <= 6 << 60 and (vertex.point.y - origin.y).abs() <= 6 << 60
+    }
+
+  claim never panics
   claim every edge: Edge {
     edge.count_in_ring(ring, origin) == edge.count_in_ring(old ring, zero())
   }

@@ -79,14 +79,22 @@ fn Place.is_before(self, other: Place) -> Bool {
 }
 
 fn place_of_gate(bounds: Bounds, gate: Segment) -> Place {
+  proved require bounds.is_in_range(), is_way_in(bounds, gate)
+  claim never panics
   claim result.is_crossing_of(bounds, gate)
 
-  for side in Side.all {
+  proof comes_in_by_a_side(bounds, gate)
+  for at, side in Side.all {
+    invariant every tried: Side {
+      if Int(tried) < at { not tried.lets_in(bounds, gate) }
+    }
+
     (from, to) = (side.measure(bounds, gate.from), side.measure(bounds, gate.to))
     if not (from.y <= 0 < to.y) { continue }
 
     (depth, drift) = (to.y - from.y, to.x - from.x)
     moved = i128(drift) * -from.y
+    proof quotient_is_on_the_side(from, to, side.exact_length(bounds))
     whole = from.x + Int(moved.floor_div(depth))
     prove whole * depth + moved.floor_mod(depth) == from.x * depth - drift * from.y
     if 0 <= whole < side.length(bounds) {
@@ -102,6 +110,7 @@ type Stop { place: Place, point: Point, event: Event }
 
 fn sort_clockwise(edit stops: [Stop]) {
   proved require every stop in stops { stop.place.is_valid() }
+  claim never panics
   claim is_permutation(stops, old stops)
   claim is_clockwise_order(stops)
 
@@ -132,7 +141,8 @@ fn sort_clockwise(edit stops: [Stop]) {
 
 // `edge` is pointed so that it enters the window, from outside or from the border.
 fn stop_of_gate(bounds: Bounds, edge: Segment, gate: Int) -> Stop {
-  proved require bounds.has_area(), bounds.meets(edge)
+  proved require bounds.is_in_range(), bounds.has_area(), is_way_in(bounds, edge)
+  claim never panics
   claim result.is_on(bounds)
     and result.event == :gate(gate)
     and result.point == bounds.part_of(edge).from
@@ -144,7 +154,11 @@ fn stop_of_gate(bounds: Bounds, edge: Segment, gate: Int) -> Stop {
 
 // The two stops of a segment that lies along the border.
 fn stops_of_outline(bounds: Bounds, segment: Segment) -> [Stop; 2] {
-  proved require bounds.has_area(), bounds.has_on_border(segment), segment.from != segment.to
+  proved require bounds.is_in_range(),
+    bounds.has_area(),
+    bounds.has_on_border(segment),
+    segment.from != segment.to
+  claim never panics
   claim every stop in result {
     stop.is_on(bounds) and stop.event is not :gate(_) and stop.place.remainder == 0
   }
@@ -177,14 +191,24 @@ type Stretch { start: Point, gate: Int?, is_inside: Bool, is_artificial: Bool }
 pub data Passage { inward: Segment, outward: Segment }
 
 pub spec fn Passage.goes_through(self, bounds: Bounds) -> Bool {
-  bounds.meets(@inward) and bounds.meets(@outward.reversed())
+  is_way_in(bounds, @inward) and is_way_in(bounds, @outward.reversed())
+}
+
+pub spec fn is_way_in(bounds: Bounds, edge: Segment) -> Bool {
+  edge.is_in_range()
+    and bounds.meets(edge)
+    and bounds.is_crossed_by(edge)
+    and not bounds.has_off_border(edge.from)
 }
 
 // Returns the gates, with ways in and ways out taking turns. That's their order round the border if
 // the rings' directions agree, and it's the only thing that can order edges which lie on each
 // other.
 fn gates_in_turn(bounds: Bounds, passages: [Passage], is_way_out_first: Bool) -> List<Stop> {
-  proved require bounds.has_area(), every passage in passages { passage.goes_through(bounds) }
+  proved require bounds.is_in_range(),
+    bounds.has_area(),
+    every passage in passages { passage.goes_through(bounds) }
+  claim never panics
   claim every stop in result { stop.is_gate_of(bounds, passages) }
   claim every gate in 0..2 * passages.size { has_gate(result, gate) }
 
@@ -258,6 +282,14 @@ pub spec fn Rim.passes(self, point: Point) -> Bool {
   any stretch in @stretches { stretch.start == point }
 }
 
+pub spec fn Rim.is_in(self, bounds: Bounds) -> Bool {
+  every stretch in @stretches { bounds.has(stretch.start) }
+}
+
+pub spec fn is_ring_in(bounds: Bounds, ring: [Vertex]) -> Bool {
+  every vertex in ring { bounds.has(vertex.point) }
+}
+
 pub spec fn Rim.has_true_flags(self, bounds: Bounds, outline: [Segment]) -> Bool {
   every edge: Segment {
     every is_artificial: Bool {
@@ -277,9 +309,13 @@ pub fn Rim.new(
   is_corner_inside: Bool,
   is_clockwise: Bool,
 ) -> Rim {
-  proved require bounds.has_area(), every passage in passages { passage.goes_through(bounds) }
+  proved require bounds.is_in_range(),
+    bounds.has_area(),
+    every passage in passages { passage.goes_through(bounds) }
   proved require every part in outline { bounds.has_on_border(part) and part.from != part.to }
+  claim never panics
   claim result.passes(bounds.top_left()) and result.passes(Point { x: bounds.right, y: bounds.top })
+  claim result.is_in(bounds)
   claim result.gate_count() == 2 * passages.size
   claim every i, passage in passages {
     result.point_of(2 * i) == bounds.part_of(passage.inward).from
@@ -293,6 +329,7 @@ pub fn Rim.new(
   var is_inside = is_corner_inside, outline_count = 0
   for position, stop in stops {
     invariant stretches.size == position and gate_positions.size == 2 * passages.size
+    invariant -position <= outline_count <= position
     invariant outline_count == open_count(stops[..position])
     invariant every i, stretch in stretches { stretch.is_after(stops, i) }
     invariant every done in stops[..position] {
@@ -336,8 +373,11 @@ fn all_stops(
   outline: [Segment],
   is_way_out_first: Bool,
 ) -> List<Stop> {
-  proved require bounds.has_area(), every passage in passages { passage.goes_through(bounds) }
+  proved require bounds.is_in_range(),
+    bounds.has_area(),
+    every passage in passages { passage.goes_through(bounds) }
   proved require every part in outline { bounds.has_on_border(part) and part.from != part.to }
+  claim never panics
   claim go_round(result, bounds, outline)
   claim every stop in result {
     if stop.event is :gate(_) { stop.is_gate_of(bounds, passages) }
@@ -401,12 +441,25 @@ pub spec fn Rim.may_add(self, edge: Edge, count: Int) -> Bool {
 // returns that gate. Points may repeat.
 pub fn Rim.follow(self, gate: Int, edit ring: List<Vertex>) -> Int {
   proved require 0 <= gate < @gate_count()
-  claim 0 <= result < @gate_count()
+  claim never panics
+  claim 0 <= result < @gate_count() and ring.size > 0
+  claim every bounds: Bounds {
+    if @is_in(bounds) and is_ring_in(bounds, old ring) { is_ring_in(bounds, ring) }
+  }
+
   claim @extends(old ring, @point_of(gate), ring, @point_of(result))
 
   var here = @gate_positions[gate]
   is_clockwise = @stretches[here].is_inside
-  for _ in 0..@stretches.size {
+  spec first = here
+  for steps in 0..@stretches.size {
+    invariant steps < @stretches.size
+      and steps
+        == distance_round(if is_clockwise { here - first } else { first - here }, @stretches.size)
+    invariant every bounds: Bounds {
+      if @is_in(bounds) and is_ring_in(bounds, old ring) { is_ring_in(bounds, ring) }
+    }
+
     invariant 0 <= here < @stretches.size
     invariant @extends(old ring, @point_of(gate), ring, @stretches[here].start)
 
@@ -421,6 +474,11 @@ pub fn Rim.follow(self, gate: Int, edit ring: List<Vertex>) -> Int {
 
 // The whole border as a ring. Points may repeat.
 pub fn Rim.lap(self, is_clockwise: Bool) -> List<Vertex> {
+  claim never panics
+  claim result.size > 0 and every bounds: Bounds {
+    if @is_in(bounds) { is_ring_in(bounds, result) }
+  }
+
   claim every edge: Edge { @may_add(edge, edge.count_in_ring(result, zero())) }
   claim every point: Point {
     if @passes(point) {
@@ -470,6 +528,7 @@ pub fn Rim.lap(self, is_clockwise: Bool) -> List<Vertex> {
 // Returns the vertex at a stop, flagged for the stretch that leaves it, and the stop that's next.
 fn Rim.step_from(self, here: Int, is_clockwise: Bool) -> (Vertex, Int) {
   proved require 0 <= here < @stretches.size
+  claim never panics
   claim result.1
     == if is_clockwise {
       if here + 1 < @stretches.size { here + 1 } else { 0 }

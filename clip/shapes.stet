@@ -1,7 +1,7 @@
 // Shapes as a caller gives them, as they're kept for cutting, and as a tile shows them.
 part proofs/shapes
 
-import ./geometry { Bounds, Point, Segment, are_edges_of, segment_at, segments_at }
+import ./geometry { Bounds, Point, Segment, are_edges_of, are_in_range, segment_at, segments_at }
 import ./grid { Window }
 import ./lines { LinePart }
 import ./parity { is_closed, is_inside }
@@ -21,6 +21,8 @@ pub spec fn Shape.is_within(self, bounds: Bounds) -> Bool {
 }
 
 pub fn extent_of(shape: Shape) -> Bounds? {
+  claim never panics
+  claim if result is some(extent) { extent.has(extent.top_left()) }
   claim every bounds: Bounds {
     if result is none or (result is some(extent) and bounds.contains(extent)) {
       shape.is_within(bounds)
@@ -82,7 +84,8 @@ pub spec fn Source.is_shared(self, share: Share, window: Window) -> Bool {
   bounds = window.bounds
   match self {
     :point(_) => true
-    :line(vertices) => share.edges == bounds.edges_met(vertices, range_list(0, vertices.size - 1))
+    :line(vertices) => are_in_range(vertices)
+      and share.edges == bounds.edges_met(vertices, range_list(0, vertices.size - 1))
     :polygon(rings) => share.edges == bounds.edges_met(rings.vertices, rings.edges)
       and share.is_corner_inside == is_inside(rings.outline(), bounds.top_left())
   }
@@ -105,6 +108,8 @@ pub spec fn Source.reaches(self, window: Window) -> Bool {
 // Returns the shape's source, and its share of a window that holds all of it.
 pub fn prepare(feature: Int, shape: Shape, window: Window) -> (Source, Share) {
   proved require window.is_valid(), shape.is_within(window.bounds)
+  proved require shape.is_within(geometry.limits())
+  claim never panics
   claim result.1.feature == feature
   claim result.0.is_made_from(shape)
   claim result.0.is_shared(result.1, window)
@@ -140,6 +145,8 @@ pub fn prepare(feature: Int, shape: Shape, window: Window) -> (Source, Share) {
 
 // Returns the vertices of all the rings, and the indexes at which an edge starts.
 fn flatten(rings: [List<Point>]) -> (List<Point>, List<Int>) {
+  proved require every ring in rings { are_in_range(ring) }
+  claim never panics
   claim are_edges_of(result.0, result.1)
   claim segments_at(result.0, result.1) == outline_of(rings)
   claim every vertex in result.0 {
@@ -181,6 +188,7 @@ fn without_repeats(points: [Point]) -> List<Point> {
 // every level, in empty tiles that its visitor can't skip.
 pub fn Source.narrow(self, share: Share, outer: Window, inner: Window) -> Share? {
   proved require outer.is_valid(), inner.is_valid(), outer.contains(inner), @is_shared(share, outer)
+  claim never panics
   claim (result is not none) == @reaches(inner)
   claim if result is some(kept) { kept.feature == share.feature and @is_shared(kept, inner) }
 
@@ -206,6 +214,8 @@ pub fn Source.narrow(self, share: Share, outer: Window, inner: Window) -> Share?
 
 fn touching(vertices: [Point], edges: [Int], bounds: Bounds) -> List<Int> {
   proved require are_edges_of(vertices, edges), bounds.has_area()
+  proved require bounds.is_in_range()
+  claim never panics
   claim result == bounds.edges_met(vertices, edges)
 
   edges.filter(index => bounds.is_touched_by(Segment.in_path(vertices, index)))
@@ -233,6 +243,7 @@ pub spec fn Source.is_cut_to(self, piece: Piece?, window: Window) -> Bool {
 // Returns none if the window shows nothing of the shape, as when that only touches its border.
 pub fn Source.clip(self, share: Share, window: Window) -> Piece? {
   proved require window.is_valid(), @is_shared(share, window)
+  claim never panics except [polygons.ring_is_broken]
   claim @is_cut_to(result, window) by { unfold @is_cut_to(result, window) }
 
   proof share_is_enough(self, share, window, window)

@@ -740,3 +740,43 @@ pub proof fn overlaps_as_its_part_does(bounds: Bounds, segment: Segment, border:
     straight_entry_is_clamped(bounds, segment.reversed())
   }
 }
+
+pub proof fn crosses_both_ways(bounds: Bounds, segment: Segment) {
+  require bounds.is_crossed_by(segment)
+  claim bounds.is_crossed_by(segment.reversed())
+
+  crossed_by_corners(bounds, segment)
+  crossed_by_corners(bounds, segment.reversed())
+  prove bounds.least_turn(segment.reversed()) == -bounds.most_turn(segment)
+  prove bounds.most_turn(segment.reversed()) == -bounds.least_turn(segment)
+}
+
+proof fn meets_an_upright_line(line: Bounds, segment: Segment) {
+  require line.left == line.right, segment.is_slanted()
+  claim if line.meets(segment) { segment.across_x(line.left).is_within(line.top, line.bottom) }
+
+  if line.meets(segment) {
+    prove line.straddles(segment) by {
+      holds_both_ends(line, segment)
+      straddles_if_held(line, segment, line.entry(segment))
+    }
+
+    crossings_near_corner(segment, line.left, line.top, segment.turn(line.left, line.top))
+    crossings_near_corner(segment, line.left, line.bottom, segment.turn(line.left, line.bottom))
+  }
+}
+
+proof fn meets_a_level_line(line: Bounds, segment: Segment) {
+  require line.top == line.bottom, segment.is_slanted()
+  claim if line.meets(segment) { segment.across_y(line.top).is_within(line.left, line.right) }
+
+  if line.meets(segment) {
+    prove line.straddles(segment) by {
+      holds_both_ends(line, segment)
+      straddles_if_held(line, segment, line.entry(segment))
+    }
+
+    crossings_near_corner(segment, line.left, line.top, segment.turn(line.left, line.top))
+    crossings_near_corner(segment, line.right, line.top, segment.turn(line.right, line.top))
+  }
+}

@@ -2,12 +2,19 @@
 part of polygons
 
 spec fn Strand.is_cut_by(self, bounds: Bounds) -> Bool {
-  bounds.is_crossed_by(@first)
-    and bounds.is_crossed_by(@last)
+  @first.is_in_range()
+    and @last.is_in_range()
+    and bounds.has_all(@points)
+    and bounds.is_crossed_by(@first)
+    and bounds.is_crossed_by(@last.reversed())
     and bounds.meets(@first)
     and bounds.meets(@last.reversed())
     and @points.first() == bounds.part_of(@first).from
     and @points.last() == bounds.part_of(@last).to
+}
+
+spec fn Strand.is_open(self, bounds: Bounds) -> Bool {
+  not bounds.has_off_border(@first.from) and not bounds.has_off_border(@last.to)
 }
 
 spec fn parts_on_border(bounds: Bounds, edges: [Segment]) -> [Segment] {

@@ -380,3 +380,79 @@ proof fn covers_all_or_nothing(bounds: Bounds, place: Place, edge: Segment, part
     cases side
   }
 }
+
+spec fn distance_round(difference: Int, count: Int) -> Int {
+  if difference < 0 { difference + count } else { difference }
+}
+
+// Whether an edge comes in across this side, or by the corner where it starts.
+spec fn Side.lets_in(self, bounds: Bounds, edge: Segment) -> Bool {
+  (outside, inside) = (-@inward(bounds, edge.from), @inward(bounds, edge.to))
+  crossing = @along(bounds, edge.from) * inside + @along(bounds, edge.to) * outside
+  outside >= 0 and inside > 0 and 0 <= crossing < @exact_length(bounds) * (outside + inside)
+}
+
+proof fn comes_in_by_a_side(bounds: Bounds, edge: Segment) {
+  require is_way_in(bounds, edge)
+  claim Side.top.lets_in(bounds, edge)
+    or Side.right.lets_in(bounds, edge)
+    or Side.bottom.lets_in(bounds, edge)
+    or Side.left.lets_in(bounds, edge)
+
+  geometry.crossed_by_corners(bounds, edge)
+  Point { x, y } = edge.from
+  side: Side = if y <= bounds.top and x > bounds.left {
+    :top
+  } else if x >= bounds.right {
+    :right
+  } else if y >= bounds.bottom {
+    :bottom
+  } else {
+    :left
+  }
+
+  comes_in_here_or_next(bounds, edge, side)
+}
+
+proof fn comes_in_here_or_next(bounds: Bounds, edge: Segment, side: Side) {
+  require bounds.is_crossed_by(edge),
+    side.inward(bounds, edge.from) <= 0,
+    side.along(bounds, edge.from) > 0
+  claim side.lets_in(bounds, edge) or side.next().lets_in(bounds, edge) by { cases side }
+
+  geometry.crossed_by_corners(bounds, edge)
+  (x0, y0) = (side.along(bounds, edge.from), side.inward(bounds, edge.from))
+  (x1, y1) = (side.along(bounds, edge.to), side.inward(bounds, edge.to))
+  (width, height) = (side.exact_length(bounds), side.next().exact_length(bounds))
+  prove passes_through(x0, y0, x1, y1, width, height) by { cases side }
+  comes_in_by_top_or_right(x0, y0, x1, y1, width, height)
+}
+
+// For an edge that goes downward, and a rectangle at the origin.
+spec fn passes_through(x0: Int, y0: Int, x1: Int, y1: Int, width: Int, height: Int) -> Bool {
+  (dx, dy) = (x1 - x0, y1 - y0)
+  width > 0
+    and height > 0
+    and y1 > 0
+    and min(x0, x1) < width
+    and dx * ((if dx > 0 { 0 } else { height }) - y0) < dy * (width - x0)
+    and dx * ((if dx > 0 { height } else { 0 }) - y0) > dy * -x0
+}
+
+proof fn comes_in_by_top_or_right(x0: Int, y0: Int, x1: Int, y1: Int, width: Int, height: Int) {
+  spec (top, right) = (x0 * y1 - x1 * y0, y0 * (width - x1) + y1 * (x0 - width))
+
+  require y0 <= 0, x0 > 0, passes_through(x0, y0, x1, y1, width, height)
+
+  claim top >= 0
+  claim top < width * (y1 - y0) or (x1 < width <= x0 and 0 <= right < height * (x0 - x1))
+}
+
+proof fn quotient_is_on_the_side(from: Point, to: Point, length: Int) {
+  require from.y <= 0 < to.y
+
+  spec whole = from.x + ((to.x - from.x) * -from.y).floor_div(to.y - from.y)
+
+  claim min(from.x, to.x) <= whole <= max(from.x, to.x)
+  claim if 0 <= from.x * to.y - to.x * from.y < length * (to.y - from.y) { 0 <= whole < length }
+}

@@ -30,7 +30,7 @@ proof fn loop_is_closed(path: [Point]) {
 proof fn appending_adds_edges(vertices: [Point], edges: [Int], path: [Point]) {
   spec added = range_list(vertices.size, vertices.size + path.size - 1)
 
-  require are_edges_of(vertices, edges)
+  require are_edges_of(vertices, edges), are_in_range(path)
 
   claim are_edges_of(vertices + path, edges + added)
   claim segments_at(vertices + path, edges + added)
