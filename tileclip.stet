@@ -3,7 +3,7 @@
 
 pub module
 
-part promises, proofs/tileclip
+part promises, laws, proofs/tileclip
 
 import ./clip/geometry
 import ./clip/grid { Cell, Window }
@@ -12,6 +12,8 @@ import ./clip/lines
 import ./clip/polygons
 import ./clip/rim
 import ./clip/shapes { Share, Source }
+import ./clip/strokes
+import ./clip/tallies
 
 pub type Quarter = grid.Quarter
 

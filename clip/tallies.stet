@@ -51,7 +51,9 @@ pub spec fn Edge.count_in_rings(self, rings: [List<Vertex>], origin: Point) -> I
 // The edges between these points are all real.
 pub spec fn Edge.count_along(self, points: [Point]) -> Int {
   claim result >= 0
-  claim if @is_artificial { result == 0 }
+  claim if result > 0 {
+    not @is_artificial and points.has(@segment.from) and points.has(@segment.to)
+  }
 
   if points.size < 2 { return 0 }
   @count_along(points[..points.size - 1])
@@ -154,5 +156,19 @@ pub proof fn is_counted_somewhere(edge: Edge, path: [Vertex], end: Point) {
 
   if path.last() is some(last) {
     is_counted_somewhere(edge, path[..path.size - 1], last.point)
+  }
+}
+
+pub proof fn each_edge_is_counted(edge: Edge, path: [Vertex], end: Point, origin: Point, at: Int) {
+  require 0 <= at < path.size
+  claim edge.count_in_path(path, end, origin) >= edge.count_between(
+    path[at].point,
+    if at + 1 < path.size { path[at + 1].point } else { end },
+    path[at].is_edge_artificial,
+    origin,
+  )
+
+  if at + 1 < path.size {
+    each_edge_is_counted(edge, path[..path.size - 1], path[path.size - 1].point, origin, at)
   }
 }

@@ -86,3 +86,58 @@ proof fn Pyramid.adds_a_quarter(
 
   branches_are_quarters(@layout, top, quarter)
 }
+
+proof fn one_tile_has_the_point(
+  pyramid: Pyramid<Int>,
+  tiles: [Tile<Int>],
+  shape: Shape,
+  index: Int,
+  zoom: Int,
+) {
+  spec plan = pyramid.layout
+
+  require 0 <= index < pyramid.sources.size and pyramid.sources[index].is_made_from(shape)
+  require shape is :point(given) and plan.world.holds(given)
+  require plan.has_no_margin(), plan.min_zoom <= zoom <= plan.max_zoom
+  require every tile in tiles { pyramid.is_true(tile) }
+  require every j in 0..tiles.size {
+    every i in 0..j { tiles[i].id != tiles[j].id }
+  }
+
+  require every id: TileId {
+    if pyramid.has(id) {
+      pyramid.is_blank(id) or any tile in tiles { tile.id == id }
+    }
+  }
+
+  claim tiles.count(tile => tile.id.zoom == zoom and has_feature(tile, index)) == 1
+
+  if shape is :point(point) {
+    source = pyramid.sources[index]
+    prove source is :point(kept) and kept == point by { unfold source.is_made_from(shape) }
+    layout.one_tile_owns_each_point(plan, zoom, point)
+    prove every window: Window {
+      every piece: Piece? {
+        if source.is_cut_to(piece, window) { (piece is not none) == window.owns(point) }
+      }
+    } by {
+      unfold source.is_cut_to(piece, window)
+    }
+
+    prove every tile in tiles {
+      pyramid.has(tile.id) and has_feature(tile, index) == plan.window_at(tile.id).owns(point)
+    } by {
+      unfold pyramid.is_true(tile)
+    }
+
+    prove any tile in tiles { tile.id.zoom == zoom and has_feature(tile, index) }
+    if tiles.find_where(tile => tile.id.zoom == zoom and has_feature(tile, index)) is some(at) {
+      count_differs_at(
+        tiles,
+        at,
+        tile => tile.id.zoom == zoom and has_feature(tile, index),
+        _ => false,
+      )
+    }
+  }
+}

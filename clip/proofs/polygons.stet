@@ -179,3 +179,15 @@ proof fn far_edges_are_not_due(edge: Edge, outline: [Segment], window: Window) {
     geometry.meets_the_outer(window.bounds, window.bounds, last)
   }
 }
+
+pub proof fn only_strokes_are_due(edge: Edge, outline: [Segment], window: Window) {
+  claim count_due(edge, outline, window) == 0
+    or (not edge.is_artificial and any own in outline {
+      path = path_of(window, own)
+      window.bounds.is_crossed_by(own) and path.has(edge.segment.from) and path.has(edge.segment.to)
+    })
+
+  if outline.size > 0 {
+    only_strokes_are_due(edge, outline[..outline.size - 1], window)
+  }
+}
