@@ -16,12 +16,37 @@ pub data Polygon { rings: List<List<Vertex>>, fills_tile: Bool }
 // Returns the real edges, joined into paths, so that stroking them doesn't show the grid. A ring
 // with no artificial edge becomes a path that ends at its first point.
 pub fn Polygon.outline(self) -> List<List<Point>> {
+  claim never panics
+  claim every edge: Edge {
+    count_in_paths(edge, result)
+      == if edge.is_artificial { 0 } else { edge.count_in_rings(@rings, zero()) }
+  }
+
   var paths = List<List<Point>>()
-  for ring in @rings {
+  for at, ring in @rings {
+    invariant every edge: Edge {
+      edge.is_artificial or count_in_paths(edge, paths) == edge.count_in_rings(@rings[..at], zero())
+    }
+
+    spec earlier = paths
+
     // Starting at an artificial edge keeps a path whole if it passes the ring's first vertex.
     start = ring.find_where(vertex => vertex.is_edge_artificial) else 0
     var is_in_path = false
     for index in start..start + ring.size {
+      invariant if is_in_path {
+        ring.size > 0
+          and paths.last() is some(last)
+          and last.last() == ring[index % ring.size].point
+      }
+
+      invariant every edge: Edge {
+        edge.is_artificial
+          or count_in_paths(edge, paths) - count_in_paths(edge, earlier)
+            == count_up_to(edge, ring, index) - count_up_to(edge, ring, start)
+      }
+
+      proof counts_one_more(ring, index)
       vertex = ring[index % ring.size]
       if not vertex.is_edge_artificial {
         if not is_in_path { paths.push([vertex.point]) }
@@ -33,6 +58,10 @@ pub fn Polygon.outline(self) -> List<List<Point>> {
   }
 
   paths
+}
+
+spec fn count_in_paths(edge: Edge, paths: [List<Point>]) -> Int {
+  paths.sum(path => edge.count_along(path))
 }
 
 // A polygon that's ready for cutting. Its rings follow each other in `vertices`, and each ends with

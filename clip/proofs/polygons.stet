@@ -191,3 +191,31 @@ pub proof fn only_strokes_are_due(edge: Edge, outline: [Segment], window: Window
     only_strokes_are_due(edge, outline[..outline.size - 1], window)
   }
 }
+
+// How often an edge comes before vertex `end`, which may be on a second lap of the ring.
+spec fn count_up_to(edge: Edge, ring: [Vertex], end: Int) -> Int {
+  decreases max(end, 0)
+
+  if end <= 0 or ring.is_empty() { return 0 }
+  if end < ring.size {
+    return edge.count_in_path(ring[..end], ring[end].point, zero())
+  }
+
+  edge.count_in_ring(ring, zero()) + count_up_to(edge, ring, end - ring.size)
+}
+
+proof fn counts_one_more(ring: [Vertex], at: Int) {
+  require 0 <= at < 2 * ring.size
+
+  spec (here, next) = (ring[at % ring.size], ring[(at + 1) % ring.size])
+
+  claim every edge: Edge {
+    count_up_to(edge, ring, at + 1)
+      == count_up_to(edge, ring, at)
+        + edge.count_between(here.point, next.point, here.is_edge_artificial, zero())
+  }
+
+  decreases at
+
+  if at >= ring.size { counts_one_more(ring, at - ring.size) }
+}
