@@ -69,6 +69,12 @@ pub fn Pyramid.new(features: [Feature<Label>], options: Options) -> Pyramid<Labe
   claim never panics
   claim if succeeds { result.is_made_from(features, options) }
 
+  // Nothing valid is refused.
+  claim every room: geometry.Bounds {
+    is_in_room = every feature in features { feature.shape.is_within(room) }
+    if layout.are_usable(options) and layout.has_room_for(options, room) and is_in_room { succeeds }
+  }
+
   checked = Layout.new(options, features.map(feature => shapes.extent_of(feature.shape)))
   cell = Cell.root(checked.world)
   var root = Node { cell, window: checked.window_of(cell), shares: [] }, sources = List<Source>()
@@ -91,7 +97,11 @@ pub fn Pyramid.new(features: [Feature<Label>], options: Options) -> Pyramid<Labe
 }
 
 // The square of tile 0/0/0.
-pub fn Pyramid.world(self) -> Square { @layout.world }
+pub fn Pyramid.world(self) -> Square {
+  claim result == @layout.cell_at(TileId { zoom: 0, x: 0, y: 0 }).square
+
+  @layout.world
+}
 
 // Returns every tile that shows anything, in the order of `walk`. A polygon's tiles are four times
 // as many at each level, so for a deep pyramid use `walk` or `tile`.

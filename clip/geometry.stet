@@ -124,6 +124,10 @@ pub data Bounds { left: Int, top: Int, right: Int, bottom: Int }
 
 // The least rectangle that holds the points, or none if there aren't any.
 pub fn Bounds.around(points: [Point]) -> Bounds? {
+  claim every outer: Bounds {
+    if result is some(all) and outer.has_all(points) { outer.contains(all) }
+  }
+
   claim if result is some(all) { all.has(all.top_left()) }
   claim if result is some(all) { all.has_all(points) } else { points.is_empty() }
 

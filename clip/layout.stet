@@ -16,6 +16,28 @@ pub data Options {
   world: Square? = none,
 }
 
+// Whether the options can be used with any drawing that they have room for. The default world
+// may be as large as any, so its margin is judged by the largest.
+pub spec fn are_usable(options: Options) -> Bool {
+  world = options.world else Square { side: 1 << 61 }
+  0 <= options.min_zoom <= options.max_zoom <= 61
+    and world.top_left().is_in_range()
+    and 1 <= world.side <= 1 << 61
+    and (options.world is none or world.side % (1 << options.max_zoom) == 0)
+    and options.margin.is_valid()
+    and options.margin.exact_width(world.side) <= 1 << 61
+}
+
+// Whether a rectangle is inside the limits, and inside the world if the options name one.
+pub spec fn has_room_for(options: Options, bounds: Bounds) -> Bool {
+  geometry.limits().contains(bounds)
+    and if options.world is some(world) {
+      world.holds(bounds.top_left()) and world.holds(Point { x: bounds.right, y: bounds.bottom })
+    } else {
+      true
+    }
+}
+
 // The number in a case is the position of the feature that's at fault.
 pub type Problem =
   | bad_zoom_range
@@ -136,6 +158,16 @@ pub fn Layout.new(options: Options, extents: [Bounds?]) -> Layout fails Problem 
     }
   }
 
+  claim every room: Bounds {
+    if are_usable(options)
+        and has_room_for(options, room)
+        and (every extent in extents {
+          if extent is some(inner) { room.contains(inner) }
+        }) {
+      succeeds
+    }
+  }
+
   Options { min_zoom, max_zoom, margin, .. } = options
   if not (0 <= min_zoom <= max_zoom <= deepest_zoom) { fail :bad_zoom_range }
   if first_outside(allowed, extents) is some(index) { fail :too_far(index) }
@@ -144,6 +176,12 @@ pub fn Layout.new(options: Options, extents: [Bounds?]) -> Layout fails Problem 
   if not (allowed.has(world.top_left()) and 1 <= world.side <= max_side) { fail :bad_world }
   if world.side % (1 << max_zoom) != 0 { fail :uneven_world }
   if first_outside(world.bounds(), extents) is some(index) { fail :outside_world(index) }
+  prove if margin.is_valid() {
+    0 <= margin.exact_width(world.side) <= margin.exact_width(1 << 61)
+  } by {
+    margin_shrinks(margin, world.side, 1 << 61)
+  }
+
   if margin.width(world.side) is none { fail :bad_margin }
 
   proof count_is_a_shift(max_zoom)

@@ -21,6 +21,10 @@ pub spec fn Shape.is_within(self, bounds: Bounds) -> Bool {
 }
 
 pub fn extent_of(shape: Shape) -> Bounds? {
+  claim every bounds: Bounds {
+    if result is some(extent) and shape.is_within(bounds) { bounds.contains(extent) }
+  }
+
   claim never panics
   claim if result is some(extent) { extent.has(extent.top_left()) }
   claim every bounds: Bounds {
