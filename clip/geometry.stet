@@ -91,7 +91,7 @@ fn crossing(u0: Int, v0: Int, u1: Int, v1: Int, u: Int) -> Int {
   v0 + Int((2 * i128(v1 - v0) * i128(u - u0) + run).floor_div(2 * run))
 }
 
-fn Segment.at_x(self, x: Int) -> Point {
+inline fn Segment.at_x(self, x: Int) -> Point {
   proved require @is_in_range(), @across_x(x).is_reached
   claim never panics
   claim result.x == x and @across_x(x).rounds_to(result.y)
@@ -105,7 +105,7 @@ fn Segment.at_x(self, x: Int) -> Point {
   Point { x, y: crossing(a.x, a.y, b.x, b.y, x) }
 }
 
-fn Segment.at_y(self, y: Int) -> Point {
+inline fn Segment.at_y(self, y: Int) -> Point {
   proved require @is_in_range(), @across_y(y).is_reached
   claim never panics
   claim result.y == y and @across_y(y).rounds_to(result.x)
@@ -172,7 +172,7 @@ pub fn Bounds.has_off_border(self, point: Point) -> Bool {
 }
 
 // Whether the segment has any point in the rectangle or on its border.
-pub fn Bounds.is_touched_by(self, segment: Segment) -> Bool {
+pub inline fn Bounds.is_touched_by(self, segment: Segment) -> Bool {
   proved require @is_in_range(), segment.is_in_range()
   claim never panics
   claim result == @meets(segment)
@@ -217,7 +217,7 @@ pub fn Bounds.is_entered_by(self, segment: Segment) -> Bool {
 }
 
 // The turns to the corner that's farthest to the segment's left, and to the one farthest right.
-fn Bounds.turns_to_corners(self, segment: Segment) -> (i128, i128) {
+inline fn Bounds.turns_to_corners(self, segment: Segment) -> (i128, i128) {
   proved require @is_in_range(), segment.is_in_range()
   claim never panics
   claim result.0 == @least_turn(segment) and result.1 == @most_turn(segment)

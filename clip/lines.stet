@@ -136,7 +136,7 @@ pub fn shows_any(vertices: [Point], edges: [Int], window: Window) -> Bool {
   edges.any(index => shown_part(window, Segment.in_path(vertices, index)) is not none)
 }
 
-fn shown_part(window: Window, edge: Segment) -> Segment? {
+inline fn shown_part(window: Window, edge: Segment) -> Segment? {
   proved require window.is_valid(), window.bounds.meets(edge)
   proved require edge.is_in_range()
   claim never panics
