@@ -270,6 +270,8 @@ pub fn Bounds.first_point_of(self, segment: Segment) -> Point {
   }
 
   proof entry_by_corner(self, segment)
+  proof enters_across_x(self, segment, if segment.from.x <= @left { @left } else { @right })
+  proof enters_across_y(self, segment, if segment.from.y <= @top { @top } else { @bottom })
   from = segment.from
   if @has(from) { return from }
 
@@ -281,7 +283,6 @@ pub fn Bounds.first_point_of(self, segment: Segment) -> Point {
 
   // Two sides face it, so it depends on which way the segment passes the corner between them.
   turn = segment.turn_to(x, y)
-  proof crossings_near_corner(segment, x, y, turn)
   is_on_main_diagonal = (from.x < @left) == (from.y < @top)
   if (turn < 0) == is_on_main_diagonal { segment.at_x(x) } else { segment.at_y(y) }
 }

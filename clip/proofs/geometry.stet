@@ -780,3 +780,71 @@ proof fn meets_a_level_line(line: Bounds, segment: Segment) {
     crossings_near_corner(segment, line.right, line.top, segment.turn(line.right, line.top))
   }
 }
+
+proof fn equal_places_round_alike(segment: Segment, a: Along, b: Along) {
+  require a.is_valid(), b.is_valid(), a.is_at_most(b), b.is_at_most(a)
+  claim segment.rounded_at(a) == segment.rounded_at(b)
+
+  rounds_in_order(segment.from.x, segment.to.x, a, b)
+  rounds_in_order(segment.from.x, segment.to.x, b, a)
+  rounds_in_order(segment.from.y, segment.to.y, a, b)
+  rounds_in_order(segment.from.y, segment.to.y, b, a)
+}
+
+proof fn enters_across_x(bounds: Bounds, segment: Segment, x: Int) {
+  spec (from, to, start) = (segment.from, segment.to, bounds.part_of(segment).from)
+  spec is_facing = bounds.left < bounds.right
+    and ((from.x <= x and x == bounds.left) or (from.x >= x and x == bounds.right))
+  spec is_entering = is_facing and segment.across_x(x).is_within(bounds.top, bounds.bottom)
+
+  claim if is_entering { start.x == x and segment.across_x(x).rounds_to(start.y) }
+
+  if is_entering {
+    along = reaching(from.x, to.x, x)
+    crossing_is_nearest(from.x, from.y, to.x, to.y, x)
+    crossing_is_held(
+      from.x,
+      from.y,
+      to.x,
+      to.y,
+      x,
+      along.nearest(from.y, to.y),
+      bounds.left,
+      bounds.right,
+      bounds.top,
+      bounds.bottom,
+    )
+    entry_is_first(bounds, segment, along)
+    prove along.is_at_most(bounds.entry(segment)) by { holds_both_ends(bounds, segment) }
+    equal_places_round_alike(segment, along, bounds.entry(segment))
+  }
+}
+
+proof fn enters_across_y(bounds: Bounds, segment: Segment, y: Int) {
+  spec (from, to, start) = (segment.from, segment.to, bounds.part_of(segment).from)
+  spec is_facing = bounds.top < bounds.bottom
+    and ((from.y <= y and y == bounds.top) or (from.y >= y and y == bounds.bottom))
+  spec is_entering = is_facing and segment.across_y(y).is_within(bounds.left, bounds.right)
+
+  claim if is_entering { start.y == y and segment.across_y(y).rounds_to(start.x) }
+
+  if is_entering {
+    along = reaching(from.y, to.y, y)
+    crossing_is_nearest(from.y, from.x, to.y, to.x, y)
+    crossing_is_held(
+      from.y,
+      from.x,
+      to.y,
+      to.x,
+      y,
+      along.nearest(from.x, to.x),
+      bounds.top,
+      bounds.bottom,
+      bounds.left,
+      bounds.right,
+    )
+    entry_is_first(bounds, segment, along)
+    prove along.is_at_most(bounds.entry(segment)) by { holds_both_ends(bounds, segment) }
+    equal_places_round_alike(segment, along, bounds.entry(segment))
+  }
+}
