@@ -85,12 +85,10 @@ internal proof fn each_edge_has_the_right_flag(
     or rim.is_true_border(window.bounds, source.outline(), edge, ring[at].is_edge_artificial)
 
   flagged = tallies.Edge { segment: edge, is_artificial: ring[at].is_edge_artificial }
-  prove polygons.has_true_edges(shown.rings, source.outline(), window) by {
-    unfold Source.polygon(source).is_cut_to(Piece.polygon(shown), window)
-  }
 
   tallies.each_edge_is_counted(flagged, ring, ring[0].point, origin, at)
-  prove flagged.count_in_rings(shown.rings, origin) > 0
+
+  // So it's either due, which only strokes are, or one of the extra edges along the border.
   polygons.only_strokes_are_due(flagged, source.outline(), window)
 }
 
@@ -115,6 +113,4 @@ internal proof fn a_tile_owns_its_window(plan: Layout, id: TileId, edge: geometr
   claim window.disowns_line_of(edge)
     == ((is_in_next_column and edge.from.x == edge.to.x)
       or (is_in_next_row and edge.from.y == edge.to.y))
-
-  unfold plan.cell_at(id)
 }

@@ -78,15 +78,11 @@ pub fn Pyramid.new(features: [Feature<Label>], options: Options) -> Pyramid<Labe
   checked = Layout.new(options, features.map(feature => shapes.extent_of(feature.shape)))
   cell = Cell.root(checked.world)
   var root = Node { cell, window: checked.window_of(cell), shares: [] }, sources = List<Source>()
+
+  // Every shape is in the world, and so in the root's window.
   proof layout.the_root_is_the_world(checked)
-  prove every feature in features { feature.shape.is_within(root.window.bounds) }
   for index, feature in features {
     invariant sources.size == index and root.shares.size == index
-    invariant every i in 0..index {
-      root.shares[i].feature == i
-        and sources[i].is_shared(root.shares[i], root.window)
-        and sources[i].is_made_from(features[i].shape)
-    }
 
     (source, share) = shapes.prepare(index, feature.shape, root.window)
     sources.push(source)
@@ -153,7 +149,6 @@ fn Pyramid.collect_from(self, node: Node, edit tiles: List<Tile<Label>>) {
 
   proof branches_are_quarters(@layout, top, :top_left)
   for at, quarter in Quarter.all {
-    invariant tiles.size >= start and identical(tiles[..start], old tiles)
     invariant @are_all_before(top, at, tiles[start..])
 
     spec earlier = tiles
@@ -161,8 +156,6 @@ fn Pyramid.collect_from(self, node: Node, edit tiles: List<Tile<Label>>) {
 
     // allow(deep-input): It goes one call deeper for each zoom level, and there are at most 62.
     @collect_from(@narrow(node, node.cell.quarter(quarter)), edit tiles)
-    prove Int(quarter) == at
-    prove identical(tiles[start..], earlier[start..] + tiles[earlier.size..])
     proof @adds_a_quarter(top, quarter, earlier[start..], tiles[earlier.size..])
   }
 }
@@ -275,12 +268,6 @@ fn Pyramid.narrow(self, node: Node, cell: Cell) -> Node {
       every i in 0..j { shares[i].feature < shares[j].feature }
     }
 
-    invariant every done in node.shares[..at] {
-      if @sources[done.feature].reaches(window) {
-        any kept in shares { kept.feature == done.feature }
-      }
-    }
-
     if @sources[share.feature].narrow(share, node.window, window) is some(kept) {
       shares.push(kept)
     }
@@ -303,11 +290,7 @@ fn Pyramid.cut(self, node: Node) -> Tile<Label>? {
   var features = List<TileFeature<Label>>()
   proof unshared_shapes_show_nothing(@layout, @sources, node, id)
   for at, share in node.shares {
-    invariant every feature in features { @is_true_feature(feature, node.window) }
     invariant every feature in features { at > 0 and feature.index <= node.shares[at - 1].feature }
-    invariant every j in 0..features.size {
-      every i in 0..j { features[i].index < features[j].index }
-    }
 
     invariant every done in node.shares[..at] {
       @sources[done.feature].is_cut_to(none, node.window)

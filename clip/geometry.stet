@@ -297,9 +297,7 @@ pub fn Bounds.seam_points(self, square: Bounds, segment: Segment) -> List<Point>
   proved require @is_in_range(), segment.is_in_range(), square.is_in_range()
   claim never panics
   claim every point: Point { result.has(point) == @is_seam_point(square, segment, point) }
-  claim if @contains(square) and square.has_area() { result == @seams(square, segment) } by {
-    unfold @seams(square, segment)
-  }
+  claim if @contains(square) and square.has_area() { result == @seams(square, segment) }
 
   Segment { from, to } = segment
   if from.x == to.x or from.y == to.y { return [] }
@@ -330,7 +328,6 @@ fn Bounds.crossing_of_x(self, segment: Segment, x: Int) -> Point? {
   claim every point: Point { (result == point) == @has_crossing_of_x(segment, x, point) }
   claim @seams_at_x(segment, x) == if result is some(point) { [point] } else { [] }
 
-  proof rounds_one_way(segment.across_x(x))
   proof meets_an_upright_line(Bounds { ..self, left: x, right: x }, segment)
   if Bounds { ..self, left: x, right: x }.is_touched_by(segment) { segment.at_x(x) } else { none }
 }
@@ -342,7 +339,6 @@ fn Bounds.crossing_of_y(self, segment: Segment, y: Int) -> Point? {
   claim every point: Point { (result == point) == @has_crossing_of_y(segment, y, point) }
   claim @seams_at_y(segment, y) == if result is some(point) { [point] } else { [] }
 
-  proof rounds_one_way(segment.across_y(y))
   proof meets_a_level_line(Bounds { ..self, top: y, bottom: y }, segment)
   if Bounds { ..self, top: y, bottom: y }.is_touched_by(segment) { segment.at_y(y) } else { none }
 }

@@ -193,11 +193,7 @@ pub fn Window.disowns_line_of(self, segment: Segment) -> Bool {
 pub fn Window.seam_points(self, edge: Segment) -> List<Point> {
   proved require @is_valid(), edge.is_in_range()
   claim never panics
-  claim result == @bounds.seams(@square, edge) by {
-    if @bounds.seams(@square, edge).first() is some(point) {
-      geometry.seam_is_shown(@bounds, @square, edge, point)
-    }
-  }
+  claim result == @bounds.seams(@square, edge)
 
   // Most edges are well inside their tile, and this spares them the exact tests.
   if @square.has_off_border(edge.from) and @square.has_off_border(edge.to) { return [] }

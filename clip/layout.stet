@@ -244,6 +244,5 @@ fn fitted_world(extents: [Bounds?], max_zoom: Int) -> Square {
     spec zoom += 1
   }
 
-  proof shift_of_sum(max_zoom, zoom - max_zoom)
   Square { left: all.left, top: all.top, side }
 }

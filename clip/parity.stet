@@ -68,7 +68,7 @@ fn separates(line: Segment, a: Point, b: Point) -> Bool {
 fn has_probe_on_right(line: Segment, corner: Point) -> Bool {
   proved require line.is_in_range(), is_near(corner)
   claim never panics
-  claim result == is_on_right(line, corner) by { unfold is_on_right(line, corner) }
+  claim result == is_on_right(line, corner)
 
   turn = line.turn_to(corner.x, corner.y)
   if turn != 0 { return turn > 0 }

@@ -289,11 +289,6 @@ fn join_at_ring_starts(take strands: List<Strand>, bounds: Bounds) -> (List<Stra
 
   var open = List<Strand>(), closed = List<Strand>(), ring_start: Strand? = none
   for at, strand in take strands {
-    invariant every done in open { done.is_cut_by(bounds) and done.is_open(bounds) }
-    invariant every done in closed {
-      done.is_cut_by(bounds) and done.points.first() == done.points.last()
-    }
-
     invariant if ring_start is some(start) {
       start.is_cut_by(bounds) and not bounds.has_off_border(start.last.to)
     }
@@ -353,10 +348,7 @@ fn link(strands: [Strand], border: Rim, bounds: ProofOnly<Bounds>) -> List<List<
   }
 
   var rings = List<List<Vertex>>(), is_used = List.filled(strands.size, false)
-  proof counts_the_used(strands, is_used)
   for first in 0..strands.size {
-    invariant every done in rings { done.size > 0 and is_ring_in(bounds, done) }
-    invariant is_used.size == strands.size and every i in 0..first { is_used[i] }
     invariant every edge: Edge {
       border.may_add(
         edge,
@@ -413,17 +405,9 @@ fn add_strand(edit ring: List<Vertex>, points: [Point], is_forward: Bool) {
   }
 
   if is_forward {
-    for at, point in points {
-      invariant ring == old ring + all_real(points[..at])
-
-      ring.push(real(point))
-    }
+    for point in points { ring.push(real(point)) }
   } else {
-    for at, point in reverse points {
-      invariant ring == old ring + all_real(points[at..].reversed())
-
-      ring.push(real(point))
-    }
+    for point in reverse points { ring.push(real(point)) }
   }
 }
 
@@ -440,8 +424,6 @@ fn tidy_all(edit rings: List<List<Vertex>>, window: Window) {
 
   origin = window.square.top_left()
   for at in 0..rings.size {
-    invariant rings.size == old rings.size
-    invariant every i in at..rings.size { rings[i] == (old rings)[i] }
     invariant if (old rings).first() is some(first) and has_length(first) { rings[0].size > 0 }
     invariant every edge: Edge {
       edge.count_in_rings(rings[..at], origin) == edge.count_in_rings((old rings)[..at], zero())
@@ -450,7 +432,6 @@ fn tidy_all(edit rings: List<List<Vertex>>, window: Window) {
     tidy(edit rings[at], origin)
   }
 
-  proof empty_rings_count_for_nothing(rings, origin)
   rings.retain(ring => not ring.is_empty())
 }
 
@@ -474,16 +455,12 @@ fn tidy(edit ring: List<Vertex>, origin: Point) {
   start = ring[0].point
   var kept = 0
   for index in 0..ring.size {
-    invariant ring.size == old ring.size and 0 <= kept <= index
     invariant every i in index..ring.size { ring[i] == (old ring)[i] }
     invariant is_local_copy(
       ring[..kept],
       origin,
       tidied((old ring)[..index], start_of((old ring)[index..], start)),
     )
-    invariant if kept == 0 {
-      every i in 0..min(index + 1, ring.size) { (old ring)[i].point == start }
-    }
 
     vertex = ring[index]
     next = if index + 1 < ring.size { ring[index + 1].point } else { start }
@@ -494,7 +471,6 @@ fn tidy(edit ring: List<Vertex>, origin: Point) {
   }
 
   ring.truncate(kept)
-  prove is_local_copy(ring, origin, tidied(old ring, start))
   prove every edge: Edge {
     edge.count_in_ring(ring, origin) == edge.count_in_ring(old ring, zero())
   } by {

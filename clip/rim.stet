@@ -96,7 +96,6 @@ fn place_of_gate(bounds: Bounds, gate: Segment) -> Place {
     moved = i128(drift) * -from.y
     proof quotient_is_on_the_side(from, to, side.exact_length(bounds))
     whole = from.x + Int(moved.floor_div(depth))
-    prove whole * depth + moved.floor_mod(depth) == from.x * depth - drift * from.y
     if 0 <= whole < side.length(bounds) {
       return Place { side, whole, remainder: Int(moved.floor_mod(depth)), depth, drift }
     }
@@ -120,8 +119,6 @@ fn sort_clockwise(edit stops: [Stop]) {
         not a.place.precedes(c.place) or a.place.precedes(b.place) or b.place.precedes(c.place)
       }
     }
-  } by {
-    places_are_ordered(a.place, b.place, c.place)
   }
 
   prove every a in stops {
@@ -132,8 +129,6 @@ fn sort_clockwise(edit stops: [Stop]) {
         b.place.is_at_most(a.place)
       }
     }
-  } by {
-    places_are_ordered(a.place, b.place, a.place)
   }
 
   stops.sort_with((a, b) => a.place.is_before(b.place))
@@ -456,11 +451,7 @@ pub fn Rim.follow(self, gate: Int, edit ring: List<Vertex>) -> Int {
     invariant steps < @stretches.size
       and steps
         == distance_round(if is_clockwise { here - first } else { first - here }, @stretches.size)
-    invariant every bounds: Bounds {
-      if @is_in(bounds) and is_ring_in(bounds, old ring) { is_ring_in(bounds, ring) }
-    }
 
-    invariant 0 <= here < @stretches.size
     invariant @extends(old ring, @point_of(gate), ring, @stretches[here].start)
 
     (vertex, next) = @step_from(here, is_clockwise)
@@ -496,23 +487,6 @@ pub fn Rim.lap(self, is_clockwise: Bool) -> List<Vertex> {
     @has_edge(edge.segment, edge.is_artificial) or edge.count_in_ring(ring, zero()) == 0
   } by {
     if not @has_edge(edge.segment, edge.is_artificial) {
-      prove every i, vertex in ring {
-        @has_edge(
-          Segment {
-            from: vertex.point,
-            to: if i + 1 < count { ring[i + 1].point } else { ring[0].point },
-          },
-          vertex.is_edge_artificial,
-        )
-          and @has_edge(
-            Segment {
-              to: vertex.point,
-              from: if i + 1 < count { ring[i + 1].point } else { ring[0].point },
-            },
-            vertex.is_edge_artificial,
-          )
-      }
-
       tallies.is_counted_somewhere(edge, ring, ring[0].point)
     }
   }
@@ -551,20 +525,6 @@ fn Rim.step_from(self, here: Int, is_clockwise: Bool) -> (Vertex, Int) {
   count = @stretches.size
   next = (here + if is_clockwise { 1 } else { count - 1 }) % count
   passed = @stretches[if is_clockwise { here } else { next }]
-  spec edge = Segment { from: @stretches[here].start, to: @stretches[next].start }
-  prove next
-    == if is_clockwise {
-      if here + 1 < count { here + 1 } else { 0 }
-    } else if here > 0 {
-      here - 1
-    } else {
-      count - 1
-    }
-
-  prove @has_edge(edge, passed.is_artificial) by { unfold @has_edge(edge, passed.is_artificial) }
-  prove @has_edge(edge.reversed(), passed.is_artificial) by {
-    unfold @has_edge(edge.reversed(), passed.is_artificial)
-  }
 
   (Vertex { point: @stretches[here].start, is_edge_artificial: passed.is_artificial }, next)
 }

@@ -125,7 +125,6 @@ pub fn prepare(feature: Int, shape: Shape, window: Window) -> (Source, Share) {
       var vertices = without_repeats(points)
       if vertices.size == 1 { vertices.push(vertices[0]) }
       edges = List.filled_by(max(vertices.size - 1, 0), index => index)
-      prove edges == range_list(0, vertices.size - 1)
       proof geometry.all_are_met(bounds, vertices, edges)
       (:line(vertices), Share { feature, edges })
     }
@@ -135,7 +134,6 @@ pub fn prepare(feature: Int, shape: Shape, window: Window) -> (Source, Share) {
       is_corner_inside = parity.differs(vertices, edges, outside, bounds.top_left())
       proof outline_is_closed(rings)
       prove bounds.has_all(vertices)
-      proof geometry.all_are_met(bounds, vertices, edges)
       proof parity.is_outside_on_the_left(segments_at(vertices, edges), outside)
       proof parity.odd_crossings_change_sides(
         segments_at(vertices, edges),
@@ -159,11 +157,7 @@ fn flatten(rings: [List<Point>]) -> (List<Point>, List<Int>) {
 
   var vertices = List<Point>(), edges = List<Int>()
   for at, ring in rings {
-    invariant are_edges_of(vertices, edges)
     invariant segments_at(vertices, edges) == outline_of(rings[..at])
-    invariant every vertex in vertices {
-      any given in rings { given.has(vertex) }
-    }
 
     spec earlier = edges
     path = without_repeats(ring + ring.first_items(1))
@@ -248,7 +242,7 @@ pub spec fn Source.is_cut_to(self, piece: Piece?, window: Window) -> Bool {
 pub fn Source.clip(self, share: Share, window: Window) -> Piece? {
   proved require window.is_valid(), @is_shared(share, window)
   claim never panics except [polygons.ring_is_broken]
-  claim @is_cut_to(result, window) by { unfold @is_cut_to(result, window) }
+  claim @is_cut_to(result, window)
 
   proof share_is_enough(self, share, window, window)
   match self {
@@ -256,13 +250,11 @@ pub fn Source.clip(self, share: Share, window: Window) -> Piece? {
       if window.owns(point) { :point(point.relative_to(window.square.top_left())) } else { none }
     }
     :line(vertices) => {
-      proof geometry.met_edges_are_enough(window.bounds, vertices, range_list(0, vertices.size - 1))
       proof lines.far_edges_add_nothing(vertices, window)
       parts = lines.clip(vertices, share.edges, window)
       if parts.is_empty() { none } else { :line(parts) }
     }
     :polygon(rings) => {
-      proof geometry.met_edges_are_enough(window.bounds, rings.vertices, rings.edges)
       proof polygons.one_corner_decides(rings, window.bounds)
       polygon = rings.clip(share.edges, share.is_corner_inside, window)
       proof polygons.far_edges_add_nothing(

@@ -74,8 +74,6 @@ pub proof fn counts_backward(edge: Edge, points: [Point]) {
   if points.size >= 2 {
     counts_backward(edge, points[1..])
     counts_join(edge, points[..2], points[1..])
-    prove points[..2] + points[1..][1..] == points
-    prove points.reversed() == points[1..].reversed() + [points[0]]
   }
 }
 
@@ -87,9 +85,6 @@ pub proof fn real_vertices_count(edge: Edge, path: [Vertex], points: [Point]) {
   require points.size > 0
   claim edge.count_in_path(path + all_real(points), points[points.size - 1], zero())
     == edge.count_in_path(path, points[0], zero()) + edge.count_along(points)
-
-  prove (path + all_real(points))[..path.size + points.size - 1]
-    == path + all_real(points[..points.size - 1])
 
   if points.size > 1 { real_vertices_count(edge, path, points[..points.size - 1]) }
 }

@@ -47,14 +47,9 @@ proof fn branches_are_quarters(plan: Layout, top: TileId, quarter: Quarter) {
   } by {
     prove plan.cell_at(top).id == top
     one_quarter_covers(top, id)
-    unfold branch_to(top, id)
   }
 
-  claim every id: TileId { (top.covers(id) and id != top) == (branch_to(top, id) >= 0) } by {
-    prove plan.cell_at(top).id == top
-    one_quarter_covers(top, id)
-    unfold branch_to(top, id)
-  }
+  claim every id: TileId { (top.covers(id) and id != top) == (branch_to(top, id) >= 0) }
 }
 
 // Like `are_all_from`, but for only the first few quarters of `top`.
@@ -116,21 +111,11 @@ proof fn one_tile_has_the_point(
     source = pyramid.sources[index]
     prove source is :point(kept) and kept == point by { unfold source.is_made_from(shape) }
     layout.one_tile_owns_each_point(plan, zoom, point)
-    prove every window: Window {
-      every piece: Piece? {
-        if source.is_cut_to(piece, window) { (piece is not none) == window.owns(point) }
-      }
-    } by {
-      unfold source.is_cut_to(piece, window)
-    }
 
     prove every tile in tiles {
       pyramid.has(tile.id) and has_feature(tile, index) == plan.window_at(tile.id).owns(point)
-    } by {
-      unfold pyramid.is_true(tile)
     }
 
-    prove any tile in tiles { tile.id.zoom == zoom and has_feature(tile, index) }
     if tiles.find_where(tile => tile.id.zoom == zoom and has_feature(tile, index)) is some(at) {
       count_differs_at(
         tiles,

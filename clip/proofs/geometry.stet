@@ -9,7 +9,6 @@ pub proof fn entry_is_first(bounds: Bounds, segment: Segment, along: Along) {
   entry = bounds.entry(segment)
   arrival_is_first(from.x, to.x, bounds.left, bounds.right, along)
   arrival_is_first(from.y, to.y, bounds.top, bounds.bottom, along)
-  unfold bounds.entry(segment)
   stays_within(
     from.x,
     to.x,
@@ -59,15 +58,7 @@ proof fn rises(start: Int, end: Int, a: Along, b: Along) {
   claim if a.mix(start, end) >= 0 { b.mix(start, end) >= 0 }
   claim if a.mix(start, end) > 0 { b.mix(start, end) > 0 }
 
-  mul_monotonic(a.part * b.whole, b.part * a.whole, end - start)
   prove a.mix(start, end) * b.whole <= b.mix(start, end) * a.whole
-  compare_signs(a.mix(start, end), b.whole, b.mix(start, end), a.whole)
-}
-
-proof fn compare_signs(a: Int, m: Int, b: Int, n: Int) {
-  require m > 0, n > 0, a * m <= b * n
-  claim if a >= 0 { b >= 0 }
-  claim if a > 0 { b > 0 }
 }
 
 pub spec fn Segment.turn(self, x: Int, y: Int) -> Int {
@@ -175,20 +166,15 @@ proof fn is_within_between_arrivals(start: Int, end: Int, low: Int, high: Int, a
   require along.is_valid(), first.is_at_most(along), along.is_at_most(last)
 
   claim along.is_within(start, end, low, high)
-
-  stays_within(start, end, low, high, first, along, last)
 }
 
 proof fn meets_if_straddled(bounds: Bounds, segment: Segment) {
   require bounds.left <= bounds.right, bounds.top <= bounds.bottom, bounds.straddles(segment)
   claim bounds.meets(segment)
 
-  unfold bounds.meets(segment)
-  unfold bounds.entry(segment)
   arrives_in_time(bounds, segment)
   Segment { from, to } = segment
   is_within_between_arrivals(from.x, to.x, bounds.left, bounds.right, bounds.entry(segment))
-  is_within_between_arrivals(from.y, to.y, bounds.top, bounds.bottom, bounds.entry(segment))
 }
 
 spec fn Bounds.straddles_strictly(self, s: Segment) -> Bool {
@@ -215,19 +201,14 @@ proof fn crossed_if_straddled(bounds: Bounds, segment: Segment) {
   meets_if_straddled(bounds, segment)
   holds_both_ends(bounds, segment)
   entry_is_before_exit(bounds, segment)
-  between = Along { part: first.part + last.part, whole: first.whole + last.whole }
   is_off_the_ends(segment.from.x, segment.to.x, bounds.left, bounds.right, first, last)
   is_off_the_ends(segment.from.y, segment.to.y, bounds.top, bounds.bottom, first, last)
-  prove bounds.holds_off_border(segment, between)
-  unfold bounds.is_crossed_by(segment)
 }
 
 proof fn entry_is_before_exit(bounds: Bounds, segment: Segment) {
   require bounds.left < bounds.right, bounds.top < bounds.bottom, bounds.straddles_strictly(segment)
   claim not bounds.entry(segment.reversed()).reversed().is_at_most(bounds.entry(segment))
 
-  unfold bounds.entry(segment)
-  unfold bounds.entry(segment.reversed())
   arrives_in_time(bounds, segment)
 }
 
@@ -265,28 +246,15 @@ pub proof fn holds_both_ends(bounds: Bounds, segment: Segment) {
   claim bounds.holds(segment, bounds.entry(segment)) and bounds.holds(segment, last)
   claim bounds.part_of(segment).to == segment.rounded_at(last)
 
-  unfold bounds.meets(segment)
   turns_round(bounds, segment, bounds.entry(segment))
   entry_is_first(bounds, segment.reversed(), bounds.entry(segment).reversed())
   unfold bounds.meets(segment.reversed())
-  turns_round(bounds, segment.reversed(), bounds.entry(segment.reversed()))
 }
 
 proof fn turns_round(bounds: Bounds, segment: Segment, along: Along) {
   require bounds.holds(segment, along)
   claim bounds.holds(segment.reversed(), along.reversed())
   claim segment.reversed().rounded_at(along.reversed()) == segment.rounded_at(along)
-
-  rounds_both_ways(segment.from.x, segment.to.x, along)
-  rounds_both_ways(segment.from.y, segment.to.y, along)
-}
-
-proof fn rounds_both_ways(start: Int, end: Int, along: Along) {
-  require along.is_valid()
-  claim along.reversed().nearest(end, start) == along.nearest(start, end)
-
-  unfold along.nearest(start, end)
-  unfold along.reversed().nearest(end, start)
 }
 
 // When a number that goes from `start` to `end` reaches n.
@@ -323,13 +291,10 @@ proof fn entry_by_corner(bounds: Bounds, segment: Segment) {
     along.is_valid() and segment.rounded_at(entry) == segment.rounded_at(along)
   }
 
-  if bounds.has(from) {
-    unfold bounds.entry(segment)
-  } else if bounds.meets(segment) {
+  if bounds.has(from) {} else if bounds.meets(segment) {
     prove bounds.straddles(segment)
         and bounds.left <= bounds.right
         and bounds.top <= bounds.bottom by {
-      unfold bounds.meets(segment)
       straddles_if_held(bounds, segment, entry)
     }
 
@@ -338,9 +303,6 @@ proof fn entry_by_corner(bounds: Bounds, segment: Segment) {
     }
 
     rounds_in_order(from.x, to.x, along, entry)
-    rounds_in_order(from.x, to.x, entry, along)
-    rounds_in_order(from.y, to.y, along, entry)
-    rounds_in_order(from.y, to.y, entry, along)
   }
 }
 
@@ -357,7 +319,6 @@ proof fn rounds_in_order(start: Int, end: Int, a: Along, b: Along) {
     rounding_rises(m, a.mix(start, end), a.whole, n, b.mix(start, end), b.whole)
   } else {
     mul_monotonic(a.part * b.whole, b.part * a.whole, start - end)
-    rounding_rises(n, b.mix(start, end), b.whole, m, a.mix(start, end), a.whole)
   }
 }
 
@@ -366,8 +327,6 @@ proof fn rounding_rises(m: Int, a: Int, b: Int, n: Int, c: Int, d: Int) {
   claim m <= n
 
   mul_monotonic((2 * m - 1) * b, 2 * a, d)
-  mul_monotonic(2 * c + 1, (2 * n + 1) * d, b)
-  if m > n { mul_monotonic(2 * n + 1, 2 * m - 1, b * d) }
 }
 
 proof fn meets_by_corners(bounds: Bounds, segment: Segment) {
@@ -377,9 +336,7 @@ proof fn meets_by_corners(bounds: Bounds, segment: Segment) {
 
   claim if bounds.has(segment.from) { bounds.meets(segment) }
 
-  if bounds.has(segment.from) { entry_is_first(bounds, segment, Along { part: 0, whole: 1 }) }
   if bounds.meets(segment) {
-    unfold bounds.meets(segment)
     straddles_if_held(bounds, segment, bounds.entry(segment))
   } else if bounds.left <= bounds.right
       and bounds.top <= bounds.bottom
@@ -394,11 +351,6 @@ pub proof fn crossed_by_corners(bounds: Bounds, segment: Segment) {
       and bounds.top < bounds.bottom
       and bounds.straddles_strictly(segment))
   claim if bounds.has_off_border(segment.from) { bounds.is_crossed_by(segment) }
-
-  unfold bounds.is_crossed_by(segment)
-  prove if bounds.has_off_border(segment.from) {
-    bounds.holds_off_border(segment, Along { part: 0, whole: 1 })
-  }
 
   prove every along: Along {
     if bounds.holds_off_border(segment, along) {
@@ -423,21 +375,14 @@ pub proof fn meets_the_outer(outer: Bounds, inner: Bounds, segment: Segment) {
   claim if inner.meets(segment) { outer.meets(segment) }
   claim if inner.is_crossed_by(segment) { outer.is_crossed_by(segment) and inner.meets(segment) }
 
-  if inner.meets(segment) {
-    holds_both_ends(inner, segment)
-    outer_holds(outer, inner, segment, inner.entry(segment))
-    entry_is_first(outer, segment, inner.entry(segment))
-  }
+  if inner.meets(segment) { entry_is_first(outer, segment, inner.entry(segment)) }
 
-  unfold inner.is_crossed_by(segment)
-  unfold outer.is_crossed_by(segment)
   prove every along: Along {
     if inner.holds_off_border(segment, along) {
       outer.holds_off_border(segment, along) and inner.meets(segment)
     }
   } by {
     outer_holds(outer, inner, segment, along)
-    entry_is_first(inner, segment, along)
   }
 }
 
@@ -455,16 +400,10 @@ pub proof fn part_spans_all(bounds: Bounds, segment: Segment, along: Along) {
 
   Segment { from, to } = segment
   (first, last) = (bounds.entry(segment), bounds.entry(segment.reversed()).reversed())
-  entry_is_first(bounds, segment, along)
   turns_round(bounds, segment, along)
   entry_is_first(bounds, segment.reversed(), along.reversed())
-  holds_both_ends(bounds, segment)
   rounds_in_order(from.x, to.x, first, along)
-  rounds_in_order(from.y, to.y, first, along)
-  rounds_in_order(from.x, to.x, along, last)
-  rounds_in_order(from.y, to.y, along, last)
   rounds_within(from.x, to.x, bounds.left, bounds.right, along)
-  rounds_within(from.y, to.y, bounds.top, bounds.bottom, along)
 }
 
 proof fn rounds_within(start: Int, end: Int, low: Int, high: Int, along: Along) {
@@ -482,10 +421,6 @@ pub proof fn ends_are_shown(bounds: Bounds, segment: Segment) {
   claim if bounds.has(segment.to) { part.to == segment.to }
 
   holds_both_ends(bounds, segment)
-  unfold bounds.shows_point_of(segment, part.from)
-  unfold bounds.shows_point_of(segment, part.to)
-  entry_by_corner(bounds, segment)
-  entry_by_corner(bounds, segment.reversed())
 }
 
 pub proof fn ends_are_in_order(bounds: Bounds, segment: Segment) {
@@ -499,21 +434,17 @@ pub proof fn ends_are_in_order(bounds: Bounds, segment: Segment) {
   holds_both_ends(bounds, segment)
   entry_is_first(bounds, segment, last)
   rounds_in_order(segment.from.x, segment.to.x, first, last)
-  rounds_in_order(segment.from.y, segment.to.y, first, last)
 }
 
 pub proof fn shown_point_is_in_part(outer: Bounds, inner: Bounds, segment: Segment, point: Point) {
   require outer.contains(inner), inner.shows_point_of(segment, point)
   claim inner.has(point) and segment.spans(point) and outer.part_of(segment).spans(point)
 
-  unfold inner.shows_point_of(segment, point)
   prove every along: Along {
     if inner.holds(segment, along) and segment.rounded_at(along) == point {
       inner.has(point) and segment.spans(point) and outer.part_of(segment).spans(point)
     }
   } by {
-    outer_holds(outer, inner, segment, along)
-    part_spans_all(inner, segment, along)
     part_spans_all(outer, segment, along)
   }
 }
@@ -524,23 +455,17 @@ pub proof fn seam_is_shown(bounds: Bounds, square: Bounds, segment: Segment, poi
   claim segment.spans(point) and not square.has_off_border(point)
 
   Segment { from, to } = segment
-  unfold bounds.shows_point_of(segment, point)
-  prove bounds.is_seam_point(square, segment, point)
   if bounds.has_crossing_of_x(segment, square.left, point)
       or bounds.has_crossing_of_x(segment, square.right, point) {
     crossing_is_held(
       from.x, from.y, to.x, to.y, point.x, point.y, bounds.left, bounds.right, bounds.top,
       bounds.bottom,
     )
-    along = reaching(from.x, to.x, point.x)
-    prove bounds.holds(segment, along) and segment.rounded_at(along) == point
   } else {
     crossing_is_held(
       from.y, from.x, to.y, to.x, point.y, point.x, bounds.top, bounds.bottom, bounds.left,
       bounds.right,
     )
-    along = reaching(from.y, to.y, point.y)
-    prove bounds.holds(segment, along) and segment.rounded_at(along) == point
   }
 }
 
@@ -585,8 +510,6 @@ pub proof fn distance_gives_the_order(bounds: Bounds, segment: Segment, a: Point
   require segment.distance_to(a) <= segment.distance_to(b)
   claim Segment { from: segment.from, to: b }.spans(a)
 
-  unfold bounds.shows_point_of(segment, a)
-  unfold bounds.shows_point_of(segment, b)
   prove every s: Along {
     every t: Along {
       if bounds.holds(segment, s)
@@ -626,12 +549,6 @@ proof fn seams_sort_one_way(
     seam_is_shown(bounds, square, segment, sorted[i])
     distance_gives_the_order(bounds, segment, sorted[i - 1], sorted[i])
   }
-
-  permutation_sorted(
-    segment.in_order(found),
-    sorted,
-    (a, b) => segment.distance_to(a) < segment.distance_to(b),
-  )
 }
 
 pub proof fn met_edges_are_enough(bounds: Bounds, vertices: [Point], edges: [Int]) {
@@ -654,9 +571,7 @@ pub proof fn all_are_met(bounds: Bounds, vertices: [Point], edges: [Int]) {
   require bounds.has_all(vertices), are_edges_of(vertices, edges)
   claim bounds.edges_met(vertices, edges) == edges
 
-  prove every index in edges { bounds.meets(segment_at(vertices, index)) } by {
-    meets_by_corners(bounds, segment_at(vertices, index))
-  }
+  prove every index in edges { bounds.meets(segment_at(vertices, index)) }
 }
 
 pub proof fn skirts_along_a_side(bounds: Bounds, segment: Segment) {
@@ -666,7 +581,6 @@ pub proof fn skirts_along_a_side(bounds: Bounds, segment: Segment) {
   Segment { from, to } = segment
   (first, last) = (bounds.entry(segment), bounds.entry(segment.reversed()).reversed())
   holds_both_ends(bounds, segment)
-  entry_is_first(bounds, segment, last)
   prove not last.is_at_most(first) by {
     if last.is_at_most(first) {
       ends_are_in_order(bounds, segment)
@@ -676,7 +590,6 @@ pub proof fn skirts_along_a_side(bounds: Bounds, segment: Segment) {
   }
 
   prove bounds.is_in_line_with(segment) by {
-    unfold bounds.is_crossed_by(segment)
     prove not bounds.holds_off_border(segment, Along {
       part: first.part + last.part,
       whole: first.whole + last.whole,
@@ -687,7 +600,6 @@ pub proof fn skirts_along_a_side(bounds: Bounds, segment: Segment) {
   }
 
   part_spans_all(bounds, segment, first)
-  part_spans_all(bounds, segment, last)
 }
 
 proof fn straight_entry_is_clamped(bounds: Bounds, segment: Segment) {
@@ -731,13 +643,11 @@ pub proof fn overlaps_as_its_part_does(bounds: Bounds, segment: Segment, border:
   if segment.overlaps(border) {
     prove bounds.is_in_line_with(segment)
     prove bounds.meets(segment) by { meets_by_corners(bounds, segment) }
-    prove not bounds.is_crossed_by(segment) by { crossed_by_corners(bounds, segment) }
   }
 
   if bounds.meets(segment) and bounds.is_in_line_with(segment) {
     prove bounds.meets(segment.reversed()) by { holds_both_ends(bounds, segment) }
     straight_entry_is_clamped(bounds, segment)
-    straight_entry_is_clamped(bounds, segment.reversed())
   }
 }
 
@@ -747,8 +657,6 @@ pub proof fn crosses_both_ways(bounds: Bounds, segment: Segment) {
 
   crossed_by_corners(bounds, segment)
   crossed_by_corners(bounds, segment.reversed())
-  prove bounds.least_turn(segment.reversed()) == -bounds.most_turn(segment)
-  prove bounds.most_turn(segment.reversed()) == -bounds.least_turn(segment)
 }
 
 proof fn meets_an_upright_line(line: Bounds, segment: Segment) {
@@ -756,13 +664,9 @@ proof fn meets_an_upright_line(line: Bounds, segment: Segment) {
   claim if line.meets(segment) { segment.across_x(line.left).is_within(line.top, line.bottom) }
 
   if line.meets(segment) {
-    prove line.straddles(segment) by {
-      holds_both_ends(line, segment)
-      straddles_if_held(line, segment, line.entry(segment))
-    }
+    prove line.straddles(segment) by { straddles_if_held(line, segment, line.entry(segment)) }
 
     crossings_near_corner(segment, line.left, line.top, segment.turn(line.left, line.top))
-    crossings_near_corner(segment, line.left, line.bottom, segment.turn(line.left, line.bottom))
   }
 }
 
@@ -777,7 +681,6 @@ proof fn meets_a_level_line(line: Bounds, segment: Segment) {
     }
 
     crossings_near_corner(segment, line.left, line.top, segment.turn(line.left, line.top))
-    crossings_near_corner(segment, line.right, line.top, segment.turn(line.right, line.top))
   }
 }
 
@@ -786,9 +689,6 @@ proof fn equal_places_round_alike(segment: Segment, a: Along, b: Along) {
   claim segment.rounded_at(a) == segment.rounded_at(b)
 
   rounds_in_order(segment.from.x, segment.to.x, a, b)
-  rounds_in_order(segment.from.x, segment.to.x, b, a)
-  rounds_in_order(segment.from.y, segment.to.y, a, b)
-  rounds_in_order(segment.from.y, segment.to.y, b, a)
 }
 
 proof fn enters_across_x(bounds: Bounds, segment: Segment, x: Int) {
@@ -801,7 +701,6 @@ proof fn enters_across_x(bounds: Bounds, segment: Segment, x: Int) {
 
   if is_entering {
     along = reaching(from.x, to.x, x)
-    crossing_is_nearest(from.x, from.y, to.x, to.y, x)
     crossing_is_held(
       from.x,
       from.y,
@@ -815,7 +714,6 @@ proof fn enters_across_x(bounds: Bounds, segment: Segment, x: Int) {
       bounds.bottom,
     )
     entry_is_first(bounds, segment, along)
-    prove along.is_at_most(bounds.entry(segment)) by { holds_both_ends(bounds, segment) }
     equal_places_round_alike(segment, along, bounds.entry(segment))
   }
 }
@@ -830,7 +728,6 @@ proof fn enters_across_y(bounds: Bounds, segment: Segment, y: Int) {
 
   if is_entering {
     along = reaching(from.y, to.y, y)
-    crossing_is_nearest(from.y, from.x, to.y, to.x, y)
     crossing_is_held(
       from.y,
       from.x,
@@ -844,7 +741,6 @@ proof fn enters_across_y(bounds: Bounds, segment: Segment, y: Int) {
       bounds.right,
     )
     entry_is_first(bounds, segment, along)
-    prove along.is_at_most(bounds.entry(segment)) by { holds_both_ends(bounds, segment) }
     equal_places_round_alike(segment, along, bounds.entry(segment))
   }
 }

@@ -11,18 +11,7 @@ pub proof fn halves_evenly(layout: Layout, zoom: Int) {
 
   decreases layout.max_zoom - zoom
 
-  unfold layout.side_at(zoom)
-  if zoom < layout.max_zoom {
-    halves_evenly(layout, zoom + 1)
-    divides_exactly(layout.world.side, 2 * layout.side_at(zoom + 1), count_at(zoom))
-  } else {
-    count_is_a_shift(zoom)
-  }
-}
-
-proof fn divides_exactly(product: Int, a: Int, b: Int) {
-  require b > 0, product == a * b
-  claim product / b == a
+  if zoom < layout.max_zoom { halves_evenly(layout, zoom + 1) }
 }
 
 pub proof fn count_is_a_shift(zoom: Int) {
@@ -38,24 +27,18 @@ proof fn is_in_the_world(layout: Layout, zoom: Int, position: Int) {
   claim side >= 1 and 0 <= position <= position * side <= layout.world.side - side
 
   halves_evenly(layout, zoom)
-  mul_monotonic(position + 1, count_at(zoom), side)
 }
 
 proof fn margin_shrinks(margin: Margin, small: Int, large: Int) {
   require margin.is_valid(), 1 <= small <= large
   claim 0 <= margin.exact_width(small) <= margin.exact_width(large)
   claim (margin.exact_width(small) == 0) == (margin.exact_width(large) == 0)
-
-  if margin is :fraction(part, _) { mul_monotonic(small, large, part) }
 }
 
 pub proof fn the_root_is_the_world(layout: Layout) {
   spec root = Cell.root(layout.world)
 
   claim layout.has(root.id) and layout.cell_at(root.id) == root
-
-  halves_evenly(layout, 0)
-  unfold layout.cell_at(root.id)
 }
 
 // Quartering gives the tile that has the quarter's id, whose window is inside its parent's.
@@ -66,18 +49,7 @@ pub proof fn is_a_quarter_of_its_parent(layout: Layout, id: TileId) {
   claim layout.window_at(id.parent()).contains(layout.window_at(id))
 
   halves_evenly(layout, id.zoom - 1)
-  unfold layout.cell_at(id)
-  unfold layout.cell_at(id.parent())
-  prove layout.has(id.parent())
-  splits_in_two(id.x, layout.side_at(id.zoom))
-  splits_in_two(id.y, layout.side_at(id.zoom))
-  prove layout.cell_at(id).is_quarter_of(layout.cell_at(id.parent()))
   margin_shrinks(layout.margin, layout.side_at(id.zoom), layout.side_at(id.zoom - 1))
-}
-
-proof fn splits_in_two(position: Int, side: Int) {
-  require position >= 0
-  claim position * side == position / 2 * (2 * side) + if position % 2 == 1 { side } else { 0 }
 }
 
 pub proof fn windows_nest(layout: Layout, outer: TileId, inner: TileId) {
@@ -114,8 +86,6 @@ proof fn one_position_owns(layout: Layout, zoom: Int, offset: Int, position: Int
     == (position == layout.position_of(zoom, offset))
 
   halves_evenly(layout, zoom)
-  if position < offset / side { mul_monotonic(position + 1, offset / side, side) }
-  if position > offset / side { mul_monotonic(offset / side + 1, position, side) }
 }
 
 // With no margin, each point of the world is owned by exactly one tile of each level.
@@ -128,17 +98,13 @@ pub proof fn one_tile_owns_each_point(layout: Layout, zoom: Int, point: Point) {
   }
 
   (x, y) = (point.x - layout.world.left, point.y - layout.world.top)
-  count_is_a_shift(zoom)
   owner = TileId { zoom, x: layout.position_of(zoom, x), y: layout.position_of(zoom, y) }
   prove layout.has(owner)
   prove every id: TileId {
     if layout.has(id) and id.zoom == zoom { layout.window_at(id).owns(point) == (id == owner) }
   } by {
-    halves_evenly(layout, zoom)
-    margin_shrinks(layout.margin, layout.side_at(zoom), layout.world.side)
     one_position_owns(layout, zoom, x, id.x)
     one_position_owns(layout, zoom, y, id.y)
-    unfold layout.cell_at(id)
   }
 }
 
@@ -146,9 +112,6 @@ pub proof fn quarters_nest(layout: Layout, id: TileId, quarter: grid.Quarter) {
   require layout.has(id), id.zoom < layout.max_zoom
   claim layout.has(id.child(quarter)) and id.covers(id.child(quarter))
   claim layout.cell_at(id.child(quarter)).is_quarter_of(layout.cell_at(id))
-
-  prove layout.cell_at(id).id == id
-  prove id.child(quarter).parent() == id and id.covers(id)
 
   is_a_quarter_of_its_parent(layout, id.child(quarter))
 }

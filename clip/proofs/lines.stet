@@ -18,9 +18,7 @@ proof fn repeated_ends_draw_nothing(window: Window, edge: Segment) {
 
   seams = seams_of(window, edge)
   strokes.stays_on_the_edge(window, edge)
-  prove every i, point in seams { point == path_of(window, edge)[i + 1] and part.spans(point) }
   geometry.ends_are_in_order(window.bounds, edge)
-  prove every i in 1..seams.size { seams[i] != part.from and seams[i - 1] != part.to }
   drops_ends(window, seams, part)
   unfold strokes_of(window, edge)
 }
@@ -37,20 +35,14 @@ proof fn drops_ends(window: Window, seams: [Point], part: Segment) {
 
   if seams.first() == part.from {
     drops_ends(window, seams[1..], part)
-    prove between(seams, part) == between(seams[1..], part)
     prove [from] + all_local(window, seams) + [to]
       == [from, from] + (all_local(window, seams[1..]) + [to])
     strokes.strokes_join([from, from], all_local(window, seams[1..]) + [to])
   } else if seams.last() == part.to {
     drops_ends(window, seams[..seams.size - 1], part)
-    prove between(seams, part) == between(seams[..seams.size - 1], part)
     prove [from] + all_local(window, seams)
       == [from] + all_local(window, seams[..seams.size - 1]) + [to]
   } else {
-    prove every i in 0..seams.size { seams[i] != part.from and seams[i] != part.to } by {
-      prove i + 1 == seams.size or seams[i + 1] != part.from
-    }
-
     prove between(seams, part) == seams
   }
 }
@@ -89,6 +81,5 @@ pub proof fn far_edges_add_nothing(vertices: [Point], window: Window) {
   )
   if all.size > 0 {
     filter_join([all[0]], all[1..], index => window.bounds.meets(segment_at(vertices, index)))
-    prove all == [all[0]] + all[1..]
   }
 }

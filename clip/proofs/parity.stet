@@ -15,6 +15,7 @@ proof fn crosses_the_fence(edge: Segment, start: Point, end: Point) {
       + Int(is_in_strip(edge.to, start, end))
   ) % 2 == 0
 
+  // The fence has three corners.
   side_by_position(edge, start)
   side_by_position(edge, Point { x: end.x, y: start.y })
   side_by_position(edge, end)
@@ -34,9 +35,6 @@ proof fn side_by_position(edge: Segment, corner: Point) {
   claim if is_from_left != is_to_left and is_from_above == is_to_above {
     is_on_right(edge, corner) == (is_from_left == is_to_above)
   }
-
-  unfold is_on_right(edge, corner)
-  unfold passes_left_of(edge, corner)
 }
 
 proof fn all_cross_the_fence(edges: [Segment], start: Point, end: Point) {
@@ -74,9 +72,8 @@ pub proof fn is_crossed_on_the_way(edge: Segment, bounds: Bounds, start: Point, 
   side_by_position(edge, end)
   has_a_corner_on_that_side(edge, bounds, start)
   has_a_corner_on_that_side(edge, bounds, bend)
-  has_a_corner_on_that_side(edge, bounds, end)
+  has_a_corner_on_that_side(edge, bounds, end)  // So an edge between two probes is between corners.
   geometry.crossed_by_corners(bounds, edge)
-  geometry.meets_the_outer(bounds, bounds, edge)
 }
 
 proof fn has_a_corner_on_that_side(edge: Segment, bounds: Bounds, corner: Point) {
@@ -87,8 +84,6 @@ proof fn has_a_corner_on_that_side(edge: Segment, bounds: Bounds, corner: Point)
     } else {
       bounds.least_turn(edge) < 0
     }
-
-  unfold is_on_right(edge, corner)
 }
 
 // A rectangle that no edge crosses is wholly inside a polygon, or wholly outside it.
@@ -123,7 +118,5 @@ pub proof fn is_outside_on_the_left(edges: [Segment], corner: Point) {
   require every edge in edges { corner.x < edge.from.x and corner.x < edge.to.x }
   claim not is_inside(edges, corner)
 
-  prove every edge in edges { not passes_left_of(edge, corner) } by {
-    side_by_position(edge, corner)
-  }
+  prove every edge in edges { not passes_left_of(edge, corner) }
 }

@@ -41,7 +41,6 @@ pub proof fn one_corner_decides(rings: Rings, bounds: Bounds) {
 
   claim rings.fills(bounds) == (not is_crossed and is_inside(rings.outline(), bounds.top_left()))
 
-  prove has_probe(bounds, bounds.top_left())
   prove every corner: Point {
     if not is_crossed and has_probe(bounds, corner) {
       is_inside(rings.outline(), corner) == is_inside(rings.outline(), bounds.top_left())
@@ -93,17 +92,6 @@ proof fn using_adds_a_strand(strands: [Strand], is_used: [Bool], at: Int) {
   }
 }
 
-proof fn empty_rings_count_for_nothing(rings: [List<Vertex>], origin: Point) {
-  claim every edge: Edge {
-    edge.count_in_rings(rings.filter(ring => not ring.is_empty()), origin)
-      == edge.count_in_rings(rings, origin)
-  }
-
-  if rings.size > 0 {
-    empty_rings_count_for_nothing(rings[..rings.size - 1], origin)
-  }
-}
-
 proof fn parts_stand_for_edges(bounds: Bounds, edges: [Segment], edge: Edge) {
   spec parts = parts_on_border(bounds, edges)
 
@@ -114,8 +102,6 @@ proof fn parts_stand_for_edges(bounds: Bounds, edges: [Segment], edge: Edge) {
   }
 
   border = edge.segment
-  unfold is_true_border(bounds, parts, border, edge.is_artificial)
-  unfold is_true_border(bounds, edges, border, edge.is_artificial)
   if bounds.has_on_border(border) {
     prove every own in edges {
       if own.overlaps(border) {
@@ -160,8 +146,6 @@ pub proof fn far_edges_add_nothing(source: Rings, rings: [List<Vertex>], window:
       is_true_border(bounds, source.outline(), edge.segment, edge.is_artificial)
     }
   } by {
-    unfold is_true_border(bounds, near, edge.segment, edge.is_artificial)
-    unfold is_true_border(bounds, source.outline(), edge.segment, edge.is_artificial)
     prove every own in source.outline() {
       if own.overlaps(edge.segment) { near.has(own) }
     } by {

@@ -102,29 +102,6 @@ spec fn Place.is_at_most(self, other: Place) -> Bool {
     or (@side == other.side and @whole <= other.whole and @ceiling() <= other.ceiling())
 }
 
-proof fn places_are_ordered(a: Place, b: Place, c: Place) {
-  require a.is_valid(), b.is_valid(), c.is_valid()
-  claim if a.precedes(b) { not b.precedes(a) } else { b.is_at_most(a) }
-  claim not a.precedes(c) or a.precedes(b) or b.precedes(c)
-
-  unfold a.precedes(b)
-  unfold b.precedes(a)
-  unfold a.precedes(c)
-  unfold b.precedes(c)
-  fractions_are_ordered(c.remainder, c.depth, b.remainder, b.depth, a.remainder, a.depth)
-  fractions_are_ordered(c.drift, c.depth, b.drift, b.depth, a.drift, a.depth)
-}
-
-// For a / p, b / q and c / r.
-proof fn fractions_are_ordered(a: Int, p: Int, b: Int, q: Int, c: Int, r: Int) {
-  require p > 0, q > 0, r > 0
-  claim if a * q <= b * p and b * r <= c * q {
-    a * r <= c * p and (a * r < c * p or (a * q == b * p and b * r == c * q))
-  }
-
-  prove (c * p - a * r) * q == (b * p - a * q) * r + (c * q - b * r) * p
-}
-
 // The stop's gate, or -1.
 spec fn Stop.gate(self) -> Int {
   if @event is :gate(gate) { gate } else { -1 }
@@ -246,16 +223,6 @@ proof fn flags_are_true(rim: Rim, bounds: Bounds, outline: [Segment], stops: [St
   } by {
     flag_is_true(bounds, outline, stops, at)
   }
-
-  prove every edge: Segment {
-    every is_artificial: Bool {
-      if rim.has_edge(edge, is_artificial) and edge.from != edge.to {
-        is_true_border(bounds, outline, edge, is_artificial)
-      }
-    }
-  } by {
-    unfold rim.has_edge(edge, is_artificial)
-  }
 }
 
 // Since there's a stop at each corner, a stretch ends on the side where it starts. It passes no
@@ -273,18 +240,6 @@ proof fn stays_on_its_side(bounds: Bounds, stops: [Stop], at: Int) {
     if stops[i].place.side == side {
       max(side.along(bounds, here.point), side.along(bounds, end)) <= stops[i].place.ceiling()
     }
-  }
-
-  next = stops[if at + 1 < stops.size { at + 1 } else { 0 }]
-  prove here.is_on(bounds) and next.is_on(bounds)
-  if at + 1 == stops.size or next.place.side != side {
-    prove has_corner(stops, side.next())
-    if stops.find_where(stop => stop.is_corner_of(side.next())) is some(corner) {
-      prove if side is :left { at + 1 == stops.size } else { corner > at }
-      prove next.place.is_at_most(stops[corner].place)
-    }
-
-    prove next.is_corner_of(side.next())
   }
 }
 
@@ -305,9 +260,6 @@ proof fn flag_is_true(bounds: Bounds, outline: [Segment], stops: [Stop], at: Int
   if edge.from != edge.to {
     place = stops[at].place
     stays_on_its_side(bounds, stops, at)
-    prove every i, stop in stops {
-      stop.opens(place) == if i <= at { stop.change() } else { 0 }
-    }
 
     counts_up_to(stops, at + 1, place)
     prove is_artificial == every part in outline { not place.is_covered_by(bounds, part) }
@@ -319,10 +271,6 @@ proof fn flag_is_true(bounds: Bounds, outline: [Segment], stops: [Stop], at: Int
       prove has_stops_for(stops, bounds, part, place.side)
       covers_all_or_nothing(bounds, place, edge, part)
     }
-
-    prove bounds.has_on_border(edge) by { cases place.side }
-    unfold is_true_border(bounds, outline, edge, is_artificial)
-    unfold is_true_border(bounds, outline, edge.reversed(), is_artificial)
   }
 }
 
@@ -333,9 +281,6 @@ proof fn counts_up_to(stops: [Stop], end: Int, place: Place) {
   }
 
   claim stops.sum(stop => stop.opens(place)) == open_count(stops[..end])
-
-  prove stops[..end].sum(stop => stop.opens(place)) == open_count(stops[..end])
-  prove stops[end..].sum(stop => stop.opens(place)) == 0
 }
 
 spec fn Side.carries(self, bounds: Bounds, part: Segment) -> Bool {
@@ -374,11 +319,9 @@ proof fn covers_all_or_nothing(bounds: Bounds, place: Place, edge: Segment, part
     not (place.whole < side.along(bounds, part.to) < max(a, b))
   }
 
-  claim part.overlaps(edge) == place.is_covered_by(bounds, part) by { cases side }
+  claim part.overlaps(edge) == place.is_covered_by(bounds, part)
   claim part.overlaps(edge.reversed()) == part.overlaps(edge)
-  claim if place.is_covered_by(bounds, part) { part.spans(edge.from) and part.spans(edge.to) } by {
-    cases side
-  }
+  claim if place.is_covered_by(bounds, part) { part.spans(edge.from) and part.spans(edge.to) }
 }
 
 spec fn distance_round(difference: Int, count: Int) -> Int {
@@ -399,7 +342,6 @@ proof fn comes_in_by_a_side(bounds: Bounds, edge: Segment) {
     or Side.bottom.lets_in(bounds, edge)
     or Side.left.lets_in(bounds, edge)
 
-  geometry.crossed_by_corners(bounds, edge)
   Point { x, y } = edge.from
   side: Side = if y <= bounds.top and x > bounds.left {
     :top
@@ -418,13 +360,12 @@ proof fn comes_in_here_or_next(bounds: Bounds, edge: Segment, side: Side) {
   require bounds.is_crossed_by(edge),
     side.inward(bounds, edge.from) <= 0,
     side.along(bounds, edge.from) > 0
-  claim side.lets_in(bounds, edge) or side.next().lets_in(bounds, edge) by { cases side }
+  claim side.lets_in(bounds, edge) or side.next().lets_in(bounds, edge)
 
   geometry.crossed_by_corners(bounds, edge)
   (x0, y0) = (side.along(bounds, edge.from), side.inward(bounds, edge.from))
   (x1, y1) = (side.along(bounds, edge.to), side.inward(bounds, edge.to))
   (width, height) = (side.exact_length(bounds), side.next().exact_length(bounds))
-  prove passes_through(x0, y0, x1, y1, width, height) by { cases side }
   comes_in_by_top_or_right(x0, y0, x1, y1, width, height)
 }
 

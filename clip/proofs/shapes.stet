@@ -35,9 +35,6 @@ proof fn appending_adds_edges(vertices: [Point], edges: [Int], path: [Point]) {
   claim are_edges_of(vertices + path, edges + added)
   claim segments_at(vertices + path, edges + added)
     == segments_at(vertices, edges) + edges_along(path)
-
-  prove segments_at(vertices + path, edges) == segments_at(vertices, edges)
-  prove segments_at(vertices + path, added) == edges_along(path)
 }
 
 proof fn narrowing_twice_is_once(vertices: [Point], edges: [Int], outer: Bounds, inner: Bounds) {
@@ -78,24 +75,15 @@ proof fn share_is_enough(source: Source, share: Share, outer: Window, inner: Win
         == bounds.is_crossed_by_any(segments_at(rings.vertices, edges))
   }
 
-  unfold source.is_shared(share, outer)
   unfold source.reaches(inner)
   if source is :line(vertices) {
     all = range_list(0, vertices.size - 1)
     narrowing_twice_is_once(vertices, all, outer.bounds, bounds)
     geometry.met_edges_are_enough(bounds, vertices, all)
     geometry.met_edges_are_enough(outer.bounds, vertices, all)
-    prove every index in 0..vertices.size - 1 {
-      if lines.shows(inner, segment_at(vertices, index)) {
-        bounds.edges_met(vertices, all).has(index)
-      }
-    } by {
-      prove all[index] == index
-    }
   }
 
   if source is :polygon(rings) {
-    narrowing_twice_is_once(rings.vertices, rings.edges, outer.bounds, bounds)
     geometry.met_edges_are_enough(bounds, rings.vertices, rings.edges)
     geometry.met_edges_are_enough(outer.bounds, rings.vertices, rings.edges)
     parity.far_edges_add_nothing(rings.vertices, rings.edges, outer.bounds, corner)
@@ -108,8 +96,6 @@ pub proof fn reaches_the_outer(source: Source, outer: Window, inner: Window) {
   require outer.contains(inner), inner.is_valid()
   claim if source.reaches(inner) { source.reaches(outer) }
 
-  unfold source.reaches(inner)
-  unfold source.reaches(outer)
   match source {
     :point(_) => {}
     :line(vertices) => {
@@ -142,7 +128,4 @@ pub proof fn shows_nothing_below(source: Source, outer: Window, inner: Window) {
   claim source.is_cut_to(none, inner)
 
   reaches_the_outer(source, outer, inner)
-  unfold source.reaches(inner)
-  unfold source.is_cut_to(none, inner)
-  if source is :polygon(rings) { polygons.one_corner_decides(rings, inner.bounds) }
 }
