@@ -14,7 +14,9 @@
 - A margin includes all four of its borders.
 - A part of a line or an edge that rounds to no length is left out. So a line that barely clips a corner goes straight from one tile to the diagonal one.
 - A polygon's own edge along a border is real, and is in the tile on the polygon's side of it. That tile can still be full. A spike of no width that lies exactly along a border is in neither tile.
+- A tile that any of a polygon's edges passes through isn't full, even if the polygon is on both sides of that edge, as where two rings share it.
 - A sliver of a polygon that rounding flattens is kept, as a ring of no area and perhaps only two vertices, so that its real edge is still drawn.
 - A ring keeps the order of its vertices even where a rounded crossing moves one edge past another. So the signed area of a sliver under a unit wide may change sign, with a margin or without.
 - Repeated points are dropped. A line with only one place is kept as a dot: that point, twice. A line with no points, and a ring with fewer than two places, show nothing.
 - A ring that was cut may start at any of its vertices, and a tile's rings aren't grouped into outer rings and holes.
+- A walk never goes down through empty tiles that a shape only borders, so skipping the tiles that it does get is enough to keep a deep walk short.

@@ -73,14 +73,30 @@ Each cut is worked out from the original edge and rounded once, so errors don't 
 - Level, upright and artificial edges gain none.
 
 ## How sure it is
-**Proved,** for calls that don't overflow (proved.stet and clip/geometry.stet):
-- With no margin, tile 0/0/0 owns every point of the world, and each point that a tile owns is owned by exactly one of its quarters.
-- When a segment crosses the common border of two tiles with no margin, it's found to touch both, and its part in one ends at exactly the point where its part in the other begins.
-- Where a segment comes into a tile across a side, the cut is the true crossing, rounded to the nearest unit.
-- With a margin, when a slanted segment crosses the common border of two tiles, a vertex is worked out for both at exactly the point where they'd meet with no margin. The search for such vertices finds each true crossing of the square's sides and their continuations, rounded, and nothing else.
+**Proved,** for any drawing and options, of every tile that `tiles`, `tile` or `walk` gives:
+- **It's in the right place.** It has the square and margin that its id says, and its features are in their original order, with their own labels.
+- **Points.** It has just the points in its square and margin, in its own coordinates. With no margin, each point is in exactly one tile of each level.
+- **Lines.** A line's parts have just the strokes of its edges in the tile, in order, with a margin's extra vertices. An end is real just where it's the line's own.
+- **Flags.** Each of a polygon's edges that passes through the tile or its margin is in the rings, with those vertices too, and isn't flagged. Every other edge of a ring runs along the margin's outer border. If it's flagged, it shares no length with any of the polygon's edges, and otherwise it's part of one. `outline()` has every real edge and no flagged one.
+- **Full tiles.** `fills_tile` is true exactly when no edge passes through the tile or its margin, and they're inside the polygon by the even-odd rule.
+- **Nothing bends.** Each end of a stroke is a place on the original edge, rounded to the nearest unit, however deep the level.
+- **Neighbors agree.** Where an edge crosses a common border, its strokes in both tiles are worked out from the same vertex: the true crossing, rounded, whatever the margin. With a margin, a level or upright edge needs none.
 
-**Only tested:** that the pyramid hands each shape down to the right tiles, and everything that's built from the clipped segments: line parts, rings, flags, full tiles and local coordinates. That includes putting a margin's extra vertices into lines and rings, in order and without repeats. The tests compare every tile of generated drawings, including polygons that cross themselves or run along borders, with a plain model in exact fractions. They also check that a tile with its margin hidden has the strokes that it has with no margin.
+It's also proved that:
+- **No tile is lost.** `tiles` has no tile twice. It and `tile` only leave a feature out of a tile if it has no point or stroke there, and doesn't fill it.
+- **Nothing overflows,** and no index is out of range, whatever you pass to the calls above.
+- **Valid input is accepted.** With the default world, that's only proved for a margin that would suit the largest world too.
 
-**Checked at run time:** the options and coordinates, when a pyramid is made. Those limits are meant to rule out overflow, which is tested at their extremes, and would panic and not give a wrong tile.
+The claims are on the calls in tileclip.stet, in the terms of promises.stet, and laws.stet derives the spec's promises from them. The proofs use Int and Text labels, and assume that Stet's own libraries are right and that memory and stack don't run out. A program that imports the package repeats some of them the first time that it's proved.
+
+**Checked at run time:** the options and coordinates, when a pyramid is made, and on every cut, that each ring ends where it began. The proof about flags relies on that check. It would panic, and that it never does is only tested.
+
+**Only tested:**
+- The area that a polygon's rings enclose, and their direction. The proofs say that each edge along a border has the right flag, but not that the right stretches of the border are used, and so not that a polygon's own edge along one is kept.
+- That a line is split no more often than it has to be, that no vertex is repeated, and where a dot is drawn.
+- The order of the tiles, and that `walk` gives all those that `tiles` does, less what its visitor skips.
+- Which `Problem` bad input gets.
+
+The tests compare every tile of generated drawings, including polygons that cross themselves or run along borders, with a plain model in exact fractions. In the largest worlds they do so around one place, at every level down to 61. They also check that a tile with its margin hidden has the strokes that it has with no margin.
 
 test/large.stet cuts drawings of a million vertices, with and without a margin. Eleven levels, with up to a million tiles, took 1 to 3 seconds on one core.
