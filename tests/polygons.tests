@@ -55,6 +55,13 @@ test "the ring round a tile goes the same way as the polygon's outer ring" {
   expect sketch(1, 1, [lake, land]) == "0,0 ~ 0,10 ~ 10,10 ~ 10,0 ~ | 2,2 - 4,2 - 4,4 - 2,4 -"
 }
 
+test "a lake stays a lake when a larger island goes the other way round" {
+  (island, lake) = (box(5, 5, 25, 25).reversed(), box(12, 12, 14, 14))
+  rings = [island, lake, box(26, 0, 40, 40), box(32, 12, 34, 14).reversed()]
+  expect sketch(1, 1, rings) == "0,0 ~ 0,10 ~ 10,10 ~ 10,0 ~ | 2,2 - 4,2 - 4,4 - 2,4 -"
+  expect sketch(3, 1, rings) == "0,0 ~ 10,0 - 10,10 ~ 0,10 ~ | 2,4 - 4,4 - 4,2 - 2,2 -"
+}
+
 test "a polygon that reaches into a tile twice gives two rings, with no bridge between them" {
   fork = [at(5, 1), at(15, 1), at(15, 3), at(8, 3), at(8, 6), at(15, 6), at(15, 8), at(5, 8)]
   expect sketch(1, 0, [fork]) == "0,1 - 5,1 - 5,3 - 0,3 ~ | 0,6 - 5,6 - 5,8 - 0,8 ~"
