@@ -170,8 +170,12 @@ test "a polygon near the size limit is cut like a small copy of it" (spots: Spot
   }
 }
 
-fn expect_same_winding(scene: Scene, clockwise: [List<Point>], is_reversed: Bool) {
-  rings = clockwise.map(ring => if is_reversed { ring.reversed() } else { copy ring })
+fn directed(ring: [Point], is_reversed: Bool) -> List<Point> {
+  if is_reversed { ring.reversed() } else { copy ring }
+}
+
+fn expect_same_winding(scene: Scene, given: [List<Point>], is_reversed: Bool = false) {
+  rings = given.map(ring => directed(ring, is_reversed))
   tiles = scene.pyramid([:polygon(rings)]).tiles()
   for id in all_ids() {
     original = rings.flat_map(ring => model.edges_of(scene.localize(id, ring)))
@@ -222,4 +226,50 @@ test "rings keep their direction when they share edges" (chosen: [Bool; 9], is_r
     plots.map(plot => plot.reversed()) + [scene.points(frame)],
     is_reversed,
   )
+}
+
+// A plot is left out, or has rings that go round each place in it at most once, either way.
+type Plot = vacant | whole(Bool) | halved(Bool, Bool) | with_hole(Bool) | with_keyhole(Bool)
+
+fn Plot.rings(self, left: Int, top: Int, side: Int) -> List<List<Point>> {
+  [a, b, c, d] = corners_of(left, top, side)
+  [e, f, g, h] = corners_of(left + side / 2, top + side / 2, side / 10)
+  match self {
+    :vacant => []
+    :whole(is_reversed) => [directed([a, b, c, d], is_reversed)]
+    :halved(upper, lower) => [directed([a, b, c], upper), directed([a, c, d], lower)]
+    :with_hole(is_reversed) => [
+      directed([a, b, c, d], is_reversed),
+      directed([h, g, f, e], is_reversed),
+    ]
+    :with_keyhole(is_reversed) => [directed([a, b, c, d, a, e, h, g, f, e], is_reversed)]
+  }
+}
+
+fn corners_of(left: Int, top: Int, side: Int) -> [Point; 4] {
+  [at(left, top), at(left + side, top), at(left + side, top + side), at(left, top + side)]
+}
+
+// The plots share edges, which are on tiles' borders for some sides and not for others.
+test "each part of a polygon keeps its own direction" (
+  plots: [Plot; 9],
+  spike: (Spot, Spot),
+  border: Border,
+) {
+  scene = Scene { step: 100, margin: border.margin, zero: (0, 0) }
+  side = each(200, 260)
+  var rings: List<List<Point>> = [scene.points([spike.0, spike.1])]
+  for i, plot in plots { rings.append(plot.rings(i % 3 * side, i / 3 * side, side)) }
+  expect_same_winding(scene, rings)
+}
+
+// A ring of four points may cross itself, but can't go round any place twice.
+test "so does each loop of a ring that crosses itself" (seed: u32, scale: Scale, border: Border) {
+  var rng = random.new(seed)
+  scene = Scene { step: scale.step, margin: border.margin }
+
+  // Few of them have a whole tile inside the smaller loop, so each seed makes several.
+  for _ in 0..10 {
+    expect_same_winding(scene, [List.filled_by(4, _ => scene.point((rng.below(9), rng.below(9))))])
+  }
 }
