@@ -63,7 +63,7 @@ A tile has its `id`, its `square`, its `margin` and its `features`, in their ori
 
 - **`:point(point)`.** With no margin, a point on a border is in the tile to its right or below it, if there's one.
 - **`:line(parts)`.** A line that leaves and returns has several parts. `is_start_artificial` and `is_end_artificial` mark the ends that were cut.
-- **`:polygon(polygon)`.** Fill `polygon.rings` by the even-odd rule, and stroke `polygon.outline()`. A vertex's `is_edge_artificial` flags the edge from it to the next. `fills_tile` says that the tile and its margin lie wholly inside the polygon. If your holes go the opposite way round from your outer rings, the tile's rings keep those directions, and the nonzero rule works too.
+- **`:polygon(polygon)`.** Fill `polygon.rings` by the even-odd rule, and stroke `polygon.outline()`. A vertex's `is_edge_artificial` flags the edge from it to the next. `fills_tile` says that the tile and its margin lie wholly inside the polygon. If each hole goes the opposite way round from the ring that it's in, the tile's rings keep those directions, and the nonzero rule works too. Separate parts may go different ways.
 
 Each cut is worked out from the original edge and rounded once, so errors don't grow with depth.
 

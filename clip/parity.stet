@@ -1,5 +1,6 @@
-// Follows whether a window's top left corner is inside a polygon, from one window to the next. This
-// is how a tile that no edge comes near is known to be inside.
+// Follows the winding number of a window's top left corner, from one window to the next. That's how
+// many times a polygon goes clockwise round it. This is how a tile that no edge comes near is known
+// to be inside, and which way its ring should go.
 //
 // A corner is often exactly on an edge. So what's tested is its probe: a place that's infinitely
 // little below the corner, and infinitely less than that to its right. No edge ever passes through
@@ -11,6 +12,20 @@ import ./geometry { Bounds, Point, Segment, segment_at, segments_at }
 // The even-odd rule: a corner's probe is inside if an odd number of edges pass to its left.
 pub spec fn is_inside(edges: [Segment], corner: Point) -> Bool {
   edges.count(edge => passes_left_of(edge, corner)) % 2 == 1
+}
+
+pub spec fn winding_at(edges: [Segment], corner: Point) -> Int {
+  claim (result % 2 != 0) == is_inside(edges, corner)
+  claim -edges.size <= result <= edges.size
+
+  last = edges.last() else return 0
+  winding_at(edges[..edges.size - 1], corner) + winding_of(last, corner)
+}
+
+// A clockwise ring goes up on its left.
+spec fn winding_of(edge: Segment, corner: Point) -> Int {
+  if not passes_left_of(edge, corner) { return 0 }
+  if edge.from.y > edge.to.y { 1 } else { -1 }
 }
 
 spec fn passes_left_of(edge: Segment, corner: Point) -> Bool {
@@ -31,13 +46,12 @@ pub spec fn has_probe(bounds: Bounds, corner: Point) -> Bool {
   bounds.left <= corner.x < bounds.right and bounds.top <= corner.y < bounds.bottom
 }
 
-// Whether one of the two corners' probes is inside the polygon and the other isn't. `edges` has to
-// include every edge that touches a window which holds both probes.
-pub fn differs(vertices: [Point], edges: [Int], start: Point, end: Point) -> Bool {
+// How much the winding number grows from one corner's probe to another's. `edges` has to include
+// every edge that touches a window which holds both probes.
+pub fn change(vertices: [Point], edges: [Int], start: Point, end: Point) -> Int {
   proved require geometry.are_edges_of(vertices, edges), is_near(start), is_near(end)
   claim never panics
-  claim result
-    == (segments_at(vertices, edges).sum(edge => crossings_of(edge, start, end)) % 2 == 1)
+  claim result == segments_at(vertices, edges).sum(edge => crossings_of(edge, start, end))
 
   // The way from one to the other goes across, and then up or down.
   bend = Point { x: end.x, y: start.y }
@@ -48,21 +62,22 @@ pub fn differs(vertices: [Point], edges: [Int], start: Point, end: Point) -> Boo
 
     edge = Segment.in_path(vertices, index)
     if (edge.from.y <= bend.y) != (edge.to.y <= bend.y) {
-      crossings += Int(separates(edge, start, bend))
+      crossings += steps_right(edge, start, bend)
     }
 
     if (edge.from.x <= bend.x) != (edge.to.x <= bend.x) {
-      crossings += Int(separates(edge, bend, end))
+      crossings += steps_right(edge, bend, end)
     }
   }
 
-  crossings % 2 == 1
+  crossings
 }
 
-fn separates(line: Segment, a: Point, b: Point) -> Bool {
+// This is 1 for a step from the line's left to its right, and -1 for a step back.
+fn steps_right(line: Segment, a: Point, b: Point) -> Int {
   proved require line.is_in_range(), is_near(a), is_near(b)
 
-  has_probe_on_right(line, a) != has_probe_on_right(line, b)
+  Int(has_probe_on_right(line, b)) - Int(has_probe_on_right(line, a))
 }
 
 fn has_probe_on_right(line: Segment, corner: Point) -> Bool {
@@ -81,14 +96,17 @@ spec fn is_on_right(line: Segment, corner: Point) -> Bool {
   (line.turn(corner.x, corner.y), line.to.x - line.from.x, line.from.y - line.to.y) > (0, 0, 0)
 }
 
-// How often an edge crosses the way from one probe to another.
+// How often the way from one probe to another crosses an edge to its right, less how often to its
+// left.
 pub spec fn crossings_of(edge: Segment, start: Point, end: Point) -> Int {
-  claim 0 <= result <= 2
+  claim -1 <= result <= 1
 
   Segment { from, to } = edge
-  at_bend = is_on_right(edge, Point { x: end.x, y: start.y })
-  Int((from.y <= start.y) != (to.y <= start.y) and is_on_right(edge, start) != at_bend)
-    + Int((from.x <= end.x) != (to.x <= end.x) and at_bend != is_on_right(edge, end))
+  at_bend = Int(is_on_right(edge, Point { x: end.x, y: start.y }))
+  across = at_bend - Int(is_on_right(edge, start))
+  down = Int(is_on_right(edge, end)) - at_bend
+  (if (from.y <= start.y) != (to.y <= start.y) { across } else { 0 })
+    + (if (from.x <= end.x) != (to.x <= end.x) { down } else { 0 })
 }
 
 // Whether a corner is near enough to the drawing for nothing to overflow.

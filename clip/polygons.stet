@@ -65,13 +65,9 @@ spec fn count_in_paths(edge: Edge, paths: [List<Point>]) -> Int {
 }
 
 // A polygon that's ready for cutting. Its rings follow each other in `vertices`, and each ends with
-// its first vertex again. `is_clockwise` is the direction of its outer ring.
-pub type Rings {
-  pub readonly vertices: List<Point>,
-  is_clockwise: Bool,
-  pub readonly edges: ProofOnly<List<Int>>,
-}
-  claim are_edges_of(@vertices, @edges)
+// its first vertex again.
+pub type Rings { pub readonly vertices: List<Point>, pub readonly edges: ProofOnly<List<Int>> }
+  claim are_edges_of(@vertices, @edges) and @edges.size <= 1 << 56
   claim is_closed(segments_at(@vertices, @edges))
 
 pub spec fn Rings.outline(self) -> [Segment] { segments_at(@vertices, @edges) }
@@ -81,14 +77,7 @@ pub fn Rings.new(take vertices: List<Point>, edges: [Int]) -> Rings {
   proved require are_edges_of(vertices, edges), is_closed(segments_at(vertices, edges))
   claim never panics
 
-  // The sum may wrap on the way. It ends at twice the polygon's area, which fits, if holes go the
-  // other way from outer rings. If they don't, the polygon has no direction to keep.
-  var area: i128 = 0
-  for index in edges {
-    area = area +% Segment.in_path(vertices, index).turn_to(0, 0)
-  }
-
-  Rings { vertices, is_clockwise: area >= 0, edges: proof_only(edges) }
+  Rings { vertices, edges: proof_only(edges) }
 }
 
 pub fn Rings.enters(self, edges: [Int], bounds: Bounds) -> Bool {
@@ -132,17 +121,18 @@ spec fn count_due(edge: Edge, outline: [Segment], window: Window) -> Int {
 
 // `edges` are the polygon's edges that touch the window, in order. Returns none if the window shows
 // nothing of the polygon.
-pub fn Rings.clip(self, edges: [Int], is_corner_inside: Bool, window: Window) -> Polygon? {
+pub fn Rings.clip(self, edges: [Int], corner_winding: Int, window: Window) -> Polygon? {
   spec near = segments_at(@vertices, edges)
 
   proved require window.is_valid(), window.bounds.meets_all(@vertices, edges)
   claim never panics except [ring_is_broken]
   claim (result is some(polygon) and polygon.fills_tile)
-    == (is_corner_inside and not window.bounds.is_crossed_by_any(near))
+    == (corner_winding % 2 != 0 and not window.bounds.is_crossed_by_any(near))
   claim has_true_edges(if result is some(polygon) { polygon.rings } else { [] }, near, window)
 
   bounds = window.bounds
   (strands, outline) = trace_edges(@vertices, edges, window)
+  is_corner_inside = corner_winding % 2 != 0
   fills_tile = strands.is_empty() and is_corner_inside
   (open, closed) = join_at_ring_starts(strands, bounds)
 
@@ -150,9 +140,9 @@ pub fn Rings.clip(self, edges: [Int], is_corner_inside: Bool, window: Window) ->
   if is_corner_inside or not open.is_empty() {
     passages = open.map(strand => Passage { inward: strand.first, outward: strand.last })
     proof parts_are_on_border(bounds, near)
-    border = Rim.new(bounds, passages, outline, is_corner_inside, @is_clockwise)
+    border = Rim.new(bounds, passages, outline, corner_winding)
     rings = if open.is_empty() {
-      [border.lap(@is_clockwise)]
+      [border.lap(corner_winding > 0)]
     } else {
       link(open, border, proof_only(bounds))
     }
@@ -331,7 +321,7 @@ fn join_at_ring_starts(take strands: List<Strand>, bounds: Bounds) -> (List<Stra
 pub fn ring_is_broken() -> never { panic("a ring ends where it began") }
 
 // Strand i begins at the rim's gate 2i, and ends at gate 2i + 1. One has to be followed backward
-// only if the polygon crosses itself, or a hole goes the same way round as the ring outside it.
+// only if the polygon goes twice round some place, as when a hole goes the way of its outer ring.
 fn link(strands: [Strand], border: Rim, bounds: ProofOnly<Bounds>) -> List<List<Vertex>> {
   proved require border.is_in(bounds), every strand in strands { bounds.has_all(strand.points) }
   proved require border.gate_count() == 2 * strands.size

@@ -196,10 +196,10 @@ pub spec fn is_way_in(bounds: Bounds, edge: Segment) -> Bool {
     and not bounds.has_off_border(edge.from)
 }
 
-// Returns the gates, with ways in and ways out taking turns. That's their order round the border if
-// the rings' directions agree, and it's the only thing that can order edges which lie on each
-// other.
-fn gates_in_turn(bounds: Bounds, passages: [Passage], is_way_out_first: Bool) -> List<Stop> {
+// Returns the gates, going clockwise. A way out adds one to the border's winding number, and a way
+// in takes one off. Where edges lie on each other, the gate that brings it toward zero goes first,
+// so that ways out are joined to ways in, and the rings keep their directions.
+fn gates_in_turn(bounds: Bounds, passages: [Passage], corner_winding: Int) -> List<Stop> {
   proved require bounds.is_in_range(),
     bounds.has_area(),
     every passage in passages { passage.goes_through(bounds) }
@@ -230,12 +230,21 @@ fn gates_in_turn(bounds: Bounds, passages: [Passage], is_way_out_first: Bool) ->
 
   sort_clockwise(edit ways_in)
   sort_clockwise(edit ways_out)
-  gates = List.filled_by(2 * passages.size, i => {
-    if (i % 2 == 0) == is_way_out_first { ways_out[i / 2] } else { ways_in[i / 2] }
-  })
+  var gates = List<Stop>(), ins = 0, outs = 0
+  while ins < ways_in.size and outs < ways_out.size {
+    (way_in, way_out) = (ways_in[ins], ways_out[outs])
+    is_way_in_next = if corner_winding > ins - outs {
+      not way_out.place.is_before(way_in.place)
+    } else {
+      way_in.place.is_before(way_out.place)
+    }
 
-  prove every i, stop in ways_in { gates[2 * i + Int(is_way_out_first)] == stop }
-  prove every i, stop in ways_out { gates[2 * i + Int(not is_way_out_first)] == stop }
+    gates.push(if is_way_in_next { way_in } else { way_out })
+    if is_way_in_next { ins += 1 } else { outs += 1 }
+  }
+
+  gates.extend(ways_in[ins..])
+  gates.extend(ways_out[outs..])
   gates
 }
 
@@ -296,13 +305,13 @@ pub spec fn Rim.has_true_flags(self, bounds: Bounds, outline: [Segment]) -> Bool
 }
 
 // Passage i comes in by gate 2i, and goes out by gate 2i + 1. `outline` is the parts of the
-// polygon's edges that lie along the border, and `is_clockwise` is the polygon's direction.
+// polygon's edges that lie along the border, and `corner_winding` is its winding number at the top
+// left corner.
 pub fn Rim.new(
   bounds: Bounds,
   passages: [Passage],
   outline: [Segment],
-  is_corner_inside: Bool,
-  is_clockwise: Bool,
+  corner_winding: Int,
 ) -> Rim {
   proved require bounds.is_in_range(),
     bounds.has_area(),
@@ -319,9 +328,9 @@ pub fn Rim.new(
 
   claim result.has_true_flags(bounds, outline)
 
-  stops = all_stops(bounds, passages, outline, is_clockwise != is_corner_inside)
+  stops = all_stops(bounds, passages, outline, corner_winding)
   var stretches = List<Stretch>(), gate_positions = List.filled(2 * passages.size, 0)
-  var is_inside = is_corner_inside, outline_count = 0
+  var is_inside = corner_winding % 2 != 0, outline_count = 0
   for position, stop in stops {
     invariant stretches.size == position and gate_positions.size == 2 * passages.size
     invariant -position <= outline_count <= position
@@ -366,7 +375,7 @@ fn all_stops(
   bounds: Bounds,
   passages: [Passage],
   outline: [Segment],
-  is_way_out_first: Bool,
+  corner_winding: Int,
 ) -> List<Stop> {
   proved require bounds.is_in_range(),
     bounds.has_area(),
@@ -400,7 +409,7 @@ fn all_stops(
     stops.extend(stops_of_outline(bounds, segment))
   }
 
-  gates = gates_in_turn(bounds, passages, is_way_out_first)
+  gates = gates_in_turn(bounds, passages, corner_winding)
   proof gates_open_nothing(stops, gates, bounds, outline)
   stops.append(gates)
   spec unsorted = stops

@@ -7,12 +7,12 @@ fn segment(x0: Int, y0: Int, x1: Int, y1: Int) -> Segment {
 }
 
 // Each gate's edge points into the square.
-fn rim_of(gates: [Segment], outline: [Segment] = [], is_corner_inside: Bool = false) -> Rim {
+fn rim_of(gates: [Segment], outline: [Segment] = [], corner_winding: Int = 0) -> Rim {
   passages = List.filled_by(gates.size / 2, i => {
     Passage { inward: gates[2 * i], outward: gates[2 * i + 1].reversed() }
   })
 
-  Rim.new(square, passages, outline, is_corner_inside, true)
+  Rim.new(square, passages, outline, corner_winding)
 }
 
 // Writes ~ after a vertex whose edge is artificial, and - after one whose edge is real.
@@ -27,7 +27,7 @@ test "a ring follows the side of the border that's inside the polygon, either wa
   gates = [segment(4, -5, 4, 5), segment(15, 6, 5, 6)]
   expect route(rim_of(gates), 0) == "4,0 ~ 10,0 ~ gate 1"
   expect route(rim_of(gates), 1) == "10,6 ~ 10,0 ~ gate 0"
-  expect route(rim_of(gates, is_corner_inside: true), 1) == "10,6 ~ 10,10 ~ 0,10 ~ 0,0 ~ gate 0"
+  expect route(rim_of(gates, corner_winding: 1), 1) == "10,6 ~ 10,10 ~ 0,10 ~ 0,0 ~ gate 0"
 }
 
 test "the polygon's own outline along the border isn't artificial" {

@@ -4,7 +4,7 @@ part proofs/shapes
 import ./geometry { Bounds, Point, Segment, are_edges_of, are_in_range, segment_at, segments_at }
 import ./grid { Window }
 import ./lines { LinePart }
-import ./parity { is_closed, is_inside }
+import ./parity { is_closed, is_inside, winding_at }
 import ./polygons { Polygon, Rings, has_true_edges }
 import ./strokes
 
@@ -47,11 +47,11 @@ pub type Piece = point(Point) | line(List<LinePart>) | polygon(Polygon)
 pub type Source = point(Point) | line(List<Point>) | polygon(Rings)
 
 // What one window needs of a feature's source: the edges that touch it, in order, and for a
-// polygon, whether the window's top left corner is inside it.
+// polygon, its winding number at the window's top left corner.
 //
 // A share only names the edges. Nothing is cut until a tile is made, and then it's the original
 // edges that are, so rounding never passes from one level to the next.
-pub data Share { feature: Int, edges: List<Int> = [], is_corner_inside: Bool = false }
+pub data Share { feature: Int, edges: List<Int> = [], corner_winding: Int = 0 }
 
 // A source is the caller's shape, but for its repeated points.
 pub spec fn Source.is_made_from(self, shape: Shape) -> Bool {
@@ -91,7 +91,7 @@ pub spec fn Source.is_shared(self, share: Share, window: Window) -> Bool {
     :line(vertices) => are_in_range(vertices)
       and share.edges == bounds.edges_met(vertices, range_list(0, vertices.size - 1))
     :polygon(rings) => share.edges == bounds.edges_met(rings.vertices, rings.edges)
-      and share.is_corner_inside == is_inside(rings.outline(), bounds.top_left())
+      and share.corner_winding == winding_at(rings.outline(), bounds.top_left())
   }
 }
 
@@ -131,16 +131,12 @@ pub fn prepare(feature: Int, shape: Shape, window: Window) -> (Source, Share) {
     :polygon(rings) => {
       (vertices, edges) = flatten(rings)
       outside = Point { x: bounds.left - 1, y: bounds.top }
-      is_corner_inside = parity.differs(vertices, edges, outside, bounds.top_left())
+      corner_winding = parity.change(vertices, edges, outside, bounds.top_left())
       proof outline_is_closed(rings)
       prove bounds.has_all(vertices)
       proof parity.is_outside_on_the_left(segments_at(vertices, edges), outside)
-      proof parity.odd_crossings_change_sides(
-        segments_at(vertices, edges),
-        outside,
-        bounds.top_left(),
-      )
-      (:polygon(Rings.new(vertices, edges)), Share { feature, edges, is_corner_inside })
+      proof parity.crossings_add_up(segments_at(vertices, edges), outside, bounds.top_left())
+      (:polygon(Rings.new(vertices, edges)), Share { feature, edges, corner_winding })
     }
   }
 }
@@ -201,11 +197,10 @@ pub fn Source.narrow(self, share: Share, outer: Window, inner: Window) -> Share?
     }
     :polygon(rings) => {
       edges = touching(rings.vertices, share.edges, bounds)
-      has_changed =
-        parity.differs(rings.vertices, share.edges, outer.bounds.top_left(), bounds.top_left())
-      is_corner_inside = share.is_corner_inside != has_changed
-      if not (is_corner_inside or rings.enters(edges, bounds)) { return none }
-      Share { feature: share.feature, edges, is_corner_inside }
+      corner_winding = share.corner_winding
+        + parity.change(rings.vertices, share.edges, outer.bounds.top_left(), bounds.top_left())
+      if corner_winding % 2 == 0 and not rings.enters(edges, bounds) { return none }
+      Share { feature: share.feature, edges, corner_winding }
     }
   }
 }
@@ -256,7 +251,7 @@ pub fn Source.clip(self, share: Share, window: Window) -> Piece? {
     }
     :polygon(rings) => {
       proof polygons.one_corner_decides(rings, window.bounds)
-      polygon = rings.clip(share.edges, share.is_corner_inside, window)
+      polygon = rings.clip(share.edges, share.corner_winding, window)
       proof polygons.far_edges_add_nothing(
         rings,
         if polygon is some(shown) { shown.rings } else { [] },

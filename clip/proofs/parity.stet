@@ -1,19 +1,17 @@
-// Why counting crossings between two probes keeps track of a polygon's inside.
+// Why counting crossings between two probes keeps track of the winding number.
 part of parity
 
-// Whether a vertex is in the strip between the two probes' rays, left of the way between them.
-spec fn is_in_strip(vertex: Point, start: Point, end: Point) -> Bool {
-  vertex.x <= end.x and (vertex.y <= start.y) != (vertex.y <= end.y)
+// This is 0 unless a vertex is in the strip between the two probes' rays, left of the way between
+// them. There it's 1 if that way goes down, and -1 if it goes up.
+spec fn in_strip(vertex: Point, start: Point, end: Point) -> Int {
+  if vertex.x <= end.x { Int(vertex.y <= end.y) - Int(vertex.y <= start.y) } else { 0 }
 }
 
-// The two rays and the way between the probes fence off that strip. An edge crosses the fence an
-// odd number of times if just one of its ends is in there.
+// The two rays and the way between the probes fence off that strip. An edge's crossings of the
+// fence cancel out, unless just one of its ends is in there.
 proof fn crosses_the_fence(edge: Segment, start: Point, end: Point) {
-  claim (
-    crossings_of(edge, start, end) + Int(passes_left_of(edge, start))
-      + Int(passes_left_of(edge, end)) + Int(is_in_strip(edge.from, start, end))
-      + Int(is_in_strip(edge.to, start, end))
-  ) % 2 == 0
+  claim crossings_of(edge, start, end) + winding_of(edge, start) - winding_of(edge, end)
+    == in_strip(edge.from, start, end) - in_strip(edge.to, start, end)
 
   // The fence has three corners.
   side_by_position(edge, start)
@@ -38,13 +36,11 @@ proof fn side_by_position(edge: Segment, corner: Point) {
 }
 
 proof fn all_cross_the_fence(edges: [Segment], start: Point, end: Point) {
-  claim (
-    edges.sum(edge => crossings_of(edge, start, end))
-      + edges.count(edge => passes_left_of(edge, start))
-      + edges.count(edge => passes_left_of(edge, end))
-      + edges.map(edge => edge.from).count(vertex => is_in_strip(vertex, start, end))
-      + edges.map(edge => edge.to).count(vertex => is_in_strip(vertex, start, end))
-  ) % 2 == 0
+  claim edges.sum(edge => crossings_of(edge, start, end))
+      + winding_at(edges, start)
+      - winding_at(edges, end)
+    == edges.map(edge => edge.from).sum(vertex => in_strip(vertex, start, end))
+      - edges.map(edge => edge.to).sum(vertex => in_strip(vertex, start, end))
 
   if edges.last() is some(last) {
     all_cross_the_fence(edges[..edges.size - 1], start, end)
@@ -53,10 +49,10 @@ proof fn all_cross_the_fence(edges: [Segment], start: Point, end: Point) {
 }
 
 // Rings leave the strip as often as they go into it.
-pub proof fn odd_crossings_change_sides(edges: [Segment], start: Point, end: Point) {
+pub proof fn crossings_add_up(edges: [Segment], start: Point, end: Point) {
   require is_closed(edges)
-  claim (edges.sum(edge => crossings_of(edge, start, end)) % 2 == 1)
-    == (is_inside(edges, start) != is_inside(edges, end))
+  claim edges.sum(edge => crossings_of(edge, start, end))
+    == winding_at(edges, end) - winding_at(edges, start)
 
   all_cross_the_fence(edges, start, end)
 }
@@ -92,13 +88,13 @@ pub proof fn is_all_on_one_side(edges: [Segment], bounds: Bounds, corner: Point)
   require every edge in edges { not bounds.is_crossed_by(edge) }
   claim is_inside(edges, corner) == is_inside(edges, bounds.top_left())
 
-  odd_crossings_change_sides(edges, bounds.top_left(), corner)
+  crossings_add_up(edges, bounds.top_left(), corner)
   prove every edge in edges { crossings_of(edge, bounds.top_left(), corner) == 0 } by {
     is_crossed_on_the_way(edge, bounds, bounds.top_left(), corner)
   }
 }
 
-// So the edges that meet the rectangle are all that `differs` needs.
+// So the edges that meet the rectangle are all that `change` needs.
 pub proof fn far_edges_add_nothing(vertices: [Point], edges: [Int], bounds: Bounds, end: Point) {
   spec start = bounds.top_left()
 
@@ -116,7 +112,7 @@ pub proof fn far_edges_add_nothing(vertices: [Point], edges: [Int], bounds: Boun
 
 pub proof fn is_outside_on_the_left(edges: [Segment], corner: Point) {
   require every edge in edges { corner.x < edge.from.x and corner.x < edge.to.x }
-  claim not is_inside(edges, corner)
+  claim winding_at(edges, corner) == 0
 
-  prove every edge in edges { not passes_left_of(edge, corner) }
+  if edges.size > 0 { is_outside_on_the_left(edges[..edges.size - 1], corner) }
 }

@@ -70,7 +70,7 @@ proof fn share_is_enough(source: Source, share: Share, outer: Window, inner: Win
     are_edges_of(rings.vertices, share.edges)
       and bounds.meets_all(rings.vertices, edges)
       and edges == bounds.edges_met(rings.vertices, rings.edges)
-      and is_inside(rings.outline(), corner) == (share.is_corner_inside != (crossings % 2 == 1))
+      and winding_at(rings.outline(), corner) == share.corner_winding + crossings
       and bounds.is_crossed_by_any(rings.outline())
         == bounds.is_crossed_by_any(segments_at(rings.vertices, edges))
   }
@@ -87,7 +87,7 @@ proof fn share_is_enough(source: Source, share: Share, outer: Window, inner: Win
     geometry.met_edges_are_enough(bounds, rings.vertices, rings.edges)
     geometry.met_edges_are_enough(outer.bounds, rings.vertices, rings.edges)
     parity.far_edges_add_nothing(rings.vertices, rings.edges, outer.bounds, corner)
-    parity.odd_crossings_change_sides(rings.outline(), outer.bounds.top_left(), corner)
+    parity.crossings_add_up(rings.outline(), outer.bounds.top_left(), corner)
   }
 }
 
