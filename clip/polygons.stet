@@ -3,10 +3,10 @@ part proofs/polygons
 
 import ./geometry { Bounds, Point, Segment, are_edges_of, segments_at }
 import ./grid { Window }
-import ./parity { has_probe, is_closed, is_inside }
 import ./rim { Passage, Rim, Vertex, is_ring_in, is_true_border }
 import ./strokes { path_of }
 import ./tallies { Edge, all_real, is_local_copy, start_of, tidied, zero }
+import ./winding { has_probe, is_closed, is_inside }
 
 // Fill the rings together, by the even-odd rule. A ring doesn't repeat its first vertex.
 // `fills_tile` says that the tile and its margin lie wholly inside the polygon. Then there's just
@@ -67,7 +67,8 @@ spec fn count_in_paths(edge: Edge, paths: [List<Point>]) -> Int {
 // A polygon that's ready for cutting. Its rings follow each other in `vertices`, and each ends with
 // its first vertex again.
 pub type Rings { pub readonly vertices: List<Point>, pub readonly edges: ProofOnly<List<Int>> }
-  claim are_edges_of(@vertices, @edges) and @edges.size <= 1 << 56
+  claim are_edges_of(@vertices, @edges)
+  claim @edges.size <= 1 << 56  // So a winding number fits in an Int.
   claim is_closed(segments_at(@vertices, @edges))
 
 pub spec fn Rings.outline(self) -> [Segment] { segments_at(@vertices, @edges) }

@@ -4,9 +4,9 @@ part proofs/shapes
 import ./geometry { Bounds, Point, Segment, are_edges_of, are_in_range, segment_at, segments_at }
 import ./grid { Window }
 import ./lines { LinePart }
-import ./parity { is_closed, is_inside, winding_at }
 import ./polygons { Polygon, Rings, has_true_edges }
 import ./strokes
+import ./winding { is_closed, is_inside, winding_at }
 
 // A polygon is any number of rings, and its inside is given by the even-odd rule. A ring may repeat
 // its first point at its end, and needn't.
@@ -131,11 +131,11 @@ pub fn prepare(feature: Int, shape: Shape, window: Window) -> (Source, Share) {
     :polygon(rings) => {
       (vertices, edges) = flatten(rings)
       outside = Point { x: bounds.left - 1, y: bounds.top }
-      corner_winding = parity.change(vertices, edges, outside, bounds.top_left())
+      corner_winding = winding.change(vertices, edges, outside, bounds.top_left())
       proof outline_is_closed(rings)
       prove bounds.has_all(vertices)
-      proof parity.is_outside_on_the_left(segments_at(vertices, edges), outside)
-      proof parity.crossings_add_up(segments_at(vertices, edges), outside, bounds.top_left())
+      proof winding.is_outside_on_the_left(segments_at(vertices, edges), outside)
+      proof winding.crossings_add_up(segments_at(vertices, edges), outside, bounds.top_left())
       (:polygon(Rings.new(vertices, edges)), Share { feature, edges, corner_winding })
     }
   }
@@ -198,7 +198,7 @@ pub fn Source.narrow(self, share: Share, outer: Window, inner: Window) -> Share?
     :polygon(rings) => {
       edges = touching(rings.vertices, share.edges, bounds)
       corner_winding = share.corner_winding
-        + parity.change(rings.vertices, share.edges, outer.bounds.top_left(), bounds.top_left())
+        + winding.change(rings.vertices, share.edges, outer.bounds.top_left(), bounds.top_left())
       if corner_winding % 2 == 0 and not rings.enters(edges, bounds) { return none }
       Share { feature: share.feature, edges, corner_winding }
     }

@@ -46,7 +46,7 @@ pub proof fn one_corner_decides(rings: Rings, bounds: Bounds) {
       is_inside(rings.outline(), corner) == is_inside(rings.outline(), bounds.top_left())
     }
   } by {
-    parity.is_all_on_one_side(rings.outline(), bounds, corner)
+    winding.is_all_on_one_side(rings.outline(), bounds, corner)
   }
 }
 

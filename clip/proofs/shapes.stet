@@ -66,7 +66,7 @@ proof fn share_is_enough(source: Source, share: Share, outer: Window, inner: Win
   claim if source is :polygon(rings) {
     edges = bounds.edges_met(rings.vertices, share.edges)
     crossings = segments_at(rings.vertices, share.edges)
-      .sum(edge => parity.crossings_of(edge, outer.bounds.top_left(), corner))
+      .sum(edge => winding.crossings_of(edge, outer.bounds.top_left(), corner))
     are_edges_of(rings.vertices, share.edges)
       and bounds.meets_all(rings.vertices, edges)
       and edges == bounds.edges_met(rings.vertices, rings.edges)
@@ -86,8 +86,8 @@ proof fn share_is_enough(source: Source, share: Share, outer: Window, inner: Win
   if source is :polygon(rings) {
     geometry.met_edges_are_enough(bounds, rings.vertices, rings.edges)
     geometry.met_edges_are_enough(outer.bounds, rings.vertices, rings.edges)
-    parity.far_edges_add_nothing(rings.vertices, rings.edges, outer.bounds, corner)
-    parity.crossings_add_up(rings.outline(), outer.bounds.top_left(), corner)
+    winding.far_edges_add_nothing(rings.vertices, rings.edges, outer.bounds, corner)
+    winding.crossings_add_up(rings.outline(), outer.bounds.top_left(), corner)
   }
 }
 
@@ -112,7 +112,7 @@ pub proof fn reaches_the_outer(source: Source, outer: Window, inner: Window) {
         geometry.meets_the_outer(outer.bounds, inner.bounds, edge)
       }
 
-      parity.is_all_on_one_side(rings.outline(), outer.bounds, inner.bounds.top_left())
+      winding.is_all_on_one_side(rings.outline(), outer.bounds, inner.bounds.top_left())
     }
   }
 }

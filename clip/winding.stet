@@ -5,7 +5,7 @@
 // A corner is often exactly on an edge. So what's tested is its probe: a place that's infinitely
 // little below the corner, and infinitely less than that to its right. No edge ever passes through
 // a probe, and a window's probe is inside the window.
-part proofs/parity
+part proofs/winding
 
 import ./geometry { Bounds, Point, Segment, segment_at, segments_at }
 

@@ -1,5 +1,5 @@
 // Why counting crossings between two probes keeps track of the winding number.
-part of parity
+part of winding
 
 // This is 0 unless a vertex is in the strip between the two probes' rays, left of the way between
 // them. There it's 1 if that way goes down, and -1 if it goes up.
