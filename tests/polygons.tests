@@ -78,6 +78,19 @@ test "a sliver that rounding flattens keeps its real edge" {
   expect sketch(1, 0, [[at(2, 11), at(32, 9), at(32, 20)]]) == "7,10 - 10,10 ~"
 }
 
+// The claims would let these tiles be empty, since they aren't full and have no real edge.
+test "a tile keeps a polygon that covers all but a corner which rounds away" {
+  expect sketch(1, 1, [[at(0, 0), at(40, 1), at(1, 38)]]) == "10,10 ~ 0,10 ~ 0,0 ~ 10,0 ~"
+  expect sketch(2, 2, [[at(39, 2), at(40, 40), at(0, 39)]]) == "0,0 ~ 10,0 ~ 10,10 ~ 0,10 ~"
+}
+
+test "a spike along a border is in neither tile, unless there's a margin" {
+  flag = [at(2, 2), at(10, 2), at(10, 18), at(10, 8), at(2, 8)]
+  expect sketch(each(0, 1), 1, [flag]) == "nothing"
+  expect sketch(0, 1, [flag], 1) == "10,-1 - 10,8 -"
+  expect sketch(1, 1, [flag], 1) == "0,-1 - 0,8 -"
+}
+
 test "a ring with fewer than two different points shows nothing" {
   expect sketch(0, 0, [[], [at(3, 3)], [at(4, 4), at(4, 4)]]) == "nothing"
   expect sketch(0, 0, []) == "nothing"
