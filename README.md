@@ -65,6 +65,8 @@ A tile has its `id`, its `square`, its `margin` and its `features`, in their ori
 - **`:line(parts)`.** A line that leaves and returns has several parts. `is_start_artificial` and `is_end_artificial` mark the ends that were cut.
 - **`:polygon(polygon)`.** Fill `polygon.rings` by the even-odd rule, and stroke `polygon.outline()`. A vertex's `is_edge_artificial` flags the edge from it to the next. `fills_tile` says that the tile and its margin lie wholly inside the polygon. If each hole goes the opposite way round from the ring that it's in, the tile's rings keep those directions, and the nonzero rule works too. Separate parts may go different ways.
 
+With no margin, a polygon's edge that lies along a border is only in a tile that has the polygon's inside next to it. So a spike of no width on a border is in no tile, and nor is an edge there that a hole shares with its outer ring. Any margin keeps them.
+
 Each cut is worked out from the original edge and rounded once, so errors don't grow with depth.
 
 **With a margin, slanted edges gain vertices,** so that neighbors meet exactly where they would with no margin. A line, or a polygon's real edge, has a vertex wherever it crosses a side of the tile's square, or that side's continuation through the margin, even if the shape isn't cut at all. In a tile of side 10 with a margin of 5, the line (7,2) (13,5) comes back as (7,2) (10,4) (13,5).
@@ -77,13 +79,13 @@ Each cut is worked out from the original edge and rounded once, so errors don't 
 - **It's in the right place.** It has the square and margin that its id says, and its features are in their original order, with their own labels.
 - **Points.** It has just the points in its square and margin, in its own coordinates. With no margin, each point is in exactly one tile of each level.
 - **Lines.** A line's parts have just the strokes of its edges in the tile, in order, with a margin's extra vertices. An end is real just where it's the line's own.
-- **Flags.** Each of a polygon's edges that passes through the tile or its margin is in the rings, with those vertices too, and isn't flagged. Every other edge of a ring runs along the margin's outer border. If it's flagged, it shares no length with any of the polygon's edges, and otherwise it's part of one. `outline()` has every real edge and no flagged one.
+- **Flags.** Each of a polygon's edges that passes through the tile or its margin is in the rings, with those vertices too, and isn't flagged. A stretch that rounds to no length is left out. Every other edge of a ring runs along the margin's outer border. If it's flagged, it shares no length with any of the polygon's edges, and otherwise it's part of one. `outline()` has every real edge and no flagged one.
 - **Full tiles.** `fills_tile` is true exactly when no edge passes through the tile or its margin, and they're inside the polygon by the even-odd rule.
 - **Nothing bends.** Each end of a stroke is a place on the original edge, rounded to the nearest unit, however deep the level.
 - **Neighbors agree.** Where an edge crosses a common border, its strokes in both tiles are worked out from the same vertex: the true crossing, rounded, whatever the margin. With a margin, a level or upright edge needs none.
 
 It's also proved that:
-- **No tile is lost.** `tiles` has no tile twice. It and `tile` only leave a feature out of a tile if it has no point or stroke there, and doesn't fill it.
+- **No point, stroke or full tile is lost.** `tiles` and `tile` only leave a feature out of a tile if it has no point or stroke there, and doesn't fill it. `tiles` has no tile twice.
 - **Nothing overflows,** and no index is out of range, whatever you pass to the calls above.
 - **Valid input is accepted.** With the default world, that's only proved for a margin that would suit the largest world too.
 
@@ -92,7 +94,7 @@ The claims are on the calls in tileclip.stet, in the terms of promises.stet, and
 **Checked at run time:** the options and coordinates, when a pyramid is made, and on every cut, that each ring ends where it began. The proof about flags relies on that check. It would panic, and that it never does is only tested.
 
 **Only tested:**
-- The area that a polygon's rings enclose, and their direction. The proofs say that each edge along a border has the right flag, but not that the right stretches of the border are used, and so not that a polygon's own edge along one is kept.
+- The area that a polygon's rings enclose, even in a full tile, and their direction. The proofs say that each edge along a border has the right flag, but not that the right stretches of the border are used. So they don't say that a polygon's own edge along one is kept, or that a polygon is kept in a tile that it covers but for a corner which rounds away.
 - That a line is split no more often than it has to be, that no vertex is repeated, and where a dot is drawn.
 - The order of the tiles, and that `walk` gives all those that `tiles` does, less what its visitor skips.
 - Which `Problem` bad input gets.
