@@ -48,7 +48,6 @@ internal proof fn neighbors_agree(plan: Layout, id: TileId, edge: geometry.Segme
   if window.has_margin() {
     prove if is_on_upright { edge.across_x(point.x).is_within(bounds.top, bounds.bottom) }
     prove if is_on_level { edge.across_y(point.y).is_within(bounds.left, bounds.right) }
-    prove bounds.seams(square, edge).has(point)
   } else {
     geometry.rounds_one_way(edge.across_x(point.x))
     geometry.rounds_one_way(edge.across_y(point.y))

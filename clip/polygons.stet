@@ -374,7 +374,6 @@ fn link(strands: [Strand], border: Rim, bounds: ProofOnly<Bounds>) -> List<List<
     rings.push(ring)
   }
 
-  proof counts_the_used(strands, is_used)
   rings
 }
 
@@ -414,14 +413,7 @@ fn tidy_all(edit rings: List<List<Vertex>>, window: Window) {
   claim if (old rings).first() is some(first) and has_length(first) { rings.size > 0 }
 
   origin = window.square.top_left()
-  for at in 0..rings.size {
-    invariant if (old rings).first() is some(first) and has_length(first) { rings[0].size > 0 }
-    invariant every edge: Edge {
-      edge.count_in_rings(rings[..at], origin) == edge.count_in_rings((old rings)[..at], zero())
-    }
-
-    tidy(edit rings[at], origin)
-  }
+  for at in 0..rings.size { tidy(edit rings[at], origin) }
 
   rings.retain(ring => not ring.is_empty())
 }

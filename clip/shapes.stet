@@ -163,7 +163,6 @@ fn flatten(rings: [List<Point>]) -> (List<Point>, List<Int>) {
       edges.push(vertices.size + index)
     }
 
-    prove path == loop_of(ring)
     proof appending_adds_edges(vertices, earlier, path)
     vertices.append(path)
   }

@@ -315,7 +315,6 @@ proof fn rounds_in_order(start: Int, end: Int, a: Along, b: Along) {
   claim if start <= end { m <= n } else { n <= m }
 
   if start <= end {
-    mul_monotonic(a.part * b.whole, b.part * a.whole, end - start)
     rounding_rises(m, a.mix(start, end), a.whole, n, b.mix(start, end), b.whole)
   } else {
     mul_monotonic(a.part * b.whole, b.part * a.whole, start - end)

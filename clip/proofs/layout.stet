@@ -99,7 +99,6 @@ pub proof fn one_tile_owns_each_point(layout: Layout, zoom: Int, point: Point) {
 
   (x, y) = (point.x - layout.world.left, point.y - layout.world.top)
   owner = TileId { zoom, x: layout.position_of(zoom, x), y: layout.position_of(zoom, y) }
-  prove layout.has(owner)
   prove every id: TileId {
     if layout.has(id) and id.zoom == zoom { layout.window_at(id).owns(point) == (id == owner) }
   } by {

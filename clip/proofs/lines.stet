@@ -20,7 +20,6 @@ proof fn repeated_ends_draw_nothing(window: Window, edge: Segment) {
   strokes.stays_on_the_edge(window, edge)
   geometry.ends_are_in_order(window.bounds, edge)
   drops_ends(window, seams, part)
-  unfold strokes_of(window, edge)
 }
 
 proof fn drops_ends(window: Window, seams: [Point], part: Segment) {

@@ -64,21 +64,6 @@ spec fn count_in_used(edge: Edge, strands: [Strand], is_used: [Bool]) -> Int {
     + if is_used.get(strands.size - 1) == true { edge.count_along(last.points) } else { 0 }
 }
 
-proof fn counts_the_used(strands: [Strand], is_used: [Bool]) {
-  require strands.size <= is_used.size
-  claim if every used in is_used { used } {
-    every edge: Edge {
-      count_in_used(edge, strands, is_used) == count_in(edge, strands)
-    }
-  }
-
-  claim if every used in is_used { not used } {
-    every edge: Edge { count_in_used(edge, strands, is_used) == 0 }
-  }
-
-  if strands.size > 0 { counts_the_used(strands[..strands.size - 1], is_used) }
-}
-
 proof fn using_adds_a_strand(strands: [Strand], is_used: [Bool], at: Int) {
   require strands.size <= is_used.size, 0 <= at < is_used.size, not is_used[at]
   claim every edge: Edge {
