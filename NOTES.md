@@ -1,16 +1,17 @@
 # Notes
 
 ## Open questions
-- **Should a polygon's edge along a border be kept when the inside is on neither side of it?** That's a spike of no width, or an edge that a hole shares with its outer ring. Today, with no margin, it's in no tile, which is an exception to rule 4. In a world of side 20, the spike of (2,2) (10,2) (10,18) (10,8) (2,8) is drawn at level 0 and gone at level 1, and the ring (0,0) (10,0) has no tiles at all. No area is lost. It could be kept as a ring of no area, in the tile that would have a line there.
-- **Should a tile be full when the only edges through it have the inside on both sides,** as where two rings share one? Today it isn't, which is an exception to rule 5. It's still filled rightly, and keeps those edges for its outline. If it were called full, callers couldn't take a full tile to have no edge through it.
+- **Does a ring share a run with itself?** The ticket speaks of rings that share one. Today a ring's own edges are held together only if it went over them twice before scaling, as at a keyhole, or where cutting joined a hole to its outer ring. Those that only rounding puts on each other are thinned separately. A detailed coast goes back over its own steps nearly everywhere, so holding those too would keep most of its vertices.
 
 ## Rules that must always hold
 1. With no margin, every point is in exactly one tile per level.
-2. With any margin, neighboring tiles agree exactly on where a line or a polygon's outline crosses their common border. That place is the one where they'd meet with no margin.
-3. An edge that clipping made is always flagged, and a real edge never is.
-4. A tile shows just what the drawing has in its square and margin, under the original labels: nothing is lost, and nothing is made up.
-5. A tile is said to lie wholly inside a polygon exactly when it does.
-6. Cutting doesn't bend a shape: a cut is within half a unit of the original edge, however deep the level.
+2. With any margin, extent and tolerance, neighboring tiles agree exactly on where a line or a polygon's outline crosses their common border. That place is the one where they'd meet with no margin.
+3. An edge that clipping made is always flagged, and a real edge never is, with any margin, extent and tolerance.
+4. A tile shows just what the drawing has in its square and margin, under the original labels: nothing is lost, and nothing is made up. With no margin, a polygon's edge along a border with the inside on neither side is in no tile. With an extent, nothing more is left out unless it comes to a single place there.
+5. A tile is said to be full exactly when it lies wholly inside the polygon and none of the polygon's edges passes through it, not even one that two rings share. Extent and tolerance don't change that.
+6. Cutting doesn't bend a shape: a cut is within half a unit of the original edge, however deep the level. Scaling then moves it to the nearest step.
+7. Thinning never strays beyond the tolerance, and never parts rings that shared a boundary. It moves and adds no vertex, and removes no part or ring.
+8. A tile is the same whether it's listed, walked or cut alone.
 
 ## Other rules
 - A crossing that's halfway between two units is rounded toward the greater.
@@ -18,9 +19,13 @@
 - A margin includes all four of its borders.
 - A part of a line or an edge that rounds to no length is left out. So a line that barely clips a corner goes straight from one tile to the diagonal one.
 - A polygon's own edge along a border is real, and is in the tile on the polygon's side of it. That tile can still be full.
-- A tile that any of a polygon's edges passes through isn't full, even if the polygon is on both sides of that edge, as where two rings share it.
 - A sliver of a polygon that rounding flattens is kept, as a ring of no area and perhaps only two vertices, so that its real edge is still drawn.
 - A ring keeps the order of its vertices even where a rounded crossing moves one edge past another. So the signed area of a sliver under a unit wide may change sign, with a margin or without.
 - Repeated points are dropped. A line with only one place is kept as a dot: that point, twice. A line with no points, and a ring with fewer than two places, show nothing.
-- A ring that was cut may start at any of its vertices, and a tile's rings aren't grouped into outer rings and holes.
-- A walk never goes down through empty tiles that a shape only borders, so skipping the tiles that it does get is enough to keep a deep walk short.
+- A ring that was cut, scaled or thinned may start at any of its vertices, and a tile's rings aren't grouped into outer rings and holes.
+- A walk never goes down through empty tiles that a shape only borders, so skipping the tiles that it does get is enough to keep a deep walk short. With an extent it does go down, unseen, through those whose shapes are too small to show.
+- The limit of 1,000,000 steps is on the margin that a tile has, so a `:fraction` is rounded up to whole units first.
+- A tolerance below 0 is a bad tolerance, whether or not there's an extent.
+- Thinning leaves no edge of no length. A ring or a closed line that's smaller than the tolerance may come to just two places.
+- Rings that run along each other in a straight line, with different vertices, share that boundary too, and thinning doesn't move it.
+- Lines are thinned each by itself, even where they follow a ring or another line.
