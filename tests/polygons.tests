@@ -91,6 +91,23 @@ test "a spike along a border is in neither tile, unless there's a margin" {
   expect sketch(1, 1, [flag], 1) == "0,-1 - 0,8 -"
 }
 
+test "an edge along a border with the inside on neither side is in no tile" {
+  // The hole shares the right side of its outer ring, from y = 2 to y = 8.
+  notched = [box(2, 1, 10, 9), box(6, 2, 10, 8)]
+  expect polygon_in(0, 0, notched) is some(polygon)
+    and polygon.outline().all(path => model.edges_along(path).all(edge => {
+      edge.from.x < 10 or edge.to.x < 10 or (edge.from.y - edge.to.y).abs() == 1
+    }))
+
+  expect sketch(1, 0, notched) == "nothing"
+  expect sketch(each(0, 1), 0, [[at(10, 2), at(10, 8)]]) == "nothing"
+}
+
+test "a tile that a shared edge passes through isn't full" {
+  expect sketch(1, 1, [box(5, 5, 15, 35), box(15, 5, 35, 35)])
+    == "5,0 - 5,10 ~ 0,10 ~ 0,0 ~ | 5,10 - 5,0 ~ 10,0 ~ 10,10 ~"
+}
+
 test "a ring with fewer than two different points shows nothing" {
   expect sketch(0, 0, [[], [at(3, 3)], [at(4, 4), at(4, 4)]]) == "nothing"
   expect sketch(0, 0, []) == "nothing"
