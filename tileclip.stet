@@ -75,7 +75,7 @@ pub fn Pyramid.new(features: [Feature<Label>], options: Options) -> Pyramid<Labe
     if layout.are_usable(options) and layout.has_room_for(options, room) and is_in_room { succeeds }
   }
 
-  checked = Layout.new(options, features.map(feature => shapes.extent_of(feature.shape)))
+  checked = Layout.new(options, features.map(feature => shapes.bounds_of(feature.shape)))
   cell = Cell.root(checked.world)
   var root = Node { cell, window: checked.window_of(cell), shares: [] }, sources = List<Source>()
 

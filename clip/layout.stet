@@ -137,10 +137,10 @@ pub spec fn Layout.has_cell(self, cell: Cell) -> Bool {
   @has(cell.id) and cell == @cell_at(cell.id)
 }
 
-// `extents` has the bounds of each feature, or none for one that has no points.
-pub fn Layout.new(options: Options, extents: [Bounds?]) -> Layout fails Problem {
-  proved require every extent in extents {
-    if extent is some(inner) { inner.has(inner.top_left()) }
+// `boxes` has the bounds of each feature, or none for one that has no points.
+pub fn Layout.new(options: Options, boxes: [Bounds?]) -> Layout fails Problem {
+  proved require every box in boxes {
+    if box is some(inner) { inner.has(inner.top_left()) }
   }
 
   claim never panics
@@ -151,8 +151,8 @@ pub fn Layout.new(options: Options, extents: [Bounds?]) -> Layout fails Problem 
   }
 
   claim if succeeds {
-    every extent in extents {
-      if extent is some(inner) {
+    every box in boxes {
+      if box is some(inner) {
         result.world.bounds().contains(inner) and geometry.limits().contains(inner)
       }
     }
@@ -161,8 +161,8 @@ pub fn Layout.new(options: Options, extents: [Bounds?]) -> Layout fails Problem 
   claim every room: Bounds {
     if are_usable(options)
         and has_room_for(options, room)
-        and (every extent in extents {
-          if extent is some(inner) { room.contains(inner) }
+        and (every box in boxes {
+          if box is some(inner) { room.contains(inner) }
         }) {
       succeeds
     }
@@ -170,12 +170,12 @@ pub fn Layout.new(options: Options, extents: [Bounds?]) -> Layout fails Problem 
 
   Options { min_zoom, max_zoom, margin, .. } = options
   if not (0 <= min_zoom <= max_zoom <= deepest_zoom) { fail :bad_zoom_range }
-  if first_outside(allowed, extents) is some(index) { fail :too_far(index) }
+  if first_outside(allowed, boxes) is some(index) { fail :too_far(index) }
 
-  world = options.world else fitted_world(extents, max_zoom)
+  world = options.world else fitted_world(boxes, max_zoom)
   if not (allowed.has(world.top_left()) and 1 <= world.side <= max_side) { fail :bad_world }
   if world.side % (1 << max_zoom) != 0 { fail :uneven_world }
-  if first_outside(world.bounds(), extents) is some(index) { fail :outside_world(index) }
+  if first_outside(world.bounds(), boxes) is some(index) { fail :outside_world(index) }
   prove if margin.is_valid() {
     0 <= margin.exact_width(world.side) <= margin.exact_width(1 << 61)
   } by {
@@ -205,18 +205,18 @@ pub fn Layout.window_of(self, cell: Cell) -> Window {
   cell.window(@margin_of(cell))
 }
 
-fn first_outside(bounds: Bounds, extents: [Bounds?]) -> Int? {
-  claim (result is none) == every extent in extents {
-    if extent is some(inner) { bounds.contains(inner) }
+fn first_outside(bounds: Bounds, boxes: [Bounds?]) -> Int? {
+  claim (result is none) == every box in boxes {
+    if box is some(inner) { bounds.contains(inner) }
   }
 
-  extents.find_where(extent => extent is some(inner) and bounds.joined(inner) != bounds)
+  boxes.find_where(box => box is some(inner) and bounds.joined(inner) != bounds)
 }
 
-fn fitted_world(extents: [Bounds?], max_zoom: Int) -> Square {
+fn fitted_world(boxes: [Bounds?], max_zoom: Int) -> Square {
   proved require 0 <= max_zoom <= 61
-  proved require every extent in extents {
-    if extent is some(inner) {
+  proved require every box in boxes {
+    if box is some(inner) {
       inner.has(inner.top_left()) and geometry.limits().contains(inner)
     }
   }
@@ -225,14 +225,14 @@ fn fitted_world(extents: [Bounds?], max_zoom: Int) -> Square {
   claim result.top_left().is_in_range()
     and 1 <= result.side <= 1 << 61
     and result.side % (1 << max_zoom) == 0
-  claim every extent in extents {
-    if extent is some(inner) {
+  claim every box in boxes {
+    if box is some(inner) {
       result.holds(inner.top_left()) and result.holds(Point { x: inner.right, y: inner.bottom })
     }
   }
 
   var side = 1 << max_zoom
-  all = Bounds.join_all(extents.filter_map(extent => extent)) else return Square { side }
+  all = Bounds.join_all(boxes.filter_map(box => box)) else return Square { side }
   prove geometry.limits().contains(all) and all.has(all.top_left())
   needed = max(all.right - all.left, all.bottom - all.top)
   spec var zoom = max_zoom

@@ -20,17 +20,15 @@ pub spec fn Shape.is_within(self, bounds: Bounds) -> Bool {
   }
 }
 
-pub fn extent_of(shape: Shape) -> Bounds? {
+pub fn bounds_of(shape: Shape) -> Bounds? {
   claim every bounds: Bounds {
-    if result is some(extent) and shape.is_within(bounds) { bounds.contains(extent) }
+    if result is some(box) and shape.is_within(bounds) { bounds.contains(box) }
   }
 
   claim never panics
-  claim if result is some(extent) { extent.has(extent.top_left()) }
+  claim if result is some(box) { box.has(box.top_left()) }
   claim every bounds: Bounds {
-    if result is none or (result is some(extent) and bounds.contains(extent)) {
-      shape.is_within(bounds)
-    }
+    if result is none or (result is some(box) and bounds.contains(box)) { shape.is_within(bounds) }
   }
 
   match shape {
