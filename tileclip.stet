@@ -11,6 +11,7 @@ import ./clip/layout { Layout }
 import ./clip/lines
 import ./clip/polygons
 import ./clip/rim
+import ./clip/scaling { Scale }
 import ./clip/shapes { Share, Source }
 import ./clip/strokes
 import ./clip/tallies
@@ -43,8 +44,9 @@ pub data Feature<Label: Owned + Copy> { label: Label, shape: Shape }
 // `index` is the feature's position in the list that the pyramid was made from.
 pub data TileFeature<Label: Owned + Copy> { index: Int, label: Label, piece: Piece }
 
-// The features are in their original order. Their coordinates are in the drawing's units, from the
-// top left corner of `square`, and so run from `-margin` to `square.side + margin`.
+// The features are in their original order. Their coordinates are from the top left corner of
+// `square`. They're in the drawing's units, and so run from `-margin` to `square.side + margin`,
+// unless there's an extent. Then they're in steps, though `square` and `margin` are still in units.
 pub data Tile<Label: Owned + Copy> {
   id: TileId,
   square: Square,
@@ -301,6 +303,15 @@ fn Pyramid.cut(self, node: Node) -> Tile<Label>? {
     features.push(TileFeature { index: share.feature, label: @labels[share.feature], piece })
   }
 
+  if @layout.scale_of(node.cell) is some(scale) { features = scaled(features, scale) }
   if features.is_empty() { return none }
   Tile { id, square, margin: @layout.margin_of(node.cell), features }
+}
+
+// Leaves out the features that are too small to see.
+fn scaled<Label: Owned + Copy>(
+  features: [TileFeature<Label>],
+  scale: Scale,
+) -> List<TileFeature<Label>> {
+  features.filter_map(feature => TileFeature { ..feature, piece: try scale.piece(feature.piece) })
 }

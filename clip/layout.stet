@@ -5,6 +5,7 @@ import ./geometry { Bounds, Point }
 import ./grid {
   Cell, Margin, Square, TileId, Window, count_at, deepest_zoom, max_coordinate, max_side,
 }
+import ./scaling { Scale, max_extent }
 
 pub data Options {
   min_zoom: Int = 0,
@@ -14,6 +15,10 @@ pub data Options {
   // The square of tile 0/0/0. Its side has to be a multiple of 2^max_zoom. By default it starts at
   // the least x and y of the shapes, and its side is the least power of two that will do.
   world: Square? = none,
+
+  // How many steps there are along a tile's side, from 1 to 65,536. By default a tile's coordinates
+  // are in the drawing's units.
+  extent: Int? = none,
 }
 
 // Whether the options can be used with any drawing that they have room for. The default world
@@ -46,6 +51,8 @@ pub type Problem =
   | uneven_world
   | too_far(Int)
   | outside_world(Int)
+  | bad_extent
+  | too_many_margin_steps
 
 Problem is Shown {
   fn text(self) -> Text {
@@ -56,6 +63,8 @@ Problem is Shown {
       :uneven_world => "the world's side must be a multiple of 2^max_zoom"
       :too_far(index) => "feature {index} has a coordinate that's more than 2^60 from zero"
       :outside_world(index) => "feature {index} isn't inside the world's square"
+      :bad_extent => "the extent must be from 1 to 65,536"
+      :too_many_margin_steps => "the margin must come to at most 1,000,000 steps at every level"
     }
   }
 }
@@ -68,6 +77,7 @@ pub type Layout {
   pub readonly max_zoom: Int,
   pub readonly world: Square,
   pub readonly margin: Margin,
+  pub readonly extent: Int?,
 }
   claim 0 <= @min_zoom <= @max_zoom <= 61
   claim @world.top_left().is_in_range() and 1 <= @world.side <= 1 << 61
@@ -185,7 +195,17 @@ pub fn Layout.new(options: Options, boxes: [Bounds?]) -> Layout fails Problem {
   if margin.width(world.side) is none { fail :bad_margin }
 
   proof count_is_a_shift(max_zoom)
-  Layout { min_zoom, max_zoom, world, margin }
+  check_detail(options, world.side / (1 << max_zoom))
+  Layout { min_zoom, max_zoom, world, margin, extent: options.extent }
+}
+
+// `side` is that of the smallest tiles, where the margin comes to the most steps.
+fn check_detail(options: Options, side: Int) fails Problem {
+  extent = options.extent else return
+  if not (1 <= extent <= max_extent) { fail :bad_extent }
+
+  margin = options.margin.width(side) else panic("no margin is wider than the world's")
+  if not Scale { extent, side, margin }.has_narrow_margin() { fail :too_many_margin_steps }
 }
 
 pub fn Layout.margin_of(self, cell: Cell) -> Int {
@@ -203,6 +223,11 @@ pub fn Layout.window_of(self, cell: Cell) -> Window {
   claim result == @window_at(cell.id)
 
   cell.window(@margin_of(cell))
+}
+
+// Returns none if there's no extent.
+pub fn Layout.scale_of(self, cell: Cell) -> Scale? {
+  Scale { extent: try @extent, side: cell.square.side, margin: @margin_of(cell) }
 }
 
 fn first_outside(bounds: Bounds, boxes: [Bounds?]) -> Int? {

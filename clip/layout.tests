@@ -39,3 +39,24 @@ test "any options are either refused or hold every shape" (options: Options, poi
   world = world_of(options, points) catch _ { return }
   expect points.all(point => world.bounds().has(point))
 }
+
+test "an extent is from 1 to 65,536" {
+  expect world_of(Options { max_zoom: 0, extent: each(-1, 0, 65_537) }, []) fails :bad_extent
+  expect world_of(Options { max_zoom: 0, extent: each(1, 65_536) }, []) succeeds
+}
+
+test "a margin is at most a million steps at the deepest level, before it's rounded to them" {
+  options = Options { max_zoom: 4, world: Square { side: 16 }, extent: 1000 }
+  expect world_of(Options { ..options, margin: :units(1000) }, []) succeeds
+  expect world_of(Options { ..options, margin: :units(1001) }, []) fails :too_many_margin_steps
+  expect world_of(Options { ..options, margin: :units(1001), max_zoom: 3 }, []) succeeds
+  expect world_of(Options { ..options, margin: :units(1001), extent: none }, []) succeeds
+
+  // These are a tenth of a step over, and a fraction that's only over once it's in whole units.
+  tight = each(
+    Options { max_zoom: 0, world: Square { side: 10 }, extent: 1, margin: :units(10_000_001) },
+    Options { max_zoom: 0, world: Square { side: 1 }, extent: 65_536, margin: :fraction(151, 10) },
+  )
+
+  expect world_of(tight, []) fails :too_many_margin_steps
+}

@@ -17,6 +17,7 @@ pub data Scene {
   zero: Spot = (3, 5),
   deepest: Int = max_zoom,
   focus: Point? = none,
+  extent: Int? = none,
 }
 
 pub const max_zoom = 3
@@ -34,7 +35,8 @@ pub fn Scene.points(self, spots: [Spot]) -> List<Point> { spots.map(spot => @poi
 
 pub fn Scene.pyramid(self, shapes: [Shape]) -> Pyramid<Int> {
   features = List.filled_by(shapes.size, i => Feature { label: 100 + i, shape: shapes[i] })
-  Pyramid.new(features, Options { max_zoom: @deepest, margin: @margin, world: @world() })
+  options = Options { max_zoom: @deepest, margin: @margin, world: @world(), extent: @extent }
+  Pyramid.new(features, options)
 }
 
 // Worlds that are as large as any can be, with the side of their smallest tiles.
@@ -167,4 +169,39 @@ pub table Border | margin: Margin {
   thin           | :units(1)
   wide           | :units(3)
   scaled         | :fraction(1, 2)
+}
+
+// A ~ marks a line's artificial end, or follows a ring's vertex whose edge is artificial.
+pub fn sketch(piece: Piece) -> List<Text> {
+  match piece {
+    :point(point) => [text_of(point)]
+    :line(parts) => parts.map(part => {
+      points = part.points.map(point => text_of(point)).join(" ")
+      "{mark(part.is_start_artificial)}{points}{mark(part.is_end_artificial)}"
+    })
+    :polygon(polygon) => polygon.rings.map(ring => {
+      ring.map(vertex => "{text_of(vertex.point)}{mark(vertex.is_edge_artificial)}").join(" ")
+    })
+  }
+}
+
+fn text_of(point: Point) -> Text { "({point.x},{point.y})" }
+
+fn mark(is_artificial: Bool) -> Str {
+  if is_artificial { "~" } else { "" }
+}
+
+// A line of text for each feature of each tile.
+pub fn sketch_tiles(shapes: [Shape], options: Options) -> List<Text> {
+  tiles = Pyramid.new(shapes.map(shape => Feature { label: 0, shape }), options).tiles()
+  tiles.flat_map(tile => {
+    tile.features.map(feature => "{tile.id}: {sketch(feature.piece).join(" | ")}")
+  })
+}
+
+pub fn path(places: [(Int, Int)]) -> List<Point> { places.map(((x, y)) => at(x, y)) }
+
+// The options for just one level of a world whose corner is the origin.
+pub fn level(zoom: Int, side: Int, extent: Int) -> Options {
+  Options { min_zoom: zoom, max_zoom: zoom, world: Square { side }, extent }
 }

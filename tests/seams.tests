@@ -1,35 +1,15 @@
 // Checks the vertices that a tile with a margin has where edges cross the sides of its square.
 import random
-import tileclip { Feature, Margin, Options, Piece, Point, Pyramid, Shape, Square, Tile, TileId }
+import tileclip { Feature, Margin, Options, Point, Pyramid, Shape, Square, Tile, TileId }
 import ../clip/geometry { Bounds, Segment }
-import ./drawings { Border, Scene, Spots, all_ids, piece_in }
+import ./drawings { Border, Scene, Spots, all_ids, piece_in, sketch }
 import ./model { at }
 
-// What each tile of level 1 shows of a shape. A ~ marks a line's artificial end, or follows a
-// ring's vertex whose edge is artificial.
+// What each tile of level 1 shows of a shape.
 fn sketches(shape: Shape, margin: Margin, side: Int = 20) -> List<Text> {
   options = Options { min_zoom: 1, max_zoom: 1, margin, world: Square { side } }
   tiles = Pyramid.new([Feature { label: 0, shape }], options).tiles()
   tiles.map(tile => "{tile.id}: {sketch(tile.features[0].piece).join(" | ")}")
-}
-
-fn sketch(piece: Piece) -> List<Text> {
-  match piece {
-    :point(point) => [text_of(point)]
-    :line(parts) => parts.map(part => {
-      points = part.points.map(point => text_of(point)).join(" ")
-      "{mark(part.is_start_artificial)}{points}{mark(part.is_end_artificial)}"
-    })
-    :polygon(polygon) => polygon.rings.map(ring => {
-      ring.map(vertex => "{text_of(vertex.point)}{mark(vertex.is_edge_artificial)}").join(" ")
-    })
-  }
-}
-
-fn text_of(point: Point) -> Text { "({point.x},{point.y})" }
-
-fn mark(is_artificial: Bool) -> Str {
-  if is_artificial { "~" } else { "" }
 }
 
 test "neighbors with a margin agree on where a road crosses their border" {
