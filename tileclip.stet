@@ -15,6 +15,7 @@ import ./clip/scaling { Scale }
 import ./clip/shapes { Share, Source }
 import ./clip/strokes
 import ./clip/tallies
+import ./clip/thinning { Thinning }
 
 pub type Quarter = grid.Quarter
 
@@ -303,15 +304,29 @@ fn Pyramid.cut(self, node: Node) -> Tile<Label>? {
     features.push(TileFeature { index: share.feature, label: @labels[share.feature], piece })
   }
 
-  if @layout.scale_of(node.cell) is some(scale) { features = scaled(features, scale) }
+  if @layout.scale_of(node.cell) is some(scale) {
+    features = reduced(features, scale, @layout.tolerance)
+  }
+
   if features.is_empty() { return none }
   Tile { id, square, margin: @layout.margin_of(node.cell), features }
 }
 
-// Leaves out the features that are too small to see.
-fn scaled<Label: Owned + Copy>(
+// Scales and thins a tile's features, and leaves out those that are too small to see.
+fn reduced<Label: Owned + Copy>(
   features: [TileFeature<Label>],
   scale: Scale,
+  tolerance: Int,
 ) -> List<TileFeature<Label>> {
-  features.filter_map(feature => TileFeature { ..feature, piece: try scale.piece(feature.piece) })
+  rules = Thinning { extent: scale.extent, tolerance }
+  var kept = List<TileFeature<Label>>()
+  for feature in features {
+    scaled = scale.piece(feature.piece) else continue
+    kept.push(TileFeature {
+      ..feature,
+      piece: if tolerance > 0 { rules.piece(scaled) } else { scaled },
+    })
+  }
+
+  kept
 }

@@ -10,6 +10,9 @@ internal fn Point.relative_to(self, origin: Point) -> Point {
   Point { x: @x - origin.x, y: @y - origin.y }
 }
 
+// Orders places by x, and then by y.
+internal fn Point.is_before(self, other: Point) -> Bool { (@x, @y) < (other.x, other.y) }
+
 pub data Segment { from: Point, to: Point }
 
 // Edge i of a path runs from vertex i to vertex i + 1.

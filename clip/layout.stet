@@ -19,6 +19,9 @@ pub data Options {
   // How many steps there are along a tile's side, from 1 to 65,536. By default a tile's coordinates
   // are in the drawing's units.
   extent: Int? = none,
+
+  // How many steps a line or a ring may stray so that vertices can be dropped, up to the extent.
+  tolerance: Int = 0,
 }
 
 // Whether the options can be used with any drawing that they have room for. The default world
@@ -52,6 +55,8 @@ pub type Problem =
   | too_far(Int)
   | outside_world(Int)
   | bad_extent
+  | bad_tolerance
+  | tolerance_without_extent
   | too_many_margin_steps
 
 Problem is Shown {
@@ -64,6 +69,8 @@ Problem is Shown {
       :too_far(index) => "feature {index} has a coordinate that's more than 2^60 from zero"
       :outside_world(index) => "feature {index} isn't inside the world's square"
       :bad_extent => "the extent must be from 1 to 65,536"
+      :bad_tolerance => "the tolerance must be from 0 to the extent"
+      :tolerance_without_extent => "a tolerance is in steps, so it needs an extent"
       :too_many_margin_steps => "the margin must come to at most 1,000,000 steps at every level"
     }
   }
@@ -78,6 +85,7 @@ pub type Layout {
   pub readonly world: Square,
   pub readonly margin: Margin,
   pub readonly extent: Int?,
+  pub readonly tolerance: Int,
 }
   claim 0 <= @min_zoom <= @max_zoom <= 61
   claim @world.top_left().is_in_range() and 1 <= @world.side <= 1 << 61
@@ -196,13 +204,17 @@ pub fn Layout.new(options: Options, boxes: [Bounds?]) -> Layout fails Problem {
 
   proof count_is_a_shift(max_zoom)
   check_detail(options, world.side / (1 << max_zoom))
-  Layout { min_zoom, max_zoom, world, margin, extent: options.extent }
+  Layout { min_zoom, max_zoom, world, margin, extent: options.extent, tolerance: options.tolerance }
 }
 
 // `side` is that of the smallest tiles, where the margin comes to the most steps.
 fn check_detail(options: Options, side: Int) fails Problem {
+  if options.tolerance < 0 { fail :bad_tolerance }
+  if options.tolerance > 0 and options.extent is none { fail :tolerance_without_extent }
+
   extent = options.extent else return
   if not (1 <= extent <= max_extent) { fail :bad_extent }
+  if options.tolerance > extent { fail :bad_tolerance }
 
   margin = options.margin.width(side) else panic("no margin is wider than the world's")
   if not Scale { extent, side, margin }.has_narrow_margin() { fail :too_many_margin_steps }

@@ -60,3 +60,11 @@ test "a margin is at most a million steps at the deepest level, before it's roun
 
   expect world_of(tight, []) fails :too_many_margin_steps
 }
+
+test "a tolerance is from 0 to the extent, and needs one" {
+  options = Options { max_zoom: 0, extent: 10 }
+  expect world_of(Options { ..options, tolerance: each(-1, 11) }, []) fails :bad_tolerance
+  expect world_of(Options { ..options, tolerance: each(0, 10) }, []) succeeds
+  expect world_of(Options { max_zoom: 0, tolerance: 1 }, []) fails :tolerance_without_extent
+  expect world_of(Options { max_zoom: 0, tolerance: -1 }, []) fails :bad_tolerance
+}

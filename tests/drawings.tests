@@ -18,6 +18,7 @@ pub data Scene {
   deepest: Int = max_zoom,
   focus: Point? = none,
   extent: Int? = none,
+  tolerance: Int = 0,
 }
 
 pub const max_zoom = 3
@@ -35,7 +36,14 @@ pub fn Scene.points(self, spots: [Spot]) -> List<Point> { spots.map(spot => @poi
 
 pub fn Scene.pyramid(self, shapes: [Shape]) -> Pyramid<Int> {
   features = List.filled_by(shapes.size, i => Feature { label: 100 + i, shape: shapes[i] })
-  options = Options { max_zoom: @deepest, margin: @margin, world: @world(), extent: @extent }
+  options = Options {
+    max_zoom: @deepest,
+    margin: @margin,
+    world: @world(),
+    extent: @extent,
+    tolerance: @tolerance,
+  }
+
   Pyramid.new(features, options)
 }
 
@@ -202,6 +210,6 @@ pub fn sketch_tiles(shapes: [Shape], options: Options) -> List<Text> {
 pub fn path(places: [(Int, Int)]) -> List<Point> { places.map(((x, y)) => at(x, y)) }
 
 // The options for just one level of a world whose corner is the origin.
-pub fn level(zoom: Int, side: Int, extent: Int) -> Options {
-  Options { min_zoom: zoom, max_zoom: zoom, world: Square { side }, extent }
+pub fn level(zoom: Int, side: Int, extent: Int, tolerance: Int = 0) -> Options {
+  Options { min_zoom: zoom, max_zoom: zoom, world: Square { side }, extent, tolerance }
 }

@@ -1,0 +1,19 @@
+import random
+import ../tests/model { at }
+
+fn thinned(points: [Point], tolerance: Int) -> List<Point> {
+  thin(points, List.filled(points.size, false), tolerance).map(index => points[index])
+}
+
+test "the vertices that stay along straight sides are their corners" {
+  points = List.filled_by(61, i => at(min(i, 10) + max(i - 50, 0), (i - 10).clamp(0, 40)))
+  expect thinned(points, each(1, 2)) == [at(0, 0), at(10, 0), at(10, 40), at(20, 40)]
+}
+
+// A zigzag of even teeth has many ties, and is split lopsidedly until patience runs out.
+test "a path that's at no place twice keeps the same vertices in both directions" (seed: u32) {
+  var rng = random.new(seed)
+  (height, noise, tolerance) = (rng.below(8), 1 + rng.below(3), 1 + rng.below(3))
+  points = List.filled_by(2 + rng.below(200), i => at(i, i % 2 * height + rng.below(noise)))
+  expect thinned(points.reversed(), tolerance) == thinned(points, tolerance).reversed()
+}
