@@ -13,6 +13,7 @@ import ./clip/polygons
 import ./clip/rim
 import ./clip/scaling { Scale }
 import ./clip/shapes { Share, Source }
+import ./clip/sharing
 import ./clip/strokes
 import ./clip/tallies
 import ./clip/thinning { Thinning }
@@ -318,7 +319,13 @@ fn reduced<Label: Owned + Copy>(
   scale: Scale,
   tolerance: Int,
 ) -> List<TileFeature<Label>> {
-  rules = Thinning { extent: scale.extent, tolerance }
+  junctions = if tolerance > 0 {
+    sharing.junctions(rings_of(features), scale)
+  } else {
+    Set<Point>()
+  }
+
+  rules = Thinning { extent: scale.extent, tolerance, junctions }
   var kept = List<TileFeature<Label>>()
   for feature in features {
     scaled = scale.piece(feature.piece) else continue
@@ -329,4 +336,13 @@ fn reduced<Label: Owned + Copy>(
   }
 
   kept
+}
+
+fn rings_of<Label: Owned + Copy>(features: [TileFeature<Label>]) -> List<List<Vertex>> {
+  var rings = List<List<Vertex>>()
+  for feature in features {
+    if feature.piece is :polygon(polygon) { rings.extend(polygon.rings) }
+  }
+
+  rings
 }

@@ -1,6 +1,9 @@
 // Checks the tiles that a tolerance gives.
-import tileclip { Options, Shape }
-import ./drawings { Border, Scene, Spots, level, path, sketch_tiles }
+import math { tau }
+import random
+import tileclip { Feature, Options, Point, Pyramid, Shape }
+import ./drawings { Border, Depth, Scene, Spots, level, path, sketch_tiles }
+import ./model { at }
 import ./thinning_rules { check_thinning }
 
 fn line(places: [(Int, Int)]) -> List<Shape> { [:line(path(places))] }
@@ -37,9 +40,138 @@ test "a closed line keeps two places, and a dot stays a dot" {
   expect sketch_tiles(line([(10, 10)]), options) == ["0/0/0: (10,10) (10,10)"]
 }
 
+fn parcel(places: [(Int, Int)]) -> Shape { :polygon([path(places)]) }
+
+test "parcels keep the place where three meet, and the same vertices on each boundary" {
+  parcels = [
+    parcel([(10, 10), (50, 10), (51, 30), (49, 50), (51, 70), (50, 90), (10, 90)]),
+    parcel([(50, 10), (90, 10), (90, 50), (49, 50), (51, 30)]),
+    parcel([(49, 50), (90, 50), (90, 90), (50, 90), (51, 70)]),
+  ]
+
+  expect sketch_tiles(parcels, level(0, 100, 100, 2)) == [
+    "0/0/0: (50,10) (49,50) (50,90) (10,90) (10,10)",
+    "0/0/0: (50,10) (90,10) (90,50) (49,50)",
+    "0/0/0: (49,50) (90,50) (90,90) (50,90)",
+  ]
+}
+
+test "a ring that's smaller than the tolerance keeps two places" {
+  expect sketch_tiles([parcel([(12, 10), (12, 12), (10, 12), (10, 10)])], level(0, 100, 100, 9))
+    == ["0/0/0: (10,10) (12,12)"]
+}
+
+test "a keyhole stays shut" {
+  // Its slit runs from (50,11) to (50,40), and neither end is needed by just one side of it.
+  keyhole = parcel([
+    (10, 10),
+    (50, 11),
+    (51, 25),
+    (50, 40),
+    (49, 60),
+    (70, 60),
+    (50, 40),
+    (51, 25),
+    (50, 11),
+    (50, 5),
+    (90, 10),
+    (90, 90),
+    (10, 90),
+  ])
+
+  expect sketch_tiles([keyhole], level(0, 100, 100, 2)) == [
+    "0/0/0: (50,11) (50,40) (49,60) (70,60) (50,40) (50,11) (50,5) (90,10) (90,90) (10,90) (10,10)",
+  ]
+}
+
+// How many vertices stay of a circle whose own are moved at random by up to `noise` units.
+fn circle_size(noise: Int) -> Int {
+  var rng = random.new(1)
+  ring = List.filled_by(100_000, i => {
+    angle = tau * F64(i) / 100_000.0
+    (x, y) = (rng.below(2 * noise + 1) - noise, rng.below(2 * noise + 1) - noise)
+    at(x + on_circle(angle.cos()), y + on_circle(angle.sin()))
+  })
+
+  features = [Feature { label: 0, shape: :polygon([ring]) }]
+  tiles = Pyramid.new(features, level(0, 1 << 20, 4096, 2)).tiles()
+  :polygon(polygon) = tiles[0].features[0].piece else panic("it's a polygon")
+  polygon.rings[0].size
+}
+
+fn on_circle(share: F64) -> Int {
+  (1 << 19) + ((500_000.0 * share).round().to_int() else panic("it's in the world"))
+}
+
+test "few vertices stay of a circle, even if rounding takes it back over its own steps" {
+  expect circle_size(each(0, 64)) <= 200
+}
+
 type Small = Int where 1 <= it <= 20
 
-test "thinned lines keep the rules" (spots: Spots, extent: Small, share: Small, border: Border) {
+test "thinned shapes keep the rules" (
+  a: Spots,
+  b: Spots,
+  extent: Small,
+  share: Small,
+  border: Border,
+) {
   scene = Scene { step: 5, margin: border.margin, extent, tolerance: max(extent / share, 1) }
-  check_thinning(scene, [:line(scene.points(spots))])
+  (first, second) = (scene.points(a), scene.points(b))
+  check_thinning(scene, [:line(first), :polygon([first, second]), :polygon([first + second])])
+}
+
+// A random walk, which often crosses and retraces itself.
+fn wander(from: Point, scene: Scene, edit rng: random.Rng) -> List<Point> {
+  (world, reach) = (scene.world(), 1 + rng.below(6))
+  var here = from
+  List.filled_by(rng.below(12), _ => {
+    (x, y) = (here.x + rng.below(2 * reach + 1) - reach, here.y + rng.below(2 * reach + 1) - reach)
+    here =
+      at(x.clamp(world.left, world.left + world.side), y.clamp(world.top, world.top + world.side))
+    here
+  })
+}
+
+test "so do rings that are made of the same few paths, in either direction" (
+  seed: u32,
+  border: Border,
+) {
+  var rng = random.new(seed)
+  extent = 4 + rng.below(90)
+  scene = Scene { step: 10, margin: border.margin, deepest: 1, extent, tolerance: 1 + rng.below(4) }
+  paths = List.filled_by(
+    4,
+    _ => wander(scene.point((2 + rng.below(3), 2 + rng.below(3))), scene, edit rng),
+  )
+  rings = List.filled_by(4, _ => {
+    ring = List
+      .filled_by(1 + rng.below(3), _ => {
+        chosen = paths[rng.below(4)]
+        if rng.below(2) == 0 { chosen } else { chosen.reversed() }
+      })
+      .flat_map(chosen => chosen)
+
+    start = rng.below(ring.size + 1)
+    ring[start..] + ring[..start]
+  })
+
+  check_thinning(scene, [:polygon(copy rings[..2]), :polygon([rings[2]]), :polygon([rings[3]])])
+}
+
+test "so do tiles of the largest worlds, whether walked or cut alone" (
+  seed: u32,
+  depth: Depth,
+  border: Border,
+) {
+  var rng = random.new(seed)
+  extent = [7, 4096, 65_536][rng.below(3)]
+  scene = Scene {
+    ..Scene.deep(depth, border.margin, edit rng),
+    extent,
+    tolerance: 1 + rng.below(extent),
+  }
+
+  points = scene.scatter(6, edit rng)
+  check_thinning(scene, [:polygon([points]), :polygon([points[1..].reversed()]), :line(points)])
 }

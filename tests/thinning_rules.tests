@@ -1,6 +1,6 @@
 // The ticket's rules for thinning, checked by comparing a tile with the one that isn't thinned.
 // This shares no code with the package.
-import tileclip { LinePart, Point, Shape }
+import tileclip { LinePart, Point, Shape, Tile, Vertex }
 import ../clip/geometry { Segment }
 import ./drawings { Scene }
 import ./model
@@ -62,6 +62,112 @@ fn check_part(full: LinePart, thin: LinePart, extent: Int, tolerance: Int) {
   expect thin == full or model.edges_along(thin.points).all(edge => edge.from != edge.to)
 }
 
+fn points_of(ring: [Vertex]) -> List<Point> { ring.map(vertex => vertex.point) }
+
+fn edges_with(ring: [Vertex], is_artificial: Bool) -> List<Segment> {
+  edges = model.edges_of(points_of(ring))
+  List
+    .filled_by(ring.size, i => i)
+    .filter(i => ring[i].is_edge_artificial == is_artificial)
+    .map(i => edges[i])
+}
+
+fn check_ring(full: [Vertex], thin: [Vertex], extent: Int, tolerance: Int) {
+  expect thin.size >= 2 and model.edges_of(points_of(thin)).all(edge => edge.from != edge.to)
+
+  // The thinned ring may start anywhere.
+  expect List.filled_by(full.size, i => i).any(start => {
+    turned = full[start..] + full[..start]
+    lap = points_of(turned + turned[..1])
+    var stays = seam_vertices(lap, extent)
+    for i, vertex in turned {
+      if vertex.is_edge_artificial {
+        stays[i] = true
+        stays[i + 1] = true
+      }
+    }
+
+    edges_with(turned, true) == edges_with(thin, true)
+      and is_thinned(lap, stays, points_of(thin + thin[..1]), tolerance)
+  })
+}
+
+fn rings_in(tile: Tile<Int>) -> List<List<Vertex>> {
+  var rings = List<List<Vertex>>()
+  for feature in tile.features {
+    if feature.piece is :polygon(polygon) { rings.extend(polygon.rings) }
+  }
+
+  rings
+}
+
+// The runs of real edges that two rings both have in the same direction, each as long as it can be.
+// One that goes all the way round has no ends, and isn't among them.
+fn shared_runs(a: [Vertex], b: [Vertex]) -> List<List<Point>> {
+  var runs = List<List<Point>>()
+  for i in 0..a.size {
+    for j in 0..b.size {
+      if not is_same_edge(a, i, b, j) or is_same_edge(a, i - 1, b, j - 1) { continue }
+
+      var run: List<Point> = [a[i].point]
+      while is_same_edge(a, i + run.size - 1, b, j + run.size - 1) {
+        run.push(a[(i + run.size) % a.size].point)
+      }
+
+      runs.push(run)
+    }
+  }
+
+  runs
+}
+
+fn is_same_edge(a: [Vertex], i: Int, b: [Vertex], j: Int) -> Bool {
+  (ours, theirs) = (a[i.floor_mod(a.size)], b[j.floor_mod(b.size)])
+  ours == theirs
+    and not ours.is_edge_artificial
+    and a[(i + 1) % a.size].point == b[(j + 1) % b.size].point
+}
+
+fn is_same_ring(a: [Vertex], b: [Vertex]) -> Bool {
+  List.filled_by(a.size, i => a[i..] + a[..i]).any(turned => turned == b)
+}
+
+fn backward(ring: [Vertex]) -> List<Vertex> {
+  List
+    .filled_by(ring.size, i => Vertex { ..ring[i], point: ring[(i + 1) % ring.size].point })
+    .reversed()
+}
+
+// Whether two thinned rings have a stretch in common that's a thinning of the run.
+fn both_have(run: [Point], a: [Vertex], b: [Vertex], tolerance: Int) -> Bool {
+  for i in 0..a.size {
+    for j in 0..b.size {
+      var common: List<Point> = [a[i].point]
+      while common.size < run.size
+          and is_same_edge(a, i + common.size - 1, b, j + common.size - 1) {
+        common.push(a[(i + common.size) % a.size].point)
+        if is_thinned(run, List.filled(run.size, false), common, tolerance) { return true }
+      }
+    }
+  }
+
+  false
+}
+
+fn check_sharing(full: [List<Vertex>], thin: [List<Vertex>], tolerance: Int) {
+  for j in 0..full.size {
+    for i in 0..j {
+      for (other, thin_other) in [(full[j], thin[j]), (backward(full[j]), backward(thin[j]))] {
+        for run in shared_runs(full[i], other) {
+          expect both_have(run, thin[i], thin_other, tolerance)
+        }
+
+        if is_same_ring(full[i], other) { expect is_same_ring(thin[i], thin_other) }
+      }
+    }
+  }
+}
+
 pub fn check_thinning(scene: Scene, shapes: [Shape]) {
   extent = scene.extent else panic("a tolerance needs an extent")
   (tiles, full_tiles) = (scene.tiles(shapes), Scene { ..scene, tolerance: 0 }.tiles(shapes))
@@ -75,8 +181,14 @@ pub fn check_thinning(scene: Scene, shapes: [Shape]) {
           expect thin.size == full.size
           for j, part in full { check_part(part, thin[j], extent, scene.tolerance) }
         }
+        (:polygon(full), :polygon(thin)) => {
+          expect thin.fills_tile == full.fills_tile and thin.rings.size == full.rings.size
+          for j, ring in full.rings { check_ring(ring, thin.rings[j], extent, scene.tolerance) }
+        }
         else => expect tile.features[i] == feature
       }
     }
+
+    check_sharing(rings_in(full_tiles[at]), rings_in(tile), scene.tolerance)
   }
 }

@@ -1,0 +1,84 @@
+// Finds the places that rings have to keep so that thinning can't part them.
+//
+// These junctions are the ends of the runs that rings share. Between two of them, every ring that
+// has a run's first edge has all of it, and `paths.thin` gives each the same answer.
+import ./geometry { Point, Segment }
+import ./rim { Vertex }
+import ./scaling { Scale }
+
+type Owner = ring(Int) | several
+
+// What an edge has in common with the other edges of its tile.
+type Contact = alone | shared
+
+// `rings` are all of a tile's, in the drawing's units. The junctions are in steps.
+pub fn junctions(rings: [List<Vertex>], scale: Scale) -> Set<Point> {
+  scaled = rings.map(ring => scale.ring(ring))
+  var owners = owners_of(scaled)
+  add_retraced(rings, scale, edit owners)
+
+  // A run only goes on through a place if every ring there that has it passes between the same two
+  // neighbors. A ring that turns straight back doesn't pass.
+  var found = Set<Point>(), neighbors = Map<Point, Segment>()
+  for ring in scaled {
+    contacts = List.filled_by(ring.size, i => contact_of(ring, i, owners))
+    for i, vertex in ring {
+      previous = if i > 0 { i - 1 } else { ring.size - 1 }
+      if contacts[previous] == :alone and contacts[i] == :alone { continue }
+
+      pair = undirected(ring[previous].point, end_of_edge(ring, i))
+      is_passed = contacts[previous] == contacts[i]
+        and pair.from != pair.to
+        and neighbors.get_or_insert(vertex.point, pair) == pair
+      if not is_passed { found.add(vertex.point) }
+    }
+  }
+
+  found
+}
+
+fn owners_of(rings: [List<Vertex>]) -> Map<Segment, Owner> {
+  var owners = Map<Segment, Owner>()
+  for index, ring in rings {
+    for i in 0..ring.size {
+      edge = real_edge(ring, i) else continue
+      edit owner = owners.get_or_insert(edge, :ring(index))
+      if owner != :ring(index) { owner = :several }
+    }
+  }
+
+  owners
+}
+
+// One ring can have both sides of a boundary, as at a keyhole, or where cutting joined two rings.
+// This looks for those before scaling, since afterward a detailed ring goes back over its own steps
+// nearly everywhere, and could hardly be thinned.
+fn add_retraced(rings: [List<Vertex>], scale: Scale, edit owners: Map<Segment, Owner>) {
+  var seen = Set<Segment>()
+  for ring in rings {
+    for i in 0..ring.size {
+      edge = real_edge(ring, i) else continue
+      scaled = undirected(scale.point(edge.from), scale.point(edge.to))
+      if scaled.from != scaled.to and not seen.add(edge) { owners[scaled] = :several }
+    }
+  }
+}
+
+fn contact_of(ring: [Vertex], index: Int, owners: Map<Segment, Owner>) -> Contact {
+  edge = real_edge(ring, index) else return :alone
+  if owners.get(edge) == :several { :shared } else { :alone }
+}
+
+// The edge that leaves a vertex, unless it's artificial.
+fn real_edge(ring: [Vertex], index: Int) -> Segment? {
+  if ring[index].is_edge_artificial { return none }
+  undirected(ring[index].point, end_of_edge(ring, index))
+}
+
+fn end_of_edge(ring: [Vertex], index: Int) -> Point {
+  ring[if index + 1 < ring.size { index + 1 } else { 0 }].point
+}
+
+fn undirected(a: Point, b: Point) -> Segment {
+  if a.is_before(b) { Segment { from: a, to: b } } else { Segment { from: b, to: a } }
+}
