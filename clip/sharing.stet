@@ -8,20 +8,24 @@ import ./scaling { Scale }
 
 type Owner = ring(Int) | several
 
-// What an edge has in common with the other edges of its tile.
-type Contact = alone | shared
+// An edge is `shared` if another ring has the very same one. It's `overlapped` if another runs
+// along it with different vertices, as where a parcel's corner meets the middle of its neighbor's
+// side.
+type Contact = alone | shared | overlapped
 
 // `rings` are all of a tile's, in the drawing's units. The junctions are in steps.
 pub fn junctions(rings: [List<Vertex>], scale: Scale) -> Set<Point> {
   scaled = rings.map(ring => scale.ring(ring))
   var owners = owners_of(scaled)
   add_retraced(rings, scale, edit owners)
+  overlapped = overlapped_edges(owners)
 
   // A run only goes on through a place if every ring there that has it passes between the same two
-  // neighbors. A ring that turns straight back doesn't pass.
+  // neighbors. A ring that turns straight back doesn't pass. Overlapped edges mustn't move at all,
+  // so their run ends wherever it bends.
   var found = Set<Point>(), neighbors = Map<Point, Segment>()
   for ring in scaled {
-    contacts = List.filled_by(ring.size, i => contact_of(ring, i, owners))
+    contacts = List.filled_by(ring.size, i => contact_of(ring, i, owners, overlapped))
     for i, vertex in ring {
       previous = if i > 0 { i - 1 } else { ring.size - 1 }
       if contacts[previous] == :alone and contacts[i] == :alone { continue }
@@ -29,6 +33,7 @@ pub fn junctions(rings: [List<Vertex>], scale: Scale) -> Set<Point> {
       pair = undirected(ring[previous].point, end_of_edge(ring, i))
       is_passed = contacts[previous] == contacts[i]
         and pair.from != pair.to
+        and (contacts[i] == :shared or is_on_the_way(pair, vertex.point))
         and neighbors.get_or_insert(vertex.point, pair) == pair
       if not is_passed { found.add(vertex.point) }
     }
@@ -64,8 +69,60 @@ fn add_retraced(rings: [List<Vertex>], scale: Scale, edit owners: Map<Segment, O
   }
 }
 
-fn contact_of(ring: [Vertex], index: Int, owners: Map<Segment, Owner>) -> Contact {
+// An edge, with numbers that are the same for just those that are on one straight line.
+type Aligned { line: (Int, Int, Int), edge: Segment, owner: Owner }
+
+// Returns each chain of edges that overlap one another, unless they're all one ring's.
+fn overlapped_edges(owners: Map<Segment, Owner>) -> Set<Segment> {
+  var all = owners.map((edge, owner) => Aligned { line: line_of(edge), edge, owner })
+  all.sort_by(aligned => (aligned.line, aligned.edge.from.x, aligned.edge.from.y))
+
+  var found = Set<Segment>(), start = 0
+  while start < all.size {
+    chain = all[start..start + chain_size(all[start..])]
+    if chain.size > 1
+        and chain.any(link => link.owner == :several or link.owner != chain[0].owner) {
+      for link in chain { found.add(link.edge) }
+    }
+
+    start += chain.size
+  }
+
+  found
+}
+
+// How many edges from the first on each overlap one that's before them.
+fn chain_size(sorted: [Aligned]) -> Int {
+  var reach = sorted[0].edge.to
+  for size in 1..sorted.size {
+    Aligned { line, edge, .. } = sorted[size]
+    if line != sorted[0].line or not edge.from.is_before(reach) { return size }
+    if reach.is_before(edge.to) { reach = edge.to }
+  }
+
+  sorted.size
+}
+
+// A direction in its lowest terms, and how far to the side of the origin the line passes.
+fn line_of(edge: Segment) -> (Int, Int, Int) {
+  way = edge.to.relative_to(edge.from)
+  divisor = way.x.gcd(way.y)
+  (x, y) = (way.x / divisor, way.y / divisor)
+  (x, y, x * edge.from.y - y * edge.from.x)
+}
+
+fn is_on_the_way(edge: Segment, point: Point) -> Bool {
+  edge.turn_to(point.x, point.y) == 0 and edge.from.is_before(point) and point.is_before(edge.to)
+}
+
+fn contact_of(
+  ring: [Vertex],
+  index: Int,
+  owners: Map<Segment, Owner>,
+  overlapped: Set<Segment>,
+) -> Contact {
   edge = real_edge(ring, index) else return :alone
+  if overlapped.has(edge) { return :overlapped }
   if owners.get(edge) == :several { :shared } else { :alone }
 }
 

@@ -56,6 +56,16 @@ test "parcels keep the place where three meet, and the same vertices on each bou
   ]
 }
 
+test "a parcel's side stays put where a neighbor with other vertices lies along it" {
+  parcels = [
+    parcel([(10, 10), (50, 10), (50, 50), (52, 90), (10, 90)]),
+    parcel([(50, 20), (90, 20), (90, 40), (50, 40), (50, 35), (50, 30)]),
+  ]
+
+  expect sketch_tiles(parcels, level(0, 100, 100, 2))
+    == ["0/0/0: (50,10) (50,50) (52,90) (10,90) (10,10)", "0/0/0: (50,20) (90,20) (90,40) (50,40)"]
+}
+
 test "a ring that's smaller than the tolerance keeps two places" {
   expect sketch_tiles([parcel([(12, 10), (12, 12), (10, 12), (10, 10)])], level(0, 100, 100, 9))
     == ["0/0/0: (10,10) (12,12)"]

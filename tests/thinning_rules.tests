@@ -154,9 +154,31 @@ fn both_have(run: [Point], a: [Vertex], b: [Vertex], tolerance: Int) -> Bool {
   false
 }
 
+// The length that two edges have in common, if they have any.
+fn overlap(a: Segment, b: Segment) -> Segment? {
+  var ends = [a.from, a.to, b.from, b.to].filter(end => is_near(end, a, 0) and is_near(end, b, 0))
+  ends.sort_by(end => (end.x, end.y))
+  ends.dedup()
+  if ends.size < 2 { none } else { Segment { from: ends[0], to: ends[1] } }
+}
+
+// Where one ring's edge lies along part of another's, neither may move.
+fn check_overlaps(a: [Vertex], b: [Vertex], thin_a: [Vertex], thin_b: [Vertex]) {
+  for ours in edges_with(a, false) {
+    for theirs in edges_with(b, false) {
+      if ours == theirs or ours == theirs.reversed() { continue }
+
+      common = overlap(ours, theirs) else continue
+      expect edges_with(thin_a, false).any(edge => overlap(edge, common) == common)
+      expect edges_with(thin_b, false).any(edge => overlap(edge, common) == common)
+    }
+  }
+}
+
 fn check_sharing(full: [List<Vertex>], thin: [List<Vertex>], tolerance: Int) {
   for j in 0..full.size {
     for i in 0..j {
+      check_overlaps(full[i], full[j], thin[i], thin[j])
       for (other, thin_other) in [(full[j], thin[j]), (backward(full[j]), backward(thin[j]))] {
         for run in shared_runs(full[i], other) {
           expect both_have(run, thin[i], thin_other, tolerance)
