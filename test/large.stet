@@ -60,6 +60,48 @@ fn cut(name: Str, shapes: [Shape], max_zoom: Int, margin: Margin = :units(0)) ->
   levels
 }
 
+// Returns how many vertices the top tile keeps, or none if it took 10 seconds to cut.
+fn thin(name: Str, shapes: [Shape], world_side: Int, extent: Int, tolerance: Int) -> Int? {
+  features = shapes.map(shape => Feature { label: 0, shape })
+  options = Options { max_zoom: 0, world: Square { side: world_side }, extent, tolerance }
+  start = Clock.monotonic()
+  tiles = Pyramid.new(features, options).tiles()
+  time = Clock.monotonic() - start
+  size = tiles[0].features.sum(feature => match feature.piece {
+    :point(_) => 1
+    :line(parts) => parts.sum(part => part.points.size)
+    :polygon(polygon) => polygon.rings.sum(ring => ring.size)
+  })
+
+  Console.print("{name}: {size} vertices stay, in {time}")
+  if time < 10s { size } else { none }
+}
+
+// Each parcel shares all its sides, and each side has three vertices that can go.
+fn parcel(column: Int, row: Int) -> Shape {
+  corners = [(0, 0), (1, 0), (1, 1), (0, 1), (0, 0)]
+  ring = List.filled_by(16, i => {
+    (from, to, part) = (corners[i / 4], corners[i / 4 + 1], i % 4)
+    Point {
+      x: 100 + 200 * (column + from.0) + 50 * part * (to.0 - from.0) + part % 2,
+      y: 100 + 200 * (row + from.1) + 50 * part * (to.1 - from.1) + part % 2,
+    }
+  })
+
+  :polygon([ring])
+}
+
+fn thins_well(island: Shape) -> Bool {
+  zigzag = List.filled_by(million, i => Point { x: i, y: if i % 2 == 0 { 1000 } else { 9000 } })
+  parcels = List.filled_by(250 * 250, i => parcel(i % 250, i / 250))
+  thin("thinned zigzag", [:line(zigzag)], 1 << 20, 65_536, 1) is not none
+    and thin("thinned zigzag ring", [:polygon([zigzag])], 1 << 20, 65_536, 1) is not none
+    and thin("thinned parcels", parcels, 1 << 16, 65_536, 2) == 4 * parcels.size
+    and thin("scaled coast", [island], side, 256, 0) is some(scaled)
+    and thin("thinned coast", [island], side, 256, 2) is some(thinned)
+    and thinned <= scaled / 20
+}
+
 fn coast_point(i: Int) -> Point {
   angle = tau * F64(i) / F64(million)
   radius = F64(side) * (0.4 + 0.05 * (9.0 * angle).sin() + 0.004 * (1001.0 * angle).sin())
@@ -107,5 +149,11 @@ fn main() -> u8 {
     and (wide_lines + wide_coast + wide_zigzag).all(level => level.jogs == 0)
 
   if not is_right { Log.line("a level doesn't add up to the drawing") }
-  if is_right { 0 } else { 1 }
+
+  is_thin = thins_well(island)
+  if not is_thin {
+    Log.line("thinning was too slow, or kept the wrong number of vertices")
+  }
+
+  if is_right and is_thin { 0 } else { 1 }
 }

@@ -135,6 +135,42 @@ test "with its margin hidden, a tile is drawn as it is with no margin" (
   }
 }
 
+// The place is worked out from the world's corner, so it's the same one for both neighbors.
+test "with any extent and tolerance, a tile's strokes reach each place where it's cut with none" (
+  spots: Spots,
+  step: Scale,
+  extent: Scale,
+  share: Scale,
+  border: Border,
+) {
+  scene = Scene { step, margin: border.margin, extent, tolerance: extent / share }
+  for shape in [Shape.line(scene.points(spots)), :polygon([scene.points(spots)])] {
+    tiles = scene.pyramid([shape]).tiles()
+    bare_tiles = Scene { step, margin: :units(0) }.pyramid([shape]).tiles()
+    for id in all_ids() {
+      (square, strokes) = (scene.square(id), strokes_in(tiles, id))
+      for Segment { from, to } in strokes_in(bare_tiles, id) {
+        ends = [from, to].map(end => {
+          at(
+            in_steps(end.x, id.x, square.right, extent),
+            in_steps(end.y, id.y, square.right, extent),
+          )
+        })
+
+        if ends[0] == ends[1] { continue }
+        for i, end in [from, to] {
+          expect square.has_off_border(end)
+            or strokes.any(stroke => passes_through(stroke, ends[i]))
+        }
+      }
+    }
+  }
+}
+
+fn in_steps(units: Int, position: Int, side: Int, extent: Int) -> Int {
+  (2 * (position * side + units) * extent + side) / (2 * side) - position * extent
+}
+
 test "a margin moves no slanted stroke in a world near the size limit" (seed: u32, border: Border) {
   scene = Scene { step: 1 << 57, margin: border.margin }
   Square { left, top, side } = scene.world()

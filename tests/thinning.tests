@@ -94,6 +94,12 @@ test "a keyhole stays shut" {
   ]
 }
 
+test "a spike keeps its tip, where the run that its two sides share ends" {
+  hooked = parcel([(10, 10), (50, 10), (50, 50), (51, 49), (50, 50), (50, 10), (30, 1)])
+  expect sketch_tiles([hooked], level(0, 100, 100, 2))
+    == ["0/0/0: (50,10) (51,49) (50,10) (30,1) (10,10)"]
+}
+
 // How many vertices stay of a circle whose own are moved at random by up to `noise` units.
 fn circle_size(noise: Int) -> Int {
   var rng = random.new(1)
