@@ -5,6 +5,8 @@ spec fn Pyramid.is_made_from(self, features: [Feature<Label>], options: Options)
   @layout.min_zoom == options.min_zoom
     and @layout.max_zoom == options.max_zoom
     and @layout.margin == options.margin
+    and @layout.extent == options.extent
+    and @layout.tolerance == options.tolerance
     and (options.world is none or options.world == @layout.world)
     and @sources.size == features.size
     and every index, feature in features {
@@ -21,28 +23,55 @@ spec fn Pyramid.has(self, id: TileId) -> Bool { @layout.has(id) and id.zoom >= @
 spec fn Pyramid.is_true(self, tile: Tile<Label>) -> Bool {
   opaque
 
-  (window, features) = (@layout.window_at(tile.id), tile.features)
+  features = tile.features
   @has(tile.id)
     and tile.square == @layout.cell_at(tile.id).square
     and tile.margin == @layout.margin_at(tile.id)
     and features.size > 0
-    and (every j in 0..features.size {
-      every i in 0..j { features[i].index < features[j].index }
+    and are_in_order(features)
+    and (every feature in features {
+      @is_labeled(feature) and @shows(@sources[feature.index], feature.piece, tile.id)
     })
-    and (every feature in features { @is_true_feature(feature, window) })
     and every index, source in @sources {
-      source.is_cut_to(none, window) or any feature in features { feature.index == index }
+      @shows(source, none, tile.id) or any feature in features { feature.index == index }
     }
 }
 
-spec fn Pyramid.is_true_feature(self, feature: TileFeature<Label>, window: Window) -> Bool {
-  0 <= feature.index < @sources.size
-    and identical(feature.label, @labels[feature.index])
-    and @sources[feature.index].is_cut_to(feature.piece, window)
+spec fn are_in_order<Label: Owned + Copy>(features: [TileFeature<Label>]) -> Bool {
+  every j in 0..features.size {
+    every i in 0..j { features[i].index < features[j].index }
+  }
+}
+
+spec fn Pyramid.is_labeled(self, feature: TileFeature<Label>) -> Bool {
+  0 <= feature.index < @sources.size and identical(feature.label, @labels[feature.index])
+}
+
+// Whether this is what a tile should show of a shape: what's cut from it, and with an extent, what
+// that comes to in steps.
+spec fn Pyramid.shows(self, source: Source, shown: Piece?, id: TileId) -> Bool {
+  window = @layout.window_at(id)
+  scale = @layout.scale_at(id) else return source.is_cut_to(shown, window)
+  (shown is none and source.is_cut_to(none, window)) or any piece: Piece {
+    source.is_cut_to(piece, window) and is_reduced(piece, shown, scale, @layout.tolerance)
+  }
+}
+
+// Only scaling can leave a piece out, and a tolerance of 0 thins nothing.
+spec fn is_reduced(piece: Piece, shown: Piece?, scale: Scale, tolerance: Int) -> Bool {
+  opaque
+
+  if tolerance > 0 and shown is some(thinned) {
+    any scaled: Piece {
+      scale.gives(piece, scaled) and thinning.is_thinned(scaled, thinned, scale.extent, tolerance)
+    }
+  } else {
+    scale.gives(piece, shown)
+  }
 }
 
 spec fn Pyramid.is_blank(self, id: TileId) -> Bool {
-  every source in @sources { source.is_cut_to(none, @layout.window_at(id)) }
+  every source in @sources { @shows(source, none, id) }
 }
 
 // Whether these are the tiles from `top` down: each is true, none is there twice, and any that's

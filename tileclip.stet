@@ -291,8 +291,40 @@ fn Pyramid.cut(self, node: Node) -> Tile<Label>? {
   }
 
   Cell { id, square, .. } = node.cell
+  var features = @clip(node)
+  if @layout.scale_of(node.cell) is some(scale) {
+    features = reduced(features, scale, @layout.tolerance)
+  }
+
+  prove every feature in features {
+    @is_labeled(feature) and @shows(@sources[feature.index], feature.piece, id)
+  }
+
+  prove every index, source in @sources {
+    @shows(source, none, id) or any feature in features { feature.index == index }
+  }
+
+  if features.is_empty() { return none }
+  Tile { id, square, margin: @layout.margin_of(node.cell), features }
+}
+
+// Returns a tile's features in the drawing's units.
+fn Pyramid.clip(self, node: Node) -> List<TileFeature<Label>> {
+  proved require node.is_right(@layout, @sources)
+  claim never panics except [polygons.ring_is_broken]
+  claim are_in_order(result)
+  claim every feature in result {
+    @is_labeled(feature)
+      and @sources[feature.index].is_cut_to(feature.piece, node.window)
+      and feature.piece.is_within(node.window.local_bounds())
+  }
+
+  claim every index, source in @sources {
+    source.is_cut_to(none, node.window) or any feature in result { feature.index == index }
+  }
+
   var features = List<TileFeature<Label>>()
-  proof unshared_shapes_show_nothing(@layout, @sources, node, id)
+  proof unshared_shapes_show_nothing(@layout, @sources, node, node.cell.id)
   for at, share in node.shares {
     invariant every feature in features { at > 0 and feature.index <= node.shares[at - 1].feature }
 
@@ -305,12 +337,7 @@ fn Pyramid.cut(self, node: Node) -> Tile<Label>? {
     features.push(TileFeature { index: share.feature, label: @labels[share.feature], piece })
   }
 
-  if @layout.scale_of(node.cell) is some(scale) {
-    features = reduced(features, scale, @layout.tolerance)
-  }
-
-  if features.is_empty() { return none }
-  Tile { id, square, margin: @layout.margin_of(node.cell), features }
+  features
 }
 
 // Scales and thins a tile's features, and leaves out those that are too small to see.
@@ -319,6 +346,11 @@ fn reduced<Label: Owned + Copy>(
   scale: Scale,
   tolerance: Int,
 ) -> List<TileFeature<Label>> {
+  proved require scale.is_valid(), 0 <= tolerance <= scale.extent, are_in_order(features)
+  proved require every feature in features { feature.piece.is_within(scale.bounds()) }
+  claim never panics
+  claim are_in_order(result) and are_reduced(features, result, scale, tolerance)
+
   junctions = if tolerance > 0 {
     sharing.junctions(rings_of(features), scale)
   } else {
@@ -327,18 +359,36 @@ fn reduced<Label: Owned + Copy>(
 
   rules = Thinning { extent: scale.extent, tolerance, junctions }
   var kept = List<TileFeature<Label>>()
-  for feature in features {
-    scaled = scale.piece(feature.piece) else continue
-    kept.push(TileFeature {
-      ..feature,
-      piece: if tolerance > 0 { rules.piece(scaled) } else { scaled },
-    })
+  for at, feature in features {
+    invariant are_in_order(kept)
+      and every shown in kept { at > 0 and shown.index <= features[at - 1].index }
+    invariant are_reduced(features[..at], kept, scale, tolerance)
+
+    piece = reduced_piece(feature.piece, scale, rules) else continue
+    kept.push(TileFeature { ..feature, piece })
   }
 
   kept
 }
 
+fn reduced_piece(piece: Piece, scale: Scale, rules: Thinning) -> Piece? {
+  proved require scale.is_valid(), piece.is_within(scale.bounds())
+  proved require 0 <= rules.tolerance <= rules.extent == scale.extent
+  claim never panics
+  claim is_reduced(piece, result, scale, rules.tolerance)
+
+  scaled = try scale.piece(piece)
+  if rules.tolerance > 0 { rules.piece(scaled) } else { scaled }
+}
+
 fn rings_of<Label: Owned + Copy>(features: [TileFeature<Label>]) -> List<List<Vertex>> {
+  claim never panics
+  claim every bounds: Bounds {
+    if (every feature in features { feature.piece.is_within(bounds) }) {
+      every ring in result { rim.is_ring_in(bounds, ring) }
+    }
+  }
+
   var rings = List<List<Vertex>>()
   for feature in features {
     if feature.piece is :polygon(polygon) { rings.extend(polygon.rings) }

@@ -13,7 +13,7 @@ pub spec fn Along.is_at_most(self, other: Along) -> Bool {
 pub spec fn Along.reversed(self) -> Along { Along { part: @whole - @part, whole: @whole } }
 
 // The number that's this far from `start` to `end`, times `whole`.
-spec fn Along.mix(self, start: Int, end: Int) -> Int { start * (@whole - @part) + end * @part }
+pub spec fn Along.mix(self, start: Int, end: Int) -> Int { start * (@whole - @part) + end * @part }
 
 spec fn Along.is_within(self, start: Int, end: Int, low: Int, high: Int) -> Bool {
   @is_valid() and low * @whole <= @mix(start, end) <= high * @whole
@@ -94,6 +94,19 @@ pub spec fn Bounds.part_of(self, segment: Segment) -> Segment {
 pub spec fn Segment.spans(self, point: Point) -> Bool {
   min(@from.x, @to.x) <= point.x <= max(@from.x, @to.x)
     and min(@from.y, @to.y) <= point.y <= max(@from.y, @to.y)
+}
+
+// Whether a place on the segment is no farther from a point than `reach`, in a straight line.
+pub spec fn Segment.is_near_at(self, along: Along, point: Point, reach: Int) -> Bool {
+  x = point.x * along.whole - along.mix(@from.x, @to.x)
+  y = point.y * along.whole - along.mix(@from.y, @to.y)
+  along.is_valid() and x * x + y * y <= reach * reach * along.whole * along.whole
+}
+
+pub spec fn Segment.passes_near(self, point: Point, reach: Int) -> Bool {
+  opaque
+
+  any along: Along { @is_near_at(along, point, reach) }
 }
 
 // The limits within which nothing overflows.

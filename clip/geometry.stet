@@ -33,7 +33,7 @@ pub fn Segment.turn_to(self, x: Int, y: Int) -> i128 {
 }
 
 // Whether n is the integer nearest to a fraction, with a half going up.
-spec fn is_rounded(n: Int, numerator: Int, denominator: Int) -> Bool {
+pub spec fn is_rounded(n: Int, numerator: Int, denominator: Int) -> Bool {
   (2 * n - 1) * denominator <= 2 * numerator < (2 * n + 1) * denominator
 }
 

@@ -136,6 +136,17 @@ pub spec fn Window.is_valid(self) -> Bool {
   @bounds.is_in_range() and @bounds.contains(@square) and @square.has_area()
 }
 
+// Its bounds in the tile's own coordinates.
+pub spec fn Window.local_bounds(self) -> Bounds {
+  if not @is_valid() { return @bounds }
+  Bounds {
+    left: @bounds.left - @square.left,
+    top: @bounds.top - @square.top,
+    right: @bounds.right - @square.left,
+    bottom: @bounds.bottom - @square.top,
+  }
+}
+
 // Whether it owns every place that the other window does.
 pub spec fn Window.contains(self, inner: Window) -> Bool {
   @bounds.contains(inner.bounds)

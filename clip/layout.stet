@@ -25,7 +25,7 @@ pub data Options {
 }
 
 // Whether the options can be used with any drawing that they have room for. The default world
-// may be as large as any, so its margin is judged by the largest.
+// may be as large as any, so its margin is judged by the largest, and in steps by the smallest.
 pub spec fn are_usable(options: Options) -> Bool {
   world = options.world else Square { side: 1 << 61 }
   0 <= options.min_zoom <= options.max_zoom <= 61
@@ -34,6 +34,18 @@ pub spec fn are_usable(options: Options) -> Bool {
     and (options.world is none or world.side % (1 << options.max_zoom) == 0)
     and options.margin.is_valid()
     and options.margin.exact_width(world.side) <= 1 << 61
+    and has_usable_detail(
+      options,
+      if options.world is none { 1 } else { world.side / (1 << options.max_zoom) },
+    )
+}
+
+// Whether the extent and tolerance can be used when the smallest tiles have this side.
+spec fn has_usable_detail(options: Options, side: Int) -> Bool {
+  extent = options.extent else return options.tolerance == 0
+  1 <= extent <= 65_536
+    and 0 <= options.tolerance <= extent
+    and options.margin.exact_width(side) * extent <= side * 1_000_000
 }
 
 // Whether a rectangle is inside the limits, and inside the world if the options name one.
@@ -91,6 +103,14 @@ pub type Layout {
   claim @world.top_left().is_in_range() and 1 <= @world.side <= 1 << 61
   claim @world.side % count_at(@max_zoom) == 0
   claim @margin.is_valid() and @margin.exact_width(@world.side) <= 1 << 61
+  claim if @extent is some(extent) {
+    side = @world.side / count_at(@max_zoom)
+    1 <= extent <= 65_536
+      and 0 <= @tolerance <= extent
+      and @margin.exact_width(side) * extent <= side * 1_000_000
+  } else {
+    @tolerance == 0
+  }
 
 pub spec fn Layout.has_no_margin(self) -> Bool { @margin.exact_width(@world.side) == 0 }
 
@@ -151,6 +171,10 @@ pub spec fn Layout.window_at(self, id: TileId) -> Window {
   }
 }
 
+pub spec fn Layout.scale_at(self, id: TileId) -> Scale? {
+  Scale { extent: try @extent, side: @cell_at(id).square.side, margin: @margin_at(id) }
+}
+
 pub spec fn Layout.has_cell(self, cell: Cell) -> Bool {
   @has(cell.id) and cell == @cell_at(cell.id)
 }
@@ -165,6 +189,7 @@ pub fn Layout.new(options: Options, boxes: [Bounds?]) -> Layout fails Problem {
   claim if succeeds {
     (result.min_zoom, result.max_zoom, result.margin)
         == (options.min_zoom, options.max_zoom, options.margin)
+      and (result.extent, result.tolerance) == (options.extent, options.tolerance)
       and (options.world is none or options.world == result.world)
   }
 
@@ -203,12 +228,25 @@ pub fn Layout.new(options: Options, boxes: [Bounds?]) -> Layout fails Problem {
   if margin.width(world.side) is none { fail :bad_margin }
 
   proof count_is_a_shift(max_zoom)
-  check_detail(options, world.side / (1 << max_zoom))
+  side = world.side / (1 << max_zoom)
+  prove 1 <= side <= world.side
+  proof margin_shrinks(margin, side, world.side)
+  prove if has_usable_detail(options, 1) { has_usable_detail(options, side) } by {
+    if options.extent is some(extent) { larger_tiles_have_fewer_steps(margin, extent, 1, side) }
+  }
+
+  check_detail(options, side)
   Layout { min_zoom, max_zoom, world, margin, extent: options.extent, tolerance: options.tolerance }
 }
 
 // `side` is that of the smallest tiles, where the margin comes to the most steps.
 fn check_detail(options: Options, side: Int) fails Problem {
+  proved require options.margin.is_valid(),
+    1 <= side <= 1 << 61,
+    0 <= options.margin.exact_width(side) <= 1 << 61
+  claim never panics
+  claim succeeds == has_usable_detail(options, side)
+
   if options.tolerance < 0 { fail :bad_tolerance }
   if options.tolerance > 0 and options.extent is none { fail :tolerance_without_extent }
 
@@ -239,6 +277,14 @@ pub fn Layout.window_of(self, cell: Cell) -> Window {
 
 // Returns none if there's no extent.
 pub fn Layout.scale_of(self, cell: Cell) -> Scale? {
+  proved require @has_cell(cell)
+  claim never panics
+  claim result == @scale_at(cell.id)
+  claim if result is some(scale) {
+    scale.is_valid() and scale.bounds() == @window_at(cell.id).local_bounds()
+  }
+
+  proof no_level_has_too_many_steps(self, cell.id.zoom)
   Scale { extent: try @extent, side: cell.square.side, margin: @margin_of(cell) }
 }
 

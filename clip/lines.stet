@@ -62,6 +62,7 @@ pub fn clip(vertices: [Point], edges: [Int], window: Window) -> List<LinePart> {
   claim never panics
   claim strokes_in(result) == strokes_due(vertices, edges, window)
   claim has_true_ends(result, vertices, edges, window)
+  claim every part in result { window.local_bounds().has_all(part.points) }
   claim result.is_empty() == every index in edges { not shows(window, segment_at(vertices, index)) }
 
   origin = window.square.top_left()
@@ -72,6 +73,7 @@ pub fn clip(vertices: [Point], edges: [Int], window: Window) -> List<LinePart> {
   for at, index in edges {
     invariant strokes_in(parts) == strokes_due(vertices, edges[..at], window)
     invariant has_true_ends(parts, vertices, edges[..at], window)
+    invariant every part in parts { window.local_bounds().has_all(part.points) }
     invariant parts.is_empty()
       == every done in edges[..at] { not shows(window, segment_at(vertices, done)) }
     invariant if open_end is some(end) {
@@ -118,6 +120,8 @@ pub fn clip(vertices: [Point], edges: [Int], window: Window) -> List<LinePart> {
     part.is_end_artificial = open_end != vertices.size - 1
 
     prove parts[parts.size - 1].points == start + added
+    prove window.local_bounds().has_all(start)
+    prove window.local_bounds().has_all(added)
     prove parts[..parts.size - 1] == begun[..begun.size - 1]
     prove strokes_in(parts) == strokes_in(begun) + strokes_of(window, edge) by {
       repeated_ends_draw_nothing(window, edge)

@@ -3,20 +3,66 @@
 // This is Douglas and Peucker's method: if an edge can't replace a run of vertices, split the run
 // at the one that's farthest from it. No choice depends on the path's direction, so two rings that
 // share a run keep the same vertices along it.
-import ./geometry { Point, Segment }
+part proofs/paths
+
+import ./geometry { Along, Point, Segment }
+import ./scaling { step_limits }
 
 // Splitting a zigzag at its farthest vertex only takes one off the end, which would take quadratic
 // time. So after this many lopsided splits in a row, the next is made near the middle.
 const patience = 8
 
+pub spec fn is_in_steps(edge: Segment) -> Bool {
+  step_limits().has(edge.from) and step_limits().has(edge.to)
+}
+
 // A run that's still to be thinned. It starts at the last vertex that was kept.
 type Run { end: Int, lopsided_splits: Int }
+
+// Whether `kept` are the indexes of a path's vertices, from its first to its last, with only such
+// gaps as an edge can replace.
+pub spec fn is_thinned(points: [Point], kept: [Int], tolerance: Int) -> Bool {
+  is_begun(points, kept, tolerance) and kept[kept.size - 1] == points.size - 1
+}
+
+spec fn is_begun(points: [Point], kept: [Int], tolerance: Int) -> Bool {
+  kept.size > 0
+    and kept[0] == 0
+    and (every index in kept { 0 <= index < points.size })
+    and every j in 1..kept.size { can_replace(points, kept[j - 1], kept[j], tolerance) }
+}
+
+// Whether an edge between two vertices has some length, and is within the tolerance of all those
+// that it leaves out, if there are any.
+spec fn can_replace(points: [Point], start: Int, end: Int, tolerance: Int) -> Bool {
+  opaque
+
+  0 <= start < end < points.size and every index in start + 1..end {
+    points[start] != points[end]
+      and Segment { from: points[start], to: points[end] }.passes_near(points[index], tolerance)
+  }
+}
 
 // Returns the indexes of the vertices to keep, in order. They include the path's ends, and each
 // vertex that's pinned.
 pub fn thin(points: [Point], is_pinned: [Bool], tolerance: Int) -> List<Int> {
+  proved require points.size == is_pinned.size > 0,
+    step_limits().has_all(points),
+    0 <= tolerance <= 65_536
+  claim never panics
+  claim is_thinned(points, result, tolerance)
+  claim every index in 0..points.size {
+    if is_pinned[index] { result.has(index) }
+  }
+
   var kept: List<Int> = [0]
   for end in 1..points.size {
+    invariant is_begun(points, kept, tolerance) and kept[kept.size - 1] < end
+    invariant if end == points.size { kept[kept.size - 1] == end - 1 }
+    invariant every index in 0..end {
+      if is_pinned[index] { kept.has(index) }
+    }
+
     if is_pinned[end] or end == points.size - 1 { thin_up_to(end, points, tolerance, edit kept) }
   }
 
@@ -24,8 +70,24 @@ pub fn thin(points: [Point], is_pinned: [Bool], tolerance: Int) -> List<Int> {
 }
 
 fn thin_up_to(end: Int, points: [Point], tolerance: Int, edit kept: List<Int>) {
+  proved require step_limits().has_all(points), 0 <= tolerance <= 65_536
+  proved require is_begun(points, kept, tolerance), kept[kept.size - 1] < end < points.size
+  claim never panics
+  claim is_begun(points, kept, tolerance) and kept[kept.size - 1] == end
+  claim (old kept).is_prefix_of(kept)
+
   var runs: List<Run> = [Run { end, lopsided_splits: 0 }]
   while runs.pop() is some(run) {
+    invariant is_begun(points, kept, tolerance) and (old kept).is_prefix_of(kept)
+    invariant end == if runs.is_empty() { kept[kept.size - 1] } else { runs[0].end }
+    invariant every waiting in runs {
+      kept[kept.size - 1] < waiting.end <= end and 0 <= waiting.lopsided_splits <= patience
+    }
+
+    invariant every j in 0..runs.size {
+      every i in 0..j { runs[j].end < runs[i].end }
+    }
+
     start = kept[kept.size - 1]
     if run.split(start, points, tolerance) is some(middle) {
       runs.push(run.piece(start, middle, run.end))
@@ -37,6 +99,9 @@ fn thin_up_to(end: Int, points: [Point], tolerance: Int, edit kept: List<Int>) {
 }
 
 fn Run.piece(self, start: Int, from: Int, to: Int) -> Run {
+  proved require 0 <= start <= from < to <= @end <= 1 << 56, @lopsided_splits <= patience
+  claim never panics
+
   is_lopsided = 4 * (to - from) > 3 * (@end - start)
   Run { end: to, lopsided_splits: if is_lopsided { @lopsided_splits + 1 } else { 0 } }
 }
@@ -44,12 +109,31 @@ fn Run.piece(self, start: Int, from: Int, to: Int) -> Run {
 // Returns a vertex to keep, or none if one edge will do for the whole run. An edge of no length
 // never does, which is why a ring can't shrink to one place.
 fn Run.split(self, start: Int, points: [Point], tolerance: Int) -> Int? {
+  proved require step_limits().has_all(points),
+    0 <= tolerance <= 65_536,
+    0 <= start < @end < points.size
+  claim never panics
+  claim if result is some(middle) {
+    start < middle < @end
+      and (@lopsided_splits < patience
+        or 4 * max(middle - start, @end - middle) <= 3 * (@end - start))
+  } else {
+    can_replace(points, start, @end, tolerance)
+  }
+
   if @end == start + 1 { return none }
 
   edge = Segment { from: points[start], to: points[@end] }
   worst = farthest(points, start + 1, @end - 1, edge)
   is_close = gap(edge, points[worst]) <= i128(tolerance * tolerance) * squared_length(edge)
-  if is_close and edge.from != edge.to { return none }
+  if is_close and edge.from != edge.to {
+    prove every index in start + 1..@end { edge.passes_near(points[index], tolerance) } by {
+      a_small_gap_is_near(edge, points[index], tolerance)
+    }
+
+    return none
+  }
+
   if @lopsided_splits < patience { return worst }
 
   quarter = (@end - start).ceil_div(4)
@@ -58,8 +142,18 @@ fn Run.split(self, start: Int, points: [Point], tolerance: Int) -> Int? {
 
 // A tie goes to the least place, and not to the first, which would depend on the direction.
 fn farthest(points: [Point], first: Int, last: Int, edge: Segment) -> Int {
+  proved require step_limits().has_all(points), is_in_steps(edge), 0 <= first <= last < points.size
+  claim never panics
+  claim first <= result <= last
+  claim every index in first..last + 1 {
+    exact_gap(edge, points[index]) <= exact_gap(edge, points[result])
+  }
+
   var worst = first, widest = gap(edge, points[first])
   for index in first + 1..last + 1 {
+    invariant first <= worst < index and widest == exact_gap(edge, points[worst])
+    invariant every done in first..index { exact_gap(edge, points[done]) <= widest }
+
     width = gap(edge, points[index])
     if width > widest or (width == widest and points[index].is_before(points[worst])) {
       worst = index
@@ -73,18 +167,30 @@ fn farthest(points: [Point], first: Int, last: Int, edge: Segment) -> Int {
 // The square of a point's distance from the edge's nearest place. To keep it whole, it's multiplied
 // by the square of the edge's length, if it has any.
 fn gap(edge: Segment, point: Point) -> i128 {
+  proved require is_in_steps(edge), step_limits().has(point)
+  claim never panics
+  claim result == exact_gap(edge, point)
+
   (way, offset) = (edge.to.relative_to(edge.from), point.relative_to(edge.from))
   (along, length) = (way.x * offset.x + way.y * offset.y, squared_length(edge))
-  if 0 < along < length {
-    across = i128(way.x * offset.y - way.y * offset.x)
-    return across * across
-  }
+  if 0 < along < length { return squared(way.x * offset.y - way.y * offset.x) }
 
   nearest = if along <= 0 { edge.from } else { edge.to }
   i128(squared_length(Segment { from: nearest, to: point })) * max(length, 1)
 }
 
 fn squared_length(edge: Segment) -> Int {
+  proved require is_in_steps(edge)
+  claim never panics
+  claim result == squared_distance(edge.from, edge.to) and 0 <= result <= 1 << 43
+
   way = edge.to.relative_to(edge.from)
   way.x * way.x + way.y * way.y
+}
+
+fn squared(number: Int) -> i128 {
+  claim never panics
+  claim result == number * number
+
+  i128(number) * i128(number)
 }

@@ -130,6 +130,9 @@ pub fn Rings.clip(self, edges: [Int], corner_winding: Int, window: Window) -> Po
   claim (result is some(polygon) and polygon.fills_tile)
     == (corner_winding % 2 != 0 and not window.bounds.is_crossed_by_any(near))
   claim has_true_edges(if result is some(polygon) { polygon.rings } else { [] }, near, window)
+  claim if result is some(polygon) {
+    every ring in polygon.rings { is_ring_in(window.local_bounds(), ring) }
+  }
 
   bounds = window.bounds
   (strands, outline) = trace_edges(@vertices, edges, window)
@@ -411,6 +414,7 @@ fn tidy_all(edit rings: List<List<Vertex>>, window: Window) {
   }
 
   claim if (old rings).first() is some(first) and has_length(first) { rings.size > 0 }
+  claim every ring in rings { is_ring_in(window.local_bounds(), ring) }
 
   origin = window.square.top_left()
   for at in 0..rings.size { tidy(edit rings[at], origin) }
@@ -429,6 +433,11 @@ pub fn tidy(edit ring: List<Vertex>, origin: Point) {
   claim never panics
   claim every edge: Edge {
     edge.count_in_ring(ring, origin) == edge.count_in_ring(old ring, zero())
+  }
+
+  claim is_local_copy(ring, origin, tidied(old ring, (old ring)[0].point))
+  claim every vertex in ring {
+    any given in old ring { tallies.is_at(vertex.point, origin, given.point) }
   }
 
   claim if ring.is_empty() {

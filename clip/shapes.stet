@@ -5,6 +5,7 @@ import ./geometry { Bounds, Point, Segment, are_edges_of, are_in_range, segment_
 import ./grid { Window }
 import ./lines { LinePart }
 import ./polygons { Polygon, Rings, has_true_edges }
+import ./rim { is_ring_in }
 import ./strokes
 import ./winding { is_closed, is_inside, winding_at }
 
@@ -40,6 +41,14 @@ pub fn bounds_of(shape: Shape) -> Bounds? {
 
 // What a tile shows of one shape, measured from the top left corner of the tile's square.
 pub type Piece = point(Point) | line(List<LinePart>) | polygon(Polygon)
+
+pub spec fn Piece.is_within(self, bounds: Bounds) -> Bool {
+  match self {
+    :point(point) => bounds.has(point)
+    :line(parts) => every part in parts { bounds.has_all(part.points) }
+    :polygon(polygon) => every ring in polygon.rings { is_ring_in(bounds, ring) }
+  }
+}
 
 // A shape that's ready for cutting. No edge has length zero, unless it's the whole of a line.
 pub type Source = point(Point) | line(List<Point>) | polygon(Rings)
@@ -235,6 +244,7 @@ pub fn Source.clip(self, share: Share, window: Window) -> Piece? {
   proved require window.is_valid(), @is_shared(share, window)
   claim never panics except [polygons.ring_is_broken]
   claim @is_cut_to(result, window)
+  claim if result is some(piece) { piece.is_within(window.local_bounds()) }
 
   proof share_is_enough(self, share, window, window)
   match self {

@@ -3,8 +3,10 @@
 // These junctions are the ends of the runs that rings share. Between two of them, every ring that
 // has a run's first edge has all of it, and `paths.thin` gives each the same answer.
 import ./geometry { Point, Segment }
-import ./rim { Vertex }
-import ./scaling { Scale }
+import ./paths { is_in_steps }
+import ./rim { Vertex, is_ring_in }
+import ./scaling { Scale, has_no_repeats, step_limits }
+import ./tallies { start_of, zero }
 
 type Owner = ring(Int) | several
 
@@ -15,6 +17,9 @@ type Contact = alone | shared | overlapped
 
 // `rings` are all of a tile's, in the drawing's units. The junctions are in steps.
 pub fn junctions(rings: [List<Vertex>], scale: Scale) -> Set<Point> {
+  proved require scale.is_valid(), every ring in rings { is_ring_in(scale.bounds(), ring) }
+  claim never panics
+
   scaled = rings.map(ring => scale.ring(ring))
   var owners = owners_of(scaled)
   add_retraced(rings, scale, edit owners)
@@ -42,7 +47,18 @@ pub fn junctions(rings: [List<Vertex>], scale: Scale) -> Set<Point> {
   found
 }
 
+spec fn has_sound_edges(owners: Map<Segment, Owner>) -> Bool {
+  every edge, _ in owners { is_in_steps(edge) and edge.from != edge.to }
+}
+
 fn owners_of(rings: [List<Vertex>]) -> Map<Segment, Owner> {
+  proved require every ring in rings {
+    is_ring_in(step_limits(), ring) and has_no_repeats(ring, start_of(ring, zero()))
+  }
+
+  claim never panics
+  claim has_sound_edges(result)
+
   var owners = Map<Segment, Owner>()
   for index, ring in rings {
     for i in 0..ring.size {
@@ -59,6 +75,11 @@ fn owners_of(rings: [List<Vertex>]) -> Map<Segment, Owner> {
 // This looks for those before scaling, since afterward a detailed ring goes back over its own steps
 // nearly everywhere, and could hardly be thinned.
 fn add_retraced(rings: [List<Vertex>], scale: Scale, edit owners: Map<Segment, Owner>) {
+  proved require scale.is_valid(), every ring in rings { is_ring_in(scale.bounds(), ring) }
+  proved require has_sound_edges(owners)
+  claim never panics
+  claim has_sound_edges(owners)
+
   var seen = Set<Segment>()
   for ring in rings {
     for i in 0..ring.size {
@@ -74,6 +95,9 @@ type Aligned { line: (Int, Int, Int), edge: Segment, owner: Owner }
 
 // Returns each chain of edges that overlap one another, unless they're all one ring's.
 fn overlapped_edges(owners: Map<Segment, Owner>) -> Set<Segment> {
+  proved require has_sound_edges(owners)
+  claim never panics
+
   var all = owners.map((edge, owner) => Aligned { line: line_of(edge), edge, owner })
   all.sort_by(aligned => (aligned.line, aligned.edge.from.x, aligned.edge.from.y))
 
@@ -93,6 +117,10 @@ fn overlapped_edges(owners: Map<Segment, Owner>) -> Set<Segment> {
 
 // How many edges from the first on each overlap one that's before them.
 fn chain_size(sorted: [Aligned]) -> Int {
+  proved require sorted.size > 0
+  claim never panics
+  claim 1 <= result <= sorted.size
+
   var reach = sorted[0].edge.to
   for size in 1..sorted.size {
     Aligned { line, edge, .. } = sorted[size]
@@ -105,6 +133,9 @@ fn chain_size(sorted: [Aligned]) -> Int {
 
 // A direction in its lowest terms, and how far to the side of the origin the line passes.
 fn line_of(edge: Segment) -> (Int, Int, Int) {
+  proved require is_in_steps(edge), edge.from != edge.to
+  claim never panics
+
   way = edge.to.relative_to(edge.from)
   divisor = way.x.gcd(way.y)
   (x, y) = (way.x / divisor, way.y / divisor)
@@ -112,6 +143,9 @@ fn line_of(edge: Segment) -> (Int, Int, Int) {
 }
 
 fn is_on_the_way(edge: Segment, point: Point) -> Bool {
+  proved require is_in_steps(edge), step_limits().has(point)
+  claim never panics
+
   edge.turn_to(point.x, point.y) == 0 and edge.from.is_before(point) and point.is_before(edge.to)
 }
 

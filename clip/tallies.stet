@@ -93,6 +93,7 @@ pub proof fn real_vertices_count(edge: Edge, path: [Vertex], points: [Point]) {
 pub spec fn tidied(path: [Vertex], end: Point) -> [Vertex] {
   claim result.size <= path.size
   claim start_of(result, end) == start_of(path, end)
+  claim every vertex in result { path.has(vertex) }
 
   last = path.last() else return []
   tidied(path[..path.size - 1], last.point) + if last.point == end { [] } else { [last] }

@@ -126,3 +126,23 @@ proof fn one_tile_has_the_point(
     }
   }
 }
+
+// Whether each feature is reduced or left out as it should be, and no other is added.
+spec fn are_reduced<Label: Owned + Copy>(
+  features: [TileFeature<Label>],
+  kept: [TileFeature<Label>],
+  scale: Scale,
+  tolerance: Int,
+) -> Bool {
+  (every shown in kept {
+    any feature in features {
+      feature.index == shown.index
+        and identical(feature.label, shown.label)
+        and is_reduced(feature.piece, shown.piece, scale, tolerance)
+    }
+  })
+    and every feature in features {
+      is_reduced(feature.piece, none, scale, tolerance)
+        or any shown in kept { shown.index == feature.index }
+    }
+}

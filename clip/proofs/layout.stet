@@ -114,3 +114,36 @@ pub proof fn quarters_nest(layout: Layout, id: TileId, quarter: grid.Quarter) {
 
   is_a_quarter_of_its_parent(layout, id.child(quarter))
 }
+
+// A margin is rounded up to whole units, which counts for most in the smallest tiles.
+proof fn larger_tiles_have_fewer_steps(margin: Margin, extent: Int, side: Int, times: Int) {
+  require margin.is_valid(), extent >= 1, side >= 1, times >= 1
+  require margin.exact_width(side) * extent <= side * 1_000_000
+  claim margin.exact_width(side * times) * extent <= side * times * 1_000_000
+
+  if margin is :fraction(part, whole) {
+    prove side * part <= margin.exact_width(side) * whole
+    prove side * times * part <= margin.exact_width(side) * times * whole
+  }
+
+  prove margin.exact_width(side * times) <= margin.exact_width(side) * times
+}
+
+proof fn no_level_has_too_many_steps(layout: Layout, zoom: Int) {
+  spec side = layout.side_at(zoom)
+
+  require 0 <= zoom <= layout.max_zoom
+
+  claim if layout.extent is some(extent) {
+    layout.margin.exact_width(side) * extent <= side * 1_000_000
+  }
+
+  decreases layout.max_zoom - zoom
+
+  if zoom < layout.max_zoom and layout.extent is some(extent) {
+    halves_evenly(layout, zoom)
+    halves_evenly(layout, zoom + 1)
+    no_level_has_too_many_steps(layout, zoom + 1)
+    larger_tiles_have_fewer_steps(layout.margin, extent, layout.side_at(zoom + 1), 2)
+  }
+}

@@ -1,0 +1,67 @@
+// Why a small gap means that a point is near some place on an edge.
+part of paths
+
+spec fn squared_distance(a: Point, b: Point) -> Int {
+  (b.x - a.x) * (b.x - a.x) + (b.y - a.y) * (b.y - a.y)
+}
+
+// How far along the edge's line a point is, as a fraction of the edge.
+spec fn projection(edge: Segment, point: Point) -> Along {
+  Segment { from, to } = edge
+  Along {
+    part: (to.x - from.x) * (point.x - from.x) + (to.y - from.y) * (point.y - from.y),
+    whole: squared_distance(from, to),
+  }
+}
+
+spec fn exact_gap(edge: Segment, point: Point) -> Int {
+  opaque
+
+  Segment { from, to } = edge
+  Along { part, whole } = projection(edge, point)
+  across = (to.x - from.x) * (point.y - from.y) - (to.y - from.y) * (point.x - from.x)
+  if 0 < part < whole { return across * across }
+  squared_distance(if part <= 0 { from } else { to }, point) * max(whole, 1)
+}
+
+proof fn a_small_gap_is_near(edge: Segment, point: Point, reach: Int) {
+  require edge.from != edge.to
+  require exact_gap(edge, point) <= reach * reach * squared_distance(edge.from, edge.to)
+  claim edge.passes_near(point, reach)
+
+  along = projection(edge, point)
+  prove along.whole >= 1
+  if along.part <= 0 {
+    prove squared_distance(edge.from, point) <= reach * reach
+    prove edge.is_near_at(Along { part: 0, whole: 1 }, point, reach)
+  } else if along.part >= along.whole {
+    prove squared_distance(edge.to, point) <= reach * reach
+    prove edge.is_near_at(Along { part: 1, whole: 1 }, point, reach)
+  } else {
+    the_foot_is_near(edge, point, reach)
+  }
+}
+
+proof fn the_foot_is_near(edge: Segment, point: Point, reach: Int) {
+  spec (u, v) = (edge.to.x - edge.from.x, edge.to.y - edge.from.y)
+  spec across = u * (point.y - edge.from.y) - v * (point.x - edge.from.x)
+  spec along = projection(edge, point)
+
+  require along.is_valid(), across * across <= reach * reach * along.whole
+
+  claim edge.is_near_at(along, point, reach)
+
+  x = point.x * along.whole - along.mix(edge.from.x, edge.to.x)
+  y = point.y * along.whole - along.mix(edge.from.y, edge.to.y)
+  prove x == -v * across
+  prove y == u * across
+  is_square_to(u, v, x, y, across, along.whole, reach)
+}
+
+proof fn is_square_to(u: Int, v: Int, x: Int, y: Int, across: Int, whole: Int, reach: Int) {
+  require x == -v * across, y == u * across, whole == u * u + v * v
+  require across * across <= reach * reach * whole
+  claim x * x + y * y <= reach * reach * whole * whole
+
+  prove x * x + y * y == across * across * whole
+}
