@@ -57,6 +57,23 @@ internal proof fn neighbors_agree(plan: Layout, id: TileId, edge: geometry.Segme
   }
 }
 
+// Two neighbors measure a place from corners that are a side apart. They round it to the same step,
+// so scaling keeps them together, on their common border and all through their margins.
+internal proof fn neighbors_round_alike(scale: Scale, units: Int) {
+  require scale.is_valid(), scale.side - scale.margin <= units <= scale.side + scale.margin
+  claim scale.nearest_step(units) == scale.nearest_step(units - scale.side) + scale.extent
+  claim scale.nearest_step(0) == 0 and scale.nearest_step(scale.side) == scale.extent
+}
+
+// Thinning can't make a shape vanish: if what stays of a path is at one place, so was all of it.
+internal proof fn thinning_leaves_two_places(points: [Point], kept: [Int], tolerance: Int) {
+  require paths.is_thinned(points, kept, tolerance)
+  require every index in kept { points[index] == points[0] }
+  claim every point in points { point == points[0] }
+
+  paths.nothing_goes_at_one_place(points, kept, tolerance, kept.size - 1)
+}
+
 // An edge that clipping made is always flagged, and a real one never is: a ring's edge is either a
 // stroke of one of the polygon's own and has no flag, or is on the border and has the right flag.
 internal proof fn each_edge_has_the_right_flag(

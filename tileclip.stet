@@ -9,6 +9,7 @@ import ./clip/geometry
 import ./clip/grid { Cell, Window }
 import ./clip/layout { Layout }
 import ./clip/lines
+import ./clip/paths
 import ./clip/polygons
 import ./clip/rim
 import ./clip/scaling { Scale }

@@ -1,4 +1,4 @@
-// Why a small gap means that a point is near some place on an edge.
+// Why a small gap means that a point is near some place on an edge, and why no path vanishes.
 part of paths
 
 spec fn squared_distance(a: Point, b: Point) -> Int {
@@ -64,4 +64,17 @@ proof fn is_square_to(u: Int, v: Int, x: Int, y: Int, across: Int, whole: Int, r
   claim x * x + y * y <= reach * reach * whole * whole
 
   prove x * x + y * y == across * across * whole
+}
+
+pub proof fn nothing_goes_at_one_place(points: [Point], kept: [Int], tolerance: Int, at: Int) {
+  require is_thinned(points, kept, tolerance), 0 <= at < kept.size
+  require every index in kept { points[index] == points[0] }
+  claim every index in 0..kept[at] + 1 { points[index] == points[0] }
+  decreases at
+
+  if at > 0 {
+    nothing_goes_at_one_place(points, kept, tolerance, at - 1)
+    prove can_replace(points, kept[at - 1], kept[at], tolerance)
+    prove kept[at] == kept[at - 1] + 1 by { prove points[kept[at - 1]] == points[kept[at]] }
+  }
 }
