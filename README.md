@@ -49,6 +49,8 @@ x grows to the right and y downward, and both may be up to 2^60 from zero. A lab
 | `min_zoom`, `max_zoom` | The levels to make, from 0 to 61. Level z has 2^z by 2^z tiles. |
 | `margin` | `:units(8)` is 8 of the drawing's units at every level. `:fraction(8, 256)` is that share of each tile's side, rounded up. The default is no margin. |
 | `world` | The square of tile 0/0/0, whose side has to be a multiple of 2^max_zoom. The default starts at the shapes' least x and y, and its side is the least power of two that will do. |
+| `extent` | How many steps there are along a tile's side, at every level, from 1 to 65,536. The margin may then come to at most 1,000,000 steps. The default is to keep the drawing's units. |
+| `tolerance` | How many steps a line or a ring may stray so that vertices can be dropped, up to the extent, which it needs. The default, 0, drops none. |
 
 | Call | What it does |
 |-|-|
@@ -59,11 +61,11 @@ x grows to the right and y downward, and both may be up to 2^60 from zero. A lab
 | `world()` | Returns the square that's tiled. |
 
 ## What comes out
-A tile has its `id`, its `square`, its `margin` and its `features`, in their original order. Each has its `label`, its `index` in the input, and a `piece`. Coordinates aren't scaled or simplified: they're in the drawing's units, from the square's top left corner.
+A tile has its `id`, its `square`, its `margin` and its `features`, in their original order. Each has its `label`, its `index` in the input, and a `piece`. Coordinates are from the square's top left corner, and in the drawing's units unless there's an extent.
 
 - **`:point(point)`.** With no margin, a point on a border is in the tile to its right or below it, if there's one.
 - **`:line(parts)`.** A line that leaves and returns has several parts. `is_start_artificial` and `is_end_artificial` mark the ends that were cut.
-- **`:polygon(polygon)`.** Fill `polygon.rings` by the even-odd rule, and stroke `polygon.outline()`. A vertex's `is_edge_artificial` flags the edge from it to the next. `fills_tile` says that the tile and its margin lie wholly inside the polygon. If each hole goes the opposite way round from the ring that it's in, the tile's rings keep those directions, and the nonzero rule works too. Separate parts may go different ways.
+- **`:polygon(polygon)`.** Fill `polygon.rings` by the even-odd rule, and stroke `polygon.outline()`. A vertex's `is_edge_artificial` flags the edge from it to the next. `fills_tile` says that the tile and its margin lie wholly inside the polygon, with no edge through them, not even one that two rings share. If each hole goes the opposite way round from the ring that it's in, the tile's rings keep those directions, and the nonzero rule works too. Separate parts may go different ways.
 
 With no margin, a polygon's edge that lies along a border is only in a tile that has the polygon's inside next to it. So a spike of no width on a border is in no tile, and nor is an edge there that a hole shares with its outer ring. Any margin keeps them.
 
@@ -74,8 +76,22 @@ Each cut is worked out from the original edge and rounded once, so errors don't 
 - They aren't cuts: they split no line into parts, and make no end or edge artificial.
 - Level, upright and artificial edges gain none.
 
+## Less detail
+`Options { max_zoom: 12, extent: 4096, tolerance: 2 }` gives each tile only the detail that it can show.
+
+**An extent scales each tile after it's cut.** Each coordinate is multiplied by the extent, divided by the tile's side, and rounded to the nearest step, with a half going up. `square` and `margin` stay in the drawing's units.
+- A point stays in the same tiles, even if it rounds onto a border. Flags and `fills_tile` don't change, and parts are never joined or split.
+- An edge that comes to no length is left out. So is a part or a ring that comes to one place, unless it was already a dot.
+- A feature or a tile with nothing left is left out, but the tiles below it are still given. So don't take an empty tile to have empty quarters.
+
+**A tolerance then drops vertices** from lines and rings, and moves or adds none. Each one that's dropped is within the tolerance of the edge that replaces it. No part or ring goes, though a small ring may be left with just two vertices.
+- The ends of a part and of an artificial edge always stay. So do a vertex on the line through a side of the square, and both ends of an edge that crosses one.
+- Rings that share a run of real edges in a tile, in one feature or several, keep its ends and the same vertices along it, so no gap opens between them. A shared boundary that goes back over its own steps has many such runs, and so keeps more vertices.
+- For that, give neighbors the same vertices. A corner that only lies on its neighbor's slanted edge can be rounded off it by scaling.
+- **Thinning may make edges cross that were close together,** in one shape or between two, and so may change a narrow ring's direction.
+
 ## How sure it is
-**Proved,** for any drawing and options, of every tile that `tiles`, `tile` or `walk` gives:
+**Proved,** for any drawing and options, of every tile that `tiles`, `tile` or `walk` gives, as it's cut and before any scaling:
 - **It's in the right place.** It has the square and margin that its id says, and its features are in their original order, with their own labels.
 - **Points.** It has just the points in its square and margin, in its own coordinates. With no margin, each point is in exactly one tile of each level.
 - **Lines.** A line's parts have just the strokes of its edges in the tile, in order, with a margin's extra vertices. An end is real just where it's the line's own.
@@ -84,10 +100,14 @@ Each cut is worked out from the original edge and rounded once, so errors don't 
 - **Nothing bends.** Each end of a stroke is a place on the original edge, rounded to the nearest unit, however deep the level.
 - **Neighbors agree.** Where an edge crosses a common border, its strokes in both tiles are worked out from the same vertex: the true crossing, rounded, whatever the margin. With a margin, a level or upright edge needs none.
 
+With an extent, it's proved that each tile is such a cut, changed only in these ways:
+- **Scaling.** Each coordinate is rounded to the nearest step, in the same way in neighboring tiles. Just the edges, parts and rings that come to one place are left out, apart from dots. Points, flags and `fills_tile` are kept.
+- **Thinning.** With a tolerance above 0, vertices are dropped, each within the tolerance of some place on the edge that replaces it. Every part and ring stays, with two different places if it had them. So do the flags, the ends of parts and artificial edges, and the vertices at the square's sides that are listed above.
+
 It's also proved that:
-- **No point, stroke or full tile is lost.** `tiles` and `tile` only leave a feature out of a tile if it has no point or stroke there, and doesn't fill it. `tiles` has no tile twice.
+- **No point, stroke or full tile is lost.** `tiles` and `tile` only leave a feature out of a tile if it has no point or stroke there, and doesn't fill it, or if scaling brings each of its parts or rings to one place. `tiles` has no tile twice.
 - **Nothing overflows,** and no index is out of range, whatever you pass to the calls above.
-- **Valid input is accepted.** With the default world, that's only proved for a margin that would suit the largest world too.
+- **Valid input is accepted.** With the default world, that's only proved for a margin that would suit the largest world too, and with an extent, the smallest.
 
 The claims are on the calls in tileclip.stet, in the terms of promises.stet, and laws.stet derives the spec's promises from them. The proofs use Int and Text labels, and assume that Stet's own libraries are right and that memory and stack don't run out. A program that imports the package repeats some of them the first time that it's proved.
 
@@ -97,8 +117,10 @@ The claims are on the calls in tileclip.stet, in the terms of promises.stet, and
 - The area that a polygon's rings enclose, even in a full tile, and their direction. The proofs say that each edge along a border has the right flag, but not that the right stretches of the border are used. So they don't say that a polygon's own edge along one is kept, or that a polygon is kept in a tile that it covers but for a corner which rounds away.
 - That a line is split no more often than it has to be, that no vertex is repeated, and where a dot is drawn.
 - The order of the tiles, and that `walk` gives all those that `tiles` does, less what its visitor skips.
+- That rings keep the same vertices along a boundary that they share, that few vertices stay, and that thinning ends, and quickly.
+- That a tile's rings and thinned vertices are the same whether it's listed, walked or cut alone.
 - Which `Problem` bad input gets.
 
-The tests compare every tile of generated drawings, including polygons that cross themselves or run along borders, with a plain model in exact fractions. In the largest worlds they do so around one place, at every level down to 61. They also check that a tile with its margin hidden has the strokes that it has with no margin.
+The tests compare every tile of generated drawings, including polygons that cross themselves or run along borders, with a plain model in exact fractions. In the largest worlds they do so around one place, at every level down to 61. They also check that a tile with its margin hidden has the strokes that it has with no margin. Scaled tiles are compared with a plain model too, and thinned ones are checked against each rule above, with rings that are made to share and retrace paths.
 
-test/large.stet cuts drawings of a million vertices, with and without a margin. Eleven levels, with up to a million tiles, took 1 to 3 seconds on one core.
+test/large.stet cuts drawings of a million vertices, with and without a margin. Eleven levels, with up to a million tiles, took 1 to 4 seconds on one core. Thinning a zigzag of a million vertices took about a second.
