@@ -45,7 +45,13 @@ spec fn has_usable_detail(options: Options, side: Int) -> Bool {
   extent = options.extent else return options.tolerance == 0
   1 <= extent <= 65_536
     and 0 <= options.tolerance <= extent
-    and options.margin.exact_width(side) * extent <= side * 1_000_000
+    and has_few_steps(options.margin, extent, side)
+}
+
+spec fn has_few_steps(margin: Margin, extent: Int, side: Int) -> Bool {
+  opaque
+
+  margin.exact_width(side) * extent <= side * 1_000_000
 }
 
 // Whether a rectangle is inside the limits, and inside the world if the options name one.
@@ -104,13 +110,18 @@ pub type Layout {
   claim @world.side % count_at(@max_zoom) == 0
   claim @margin.is_valid() and @margin.exact_width(@world.side) <= 1 << 61
   claim if @extent is some(extent) {
-    side = @world.side / count_at(@max_zoom)
     1 <= extent <= 65_536
       and 0 <= @tolerance <= extent
-      and @margin.exact_width(side) * extent <= side * 1_000_000
+      and has_few_steps(@margin, extent, side_of(@world, @max_zoom))
   } else {
     @tolerance == 0
   }
+
+spec fn side_of(world: Square, zoom: Int) -> Int {
+  opaque
+
+  world.side / count_at(zoom)
+}
 
 pub spec fn Layout.has_no_margin(self) -> Bool { @margin.exact_width(@world.side) == 0 }
 
@@ -229,7 +240,7 @@ pub fn Layout.new(options: Options, boxes: [Bounds?]) -> Layout fails Problem {
 
   proof count_is_a_shift(max_zoom)
   side = world.side / (1 << max_zoom)
-  prove 1 <= side <= world.side
+  prove 1 <= side <= world.side and side == side_of(world, max_zoom)
   proof margin_shrinks(margin, side, world.side)
   prove if has_usable_detail(options, 1) { has_usable_detail(options, side) } by {
     if options.extent is some(extent) { larger_tiles_have_fewer_steps(margin, extent, 1, side) }
@@ -263,6 +274,7 @@ pub fn Layout.margin_of(self, cell: Cell) -> Int {
   claim never panics
   claim result == @margin_at(cell.id)
 
+  proof margin_shrinks(@margin, cell.square.side, @world.side)
   @margin.width(cell.square.side)
     else panic("no margin is wider than the world's, which was checked")
 }

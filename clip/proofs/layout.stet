@@ -118,8 +118,8 @@ pub proof fn quarters_nest(layout: Layout, id: TileId, quarter: grid.Quarter) {
 // A margin is rounded up to whole units, which counts for most in the smallest tiles.
 proof fn larger_tiles_have_fewer_steps(margin: Margin, extent: Int, side: Int, times: Int) {
   require margin.is_valid(), extent >= 1, side >= 1, times >= 1
-  require margin.exact_width(side) * extent <= side * 1_000_000
-  claim margin.exact_width(side * times) * extent <= side * times * 1_000_000
+  require has_few_steps(margin, extent, side)
+  claim has_few_steps(margin, extent, side * times)
 
   if margin is :fraction(part, whole) {
     prove side * part <= margin.exact_width(side) * whole
@@ -134,9 +134,7 @@ proof fn no_level_has_too_many_steps(layout: Layout, zoom: Int) {
 
   require 0 <= zoom <= layout.max_zoom
 
-  claim if layout.extent is some(extent) {
-    layout.margin.exact_width(side) * extent <= side * 1_000_000
-  }
+  claim if layout.extent is some(extent) { has_few_steps(layout.margin, extent, side) }
 
   decreases layout.max_zoom - zoom
 
