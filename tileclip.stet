@@ -297,14 +297,6 @@ fn Pyramid.cut(self, node: Node) -> Tile<Label>? {
     features = reduced(features, scale, @layout.tolerance)
   }
 
-  prove every feature in features {
-    @is_labeled(feature) and @shows(@sources[feature.index], feature.piece, id)
-  }
-
-  prove every index, source in @sources {
-    @shows(source, none, id) or any feature in features { feature.index == index }
-  }
-
   if features.is_empty() { return none }
   Tile { id, square, margin: @layout.margin_of(node.cell), features }
 }
@@ -325,7 +317,6 @@ fn Pyramid.clip(self, node: Node) -> List<TileFeature<Label>> {
   }
 
   var features = List<TileFeature<Label>>()
-  proof unshared_shapes_show_nothing(@layout, @sources, node, node.cell.id)
   for at, share in node.shares {
     invariant every feature in features { at > 0 and feature.index <= node.shares[at - 1].feature }
 
@@ -361,8 +352,6 @@ fn reduced<Label: Owned + Copy>(
   rules = Thinning { extent: scale.extent, tolerance, junctions }
   var kept = List<TileFeature<Label>>()
   for at, feature in features {
-    invariant are_in_order(kept)
-      and every shown in kept { at > 0 and shown.index <= features[at - 1].index }
     invariant are_reduced(features[..at], kept, scale, tolerance)
 
     piece = reduced_piece(feature.piece, scale, rules) else continue

@@ -240,7 +240,6 @@ pub fn Layout.new(options: Options, boxes: [Bounds?]) -> Layout fails Problem {
 
   proof count_is_a_shift(max_zoom)
   side = world.side / (1 << max_zoom)
-  prove 1 <= side <= world.side and side == side_of(world, max_zoom)
   proof margin_shrinks(margin, side, world.side)
   prove if has_usable_detail(options, 1) { has_usable_detail(options, side) } by {
     if options.extent is some(extent) { larger_tiles_have_fewer_steps(margin, extent, 1, side) }

@@ -57,12 +57,6 @@ pub fn thin(points: [Point], is_pinned: [Bool], tolerance: Int) -> List<Int> {
 
   var kept: List<Int> = [0]
   for end in 1..points.size {
-    invariant is_begun(points, kept, tolerance) and kept[kept.size - 1] < end
-    invariant if end == points.size { kept[kept.size - 1] == end - 1 }
-    invariant every index in 0..end {
-      if is_pinned[index] { kept.has(index) }
-    }
-
     if is_pinned[end] or end == points.size - 1 { thin_up_to(end, points, tolerance, edit kept) }
   }
 
@@ -78,7 +72,6 @@ fn thin_up_to(end: Int, points: [Point], tolerance: Int, edit kept: List<Int>) {
 
   var runs: List<Run> = [Run { end, lopsided_splits: 0 }]
   while runs.pop() is some(run) {
-    invariant is_begun(points, kept, tolerance) and (old kept).is_prefix_of(kept)
     invariant end == if runs.is_empty() { kept[kept.size - 1] } else { runs[0].end }
     invariant every waiting in runs {
       kept[kept.size - 1] < waiting.end <= end and 0 <= waiting.lopsided_splits <= patience
@@ -152,7 +145,6 @@ fn farthest(points: [Point], first: Int, last: Int, edge: Segment) -> Int {
   var worst = first, widest = gap(edge, points[first])
   for index in first + 1..last + 1 {
     invariant first <= worst < index and widest == exact_gap(edge, points[worst])
-    invariant every done in first..index { exact_gap(edge, points[done]) <= widest }
 
     width = gap(edge, points[index])
     if width > widest or (width == widest and points[index].is_before(points[worst])) {

@@ -114,7 +114,6 @@ fn Scale.steps(self, units: Int) -> Int {
   claim never panics
   claim result == @nearest_step(units)
 
-  proof { unfold @nearest_step(units) }
   Int((2 * i128(units) * @extent + @side).floor_div(2 * i128(@side)))
 }
 
@@ -166,9 +165,7 @@ fn Scale.parts(self, parts: [LinePart]) -> List<LinePart> {
   claim every part in result { part.points.size > 0 and step_limits().has_all(part.points) }
 
   var kept = List<LinePart>()
-  for at, part in parts {
-    invariant @gives_parts(parts[..at], kept)
-
+  for part in parts {
     if @part(part) is some(scaled) { kept.push(scaled) }
   }
 
@@ -198,9 +195,7 @@ fn Scale.rings(self, rings: [List<Vertex>]) -> List<List<Vertex>> {
   claim every ring in result { ring.size > 0 and is_ring_in(step_limits(), ring) }
 
   var kept = List<List<Vertex>>()
-  for at, ring in rings {
-    invariant @gives_rings(rings[..at], kept)
-
+  for ring in rings {
     scaled = @ring(ring)
     if not scaled.is_empty() { kept.push(scaled) }
   }

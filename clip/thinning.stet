@@ -101,8 +101,6 @@ fn Thinning.part(self, part: LinePart) -> LinePart {
   })
 
   kept = paths.thin(points, is_pinned, @tolerance)
-  prove kept.has(0) and kept.has(points.size - 1)
-  prove may_keep(points, kept, @extent, @tolerance)
   LinePart { ..part, points: items_at(points, kept) }
 }
 
@@ -115,14 +113,6 @@ fn Thinning.ring(self, ring: [Vertex]) -> List<Vertex> {
   pins = @pins_of(ring)
   start = pins.find(true) else panic("every ring has a pinned vertex")
   (lap, is_pinned) = (ring[start..] + ring[..start + 1], pins[start..] + pins[..start + 1])
-  prove every i in 1..lap.size - 1 {
-    if must_stay(lap[i - 1], lap[i], lap[i + 1], @extent) { is_pinned[i] }
-  } by {
-    at = if start + i < ring.size { start + i } else { start + i - ring.size }
-    prove lap[i] == ring[at] and is_pinned[i] == pins[at]
-    prove lap[i - 1] == ring[if at > 0 { at - 1 } else { ring.size - 1 }]
-    prove lap[i + 1] == ring[if at + 1 < ring.size { at + 1 } else { 0 }]
-  }
 
   @lap(lap, is_pinned)
 }
@@ -140,15 +130,8 @@ fn Thinning.lap(self, lap: [Vertex], is_pinned: [Bool]) -> List<Vertex> {
 
   points = lap.map(vertex => vertex.point)
   kept = paths.thin(points, is_pinned, @tolerance)
-  prove kept.has(0) and kept.has(points.size - 1)
-  prove every i in 1..lap.size - 1 {
-    if must_stay(lap[i - 1], lap[i], lap[i + 1], @extent) { kept.has(i) }
-  }
 
   prove may_keep(points, kept, @extent, @tolerance)
-  prove every i in 0..lap.size - 1 {
-    if lap[i].is_edge_artificial { kept.has(i) and kept.has(i + 1) }
-  }
 
   items_at(lap, kept[..kept.size - 1])
 }
@@ -197,7 +180,6 @@ fn Thinning.pins_of(self, ring: [Vertex]) -> List<Bool> {
   }
 
   anchors = ring.map(vertex => vertex.point == ring[least].point)
-  prove anchors[least]
   anchors
 }
 

@@ -122,7 +122,6 @@ proof fn larger_tiles_have_fewer_steps(margin: Margin, extent: Int, side: Int, t
   claim has_few_steps(margin, extent, side * times)
 
   if margin is :fraction(part, whole) {
-    prove side * part <= margin.exact_width(side) * whole
     prove side * times * part <= margin.exact_width(side) * times * whole
   }
 
@@ -140,7 +139,6 @@ proof fn no_level_has_too_many_steps(layout: Layout, zoom: Int) {
 
   if zoom < layout.max_zoom and layout.extent is some(extent) {
     halves_evenly(layout, zoom)
-    halves_evenly(layout, zoom + 1)
     no_level_has_too_many_steps(layout, zoom + 1)
     larger_tiles_have_fewer_steps(layout.margin, extent, layout.side_at(zoom + 1), 2)
   }

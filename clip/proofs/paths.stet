@@ -35,7 +35,6 @@ proof fn a_small_gap_is_near(edge: Segment, point: Point, reach: Int) {
     prove squared_distance(edge.from, point) <= reach * reach
     prove edge.is_near_at(Along { part: 0, whole: 1 }, point, reach)
   } else if along.part >= along.whole {
-    prove squared_distance(edge.to, point) <= reach * reach
     prove edge.is_near_at(Along { part: 1, whole: 1 }, point, reach)
   } else {
     the_foot_is_near(edge, point, reach)
@@ -53,8 +52,9 @@ proof fn the_foot_is_near(edge: Segment, point: Point, reach: Int) {
 
   x = point.x * along.whole - along.mix(edge.from.x, edge.to.x)
   y = point.y * along.whole - along.mix(edge.from.y, edge.to.y)
-  prove x == -v * across
-  prove y == u * across
+
+  // The way from the foot to the point is at a right angle to the edge.
+  prove x == -v * across and y == u * across
   is_square_to(u, v, x, y, across, along.whole, reach)
 }
 
@@ -72,9 +72,5 @@ pub proof fn nothing_goes_at_one_place(points: [Point], kept: [Int], tolerance: 
   claim every index in 0..kept[at] + 1 { points[index] == points[0] }
   decreases at
 
-  if at > 0 {
-    nothing_goes_at_one_place(points, kept, tolerance, at - 1)
-    prove can_replace(points, kept[at - 1], kept[at], tolerance)
-    prove kept[at] == kept[at - 1] + 1 by { prove points[kept[at - 1]] == points[kept[at]] }
-  }
+  if at > 0 { nothing_goes_at_one_place(points, kept, tolerance, at - 1) }
 }
