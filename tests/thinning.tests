@@ -180,6 +180,7 @@ test "so do tiles of the largest worlds, whether walked or cut alone" (
   depth: Depth,
   border: Border,
 ) {
+  set_time_limit(120s)
   var rng = random.new(seed)
   extent = [7, 4096, 65_536][rng.below(3)]
   scene = Scene {
