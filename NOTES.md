@@ -1,7 +1,7 @@
 # Notes
 
 ## Open questions
-- **Does a ring share a run with itself?** The ticket speaks of rings that share one. Today a ring's own edges are held together only if it went over them twice before scaling, as at a keyhole, or where cutting joined a hole to its outer ring. Those that only rounding puts on each other are thinned separately. A detailed coast goes back over its own steps nearly everywhere, so holding those too would keep most of its vertices.
+None.
 
 ## Rules that must always hold
 1. With no margin, every point is in exactly one tile per level.
@@ -10,7 +10,7 @@
 4. A tile shows just what the drawing has in its square and margin, under the original labels: nothing is lost, and nothing is made up. With no margin, a polygon's edge along a border with the inside on neither side is in no tile. With an extent, nothing more is left out unless it comes to a single place there.
 5. A tile is said to be full exactly when it lies wholly inside the polygon and none of the polygon's edges passes through it, not even one that two rings share. Extent and tolerance don't change that.
 6. Cutting doesn't bend a shape: a cut is within half a unit of the original edge, however deep the level. Scaling then moves it to the nearest step.
-7. Thinning never strays beyond the tolerance, and never parts rings that shared a boundary. It moves and adds no vertex, and removes no part or ring.
+7. Thinning never takes a feature beyond its own tolerance, or the pyramid's if it has none. It never parts rings that shared a boundary, even if their tolerances differ. It moves and adds no vertex, and removes no part or ring. With a tolerance of 0, a feature keeps all its scaled vertices.
 8. A tile is the same whether it's listed, walked or cut alone.
 
 ## Other rules
@@ -25,7 +25,10 @@
 - A ring that was cut, scaled or thinned may start at any of its vertices, and a tile's rings aren't grouped into outer rings and holes.
 - A walk never goes down through empty tiles that a shape only borders, so skipping the tiles that it does get is enough to keep a deep walk short. With an extent it does go down, unseen, through those whose shapes are too small to show.
 - The limit of 1,000,000 steps is on the margin that a tile has, so a `:fraction` is rounded up to whole units first.
-- A tolerance below 0 is a bad tolerance, whether or not there's an extent.
+- A tolerance below 0 is out of range, whether it's the pyramid's or a feature's, and whether or not there's an extent.
+- A feature's tolerance is checked even if it could change nothing, as for a point or an empty shape.
 - Thinning leaves no edge of no length. A ring or a closed line that's smaller than the tolerance may come to just two places.
+- A run that rings share is thinned by the least of their tolerances, so if one is 0, they all keep every vertex of it. The rest of each ring is thinned by its own.
+- A ring shares a run with itself only if it went over those edges twice before scaling, as at a keyhole, or where cutting joined a hole to its outer ring. Its edges that only rounding puts on each other are thinned separately.
 - Rings that run along each other in a straight line, with different vertices, share that boundary too, and thinning doesn't move it.
 - Lines are thinned each by itself, even where they follow a ring or another line.
