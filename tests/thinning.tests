@@ -100,6 +100,15 @@ test "a spike keeps its tip, where the run that its two sides share ends" {
     == ["0/0/0: (50,10) (51,49) (50,10) (30,1) (10,10)"]
 }
 
+test "a ring shares a run with itself only if it went over it twice before scaling" {
+  // Both have the spike (50,10) (50,12) (50,10) in steps, but the second's is a unit wide.
+  shut = parcel([(100, 100), (500, 100), (500, 120), (500, 100), (900, 100), (900, 900)])
+  open = parcel([(100, 100), (500, 100), (500, 120), (501, 100), (900, 100), (900, 900)])
+  options = level(0, 1000, 100, 3)
+  expect sketch_tiles([shut], options) == ["0/0/0: (50,10) (50,12) (50,10) (90,10) (90,90) (10,10)"]
+  expect sketch_tiles([open], options) == ["0/0/0: (10,10) (90,10) (90,90)"]
+}
+
 // How many vertices stay of a circle whose own are moved at random by up to `noise` units.
 fn circle_size(noise: Int) -> Int {
   var rng = random.new(1)
