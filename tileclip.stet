@@ -42,7 +42,13 @@ pub type Polygon = polygons.Polygon
 pub type Vertex = rim.Vertex
 
 // A label is copied into each tile that shows its shape, so make a large one `Frozen`.
-pub data Feature<Label: Owned + Copy> { label: Label, shape: Shape }
+pub data Feature<Label: Owned + Copy> {
+  label: Label,
+  shape: Shape,
+
+  // In steps, up to the extent. It takes the place of the pyramid's tolerance for this feature.
+  tolerance: Int? = none,
+}
 
 // `index` is the feature's position in the list that the pyramid was made from.
 pub data TileFeature<Label: Owned + Copy> { index: Int, label: Label, piece: Piece }
@@ -62,9 +68,11 @@ pub type Pyramid<Label: Owned + Copy> {
   layout: Layout,
   labels: List<Label>,
   sources: List<Source>,
+  tolerances: List<Int>,
   root: Node,
 }
-  claim @labels.size == @sources.size
+  claim @labels.size == @sources.size and @tolerances.size == @sources.size
+  claim every tolerance in @tolerances { layout.is_usable_tolerance(tolerance, @layout.extent) }
   claim @root.cell == Cell.root(@layout.world) and @root.is_right(@layout, @sources)
 
 // A tile that hasn't been cut yet, with its share of each feature that reaches it.
@@ -76,11 +84,16 @@ pub fn Pyramid.new(features: [Feature<Label>], options: Options) -> Pyramid<Labe
 
   // Nothing valid is refused.
   claim every room: geometry.Bounds {
-    is_in_room = every feature in features { feature.shape.is_within(room) }
-    if layout.are_usable(options) and layout.has_room_for(options, room) and is_in_room { succeeds }
+    are_valid = every feature in features {
+      feature.shape.is_within(room)
+        and layout.is_usable_tolerance(feature.tolerance, options.extent)
+    }
+
+    if layout.are_usable(options) and layout.has_room_for(options, room) and are_valid { succeeds }
   }
 
   checked = Layout.new(options, features.map(feature => shapes.bounds_of(feature.shape)))
+  tolerances = tolerances_of(features, checked)
   cell = Cell.root(checked.world)
   var root = Node { cell, window: checked.window_of(cell), shares: [] }, sources = List<Source>()
 
@@ -94,7 +107,26 @@ pub fn Pyramid.new(features: [Feature<Label>], options: Options) -> Pyramid<Labe
     root.shares.push(share)
   }
 
-  Pyramid { layout: checked, labels: features.map(feature => feature.label), sources, root }
+  labels = features.map(feature => feature.label)
+  Pyramid { layout: checked, labels, sources, tolerances, root }
+}
+
+fn tolerances_of<Label: Owned + Copy>(features: [Feature<Label>], plan: Layout) -> List<Int>
+    fails Problem {
+  claim never panics
+  claim succeeds
+    == every feature in features { layout.is_usable_tolerance(feature.tolerance, plan.extent) }
+
+  claim if succeeds {
+    result == features.map(feature => feature.tolerance else plan.tolerance)
+  }
+
+  var tolerances = List<Int>()
+  for index, feature in features {
+    tolerances.push(plan.tolerance_for(index, feature.tolerance))
+  }
+
+  tolerances
 }
 
 // The square of tile 0/0/0.

@@ -20,7 +20,8 @@ pub data Options {
   // are in the drawing's units.
   extent: Int? = none,
 
-  // How many steps a line or a ring may stray so that vertices can be dropped, up to the extent.
+  // How many steps a line or a ring may stray so that vertices can be dropped, up to the extent. A
+  // feature may have its own instead.
   tolerance: Int = 0,
 }
 
@@ -46,6 +47,11 @@ spec fn has_usable_detail(options: Options, side: Int) -> Bool {
   1 <= extent <= 65_536
     and 0 <= options.tolerance <= extent
     and has_few_steps(options.margin, extent, side)
+}
+
+// Whether a feature's own tolerance, if it has one, can be used with this extent.
+pub spec fn is_usable_tolerance(tolerance: Int?, extent: Int?) -> Bool {
+  if tolerance is some(steps) { 0 <= steps <= (extent else 0) } else { true }
 }
 
 spec fn has_few_steps(margin: Margin, extent: Int, side: Int) -> Bool {
@@ -76,6 +82,8 @@ pub type Problem =
   | bad_tolerance
   | tolerance_without_extent
   | too_many_margin_steps
+  | bad_feature_tolerance(Int)
+  | feature_tolerance_without_extent(Int)
 
 Problem is Shown {
   fn text(self) -> Text {
@@ -90,6 +98,9 @@ Problem is Shown {
       :bad_tolerance => "the tolerance must be from 0 to the extent"
       :tolerance_without_extent => "a tolerance is in steps, so it needs an extent"
       :too_many_margin_steps => "the margin must come to at most 1,000,000 steps at every level"
+      :bad_feature_tolerance(index) => "feature {index}'s tolerance must be from 0 to the extent"
+      :feature_tolerance_without_extent(index) =>
+        "feature {index}'s tolerance is in steps, so it needs an extent"
     }
   }
 }
@@ -266,6 +277,24 @@ fn check_detail(options: Options, side: Int) fails Problem {
 
   margin = options.margin.width(side) else panic("no margin is wider than the world's")
   if not Scale { extent, side, margin }.has_narrow_margin() { fail :too_many_margin_steps }
+}
+
+// Returns the tolerance for the feature at `index`: its own if it has one, or else the pyramid's.
+pub fn Layout.tolerance_for(self, index: Int, own: Int?) -> Int fails Problem {
+  claim never panics
+  claim succeeds == is_usable_tolerance(own, @extent)
+  claim if succeeds {
+    result == (own else @tolerance) and is_usable_tolerance(result, @extent)
+  }
+
+  tolerance = own else return @tolerance
+  if tolerance < 0 { fail :bad_feature_tolerance(index) }
+  if tolerance > 0 {
+    extent = @extent else fail :feature_tolerance_without_extent(index)
+    if tolerance > extent { fail :bad_feature_tolerance(index) }
+  }
+
+  tolerance
 }
 
 pub fn Layout.margin_of(self, cell: Cell) -> Int {
