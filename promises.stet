@@ -31,10 +31,10 @@ spec fn Pyramid.is_true(self, tile: Tile<Label>) -> Bool {
     and features.size > 0
     and are_in_order(features)
     and (every feature in features {
-      @is_labeled(feature) and @shows(@sources[feature.index], feature.piece, tile.id)
+      @is_labeled(feature) and @shows(feature.index, feature.piece, tile.id)
     })
-    and every index, source in @sources {
-      @shows(source, none, tile.id) or any feature in features { feature.index == index }
+    and every index in 0..@sources.size {
+      @shows(index, none, tile.id) or any feature in features { feature.index == index }
     }
 }
 
@@ -48,13 +48,14 @@ spec fn Pyramid.is_labeled(self, feature: TileFeature<Label>) -> Bool {
   0 <= feature.index < @sources.size and identical(feature.label, @labels[feature.index])
 }
 
-// Whether this is what a tile should show of a shape: what's cut from it, and with an extent, what
-// that comes to in steps.
-spec fn Pyramid.shows(self, source: Source, shown: Piece?, id: TileId) -> Bool {
+// Whether this is what a tile should show of a feature: what's cut from it, and with an extent,
+// what that comes to in steps, by the feature's tolerance.
+spec fn Pyramid.shows(self, index: Int, shown: Piece?, id: TileId) -> Bool {
+  source = @sources.get(index) else return false
   window = @layout.window_at(id)
   scale = @layout.scale_at(id) else return source.is_cut_to(shown, window)
   (shown is none and source.is_cut_to(none, window)) or any piece: Piece {
-    source.is_cut_to(piece, window) and is_reduced(piece, shown, scale, @layout.tolerance)
+    source.is_cut_to(piece, window) and is_reduced(piece, shown, scale, @tolerances[index])
   }
 }
 
@@ -72,7 +73,7 @@ spec fn is_reduced(piece: Piece, shown: Piece?, scale: Scale, tolerance: Int) ->
 }
 
 spec fn Pyramid.is_blank(self, id: TileId) -> Bool {
-  every source in @sources { @shows(source, none, id) }
+  every index in 0..@sources.size { @shows(index, none, id) }
 }
 
 // Whether these are the tiles from `top` down: each is true, none is there twice, and any that's

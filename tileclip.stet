@@ -325,9 +325,7 @@ fn Pyramid.cut(self, node: Node) -> Tile<Label>? {
 
   Cell { id, square, .. } = node.cell
   var features = @clip(node)
-  if @layout.scale_of(node.cell) is some(scale) {
-    features = reduced(features, scale, @layout.tolerance)
-  }
+  if @layout.scale_of(node.cell) is some(scale) { features = reduced(features, scale, @tolerances) }
 
   if features.is_empty() { return none }
   Tile { id, square, margin: @layout.margin_of(node.cell), features }
@@ -365,27 +363,30 @@ fn Pyramid.clip(self, node: Node) -> List<TileFeature<Label>> {
 }
 
 // Scales and thins a tile's features, and leaves out those that are too small to see.
+// `tolerances` has one for each feature of the drawing.
 fn reduced<Label: Owned + Copy>(
   features: [TileFeature<Label>],
   scale: Scale,
-  tolerance: Int,
+  tolerances: [Int],
 ) -> List<TileFeature<Label>> {
-  proved require scale.is_valid(), 0 <= tolerance <= scale.extent, are_in_order(features)
-  proved require every feature in features { feature.piece.is_within(scale.bounds()) }
-  claim never panics
-  claim are_in_order(result) and are_reduced(features, result, scale, tolerance)
-
-  junctions = if tolerance > 0 {
-    sharing.junctions(rings_of(features), scale)
-  } else {
-    Set<Point>()
+  proved require scale.is_valid(), are_in_order(features)
+  proved require every tolerance in tolerances { 0 <= tolerance <= scale.extent }
+  proved require every feature in features {
+    0 <= feature.index < tolerances.size and feature.piece.is_within(scale.bounds())
   }
 
-  rules = Thinning { extent: scale.extent, tolerance, junctions }
+  claim never panics
+  claim are_in_order(result) and are_reduced(features, result, scale, tolerances)
+
+  thins_rings =
+    features.any(feature => feature.piece is :polygon(_) and tolerances[feature.index] > 0)
+  junctions = if thins_rings { sharing.junctions(rings_of(features), scale) } else { Set<Point>() }
+
   var kept = List<TileFeature<Label>>()
   for at, feature in features {
-    invariant are_reduced(features[..at], kept, scale, tolerance)
+    invariant are_reduced(features[..at], kept, scale, tolerances)
 
+    rules = Thinning { extent: scale.extent, tolerance: tolerances[feature.index], junctions }
     piece = reduced_piece(feature.piece, scale, rules) else continue
     kept.push(TileFeature { ..feature, piece })
   }

@@ -7,8 +7,9 @@ import ./rim { Vertex, is_ring_in }
 import ./scaling { is_drawable, step_limits }
 import ./shapes { Piece }
 
-// All are in steps. `junctions` are where the runs that the tile's rings share end.
-pub data Thinning { extent: Int, tolerance: Int, junctions: Set<Point> }
+// How to thin one feature, in steps. `junctions` are where the runs that the tile's rings share
+// end.
+pub data Thinning { extent: Int, tolerance: Int, junctions: read Set<Point> }
 
 // Whether `shown` is a piece with all its parts or rings, less some vertices that may go.
 pub spec fn is_thinned(piece: Piece, shown: Piece, extent: Int, tolerance: Int) -> Bool {

@@ -132,17 +132,18 @@ spec fn are_reduced<Label: Owned + Copy>(
   features: [TileFeature<Label>],
   kept: [TileFeature<Label>],
   scale: Scale,
-  tolerance: Int,
+  tolerances: [Int],
 ) -> Bool {
-  (every shown in kept {
-    any feature in features {
-      feature.index == shown.index
-        and identical(feature.label, shown.label)
-        and is_reduced(feature.piece, shown.piece, scale, tolerance)
-    }
-  })
+  (every feature in features { 0 <= feature.index < tolerances.size })
+    and (every shown in kept {
+      any feature in features {
+        feature.index == shown.index
+          and identical(feature.label, shown.label)
+          and is_reduced(feature.piece, shown.piece, scale, tolerances[feature.index])
+      }
+    })
     and every feature in features {
-      is_reduced(feature.piece, none, scale, tolerance)
+      is_reduced(feature.piece, none, scale, tolerances[feature.index])
         or any shown in kept { shown.index == feature.index }
     }
 }

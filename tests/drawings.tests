@@ -19,6 +19,9 @@ pub data Scene {
   focus: Point? = none,
   extent: Int? = none,
   tolerance: Int = 0,
+
+  // Those of the first few features.
+  own_tolerances: List<Int?> = [],
 }
 
 pub const max_zoom = 3
@@ -34,8 +37,17 @@ pub fn Scene.point(self, spot: Spot) -> Point {
 
 pub fn Scene.points(self, spots: [Spot]) -> List<Point> { spots.map(spot => @point(spot)) }
 
+fn Scene.own_tolerance(self, index: Int) -> Int? {
+  if index < @own_tolerances.size { @own_tolerances[index] } else { none }
+}
+
+pub fn Scene.tolerance_of(self, index: Int) -> Int { @own_tolerance(index) else @tolerance }
+
 pub fn Scene.pyramid(self, shapes: [Shape]) -> Pyramid<Int> {
-  features = List.filled_by(shapes.size, i => Feature { label: 100 + i, shape: shapes[i] })
+  features = List.filled_by(shapes.size, i => {
+    Feature { label: 100 + i, shape: shapes[i], tolerance: @own_tolerance(i) }
+  })
+
   options = Options {
     max_zoom: @deepest,
     margin: @margin,
@@ -199,10 +211,13 @@ fn mark(is_artificial: Bool) -> Str {
   if is_artificial { "~" } else { "" }
 }
 
-// A line of text for each feature of each tile.
 pub fn sketch_tiles(shapes: [Shape], options: Options) -> List<Text> {
-  tiles = Pyramid.new(shapes.map(shape => Feature { label: 0, shape }), options).tiles()
-  tiles.flat_map(tile => {
+  sketch_features(shapes.map(shape => Feature { label: 0, shape }), options)
+}
+
+// A line of text for each feature of each tile.
+pub fn sketch_features(features: [Feature<Int>], options: Options) -> List<Text> {
+  Pyramid.new(features, options).tiles().flat_map(tile => {
     tile.features.map(feature => "{tile.id}: {sketch(feature.piece).join(" | ")}")
   })
 }

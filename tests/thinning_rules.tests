@@ -192,20 +192,23 @@ fn check_sharing(full: [List<Vertex>], thin: [List<Vertex>], tolerance: Int) {
 
 pub fn check_thinning(scene: Scene, shapes: [Shape]) {
   extent = scene.extent else panic("a tolerance needs an extent")
-  (tiles, full_tiles) = (scene.tiles(shapes), Scene { ..scene, tolerance: 0 }.tiles(shapes))
+  tiles = scene.tiles(shapes)
+  full_tiles = Scene { ..scene, tolerance: 0, own_tolerances: [] }.tiles(shapes)
   expect tiles.map(tile => tile.id) == full_tiles.map(tile => tile.id)
   for at, tile in tiles {
     features = full_tiles[at].features
     expect tile.features.map(f => (f.index, f.label)) == features.map(f => (f.index, f.label))
     for i, feature in features {
+      tolerance = scene.tolerance_of(feature.index)
+      if tolerance == 0 { expect tile.features[i] == feature }
       match (feature.piece, tile.features[i].piece) {
         (:line(full), :line(thin)) => {
           expect thin.size == full.size
-          for j, part in full { check_part(part, thin[j], extent, scene.tolerance) }
+          for j, part in full { check_part(part, thin[j], extent, tolerance) }
         }
         (:polygon(full), :polygon(thin)) => {
           expect thin.fills_tile == full.fills_tile and thin.rings.size == full.rings.size
-          for j, ring in full.rings { check_ring(ring, thin.rings[j], extent, scene.tolerance) }
+          for j, ring in full.rings { check_ring(ring, thin.rings[j], extent, tolerance) }
         }
         else => expect tile.features[i] == feature
       }
