@@ -14,7 +14,7 @@ import ./clip/polygons
 import ./clip/rim
 import ./clip/scaling { Scale }
 import ./clip/shapes { Share, Source }
-import ./clip/sharing
+import ./clip/sharing { SharedRuns }
 import ./clip/strokes
 import ./clip/tallies
 import ./clip/thinning { Thinning }
@@ -378,15 +378,12 @@ fn reduced<Label: Owned + Copy>(
   claim never panics
   claim are_in_order(result) and are_reduced(features, result, scale, tolerances)
 
-  thins_rings =
-    features.any(feature => feature.piece is :polygon(_) and tolerances[feature.index] > 0)
-  junctions = if thins_rings { sharing.junctions(rings_of(features), scale) } else { Set<Point>() }
-
+  runs = runs_in(features, scale, tolerances)
   var kept = List<TileFeature<Label>>()
   for at, feature in features {
     invariant are_reduced(features[..at], kept, scale, tolerances)
 
-    rules = Thinning { extent: scale.extent, tolerance: tolerances[feature.index], junctions }
+    rules = Thinning { extent: scale.extent, tolerance: tolerances[feature.index], runs }
     piece = reduced_piece(feature.piece, scale, rules) else continue
     kept.push(TileFeature { ..feature, piece })
   }
@@ -404,18 +401,28 @@ fn reduced_piece(piece: Piece, scale: Scale, rules: Thinning) -> Piece? {
   if rules.tolerance > 0 { rules.piece(scaled) } else { scaled }
 }
 
-fn rings_of<Label: Owned + Copy>(features: [TileFeature<Label>]) -> List<List<Vertex>> {
+fn runs_in<Label: Owned + Copy>(
+  features: [TileFeature<Label>],
+  scale: Scale,
+  tolerances: [Int],
+) -> SharedRuns {
+  proved require scale.is_valid(), every tolerance in tolerances { 0 <= tolerance <= scale.extent }
+  proved require every feature in features {
+    0 <= feature.index < tolerances.size and feature.piece.is_within(scale.bounds())
+  }
+
   claim never panics
-  claim every bounds: Bounds {
-    if (every feature in features { feature.piece.is_within(bounds) }) {
-      every ring in result { rim.is_ring_in(bounds, ring) }
-    }
+
+  if not features.any(feature => feature.piece is :polygon(_) and tolerances[feature.index] > 0) {
+    return SharedRuns {}
   }
 
-  var rings = List<List<Vertex>>()
+  var rings = List<List<Vertex>>(), ring_tolerances = List<Size>()
   for feature in features {
-    if feature.piece is :polygon(polygon) { rings.extend(polygon.rings) }
+    :polygon(polygon) = feature.piece else continue
+    rings.extend(polygon.rings)
+    ring_tolerances.grow_to(rings.size, tolerances[feature.index])
   }
 
-  rings
+  sharing.shared_runs(rings, ring_tolerances, scale)
 }

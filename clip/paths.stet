@@ -44,8 +44,14 @@ spec fn can_replace(points: [Point], start: Int, end: Int, tolerance: Int) -> Bo
 }
 
 // Returns the indexes of the vertices to keep, in order. They include the path's ends, and each
-// vertex that's pinned.
-pub fn thin(points: [Point], is_pinned: [Bool], tolerance: Int) -> List<Int> {
+// vertex that's pinned. `limit_at` may lower the tolerance from one of those to the next, and is
+// given the index of the first.
+pub fn thin(
+  points: [Point],
+  is_pinned: [Bool],
+  tolerance: Int,
+  limit_at: fn(Int) -> Size?,
+) -> List<Int> {
   proved require points.size == is_pinned.size > 0,
     step_limits().has_all(points),
     0 <= tolerance <= 65_536
@@ -57,19 +63,22 @@ pub fn thin(points: [Point], is_pinned: [Bool], tolerance: Int) -> List<Int> {
 
   var kept: List<Int> = [0]
   for end in 1..points.size {
-    if is_pinned[end] or end == points.size - 1 { thin_up_to(end, points, tolerance, edit kept) }
+    if is_pinned[end] or end == points.size - 1 {
+      thin_up_to(end, points, tolerance, limit_at(kept[kept.size - 1]), edit kept)
+    }
   }
 
   kept
 }
 
-fn thin_up_to(end: Int, points: [Point], tolerance: Int, edit kept: List<Int>) {
+fn thin_up_to(end: Int, points: [Point], tolerance: Int, limit: Size?, edit kept: List<Int>) {
   proved require step_limits().has_all(points), 0 <= tolerance <= 65_536
   proved require is_begun(points, kept, tolerance), kept[kept.size - 1] < end < points.size
   claim never panics
   claim is_begun(points, kept, tolerance) and kept[kept.size - 1] == end
   claim (old kept).is_prefix_of(kept)
 
+  reach = min(tolerance, limit else tolerance)
   var runs: List<Run> = [Run { end, lopsided_splits: 0 }]
   while runs.pop() is some(run) {
     invariant end == if runs.is_empty() { kept[kept.size - 1] } else { runs[0].end }
@@ -82,7 +91,7 @@ fn thin_up_to(end: Int, points: [Point], tolerance: Int, edit kept: List<Int>) {
     }
 
     start = kept[kept.size - 1]
-    if run.split(start, points, tolerance) is some(middle) {
+    if run.split(start, points, reach) is some(middle) {
       runs.push(run.piece(start, middle, run.end))
       runs.push(run.piece(start, start, middle))
     } else {

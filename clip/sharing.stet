@@ -1,7 +1,8 @@
-// Finds the places that rings have to keep so that thinning can't part them.
+// Finds what rings have to agree on so that thinning can't part them.
 //
-// These junctions are the ends of the runs that rings share. Between two of them, every ring that
-// has a run's first edge has all of it, and `paths.thin` gives each the same answer.
+// They all keep the junctions, which are the ends of the runs that they share. Between two of
+// those, every ring that has a run's first edge has all of it. Each thins it by the least of their
+// tolerances, so `paths.thin` gives each the same answer.
 import ./geometry { Point, Segment }
 import ./paths { is_in_steps }
 import ./rim { Vertex, is_ring_in }
@@ -15,32 +16,51 @@ type Owner = ring(Int) | several
 // side.
 type Contact = alone | shared | overlapped
 
-// `rings` are all of a tile's, in the drawing's units. The junctions are in steps.
-pub fn junctions(rings: [List<Vertex>], scale: Scale) -> Set<Point> {
+// In steps. `limits` has the least tolerance of the rings along an edge. It leaves out those that
+// hold no ring back, so it's empty if they all have the same.
+pub data SharedRuns { junctions: Set<Point> = Set(), limits: Map<Segment, Size> = Map() }
+
+// Returns none if any ring may thin this edge's run by its own tolerance.
+pub fn SharedRuns.limit_on(self, from: Point, to: Point) -> Size? {
+  @limits.get(undirected(from, to))
+}
+
+// `rings` are all of a tile's, in the drawing's units, and `tolerances` has one for each.
+pub fn shared_runs(rings: [List<Vertex>], tolerances: [Size], scale: Scale) -> SharedRuns {
   proved require scale.is_valid(), every ring in rings { is_ring_in(scale.bounds(), ring) }
+  proved require tolerances.size == rings.size
   claim never panics
 
   scaled = rings.map(ring => scale.ring(ring))
   var owners = owners_of(scaled)
   add_retraced(rings, scale, edit owners)
   overlapped = overlapped_edges(owners)
+  coarsest = tolerances.max() else return SharedRuns {}
 
   // A run only goes on through a place if every ring there that has it passes between the same two
   // neighbors. A ring that turns straight back doesn't pass. Overlapped edges mustn't move at all,
-  // so their run ends wherever it bends.
-  var found = Set<Point>(), neighbors = Map<Point, Segment>()
-  for ring in scaled {
+  // so their run ends wherever it bends. A ring with a tolerance of 0 keeps every vertex, so no run
+  // of its own goes on at all.
+  var found = SharedRuns {}, neighbors = Map<Point, Segment>()
+  for index, ring in scaled {
+    tolerance = tolerances[index]
     contacts = List.filled_by(ring.size, i => contact_of(ring, i, owners, overlapped))
     for i, vertex in ring {
       previous = if i > 0 { i - 1 } else { ring.size - 1 }
       if contacts[previous] == :alone and contacts[i] == :alone { continue }
 
       pair = undirected(ring[previous].point, end_of_edge(ring, i))
-      is_passed = contacts[previous] == contacts[i]
+      is_passed = tolerance > 0
+        and contacts[previous] == contacts[i]
         and pair.from != pair.to
         and (contacts[i] == :shared or is_on_the_way(pair, vertex.point))
         and neighbors.get_or_insert(vertex.point, pair) == pair
-      if not is_passed { found.add(vertex.point) }
+      if not is_passed { found.junctions.add(vertex.point) }
+      if contacts[i] != :alone and tolerance < coarsest {
+        edit limit =
+          found.limits.get_or_insert(undirected(vertex.point, end_of_edge(ring, i)), tolerance)
+        limit = min(limit, tolerance)
+      }
     }
   }
 

@@ -6,10 +6,10 @@ import ./polygons { Polygon }
 import ./rim { Vertex, is_ring_in }
 import ./scaling { is_drawable, step_limits }
 import ./shapes { Piece }
+import ./sharing { SharedRuns }
 
-// How to thin one feature, in steps. `junctions` are where the runs that the tile's rings share
-// end.
-pub data Thinning { extent: Int, tolerance: Int, junctions: read Set<Point> }
+// How to thin one feature, in steps. `runs` are those that all of the tile's rings share.
+pub data Thinning { extent: Int, tolerance: Int, runs: read SharedRuns }
 
 // Whether `shown` is a piece with all its parts or rings, less some vertices that may go.
 pub spec fn is_thinned(piece: Piece, shown: Piece, extent: Int, tolerance: Int) -> Bool {
@@ -101,7 +101,7 @@ fn Thinning.part(self, part: LinePart) -> LinePart {
     0 < i < points.size - 1 and @is_at_seam(points[i - 1], points[i], points[i + 1])
   })
 
-  kept = paths.thin(points, is_pinned, @tolerance)
+  kept = paths.thin(points, is_pinned, @tolerance, _ => none)
   LinePart { ..part, points: items_at(points, kept) }
 }
 
@@ -130,7 +130,7 @@ fn Thinning.lap(self, lap: [Vertex], is_pinned: [Bool]) -> List<Vertex> {
   claim is_thinned_lap(lap, result, @extent, @tolerance)
 
   points = lap.map(vertex => vertex.point)
-  kept = paths.thin(points, is_pinned, @tolerance)
+  kept = paths.thin(points, is_pinned, @tolerance, i => @runs.limit_on(points[i], points[i + 1]))
 
   prove may_keep(points, kept, @extent, @tolerance)
 
@@ -169,7 +169,7 @@ fn Thinning.pins_of(self, ring: [Vertex]) -> List<Bool> {
     before.is_edge_artificial
       or ring[i].is_edge_artificial
       or @is_at_seam(before.point, ring[i].point, after.point)
-      or @junctions.has(ring[i].point)
+      or @runs.junctions.has(ring[i].point)
   })
 
   if pins.has(true) { return pins }

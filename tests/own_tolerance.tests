@@ -119,3 +119,52 @@ test "a feature that shares no boundary is thinned as if its tolerance were the 
     }
   }
 }
+
+// The boundary strays by 3 steps, and from (53,30) on by 1. Each far side has a dent of 3.
+fn neighbors(west: Int?, east: Int?) -> List<Feature<Int>> {
+  [
+    parcel([(50, 10), (53, 30), (53, 50), (50, 90), (10, 90), (13, 50), (10, 10)], west),
+    parcel([(50, 10), (90, 10), (87, 50), (90, 90), (50, 90), (53, 50), (53, 30)], east),
+  ]
+}
+
+test "neighbors thin their boundary by the lesser tolerance, and the rest by their own" {
+  options = level(0, 100, 100, 5)
+  expect sketch_features(neighbors(none, 2), options) == [
+    "0/0/0: (50,10) (53,30) (50,90) (10,90) (10,10)",
+    "0/0/0: (50,10) (90,10) (87,50) (90,90) (50,90) (53,30)",
+  ]
+
+  expect sketch_features(neighbors(2, 9), options) == [
+    "0/0/0: (50,10) (53,30) (50,90) (10,90) (13,50) (10,10)",
+    "0/0/0: (50,10) (90,10) (90,90) (50,90) (53,30)",
+  ]
+}
+
+test "a finer feature doesn't hold back a boundary that isn't its own" {
+  features = neighbors(4, 5) + [parcel([(10, 10), (50, 10), (30, 2)], each(0, 1))]
+  expect sketch_features(features, level(0, 100, 100)).first_items(2)
+    == ["0/0/0: (50,10) (50,90) (10,90) (10,10)", "0/0/0: (50,10) (90,10) (90,90) (50,90)"]
+}
+
+test "a neighbor with a tolerance of 0 holds every shared vertex, even on a straight boundary" {
+  features = [
+    parcel([(50, 10), (50, 30), (50, 50), (50, 90), (10, 90), (10, 50), (10, 10)], 5),
+    parcel([(50, 10), (90, 10), (90, 50), (90, 90), (50, 90), (50, 50), (50, 30)], each(0, none)),
+  ]
+
+  expect sketch_features(features, level(0, 100, 100)) == [
+    "0/0/0: (50,10) (50,30) (50,50) (50,90) (10,90) (10,10)",
+    "0/0/0: (50,10) (90,10) (90,50) (90,90) (50,90) (50,50) (50,30)",
+  ]
+}
+
+test "a hole is thinned as finely as the island that fills it" {
+  shore = [(30, 30), (50, 27), (70, 30), (71, 50), (70, 70), (30, 70)]
+  outer = path([(10, 10), (50, 7), (90, 10), (90, 90), (10, 90)])
+  lake = Feature { label: 0, shape: :polygon([outer, path(shore).reversed()]), tolerance: 5 }
+  expect sketch_features([lake, parcel(shore, 2)], level(0, 100, 100)) == [
+    "0/0/0: (10,10) (90,10) (90,90) (10,90) | (30,30) (30,70) (70,70) (70,30) (50,27)",
+    "0/0/0: (30,30) (50,27) (70,30) (70,70) (30,70)",
+  ]
+}

@@ -158,13 +158,8 @@ fn wander(from: Point, scene: Scene, edit rng: random.Rng) -> List<Point> {
   })
 }
 
-test "so do rings that are made of the same few paths, in either direction" (
-  seed: u32,
-  border: Border,
-) {
-  var rng = random.new(seed)
-  extent = 4 + rng.below(90)
-  scene = Scene { step: 10, margin: border.margin, deepest: 1, extent, tolerance: 1 + rng.below(4) }
+// Three polygons, whose rings are made of the same few paths, in either direction.
+fn tangle(scene: Scene, edit rng: random.Rng) -> List<Shape> {
   paths = List.filled_by(
     4,
     _ => wander(scene.point((2 + rng.below(3), 2 + rng.below(3))), scene, edit rng),
@@ -181,7 +176,28 @@ test "so do rings that are made of the same few paths, in either direction" (
     ring[start..] + ring[..start]
   })
 
-  check_thinning(scene, [:polygon(copy rings[..2]), :polygon([rings[2]]), :polygon([rings[3]])])
+  [:polygon(copy rings[..2]), :polygon([rings[2]]), :polygon([rings[3]])]
+}
+
+test "so do rings that are made of the same few paths, in either direction" (
+  seed: u32,
+  border: Border,
+) {
+  var rng = random.new(seed)
+  extent = 4 + rng.below(90)
+  scene = Scene { step: 10, margin: border.margin, deepest: 1, extent, tolerance: 1 + rng.below(4) }
+  check_thinning(scene, tangle(scene, edit rng))
+}
+
+test "so do such rings when their features have tolerances of their own" (
+  seed: u32,
+  border: Border,
+) {
+  var rng = random.new(seed)
+  (extent, tolerance) = (4 + rng.below(90), rng.below(5))
+  own_tolerances = List.filled_by(3, _ => if rng.below(4) > 0 { some(rng.below(5)) } else { none })
+  scene = Scene { step: 10, margin: border.margin, deepest: 1, extent, tolerance, own_tolerances }
+  check_thinning(scene, tangle(scene, edit rng))
 }
 
 test "so do tiles of the largest worlds, whether walked or cut alone" (

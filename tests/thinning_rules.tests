@@ -175,13 +175,21 @@ fn check_overlaps(a: [Vertex], b: [Vertex], thin_a: [Vertex], thin_b: [Vertex]) 
   }
 }
 
-fn check_sharing(full: [List<Vertex>], thin: [List<Vertex>], tolerance: Int) {
+// One for each of a tile's rings.
+fn ring_tolerances(scene: Scene, tile: Tile<Int>) -> List<Int> {
+  tile.features.flat_map(feature => {
+    count = if feature.piece is :polygon(polygon) { polygon.rings.size } else { 0 }
+    List.filled(count, scene.tolerance_of(feature.index))
+  })
+}
+
+fn check_sharing(full: [List<Vertex>], thin: [List<Vertex>], tolerances: [Int]) {
   for j in 0..full.size {
     for i in 0..j {
       check_overlaps(full[i], full[j], thin[i], thin[j])
       for (other, thin_other) in [(full[j], thin[j]), (backward(full[j]), backward(thin[j]))] {
         for run in shared_runs(full[i], other) {
-          expect both_have(run, thin[i], thin_other, tolerance)
+          expect both_have(run, thin[i], thin_other, min(tolerances[i], tolerances[j]))
         }
 
         if is_same_ring(full[i], other) { expect is_same_ring(thin[i], thin_other) }
@@ -214,6 +222,6 @@ pub fn check_thinning(scene: Scene, shapes: [Shape]) {
       }
     }
 
-    check_sharing(rings_in(full_tiles[at]), rings_in(tile), scene.tolerance)
+    check_sharing(rings_in(full_tiles[at]), rings_in(tile), ring_tolerances(scene, tile))
   }
 }
