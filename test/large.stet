@@ -60,9 +60,22 @@ fn cut(name: Str, shapes: [Shape], max_zoom: Int, margin: Margin = :units(0)) ->
   levels
 }
 
-// Returns how many vertices the top tile keeps, or none if it took 10 seconds to cut.
-fn thin(name: Str, shapes: [Shape], world_side: Int, extent: Int, tolerance: Int) -> Int? {
-  features = shapes.map(shape => Feature { label: 0, shape })
+// Returns how many vertices the top tile keeps, or none if it took 10 seconds to cut. The features
+// take their own tolerances from `own`, in turn.
+fn thin(
+  name: Str,
+  shapes: [Shape],
+  world_side: Int,
+  extent: Int,
+  tolerance: Int,
+  own: [Int?] = [none],
+) -> Int? {
+  features = List.filled_by(shapes.size, i => Feature {
+    label: 0,
+    shape: shapes[i],
+    tolerance: own[i % own.size],
+  })
+
   options = Options { max_zoom: 0, world: Square { side: world_side }, extent, tolerance }
   start = Clock.monotonic()
   tiles = Pyramid.new(features, options).tiles()
@@ -94,9 +107,15 @@ fn parcel(column: Int, row: Int) -> Shape {
 fn thins_well(island: Shape) -> Bool {
   zigzag = List.filled_by(million, i => Point { x: i, y: if i % 2 == 0 { 1000 } else { 9000 } })
   parcels = List.filled_by(250 * 250, i => parcel(i % 250, i / 250))
+
+  // Every other column of parcels has a tolerance of 0, and holds the side of each beside it.
+  columns = 125 * 250 * (16 + 4) + 249 * 250 * 3
   thin("thinned zigzag", [:line(zigzag)], 1 << 20, 65_536, 1) is not none
     and thin("thinned zigzag ring", [:polygon([zigzag])], 1 << 20, 65_536, 1) is not none
     and thin("thinned parcels", parcels, 1 << 16, 65_536, 2) == 4 * parcels.size
+    and thin("parcels of three tolerances", parcels, 1 << 16, 65_536, 2, [none, 3, 9])
+      == 4 * parcels.size
+    and thin("parcels in columns", parcels, 1 << 16, 65_536, 2, [0, none]) == columns
     and thin("scaled coast", [island], side, 256, 0) is some(scaled)
     and thin("thinned coast", [island], side, 256, 2) is some(thinned)
     and thinned <= scaled / 20
