@@ -44,13 +44,13 @@ spec fn can_replace(points: [Point], start: Int, end: Int, tolerance: Int) -> Bo
 }
 
 // Returns the indexes of the vertices to keep, in order. They include the path's ends, and each
-// vertex that's pinned. `limit_at` may lower the tolerance from one of those to the next, and is
-// given the index of the first.
+// vertex that's pinned. `limit_on` may lower the tolerance from one of those to the next, and is
+// given the ends of the first edge between them.
 pub fn thin(
   points: [Point],
   is_pinned: [Bool],
   tolerance: Int,
-  limit_at: fn(Int) -> Size?,
+  limit_on: fn(Point, Point) -> Size?,
 ) -> List<Int> {
   proved require points.size == is_pinned.size > 0,
     step_limits().has_all(points),
@@ -64,7 +64,8 @@ pub fn thin(
   var kept: List<Int> = [0]
   for end in 1..points.size {
     if is_pinned[end] or end == points.size - 1 {
-      thin_up_to(end, points, tolerance, limit_at(kept[kept.size - 1]), edit kept)
+      start = kept[kept.size - 1]
+      thin_up_to(end, points, tolerance, limit_on(points[start], points[start + 1]), edit kept)
     }
   }
 
@@ -95,6 +96,7 @@ fn thin_up_to(end: Int, points: [Point], tolerance: Int, limit: Size?, edit kept
       runs.push(run.piece(start, middle, run.end))
       runs.push(run.piece(start, start, middle))
     } else {
+      proof less_strays_no_further(points, start, run.end, reach, tolerance)
       kept.push(run.end)
     }
   }

@@ -2,7 +2,8 @@ import random
 import ../tests/model { at }
 
 fn thinned(points: [Point], tolerance: Int) -> List<Point> {
-  thin(points, List.filled(points.size, false), tolerance, _ => none).map(index => points[index])
+  thin(points, List.filled(points.size, false), tolerance, (_, _) => none)
+    .map(index => points[index])
 }
 
 test "the vertices that stay along straight sides are their corners" {

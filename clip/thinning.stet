@@ -101,7 +101,7 @@ fn Thinning.part(self, part: LinePart) -> LinePart {
     0 < i < points.size - 1 and @is_at_seam(points[i - 1], points[i], points[i + 1])
   })
 
-  kept = paths.thin(points, is_pinned, @tolerance, _ => none)
+  kept = paths.thin(points, is_pinned, @tolerance, (_, _) => none)
   LinePart { ..part, points: items_at(points, kept) }
 }
 
@@ -130,7 +130,7 @@ fn Thinning.lap(self, lap: [Vertex], is_pinned: [Bool]) -> List<Vertex> {
   claim is_thinned_lap(lap, result, @extent, @tolerance)
 
   points = lap.map(vertex => vertex.point)
-  kept = paths.thin(points, is_pinned, @tolerance, i => @runs.limit_on(points[i], points[i + 1]))
+  kept = paths.thin(points, is_pinned, @tolerance, (from, to) => @runs.limit_on(from, to))
 
   prove may_keep(points, kept, @extent, @tolerance)
 

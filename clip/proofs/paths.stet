@@ -66,6 +66,26 @@ proof fn is_square_to(u: Int, v: Int, x: Int, y: Int, across: Int, whole: Int, r
   prove x * x + y * y == across * across * whole
 }
 
+proof fn less_strays_no_further(points: [Point], start: Int, end: Int, less: Int, tolerance: Int) {
+  require 0 <= less <= tolerance, can_replace(points, start, end, less)
+  claim can_replace(points, start, end, tolerance)
+
+  edge = Segment { from: points[start], to: points[end] }
+  prove every index in start + 1..end { edge.passes_near(points[index], tolerance) } by {
+    is_within_a_longer_reach(edge, points[index], less, tolerance)
+  }
+}
+
+proof fn is_within_a_longer_reach(edge: Segment, point: Point, reach: Int, longer: Int) {
+  require 0 <= reach <= longer, edge.passes_near(point, reach)
+  claim edge.passes_near(point, longer)
+
+  prove reach * reach <= longer * longer
+  prove every along: Along {
+    if edge.is_near_at(along, point, reach) { edge.is_near_at(along, point, longer) }
+  }
+}
+
 pub proof fn nothing_goes_at_one_place(points: [Point], kept: [Int], tolerance: Int, at: Int) {
   require is_thinned(points, kept, tolerance), 0 <= at < kept.size
   require every index in kept { points[index] == points[0] }
