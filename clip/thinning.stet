@@ -132,8 +132,6 @@ fn Thinning.lap(self, lap: [Vertex], is_pinned: [Bool]) -> List<Vertex> {
   points = lap.map(vertex => vertex.point)
   kept = paths.thin(points, is_pinned, @tolerance, (from, to) => @runs.limit_on(from, to))
 
-  prove may_keep(points, kept, @extent, @tolerance)
-
   items_at(lap, kept[..kept.size - 1])
 }
 

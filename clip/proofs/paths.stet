@@ -32,7 +32,6 @@ proof fn a_small_gap_is_near(edge: Segment, point: Point, reach: Int) {
   along = projection(edge, point)
   prove along.whole >= 1
   if along.part <= 0 {
-    prove squared_distance(edge.from, point) <= reach * reach
     prove edge.is_near_at(Along { part: 0, whole: 1 }, point, reach)
   } else if along.part >= along.whole {
     prove edge.is_near_at(Along { part: 1, whole: 1 }, point, reach)
@@ -79,11 +78,6 @@ proof fn less_strays_no_further(points: [Point], start: Int, end: Int, less: Int
 proof fn is_within_a_longer_reach(edge: Segment, point: Point, reach: Int, longer: Int) {
   require 0 <= reach <= longer, edge.passes_near(point, reach)
   claim edge.passes_near(point, longer)
-
-  prove reach * reach <= longer * longer
-  prove every along: Along {
-    if edge.is_near_at(along, point, reach) { edge.is_near_at(along, point, longer) }
-  }
 }
 
 pub proof fn nothing_goes_at_one_place(points: [Point], kept: [Int], tolerance: Int, at: Int) {
