@@ -50,11 +50,11 @@ x grows to the right and y downward, and both may be up to 2^60 from zero. A lab
 | `margin` | `:units(8)` is 8 of the drawing's units at every level. `:fraction(8, 256)` is that share of each tile's side, rounded up. The default is no margin. |
 | `world` | The square of tile 0/0/0, whose side has to be a multiple of 2^max_zoom. The default starts at the shapes' least x and y, and its side is the least power of two that will do. |
 | `extent` | How many steps there are along a tile's side, at every level, from 1 to 65,536. The margin may then come to at most 1,000,000 steps. The default is to keep the drawing's units. |
-| `tolerance` | How many steps a line or a ring may stray so that vertices can be dropped, up to the extent, which it needs. The default, 0, drops none. |
+| `tolerance` | How many steps a line or a ring may stray so that vertices can be dropped, up to the extent, which it needs. The default, 0, drops none. A feature may have its own instead. |
 
 | Call | What it does |
 |-|-|
-| `Pyramid.new(features, options)` | Prepares the drawing. Fails with a `Problem` if an option is bad, or a shape isn't inside the world. |
+| `Pyramid.new(features, options)` | Prepares the drawing. Fails with a `Problem` if an option or a feature's tolerance is bad, or a shape isn't inside the world. |
 | `tiles()` | Returns every tile that shows anything. A tile comes before its quarters. |
 | `walk(visit)` | Passes the same tiles to `visit` one by one, without keeping them. `visit` returns `:descend`, `:skip` to leave out all that's below that tile, or `:stop`. |
 | `tile(id)` | Cuts one tile, or returns none if it's empty or not in the pyramid. It reads the whole drawing each time. |
@@ -90,6 +90,19 @@ Each cut is worked out from the original edge and rounded once, so errors don't 
 - For that, give neighbors the same vertices. A corner that only lies on its neighbor's slanted edge can be rounded off it by scaling.
 - **Thinning may make edges cross that were close together,** in one shape or between two, and so may change a narrow ring's direction.
 
+**A feature may have a tolerance of its own,** in place of the pyramid's, at every level and for all its parts and rings.
+```stet
+features: List<Feature<Text>> = [
+  Feature { label: "coast", shape: coast },  // This has the pyramid's 16.
+  Feature { label: "house", shape: house, tolerance: 1 },
+]
+
+pyramid = Pyramid.new(features, Options { max_zoom: 12, extent: 4096, tolerance: 16 })
+```
+- It may be greater or less than the pyramid's, even if that's 0. With 0, the feature is still scaled, but keeps all its scaled vertices. A point's changes nothing.
+- A run that rings share is thinned by the least of their tolerances, so that no gap opens and none strays too far. The rest of each ring is thinned by its own.
+- One that's below 0 or above the extent is refused with `:bad_feature_tolerance(index)`, and one that's above 0 with no extent with `:feature_tolerance_without_extent(index)`. `index` is the position of the first such feature, from 0.
+
 ## How sure it is
 **Proved,** for any drawing and options, of every tile that `tiles`, `tile` or `walk` gives, as it's cut and before any scaling:
 - **It's in the right place.** It has the square and margin that its id says, and its features are in their original order, with their own labels.
@@ -102,7 +115,7 @@ Each cut is worked out from the original edge and rounded once, so errors don't 
 
 With an extent, it's proved that each tile is such a cut, changed only in these ways:
 - **Scaling.** Each coordinate is rounded to the nearest step, in the same way in neighboring tiles. Just the edges, parts and rings that come to one place are left out, apart from dots. Points, flags and `fills_tile` are kept.
-- **Thinning.** With a tolerance above 0, vertices are dropped, each within the tolerance of some place on the edge that replaces it. Every part and ring stays, with two different places if it had them. So do the flags, the ends of parts and artificial edges, and the vertices at the square's sides that are listed above.
+- **Thinning.** A feature's tolerance is its own, or the pyramid's if it has none. If that's 0, it keeps all its scaled vertices. Otherwise each one that's dropped is within that tolerance of some place on the edge that replaces it. Every part and ring stays, with two different places if it had them. So do the flags, the ends of parts and artificial edges, and the vertices at the square's sides that are listed above.
 
 It's also proved that:
 - **No point, stroke or full tile is lost.** `tiles` and `tile` only leave a feature out of a tile if it has no point or stroke there, and doesn't fill it, or if scaling brings each of its parts or rings to one place. `tiles` has no tile twice.
@@ -111,16 +124,16 @@ It's also proved that:
 
 The claims are on the calls in tileclip.stet, in the terms of promises.stet, and laws.stet derives the spec's promises from them. The proofs use Int and Text labels, and assume that Stet's own libraries are right and that memory and stack don't run out. A program that imports the package repeats some of them the first time that it's proved.
 
-**Checked at run time:** the options and coordinates, when a pyramid is made, and on every cut, that each ring ends where it began. The proof about flags relies on that check. It would panic, and that it never does is only tested.
+**Checked at run time:** the options, tolerances and coordinates, when a pyramid is made, and on every cut, that each ring ends where it began. The proof about flags relies on that check. It would panic, and that it never does is only tested.
 
 **Only tested:**
 - The area that a polygon's rings enclose, even in a full tile, and their direction. The proofs say that each edge along a border has the right flag, but not that the right stretches of the border are used. So they don't say that a polygon's own edge along one is kept, or that a polygon is kept in a tile that it covers but for a corner which rounds away.
 - That a line is split no more often than it has to be, that no vertex is repeated, and where a dot is drawn.
 - The order of the tiles, and that `walk` gives all those that `tiles` does, less what its visitor skips.
-- That rings keep the same vertices along a boundary that they share, that few vertices stay, and that thinning ends, and quickly.
+- That rings keep the same vertices along a boundary that they share, whatever their tolerances, that few vertices stay, and that thinning ends, and quickly.
 - That a tile's rings and thinned vertices are the same whether it's listed, walked or cut alone.
 - Which `Problem` bad input gets.
 
-The tests compare every tile of generated drawings, including polygons that cross themselves or run along borders, with a plain model in exact fractions. In the largest worlds they do so around one place, at every level down to 61. They also check that a tile with its margin hidden has the strokes that it has with no margin. Scaled tiles are compared with a plain model too, and thinned ones are checked against each rule above, with rings that are made to share and retrace paths.
+The tests compare every tile of generated drawings, including polygons that cross themselves or run along borders, with a plain model in exact fractions. In the largest worlds they do so around one place, at every level down to 61. They also check that a tile with its margin hidden has the strokes that it has with no margin. Scaled tiles are compared with a plain model too, and thinned ones are checked against each rule above, with rings that are made to share and retrace paths, under one tolerance or several.
 
 test/large.stet cuts drawings of a million vertices, with and without a margin. Eleven levels, with up to a million tiles, took 1 to 4 seconds on one core. Thinning a zigzag of a million vertices took about a second.
