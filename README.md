@@ -107,32 +107,34 @@ pyramid = Pyramid.new(features, Options { max_zoom: 12, extent: 4096, tolerance:
 **Proved,** for any drawing and options, of every tile that `tiles`, `tile` or `walk` gives, as it's cut and before any scaling:
 - **It's in the right place.** It has the square and margin that its id says, and its features are in their original order, with their own labels.
 - **Points.** It has just the points in its square and margin, in its own coordinates. With no margin, each point is in exactly one tile of each level.
-- **Lines.** A line's parts have just the strokes of its edges in the tile, in order, with a margin's extra vertices. An end is real just where it's the line's own.
+- **Lines.** A line's parts have just its strokes, which are the stretches of its edges that lie in the tile. They're in order, with a margin's extra vertices. An end is real just where it's the line's own.
 - **Flags.** Each of a polygon's edges that passes through the tile or its margin is in the rings, with those vertices too, and isn't flagged. A stretch that rounds to no length is left out. Every other edge of a ring runs along the margin's outer border. If it's flagged, it shares no length with any of the polygon's edges, and otherwise it's part of one. `outline()` has every real edge and no flagged one.
 - **Full tiles.** `fills_tile` is true exactly when no edge passes through the tile or its margin, and they're inside the polygon by the even-odd rule.
 - **Nothing bends.** Each end of a stroke is a place on the original edge, rounded to the nearest unit, however deep the level.
 - **Neighbors agree.** Where an edge crosses a common border, its strokes in both tiles are worked out from the same vertex: the true crossing, rounded, whatever the margin. With a margin, a level or upright edge needs none.
 
 With an extent, it's proved that each tile is such a cut, changed only in these ways:
-- **Scaling.** Each coordinate is rounded to the nearest step, in the same way in neighboring tiles. Just the edges, parts and rings that come to one place are left out, apart from dots. Points, flags and `fills_tile` are kept.
+- **Scaling.** Each coordinate is rounded to the nearest step, in the same way in neighboring tiles. An edge, a part or a ring is only left out if it comes to one place. Points are kept, and flags and `fills_tile` don't change.
 - **Thinning.** A feature's tolerance is its own, or the pyramid's if it has none. If that's 0, it keeps all its scaled vertices. Otherwise each one that's dropped is within that tolerance of some place on the edge that replaces it. Every part and ring stays, with two different places if it had them. So do the flags, the ends of parts and artificial edges, and the vertices at the square's sides that are listed above.
 
 It's also proved that:
-- **No point, stroke or full tile is lost.** `tiles` and `tile` only leave a feature out of a tile if it has no point or stroke there, and doesn't fill it, or if scaling brings each of its parts or rings to one place. `tiles` has no tile twice.
+- **No point or stroke is lost.** `tiles` and `tile` give every point, and every stroke that scaling doesn't bring to one place. With no extent, they also give every dot and every full tile. `tiles` has no tile twice.
 - **Nothing overflows,** and no index is out of range, whatever you pass to the calls above.
-- **Valid input is accepted.** With the default world, that's only proved for a margin that would suit the largest world too, and with an extent, the smallest.
+- **Valid input is accepted.** With the default world, that's only proved for a margin that would be allowed whatever the world's size.
 
-The claims are on the calls in tileclip.stet, in the terms of promises.stet, and laws.stet derives the spec's promises from them. The proofs use Int and Text labels, and assume that Stet's own libraries are right and that memory and stack don't run out. A program that imports the package repeats some of them the first time that it's proved.
+The claims are on the calls in tileclip.stet, in the terms of promises.stet, and laws.stet derives the spec's promises from them. The proofs use Int and Text labels, and assume that Stet's own libraries are right and that memory and stack don't run out. A program that imports the package repeats some of them when it's proved. **At present one of those fails there, so such a program builds and runs, but `stet prove` and `stet release` refuse it.** See REVIEWS.md.
 
 **Checked at run time:** the options, tolerances and coordinates, when a pyramid is made, and on every cut, that each ring ends where it began. The proof about flags relies on that check. It would panic, and that it never does is only tested.
 
 **Only tested:**
 - The area that a polygon's rings enclose, even in a full tile, and their direction. The proofs say that each edge along a border has the right flag, but not that the right stretches of the border are used. So they don't say that a polygon's own edge along one is kept, or that a polygon is kept in a tile that it covers but for a corner which rounds away.
+- That dots and full tiles are still given when there's an extent.
 - That a line is split no more often than it has to be, that no vertex is repeated, and where a dot is drawn.
 - The order of the tiles, and that `walk` gives all those that `tiles` does, less what its visitor skips.
-- That rings keep the same vertices along a boundary that they share, whatever their tolerances, that few vertices stay, and that thinning ends, and quickly.
+- That rings keep the same vertices along a boundary that they share, whatever their tolerances. If they were given different vertices along it, thinning can part them in a tile that cuts them: see REVIEWS.md.
+- That few vertices stay, and that thinning ends, and quickly.
 - That a tile's rings and thinned vertices are the same whether it's listed, walked or cut alone.
-- Which `Problem` bad input gets.
+- The default world's corner and size, and which `Problem` bad input gets.
 
 The tests compare every tile of generated drawings, including polygons that cross themselves or run along borders, with a plain model in exact fractions. In the largest worlds they do so around one place, at every level down to 61. They also check that a tile with its margin hidden has the strokes that it has with no margin. Scaled tiles are compared with a plain model too, and thinned ones are checked against each rule above, with rings that are made to share and retrace paths, under one tolerance or several.
 
