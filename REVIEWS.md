@@ -38,3 +38,29 @@ All of it was through a separate program that imports the package.
 - In all of those, `tiles` and `walk` gave the same tiles, `tile` gave each of them too, and nothing panicked.
 - Up to a million vertices of spirals, fans, retraced edges, spikes on a border, identical squares, nested rings and holes, and 20,000 points down to level 61. None took over 6 seconds.
 - README.md's first example prints what it shows, and the demo builds and runs.
+
+## 2027-01-07, a second look, of 9ecfc58
+
+### Bugs
+No new one was found. The code hasn't changed since the review above, so its three are still open. Two of them also show where nothing is cut, so try a fix on these inputs too.
+- **Bug 2, where the rings only touch the world's border.** The world has side 100 at (0,0), with level 0, extent 100 and tolerance 5. One polygon has the rings (10,10) (50,14) (90,14) (100,10) (100,90) (10,90) and (60,14) (60,50) (100,50) (80,30) (80,14). By rule 7 of NOTES.md both should still run along y = 14 from x = 60 to 80, as they do with side 200 and extent 200. But the outer edge became (10,10) (100,10), and closed the notch with a strip 4 steps wide.
+- **Bug 3, with a margin.** Give its input a margin of 100 units, so that all of both rings is in 1/1/0. They should still meet, and the same gap of 5 steps opens.
+- **Bug 3, after scaling.** Take its rings at level 0, with extent 100 and tolerance 5. Scaling puts the corner (70,27) under a step from its neighbor's edge, as README.md warns. Thinning then makes that edge (21,10) (95,29), which is over 4 steps away.
+
+### For the owner to decide
+Each of these follows the rules as they're written, and could hurt a user. Unless it says otherwise, the extent is 4,096 and the tolerance is 16.
+- **A straight line becomes a staircase in tiles that have fewer units than steps,** since a cut is rounded to a unit before it's scaled. Take README.md's `Options { max_zoom: 12, extent: 4096, tolerance: 2 }` and the line (0,0) (400,75). In 10/2/0 it's level, from (0,2048) to (4096,2048), and starts 512 steps from where it belongs. In 12/2/0 it's the tile's diagonal. Should cuts be rounded straight to steps, or should README.md tell callers to multiply their coordinates first?
+- **Smooth rings that are close, but never touch, are hardly thinned.** Rounding makes them share many short runs. In a world of side 2^24, two circles of 100,000 vertices with radii 7,500,000 and 7,498,000 keep 10,064 vertices. With the second at 7,492,000 they keep 64. Likewise a smooth river 500 units wide keeps 129 vertices at level 2, but land with that river as a hole keeps 11,146, since cutting puts its banks in separate rings. Should only rings that shared a boundary in the drawing count?
+- **A ring with small spurs keeps every one,** as an outline traced from pixels may have. In a world of side 4,096, a rectangle whose top has 975 spurs, each one unit out and back, keeps 2,927 vertices. As a line it keeps 5. A rough coast in whole units there kept 9,941, and 238 as a line.
+- **Roads come apart where they meet.** In a world of side 4,096, the line (100,500) (500,515) (900,500) loses its middle vertex. The side road (500,515) (500,900) then stops 15 steps short of it. Should a vertex that lines share stay?
+- **A lake can be filled in as land, out at sea.** In that world, the ring (100,500) (500,485) (900,500) (900,900) (100,900) loses (500,485). Its hole (480,488) (480,520) (520,520) (520,488) then sticks out by 12 steps, and either fill rule paints that part. README.md only says that edges may cross.
+- **A `Tile` can't be written as JSON.** The compiler refuses an importer's Json record that holds one, because `TileId` is `Shown` and has no line for a format. A tile's `features` can be written.
+
+### What was tried, and found right
+All of it was through separate programs that import the package.
+- 50,000 random drawings, with 229,000 tiles, against a new model in exact fractions. They had levels down to 61, coordinates near 2^60, margins wider than a tile, and vertices on and beside the borders of margins. It checked each line's parts and flags, the inside of polygons, their own edges along a border, and every scaled vertex.
+- In those tiles, thinning kept each feature's tolerance and the vertices that must stay. It parted no two rings that lay along each other after cutting and scaling, even in the corners of margins.
+- With no feature's own tolerance, 12,000 pyramids gave the same tiles as at 1656654, before the last ticket. A coast of a million vertices took about as long. Built as JavaScript, the 12,000 gave the same tiles too.
+- Labels that are a NaN, a Map, a tuple, a tree, a Box or none. Calling `tile` from many tasks at once and from inside a walk, and failing in a visitor.
+- Up to a million vertices of growing zigzags, repeated loops, 200,000 edges through one corner, 60,000 strips with 50 tolerances, and grids on multiples of 2^48. Also 600,000 empty shapes. None took over 6 seconds.
+- `stet release` of the package itself passes, so it doesn't catch bug 1 either. The demo's SVG is well formed.
