@@ -26,3 +26,50 @@ readme_block() {
 }
 
 readme_block stet | check "$(readme_block text)"
+
+# This one makes every call, with every option, and with labels of several kinds.
+check "0/0/0 1/0/0 1/1/0 1/0/1 1/1/1
+0/0/0 1/0/0
+park 1 512
+5 5 5" <<'END'
+import local/tileclip { Feature, Options, Point, Pyramid, Shape, Square, TileId }
+
+data Place { name: Text, height: F64, tags: Map<Text, Int> = Map() }
+type Enough {}
+
+fn park<Label: Owned + Copy>(take label: Label) -> Pyramid<Label> {
+  corners = [(0, 0), (200, 1), (400, 0), (400, 300), (0, 300)]
+  shape = Shape.polygon([corners.map(((x, y)) => Point { x, y })])
+  options = Options {
+    max_zoom: 1,
+    margin: :fraction(1, 8),
+    world: Square { side: 512 },
+    extent: 256,
+    tolerance: 2,
+  }
+
+  Pyramid.new([Feature { label, shape, tolerance: 3 }], options)
+}
+
+fn main() {
+  place = Place { name: "park", height: 1.5 }
+  pyramid = park(place)
+  Console.print(pyramid.tiles().map(tile => "{tile.id}").join(" "))
+
+  var walked = List<Text>()
+  pyramid.walk(tile => {
+    if walked.size == 2 { fail Enough {} }
+    walked.push("{tile.id}")
+    :descend
+  }) catch _ { Console.print(walked.join(" ")) }
+
+  tile = pyramid.tile(TileId { zoom: 1, x: 1, y: 1 }) else panic("the park reaches it")
+  for feature in tile.features {
+    :polygon(polygon) = feature.piece else continue
+    Console.print("{feature.label.name} {polygon.outline().size} {pyramid.world().side}")
+  }
+
+  (frozen, pairs, numbers) = (park(Frozen.of(place)), park((1, true)), park(7))
+  Console.print("{frozen.tiles().size} {pairs.tiles().size} {numbers.tiles().size}")
+}
+END
