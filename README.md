@@ -122,7 +122,7 @@ It's also proved that:
 - **Nothing overflows,** and no index is out of range, whatever you pass to the calls above.
 - **Valid input is accepted.** With the default world, that's only proved for a margin that would be allowed whatever the world's size.
 
-The claims are on the calls in tileclip.stet, in the terms of promises.stet, and laws.stet derives the spec's promises from them. The proofs use Int and Text labels, and assume that Stet's own libraries are right and that memory and stack don't run out. A program that imports the package repeats some of them when it's proved. **At present one of those fails there, so such a program builds and runs, but `stet prove` and `stet release` refuse it.** See REVIEWS.md.
+The claims are on the calls in tileclip.stet, in the terms of promises.stet, and laws.stet derives the spec's promises from them. The proofs use Int and Text labels, and assume that Stet's own libraries are right and that memory and stack don't run out. A program that imports the package repeats some of them when it's proved. test/importing.sh proves, releases and runs two such programs.
 
 **Checked at run time:** the options, tolerances and coordinates, when a pyramid is made, and on every cut, that each ring ends where it began. The proof about flags relies on that check. It would panic, and that it never does is only tested.
 

@@ -118,7 +118,8 @@ fn overlapped_edges(owners: Map<Segment, Owner>) -> Set<Segment> {
   proved require has_sound_edges(owners)
   claim never panics
 
-  var all = owners.map((edge, owner) => Aligned { line: line_of(edge), edge, owner })
+  var all = List<Aligned>()
+  for edge, owner in owners { all.push(Aligned { line: line_of(edge), edge, owner }) }
   all.sort_by(aligned => (aligned.line, aligned.edge.from.x, aligned.edge.from.y))
 
   var found = Set<Segment>(), start = 0
