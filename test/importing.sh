@@ -28,10 +28,12 @@ readme_block() {
 readme_block stet | check "$(readme_block text)"
 
 # This one makes every call, with every option, and with labels of several kinds.
-check "0/0/0 1/0/0 1/1/0 1/0/1 1/1/1
+check '0/0/0 1/0/0 1/1/0 1/0/1 1/1/1
 0/0/0 1/0/0
 park 1 512
-5 5 5" <<'END'
+{"zoom":1,"x":1,"y":1} {"name":"park","height":1.5,"tags":{}}
+5 5 5' <<'END'
+import json
 import local/tileclip { Feature, Options, Point, Pyramid, Shape, Square, TileId }
 
 data Place { name: Text, height: F64, tags: Map<Text, Int> = Map() }
@@ -68,6 +70,10 @@ fn main() {
     :polygon(polygon) = feature.piece else continue
     Console.print("{feature.label.name} {polygon.outline().size} {pyramid.world().side}")
   }
+
+  written = json.parse(json.encode(tile))
+  label = written.at("features").item(0).at("label")
+  Console.print("{written.at("id").json()} {label.json()}")
 
   (frozen, pairs, numbers) = (park(Frozen.of(place)), park((1, true)), park(7))
   Console.print("{frozen.tiles().size} {pairs.tiles().size} {numbers.tiles().size}")
