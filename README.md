@@ -67,6 +67,8 @@ A tile has its `id`, its `square`, its `margin` and its `features`, in their ori
 - **`:line(parts)`.** A line that leaves and returns has several parts. `is_start_artificial` and `is_end_artificial` mark the ends that were cut.
 - **`:polygon(polygon)`.** Fill `polygon.rings` by the even-odd rule, and stroke `polygon.outline()`. A vertex's `is_edge_artificial` flags the edge from it to the next. `fills_tile` says that the tile and its margin lie wholly inside the polygon, with no edge through them, not even one that two rings share. If each hole goes the opposite way round from the ring that it's in, the tile's rings keep those directions, and the nonzero rule works too. Separate parts may go different ways.
 
+`json.encode(tile)` writes a whole tile, if its labels can be written. The id that's shown as 1/0/1 in text is `{"zoom":1,"x":0,"y":1}` there.
+
 With no margin, a polygon's edge that lies along a border is only in a tile that has the polygon's inside next to it. So a spike of no width on a border is in no tile, and nor is an edge there that a hole shares with its outer ring. Any margin keeps them.
 
 Each cut is worked out from the original edge and rounded once, so errors don't grow with depth.

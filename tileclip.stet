@@ -5,6 +5,7 @@ pub module
 
 part promises, laws, proofs/tileclip
 
+import json { Json }
 import ./clip/geometry
 import ./clip/grid { Cell, Window }
 import ./clip/layout { Layout }
@@ -62,6 +63,8 @@ pub data Tile<Label: Owned + Copy> {
   margin: Int,
   features: List<TileFeature<Label>>,
 }
+
+Tile<Label: Json> is Json
 
 // A drawing that's ready to be cut. Its tiles are only made when they're asked for.
 pub type Pyramid<Label: Owned + Copy> {

@@ -1,4 +1,5 @@
 // The squares of the pyramid, their margins, and which of them a point belongs to.
+import json { Json }
 import ./geometry { Bounds, Point, Segment }
 
 // Within these limits, every difference of coordinates fits in an Int, and every product of two
@@ -8,7 +9,7 @@ pub const max_side = 2 * max_coordinate
 pub const deepest_zoom = 61
 
 // At zoom z there are 2^z columns and rows, which x and y count from the top left.
-pub data TileId { zoom: Int, x: Int, y: Int }
+pub data TileId is Json { zoom: Int, x: Int, y: Int }
 
 TileId is Shown {
   fn text(self) -> Text { "{@zoom}/{@x}/{@y}" }
