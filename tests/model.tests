@@ -126,3 +126,13 @@ pub fn winding(edges: [Segment], sample: Sample) -> Int {
     Int(a.y <= 0 < b.y and area > 0) - Int(b.y <= 0 < a.y and area < 0)
   })
 }
+
+// Scales a tile that's in the drawing's units.
+pub data Ruler { extent: Int, side: Int }
+
+fn Ruler.steps(self, units: Int) -> Int {
+  exact = i128(units) * @extent
+  Int(exact.floor_div(@side)) + Int(2 * exact.floor_mod(@side) >= @side)
+}
+
+pub fn Ruler.point(self, point: Point) -> Point { at(@steps(point.x), @steps(point.y)) }

@@ -5,7 +5,7 @@ import tileclip {
   TileId, Vertex,
 }
 import ./drawings { Border, Depth, Scene, Spot, Spots, level, path, sketch_tiles }
-import ./model { at }
+import ./model { Ruler, at }
 
 test "a point is rounded to the nearest step, and stays in its tile" {
   options = level(1, 200, 10)
@@ -67,16 +67,6 @@ test "a hole that's too small to see still keeps a tile from being full" {
   tiles = Pyramid.new([Feature { label: 0, shape }], level(0, 1024, 8)).tiles()
   expect tiles[0].features[0].piece is :polygon(polygon) and not polygon.fills_tile
 }
-
-// The ticket's words about scaling, applied to a tile in the drawing's units.
-data Ruler { extent: Int, side: Int }
-
-fn Ruler.steps(self, units: Int) -> Int {
-  exact = i128(units) * @extent
-  Int(exact.floor_div(@side)) + Int(2 * exact.floor_mod(@side) >= @side)
-}
-
-fn Ruler.point(self, point: Point) -> Point { at(@steps(point.x), @steps(point.y)) }
 
 fn Ruler.part(self, part: LinePart) -> LinePart? {
   var points: List<Point> = [@point(part.points[0])]

@@ -200,6 +200,30 @@ test "so do such rings when their features have tolerances of their own" (
   check_thinning(scene, tangle(scene, edit rng))
 }
 
+// The same ring, with more vertices exactly on some of its edges.
+fn subdivided(ring: [Point], edit rng: random.Rng) -> List<Point> {
+  model.edges_of(ring).flat_map(edge => {
+    (x, y) = (edge.to.x - edge.from.x, edge.to.y - edge.from.y)
+    count = max(x.gcd(y), 1)
+    List
+      .filled_by(count, i => at(edge.from.x + i * x / count, edge.from.y + i * y / count))
+      .filter(point => point == edge.from or rng.below(3) == 0)
+  })
+}
+
+test "so do rings that follow the same paths with different vertices" (seed: u32, border: Border) {
+  var rng = random.new(seed)
+  (extent, tolerance) = (4 + rng.below(90), 1 + rng.below(4))
+  own_tolerances = [some(rng.below(5))]
+  scene = Scene { step: 10, margin: border.margin, deepest: 2, extent, tolerance, own_tolerances }
+  shapes = tangle(scene, edit rng).map(shape => {
+    :polygon(rings) = shape else panic("it's a polygon")
+    Shape.polygon(rings.map(ring => subdivided(ring, edit rng)))
+  })
+
+  check_thinning(scene, shapes)
+}
+
 test "so do tiles of the largest worlds, whether walked or cut alone" (
   seed: u32,
   depth: Depth,

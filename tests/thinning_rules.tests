@@ -1,9 +1,10 @@
 // The ticket's rules for thinning, checked by comparing a tile with the one that isn't thinned.
 // This shares no code with the package.
-import tileclip { LinePart, Point, Shape, Tile, Vertex }
+import tileclip { LinePart, Point, Shape, Vertex }
 import ../clip/geometry { Segment }
 import ./drawings { Scene }
 import ./model
+import ./sharing_rules { check_sharing }
 
 // Whether a point is within the tolerance of either end of an edge, or of a place between them.
 fn is_near(point: Point, edge: Segment, tolerance: Int) -> Bool {
@@ -37,7 +38,7 @@ fn seam_vertices(points: [Point], extent: Int) -> List<Bool> {
 
 // Whether `thin` is `full` without some vertices that may go. A path can be at one place many
 // times, so this tries every way of matching the two.
-fn is_thinned(full: [Point], stays: [Bool], thin: [Point], tolerance: Int) -> Bool {
+pub fn is_thinned(full: [Point], stays: [Bool], thin: [Point], tolerance: Int) -> Bool {
   if full[0] != thin[0] { return false }
 
   var starts = Set.of([0])
@@ -64,7 +65,7 @@ fn check_part(full: LinePart, thin: LinePart, extent: Int, tolerance: Int) {
 
 fn points_of(ring: [Vertex]) -> List<Point> { ring.map(vertex => vertex.point) }
 
-fn edges_with(ring: [Vertex], is_artificial: Bool) -> List<Segment> {
+pub fn edges_with(ring: [Vertex], is_artificial: Bool) -> List<Segment> {
   edges = model.edges_of(points_of(ring))
   List
     .filled_by(ring.size, i => i)
@@ -92,112 +93,6 @@ fn check_ring(full: [Vertex], thin: [Vertex], extent: Int, tolerance: Int) {
   })
 }
 
-fn rings_in(tile: Tile<Int>) -> List<List<Vertex>> {
-  var rings = List<List<Vertex>>()
-  for feature in tile.features {
-    if feature.piece is :polygon(polygon) { rings.extend(polygon.rings) }
-  }
-
-  rings
-}
-
-// The runs of real edges that two rings both have in the same direction, each as long as it can be.
-// One that goes all the way round has no ends, and isn't among them.
-fn shared_runs(a: [Vertex], b: [Vertex]) -> List<List<Point>> {
-  var runs = List<List<Point>>()
-  for i in 0..a.size {
-    for j in 0..b.size {
-      if not is_same_edge(a, i, b, j) or is_same_edge(a, i - 1, b, j - 1) { continue }
-
-      var run: List<Point> = [a[i].point]
-      while is_same_edge(a, i + run.size - 1, b, j + run.size - 1) {
-        run.push(a[(i + run.size) % a.size].point)
-      }
-
-      runs.push(run)
-    }
-  }
-
-  runs
-}
-
-fn is_same_edge(a: [Vertex], i: Int, b: [Vertex], j: Int) -> Bool {
-  (ours, theirs) = (a[i.floor_mod(a.size)], b[j.floor_mod(b.size)])
-  ours == theirs
-    and not ours.is_edge_artificial
-    and a[(i + 1) % a.size].point == b[(j + 1) % b.size].point
-}
-
-fn is_same_ring(a: [Vertex], b: [Vertex]) -> Bool {
-  List.filled_by(a.size, i => a[i..] + a[..i]).any(turned => turned == b)
-}
-
-fn backward(ring: [Vertex]) -> List<Vertex> {
-  List
-    .filled_by(ring.size, i => Vertex { ..ring[i], point: ring[(i + 1) % ring.size].point })
-    .reversed()
-}
-
-// Whether two thinned rings have a stretch in common that's a thinning of the run.
-fn both_have(run: [Point], a: [Vertex], b: [Vertex], tolerance: Int) -> Bool {
-  for i in 0..a.size {
-    for j in 0..b.size {
-      var common: List<Point> = [a[i].point]
-      while common.size < run.size
-          and is_same_edge(a, i + common.size - 1, b, j + common.size - 1) {
-        common.push(a[(i + common.size) % a.size].point)
-        if is_thinned(run, List.filled(run.size, false), common, tolerance) { return true }
-      }
-    }
-  }
-
-  false
-}
-
-// The length that two edges have in common, if they have any.
-fn overlap(a: Segment, b: Segment) -> Segment? {
-  var ends = [a.from, a.to, b.from, b.to].filter(end => is_near(end, a, 0) and is_near(end, b, 0))
-  ends.sort_by(end => (end.x, end.y))
-  ends.dedup()
-  if ends.size < 2 { none } else { Segment { from: ends[0], to: ends[1] } }
-}
-
-// Where one ring's edge lies along part of another's, neither may move.
-fn check_overlaps(a: [Vertex], b: [Vertex], thin_a: [Vertex], thin_b: [Vertex]) {
-  for ours in edges_with(a, false) {
-    for theirs in edges_with(b, false) {
-      if ours == theirs or ours == theirs.reversed() { continue }
-
-      common = overlap(ours, theirs) else continue
-      expect edges_with(thin_a, false).any(edge => overlap(edge, common) == common)
-      expect edges_with(thin_b, false).any(edge => overlap(edge, common) == common)
-    }
-  }
-}
-
-// One for each of a tile's rings.
-fn ring_tolerances(scene: Scene, tile: Tile<Int>) -> List<Int> {
-  tile.features.flat_map(feature => {
-    count = if feature.piece is :polygon(polygon) { polygon.rings.size } else { 0 }
-    List.filled(count, scene.tolerance_of(feature.index))
-  })
-}
-
-fn check_sharing(full: [List<Vertex>], thin: [List<Vertex>], tolerances: [Int]) {
-  for j in 0..full.size {
-    for i in 0..j {
-      check_overlaps(full[i], full[j], thin[i], thin[j])
-      for (other, thin_other) in [(full[j], thin[j]), (backward(full[j]), backward(thin[j]))] {
-        for run in shared_runs(full[i], other) {
-          expect both_have(run, thin[i], thin_other, min(tolerances[i], tolerances[j]))
-        }
-
-        if is_same_ring(full[i], other) { expect is_same_ring(thin[i], thin_other) }
-      }
-    }
-  }
-}
-
 pub fn check_thinning(scene: Scene, shapes: [Shape]) {
   extent = scene.extent else panic("a tolerance needs an extent")
   tiles = scene.tiles(shapes)
@@ -221,7 +116,7 @@ pub fn check_thinning(scene: Scene, shapes: [Shape]) {
         else => expect tile.features[i] == feature
       }
     }
-
-    check_sharing(rings_in(full_tiles[at]), rings_in(tile), ring_tolerances(scene, tile))
   }
+
+  check_sharing(scene, shapes, tiles)
 }
