@@ -53,3 +53,35 @@ test "neighbors still meet on a slanted boundary that scaling bends" {
   expect has_edge(features[0], at(21, 10), at(81, 30))
   expect features[1][0].has(at(21, 10)) and features[1][0].has(at(70, 27))
 }
+
+// It's detailed enough for scaling to take it back over its own steps nearly everywhere.
+fn border(shift: Int = 0) -> List<Point> {
+  List.filled_by(97_001, i => at(1000 + i, 50_000 + shift + i * i % 97))
+}
+
+// The land from a border to the level line at y.
+fn country(border: [Point], y: Int) -> Shape {
+  :polygon([border + [at(border[border.size - 1].x, y), at(border[0].x, y)]])
+}
+
+fn thinned_countries(countries: [Shape]) -> List<List<Point>> {
+  rings_in("0/0/0", countries, level(0, 102_400, 4096, 16)).map(rings => rings[0])
+}
+
+test "two countries keep few vertices, and the same ones along their border" {
+  rings = thinned_countries([country(border(), 1000), country(border(), 99_000)])
+  expect rings.all(ring => ring.size <= 20 and ring.has(at(40, 2000)) and ring.has(at(3920, 2000)))
+  borders = rings.map(ring => ring.filter(point => 40 < point.y < 3960))
+  expect borders[0] == borders[1]
+}
+
+test "countries that are close but apart keep few vertices" {
+  rings = thinned_countries([country(border(), 1000), country(border(5), 99_000)])
+  expect rings.size == 2 and rings.all(ring => ring.size <= 20)
+}
+
+test "three countries keep few vertices, and the place where they meet" {
+  (west, east) = (country(border()[..48_501], 99_000), country(border()[48_500..], 99_000))
+  rings = thinned_countries([country(border(), 1000), west, east])
+  expect rings.size == 3 and rings.all(ring => ring.size <= 20 and ring.has(at(1980, 2000)))
+}
