@@ -1,7 +1,8 @@
 // Checks the boundaries that rings share in the drawing.
-import tileclip { Feature, Margin, Options, Point, Pyramid, Shape }
+import random
+import tileclip { Feature, Margin, Options, Piece, Point, Pyramid, Shape }
 import ../clip/geometry { Segment }
-import ./drawings { level, path }
+import ./drawings { Border, Scene, level, path, piece_in }
 import ./model { at }
 
 // The rings of each feature in a tile.
@@ -84,4 +85,58 @@ test "three countries keep few vertices, and the place where they meet" {
   (west, east) = (country(border()[..48_501], 99_000), country(border()[48_500..], 99_000))
   rings = thinned_countries([country(border(), 1000), west, east])
   expect rings.size == 3 and rings.all(ring => ring.size <= 20 and ring.has(at(1980, 2000)))
+}
+
+// A world of side 800, with 4 to 20 units to a step at its top.
+fn coarse_scene(margin: Margin, edit rng: random.Rng) -> Scene {
+  (extent, tolerance) = (40 + rng.below(161), 1 + rng.below(6))
+  Scene { step: 100, margin, zero: (0, 0), deepest: 2, extent, tolerance }
+}
+
+// It goes ever to the right, so it lies along neither itself nor a copy that's moved down.
+fn rough_border(edit rng: random.Rng) -> List<Point> {
+  roughness = 1 + rng.below(60)
+  List.filled_by(350, i => at(50 + 2 * i + rng.below(2), 200 + i + rng.below(roughness)))
+}
+
+test "rings that only rounding puts on each other are thinned as they are alone" (
+  seed: u32,
+  margin: Border,
+) {
+  var rng = random.new(seed)
+  scene = coarse_scene(margin.margin, edit rng)
+  (shore, gap) = (rough_border(edit rng), 1 + rng.below(10))
+  countries = [country(shore, 10), country(shore.map(point => at(point.x, point.y + gap)), 790)]
+  together = scene.tiles(countries)
+  for index, shape in countries {
+    for tile in scene.tiles([shape]) {
+      expect piece_in(together, tile.id, index) == tile.features[0].piece
+    }
+  }
+}
+
+// The vertices that a tile strokes, but for those on its sides, where a line may be the neighbor's.
+fn inner_vertices(piece: Piece?, extent: Int) -> Set<Point> {
+  points = match piece {
+    some(:line(parts)) => parts.flat_map(part => part.points)
+    some(:polygon(polygon)) => polygon.outline().flat_map(stroke => stroke)
+    else => []
+  }
+
+  Set.of(points.filter(point => 0 < point.x < extent and 0 < point.y < extent))
+}
+
+test "a border that rings share keeps no vertex that it wouldn't as a line" (seed: u32) {
+  var rng = random.new(seed)
+  scene = Scene { ..coarse_scene(:units(0), edit rng), own_tolerances: [0] }
+  extent = scene.extent else panic("it has one")
+  shore = rough_border(edit rng)
+  (west, east) = (shore[0].x, shore[shore.size - 1].x)
+  corners = Shape.line([at(west, 10), at(east, 10), at(east, 790), at(west, 790)])
+  countries = [country(shore, 10), country(shore.reversed(), 790)]
+  tiles = scene.tiles([corners, :line(shore), :line(shore.reversed())] + countries)
+  for tile in tiles {
+    kept = List.filled_by(5, index => inner_vertices(piece_in(tiles, tile.id, index), extent))
+    expect kept[0].union(kept[1]).union(kept[2]).has_all(kept[3].union(kept[4]))
+  }
 }
