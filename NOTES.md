@@ -1,7 +1,7 @@
 # Notes
 
 ## Open questions
-None.
+- **Does a ring share a boundary with itself where it lies along itself with different vertices?** The ticket speaks of rings that lie along each other, and the settled rule of edges that a ring goes over twice. Today it does, so that a keyhole stays shut whatever vertices its two sides have. The cost is that a ring that doubles back on a straight line keeps those corners, as it does its spurs.
 
 ## Rules that must always hold
 1. With no margin, every point is in exactly one tile per level.
@@ -10,8 +10,9 @@ None.
 4. A tile shows just what the drawing has in its square and margin, under the original labels: nothing is lost, and nothing is made up. With no margin, a polygon's edge along a border with the inside on neither side is in no tile. With an extent, nothing more is left out unless it comes to a single place there.
 5. A tile is said to be full exactly when it lies wholly inside the polygon and none of the polygon's edges passes through it, not even one that two rings share. Extent and tolerance don't change that.
 6. Cutting doesn't bend a shape: a cut is within half a unit of the original edge, however deep the level. Scaling then moves it to the nearest step.
-7. Thinning never takes a feature beyond its own tolerance, or the pyramid's if it has none. It never parts rings that shared a boundary, even if their tolerances differ. It moves and adds no vertex, and removes no part or ring. With a tolerance of 0, a feature keeps all its scaled vertices.
+7. Thinning never takes a feature beyond its own tolerance, or the pyramid's if it has none. It never parts rings that share a boundary in the drawing, even if their tolerances differ. It moves and adds no vertex, and removes no part or ring. With a tolerance of 0, a feature keeps all its scaled vertices.
 8. A tile is the same whether it's listed, walked or cut alone.
+9. A program that imports the package can be proved and released.
 
 ## Other rules
 - A crossing that's halfway between two units is rounded toward the greater.
@@ -28,7 +29,9 @@ None.
 - A tolerance below 0 is out of range, whether it's the pyramid's or a feature's, and whether or not there's an extent.
 - A feature's tolerance is checked even if it could change nothing, as for a point or an empty shape.
 - Thinning leaves no edge of no length. A ring or a closed line that's smaller than the tolerance may come to just two places.
+- Rings share a boundary where they lie along each other in the drawing, with the same vertices or different ones, in one feature or several. That holds in every tile, even one where the other ring is just outside or too small to show. Rings that only rounding puts on each other share nothing.
 - A run that rings share is thinned by the least of their tolerances, so if one is 0, they all keep every vertex of it. The rest of each ring is thinned by its own.
-- A ring shares a run with itself only if it went over those edges twice before scaling, as at a keyhole, or where cutting joined a hole to its outer ring. Its edges that only rounding puts on each other are thinned separately.
-- Rings that run along each other in a straight line, with different vertices, share that boundary too, and thinning doesn't move it.
+- A ring shares a boundary with itself only where it lies along itself in the drawing, as at a keyhole. Its edges that only rounding puts on each other are thinned separately.
+- Where rings lie along a straight line with different vertices, each edge that has a part of that boundary stays put along its whole length. A vertex there only goes if it's still exactly in line after scaling.
+- A feature that shares a boundary keeps every vertex on its margin's outer border. It may also keep one at which it only touches or crosses a boundary that others share.
 - Lines are thinned each by itself, even where they follow a ring or another line.

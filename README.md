@@ -88,8 +88,10 @@ Each cut is worked out from the original edge and rounded once, so errors don't 
 
 **A tolerance then drops vertices** from lines and rings, and moves or adds none. Each one that's dropped is within the tolerance of the edge that replaces it. No part or ring goes, though a small ring may be left with just two vertices.
 - The ends of a part and of an artificial edge always stay. So do a vertex on the line through a side of the square, and both ends of an edge that crosses one.
-- Rings that share a run of real edges in a tile, in one feature or several, keep its ends and the same vertices along it, so no gap opens between them. A shared boundary that goes back over its own steps has many such runs, and so keeps more vertices.
-- For that, give neighbors the same vertices. A corner that only lies on its neighbor's slanted edge can be rounded off it by scaling.
+- Rings share a boundary where they lie along each other **in the drawing,** in one feature or several, and thinning doesn't part them in any tile. `Pyramid.new` finds those boundaries once, if some polygon has a tolerance, which takes about a second for a million vertices.
+- Where they have the same vertices, they keep the ends of the run and the same vertices along it, and about as few as one ring would.
+- Where they lie along a straight line with different vertices, thinning doesn't move that boundary. Rounding a cut or scaling can still take a corner off its neighbor's slanted edge, so give neighbors the same vertices if you can.
+- Rings that only rounding puts on each other share nothing. Each is thinned by itself, and they may cross or part within their tolerances.
 - **Thinning may make edges cross that were close together,** in one shape or between two, and so may change a narrow ring's direction.
 
 **A feature may have a tolerance of its own,** in place of the pyramid's, at every level and for all its parts and rings.
@@ -133,11 +135,11 @@ The claims are on the calls in tileclip.stet, in the terms of promises.stet, and
 - That dots and full tiles are still given when there's an extent.
 - That a line is split no more often than it has to be, that no vertex is repeated, and where a dot is drawn.
 - The order of the tiles, and that `walk` gives all those that `tiles` does, less what its visitor skips.
-- That rings keep the same vertices along a boundary that they share, whatever their tolerances. If they were given different vertices along it, thinning can part them in a tile that cuts them: see REVIEWS.md.
+- That thinning doesn't part rings that share a boundary in the drawing, whatever their vertices and tolerances.
 - That few vertices stay, and that thinning ends, and quickly.
 - That a tile's rings and thinned vertices are the same whether it's listed, walked or cut alone.
 - The default world's corner and size, and which `Problem` bad input gets.
 
-The tests compare every tile of generated drawings, including polygons that cross themselves or run along borders, with a plain model in exact fractions. In the largest worlds they do so around one place, at every level down to 61. They also check that a tile with its margin hidden has the strokes that it has with no margin. Scaled tiles are compared with a plain model too, and thinned ones are checked against each rule above, with rings that are made to share and retrace paths, under one tolerance or several.
+The tests compare every tile of generated drawings, including polygons that cross themselves or run along borders, with a plain model in exact fractions. In the largest worlds they do so around one place, at every level down to 61. They also check that a tile with its margin hidden has the strokes that it has with no margin. Scaled tiles are compared with a plain model too, and thinned ones are checked against each rule above, with rings that are made to share and retrace paths, with the same vertices or different ones, under one tolerance or several. The model finds their shared boundaries in the drawing, and follows them into each tile.
 
 test/large.stet cuts drawings of a million vertices, with and without a margin. Eleven levels, with up to a million tiles, took 1 to 4 seconds on one core. Thinning a zigzag of a million vertices took about a second.

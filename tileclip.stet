@@ -15,10 +15,11 @@ import ./clip/polygons
 import ./clip/rim
 import ./clip/scaling { Scale }
 import ./clip/shapes { Share, Source }
-import ./clip/sharing { SharedRuns }
+import ./clip/sharing { Boundaries }
 import ./clip/strokes
 import ./clip/tallies
 import ./clip/thinning { Thinning }
+import ./clip/ties { Tying }
 
 pub type Quarter = grid.Quarter
 
@@ -72,6 +73,7 @@ pub type Pyramid<Label: Owned + Copy> {
   labels: List<Label>,
   sources: List<Source>,
   tolerances: List<Int>,
+  boundaries: Boundaries,
   root: Node,
 }
   claim @labels.size == @sources.size and @tolerances.size == @sources.size
@@ -111,7 +113,24 @@ pub fn Pyramid.new(features: [Feature<Label>], options: Options) -> Pyramid<Labe
   }
 
   labels = features.map(feature => feature.label)
-  Pyramid { layout: checked, labels, sources, tolerances, root }
+  boundaries = boundaries_of(features, tolerances)
+  Pyramid { layout: checked, labels, sources, tolerances, boundaries, root }
+}
+
+// Only thinning needs these, so they aren't looked for unless some ring may be thinned.
+fn boundaries_of<Label: Owned + Copy>(features: [Feature<Label>], tolerances: [Int]) -> Boundaries {
+  proved require every feature in features { feature.shape.is_within(geometry.limits()) }
+  proved require tolerances.size == features.size,
+    every tolerance in tolerances { 0 <= tolerance <= 65_536 }
+  claim never panics
+
+  var is_needed = false
+  for index, feature in features {
+    if tolerances[index] > 0 and feature.shape is :polygon(_) { is_needed = true }
+  }
+
+  if not is_needed { return Boundaries {} }
+  Boundaries.new(features.map(feature => feature.shape), tolerances)
 }
 
 fn tolerances_of<Label: Owned + Copy>(features: [Feature<Label>], plan: Layout) -> List<Int>
@@ -328,7 +347,9 @@ fn Pyramid.cut(self, node: Node) -> Tile<Label>? {
 
   Cell { id, square, .. } = node.cell
   var features = @clip(node)
-  if @layout.scale_of(node.cell) is some(scale) { features = reduced(features, scale, @tolerances) }
+  if @layout.scale_of(node.cell) is some(scale) {
+    features = reduced(features, scale, @tolerances, @boundaries, square.top_left())
+  }
 
   if features.is_empty() { return none }
   Tile { id, square, margin: @layout.margin_of(node.cell), features }
@@ -366,13 +387,15 @@ fn Pyramid.clip(self, node: Node) -> List<TileFeature<Label>> {
 }
 
 // Scales and thins a tile's features, and leaves out those that are too small to see.
-// `tolerances` has one for each feature of the drawing.
+// `tolerances` has one for each feature of the drawing, and `origin` is the tile's corner there.
 fn reduced<Label: Owned + Copy>(
   features: [TileFeature<Label>],
   scale: Scale,
   tolerances: [Int],
+  boundaries: Boundaries,
+  origin: Point,
 ) -> List<TileFeature<Label>> {
-  proved require scale.is_valid(), are_in_order(features)
+  proved require ties.is_corner(origin), scale.is_valid(), are_in_order(features)
   proved require every tolerance in tolerances { 0 <= tolerance <= scale.extent }
   proved require every feature in features {
     0 <= feature.index < tolerances.size and feature.piece.is_within(scale.bounds())
@@ -381,51 +404,25 @@ fn reduced<Label: Owned + Copy>(
   claim never panics
   claim are_in_order(result) and are_reduced(features, result, scale, tolerances)
 
-  runs = runs_in(features, scale, tolerances)
   var kept = List<TileFeature<Label>>()
   for at, feature in features {
     invariant are_reduced(features[..at], kept, scale, tolerances)
 
-    rules = Thinning { extent: scale.extent, tolerance: tolerances[feature.index], runs }
-    piece = reduced_piece(feature.piece, scale, rules) else continue
+    tying = Tying { boundaries, feature: feature.index, origin, scale }
+    piece = reduced_piece(feature.piece, tolerances[feature.index], tying) else continue
     kept.push(TileFeature { ..feature, piece })
   }
 
   kept
 }
 
-fn reduced_piece(piece: Piece, scale: Scale, rules: Thinning) -> Piece? {
-  proved require scale.is_valid(), piece.is_within(scale.bounds())
-  proved require 0 <= rules.tolerance <= rules.extent == scale.extent
+fn reduced_piece(piece: Piece, tolerance: Int, tying: Tying) -> Piece? {
+  proved require tying.is_valid(), piece.is_within(tying.scale.bounds())
+  proved require 0 <= tolerance <= tying.scale.extent
   claim never panics
-  claim is_reduced(piece, result, scale, rules.tolerance)
+  claim is_reduced(piece, result, tying.scale, tolerance)
 
-  scaled = try scale.piece(piece)
-  if rules.tolerance > 0 { rules.piece(scaled) } else { scaled }
-}
-
-fn runs_in<Label: Owned + Copy>(
-  features: [TileFeature<Label>],
-  scale: Scale,
-  tolerances: [Int],
-) -> SharedRuns {
-  proved require scale.is_valid(), every tolerance in tolerances { 0 <= tolerance <= scale.extent }
-  proved require every feature in features {
-    0 <= feature.index < tolerances.size and feature.piece.is_within(scale.bounds())
-  }
-
-  claim never panics
-
-  if not features.any(feature => feature.piece is :polygon(_) and tolerances[feature.index] > 0) {
-    return SharedRuns {}
-  }
-
-  var rings = List<List<Vertex>>(), ring_tolerances = List<Size>()
-  for feature in features {
-    :polygon(polygon) = feature.piece else continue
-    rings.extend(polygon.rings)
-    ring_tolerances.grow_to(rings.size, tolerances[feature.index])
-  }
-
-  sharing.shared_runs(rings, ring_tolerances, scale)
+  scaled = try tying.scale.piece(piece)
+  if tolerance == 0 { return scaled }
+  Thinning { extent: tying.scale.extent, tolerance }.piece(scaled, tying.piece(piece))
 }

@@ -1,8 +1,8 @@
 // Chooses the vertices of a path that are enough to draw it within a tolerance.
 //
 // This is Douglas and Peucker's method: if an edge can't replace a run of vertices, split the run
-// at the one that's farthest from it. No choice depends on the path's direction, so two rings that
-// share a run keep the same vertices along it.
+// at the one that's farthest from it. Only a tie between two visits to one place depends on the
+// path's direction, so rings that agree on a direction keep the same vertices along a shared run.
 part proofs/paths
 
 import ./geometry { Along, Point, Segment }
@@ -15,6 +15,10 @@ const patience = 8
 pub spec fn is_in_steps(edge: Segment) -> Bool {
   step_limits().has(edge.from) and step_limits().has(edge.to)
 }
+
+// How to thin a stretch that other paths have too: by at most `limit`, and as if from its other end
+// if it `is_backward`.
+pub data Terms { limit: Size, is_backward: Bool }
 
 // A run that's still to be thinned. It starts at the last vertex that was kept.
 type Run { end: Int, lopsided_splits: Int }
@@ -44,13 +48,13 @@ spec fn can_replace(points: [Point], start: Int, end: Int, tolerance: Int) -> Bo
 }
 
 // Returns the indexes of the vertices to keep, in order. They include the path's ends, and each
-// vertex that's pinned. `limit_on` may lower the tolerance from one of those to the next, and is
-// given the ends of the first edge between them.
+// vertex that's pinned. `shared` may have terms for the stretch from one of those to the next,
+// under the index of its end.
 pub fn thin(
   points: [Point],
   is_pinned: [Bool],
   tolerance: Int,
-  limit_on: fn(Point, Point) -> Size?,
+  shared: Map<Int, Terms>,
 ) -> List<Int> {
   proved require points.size == is_pinned.size > 0,
     step_limits().has_all(points),
@@ -64,22 +68,22 @@ pub fn thin(
   var kept: List<Int> = [0]
   for end in 1..points.size {
     if is_pinned[end] or end == points.size - 1 {
-      start = kept[kept.size - 1]
-      thin_up_to(end, points, tolerance, limit_on(points[start], points[start + 1]), edit kept)
+      thin_up_to(end, points, tolerance, shared.get(end), edit kept)
     }
   }
 
   kept
 }
 
-fn thin_up_to(end: Int, points: [Point], tolerance: Int, limit: Size?, edit kept: List<Int>) {
+fn thin_up_to(end: Int, points: [Point], tolerance: Int, terms: Terms?, edit kept: List<Int>) {
   proved require step_limits().has_all(points), 0 <= tolerance <= 65_536
   proved require is_begun(points, kept, tolerance), kept[kept.size - 1] < end < points.size
   claim never panics
   claim is_begun(points, kept, tolerance) and kept[kept.size - 1] == end
   claim (old kept).is_prefix_of(kept)
 
-  reach = min(tolerance, limit else tolerance)
+  reach = min(tolerance, terms?.limit else tolerance)
+  is_backward = terms?.is_backward else false
   var runs: List<Run> = [Run { end, lopsided_splits: 0 }]
   while runs.pop() is some(run) {
     invariant end == if runs.is_empty() { kept[kept.size - 1] } else { runs[0].end }
@@ -92,7 +96,7 @@ fn thin_up_to(end: Int, points: [Point], tolerance: Int, limit: Size?, edit kept
     }
 
     start = kept[kept.size - 1]
-    if run.split(start, points, reach) is some(middle) {
+    if run.split(start, points, reach, is_backward) is some(middle) {
       runs.push(run.piece(start, middle, run.end))
       runs.push(run.piece(start, start, middle))
     } else {
@@ -112,7 +116,7 @@ fn Run.piece(self, start: Int, from: Int, to: Int) -> Run {
 
 // Returns a vertex to keep, or none if one edge will do for the whole run. An edge of no length
 // never does, which is why a ring can't shrink to one place.
-fn Run.split(self, start: Int, points: [Point], tolerance: Int) -> Int? {
+fn Run.split(self, start: Int, points: [Point], tolerance: Int, is_backward: Bool) -> Int? {
   proved require step_limits().has_all(points),
     0 <= tolerance <= 65_536,
     0 <= start < @end < points.size
@@ -128,7 +132,7 @@ fn Run.split(self, start: Int, points: [Point], tolerance: Int) -> Int? {
   if @end == start + 1 { return none }
 
   edge = Segment { from: points[start], to: points[@end] }
-  worst = farthest(points, start + 1, @end - 1, edge)
+  worst = farthest(points, start + 1, @end - 1, edge, is_backward)
   is_close = gap(edge, points[worst]) <= i128(tolerance * tolerance) * squared_length(edge)
   if is_close and edge.from != edge.to {
     prove every index in start + 1..@end { edge.passes_near(points[index], tolerance) } by {
@@ -141,11 +145,11 @@ fn Run.split(self, start: Int, points: [Point], tolerance: Int) -> Int? {
   if @lopsided_splits < patience { return worst }
 
   quarter = (@end - start).ceil_div(4)
-  farthest(points, start + quarter, @end - quarter, edge)
+  farthest(points, start + quarter, @end - quarter, edge, is_backward)
 }
 
-// A tie goes to the least place, and not to the first, which would depend on the direction.
-fn farthest(points: [Point], first: Int, last: Int, edge: Segment) -> Int {
+// A tie goes to the least place, and then to the first visit there, or going backward, the last.
+fn farthest(points: [Point], first: Int, last: Int, edge: Segment, is_backward: Bool) -> Int {
   proved require step_limits().has_all(points), is_in_steps(edge), 0 <= first <= last < points.size
   claim never panics
   claim first <= result <= last
@@ -158,7 +162,10 @@ fn farthest(points: [Point], first: Int, last: Int, edge: Segment) -> Int {
     invariant first <= worst < index and widest == exact_gap(edge, points[worst])
 
     width = gap(edge, points[index])
-    if width > widest or (width == widest and points[index].is_before(points[worst])) {
+    if width < widest { continue }
+
+    (place, rival) = (points[index], points[worst])
+    if width > widest or place.is_before(rival) or (is_backward and place == rival) {
       worst = index
       widest = width
     }

@@ -1,9 +1,8 @@
 import random
 import ../tests/model { at }
 
-fn thinned(points: [Point], tolerance: Int) -> List<Point> {
-  thin(points, List.filled(points.size, false), tolerance, (_, _) => none)
-    .map(index => points[index])
+fn thinned(points: [Point], tolerance: Int, shared: Map<Int, Terms> = Map()) -> List<Point> {
+  thin(points, List.filled(points.size, false), tolerance, shared).map(index => points[index])
 }
 
 test "the vertices that stay along straight sides are their corners" {
@@ -17,4 +16,12 @@ test "a path that's at no place twice keeps the same vertices in both directions
   (height, noise, tolerance) = (rng.below(8), 1 + rng.below(3), 1 + rng.below(3))
   points = List.filled_by(2 + rng.below(200), i => at(i, i % 2 * height + rng.below(noise)))
   expect thinned(points.reversed(), tolerance) == thinned(points, tolerance).reversed()
+}
+
+test "so does any path, if it's thinned backward one way" (seed: u32) {
+  var rng = random.new(seed)
+  (room, tolerance) = (2 + rng.below(8), 1 + rng.below(3))
+  points = List.filled_by(2 + rng.below(200), _ => at(rng.below(room), rng.below(room)))
+  backward = Map.of_pairs([(points.size - 1, Terms { limit: tolerance, is_backward: true })])
+  expect thinned(points.reversed(), tolerance, backward) == thinned(points, tolerance).reversed()
 }

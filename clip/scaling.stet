@@ -91,12 +91,12 @@ spec fn Scale.gives_rings(self, rings: [List<Vertex>], kept: [List<Vertex>]) -> 
   kept.size == seen.size and every i, ring in seen { kept[i] == @ring_of(ring) }
 }
 
-spec fn Scale.ring_of(self, ring: [Vertex]) -> [Vertex] {
+pub spec fn Scale.ring_of(self, ring: [Vertex]) -> [Vertex] {
   moved = ring.map(vertex => Vertex { ..vertex, point: @place_of(vertex.point) })
   tidied(moved, start_of(moved, zero()))
 }
 
-spec fn Scale.hides_ring(self, ring: [Vertex]) -> Bool {
+pub spec fn Scale.hides_ring(self, ring: [Vertex]) -> Bool {
   every vertex in ring { @place_of(vertex.point) == @place_of(ring[0].point) }
 }
 

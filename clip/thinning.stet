@@ -1,15 +1,15 @@
 // Drops the vertices that a scaled tile can do without, and keeps those that its seams need.
 import ./geometry { Point }
 import ./lines { LinePart }
-import ./paths
+import ./paths { Terms }
 import ./polygons { Polygon }
 import ./rim { Vertex, is_ring_in }
 import ./scaling { is_drawable, step_limits }
 import ./shapes { Piece }
-import ./sharing { SharedRuns }
+import ./ties { Tie, are_ties_of, terms_along }
 
-// How to thin one feature, in steps. `runs` are those that all of the tile's rings share.
-pub data Thinning { extent: Int, tolerance: Int, runs: read SharedRuns }
+// How to thin one feature, in steps.
+pub data Thinning { extent: Int, tolerance: Int }
 
 // Whether `shown` is a piece with all its parts or rings, less some vertices that may go.
 pub spec fn is_thinned(piece: Piece, shown: Piece, extent: Int, tolerance: Int) -> Bool {
@@ -78,16 +78,18 @@ spec fn is_needed(before: Point, point: Point, after: Point, side: Int) -> Bool 
   point.x == side or point.y == side or crosses(before, point, side) or crosses(point, after, side)
 }
 
-pub fn Thinning.piece(self, piece: Piece) -> Piece {
-  proved require is_drawable(piece), 0 <= @tolerance <= 65_536
+pub fn Thinning.piece(self, piece: Piece, ties: [List<Tie>]) -> Piece {
+  proved require is_drawable(piece), are_ties_of(piece, ties), 0 <= @tolerance <= 65_536
   claim never panics
   claim is_thinned(piece, result, @extent, @tolerance)
 
   match piece {
     :point(_) => piece
     :line(parts) => :line(parts.map(part => @part(part)))
-    :polygon(polygon) =>
-      :polygon(Polygon { ..polygon, rings: polygon.rings.map(ring => @ring(ring)) })
+    :polygon(polygon) => {
+      rings = List.filled_by(polygon.rings.size, i => @ring(polygon.rings[i], ties[i]))
+      :polygon(Polygon { ..polygon, rings })
+    }
   }
 }
 
@@ -101,24 +103,26 @@ fn Thinning.part(self, part: LinePart) -> LinePart {
     0 < i < points.size - 1 and @is_at_seam(points[i - 1], points[i], points[i + 1])
   })
 
-  kept = paths.thin(points, is_pinned, @tolerance, (_, _) => none)
+  kept = paths.thin(points, is_pinned, @tolerance, Map())
   LinePart { ..part, points: items_at(points, kept) }
 }
 
 // A ring is thinned as a path that starts and ends at a pinned vertex.
-fn Thinning.ring(self, ring: [Vertex]) -> List<Vertex> {
-  proved require ring.size > 0, is_ring_in(step_limits(), ring), 0 <= @tolerance <= 65_536
+fn Thinning.ring(self, ring: [Vertex], ties: [Tie]) -> List<Vertex> {
+  proved require ring.size == ties.size > 0,
+    is_ring_in(step_limits(), ring),
+    0 <= @tolerance <= 65_536
   claim never panics
   claim is_thinned_ring(ring, result, @extent, @tolerance)
 
-  pins = @pins_of(ring)
+  pins = @pins_of(ring, ties)
   start = pins.find(true) else panic("every ring has a pinned vertex")
   (lap, is_pinned) = (ring[start..] + ring[..start + 1], pins[start..] + pins[..start + 1])
 
-  @lap(lap, is_pinned)
+  @lap(lap, is_pinned, terms_along(ties[start..] + ties[..start + 1], is_pinned))
 }
 
-fn Thinning.lap(self, lap: [Vertex], is_pinned: [Bool]) -> List<Vertex> {
+fn Thinning.lap(self, lap: [Vertex], is_pinned: [Bool], shared: Map<Int, Terms>) -> List<Vertex> {
   proved require lap.size == is_pinned.size > 0,
     is_ring_in(step_limits(), lap),
     0 <= @tolerance <= 65_536
@@ -130,7 +134,7 @@ fn Thinning.lap(self, lap: [Vertex], is_pinned: [Bool]) -> List<Vertex> {
   claim is_thinned_lap(lap, result, @extent, @tolerance)
 
   points = lap.map(vertex => vertex.point)
-  kept = paths.thin(points, is_pinned, @tolerance, (from, to) => @runs.limit_on(from, to))
+  kept = paths.thin(points, is_pinned, @tolerance, shared)
 
   items_at(lap, kept[..kept.size - 1])
 }
@@ -151,8 +155,8 @@ spec fn must_stay(before: Vertex, vertex: Vertex, after: Vertex, extent: Int) ->
     or is_needed(before.point, vertex.point, after.point, extent)
 }
 
-fn Thinning.pins_of(self, ring: [Vertex]) -> List<Bool> {
-  proved require ring.size > 0
+fn Thinning.pins_of(self, ring: [Vertex], ties: [Tie]) -> List<Bool> {
+  proved require ring.size == ties.size > 0, is_ring_in(step_limits(), ring)
   claim never panics
   claim result.size == ring.size and result.has(true)
   claim every i, vertex in ring {
@@ -167,7 +171,7 @@ fn Thinning.pins_of(self, ring: [Vertex]) -> List<Bool> {
     before.is_edge_artificial
       or ring[i].is_edge_artificial
       or @is_at_seam(before.point, ring[i].point, after.point)
-      or @runs.junctions.has(ring[i].point)
+      or ties[i].pins(before.point, ring[i].point, after.point)
   })
 
   if pins.has(true) { return pins }

@@ -224,6 +224,21 @@ test "so do rings that follow the same paths with different vertices" (seed: u32
   check_thinning(scene, shapes)
 }
 
+test "so do rings whose shared boundary comes back to the same steps" (seed: u32) {
+  var rng = random.new(seed)
+  scene = Scene {
+    step: 1000,
+    margin: :units(0),
+    deepest: 0,
+    extent: 16,
+    tolerance: 1 + rng.below(2),
+  }
+
+  scribble = List.filled_by(rng.below(24), _ => at(rng.below(2000), -rng.below(2000)))
+  (west, east) = ([scene.point((1, 1))], [scene.point((7, 7))])
+  check_thinning(scene, [:polygon([scribble + west]), :polygon([scribble.reversed() + east])])
+}
+
 test "so do tiles of the largest worlds, whether walked or cut alone" (
   seed: u32,
   depth: Depth,
