@@ -104,9 +104,16 @@ fn parcel(column: Int, row: Int) -> Shape {
   :polygon([ring])
 }
 
+// The land from a rough border to the level line at y.
+fn country(shift: Int, y: Int) -> Shape {
+  border = List.filled_by(million / 2, i => Point { x: 1000 + i, y: 500_000 + shift + i * i % 997 })
+  :polygon([border + [Point { x: border[border.size - 1].x, y }, Point { x: 1000, y }]])
+}
+
 fn thins_well(island: Shape) -> Bool {
   zigzag = List.filled_by(million, i => Point { x: i, y: if i % 2 == 0 { 1000 } else { 9000 } })
   parcels = List.filled_by(250 * 250, i => parcel(i % 250, i / 250))
+  (north, south) = (country(0, 1000), country(5, 900_000))
 
   // Every other column of parcels has a tolerance of 0, and holds the side of each beside it.
   columns = 125 * 250 * (16 + 4) + 249 * 250 * 3
@@ -116,6 +123,10 @@ fn thins_well(island: Shape) -> Bool {
     and thin("parcels of three tolerances", parcels, 1 << 16, 65_536, 2, [none, 3, 9])
       == 4 * parcels.size
     and thin("parcels in columns", parcels, 1 << 16, 65_536, 2, [0, none]) == columns
+    and thin("two countries", [north, country(0, 900_000)], 1 << 20, 4096, 16) == 8
+    and thin("north alone", [north], 1 << 20, 4096, 16) is some(north_size)
+    and thin("south alone", [south], 1 << 20, 4096, 16) is some(south_size)
+    and thin("countries apart", [north, south], 1 << 20, 4096, 16) == north_size + south_size
     and thin("scaled coast", [island], side, 256, 0) is some(scaled)
     and thin("thinned coast", [island], side, 256, 2) is some(thinned)
     and thinned <= scaled / 20
