@@ -107,6 +107,13 @@ pyramid = Pyramid.new(features, Options { max_zoom: 12, extent: 4096, tolerance:
 - A run that rings share is thinned by the least of their tolerances, so that no gap opens and none strays too far. The rest of each ring is thinned by its own.
 - One that's below 0 or above the extent is refused with `:bad_feature_tolerance(index)`, and one that's above 0 with no extent with `:feature_tolerance_without_extent(index)`. `index` is the position of the first such feature, from 0.
 
+## Limits
+- **A straight line looks like stairs in tiles that have fewer units than steps,** since a cut is rounded to a unit before it's scaled. Multiply your coordinates first, along with the world and a margin in units, until the deepest tiles' side is at least the extent.
+- **A ring that's smaller than its tolerance may lose all its area,** and come back as two vertices. Give its feature a smaller tolerance, or 0.
+- **A ring's spurs may stay,** however short they are, since a ring that goes back over itself shares that boundary with itself. Remove them from the drawing first, or give an outline that isn't filled as a line.
+- **Thinning may part roads where they meet,** since each line is thinned by itself. A line's ends always stay, so split roads into separate lines at their junctions, or give them a tolerance of 0.
+- **Thinning may leave a hole sticking out of its outer ring,** and either fill rule paints that part. Give the feature a tolerance that's less than half the gap between its rings, or 0.
+
 ## How sure it is
 **Proved,** for any drawing and options, of every tile that `tiles`, `tile` or `walk` gives, as it's cut and before any scaling:
 - **It's in the right place.** It has the square and margin that its id says, and its features are in their original order, with their own labels.
@@ -142,4 +149,4 @@ The claims are on the calls in tileclip.stet, in the terms of promises.stet, and
 
 The tests compare every tile of generated drawings, including polygons that cross themselves or run along borders, with a plain model in exact fractions. In the largest worlds they do so around one place, at every level down to 61. They also check that a tile with its margin hidden has the strokes that it has with no margin. Scaled tiles are compared with a plain model too, and thinned ones are checked against each rule above, with rings that are made to share and retrace paths, with the same vertices or different ones, under one tolerance or several. The model finds their shared boundaries in the drawing, and follows them into each tile.
 
-test/large.stet cuts drawings of a million vertices, with and without a margin. Eleven levels, with up to a million tiles, took 1 to 4 seconds on one core. Thinning a zigzag of a million vertices took about a second.
+test/large.stet cuts drawings of a million vertices, with and without a margin. Eleven levels, with up to a million tiles, took 1 to 4 seconds on one core. Thinning a zigzag of a million vertices took about a second, and two countries with as many along their border took less.

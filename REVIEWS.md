@@ -1,4 +1,5 @@
 # Reviews
+The bugs below have been fixed, and the owner has answered the questions. README.md says what holds today.
 
 ## 2027-01-07, of e0439de
 
