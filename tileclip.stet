@@ -406,6 +406,7 @@ fn reduced<Label: Owned + Copy>(
 
   var kept = List<TileFeature<Label>>()
   for at, feature in features {
+    // This spares an importer a search, which it would repeat for each type of label.
     invariant are_reduced(features[..at], kept, scale, tolerances)
 
     tying = Tying { boundaries, feature: feature.index, origin, scale }
