@@ -12,7 +12,7 @@ import ./scaling { step_limits }
 // time. So after this many lopsided splits in a row, the next is made near the middle.
 const patience = 8
 
-pub spec fn is_in_steps(edge: Segment) -> Bool {
+spec fn is_in_steps(edge: Segment) -> Bool {
   step_limits().has(edge.from) and step_limits().has(edge.to)
 }
 

@@ -204,7 +204,7 @@ fn Scale.rings(self, rings: [List<Vertex>]) -> List<List<Vertex>> {
 }
 
 // A ring that comes to one place has no vertices left.
-pub fn Scale.ring(self, ring: [Vertex]) -> List<Vertex> {
+fn Scale.ring(self, ring: [Vertex]) -> List<Vertex> {
   proved require @is_valid(), is_ring_in(@bounds(), ring)
   claim never panics
   claim result == @ring_of(ring) and is_ring_in(step_limits(), result)
