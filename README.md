@@ -112,7 +112,7 @@ pyramid = Pyramid.new(features, Options { max_zoom: 12, extent: 4096, tolerance:
 - **A ring that's smaller than its tolerance may lose all its area,** and come back as two vertices. Give its feature a smaller tolerance, or 0.
 - **A ring's spurs may stay,** however short they are, since a ring that goes back over itself shares that boundary with itself. Remove them from the drawing first, or give an outline that isn't filled as a line.
 - **Thinning may part roads where they meet,** since each line is thinned by itself. A line's ends always stay, so split roads into separate lines at their junctions, or give them a tolerance of 0.
-- **Thinning may leave a hole sticking out of its outer ring,** and either fill rule paints that part. Give the feature a tolerance that's less than half the gap between its rings, or 0.
+- **Thinning may leave a hole sticking out of its outer ring,** and either fill rule paints that part. Give the feature a tolerance that's less than half the steps between its rings at the coarsest level, or 0.
 
 ## How sure it is
 **Proved,** for any drawing and options, of every tile that `tiles`, `tile` or `walk` gives, as it's cut and before any scaling:
