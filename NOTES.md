@@ -1,8 +1,5 @@
 # Notes
 
-## Open questions
-- **Does a ring share a boundary with itself where it lies along itself with different vertices?** The ticket speaks of rings that lie along each other, and the settled rule of edges that a ring goes over twice. Today it does, so that a keyhole stays shut whatever vertices its two sides have. The cost is that a ring that doubles back on a straight line keeps those corners, as it does its spurs.
-
 ## Rules that must always hold
 1. With no margin, every point is in exactly one tile per level.
 2. With any margin, extent and tolerance, neighboring tiles agree exactly on where a line or a polygon's outline crosses their common border. That place is the one where they'd meet with no margin.
@@ -15,23 +12,21 @@
 9. A program that imports the package can be proved and released.
 
 ## Other rules
-- A crossing that's halfway between two units is rounded toward the greater.
-- With no margin, a stretch of line along a border is in one tile, the same one that its points would be in. A line that only touches a border isn't split, and leaves nothing in the neighbor.
-- A margin includes all four of its borders.
-- A part of a line or an edge that rounds to no length is left out. So a line that barely clips a corner goes straight from one tile to the diagonal one.
-- A polygon's own edge along a border is real, and is in the tile on the polygon's side of it. That tile can still be full.
-- A sliver of a polygon that rounding flattens is kept, as a ring of no area and perhaps only two vertices, so that its real edge is still drawn.
-- A ring keeps the order of its vertices even where a rounded crossing moves one edge past another. So the signed area of a sliver under a unit wide may change sign, with a margin or without.
+**Cutting**
+- A crossing that's halfway between two units is rounded toward the greater. A part of a line or an edge that then has no length is left out, so a line that barely clips a corner goes straight from one tile to the diagonal one.
+- A margin includes all four of its borders. With no margin, a stretch of line along a border is in one tile, the same one that its points would be in, and a line that only touches a border isn't split and leaves nothing in the neighbor.
+- A tile that has a polygon's own edge along its border can still be full.
+- Rounding neither drops a polygon's sliver nor reorders its vertices. One that's flattened is kept as a ring of no area, perhaps with only two vertices, so that its real edge is still drawn. The signed area of one that's under a unit wide may change sign, with a margin or without.
 - Repeated points are dropped. A line with only one place is kept as a dot: that point, twice. A line with no points, and a ring with fewer than two places, show nothing.
 - A ring that was cut, scaled or thinned may start at any of its vertices, and a tile's rings aren't grouped into outer rings and holes.
 - A walk never goes down through empty tiles that a shape only borders, so skipping the tiles that it does get is enough to keep a deep walk short. With an extent it does go down, unseen, through those whose shapes are too small to show.
+
+**Options**
 - The limit of 1,000,000 steps is on the margin that a tile has, so a `:fraction` is rounded up to whole units first.
-- A tolerance below 0 is out of range, whether it's the pyramid's or a feature's, and whether or not there's an extent.
-- A feature's tolerance is checked even if it could change nothing, as for a point or an empty shape.
-- Thinning leaves no edge of no length. A ring or a closed line that's smaller than the tolerance may come to just two places.
-- Rings share a boundary where they lie along each other in the drawing, with the same vertices or different ones, in one feature or several. That holds in every tile, even one where the other ring is just outside or too small to show. Rings that only rounding puts on each other share nothing.
-- A run that rings share is thinned by the least of their tolerances, so if one is 0, they all keep every vertex of it. The rest of each ring is thinned by its own.
-- A ring shares a boundary with itself only where it lies along itself in the drawing, as at a keyhole. Its edges that only rounding puts on each other are thinned separately.
+- A tolerance below 0 is out of range, whether or not there's an extent. A feature's own is checked even if it could change nothing, as for a point or an empty shape.
+
+**Thinning**
+- Thinning leaves no edge of no length. A closed line that's smaller than the tolerance may come to just two places, as a ring may.
+- Only the drawing says whether rings share a boundary, so they do in every tile, even where one of them is just outside. Rings that only touch at a corner share nothing. A ring shares a boundary with itself where it lies along itself, with the same vertices or different ones, so a keyhole stays shut.
 - Where rings lie along a straight line with different vertices, each edge that has a part of that boundary stays put along its whole length. A vertex there only goes if it's still exactly in line after scaling.
 - A feature that shares a boundary keeps every vertex on its margin's outer border. It may also keep one at which it only touches or crosses a boundary that others share.
-- Lines are thinned each by itself, even where they follow a ring or another line.
