@@ -39,6 +39,13 @@ test "a dot is kept, but a line that comes to one place isn't" {
   expect sketch_tiles(shapes, level(0, 100, 10)) == ["0/0/0: (1,2) (1,2)"]
 }
 
+test "a straight line looks like stairs in tiles that have fewer units than steps" {
+  expect sketch_tiles([:line([at(0, 0), at(16, 3)])], level(2, 16, 64))
+    .has("2/2/0: ~(0,32) (64,32)~")
+  expect sketch_tiles([:line([at(0, 0), at(256, 48)])], level(2, 256, 64))
+    .has("2/2/0: ~(0,24) (64,36)~")
+}
+
 fn speck() -> List<Point> { path([(8, 8), (24, 8), (24, 24), (8, 24)]) }
 
 test "a tile with nothing large enough to see is left out, but those below it aren't" {

@@ -2,7 +2,7 @@
 import math { tau }
 import random
 import tileclip { Feature, Options, Point, Pyramid, Shape }
-import ./drawings { Border, Depth, Scene, Spots, level, path, sketch_tiles }
+import ./drawings { Border, Depth, Scene, Spots, level, path, sketch_features, sketch_tiles }
 import ./model { at }
 import ./thinning_rules { check_thinning }
 
@@ -38,6 +38,26 @@ test "a closed line keeps two places, and a dot stays a dot" {
   expect sketch_tiles(line([(10, 10), (12, 10), (12, 12), (10, 10)]), options)
     == ["0/0/0: (10,10) (12,12) (10,10)"]
   expect sketch_tiles(line([(10, 10)]), options) == ["0/0/0: (10,10) (10,10)"]
+}
+
+test "a road may lose its junction, unless it's split there" {
+  (options, side_road) = (level(0, 100, 100, 5), line([(50, 53), (50, 90)]))
+  expect sketch_tiles(line([(10, 50), (50, 53), (90, 50)]) + side_road, options)
+    == ["0/0/0: (10,50) (90,50)", "0/0/0: (50,53) (50,90)"]
+
+  halves = line([(10, 50), (50, 53)]) + line([(50, 53), (90, 50)])
+  expect sketch_tiles(halves + side_road, options)
+    == ["0/0/0: (10,50) (50,53)", "0/0/0: (50,53) (90,50)", "0/0/0: (50,53) (50,90)"]
+}
+
+test "a hole may be left sticking out, unless its feature has a tolerance of 0" {
+  outer = path([(10, 50), (50, 46), (90, 50), (90, 90), (10, 90)])
+  shape = Shape.polygon([outer, path([(40, 48), (40, 70), (60, 70), (60, 48)])])
+  options = level(0, 100, 100, 5)
+  expect sketch_tiles([shape], options)
+    == ["0/0/0: (10,50) (90,50) (90,90) (10,90) | (40,48) (40,70) (60,70) (60,48)"]
+  expect sketch_features([Feature { label: 0, shape, tolerance: 0 }], options)
+    == ["0/0/0: (10,50) (50,46) (90,50) (90,90) (10,90) | (40,48) (40,70) (60,70) (60,48)"]
 }
 
 fn parcel(places: [(Int, Int)]) -> Shape { :polygon([path(places)]) }
