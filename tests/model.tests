@@ -94,6 +94,19 @@ pub fn edges_of(ring: [Point]) -> List<Segment> {
   List.filled_by(ring.size, i => Segment { from: ring[i], to: ring[(i + 1) % ring.size] })
 }
 
+// Whether a point is exactly on an edge, between its ends or at one.
+pub fn is_on(edge: Segment, point: Point) -> Bool {
+  (a, b) = (edge.from, edge.to)
+  min(a.x, b.x) <= point.x <= max(a.x, b.x)
+    and min(a.y, b.y) <= point.y <= max(a.y, b.y)
+    and i128(b.x - a.x) * (point.y - a.y) == i128(b.y - a.y) * (point.x - a.x)
+}
+
+// Whether all of `part` is on an edge.
+pub fn covers(edge: Segment, part: Segment) -> Bool {
+  is_on(edge, part.from) and is_on(edge, part.to)
+}
+
 // The place (x / scale, y / scale).
 pub data Sample { x: i128, y: i128, scale: i128 }
 

@@ -3,7 +3,7 @@ import random
 import tileclip { Point, Polygon, Tile, TileId }
 import ../clip/geometry { Bounds, Segment }
 import ./drawings { Border, Depth, Scene, Spot, Spots, all_ids, piece_in }
-import ./model { Sample, at }
+import ./model { Sample, at, covers }
 
 fn polygon_of(tiles: [Tile<Int>], id: TileId) -> Polygon {
   piece = piece_in(tiles, id) else return Polygon { rings: [], fills_tile: false }
@@ -43,13 +43,6 @@ fn overlaps(edge: Segment, straight: Segment) -> Bool {
   edge.from != edge.to and model.stretch_in(line, edge) is some(s) and s.first.is_below(s.last)
 }
 
-// Whether an edge that's level or upright is all part of another.
-fn lies_on(straight: Segment, edge: Segment) -> Bool {
-  [straight.from, straight.to].all(p => {
-    model.stretch_in(Bounds { left: p.x, top: p.y, right: p.x, bottom: p.y }, edge) is not none
-  })
-}
-
 fn expect_true_flags(polygon: Polygon, original: [Segment], window: Bounds, square: Bounds) {
   // Each original edge that passes through the window is there once, as a run of real edges.
   var real = edges_where(polygon, false)
@@ -64,7 +57,7 @@ fn expect_true_flags(polygon: Polygon, original: [Segment], window: Bounds, squa
 
   // The rest run along the border, once, and are artificial just where the original has no edge.
   artificial = edges_where(polygon, true)
-  expect real.all(edge => original.any(source => lies_on(edge, source)))
+  expect real.all(edge => original.any(source => covers(source, edge)))
   expect artificial.all(edge => not original.any(source => overlaps(source, edge)))
 
   border = real + artificial

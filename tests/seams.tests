@@ -3,7 +3,7 @@ import random
 import tileclip { Feature, Margin, Options, Point, Pyramid, Shape, Square, Tile, TileId }
 import ../clip/geometry { Bounds, Segment }
 import ./drawings { Border, Scene, Spots, all_ids, piece_in, sketch }
-import ./model { at }
+import ./model { at, covers, is_on }
 
 // What each tile of level 1 shows of a shape.
 fn sketches(shape: Shape, margin: Margin, side: Int = 20) -> List<Text> {
@@ -100,15 +100,11 @@ fn seen_in(square: Bounds, strokes: [Segment]) -> List<List<(Int, Int)>> {
     Segment { from, to } = model.rounded(stroke, stretch)
 
     // Hiding a margin rounds nothing, so the stroke has to pass through these very points.
-    expect passes_through(stroke, from) and passes_through(stroke, to)
+    expect covers(stroke, Segment { from, to })
     seen.push([(from.x, from.y), (to.x, to.y)].sorted())
   }
 
   seen.sorted()
-}
-
-fn passes_through(stroke: Segment, p: Point) -> Bool {
-  model.stretch_in(Bounds { left: p.x, top: p.y, right: p.x, bottom: p.y }, stroke) is not none
 }
 
 type Scale = Int where 1 <= it <= 40
@@ -128,9 +124,7 @@ test "with its margin hidden, a tile is drawn as it is with no margin" (
       expect seen_in(scene.square(id), strokes) == seen_in(scene.square(id), bare)
 
       // This also covers the strokes that lie along the border.
-      for Segment { from, to } in bare {
-        expect strokes.any(stroke => passes_through(stroke, from) and passes_through(stroke, to))
-      }
+      for part in bare { expect strokes.any(stroke => covers(stroke, part)) }
     }
   }
 }
@@ -159,8 +153,7 @@ test "with any extent and tolerance, a tile's strokes reach each place where it'
 
         if ends[0] == ends[1] { continue }
         for i, end in [from, to] {
-          expect square.has_off_border(end)
-            or strokes.any(stroke => passes_through(stroke, ends[i]))
+          expect square.has_off_border(end) or strokes.any(stroke => is_on(stroke, ends[i]))
         }
       }
     }

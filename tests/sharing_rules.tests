@@ -3,7 +3,7 @@
 import tileclip { Point, Shape, Tile, TileId, Vertex }
 import ../clip/geometry { Bounds, Segment }
 import ./drawings { Scene, piece_in }
-import ./model
+import ./model { covers, is_on }
 import ./thinning_rules { edges_with, is_thinned }
 
 // A ring of the drawing, without its repeated points.
@@ -21,15 +21,6 @@ fn rings_of(shapes: [Shape]) -> List<Ring> {
 
   found
 }
-
-fn is_on(edge: Segment, point: Point) -> Bool {
-  (a, b) = (edge.from, edge.to)
-  min(a.x, b.x) <= point.x <= max(a.x, b.x)
-    and min(a.y, b.y) <= point.y <= max(a.y, b.y)
-    and i128(b.x - a.x) * (point.y - a.y) == i128(b.y - a.y) * (point.x - a.x)
-}
-
-fn covers(edge: Segment, part: Segment) -> Bool { is_on(edge, part.from) and is_on(edge, part.to) }
 
 fn lie_along(a: Segment, b: Segment) -> Bool {
   Set.of([a.from, a.to, b.from, b.to].filter(end => is_on(a, end) and is_on(b, end))).size > 1
