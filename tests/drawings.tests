@@ -179,11 +179,6 @@ pub fn all_ids() -> List<TileId> {
   ids
 }
 
-pub fn piece_in(tiles: [Tile<Int>], id: TileId, index: Int = 0) -> Piece? {
-  tile = try tiles.first_where(tile => tile.id == id)
-  (try tile.features.first_where(feature => feature.index == index)).piece
-}
-
 pub table Border | margin: Margin {
   bare           | :units(0)
   thin           | :units(1)

@@ -1,21 +1,15 @@
 import random
 import tileclip { Feature, LinePart, Options, Piece, Point, Pyramid, Square, Tile, TileId }
 import ../clip/geometry { Segment }
-import ./drawings { Border, Depth, Scene, Spots, max_zoom, piece_in }
+import ./drawings { Border, Depth, Scene, Spots, max_zoom }
 import ./model { at }
+import ./pieces { parts_in }
 
 // The parts of a line in one of the four tiles, of side 10, that make up a world.
-fn parts_in(x: Int, y: Int, points: [Point], margin: Int = 0) -> List<LinePart> {
+fn parts_at(x: Int, y: Int, points: [Point], margin: Int = 0) -> List<LinePart> {
   options = Options { max_zoom: 1, margin: :units(margin), world: Square { side: 20 } }
   tiles = Pyramid.new([Feature { label: 0, shape: :line(copy points) }], options).tiles()
-  parts_of(tiles, TileId { zoom: 1, x, y })
-}
-
-fn parts_of(tiles: [Tile<Int>], id: TileId) -> List<LinePart> {
-  piece = piece_in(tiles, id) else return []
-  :line(parts) = piece else panic("a line's piece should be a line")
-  expect not parts.is_empty()
-  parts
+  parts_in(tiles, TileId { zoom: 1, x, y })
 }
 
 fn part(is_start_artificial: Bool, points: [Point], is_end_artificial: Bool) -> LinePart {
@@ -24,30 +18,30 @@ fn part(is_start_artificial: Bool, points: [Point], is_end_artificial: Bool) -> 
 
 test "a line that leaves and returns is split, and the ends that were cut are flagged" {
   line = [at(2, 2), at(14, 5), at(14, 8), at(2, 8)]
-  expect parts_in(0, 0, line)
+  expect parts_at(0, 0, line)
     == [part(false, [at(2, 2), at(10, 4)], true), part(true, [at(10, 8), at(2, 8)], false)]
-  expect parts_in(1, 0, line) == [part(true, [at(0, 4), at(4, 5), at(4, 8), at(0, 8)], true)]
-  expect parts_in(0, 0, line, 4)
+  expect parts_at(1, 0, line) == [part(true, [at(0, 4), at(4, 5), at(4, 8), at(0, 8)], true)]
+  expect parts_at(0, 0, line, 4)
     == [part(false, [at(2, 2), at(10, 4), at(14, 5), at(14, 8), at(2, 8)], false)]
 }
 
 test "a line that only touches a border stays whole" {
   line = [at(2, 2), at(10, 5), at(2, 8)]
-  expect parts_in(0, 0, line) == [part(false, line, false)]
-  expect parts_in(1, 0, line) == []
+  expect parts_at(0, 0, line) == [part(false, line, false)]
+  expect parts_at(1, 0, line) == []
 }
 
 test "a stretch along a border is in one tile" {
   line = [at(10, 2), at(10, 8)]
-  expect parts_in(0, 0, line) == []
-  expect parts_in(1, 0, line) == [part(false, [at(0, 2), at(0, 8)], false)]
-  expect parts_in(1, 0, [at(20, 2), at(20, 8)]) == [part(false, [at(10, 2), at(10, 8)], false)]
+  expect parts_at(0, 0, line) == []
+  expect parts_at(1, 0, line) == [part(false, [at(0, 2), at(0, 8)], false)]
+  expect parts_at(1, 0, [at(20, 2), at(20, 8)]) == [part(false, [at(10, 2), at(10, 8)], false)]
 }
 
 test "a line with no length is kept as a dot, and one with no points is nowhere" {
-  expect parts_in(1, 1, [at(10, 10)]) == [part(false, [at(0, 0), at(0, 0)], false)]
-  expect parts_in(0, 1, [at(10, 10), at(10, 10)]) == []
-  expect parts_in(0, 0, []) == []
+  expect parts_at(1, 1, [at(10, 10)]) == [part(false, [at(0, 0), at(0, 0)], false)]
+  expect parts_at(0, 1, [at(10, 10), at(10, 10)]) == []
+  expect parts_at(0, 0, []) == []
 }
 
 type Scale = Int where 1 <= it <= 5
@@ -96,7 +90,7 @@ fn expect_model_parts(scene: Scene, take points: List<Point>) {
       expected.push(next)
     }
 
-    expect parts_of(tiles, id) == expected
+    expect parts_in(tiles, id) == expected
   }
 }
 
@@ -110,7 +104,7 @@ fn expect_cuts_to_meet(line: [Point], world: Square) {
     var starts = List<(Int, Int)>(), ends = List<(Int, Int)>(), real_ends = 0
     for tile in tiles.filter(tile => tile.id.zoom == zoom) {
       Square { left, top, .. } = tile.square
-      for cut in parts_of(tiles, tile.id) {
+      for cut in parts_in(tiles, tile.id) {
         (first, last) = (cut.points[0], cut.points[cut.points.size - 1])
         if cut.is_start_artificial { starts.push((left + first.x, top + first.y)) }
         if cut.is_end_artificial { ends.push((left + last.x, top + last.y)) }

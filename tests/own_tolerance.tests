@@ -1,7 +1,8 @@
 // Checks features that have a tolerance of their own.
 import tileclip { Feature, Options, Problem, Pyramid, Shape, Tile }
-import ./drawings { Border, Scene, Spots, all_ids, level, path, piece_in, sketch_features }
+import ./drawings { Border, Scene, Spots, all_ids, level, path, sketch_features }
 import ./model { at }
+import ./pieces { piece_in }
 
 fn make_points(tolerances: [Int?], extent: Int?) {
   features = tolerances.map(tolerance => Feature { label: 0, shape: :point(at(1, 1)), tolerance })

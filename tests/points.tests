@@ -2,8 +2,9 @@ import random
 import tileclip {
   Feature, Options, Piece, Point, Pyramid, Shape, Square, Tile, TileFeature, TileId,
 }
-import ./drawings { Border, Depth, Scene, Spots, max_zoom, piece_in }
+import ./drawings { Border, Depth, Scene, Spots, max_zoom }
 import ./model { at }
+import ./pieces { piece_in }
 
 test "a point comes back with its label, in local coordinates, at the levels asked for" {
   features = [Feature { label: Text("well"), shape: :point(at(70, 10)) }]

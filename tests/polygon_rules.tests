@@ -2,27 +2,9 @@
 import random
 import tileclip { Point, Polygon, Tile, TileId }
 import ../clip/geometry { Bounds, Segment }
-import ./drawings { Border, Depth, Scene, Spot, Spots, all_ids, piece_in }
+import ./drawings { Border, Depth, Scene, Spot, Spots, all_ids }
 import ./model { Sample, at, covers }
-
-fn polygon_of(tiles: [Tile<Int>], id: TileId) -> Polygon {
-  piece = piece_in(tiles, id) else return Polygon { rings: [], fills_tile: false }
-  :polygon(polygon) = piece else panic("a polygon's piece should be a polygon")
-  expect not polygon.rings.is_empty()
-  polygon
-}
-
-fn edges_where(polygon: Polygon, is_artificial: Bool) -> List<Segment> {
-  var edges = List<Segment>()
-  for ring in polygon.rings {
-    for index, edge in model.edges_of(ring.map(vertex => vertex.point)) {
-      expect edge.from != edge.to
-      if ring[index].is_edge_artificial == is_artificial { edges.push(edge) }
-    }
-  }
-
-  edges
-}
+import ./pieces { edges_where, polygon_in }
 
 fn is_along_border(window: Bounds, edge: Segment) -> Bool {
   model.stretch_in(window, edge) is some(stretch)
@@ -45,7 +27,7 @@ fn overlaps(edge: Segment, straight: Segment) -> Bool {
 
 fn expect_true_flags(polygon: Polygon, original: [Segment], window: Bounds, square: Bounds) {
   // Each original edge that passes through the window is there once, as a run of real edges.
-  var real = edges_where(polygon, false)
+  var real = edges_where(polygon.rings, false)
   for edge in original {
     if not model.enters(window, edge) { continue }
     stretch = model.stretch_in(window, edge) else panic("it enters")
@@ -56,7 +38,7 @@ fn expect_true_flags(polygon: Polygon, original: [Segment], window: Bounds, squa
   }
 
   // The rest run along the border, once, and are artificial just where the original has no edge.
-  artificial = edges_where(polygon, true)
+  artificial = edges_where(polygon.rings, true)
   expect real.all(edge => original.any(source => covers(source, edge)))
   expect artificial.all(edge => not original.any(source => overlaps(source, edge)))
 
@@ -89,14 +71,14 @@ fn expect_true_tiles(scene: Scene, rings: [List<Point>]) {
     original = rings
       .flat_map(ring => model.edges_of(scene.localize(id, ring)))
       .filter(edge => edge.from != edge.to)
-    polygon = polygon_of(tiles, id)
+    polygon = polygon_in(tiles, id)
     expect_true_flags(polygon, original, window, scene.square(id))
 
-    real = edges_where(polygon, false)
+    real = edges_where(polygon.rings, false)
     stroked = polygon.outline().flat_map(path => model.edges_along(path))
     expect stroked.size == real.size and Set.of(stroked) == Set.of(real)
 
-    shown = real + edges_where(polygon, true)
+    shown = real + edges_where(polygon.rings, true)
     for sample in samples(original, window) {
       expect (model.winding(shown, sample) - model.winding(original, sample)) % 2 == 0
     }
@@ -152,14 +134,14 @@ test "a polygon near the size limit is cut like a small copy of it" (spots: Spot
   small_tiles = small.pyramid([:polygon([small.points(spots)])]).tiles()
   large_tiles = large.pyramid([:polygon([large.points(spots)])]).tiles()
   for id in all_ids() {
-    var expected = polygon_of(small_tiles, id)
+    var expected = polygon_in(small_tiles, id)
     for edit ring in expected.rings {
       for edit vertex in ring {
         vertex.point = at(vertex.point.x * factor, vertex.point.y * factor)
       }
     }
 
-    expect polygon_of(large_tiles, id) == expected
+    expect polygon_in(large_tiles, id) == expected
   }
 }
 
@@ -172,8 +154,8 @@ fn expect_same_winding(scene: Scene, given: [List<Point>], is_reversed: Bool = f
   tiles = scene.pyramid([:polygon(rings)]).tiles()
   for id in all_ids() {
     original = rings.flat_map(ring => model.edges_of(scene.localize(id, ring)))
-    polygon = polygon_of(tiles, id)
-    shown = edges_where(polygon, false) + edges_where(polygon, true)
+    polygon = polygon_in(tiles, id)
+    shown = edges_where(polygon.rings, false) + edges_where(polygon.rings, true)
     for sample in samples(original, scene.window(id)) {
       expect model.winding(shown, sample) == model.winding(original, sample)
     }

@@ -1,22 +1,27 @@
-import tileclip { Feature, Options, Point, Polygon, Pyramid, Square, TileId }
-import ./drawings { piece_in }
+import tileclip { Feature, Options, Point, Pyramid, Square, Tile, TileId }
 import ./model { at }
+import ./pieces { polygon_in }
 
 fn box(left: Int, top: Int, right: Int, bottom: Int) -> List<Point> {
   [at(left, top), at(right, top), at(right, bottom), at(left, bottom)]
 }
 
-// The polygon in one of the sixteen tiles, of side 10, that make up a world.
-fn polygon_in(x: Int, y: Int, rings: [List<Point>], margin: Int = 0) -> Polygon? {
+// The sixteen tiles, of side 10, that make up a world with one polygon in it.
+fn tiles_of(rings: [List<Point>], margin: Int = 0) -> List<Tile<Int>> {
   options = Options { max_zoom: 2, margin: :units(margin), world: Square { side: 40 } }
-  tiles = Pyramid.new([Feature { label: 0, shape: :polygon(copy rings) }], options).tiles()
-  :polygon(polygon) = try piece_in(tiles, TileId { zoom: 2, x, y }) else panic("it's a polygon")
-  polygon
+  Pyramid.new([Feature { label: 0, shape: :polygon(copy rings) }], options).tiles()
+}
+
+fn outline_at(x: Int, y: Int, rings: [List<Point>]) -> List<List<Point>> {
+  polygon = polygon_in(tiles_of(rings), TileId { zoom: 2, x, y })
+  expect not polygon.rings.is_empty()
+  polygon.outline()
 }
 
 // Writes ~ after a vertex whose edge is artificial, and - after one whose edge is real.
 fn sketch(x: Int, y: Int, rings: [List<Point>], margin: Int = 0) -> Text {
-  polygon = polygon_in(x, y, rings, margin) else return "nothing"
+  polygon = polygon_in(tiles_of(rings, margin), TileId { zoom: 2, x, y })
+  if polygon.rings.is_empty() { return "nothing" }
   texts = polygon.rings.map(ring => {
     ring
       .map(v => "{v.point.x},{v.point.y} {if v.is_edge_artificial { "~" } else { "-" }}")
@@ -94,10 +99,9 @@ test "a spike along a border is in neither tile, unless there's a margin" {
 test "an edge along a border with the inside on neither side is in no tile" {
   // The hole shares the right side of its outer ring, from y = 2 to y = 8.
   notched = [box(2, 1, 10, 9), box(6, 2, 10, 8)]
-  expect polygon_in(0, 0, notched) is some(polygon)
-    and polygon.outline().all(path => model.edges_along(path).all(edge => {
-      edge.from.x < 10 or edge.to.x < 10 or (edge.from.y - edge.to.y).abs() == 1
-    }))
+  expect outline_at(0, 0, notched).all(path => model.edges_along(path).all(edge => {
+    edge.from.x < 10 or edge.to.x < 10 or (edge.from.y - edge.to.y).abs() == 1
+  }))
 
   expect sketch(1, 0, notched) == "nothing"
   expect sketch(each(0, 1), 0, [[at(10, 2), at(10, 8)]]) == "nothing"
@@ -115,9 +119,8 @@ test "a ring with fewer than two different points shows nothing" {
 
 test "an outline has the real edges, in unbroken paths" {
   land = box(5, 5, 35, 35)
-  expect polygon_in(0, 0, [land])?.outline() == [[at(5, 10), at(5, 5), at(10, 5)]]
-  expect polygon_in(1, 1, [land])?.outline() == []
-  expect polygon_in(1, 1, [land, box(12, 12, 14, 14)])?.outline() == [box(2, 2, 4, 4) + [at(2, 2)]]
-  expect polygon_in(1, 1, [box(10, 10, 20, 30)])?.outline()
-    == [[at(0, 10), at(0, 0), at(10, 0), at(10, 10)]]
+  expect outline_at(0, 0, [land]) == [[at(5, 10), at(5, 5), at(10, 5)]]
+  expect outline_at(1, 1, [land]) == []
+  expect outline_at(1, 1, [land, box(12, 12, 14, 14)]) == [box(2, 2, 4, 4) + [at(2, 2)]]
+  expect outline_at(1, 1, [box(10, 10, 20, 30)]) == [[at(0, 10), at(0, 0), at(10, 0), at(10, 10)]]
 }

@@ -2,8 +2,9 @@
 import random
 import tileclip { Feature, Margin, Options, Point, Pyramid, Shape, Square, Tile, TileId }
 import ../clip/geometry { Bounds, Segment }
-import ./drawings { Border, Scene, Spots, all_ids, piece_in, sketch }
+import ./drawings { Border, Scene, Spots, all_ids, sketch }
 import ./model { at, covers, is_on }
+import ./pieces { piece_in }
 
 // What each tile of level 1 shows of a shape.
 fn sketches(shape: Shape, margin: Margin, side: Int = 20) -> List<Text> {

@@ -1,18 +1,16 @@
 // Checks the boundaries that rings share in the drawing.
 import random
-import tileclip { Feature, Margin, Options, Piece, Point, Pyramid, Shape }
+import tileclip { Feature, Margin, Options, Piece, Point, Pyramid, Shape, TileId }
 import ../clip/geometry { Segment }
-import ./drawings { Border, Scene, level, path, piece_in, sketch_features, sketch_tiles }
+import ./drawings { Border, Scene, level, path, sketch_features, sketch_tiles }
 import ./model { at }
+import ./pieces { piece_in, points_of, polygon_in }
 
-// The rings of each feature in a tile.
-fn rings_in(id: Str, shapes: [Shape], options: Options) -> List<List<List<Point>>> {
+// Cuts some polygons, and returns the rings of each in a tile of the top row of the only level.
+fn cut_rings(shapes: [Shape], options: Options, column: Int = 0) -> List<List<List<Point>>> {
   tiles = Pyramid.new(shapes.map(shape => Feature { label: 0, shape }), options).tiles()
-  tile = tiles.first_where(tile => "{tile.id}" == id) else panic("the tile shows something")
-  tile.features.map(feature => {
-    :polygon(polygon) = feature.piece else panic("it's a polygon")
-    polygon.rings.map(ring => ring.map(vertex => vertex.point))
-  })
+  id = TileId { zoom: options.max_zoom, x: column, y: 0 }
+  List.filled_by(shapes.size, i => polygon_in(tiles, id, i).rings.map(ring => points_of(ring)))
 }
 
 fn has_edge(rings: [List<Point>], from: Point, to: Point) -> Bool {
@@ -23,14 +21,14 @@ fn has_edge(rings: [List<Point>], from: Point, to: Point) -> Bool {
 test "a notch stays open where cutting joins its hole to the outer ring" {
   outer = path([(10, 10), (50, 18), (90, 18), (150, 10), (150, 90), (10, 90)])
   hole = path([(60, 18), (60, 50), (120, 50), (120, 30), (80, 30), (80, 18)])
-  rings = rings_in("1/0/0", [:polygon([outer, hole])], level(1, 200, 100, 5))[0]
+  rings = cut_rings([:polygon([outer, hole])], level(1, 200, 100, 5))[0]
   expect has_edge(rings, at(50, 18), at(90, 18)) and has_edge(rings, at(80, 18), at(60, 18))
 }
 
 test "a notch stays open where its rings only touch the world's border" {
   outer = path([(10, 10), (50, 14), (90, 14), (100, 10), (100, 90), (10, 90)])
   hole = path([(60, 14), (60, 50), (100, 50), (80, 30), (80, 14)])
-  rings = rings_in("0/0/0", [:polygon([outer, hole])], level(0, 100, 100, 5))[0]
+  rings = cut_rings([:polygon([outer, hole])], level(0, 100, 100, 5))[0]
   expect has_edge(rings, at(50, 14), at(90, 14)) and has_edge(rings, at(80, 14), at(60, 14))
 }
 
@@ -44,13 +42,13 @@ fn slanted_neighbors() -> List<Shape> {
 
 test "neighbors still meet on a slanted boundary that's cut" {
   options = Options { ..level(1, 200, 100, 10), margin: Margin.units(each(0, 100)) }
-  features = rings_in("1/1/0", slanted_neighbors(), options)
+  features = cut_rings(slanted_neighbors(), options, column: 1)
   expect has_edge(features[0], at(0, 40), at(61, 60))
   expect features[1][0].has(at(0, 40)) and features[1][0].has(at(40, 53))
 }
 
 test "neighbors still meet on a slanted boundary that scaling bends" {
-  features = rings_in("0/0/0", slanted_neighbors(), level(0, 200, 100, 5))
+  features = cut_rings(slanted_neighbors(), level(0, 200, 100, 5))
   expect has_edge(features[0], at(21, 10), at(81, 30))
   expect features[1][0].has(at(21, 10)) and features[1][0].has(at(70, 27))
 }
@@ -66,7 +64,7 @@ fn country(border: [Point], y: Int) -> Shape {
 }
 
 fn thinned_countries(countries: [Shape]) -> List<List<Point>> {
-  rings_in("0/0/0", countries, level(0, 102_400, 4096, 16)).map(rings => rings[0])
+  cut_rings(countries, level(0, 102_400, 4096, 16)).map(rings => rings[0])
 }
 
 test "two countries keep few vertices, and the same ones along their border" {

@@ -1,10 +1,11 @@
 // The rules for the boundaries that rings share. They're found in the drawing, by comparing every
 // two edges, and then followed into each tile. This shares no code with the package.
-import tileclip { Point, Shape, Tile, TileId, Vertex }
+import tileclip { Point, Shape, Tile, TileId }
 import ../clip/geometry { Bounds, Segment }
-import ./drawings { Scene, piece_in }
+import ./drawings { Scene }
 import ./model { covers, is_on }
-import ./thinning_rules { edges_with, is_thinned }
+import ./pieces { edges_where, points_of, polygon_in }
+import ./thinning_rules { is_thinned }
 
 // A ring of the drawing, without its repeated points.
 data Ring { feature: Int, points: List<Point> }
@@ -93,12 +94,8 @@ fn View.path_of(self, edge: Segment) -> List<Point>? {
   model.path(edge, try model.stretch_in(@window(), edge), @scene.square(@id))
 }
 
-fn rings_in(tile: Tile<Int>, feature: Int) -> List<List<Vertex>> {
-  if piece_in([tile], tile.id, feature) is some(:polygon(polygon)) { polygon.rings } else { [] }
-}
-
 fn real_edges(tile: Tile<Int>, feature: Int) -> List<Segment> {
-  rings_in(tile, feature).flat_map(ring => edges_with(ring, false))
+  edges_where(polygon_in([tile], tile.id, feature).rings, false)
 }
 
 // Each stroke of the edge is just where cutting and scaling put it.
@@ -138,8 +135,8 @@ data Stretch { start: (Int, Int, Int), points: List<Point> }
 // The stretches of a feature's rings, in either direction, that are thinnings of a path.
 fn View.thinnings(self, feature: Int, full: [Point], tolerance: Int) -> List<Stretch> {
   var found = List<Stretch>()
-  for which, vertices in rings_in(@shown, feature) {
-    ring = vertices.map(vertex => vertex.point)
+  for which, vertices in polygon_in([@shown], @id, feature).rings {
+    ring = points_of(vertices)
     for i, point in ring {
       if point != full[0] { continue }
       for way in [1, -1] {

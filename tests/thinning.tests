@@ -4,6 +4,7 @@ import random
 import tileclip { Feature, Options, Point, Pyramid, Shape }
 import ./drawings { Border, Depth, Scene, Spots, level, path, sketch_features, sketch_tiles }
 import ./model { at }
+import ./pieces { polygon_in }
 import ./thinning_rules { check_thinning }
 
 fn line(places: [(Int, Int)]) -> List<Shape> { [:line(path(places))] }
@@ -140,8 +141,7 @@ fn circle_size(noise: Int) -> Int {
 
   features = [Feature { label: 0, shape: :polygon([ring]) }]
   tiles = Pyramid.new(features, level(0, 1 << 20, 4096, 2)).tiles()
-  :polygon(polygon) = tiles[0].features[0].piece else panic("it's a polygon")
-  polygon.rings[0].size
+  polygon_in(tiles, tiles[0].id).rings[0].size
 }
 
 fn on_circle(share: F64) -> Int {

@@ -4,6 +4,7 @@ import tileclip { LinePart, Point, Shape, Vertex }
 import ../clip/geometry { Segment }
 import ./drawings { Scene }
 import ./model
+import ./pieces { edges_where, points_of }
 import ./sharing_rules { check_sharing }
 
 // Whether a point is within the tolerance of either end of an edge, or of a place between them.
@@ -63,16 +64,6 @@ fn check_part(full: LinePart, thin: LinePart, extent: Int, tolerance: Int) {
   expect thin == full or model.edges_along(thin.points).all(edge => edge.from != edge.to)
 }
 
-fn points_of(ring: [Vertex]) -> List<Point> { ring.map(vertex => vertex.point) }
-
-pub fn edges_with(ring: [Vertex], is_artificial: Bool) -> List<Segment> {
-  edges = model.edges_of(points_of(ring))
-  List
-    .filled_by(ring.size, i => i)
-    .filter(i => ring[i].is_edge_artificial == is_artificial)
-    .map(i => edges[i])
-}
-
 fn check_ring(full: [Vertex], thin: [Vertex], extent: Int, tolerance: Int) {
   expect thin.size >= 2 and model.edges_of(points_of(thin)).all(edge => edge.from != edge.to)
 
@@ -88,7 +79,7 @@ fn check_ring(full: [Vertex], thin: [Vertex], extent: Int, tolerance: Int) {
       }
     }
 
-    edges_with(turned, true) == edges_with(thin, true)
+    edges_where([turned], true) == edges_where([copy thin], true)
       and is_thinned(lap, stays, points_of(thin + thin[..1]), tolerance)
   })
 }
