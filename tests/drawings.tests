@@ -1,6 +1,6 @@
 // Generated drawings, and the plain arithmetic of where their tiles are.
 import random
-import tileclip { Feature, Margin, Options, Piece, Point, Pyramid, Shape, Square, Tile, TileId }
+import tileclip { Feature, Margin, Options, Point, Pyramid, Shape, Square, Tile, TileId }
 import ../clip/geometry { Bounds }
 import ./model { at }
 
@@ -184,42 +184,4 @@ pub table Border | margin: Margin {
   thin           | :units(1)
   wide           | :units(3)
   scaled         | :fraction(1, 2)
-}
-
-// A ~ marks a line's artificial end, or follows a ring's vertex whose edge is artificial.
-pub fn sketch(piece: Piece) -> List<Text> {
-  match piece {
-    :point(point) => [text_of(point)]
-    :line(parts) => parts.map(part => {
-      points = part.points.map(point => text_of(point)).join(" ")
-      "{mark(part.is_start_artificial)}{points}{mark(part.is_end_artificial)}"
-    })
-    :polygon(polygon) => polygon.rings.map(ring => {
-      ring.map(vertex => "{text_of(vertex.point)}{mark(vertex.is_edge_artificial)}").join(" ")
-    })
-  }
-}
-
-fn text_of(point: Point) -> Text { "({point.x},{point.y})" }
-
-fn mark(is_artificial: Bool) -> Str {
-  if is_artificial { "~" } else { "" }
-}
-
-pub fn sketch_tiles(shapes: [Shape], options: Options) -> List<Text> {
-  sketch_features(shapes.map(shape => Feature { label: 0, shape }), options)
-}
-
-// A line of text for each feature of each tile.
-pub fn sketch_features(features: [Feature<Int>], options: Options) -> List<Text> {
-  Pyramid.new(features, options).tiles().flat_map(tile => {
-    tile.features.map(feature => "{tile.id}: {sketch(feature.piece).join(" | ")}")
-  })
-}
-
-pub fn path(places: [(Int, Int)]) -> List<Point> { places.map(((x, y)) => at(x, y)) }
-
-// The options for just one level of a world whose corner is the origin.
-pub fn level(zoom: Int, side: Int, extent: Int, tolerance: Int = 0) -> Options {
-  Options { min_zoom: zoom, max_zoom: zoom, world: Square { side }, extent, tolerance }
 }

@@ -1,8 +1,9 @@
 // Checks features that have a tolerance of their own.
 import tileclip { Feature, Options, Problem, Pyramid, Shape, Tile }
-import ./drawings { Border, Scene, Spots, all_ids, level, path, sketch_features }
+import ./drawings { Border, Scene, Spots, all_ids }
 import ./model { at }
 import ./pieces { piece_in }
+import ./sketches { level, line, parcel, path, sketch_features }
 
 fn make_points(tolerances: [Int?], extent: Int?) {
   features = tolerances.map(tolerance => Feature { label: 0, shape: :point(at(1, 1)), tolerance })
@@ -31,14 +32,6 @@ test "a feature's tolerance above 0 needs an extent" {
 test "an empty shape's tolerance is checked too" {
   features = [Feature { label: 0, shape: :line([]), tolerance: 11 }]
   expect Pyramid.new(features, Options { max_zoom: 0, extent: 10 }) fails :bad_feature_tolerance(0)
-}
-
-fn line(places: [(Int, Int)], tolerance: Int?) -> Feature<Int> {
-  Feature { label: 0, shape: :line(path(places)), tolerance }
-}
-
-fn parcel(places: [(Int, Int)], tolerance: Int?) -> Feature<Int> {
-  Feature { label: 0, shape: :polygon([path(places)]), tolerance }
 }
 
 test "a feature may be finer than the pyramid" {

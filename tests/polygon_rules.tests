@@ -5,6 +5,7 @@ import ../clip/geometry { Bounds, Segment }
 import ./drawings { Border, Depth, Scene, Spot, Spots, all_ids }
 import ./model { Sample, at, covers }
 import ./pieces { edges_where, polygon_in }
+import ./sketches { box }
 
 fn is_along_border(window: Bounds, edge: Segment) -> Bool {
   model.stretch_in(window, edge) is some(stretch)
@@ -207,8 +208,9 @@ test "rings keep their direction when they share edges" (chosen: [Bool; 9], is_r
 type Plot = vacant | whole(Bool) | halved(Bool, Bool) | with_hole(Bool) | with_keyhole(Bool)
 
 fn Plot.rings(self, left: Int, top: Int, side: Int) -> List<List<Point>> {
-  [a, b, c, d] = corners_of(left, top, side)
-  [e, f, g, h] = corners_of(left + side / 2, top + side / 2, side / 10)
+  (x, y) = (left + side / 2, top + side / 2)
+  corners = box(left, top, left + side, top + side) + box(x, y, x + side / 10, y + side / 10)
+  [a, b, c, d, e, f, g, h] = corners else panic("a box has four corners")
   match self {
     :vacant => []
     :whole(is_reversed) => [directed([a, b, c, d], is_reversed)]
@@ -219,10 +221,6 @@ fn Plot.rings(self, left: Int, top: Int, side: Int) -> List<List<Point>> {
     ]
     :with_keyhole(is_reversed) => [directed([a, b, c, d, a, e, h, g, f, e], is_reversed)]
   }
-}
-
-fn corners_of(left: Int, top: Int, side: Int) -> [Point; 4] {
-  [at(left, top), at(left + side, top), at(left + side, top + side), at(left, top + side)]
 }
 
 // The plots share edges, which are on tiles' borders for some sides and not for others.

@@ -4,53 +4,54 @@ import tileclip {
   Feature, LinePart, Options, Piece, Point, Polygon, Pyramid, Shape, Square, Tile, TileFeature,
   TileId, Vertex,
 }
-import ./drawings { Border, Depth, Scene, Spot, Spots, level, path, sketch_tiles }
+import ./drawings { Border, Depth, Scene, Spot, Spots }
 import ./model { Ruler, at }
+import ./sketches { box, level, path, sketch_shapes }
 
 test "a point is rounded to the nearest step, and stays in its tile" {
   options = level(1, 200, 10)
-  expect sketch_tiles([:point(at(14, 15))], options) == ["1/0/0: (1,2)"]
-  expect sketch_tiles([:point(at(99, 0))], options) == ["1/0/0: (10,0)"]
-  expect sketch_tiles([:point(at(100, 0))], options) == ["1/1/0: (0,0)"]
-  expect sketch_tiles([:point(at(85, 50))], Options { ..options, margin: :units(20) })
+  expect sketch_shapes([:point(at(14, 15))], options) == ["1/0/0: (1,2)"]
+  expect sketch_shapes([:point(at(99, 0))], options) == ["1/0/0: (10,0)"]
+  expect sketch_shapes([:point(at(100, 0))], options) == ["1/1/0: (0,0)"]
+  expect sketch_shapes([:point(at(85, 50))], Options { ..options, margin: :units(20) })
     == ["1/0/0: (9,5)", "1/1/0: (-1,5)"]
 }
 
 test "the largest world can be scaled" {
   far = 1 << 60
   world = Square { left: -far, top: -far, side: 2 * far }
-  expect sketch_tiles([:point(at(0, far))], Options { max_zoom: 0, world, extent: 1000 })
+  expect sketch_shapes([:point(at(0, far))], Options { max_zoom: 0, world, extent: 1000 })
     == ["0/0/0: (500,1000)"]
 }
 
 test "an edge that comes to no length is left out, and the others keep their flags" {
   ring = path([(60, 20), (98, 20), (140, 20), (140, 80), (60, 80)])
-  expect sketch_tiles([:polygon([ring])], level(1, 200, 10))[0]
+  expect sketch_shapes([:polygon([ring])], level(1, 200, 10))[0]
     == "1/0/0: (10,8) (6,8) (6,2) (10,2)~"
 }
 
 test "parts aren't joined when the part between them is left out" {
   line = path([(50, 50), (102, 51), (50, 52)])
-  expect sketch_tiles([:line(line)], level(1, 200, 10)) == ["1/0/0: (5,5) (10,5)~ | ~(10,5) (5,5)"]
+  expect sketch_shapes([:line(line)], level(1, 200, 10)) == ["1/0/0: (5,5) (10,5)~ | ~(10,5) (5,5)"]
 }
 
 test "a dot is kept, but a line that comes to one place isn't" {
   shapes = [Shape.line([at(14, 15)]), :line([at(14, 15), at(13, 16), at(14, 15)])]
-  expect sketch_tiles(shapes, level(0, 100, 10)) == ["0/0/0: (1,2) (1,2)"]
+  expect sketch_shapes(shapes, level(0, 100, 10)) == ["0/0/0: (1,2) (1,2)"]
 }
 
 test "a straight line looks like stairs in tiles that have fewer units than steps" {
-  expect sketch_tiles([:line([at(0, 0), at(16, 3)])], level(2, 16, 64))
+  expect sketch_shapes([:line([at(0, 0), at(16, 3)])], level(2, 16, 64))
     .has("2/2/0: ~(0,32) (64,32)~")
-  expect sketch_tiles([:line([at(0, 0), at(256, 48)])], level(2, 256, 64))
+  expect sketch_shapes([:line([at(0, 0), at(256, 48)])], level(2, 256, 64))
     .has("2/2/0: ~(0,24) (64,36)~")
 }
 
-fn speck() -> List<Point> { path([(8, 8), (24, 8), (24, 24), (8, 24)]) }
+fn speck() -> List<Point> { box(8, 8, 24, 24) }
 
 test "a tile with nothing large enough to see is left out, but those below it aren't" {
   options = Options { max_zoom: 4, world: Square { side: 1024 }, extent: 8 }
-  expect sketch_tiles([:polygon([speck()])], options) == [
+  expect sketch_shapes([:polygon([speck()])], options) == [
     "2/0/0: (0,0) (1,0) (1,1) (0,1)",
     "3/0/0: (1,1) (2,1) (2,2) (1,2)",
     "4/0/0: (1,1) (3,1) (3,3) (1,3)",
@@ -68,8 +69,8 @@ test "a tile with nothing large enough to see is left out, but those below it ar
 }
 
 test "a hole that's too small to see still keeps a tile from being full" {
-  shape = Shape.polygon([path([(0, 0), (1024, 0), (1024, 1024), (0, 1024)]), speck()])
-  expect sketch_tiles([shape], level(0, 1024, 8)) == ["0/0/0: (0,0) (8,0) (8,8) (0,8)"]
+  shape = Shape.polygon([box(0, 0, 1024, 1024), speck()])
+  expect sketch_shapes([shape], level(0, 1024, 8)) == ["0/0/0: (0,0) (8,0) (8,8) (0,8)"]
 
   tiles = Pyramid.new([Feature { label: 0, shape }], level(0, 1024, 8)).tiles()
   expect tiles[0].features[0].piece is :polygon(polygon) and not polygon.fills_tile

@@ -2,19 +2,16 @@
 import random
 import tileclip { Feature, Margin, Options, Point, Pyramid, Shape, Square, Tile, TileId }
 import ../clip/geometry { Bounds, Segment }
-import ./drawings { Border, Scene, Spots, all_ids, sketch }
+import ./drawings { Border, Scene, Spots, all_ids }
 import ./model { at, covers, is_on }
 import ./pieces { piece_in }
+import ./sketches { level, sketch_shapes }
 
-// What each tile of level 1 shows of a shape.
-fn sketches(shape: Shape, margin: Margin, side: Int = 20) -> List<Text> {
-  options = Options { min_zoom: 1, max_zoom: 1, margin, world: Square { side } }
-  tiles = Pyramid.new([Feature { label: 0, shape }], options).tiles()
-  tiles.map(tile => "{tile.id}: {sketch(tile.features[0].piece).join(" | ")}")
-}
+// Level 1, which has four tiles.
+fn quarters(margin: Margin, side: Int = 20) -> Options { Options { ..level(1, side), margin } }
 
 test "neighbors with a margin agree on where a road crosses their border" {
-  expect sketches(:line([at(250, 10), at(270, 360)]), :units(8), 512) == [
+  expect sketch_shapes([:line([at(250, 10), at(270, 360)])], quarters(:units(8), 512)) == [
     "1/0/0: (250,10) (256,115) (264,255)~",
     "1/1/0: (-6,10) (0,115) (8,256) (9,264)~",
     "1/0/1: ~(264,-8) (264,-1)~",
@@ -23,14 +20,14 @@ test "neighbors with a margin agree on where a road crosses their border" {
 }
 
 test "a crossing at a half is rounded the same way in both directions" {
-  expect sketches(:line([at(0, 0), at(20, 3)]), :units(1))
+  expect sketch_shapes([:line([at(0, 0), at(20, 3)])], quarters(:units(1)))
     == ["1/0/0: (0,0) (10,2) (11,2)~", "1/1/0: ~(-1,1) (0,2) (10,3)"]
-  expect sketches(:line([at(20, 3), at(0, 0)]), :units(1))
+  expect sketch_shapes([:line([at(20, 3), at(0, 0)])], quarters(:units(1)))
     == ["1/0/0: ~(11,2) (10,2) (0,0)", "1/1/0: (10,3) (0,2) (-1,1)~"]
 }
 
 test "crossings near a corner come in the edge's order" {
-  expect sketches(:line([at(2, 4), at(18, 17)]), :units(3)) == [
+  expect sketch_shapes([:line([at(2, 4), at(18, 17)])], quarters(:units(3))) == [
     "1/0/0: (2,4) (9,10) (10,11) (13,13)~",
     "1/1/0: ~(-3,8) (-1,10) (0,11) (3,13)~",
     "1/0/1: ~(6,-3) (9,0) (10,1) (13,3)~",
@@ -39,19 +36,22 @@ test "crossings near a corner come in the edge's order" {
 }
 
 test "a line through a corner gains one vertex, and a level or upright line gains none" {
-  expect sketches(:line([at(2, 2), at(18, 18)]), :units(2))[0] == "1/0/0: (2,2) (10,10) (12,12)~"
-  expect sketches(:line([at(2, 5), at(18, 5)]), :units(2))[0] == "1/0/0: (2,5) (12,5)~"
-  expect sketches(:line([at(5, 2), at(5, 18)]), :units(2))[0] == "1/0/0: (5,2) (5,12)~"
+  expect sketch_shapes([:line([at(2, 2), at(18, 18)])], quarters(:units(2)))[0]
+    == "1/0/0: (2,2) (10,10) (12,12)~"
+  expect sketch_shapes([:line([at(2, 5), at(18, 5)])], quarters(:units(2)))[0]
+    == "1/0/0: (2,5) (12,5)~"
+  expect sketch_shapes([:line([at(5, 2), at(5, 18)])], quarters(:units(2)))[0]
+    == "1/0/0: (5,2) (5,12)~"
 }
 
 test "a line that isn't cut still has a vertex at the border" {
-  expect sketches(:line([at(7, 2), at(13, 5)]), :fraction(1, 2))
+  expect sketch_shapes([:line([at(7, 2), at(13, 5)])], quarters(:fraction(1, 2)))
     == ["1/0/0: (7,2) (10,4) (13,5)", "1/1/0: (-3,2) (0,4) (3,5)"]
 }
 
 test "a polygon's real edges have vertices at the border, and its outline stays one path" {
   shape = Shape.polygon([[at(2, 1), at(18, 4), at(2, 7)]])
-  expect sketches(shape, :units(2)) == [
+  expect sketch_shapes([shape], quarters(:units(2))) == [
     "1/0/0: (12,5) (10,6) (2,7) (2,1) (10,3) (12,3)~",
     "1/1/0: (-2,2) (0,3) (8,4) (0,6) (-2,6)~",
   ]
@@ -65,18 +65,19 @@ test "a polygon's real edges have vertices at the border, and its outline stays 
 test "it's the true crossing that has to be in the margin, wherever the cuts are rounded to" {
   // This crosses x = 10 at y = 13.3. At y = 12, where the upper margins end, x is 9.8.
   line = Shape.line([at(8, 0), at(11, 20)])
-  expect sketches(line, :units(2))[0] == "1/0/0: (8,0) (10,10) (10,12)~"
-  expect sketches(line, :units(2))[2] == "1/0/1: ~(9,-2) (10,0) (10,3) (11,10)"
+  expect sketch_shapes([line], quarters(:units(2)))[0] == "1/0/0: (8,0) (10,10) (10,12)~"
+  expect sketch_shapes([line], quarters(:units(2)))[2] == "1/0/1: ~(9,-2) (10,0) (10,3) (11,10)"
 
   // At y = 15 it has crossed, though the cut is rounded back onto the border.
-  expect sketches(line, :units(5))[0] == "1/0/0: (8,0) (10,10) (10,13) (10,15)~"
+  expect sketch_shapes([line], quarters(:units(5)))[0] == "1/0/0: (8,0) (10,10) (10,13) (10,15)~"
 }
 
 test "a sliver keeps its order when a rounded crossing moves one edge past another" {
   // The first edge passes just above (9,4), and then just below it, with a margin or without.
   sliver = Shape.polygon([[at(2, 0), at(18, 9), at(9, 4)]])
-  expect sketches(sliver, :units(0))[0] == "1/0/0: (2,0) (10,5) (9,4)"
-  expect sketches(sliver, :units(10))[0] == "1/0/0: (2,0) (10,5) (18,9) (10,5) (9,4)"
+  expect sketch_shapes([sliver], quarters(:units(0)))[0] == "1/0/0: (2,0) (10,5) (9,4)"
+  expect sketch_shapes([sliver], quarters(:units(10)))[0]
+    == "1/0/0: (2,0) (10,5) (18,9) (10,5) (9,4)"
 }
 
 // The straight strokes that draw a tile's line, or its polygon's outline.

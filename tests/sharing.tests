@@ -2,9 +2,10 @@
 import random
 import tileclip { Feature, Margin, Options, Piece, Point, Pyramid, Shape, TileId }
 import ../clip/geometry { Segment }
-import ./drawings { Border, Scene, level, path, sketch_features, sketch_tiles }
+import ./drawings { Border, Scene }
 import ./model { at }
 import ./pieces { piece_in, points_of, polygon_in }
+import ./sketches { level, line, parcel, path, sketch_features, sketch_shapes }
 
 // Cuts some polygons, and returns the rings of each in a tile of the top row of the only level.
 fn cut_rings(shapes: [Shape], options: Options, column: Int = 0) -> List<List<List<Point>>> {
@@ -141,40 +142,35 @@ test "a border that rings share keeps no vertex that it wouldn't as a line" (see
 
 test "a ring that doubles back on a straight line keeps those corners, and a line doesn't" {
   ring = path([(10, 10), (52, 10), (50, 10), (90, 10), (90, 90), (10, 90)])
-  expect sketch_tiles([:polygon([ring]), :line(ring.first_items(4))], level(0, 100, 100, 5))
+  expect sketch_shapes([:polygon([ring]), :line(ring.first_items(4))], level(0, 100, 100, 5))
     == ["0/0/0: (10,10) (52,10) (50,10) (90,10) (90,90) (10,90)", "0/0/0: (10,10) (90,10)"]
 }
 
 test "a keyhole stays shut even if its sides have different vertices" {
   way_in = path([(10, 10), (50, 10), (50, 12), (50, 40), (40, 60), (60, 60)])
   way_out = path([(50, 40), (50, 25), (50, 10), (90, 10), (90, 90), (10, 90)])
-  expect sketch_tiles([:polygon([way_in + way_out])], level(0, 100, 100, 2))
+  expect sketch_shapes([:polygon([way_in + way_out])], level(0, 100, 100, 2))
     == ["0/0/0: (50,10) (50,40) (40,60) (60,60) (50,40) (50,10) (90,10) (90,90) (10,90) (10,10)"]
 }
 
 test "a run's ends stay even if the neighbor is too small to show" {
-  land =
-    Shape.polygon([path([(100, 100), (500, 100), (520, 500), (521, 502), (500, 900), (100, 900)])])
-  speck = Shape.polygon([path([(520, 500), (523, 500), (521, 502)])])
+  land = parcel([(100, 100), (500, 100), (520, 500), (521, 502), (500, 900), (100, 900)])
+  speck = parcel([(520, 500), (523, 500), (521, 502)])
   options = level(0, 1000, 100, 5)
-  expect sketch_tiles([land], options) == ["0/0/0: (10,10) (50,10) (50,90) (10,90)"]
-  expect sketch_tiles([land, speck], options) == ["0/0/0: (52,50) (50,90) (10,90) (10,10) (50,10)"]
+  expect sketch_features([land], options) == ["0/0/0: (10,10) (50,10) (50,90) (10,90)"]
+  expect sketch_features([land, speck], options)
+    == ["0/0/0: (52,50) (50,90) (10,90) (10,10) (50,10)"]
 }
 
 test "rings that only touch at a corner share nothing" {
-  house = Shape.polygon([path([(10, 50), (50, 47), (90, 50), (90, 90), (10, 90)])])
-  wedge = Shape.polygon([path([(50, 47), (30, 10), (70, 10)])])
-  expect sketch_tiles([house, wedge], level(0, 100, 100, 5))
+  house = parcel([(10, 50), (50, 47), (90, 50), (90, 90), (10, 90)])
+  wedge = parcel([(50, 47), (30, 10), (70, 10)])
+  expect sketch_features([house, wedge], level(0, 100, 100, 5))
     == ["0/0/0: (10,50) (90,50) (90,90) (10,90)", "0/0/0: (30,10) (70,10) (50,47)"]
 }
 
 test "a line shares nothing with the ring that it follows" {
-  ring = path([(10, 10), (50, 13), (90, 10), (90, 90), (10, 90)])
-  features = [
-    Feature { label: 0, shape: :polygon([ring]) },
-    Feature { label: 1, shape: :line(ring.first_items(3)), tolerance: 0 },
-  ]
-
-  expect sketch_features(features, level(0, 100, 100, 5))
+  ring = [(10, 10), (50, 13), (90, 10), (90, 90), (10, 90)]
+  expect sketch_features([parcel(ring), line(ring[..3], tolerance: 0)], level(0, 100, 100, 5))
     == ["0/0/0: (10,10) (90,10) (90,90) (10,90)", "0/0/0: (10,10) (50,13) (90,10)"]
 }

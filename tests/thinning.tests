@@ -2,52 +2,53 @@
 import math { tau }
 import random
 import tileclip { Feature, Options, Point, Pyramid, Shape }
-import ./drawings { Border, Depth, Scene, Spots, level, path, sketch_features, sketch_tiles }
+import ./drawings { Border, Depth, Scene, Spots }
 import ./model { at }
 import ./pieces { polygon_in }
+import ./sketches { level, line, parcel, path, sketch_features, sketch_shapes }
 import ./thinning_rules { check_thinning }
-
-fn line(places: [(Int, Int)]) -> List<Shape> { [:line(path(places))] }
 
 test "a vertex on a side's line stays, and so do the ends of an edge across one" {
   options = level(1, 200, 10, 5)
-  expect sketch_tiles(line([(70, 20), (130, 50)]), Options { ..options, margin: :units(10) })
+  expect sketch_features([line([(70, 20), (130, 50)])], Options { ..options, margin: :units(10) })
     == ["1/0/0: (7,2) (10,4) (11,4)~", "1/1/0: ~(-1,3) (0,4) (3,5)"]
 
   road = line([(60, 30), (90, 20), (110, 20), (140, 30)])
-  expect sketch_tiles(road, Options { ..options, margin: :units(45) })
+  expect sketch_features([road], Options { ..options, margin: :units(45) })
     == ["1/0/0: (6,3) (9,2) (11,2) (14,3)", "1/1/0: (-4,3) (-1,2) (1,2) (4,3)"]
 }
 
 test "a vertex can go if it's within the tolerance of the edge's nearest place" {
   options = level(0, 100, 100, 2)
-  expect sketch_tiles(line([(10, 50), (30, 52), (50, 50)]), options) == ["0/0/0: (10,50) (50,50)"]
-  expect sketch_tiles(line([(10, 50), (30, 53), (50, 50)]), options)
+  expect sketch_features([line([(10, 50), (30, 52), (50, 50)])], options)
+    == ["0/0/0: (10,50) (50,50)"]
+  expect sketch_features([line([(10, 50), (30, 53), (50, 50)])], options)
     == ["0/0/0: (10,50) (30,53) (50,50)"]
-  expect sketch_tiles(line([(10, 50), (60, 50), (40, 50)]), options)
+  expect sketch_features([line([(10, 50), (60, 50), (40, 50)])], options)
     == ["0/0/0: (10,50) (60,50) (40,50)"]
-  expect sketch_tiles(line([(10, 50), (42, 50), (40, 50)]), options) == ["0/0/0: (10,50) (40,50)"]
+  expect sketch_features([line([(10, 50), (42, 50), (40, 50)])], options)
+    == ["0/0/0: (10,50) (40,50)"]
 }
 
 test "a tolerance of 0 thins nothing" {
-  expect sketch_tiles(line([(10, 50), (30, 50), (50, 50)]), level(0, 100, 100))
+  expect sketch_features([line([(10, 50), (30, 50), (50, 50)])], level(0, 100, 100))
     == ["0/0/0: (10,50) (30,50) (50,50)"]
 }
 
 test "a closed line keeps two places, and a dot stays a dot" {
   options = level(0, 100, 100, 9)
-  expect sketch_tiles(line([(10, 10), (12, 10), (12, 12), (10, 10)]), options)
+  expect sketch_features([line([(10, 10), (12, 10), (12, 12), (10, 10)])], options)
     == ["0/0/0: (10,10) (12,12) (10,10)"]
-  expect sketch_tiles(line([(10, 10)]), options) == ["0/0/0: (10,10) (10,10)"]
+  expect sketch_features([line([(10, 10)])], options) == ["0/0/0: (10,10) (10,10)"]
 }
 
 test "a road may lose its junction, unless it's split there" {
   (options, side_road) = (level(0, 100, 100, 5), line([(50, 53), (50, 90)]))
-  expect sketch_tiles(line([(10, 50), (50, 53), (90, 50)]) + side_road, options)
+  expect sketch_features([line([(10, 50), (50, 53), (90, 50)]), side_road], options)
     == ["0/0/0: (10,50) (90,50)", "0/0/0: (50,53) (50,90)"]
 
-  halves = line([(10, 50), (50, 53)]) + line([(50, 53), (90, 50)])
-  expect sketch_tiles(halves + side_road, options)
+  (west, east) = (line([(10, 50), (50, 53)]), line([(50, 53), (90, 50)]))
+  expect sketch_features([west, east, side_road], options)
     == ["0/0/0: (10,50) (50,53)", "0/0/0: (50,53) (90,50)", "0/0/0: (50,53) (50,90)"]
 }
 
@@ -55,13 +56,11 @@ test "a hole may be left sticking out, unless its feature has a tolerance of 0" 
   outer = path([(10, 50), (50, 46), (90, 50), (90, 90), (10, 90)])
   shape = Shape.polygon([outer, path([(40, 48), (40, 70), (60, 70), (60, 48)])])
   options = level(0, 100, 100, 5)
-  expect sketch_tiles([shape], options)
+  expect sketch_shapes([shape], options)
     == ["0/0/0: (10,50) (90,50) (90,90) (10,90) | (40,48) (40,70) (60,70) (60,48)"]
   expect sketch_features([Feature { label: 0, shape, tolerance: 0 }], options)
     == ["0/0/0: (10,50) (50,46) (90,50) (90,90) (10,90) | (40,48) (40,70) (60,70) (60,48)"]
 }
-
-fn parcel(places: [(Int, Int)]) -> Shape { :polygon([path(places)]) }
 
 test "parcels keep the place where three meet, and the same vertices on each boundary" {
   parcels = [
@@ -70,7 +69,7 @@ test "parcels keep the place where three meet, and the same vertices on each bou
     parcel([(49, 50), (90, 50), (90, 90), (50, 90), (51, 70)]),
   ]
 
-  expect sketch_tiles(parcels, level(0, 100, 100, 2)) == [
+  expect sketch_features(parcels, level(0, 100, 100, 2)) == [
     "0/0/0: (50,10) (49,50) (50,90) (10,90) (10,10)",
     "0/0/0: (50,10) (90,10) (90,50) (49,50)",
     "0/0/0: (49,50) (90,50) (90,90) (50,90)",
@@ -83,12 +82,12 @@ test "a parcel's side stays put where a neighbor with other vertices lies along 
     parcel([(50, 20), (90, 20), (90, 40), (50, 40), (50, 35), (50, 30)]),
   ]
 
-  expect sketch_tiles(parcels, level(0, 100, 100, 2))
+  expect sketch_features(parcels, level(0, 100, 100, 2))
     == ["0/0/0: (50,10) (50,50) (52,90) (10,90) (10,10)", "0/0/0: (50,20) (90,20) (90,40) (50,40)"]
 }
 
 test "a ring that's smaller than the tolerance keeps two places" {
-  expect sketch_tiles([parcel([(12, 10), (12, 12), (10, 12), (10, 10)])], level(0, 100, 100, 9))
+  expect sketch_features([parcel([(12, 10), (12, 12), (10, 12), (10, 10)])], level(0, 100, 100, 9))
     == ["0/0/0: (10,10) (12,12)"]
 }
 
@@ -110,14 +109,14 @@ test "a keyhole stays shut" {
     (10, 90),
   ])
 
-  expect sketch_tiles([keyhole], level(0, 100, 100, 2)) == [
+  expect sketch_features([keyhole], level(0, 100, 100, 2)) == [
     "0/0/0: (50,11) (50,40) (49,60) (70,60) (50,40) (50,11) (50,5) (90,10) (90,90) (10,90) (10,10)",
   ]
 }
 
 test "a spike keeps its tip, where the run that its two sides share ends" {
   hooked = parcel([(10, 10), (50, 10), (50, 50), (51, 49), (50, 50), (50, 10), (30, 1)])
-  expect sketch_tiles([hooked], level(0, 100, 100, 2))
+  expect sketch_features([hooked], level(0, 100, 100, 2))
     == ["0/0/0: (50,10) (51,49) (50,10) (30,1) (10,10)"]
 }
 
@@ -126,8 +125,9 @@ test "a ring shares a run with itself only if it went over it twice before scali
   shut = parcel([(100, 100), (500, 100), (500, 120), (500, 100), (900, 100), (900, 900)])
   open = parcel([(100, 100), (500, 100), (500, 120), (501, 100), (900, 100), (900, 900)])
   options = level(0, 1000, 100, 3)
-  expect sketch_tiles([shut], options) == ["0/0/0: (50,10) (50,12) (50,10) (90,10) (90,90) (10,10)"]
-  expect sketch_tiles([open], options) == ["0/0/0: (10,10) (90,10) (90,90)"]
+  expect sketch_features([shut], options)
+    == ["0/0/0: (50,10) (50,12) (50,10) (90,10) (90,90) (10,10)"]
+  expect sketch_features([open], options) == ["0/0/0: (10,10) (90,10) (90,90)"]
 }
 
 // How many vertices stay of a circle whose own are moved at random by up to `noise` units.
