@@ -1,5 +1,5 @@
-// A slow, plain version of clipping, which the tests compare the package with. It works in exact
-// fractions, even in the largest world, and shares no code with the package.
+// A slow, plain version of the geometry of clipping, scaling and thinning, which the tests compare
+// the package with. It's exact, even in the largest world, and shares no code with the package.
 import ../clip/geometry { Bounds, Point, Segment }
 
 pub fn at(x: Int, y: Int) -> Point { Point { x, y } }
@@ -149,3 +149,40 @@ fn Ruler.steps(self, units: Int) -> Int {
 }
 
 pub fn Ruler.point(self, point: Point) -> Point { at(@steps(point.x), @steps(point.y)) }
+
+// Whether `thin` is `full` without some vertices that may go. A path can be at one place many
+// times, so this tries every way of matching the two.
+pub fn is_thinned(full: [Point], stays: [Bool], thin: [Point], tolerance: Int) -> Bool {
+  if full[0] != thin[0] { return false }
+
+  var starts = Set.of([0])
+  for edge in edges_along(thin) {
+    var ends = Set<Int>()
+    for start in starts {
+      for end in start + 1..full.size {
+        if full[end] == edge.to { ends.add(end) }
+        if stays[end] or not is_near(full[end], edge, tolerance) { break }
+      }
+    }
+
+    starts = ends
+  }
+
+  starts.has(full.size - 1)
+}
+
+// Whether a point is within the tolerance of either end of an edge, or of a place between them.
+fn is_near(point: Point, edge: Segment, tolerance: Int) -> Bool {
+  (a, b, limit) = (edge.from, edge.to, i128(tolerance) * tolerance)
+  if dot(point, a, a) <= limit or dot(point, b, b) <= limit { return true }
+
+  double_area = i128(a.x - point.x) * (b.y - point.y) - i128(a.y - point.y) * (b.x - point.x)
+  dot(a, b, point) > 0
+    and dot(b, a, point) > 0
+    and double_area * double_area <= limit * dot(a, b, b)
+}
+
+// The dot product of the ways from one point to two others.
+fn dot(from: Point, a: Point, b: Point) -> i128 {
+  i128(a.x - from.x) * (b.x - from.x) + i128(a.y - from.y) * (b.y - from.y)
+}

@@ -3,9 +3,8 @@
 import tileclip { Point, Shape, Tile, TileId }
 import ../clip/geometry { Bounds, Segment }
 import ./drawings { Scene }
-import ./model { covers, is_on }
+import ./model { covers, is_on, is_thinned }
 import ./pieces { edges_where, points_of, polygon_in }
-import ./thinning_rules { is_thinned }
 
 // A ring of the drawing, without its repeated points.
 data Ring { feature: Int, points: List<Point> }

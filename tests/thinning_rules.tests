@@ -1,27 +1,10 @@
-// The ticket's rules for thinning, checked by comparing a tile with the one that isn't thinned.
-// This shares no code with the package.
+// The rules for thinning, checked by comparing a tile with the one that isn't thinned. This shares
+// no code with the package.
 import tileclip { LinePart, Point, Shape, Vertex }
-import ../clip/geometry { Segment }
 import ./drawings { Scene }
-import ./model
+import ./model { is_thinned }
 import ./pieces { edges_where, points_of }
 import ./sharing_rules { check_sharing }
-
-// Whether a point is within the tolerance of either end of an edge, or of a place between them.
-fn is_near(point: Point, edge: Segment, tolerance: Int) -> Bool {
-  (a, b, limit) = (edge.from, edge.to, i128(tolerance) * tolerance)
-  if dot(point, a, a) <= limit or dot(point, b, b) <= limit { return true }
-
-  double_area = i128(a.x - point.x) * (b.y - point.y) - i128(a.y - point.y) * (b.x - point.x)
-  dot(a, b, point) > 0
-    and dot(b, a, point) > 0
-    and double_area * double_area <= limit * dot(a, b, b)
-}
-
-// The dot product of the ways from one point to two others.
-fn dot(from: Point, a: Point, b: Point) -> i128 {
-  i128(a.x - from.x) * (b.x - from.x) + i128(a.y - from.y) * (b.y - from.y)
-}
 
 // Which of a path's vertices have to stay for the sake of the neighboring tiles.
 fn seam_vertices(points: [Point], extent: Int) -> List<Bool> {
@@ -35,27 +18,6 @@ fn seam_vertices(points: [Point], extent: Int) -> List<Bool> {
   }
 
   stays
-}
-
-// Whether `thin` is `full` without some vertices that may go. A path can be at one place many
-// times, so this tries every way of matching the two.
-pub fn is_thinned(full: [Point], stays: [Bool], thin: [Point], tolerance: Int) -> Bool {
-  if full[0] != thin[0] { return false }
-
-  var starts = Set.of([0])
-  for edge in model.edges_along(thin) {
-    var ends = Set<Int>()
-    for start in starts {
-      for end in start + 1..full.size {
-        if full[end] == edge.to { ends.add(end) }
-        if stays[end] or not is_near(full[end], edge, tolerance) { break }
-      }
-    }
-
-    starts = ends
-  }
-
-  starts.has(full.size - 1)
 }
 
 fn check_part(full: LinePart, thin: LinePart, extent: Int, tolerance: Int) {
@@ -84,6 +46,7 @@ fn check_ring(full: [Vertex], thin: [Vertex], extent: Int, tolerance: Int) {
   })
 }
 
+// Checks every rule, including those for shared boundaries.
 pub fn check_thinning(scene: Scene, shapes: [Shape]) {
   extent = scene.extent else panic("a tolerance needs an extent")
   tiles = scene.tiles(shapes)
