@@ -89,7 +89,7 @@ internal proof fn each_edge_has_the_right_flag(
 
   spec ring = shown.rings[which]
   spec origin = window.square.top_left()
-  spec is_stroke = any own in source.outline() {
+  spec is_stroke = any own in source.all_edges() {
     path = strokes.path_of(window, own)
     window.bounds.is_crossed_by(own) and path.has(edge.from) and path.has(edge.to)
   }
@@ -98,14 +98,14 @@ internal proof fn each_edge_has_the_right_flag(
   require tallies.is_at(ring[if at + 1 < ring.size { at + 1 } else { 0 }].point, origin, edge.to)
 
   claim (is_stroke and not ring[at].is_edge_artificial)
-    or rim.is_true_border(window.bounds, source.outline(), edge, ring[at].is_edge_artificial)
+    or rim.is_true_border(window.bounds, source.all_edges(), edge, ring[at].is_edge_artificial)
 
   flagged = tallies.Edge { segment: edge, is_artificial: ring[at].is_edge_artificial }
 
   tallies.each_edge_is_counted(flagged, ring, ring[0].point, origin, at)
 
   // So it's either due, which only strokes are, or one of the extra edges along the border.
-  polygons.only_strokes_are_due(flagged, source.outline(), window)
+  polygons.only_strokes_are_due(flagged, source.all_edges(), window)
 }
 
 // The code and its claims both ask a window these questions, so this says what the answers are. A

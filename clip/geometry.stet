@@ -90,8 +90,8 @@ fn crossing(u0: Int, v0: Int, u1: Int, v1: Int, u: Int) -> Int {
   claim never panics
   claim is_rounded(result, v0 * (u1 - u) + v1 * (u - u0), u1 - u0)
 
-  run = i128(u1 - u0)
-  v0 + Int((2 * i128(v1 - v0) * i128(u - u0) + run).floor_div(2 * run))
+  width = i128(u1 - u0)
+  v0 + Int((2 * i128(v1 - v0) * i128(u - u0) + width).floor_div(2 * width))
 }
 
 inline fn Segment.at_x(self, x: Int) -> Point {

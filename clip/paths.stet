@@ -1,8 +1,8 @@
 // Chooses the vertices of a path that are enough to draw it within a tolerance.
 //
-// This is Douglas and Peucker's method: if an edge can't replace a run of vertices, split the run
-// at the one that's farthest from it. Only a tie between two visits to one place depends on the
-// path's direction, so rings that agree on a direction keep the same vertices along a shared run.
+// This is Douglas and Peucker's method: if an edge can't replace a span of vertices, split the span
+// at the one that's farthest from it. Only the choice between two visits to one place depends on
+// the path's direction, so rings that agree on a direction keep the same vertices where they meet.
 part proofs/paths
 
 import ./geometry { Along, Point, Segment }
@@ -20,8 +20,8 @@ spec fn is_in_steps(edge: Segment) -> Bool {
 // if it `is_backward`.
 pub data Terms { limit: Size, is_backward: Bool }
 
-// A run that's still to be thinned. It starts at the last vertex that was kept.
-type Run { end: Int, lopsided_splits: Int }
+// Vertices that are still to be thinned. They start at the last vertex that was kept.
+type Span { end: Int, lopsided_splits: Int }
 
 // Whether `kept` are the indexes of a path's vertices, from its first to its last, with only such
 // gaps as an edge can replace.
@@ -84,39 +84,39 @@ fn thin_up_to(end: Int, points: [Point], tolerance: Int, terms: Terms?, edit kep
 
   reach = min(tolerance, terms?.limit else tolerance)
   is_backward = terms?.is_backward else false
-  var runs: List<Run> = [Run { end, lopsided_splits: 0 }]
-  while runs.pop() is some(run) {
-    invariant end == if runs.is_empty() { kept[kept.size - 1] } else { runs[0].end }
-    invariant every waiting in runs {
+  var spans: List<Span> = [Span { end, lopsided_splits: 0 }]
+  while spans.pop() is some(span) {
+    invariant end == if spans.is_empty() { kept[kept.size - 1] } else { spans[0].end }
+    invariant every waiting in spans {
       kept[kept.size - 1] < waiting.end <= end and 0 <= waiting.lopsided_splits <= patience
     }
 
-    invariant every j in 0..runs.size {
-      every i in 0..j { runs[j].end < runs[i].end }
+    invariant every j in 0..spans.size {
+      every i in 0..j { spans[j].end < spans[i].end }
     }
 
     start = kept[kept.size - 1]
-    if run.split(start, points, reach, is_backward) is some(middle) {
-      runs.push(run.piece(start, middle, run.end))
-      runs.push(run.piece(start, start, middle))
+    if span.split(start, points, reach, is_backward) is some(middle) {
+      spans.push(span.subspan(start, middle, span.end))
+      spans.push(span.subspan(start, start, middle))
     } else {
-      proof less_strays_no_further(points, start, run.end, reach, tolerance)
-      kept.push(run.end)
+      proof less_strays_no_further(points, start, span.end, reach, tolerance)
+      kept.push(span.end)
     }
   }
 }
 
-fn Run.piece(self, start: Int, from: Int, to: Int) -> Run {
+fn Span.subspan(self, start: Int, from: Int, to: Int) -> Span {
   proved require 0 <= start <= from < to <= @end <= 1 << 56, @lopsided_splits <= patience
   claim never panics
 
   is_lopsided = 4 * (to - from) > 3 * (@end - start)
-  Run { end: to, lopsided_splits: if is_lopsided { @lopsided_splits + 1 } else { 0 } }
+  Span { end: to, lopsided_splits: if is_lopsided { @lopsided_splits + 1 } else { 0 } }
 }
 
-// Returns a vertex to keep, or none if one edge will do for the whole run. An edge of no length
+// Returns a vertex to keep, or none if one edge will do for the whole span. An edge of no length
 // never does, which is why a ring can't shrink to one place.
-fn Run.split(self, start: Int, points: [Point], tolerance: Int, is_backward: Bool) -> Int? {
+fn Span.split(self, start: Int, points: [Point], tolerance: Int, is_backward: Bool) -> Int? {
   proved require step_limits().has_all(points),
     0 <= tolerance <= 65_536,
     0 <= start < @end < points.size
@@ -148,7 +148,8 @@ fn Run.split(self, start: Int, points: [Point], tolerance: Int, is_backward: Boo
   farthest(points, start + quarter, @end - quarter, edge, is_backward)
 }
 
-// A tie goes to the least place, and then to the first visit there, or going backward, the last.
+// Of vertices that are equally far, it chooses the least place, and then the first visit there, or
+// going backward, the last.
 fn farthest(points: [Point], first: Int, last: Int, edge: Segment, is_backward: Bool) -> Int {
   proved require step_limits().has_all(points), is_in_steps(edge), 0 <= first <= last < points.size
   claim never panics

@@ -10,7 +10,8 @@ test "the vertices that stay along straight sides are their corners" {
   expect thinned(points, each(1, 2)) == [at(0, 0), at(10, 0), at(10, 40), at(20, 40)]
 }
 
-// A zigzag of even teeth has many ties, and is split lopsidedly until patience runs out.
+// A zigzag of even teeth has many equally far vertices, and is split lopsidedly until patience runs
+// out.
 test "a path that's at no place twice keeps the same vertices in both directions" (seed: u32) {
   var rng = random.new(seed)
   (height, noise, tolerance) = (rng.below(8), 1 + rng.below(3), 1 + rng.below(3))

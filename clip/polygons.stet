@@ -71,7 +71,8 @@ pub type Rings { pub readonly vertices: List<Point>, pub readonly edges: ProofOn
   claim @edges.size <= 1 << 56  // So a winding number fits in an Int.
   claim is_closed(segments_at(@vertices, @edges))
 
-pub spec fn Rings.outline(self) -> [Segment] { segments_at(@vertices, @edges) }
+// Every edge of every ring, as the drawing has it.
+pub spec fn Rings.all_edges(self) -> [Segment] { segments_at(@vertices, @edges) }
 
 // `edges` are the indexes of all the vertices at which an edge starts.
 pub fn Rings.new(take vertices: List<Point>, edges: [Int]) -> Rings {
@@ -96,24 +97,25 @@ type Strand { points: List<Point>, first: Segment, last: Segment }
 // Whether a rectangle lies wholly inside the polygon: no edge passes through it, and the probe of
 // each of its unit squares is inside.
 pub spec fn Rings.fills(self, bounds: Bounds) -> Bool {
-  not bounds.is_crossed_by_any(@outline()) and every corner: Point {
-    if has_probe(bounds, corner) { is_inside(@outline(), corner) }
+  not bounds.is_crossed_by_any(@all_edges()) and every corner: Point {
+    if has_probe(bounds, corner) { is_inside(@all_edges(), corner) }
   }
 }
 
 // Whether a tile's rings have the right edges and flags. Each stroke of an original edge that
 // passes through the window is there, and is real. Any other edge runs along the border, and is
 // artificial just where the polygon has no edge of its own.
-pub spec fn has_true_edges(rings: [List<Vertex>], outline: [Segment], window: Window) -> Bool {
+pub spec fn has_true_edges(rings: [List<Vertex>], originals: [Segment], window: Window) -> Bool {
   every edge: Edge {
-    extra = edge.count_in_rings(rings, window.square.top_left()) - count_due(edge, outline, window)
+    extra =
+      edge.count_in_rings(rings, window.square.top_left()) - count_due(edge, originals, window)
     extra == 0
-      or (extra > 0 and is_true_border(window.bounds, outline, edge.segment, edge.is_artificial))
+      or (extra > 0 and is_true_border(window.bounds, originals, edge.segment, edge.is_artificial))
   }
 }
 
-spec fn count_due(edge: Edge, outline: [Segment], window: Window) -> Int {
-  outline.sum(own => if window.bounds.is_crossed_by(own) {
+spec fn count_due(edge: Edge, originals: [Segment], window: Window) -> Int {
+  originals.sum(own => if window.bounds.is_crossed_by(own) {
     edge.count_along(path_of(window, own))
   } else {
     0
@@ -135,7 +137,7 @@ pub fn Rings.clip(self, edges: [Int], corner_winding: Int, window: Window) -> Po
   }
 
   bounds = window.bounds
-  (strands, outline) = trace_edges(@vertices, edges, window)
+  (strands, border_parts) = trace_edges(@vertices, edges, window)
   is_corner_inside = corner_winding % 2 != 0
   fills_tile = strands.is_empty() and is_corner_inside
   (open, closed) = join_at_ring_starts(strands, bounds)
@@ -144,7 +146,7 @@ pub fn Rings.clip(self, edges: [Int], corner_winding: Int, window: Window) -> Po
   if is_corner_inside or not open.is_empty() {
     passages = open.map(strand => Passage { inward: strand.first, outward: strand.last })
     proof parts_are_on_border(bounds, near)
-    border = Rim.new(bounds, passages, outline, corner_winding)
+    border = Rim.new(bounds, passages, border_parts, corner_winding)
     rings = if open.is_empty() {
       [border.lap(corner_winding > 0)]
     } else {
@@ -207,13 +209,13 @@ fn trace_edges(vertices: [Point], edges: [Int], window: Window) -> (List<Strand>
   claim result.0.is_empty() != window.bounds.is_crossed_by_any(segments_at(vertices, edges))
 
   bounds = window.bounds
-  var strands = List<Strand>(), outline = List<Segment>()
+  var strands = List<Strand>(), border_parts = List<Segment>()
 
   // The vertex at which the last strand ends, unless it ends on the border.
   var open_end: Int? = none
   for at, index in edges {
     invariant every strand in strands { strand.is_cut_by(bounds) }
-    invariant outline == parts_on_border(bounds, segments_at(vertices, edges[..at]))
+    invariant border_parts == parts_on_border(bounds, segments_at(vertices, edges[..at]))
     invariant every tallied: Edge {
       count_in(tallied, strands) == count_due(tallied, segments_at(vertices, edges[..at]), window)
     }
@@ -230,7 +232,7 @@ fn trace_edges(vertices: [Point], edges: [Int], window: Window) -> (List<Strand>
     edge = Segment.in_path(vertices, index)
     part = bounds.clip(edge)
     if not bounds.is_entered_by(edge) {
-      if part.from != part.to { outline.push(part) }
+      if part.from != part.to { border_parts.push(part) }
       continue
     }
 
@@ -262,7 +264,7 @@ fn trace_edges(vertices: [Point], edges: [Int], window: Window) -> (List<Strand>
     }
   }
 
-  (strands, outline)
+  (strands, border_parts)
 }
 
 // A strand only begins or ends off the border where its ring does, so a ring's last strand goes on

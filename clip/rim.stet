@@ -1,6 +1,6 @@
 // The border of a window, as a path along which a clipped polygon's rings are closed.
 //
-// The polygon's outline reaches the border from within at a number of gates. Going round the
+// The polygon's edges reach the border from within at a number of gates. Going round the
 // border, each gate switches between inside the polygon and outside it. So a ring that comes out at
 // one gate follows the inside stretch of the border, and goes back in at the next.
 part proofs/rim
@@ -12,11 +12,11 @@ import ./tallies { Edge, start_of, zero }
 // from the last to the first. An edge is artificial if cutting made it.
 pub data Vertex { point: Point, is_edge_artificial: Bool }
 
-// Whether an edge runs along the border with the right flag: it's real if it's all part of an edge
-// of the outline, and artificial if it shares no length with any.
+// Whether an edge runs along the border with the right flag: it's real if it's all part of one of
+// the polygon's own, and artificial if it shares no length with any.
 pub spec fn is_true_border(
   bounds: Bounds,
-  outline: [Segment],
+  originals: [Segment],
   edge: Segment,
   is_artificial: Bool,
 ) -> Bool {
@@ -24,9 +24,9 @@ pub spec fn is_true_border(
 
   bounds.has_on_border(edge)
     and if is_artificial {
-      every own in outline { not own.overlaps(edge) }
+      every own in originals { not own.overlaps(edge) }
     } else {
-      any own in outline {
+      any own in originals {
         own.overlaps(edge) and own.spans(edge.from) and own.spans(edge.to)
       }
     }
@@ -104,7 +104,7 @@ fn place_of_gate(bounds: Bounds, gate: Segment) -> Place {
   panic("an edge that enters a window crosses one of its sides")
 }
 
-type Event = corner | outline_starts | outline_ends | gate(Int)
+type Event = corner | part_starts | part_ends | gate(Int)
 type Stop { place: Place, point: Point, event: Event }
 
 fn sort_clockwise(edit stops: [Stop]) {
@@ -148,7 +148,7 @@ fn stop_of_gate(bounds: Bounds, edge: Segment, gate: Int) -> Stop {
 }
 
 // The two stops of a segment that lies along the border.
-fn stops_of_outline(bounds: Bounds, segment: Segment) -> [Stop; 2] {
+fn stops_of_part(bounds: Bounds, segment: Segment) -> [Stop; 2] {
   proved require bounds.is_in_range(),
     bounds.has_area(),
     bounds.has_on_border(segment),
@@ -171,8 +171,8 @@ fn stops_of_outline(bounds: Bounds, segment: Segment) -> [Stop; 2] {
     (first, last) =
       (Place { side, whole: min(from.x, to.x) }, Place { side, whole: max(from.x, to.x) })
     return [
-      Stop { place: first, point: forward.from, event: :outline_starts },
-      Stop { place: last, point: forward.to, event: :outline_ends },
+      Stop { place: first, point: forward.from, event: :part_starts },
+      Stop { place: last, point: forward.to, event: :part_ends },
     ]
   }
 
@@ -294,29 +294,29 @@ pub spec fn is_ring_in(bounds: Bounds, ring: [Vertex]) -> Bool {
   every vertex in ring { bounds.has(vertex.point) }
 }
 
-pub spec fn Rim.has_true_flags(self, bounds: Bounds, outline: [Segment]) -> Bool {
+pub spec fn Rim.has_true_flags(self, bounds: Bounds, border_parts: [Segment]) -> Bool {
   every edge: Segment {
     every is_artificial: Bool {
       if @has_edge(edge, is_artificial) and edge.from != edge.to {
-        is_true_border(bounds, outline, edge, is_artificial)
+        is_true_border(bounds, border_parts, edge, is_artificial)
       }
     }
   }
 }
 
-// Passage i comes in by gate 2i, and goes out by gate 2i + 1. `outline` is the parts of the
+// Passage i comes in by gate 2i, and goes out by gate 2i + 1. `border_parts` are the parts of the
 // polygon's edges that lie along the border, and `corner_winding` is its winding number at the top
 // left corner.
 pub fn Rim.new(
   bounds: Bounds,
   passages: [Passage],
-  outline: [Segment],
+  border_parts: [Segment],
   corner_winding: Int,
 ) -> Rim {
   proved require bounds.is_in_range(),
     bounds.has_area(),
     every passage in passages { passage.goes_through(bounds) }
-  proved require every part in outline { bounds.has_on_border(part) and part.from != part.to }
+  proved require every part in border_parts { bounds.has_on_border(part) and part.from != part.to }
   claim never panics
   claim result.passes(bounds.top_left()) and result.passes(Point { x: bounds.right, y: bounds.top })
   claim result.is_in(bounds)
@@ -326,15 +326,15 @@ pub fn Rim.new(
       and result.point_of(2 * i + 1) == bounds.part_of(passage.outward).to
   }
 
-  claim result.has_true_flags(bounds, outline)
+  claim result.has_true_flags(bounds, border_parts)
 
-  stops = all_stops(bounds, passages, outline, corner_winding)
+  stops = all_stops(bounds, passages, border_parts, corner_winding)
   var stretches = List<Stretch>(), gate_positions = List.filled(2 * passages.size, 0)
-  var is_inside = corner_winding % 2 != 0, outline_count = 0
+  var is_inside = corner_winding % 2 != 0, open_parts = 0
   for position, stop in stops {
     invariant stretches.size == position and gate_positions.size == 2 * passages.size
-    invariant -position <= outline_count <= position
-    invariant outline_count == open_count(stops[..position])
+    invariant -position <= open_parts <= position
+    invariant open_parts == open_count(stops[..position])
     invariant every i, stretch in stretches { stretch.is_after(stops, i) }
     invariant every done in stops[..position] {
       if done.event is :gate(index) {
@@ -345,8 +345,8 @@ pub fn Rim.new(
     var gate: Int? = none
     match stop.event {
       :corner => {}
-      :outline_starts => outline_count += 1
-      :outline_ends => outline_count -= 1
+      :part_starts => open_parts += 1
+      :part_ends => open_parts -= 1
       :gate(index) => {
         gate = index
         is_inside = not is_inside
@@ -354,7 +354,7 @@ pub fn Rim.new(
       }
     }
 
-    is_artificial = outline_count == 0
+    is_artificial = open_parts == 0
     stretches.push(Stretch { start: stop.point, gate, is_inside, is_artificial })
   }
 
@@ -366,23 +366,23 @@ pub fn Rim.new(
 
   prove every i, stop in stops { stretches[i].start == stop.point }
   rim = Rim { stretches, gate_positions }
-  proof flags_are_true(rim, bounds, outline, stops)
+  proof flags_are_true(rim, bounds, border_parts, stops)
   rim
 }
 
-// The corners, the gates and the ends of the outline's parts, going clockwise.
+// The corners, the gates and the ends of the border parts, going clockwise.
 fn all_stops(
   bounds: Bounds,
   passages: [Passage],
-  outline: [Segment],
+  border_parts: [Segment],
   corner_winding: Int,
 ) -> List<Stop> {
   proved require bounds.is_in_range(),
     bounds.has_area(),
     every passage in passages { passage.goes_through(bounds) }
-  proved require every part in outline { bounds.has_on_border(part) and part.from != part.to }
+  proved require every part in border_parts { bounds.has_on_border(part) and part.from != part.to }
   claim never panics
-  claim go_round(result, bounds, outline)
+  claim go_round(result, bounds, border_parts)
   claim every stop in result {
     if stop.event is :gate(_) { stop.is_gate_of(bounds, passages) }
   }
@@ -397,24 +397,24 @@ fn all_stops(
     and stops[1].is_corner_of(:right)
     and stops[2].is_corner_of(:bottom)
     and stops[3].is_corner_of(:left)
-  for at, segment in outline {
+  for at, segment in border_parts {
     invariant has_corners(stops)
     invariant every stop in stops {
       stop.is_on(bounds) and stop.event is not :gate(_) and stop.place.remainder == 0
     }
 
-    invariant counts_the_outline(stops, bounds, outline[..at])
-    invariant marks_the_outline(stops, bounds, outline[..at])
+    invariant counts_the_parts(stops, bounds, border_parts[..at])
+    invariant marks_the_parts(stops, bounds, border_parts[..at])
 
-    stops.extend(stops_of_outline(bounds, segment))
+    stops.extend(stops_of_part(bounds, segment))
   }
 
   gates = gates_in_turn(bounds, passages, corner_winding)
-  proof gates_open_nothing(stops, gates, bounds, outline)
+  proof gates_open_nothing(stops, gates, bounds, border_parts)
   stops.append(gates)
   spec unsorted = stops
   sort_clockwise(edit stops)
-  proof sorting_keeps_the_count(unsorted, stops, bounds, outline)
+  proof sorting_keeps_the_count(unsorted, stops, bounds, border_parts)
   stops
 }
 

@@ -8,12 +8,12 @@ fn segment(x0: Int, y0: Int, x1: Int, y1: Int) -> Segment {
 }
 
 // Each gate's edge points into the square.
-fn rim_of(gates: [Segment], outline: [Segment] = [], corner_winding: Int = 0) -> Rim {
+fn rim_of(gates: [Segment], border_parts: [Segment] = [], corner_winding: Int = 0) -> Rim {
   passages = List.filled_by(gates.size / 2, i => {
     Passage { inward: gates[2 * i], outward: gates[2 * i + 1].reversed() }
   })
 
-  Rim.new(square, passages, outline, corner_winding)
+  Rim.new(square, passages, border_parts, corner_winding)
 }
 
 // The border that a ring follows from a gate, and the gate that it comes to.
@@ -30,7 +30,7 @@ test "a ring follows the side of the border that's inside the polygon, either wa
   expect route(rim_of(gates, corner_winding: 1), 1) == "(10,6)~ (10,10)~ (0,10)~ (0,0)~ gate 0"
 }
 
-test "the polygon's own outline along the border isn't artificial" {
+test "the polygon's own edge along the border isn't artificial" {
   gates = [segment(1, -5, 1, 5), segment(9, -5, 9, 5)]
   rim = rim_of(gates, [segment(6, 0, 3, 0)])
   expect route(rim, 0) == "(1,0)~ (3,0) (6,0)~ gate 1"

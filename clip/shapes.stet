@@ -70,11 +70,11 @@ pub spec fn Source.is_made_from(self, shape: Shape) -> Bool {
       path = points.deduped()
       self is :line(vertices) and vertices == if path.size == 1 { path + path } else { path }
     }
-    :polygon(given) => self is :polygon(rings) and rings.outline() == outline_of(given)
+    :polygon(given) => self is :polygon(rings) and rings.all_edges() == all_edges_of(given)
   }
 }
 
-spec fn outline_of(rings: [List<Point>]) -> [Segment] {
+spec fn all_edges_of(rings: [List<Point>]) -> [Segment] {
   rings.flat_map(ring => edges_along(loop_of(ring)))
 }
 
@@ -98,7 +98,7 @@ pub spec fn Source.is_shared(self, share: Share, window: Window) -> Bool {
     :line(vertices) => are_in_range(vertices)
       and share.edges == bounds.edges_met(vertices, range_list(0, vertices.size - 1))
     :polygon(rings) => share.edges == bounds.edges_met(rings.vertices, rings.edges)
-      and share.corner_winding == winding_at(rings.outline(), bounds.top_left())
+      and share.corner_winding == winding_at(rings.all_edges(), bounds.top_left())
   }
 }
 
@@ -111,8 +111,8 @@ pub spec fn Source.reaches(self, window: Window) -> Bool {
     :line(vertices) => any index in 0..vertices.size - 1 {
       lines.shows(window, segment_at(vertices, index))
     }
-    :polygon(rings) => window.bounds.is_crossed_by_any(rings.outline())
-      or is_inside(rings.outline(), window.bounds.top_left())
+    :polygon(rings) => window.bounds.is_crossed_by_any(rings.all_edges())
+      or is_inside(rings.all_edges(), window.bounds.top_left())
   }
 }
 
@@ -139,7 +139,7 @@ pub fn prepare(feature: Int, shape: Shape, window: Window) -> (Source, Share) {
       (vertices, edges) = flatten(rings)
       outside = Point { x: bounds.left - 1, y: bounds.top }
       corner_winding = winding.change(vertices, edges, outside, bounds.top_left())
-      proof outline_is_closed(rings)
+      proof rings_are_closed(rings)
       prove bounds.has_all(vertices)
       proof winding.is_outside_on_the_left(segments_at(vertices, edges), outside)
       proof winding.crossings_add_up(segments_at(vertices, edges), outside, bounds.top_left())
@@ -153,14 +153,14 @@ fn flatten(rings: [List<Point>]) -> (List<Point>, List<Int>) {
   proved require every ring in rings { are_in_range(ring) }
   claim never panics
   claim are_edges_of(result.0, result.1)
-  claim segments_at(result.0, result.1) == outline_of(rings)
+  claim segments_at(result.0, result.1) == all_edges_of(rings)
   claim every vertex in result.0 {
     any ring in rings { ring.has(vertex) }
   }
 
   var vertices = List<Point>(), edges = List<Int>()
   for at, ring in rings {
-    invariant segments_at(vertices, edges) == outline_of(rings[..at])
+    invariant segments_at(vertices, edges) == all_edges_of(rings[..at])
 
     spec earlier = edges
     path = without_repeats(ring + ring.first_items(1))
@@ -232,9 +232,9 @@ pub spec fn Source.is_cut_to(self, piece: Piece?, window: Window) -> Bool {
     (:line(vertices), some(:line(parts))) =>
       @reaches(window) and parts.size > 0 and lines.is_true_cut(parts, vertices, window)
     (:polygon(rings), none) =>
-      not rings.fills(window.bounds) and has_true_edges([], rings.outline(), window)
+      not rings.fills(window.bounds) and has_true_edges([], rings.all_edges(), window)
     (:polygon(rings), some(:polygon(shown))) => shown.fills_tile == rings.fills(window.bounds)
-      and has_true_edges(shown.rings, rings.outline(), window)
+      and has_true_edges(shown.rings, rings.all_edges(), window)
     else => false
   }
 }

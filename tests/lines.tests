@@ -44,9 +44,9 @@ test "a line with no length is kept as a dot, and one with no points is nowhere"
   expect parts_at(0, 0, []) == []
 }
 
-type Scale = Int where 1 <= it <= 5
+type Small = Int where 1 <= it <= 5
 
-test "each tile has the model's parts" (spots: Spots, step: Scale, border: Border) {
+test "each tile has the model's parts" (spots: Spots, step: Small, border: Border) {
   scene = Scene { step, margin: border.margin }
   expect_model_parts(scene, scene.points(spots))
 }
@@ -117,7 +117,7 @@ fn expect_cuts_to_meet(line: [Point], world: Square) {
   }
 }
 
-test "wherever one tile cuts a line off, another takes it up" (spots: Spots, step: Scale) {
+test "wherever one tile cuts a line off, another takes it up" (spots: Spots, step: Small) {
   scene = Scene { step, margin: :units(0) }
   expect_cuts_to_meet(scene.points(spots), scene.world())
 }

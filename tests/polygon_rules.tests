@@ -27,7 +27,7 @@ fn overlaps(edge: Segment, straight: Segment) -> Bool {
 }
 
 fn expect_true_flags(polygon: Polygon, original: [Segment], window: Bounds, square: Bounds) {
-  // Each original edge that passes through the window is there once, as a run of real edges.
+  // Each original edge that passes through the window is there once, as real edges in a row.
   var real = edges_where(polygon.rings, false)
   for edge in original {
     if not model.enters(window, edge) { continue }
@@ -90,26 +90,30 @@ fn expect_true_tiles(scene: Scene, rings: [List<Point>]) {
   }
 }
 
-table Scale | step: Int {
-  tiny      | 1
-  small     | 3
-  large     | 100
+// How many units apart a scene's spots are.
+table Spacing | step: Int {
+  tiny        | 1
+  small       | 3
+  large       | 100
 }
 
 test "each tile has the right inside, edges and flags" (
   a: Spots,
   b: Spots,
-  scale: Scale,
+  spacing: Spacing,
   border: Border,
 ) {
-  scene = Scene { step: scale.step, margin: border.margin }
+  scene = Scene { step: spacing.step, margin: border.margin }
   expect_true_tiles(scene, [scene.points(a), scene.points(b)])
 }
 
 // Generated rings are mostly short, and their edges seldom level or upright.
-test "so does each tile of a long ring that often runs along borders" (seed: u32, scale: Scale) {
+test "so does each tile of a long ring that often runs along borders" (
+  seed: u32,
+  spacing: Spacing,
+) {
   var rng = random.new(seed), spot = (4, 4), ring = List<Point>()
-  scene = Scene { step: scale.step, margin: :units(rng.below(2) * scale.step) }
+  scene = Scene { step: spacing.step, margin: :units(rng.below(2) * spacing.step) }
   for _ in 0..14 {
     way = rng.below(3)
     spot =
@@ -168,9 +172,12 @@ type Columns = List<(Level, Level)> where 2 <= it.size <= 9
 
 const frame: List<Spot> = [(0, 0), (8, 0), (8, 8), (0, 8)]
 
-test "rings keep their direction, so nonzero filling works too" (columns: Columns, scale: Scale) {
+test "rings keep their direction, so nonzero filling works too" (
+  columns: Columns,
+  spacing: Spacing,
+) {
   // This ring never crosses itself, since half of it is above the middle and half is below.
-  scene = Scene { step: scale.step, margin: :units(0) }
+  scene = Scene { step: spacing.step, margin: :units(0) }
   upper = List.filled_by(columns.size, x => scene.point((x, 4 - columns[x].0)))
   lower = List.filled_by(columns.size, x => scene.point((x, 4 + columns[x].1)))
   ring = upper + lower.reversed()
@@ -237,9 +244,13 @@ test "each part of a polygon keeps its own direction" (
 }
 
 // A ring of four points may cross itself, but can't go round any place twice.
-test "so does each loop of a ring that crosses itself" (seed: u32, scale: Scale, border: Border) {
+test "so does each loop of a ring that crosses itself" (
+  seed: u32,
+  spacing: Spacing,
+  border: Border,
+) {
   var rng = random.new(seed)
-  scene = Scene { step: scale.step, margin: border.margin }
+  scene = Scene { step: spacing.step, margin: border.margin }
 
   // Few of them have a whole tile inside the smaller loop, so each seed makes several.
   for _ in 0..10 {

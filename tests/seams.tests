@@ -109,12 +109,12 @@ fn seen_in(square: Bounds, strokes: [Segment]) -> List<List<(Int, Int)>> {
   seen.sorted()
 }
 
-type Scale = Int where 1 <= it <= 40
+type Small = Int where 1 <= it <= 40
 
 // Tiles with no margin meet their neighbors, so tiles that look just like them do too.
 test "with its margin hidden, a tile is drawn as it is with no margin" (
   spots: Spots,
-  step: Scale,
+  step: Small,
   border: Border,
 ) {
   scene = Scene { step, margin: border.margin }
@@ -134,9 +134,9 @@ test "with its margin hidden, a tile is drawn as it is with no margin" (
 // The place is worked out from the world's corner, so it's the same one for both neighbors.
 test "with any extent and tolerance, a tile's strokes reach each place where it's cut with none" (
   spots: Spots,
-  step: Scale,
-  extent: Scale,
-  share: Scale,
+  step: Small,
+  extent: Small,
+  share: Small,
   border: Border,
 ) {
   scene = Scene { step, margin: border.margin, extent, tolerance: extent / share }

@@ -35,18 +35,18 @@ proof fn parts_are_on_border(bounds: Bounds, edges: [Segment]) {
 }
 
 pub proof fn one_corner_decides(rings: Rings, bounds: Bounds) {
-  spec is_crossed = bounds.is_crossed_by_any(rings.outline())
+  spec is_crossed = bounds.is_crossed_by_any(rings.all_edges())
 
   require bounds.has_area()
 
-  claim rings.fills(bounds) == (not is_crossed and is_inside(rings.outline(), bounds.top_left()))
+  claim rings.fills(bounds) == (not is_crossed and is_inside(rings.all_edges(), bounds.top_left()))
 
   prove every corner: Point {
     if not is_crossed and has_probe(bounds, corner) {
-      is_inside(rings.outline(), corner) == is_inside(rings.outline(), bounds.top_left())
+      is_inside(rings.all_edges(), corner) == is_inside(rings.all_edges(), bounds.top_left())
     }
   } by {
-    winding.is_all_on_one_side(rings.outline(), bounds, corner)
+    winding.is_all_on_one_side(rings.all_edges(), bounds, corner)
   }
 }
 
@@ -117,21 +117,21 @@ pub proof fn far_edges_add_nothing(source: Rings, rings: [List<Vertex>], window:
 
   require window.is_valid(), has_true_edges(rings, near, window)
 
-  claim has_true_edges(rings, source.outline(), window)
+  claim has_true_edges(rings, source.all_edges(), window)
 
-  prove near == source.outline().filter(own => bounds.meets(own))
+  prove near == source.all_edges().filter(own => bounds.meets(own))
   prove every edge: Edge {
-    count_due(edge, near, window) == count_due(edge, source.outline(), window)
+    count_due(edge, near, window) == count_due(edge, source.all_edges(), window)
   } by {
-    far_edges_are_not_due(edge, source.outline(), window)
+    far_edges_are_not_due(edge, source.all_edges(), window)
   }
 
   prove every edge: Edge {
     if is_true_border(bounds, near, edge.segment, edge.is_artificial) {
-      is_true_border(bounds, source.outline(), edge.segment, edge.is_artificial)
+      is_true_border(bounds, source.all_edges(), edge.segment, edge.is_artificial)
     }
   } by {
-    prove every own in source.outline() {
+    prove every own in source.all_edges() {
       if own.overlaps(edge.segment) { near.has(own) }
     } by {
       geometry.overlaps_as_its_part_does(bounds, own, edge.segment)
@@ -139,25 +139,25 @@ pub proof fn far_edges_add_nothing(source: Rings, rings: [List<Vertex>], window:
   }
 }
 
-proof fn far_edges_are_not_due(edge: Edge, outline: [Segment], window: Window) {
-  claim count_due(edge, outline.filter(own => window.bounds.meets(own)), window)
-    == count_due(edge, outline, window)
+proof fn far_edges_are_not_due(edge: Edge, originals: [Segment], window: Window) {
+  claim count_due(edge, originals.filter(own => window.bounds.meets(own)), window)
+    == count_due(edge, originals, window)
 
-  if outline.last() is some(last) {
-    far_edges_are_not_due(edge, outline[..outline.size - 1], window)
+  if originals.last() is some(last) {
+    far_edges_are_not_due(edge, originals[..originals.size - 1], window)
     geometry.meets_the_outer(window.bounds, window.bounds, last)
   }
 }
 
-pub proof fn only_strokes_are_due(edge: Edge, outline: [Segment], window: Window) {
-  claim count_due(edge, outline, window) == 0
-    or (not edge.is_artificial and any own in outline {
+pub proof fn only_strokes_are_due(edge: Edge, originals: [Segment], window: Window) {
+  claim count_due(edge, originals, window) == 0
+    or (not edge.is_artificial and any own in originals {
       path = path_of(window, own)
       window.bounds.is_crossed_by(own) and path.has(edge.segment.from) and path.has(edge.segment.to)
     })
 
-  if outline.size > 0 {
-    only_strokes_are_due(edge, outline[..outline.size - 1], window)
+  if originals.size > 0 {
+    only_strokes_are_due(edge, originals[..originals.size - 1], window)
   }
 }
 

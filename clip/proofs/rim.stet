@@ -138,11 +138,9 @@ spec fn has_corners(stops: [Stop]) -> Bool {
     and has_corner(stops, :left)
 }
 
-spec fn Stop.change(self) -> Int {
-  Int(@event is :outline_starts) - Int(@event is :outline_ends)
-}
+spec fn Stop.change(self) -> Int { Int(@event is :part_starts) - Int(@event is :part_ends) }
 
-// How many of the outline's parts have started and not ended.
+// How many of the border parts have started and not ended.
 spec fn open_count(stops: [Stop]) -> Int { stops.sum(stop => stop.change()) }
 
 // What a stop adds to that count, for the unit of the border that starts at `place.whole`.
@@ -159,25 +157,26 @@ spec fn Place.is_covered_by(self, bounds: Bounds, part: Segment) -> Bool {
     and min(a, b) <= @whole < max(a, b)
 }
 
-spec fn counts_the_outline(stops: [Stop], bounds: Bounds, outline: [Segment]) -> Bool {
+spec fn counts_the_parts(stops: [Stop], bounds: Bounds, border_parts: [Segment]) -> Bool {
   every place: Place {
-    stops.sum(stop => stop.opens(place)) == outline.count(part => place.is_covered_by(bounds, part))
+    stops.sum(stop => stop.opens(place))
+      == border_parts.count(part => place.is_covered_by(bounds, part))
   }
 }
 
-proof fn gates_open_nothing(stops: [Stop], gates: [Stop], bounds: Bounds, outline: [Segment]) {
-  require counts_the_outline(stops, bounds, outline), every stop in gates { stop.gate() >= 0 }
-  claim counts_the_outline(stops + gates, bounds, outline)
+proof fn gates_open_nothing(stops: [Stop], gates: [Stop], bounds: Bounds, border_parts: [Segment]) {
+  require counts_the_parts(stops, bounds, border_parts), every stop in gates { stop.gate() >= 0 }
+  claim counts_the_parts(stops + gates, bounds, border_parts)
 }
 
 proof fn sorting_keeps_the_count(
   stops: [Stop],
   sorted: [Stop],
   bounds: Bounds,
-  outline: [Segment],
+  border_parts: [Segment],
 ) {
-  require counts_the_outline(stops, bounds, outline), is_permutation(sorted, stops)
-  claim counts_the_outline(sorted, bounds, outline)
+  require counts_the_parts(stops, bounds, border_parts), is_permutation(sorted, stops)
+  claim counts_the_parts(sorted, bounds, border_parts)
 }
 
 spec fn is_clockwise_order(stops: [Stop]) -> Bool {
@@ -186,11 +185,11 @@ spec fn is_clockwise_order(stops: [Stop]) -> Bool {
   }
 }
 
-spec fn go_round(stops: [Stop], bounds: Bounds, outline: [Segment]) -> Bool {
+spec fn go_round(stops: [Stop], bounds: Bounds, border_parts: [Segment]) -> Bool {
   is_clockwise_order(stops)
     and has_corners(stops)
-    and counts_the_outline(stops, bounds, outline)
-    and marks_the_outline(stops, bounds, outline)
+    and counts_the_parts(stops, bounds, border_parts)
+    and marks_the_parts(stops, bounds, border_parts)
     and every stop in stops {
       stop.is_on(bounds) and (stop.change() == 0 or stop.place.remainder == 0)
     }
@@ -203,13 +202,13 @@ spec fn Stretch.is_after(self, stops: [Stop], at: Int) -> Bool {
     and @is_artificial == (open_count(stops[..at + 1]) == 0)
 }
 
-proof fn flags_are_true(rim: Rim, bounds: Bounds, outline: [Segment], stops: [Stop]) {
+proof fn flags_are_true(rim: Rim, bounds: Bounds, border_parts: [Segment], stops: [Stop]) {
   require bounds.has_area(),
-    go_round(stops, bounds, outline),
-    every part in outline { bounds.has_on_border(part) }
+    go_round(stops, bounds, border_parts),
+    every part in border_parts { bounds.has_on_border(part) }
   require rim.stretches.size == stops.size,
     every i, stretch in rim.stretches { stretch.is_after(stops, i) }
-  claim rim.has_true_flags(bounds, outline)
+  claim rim.has_true_flags(bounds, border_parts)
 
   prove every at, stretch in rim.stretches {
     edge = Segment {
@@ -218,10 +217,10 @@ proof fn flags_are_true(rim: Rim, bounds: Bounds, outline: [Segment], stops: [St
     }
 
     edge.from == edge.to
-      or (is_true_border(bounds, outline, edge, stretch.is_artificial)
-        and is_true_border(bounds, outline, edge.reversed(), stretch.is_artificial))
+      or (is_true_border(bounds, border_parts, edge, stretch.is_artificial)
+        and is_true_border(bounds, border_parts, edge.reversed(), stretch.is_artificial))
   } by {
-    flag_is_true(bounds, outline, stops, at)
+    flag_is_true(bounds, border_parts, stops, at)
   }
 }
 
@@ -243,8 +242,8 @@ proof fn stays_on_its_side(bounds: Bounds, stops: [Stop], at: Int) {
   }
 }
 
-proof fn flag_is_true(bounds: Bounds, outline: [Segment], stops: [Stop], at: Int) {
-  require bounds.has_area(), go_round(stops, bounds, outline), 0 <= at < stops.size
+proof fn flag_is_true(bounds: Bounds, border_parts: [Segment], stops: [Stop], at: Int) {
+  require bounds.has_area(), go_round(stops, bounds, border_parts), 0 <= at < stops.size
 
   spec edge = Segment {
     from: stops[at].point,
@@ -254,16 +253,16 @@ proof fn flag_is_true(bounds: Bounds, outline: [Segment], stops: [Stop], at: Int
   spec is_artificial = open_count(stops[..at + 1]) == 0
 
   claim edge.from == edge.to
-    or (is_true_border(bounds, outline, edge, is_artificial)
-      and is_true_border(bounds, outline, edge.reversed(), is_artificial))
+    or (is_true_border(bounds, border_parts, edge, is_artificial)
+      and is_true_border(bounds, border_parts, edge.reversed(), is_artificial))
 
   if edge.from != edge.to {
     place = stops[at].place
     stays_on_its_side(bounds, stops, at)
 
     counts_up_to(stops, at + 1, place)
-    prove is_artificial == every part in outline { not place.is_covered_by(bounds, part) }
-    prove every part in outline {
+    prove is_artificial == every part in border_parts { not place.is_covered_by(bounds, part) }
+    prove every part in border_parts {
       part.overlaps(edge) == place.is_covered_by(bounds, part)
         and part.overlaps(edge.reversed()) == part.overlaps(edge)
         and if part.overlaps(edge) { part.spans(edge.from) and part.spans(edge.to) }
@@ -299,13 +298,13 @@ spec fn has_stops_for(stops: [Stop], bounds: Bounds, part: Segment, side: Side) 
       and has_stop_at(stops, side, side.along(bounds, part.to)))
 }
 
-spec fn marks_the_outline(stops: [Stop], bounds: Bounds, outline: [Segment]) -> Bool {
-  every part in outline {
+spec fn marks_the_parts(stops: [Stop], bounds: Bounds, border_parts: [Segment]) -> Bool {
+  every part in border_parts {
     every side: Side { has_stops_for(stops, bounds, part, side) }
   }
 }
 
-// A part of the outline has no end inside a stretch, so it covers all of that or none.
+// A border part has no end inside a stretch, so it covers all of that or none.
 proof fn covers_all_or_nothing(bounds: Bounds, place: Place, edge: Segment, part: Segment) {
   spec side = place.side
   spec (a, b) = (side.along(bounds, edge.from), side.along(bounds, edge.to))

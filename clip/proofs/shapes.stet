@@ -1,13 +1,13 @@
 // Why handing a shape down from window to window loses nothing.
 part of shapes
 
-proof fn outline_is_closed(rings: [List<Point>]) {
-  claim is_closed(outline_of(rings))
+proof fn rings_are_closed(rings: [List<Point>]) {
+  claim is_closed(all_edges_of(rings))
 
   if rings.last() is some(ring) {
-    outline_is_closed(rings[..rings.size - 1])
+    rings_are_closed(rings[..rings.size - 1])
     loop_is_closed(loop_of(ring))
-    closed_join(outline_of(rings[..rings.size - 1]), edges_along(loop_of(ring)))
+    closed_join(all_edges_of(rings[..rings.size - 1]), edges_along(loop_of(ring)))
   }
 }
 
@@ -70,8 +70,8 @@ proof fn share_is_enough(source: Source, share: Share, outer: Window, inner: Win
     are_edges_of(rings.vertices, share.edges)
       and bounds.meets_all(rings.vertices, edges)
       and edges == bounds.edges_met(rings.vertices, rings.edges)
-      and winding_at(rings.outline(), corner) == share.corner_winding + crossings
-      and bounds.is_crossed_by_any(rings.outline())
+      and winding_at(rings.all_edges(), corner) == share.corner_winding + crossings
+      and bounds.is_crossed_by_any(rings.all_edges())
         == bounds.is_crossed_by_any(segments_at(rings.vertices, edges))
   }
 
@@ -87,7 +87,7 @@ proof fn share_is_enough(source: Source, share: Share, outer: Window, inner: Win
     geometry.met_edges_are_enough(bounds, rings.vertices, rings.edges)
     geometry.met_edges_are_enough(outer.bounds, rings.vertices, rings.edges)
     winding.far_edges_add_nothing(rings.vertices, rings.edges, outer.bounds, corner)
-    winding.crossings_add_up(rings.outline(), outer.bounds.top_left(), corner)
+    winding.crossings_add_up(rings.all_edges(), outer.bounds.top_left(), corner)
   }
 }
 
@@ -108,11 +108,11 @@ pub proof fn reaches_the_outer(source: Source, outer: Window, inner: Window) {
       }
     }
     :polygon(rings) => if not source.reaches(outer) {
-      prove every edge in rings.outline() { not inner.bounds.is_crossed_by(edge) } by {
+      prove every edge in rings.all_edges() { not inner.bounds.is_crossed_by(edge) } by {
         geometry.meets_the_outer(outer.bounds, inner.bounds, edge)
       }
 
-      winding.is_all_on_one_side(rings.outline(), outer.bounds, inner.bounds.top_left())
+      winding.is_all_on_one_side(rings.all_edges(), outer.bounds, inner.bounds.top_left())
     }
   }
 }
