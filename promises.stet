@@ -59,19 +59,6 @@ spec fn Pyramid.shows(self, index: Int, shown: Piece?, id: TileId) -> Bool {
   }
 }
 
-// Only scaling can leave a piece out, and a tolerance of 0 thins nothing.
-spec fn is_reduced(piece: Piece, shown: Piece?, scale: Scale, tolerance: Int) -> Bool {
-  opaque
-
-  if tolerance > 0 and shown is some(thinned) {
-    any scaled: Piece {
-      scale.gives(piece, scaled) and thinning.is_thinned(scaled, thinned, scale.extent, tolerance)
-    }
-  } else {
-    scale.gives(piece, shown)
-  }
-}
-
 spec fn Pyramid.is_blank(self, id: TileId) -> Bool {
   every index in 0..@sources.size { @shows(index, none, id) }
 }

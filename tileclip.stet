@@ -12,14 +12,13 @@ import ./clip/layout { Layout }
 import ./clip/lines
 import ./clip/paths
 import ./clip/polygons
+import ./clip/reducing { Reduction, is_reduced }
 import ./clip/rim
 import ./clip/scaling { Scale }
 import ./clip/shapes { Share, Source }
 import ./clip/sharing { Boundaries }
 import ./clip/strokes
 import ./clip/tallies
-import ./clip/thinning { Thinning }
-import ./clip/ties { Tying }
 
 pub type Quarter = grid.Quarter
 
@@ -395,7 +394,7 @@ fn reduced<Label: Owned + Copy>(
   boundaries: Boundaries,
   origin: Point,
 ) -> List<TileFeature<Label>> {
-  proved require ties.is_corner(origin), scale.is_valid(), are_in_order(features)
+  proved require sharing.is_corner(origin), scale.is_valid(), are_in_order(features)
   proved require every tolerance in tolerances { 0 <= tolerance <= scale.extent }
   proved require every feature in features {
     0 <= feature.index < tolerances.size and feature.piece.is_within(scale.bounds())
@@ -409,21 +408,18 @@ fn reduced<Label: Owned + Copy>(
     // This spares an importer a search, which it would repeat for each type of label.
     invariant are_reduced(features[..at], kept, scale, tolerances)
 
-    tying = Tying { boundaries, feature: feature.index, origin, scale }
-    piece = reduced_piece(feature.piece, tolerances[feature.index], tying) else continue
+    index = feature.index
+    reduction = Reduction {
+      feature: index,
+      tolerance: tolerances[index],
+      scale,
+      origin,
+      boundaries,
+    }
+
+    piece = reduction.piece(feature.piece) else continue
     kept.push(TileFeature { ..feature, piece })
   }
 
   kept
-}
-
-fn reduced_piece(piece: Piece, tolerance: Int, tying: Tying) -> Piece? {
-  proved require tying.is_valid(), piece.is_within(tying.scale.bounds())
-  proved require 0 <= tolerance <= tying.scale.extent
-  claim never panics
-  claim is_reduced(piece, result, tying.scale, tolerance)
-
-  scaled = try tying.scale.piece(piece)
-  if tolerance == 0 { return scaled }
-  Thinning { extent: tying.scale.extent, tolerance }.piece(scaled, tying.piece(piece))
 }

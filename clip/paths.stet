@@ -16,10 +16,6 @@ spec fn is_in_steps(edge: Segment) -> Bool {
   step_limits().has(edge.from) and step_limits().has(edge.to)
 }
 
-// How to thin a stretch that other paths have too: by at most `limit`, and as if from its other end
-// if it `is_backward`.
-pub data Terms { limit: Size, is_backward: Bool }
-
 // Vertices that are still to be thinned. They start at the last vertex that was kept.
 type Span { end: Int, lopsided_splits: Int }
 
@@ -29,7 +25,8 @@ pub spec fn is_thinned(points: [Point], kept: [Int], tolerance: Int) -> Bool {
   is_begun(points, kept, tolerance) and kept[kept.size - 1] == points.size - 1
 }
 
-spec fn is_begun(points: [Point], kept: [Int], tolerance: Int) -> Bool {
+// The same, but they may stop short of the path's last vertex.
+pub spec fn is_begun(points: [Point], kept: [Int], tolerance: Int) -> Bool {
   kept.size > 0
     and kept[0] == 0
     and (every index in kept { 0 <= index < points.size })
@@ -47,43 +44,26 @@ spec fn can_replace(points: [Point], start: Int, end: Int, tolerance: Int) -> Bo
   }
 }
 
-// Returns the indexes of the vertices to keep, in order. They include the path's ends, and each
-// vertex that's pinned. `shared` may have terms for the stretch from one of those to the next,
-// under the index of its end.
-pub fn thin(
+// Thins the stretch of a path from the last vertex in `kept` to the one at `end`, and adds the
+// indexes of those that stay. If it `is_backward`, they're the ones that would stay going the other
+// way.
+pub fn thin_up_to(
+  end: Int,
   points: [Point],
-  is_pinned: [Bool],
   tolerance: Int,
-  shared: Map<Int, Terms>,
-) -> List<Int> {
-  proved require points.size == is_pinned.size > 0,
-    step_limits().has_all(points),
-    0 <= tolerance <= 65_536
-  claim never panics
-  claim is_thinned(points, result, tolerance)
-  claim every index in 0..points.size {
-    if is_pinned[index] { result.has(index) }
-  }
-
-  var kept: List<Int> = [0]
-  for end in 1..points.size {
-    if is_pinned[end] or end == points.size - 1 {
-      thin_up_to(end, points, tolerance, shared.get(end), edit kept)
-    }
-  }
-
-  kept
-}
-
-fn thin_up_to(end: Int, points: [Point], tolerance: Int, terms: Terms?, edit kept: List<Int>) {
+  is_backward: Bool,
+  edit kept: List<Int>,
+) {
   proved require step_limits().has_all(points), 0 <= tolerance <= 65_536
-  proved require is_begun(points, kept, tolerance), kept[kept.size - 1] < end < points.size
+  proved require kept.size > 0, 0 <= kept[kept.size - 1] < end < points.size
   claim never panics
-  claim is_begun(points, kept, tolerance) and kept[kept.size - 1] == end
-  claim (old kept).is_prefix_of(kept)
+  claim (old kept).is_prefix_of(kept) and kept[kept.size - 1] == end
 
-  reach = min(tolerance, terms?.limit else tolerance)
-  is_backward = terms?.is_backward else false
+  // The rest of the path may have been thinned by more.
+  claim every looser: Int {
+    if looser >= tolerance and is_begun(points, old kept, looser) { is_begun(points, kept, looser) }
+  }
+
   var spans: List<Span> = [Span { end, lopsided_splits: 0 }]
   while spans.pop() is some(span) {
     invariant end == if spans.is_empty() { kept[kept.size - 1] } else { spans[0].end }
@@ -96,11 +76,16 @@ fn thin_up_to(end: Int, points: [Point], tolerance: Int, terms: Terms?, edit kep
     }
 
     start = kept[kept.size - 1]
-    if span.split(start, points, reach, is_backward) is some(middle) {
+    if span.split(start, points, tolerance, is_backward) is some(middle) {
       spans.push(span.subspan(start, middle, span.end))
       spans.push(span.subspan(start, start, middle))
     } else {
-      proof less_strays_no_further(points, start, span.end, reach, tolerance)
+      prove every looser: Int {
+        if looser >= tolerance { can_replace(points, start, span.end, looser) }
+      } by {
+        less_strays_no_further(points, start, span.end, tolerance, looser)
+      }
+
       kept.push(span.end)
     }
   }

@@ -1,8 +1,10 @@
 import random
 import ../tests/model { at }
 
-fn thinned(points: [Point], tolerance: Int, shared: Map<Int, Terms> = Map()) -> List<Point> {
-  thin(points, List.filled(points.size, false), tolerance, shared).map(index => points[index])
+fn thinned(points: [Point], tolerance: Int, is_backward: Bool = false) -> List<Point> {
+  var kept: List<Int> = [0]
+  thin_up_to(points.size - 1, points, tolerance, is_backward, edit kept)
+  kept.map(index => points[index])
 }
 
 test "the vertices that stay along straight sides are their corners" {
@@ -23,6 +25,6 @@ test "so does any path, if it's thinned backward one way" (seed: u32) {
   var rng = random.new(seed)
   (room, tolerance) = (2 + rng.below(8), 1 + rng.below(3))
   points = List.filled_by(2 + rng.below(200), _ => at(rng.below(room), rng.below(room)))
-  backward = Map.of_pairs([(points.size - 1, Terms { limit: tolerance, is_backward: true })])
-  expect thinned(points.reversed(), tolerance, backward) == thinned(points, tolerance).reversed()
+  expect thinned(points.reversed(), tolerance, is_backward: true)
+    == thinned(points, tolerance).reversed()
 }

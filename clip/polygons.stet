@@ -426,7 +426,7 @@ fn tidy_all(edit rings: List<List<Vertex>>, window: Window) {
 
 // Drops the edges that have no length, and changes to local coordinates. Of several vertices at one
 // point it's the last that stays, since its flag is the one for the edge that leaves the point.
-pub fn tidy(edit ring: List<Vertex>, origin: Point) {
+fn tidy(edit ring: List<Vertex>, origin: Point) {
   proved require ring.size > 0,
     every vertex in ring {
       (vertex.point.x - origin.x).abs() <= 6 << 60 and (vertex.point.y - origin.y).abs() <= 6 << 60

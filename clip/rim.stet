@@ -12,6 +12,14 @@ import ./tallies { Edge, start_of, zero }
 // from the last to the first. An edge is artificial if cutting made it.
 pub data Vertex { point: Point, is_edge_artificial: Bool }
 
+// The edge that leaves a ring's vertex.
+pub fn edge_of(ring: [Vertex], index: Int) -> Segment {
+  Segment {
+    from: ring[index].point,
+    to: ring[if index + 1 < ring.size { index + 1 } else { 0 }].point,
+  }
+}
+
 // Whether an edge runs along the border with the right flag: it's real if it's all part of one of
 // the polygon's own, and artificial if it shares no length with any.
 pub spec fn is_true_border(

@@ -1,10 +1,9 @@
 // Measures what a tile shows in steps, in place of the drawing's units.
 part proofs/scaling
 
-import ./geometry { Bounds, Point, is_rounded }
+import ./geometry { Bounds, Point, Segment, is_rounded }
 import ./lines { LinePart }
-import ./polygons { Polygon }
-import ./rim { Vertex, is_ring_in }
+import ./rim { Vertex, edge_of, is_ring_in }
 import ./shapes { Piece }
 import ./tallies { start_of, tidied, zero }
 
@@ -66,7 +65,7 @@ pub spec fn Scale.gives(self, piece: Piece, shown: Piece?) -> Bool {
   }
 }
 
-spec fn Scale.gives_parts(self, parts: [LinePart], kept: [LinePart]) -> Bool {
+pub spec fn Scale.gives_parts(self, parts: [LinePart], kept: [LinePart]) -> Bool {
   seen = parts.filter(part => not @hides_part(part))
   kept.size == seen.size and every i, part in seen { @gives_part(part, kept[i]) }
 }
@@ -86,7 +85,7 @@ spec fn Scale.hides_part(self, part: LinePart) -> Bool {
   not is_dot(part) and every point in part.points { @place_of(point) == @place_of(part.points[0]) }
 }
 
-spec fn Scale.gives_rings(self, rings: [List<Vertex>], kept: [List<Vertex>]) -> Bool {
+pub spec fn Scale.gives_rings(self, rings: [List<Vertex>], kept: [List<Vertex>]) -> Bool {
   seen = rings.filter(ring => not @hides_ring(ring))
   kept.size == seen.size and every i, ring in seen { kept[i] == @ring_of(ring) }
 }
@@ -125,54 +124,8 @@ pub fn Scale.point(self, point: Point) -> Point {
   Point { x: @steps(point.x), y: @steps(point.y) }
 }
 
-// Returns none if all of the piece comes to single places.
-pub fn Scale.piece(self, piece: Piece) -> Piece? {
-  proved require @is_valid(), piece.is_within(@bounds())
-  claim never panics
-  claim @gives(piece, result)
-  claim if result is some(shown) { is_drawable(shown) }
-
-  match piece {
-    :point(point) => :point(@point(point))
-    :line(parts) => {
-      kept = @parts(parts)
-      if kept.is_empty() { none } else { :line(kept) }
-    }
-    :polygon(polygon) => {
-      rings = @rings(polygon.rings)
-      if rings.is_empty() { none } else { :polygon(Polygon { ..polygon, rings }) }
-    }
-  }
-}
-
-// Whether a piece is within the limits on steps, and none of its parts or rings is empty.
-pub spec fn is_drawable(piece: Piece) -> Bool {
-  match piece {
-    :point(_) => true
-    :line(parts) => every part in parts {
-      part.points.size > 0 and step_limits().has_all(part.points)
-    }
-    :polygon(polygon) => every ring in polygon.rings {
-      ring.size > 0 and is_ring_in(step_limits(), ring)
-    }
-  }
-}
-
-fn Scale.parts(self, parts: [LinePart]) -> List<LinePart> {
-  proved require @is_valid(), every part in parts { @bounds().has_all(part.points) }
-  claim never panics
-  claim @gives_parts(parts, result)
-  claim every part in result { part.points.size > 0 and step_limits().has_all(part.points) }
-
-  var kept = List<LinePart>()
-  for part in parts {
-    if @part(part) is some(scaled) { kept.push(scaled) }
-  }
-
-  kept
-}
-
-fn Scale.part(self, part: LinePart) -> LinePart? {
+// Returns none if the part comes to one place, unless it was already a dot.
+pub fn Scale.part(self, part: LinePart) -> LinePart? {
   proved require @is_valid(), @bounds().has_all(part.points)
   claim never panics
   claim (result is none) == @hides_part(part)
@@ -188,40 +141,49 @@ fn Scale.part(self, part: LinePart) -> LinePart? {
   if points.size < 2 { none } else { LinePart { ..part, points } }
 }
 
-fn Scale.rings(self, rings: [List<Vertex>]) -> List<List<Vertex>> {
-  proved require @is_valid(), every ring in rings { is_ring_in(@bounds(), ring) }
-  claim never panics
-  claim @gives_rings(rings, result)
-  claim every ring in result { ring.size > 0 and is_ring_in(step_limits(), ring) }
+// Returns an item for each scaled vertex whose edge has some length, so a ring that comes to one
+// place has none. `make` is given the vertex and its edge as that was in units, which only a ring
+// that's to be thinned needs to keep.
+pub fn Scale.ring<Item: Plain>(
+  self,
+  ring: [Vertex],
+  make: pure fn(Vertex, Segment) -> Item,
+) -> List<Item> {
+  proved require @is_valid(), is_ring_in(@bounds(), ring)
 
-  var kept = List<List<Vertex>>()
-  for ring in rings {
-    scaled = @ring(ring)
-    if not scaled.is_empty() { kept.push(scaled) }
+  spec scaled = @ring_of(ring)
+
+  claim never panics
+  claim result.size == scaled.size and every i, item in result {
+    any edge: Segment { identical(item, make(scaled[i], edge)) }
   }
 
-  kept
-}
-
-// A ring that comes to one place has no vertices left.
-fn Scale.ring(self, ring: [Vertex]) -> List<Vertex> {
-  proved require @is_valid(), is_ring_in(@bounds(), ring)
-  claim never panics
-  claim result == @ring_of(ring) and is_ring_in(step_limits(), result)
+  claim is_ring_in(step_limits(), scaled) and has_no_repeats(scaled, start_of(scaled, zero()))
   claim result.is_empty() == @hides_ring(ring)
-  claim has_no_repeats(result, start_of(result, zero()))
 
-  var scaled = ring.map(vertex => Vertex { ..vertex, point: @point(vertex.point) })
-  prove scaled == ring.map(vertex => Vertex { ..vertex, point: @place_of(vertex.point) })
-  spec moved = scaled
+  spec moved = ring.map(vertex => Vertex { ..vertex, point: @place_of(vertex.point) })
   proof tidying_drops_repeats(moved, start_of(moved, zero()))
-  if not scaled.is_empty() { polygons.tidy(edit scaled, Point { x: 0, y: 0 }) }
-  prove scaled == tidied(moved, start_of(moved, zero()))
-  scaled
+  first = ring.first() else return []
+  start = @point(first.point)
+  var items = List<Item>(), here = start
+  items.reserve(ring.size)
+  for index, vertex in ring {
+    invariant here == start_of(moved[index..], start)
+    invariant items.size == tidied(moved[..index], here).size and every i, item in items {
+      any edge: Segment { identical(item, make(tidied(moved[..index], here)[i], edge)) }
+    }
+
+    edge = edge_of(ring, index)
+    next = if index + 1 < ring.size { @point(edge.to) } else { start }
+    if next != here { items.push(make(Vertex { ..vertex, point: here }, edge)) }
+    here = next
+  }
+
+  items
 }
 
 // Whether each edge of a path has some length. The last one runs to `end`.
-pub spec fn has_no_repeats(path: [Vertex], end: Point) -> Bool {
+spec fn has_no_repeats(path: [Vertex], end: Point) -> Bool {
   every i, vertex in path {
     vertex.point != if i + 1 < path.size { path[i + 1].point } else { end }
   }

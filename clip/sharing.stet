@@ -2,29 +2,22 @@
 // part them.
 //
 // They're found before anything is cut or scaled, since rounding both parts rings that touch and
-// joins rings that don't. ties.stet follows them into a tile.
+// joins rings that don't. holds.stet says how they get from there to thinning.
 import ./geometry { Point, Segment, are_in_range }
+import ./holds { HeldVertex, Hold, vertices_of }
+import ./rim { Vertex, edge_of, is_ring_in }
+import ./scaling { Scale }
 import ./shapes { Shape }
-
-// What a shared boundary asks of a vertex that's on it. `limit` is the least tolerance of the rings
-// there, or 0 if they have to keep it. The boundary `is_straight` if they lie along each other with
-// different vertices, and then it mustn't move at all.
-pub data Hold { limit: Size, is_straight: Bool = false }
-
-pub fn Hold.joined(self, other: Hold?) -> Hold {
-  theirs = other else return self
-  Hold { limit: min(@limit, theirs.limit), is_straight: @is_straight or theirs.is_straight }
-}
 
 // `features` are those that share a boundary, and `holds` has each vertex that's on one.
 pub data Boundaries { features: Set<Int> = Set(), holds: Map<Point, Hold> = Map() }
 
-// The rings that have an edge. `before` and `after` are the vertices beyond its two ends, if they
-// all go on to the same one.
-type Users {
+// What the search knows so far of an edge in the drawing, from the rings that have it. `before` and
+// `after` are the vertices beyond its two ends, if those rings all go on to the same one.
+type KnownEdge {
   first_feature: Int,
   is_shared: Bool = false,
-  limit: Size,
+  least_tolerance: Size,
   before: Point?,
   after: Point?,
 }
@@ -38,7 +31,7 @@ pub fn Boundaries.new(drawing: [Shape], tolerances: [Int]) -> Boundaries {
     every tolerance in tolerances { 0 <= tolerance <= 65_536 }
   claim never panics
 
-  var found = Boundaries {}, edges = Map<Segment, Users>()
+  var found = Boundaries {}, edges = Map<Segment, KnownEdge>()
   for feature, shape in drawing {
     :polygon(rings) = shape else continue
     for ring in rings {
@@ -47,25 +40,32 @@ pub fn Boundaries.new(drawing: [Shape], tolerances: [Int]) -> Boundaries {
   }
 
   overlapped = overlapped_edges(edges.keys())
-  for edge, users in edges {
+  for edge, known in edges {
     is_straight = overlapped.has(edge)
-    if not (users.is_shared or is_straight) { continue }
+    if not (known.is_shared or is_straight) { continue }
 
     // A run ends where its rings go different ways or turn back, and where an overlap does.
-    found.features.add(users.first_feature)
+    found.features.add(known.first_feature)
     for (end, other_end, beyond) in [
-      (edge.from, edge.to, users.before),
-      (edge.to, edge.from, users.after),
+      (edge.from, edge.to, known.before),
+      (edge.to, edge.from, known.after),
     ] {
       goes_on = beyond is some(next)
         and next != other_end
         and overlapped.has(undirected(end, next)) == is_straight
-      hold = Hold { limit: if goes_on { users.limit } else { 0 }, is_straight }
-      found.holds[end] = hold.joined(found.holds.get(end))
+      hold = if goes_on { hold_inside(known.least_tolerance, is_straight) } else { Hold.fixed }
+      found.holds[end] = hold.joined(found.holds.get(end) else :free)
     }
   }
 
   found
+}
+
+// A ring with a tolerance of 0 keeps even the vertices that are in line, so its neighbors must too.
+table hold_inside(tolerance: Size, is_straight: Bool) -> Hold {
+  0 | _     => :fixed
+  _ | true  => :straight(tolerance)
+  _ | false => :shared(tolerance)
 }
 
 fn Boundaries.add_ring(
@@ -73,7 +73,7 @@ fn Boundaries.add_ring(
   feature: Int,
   ring: [Point],
   tolerance: Size,
-  edit edges: Map<Segment, Users>,
+  edit edges: Map<Segment, KnownEdge>,
 ) {
   proved require are_in_range(ring), every edge, _ in edges { is_sound(edge) }
   claim never panics
@@ -89,14 +89,14 @@ fn Boundaries.add_ring(
       (corners[(i + corners.size - 1) % corners.size], corners[(i + 2) % corners.size])
     (before, after) = if corner.is_before(next) { (behind, ahead) } else { (ahead, behind) }
     edge = undirected(corner, next)
-    if edit edges.get(edge) is some(users) {
+    if edit edges.get(edge) is some(known) {
       @features.add(feature)
-      users.is_shared = true
-      users.limit = min(users.limit, tolerance)
-      if users.before != before { users.before = none }
-      if users.after != after { users.after = none }
+      known.is_shared = true
+      known.least_tolerance = min(known.least_tolerance, tolerance)
+      if known.before != before { known.before = none }
+      if known.after != after { known.after = none }
     } else {
-      edges[edge] = Users { first_feature: feature, limit: tolerance, before, after }
+      edges[edge] = KnownEdge { first_feature: feature, least_tolerance: tolerance, before, after }
     }
   }
 }
@@ -155,4 +155,46 @@ fn line_of(edge: Segment) -> (Int, Int, i128) {
 
 fn undirected(a: Point, b: Point) -> Segment {
   if a.is_before(b) { Segment { from: a, to: b } } else { Segment { from: b, to: a } }
+}
+
+pub fn Boundaries.are_shared_by(self, feature: Int) -> Bool { @features.has(feature) }
+
+// No tile's corner is beyond these limits.
+pub spec fn is_corner(point: Point) -> Bool { max(point.x.abs(), point.y.abs()) <= 3 << 60 }
+
+// Gives each vertex of a scaled ring the holds of all those that came to its place. `cut` is the
+// ring before scaling, in a tile whose top left corner is at `origin`.
+pub fn Boundaries.put_holds(
+  self,
+  edit ring: List<HeldVertex>,
+  cut: [Vertex],
+  scale: Scale,
+  origin: Point,
+) {
+  proved require ring.size > 0, scale.is_valid(), is_corner(origin), is_ring_in(scale.bounds(), cut)
+  claim never panics
+  claim vertices_of(ring) == vertices_of(old ring)
+
+  // This wraps round, since the ring's last few vertices may have come to the place of its first.
+  var at = 0
+  for index, vertex in cut {
+    invariant 0 <= at < ring.size and vertices_of(ring) == vertices_of(old ring)
+
+    ring[at].hold = ring[at].hold.joined(@hold_at(vertex.point, scale, origin))
+    if ring[at].cut_edge == edge_of(cut, index) {
+      at = if at + 1 < ring.size { at + 1 } else { 0 }
+    }
+  }
+}
+
+// A cut ring's vertex is either the drawing's own, which is looked up by place, or on a border.
+// Where a boundary reaches the margin's border, cutting may split one of its rings and not another.
+// So they all keep every vertex there, as they do on the square's sides.
+fn Boundaries.hold_at(self, point: Point, scale: Scale, origin: Point) -> Hold {
+  proved require scale.is_valid(), is_corner(origin), scale.bounds().has(point)
+  claim never panics
+
+  (near, far) = (-scale.margin, scale.side + scale.margin)
+  if not (near < point.x < far and near < point.y < far) { return :fixed }
+  @holds.get(Point { x: origin.x + point.x, y: origin.y + point.y }) else :free
 }

@@ -1,12 +1,11 @@
 // Drops the vertices that a scaled tile can do without, and keeps those that its seams need.
 import ./geometry { Point }
+import ./holds { HeldVertex, vertices_of }
 import ./lines { LinePart }
-import ./paths { Terms }
-import ./polygons { Polygon }
+import ./paths
 import ./rim { Vertex, is_ring_in }
-import ./scaling { is_drawable, step_limits }
+import ./scaling { step_limits }
 import ./shapes { Piece }
-import ./ties { Tie, are_ties_of, terms_along }
 
 // How to thin one feature, in steps.
 pub data Thinning { extent: Int, tolerance: Int }
@@ -17,13 +16,21 @@ pub spec fn is_thinned(piece: Piece, shown: Piece, extent: Int, tolerance: Int) 
 
   match (piece, shown) {
     (:point(point), :point(kept)) => kept == point
-    (:line(parts), :line(kept)) => kept.size == parts.size
-      and every i, part in parts { is_thinned_part(part, kept[i], extent, tolerance) }
+    (:line(parts), :line(kept)) => are_thinned_parts(parts, kept, extent, tolerance)
     (:polygon(polygon), :polygon(kept)) => kept.fills_tile == polygon.fills_tile
-      and kept.rings.size == polygon.rings.size
-      and every i, ring in polygon.rings { is_thinned_ring(ring, kept.rings[i], extent, tolerance) }
+      and are_thinned_rings(polygon.rings, kept.rings, extent, tolerance)
     else => false
   }
+}
+
+pub spec fn are_thinned_parts(
+  parts: [LinePart],
+  shown: [LinePart],
+  extent: Int,
+  tolerance: Int,
+) -> Bool {
+  shown.size == parts.size
+    and every i, part in parts { is_thinned_part(part, shown[i], extent, tolerance) }
 }
 
 spec fn is_thinned_part(part: LinePart, shown: LinePart, extent: Int, tolerance: Int) -> Bool {
@@ -36,8 +43,18 @@ spec fn is_thinned_part(part: LinePart, shown: LinePart, extent: Int, tolerance:
     }
 }
 
+pub spec fn are_thinned_rings(
+  rings: [List<Vertex>],
+  shown: [List<Vertex>],
+  extent: Int,
+  tolerance: Int,
+) -> Bool {
+  shown.size == rings.size
+    and every i, ring in rings { is_thinned_ring(ring, shown[i], extent, tolerance) }
+}
+
 // A ring may start at any of its vertices.
-spec fn is_thinned_ring(ring: [Vertex], shown: [Vertex], extent: Int, tolerance: Int) -> Bool {
+pub spec fn is_thinned_ring(ring: [Vertex], shown: [Vertex], extent: Int, tolerance: Int) -> Bool {
   any start in 0..ring.size {
     is_thinned_lap(ring[start..] + ring[..start + 1], shown, extent, tolerance)
   }
@@ -78,74 +95,81 @@ spec fn is_needed(before: Point, point: Point, after: Point, side: Int) -> Bool 
   point.x == side or point.y == side or crosses(before, point, side) or crosses(point, after, side)
 }
 
-pub fn Thinning.piece(self, piece: Piece, ties: [List<Tie>]) -> Piece {
-  proved require is_drawable(piece), are_ties_of(piece, ties), 0 <= @tolerance <= 65_536
-  claim never panics
-  claim is_thinned(piece, result, @extent, @tolerance)
-
-  match piece {
-    :point(_) => piece
-    :line(parts) => :line(parts.map(part => @part(part)))
-    :polygon(polygon) => {
-      rings = List.filled_by(polygon.rings.size, i => @ring(polygon.rings[i], ties[i]))
-      :polygon(Polygon { ..polygon, rings })
-    }
-  }
-}
-
-fn Thinning.part(self, part: LinePart) -> LinePart {
+pub fn Thinning.part(self, part: LinePart) -> LinePart {
   proved require part.points.size > 0, step_limits().has_all(part.points), 0 <= @tolerance <= 65_536
   claim never panics
   claim is_thinned_part(part, result, @extent, @tolerance)
 
   points = part.points
-  is_pinned = List.filled_by(points.size, i => {
-    0 < i < points.size - 1 and @is_at_seam(points[i - 1], points[i], points[i + 1])
-  })
+  var kept: List<Int> = [0]
+  for end in 1..points.size {
+    invariant paths.is_begun(points, kept, @tolerance) and kept[kept.size - 1] < end
+    invariant if end == points.size { kept[kept.size - 1] == end - 1 }
+    invariant every i in 1..min(end, points.size - 1) {
+      if is_needed(points[i - 1], points[i], points[i + 1], 0)
+          or is_needed(points[i - 1], points[i], points[i + 1], @extent) {
+        kept.has(i)
+      }
+    }
 
-  kept = paths.thin(points, is_pinned, @tolerance, Map())
-  LinePart { ..part, points: items_at(points, kept) }
+    if end == points.size - 1 or @is_at_seam(points[end - 1], points[end], points[end + 1]) {
+      paths.thin_up_to(end, points, @tolerance, false, edit kept)
+    }
+  }
+
+  LinePart { ..part, points: kept.map(index => points[index]) }
 }
 
-// A ring is thinned as a path that starts and ends at a pinned vertex.
-fn Thinning.ring(self, ring: [Vertex], ties: [Tie]) -> List<Vertex> {
-  proved require ring.size == ties.size > 0,
-    is_ring_in(step_limits(), ring),
+// A ring is thinned as a path that starts and ends at a fixed vertex.
+pub fn Thinning.ring(self, take ring: List<HeldVertex>) -> List<Vertex> {
+  proved require ring.size > 0,
+    is_ring_in(step_limits(), vertices_of(ring)),
     0 <= @tolerance <= 65_536
   claim never panics
-  claim is_thinned_ring(ring, result, @extent, @tolerance)
+  claim result.size > 0 and is_thinned_ring(vertices_of(old ring), result, @extent, @tolerance)
 
-  pins = @pins_of(ring, ties)
-  start = pins.find(true) else panic("every ring has a pinned vertex")
-  (lap, is_pinned) = (ring[start..] + ring[..start + 1], pins[start..] + pins[..start + 1])
-
-  @lap(lap, is_pinned, terms_along(ties[start..] + ties[..start + 1], is_pinned))
+  @fix_needed_vertices(edit ring)
+  if not ring.any(held => held.hold is :fixed) { fix_least_place(edit ring) }
+  start = ring.find_where(held => held.hold is :fixed) else panic("every ring has a fixed vertex")
+  lap = ring[start..] + ring[..start + 1]
+  prove vertices_of(lap) == vertices_of(old ring)[start..] + vertices_of(old ring)[..start + 1]
+  @lap(lap)
 }
 
-fn Thinning.lap(self, lap: [Vertex], is_pinned: [Bool], shared: Map<Int, Terms>) -> List<Vertex> {
-  proved require lap.size == is_pinned.size > 0,
-    is_ring_in(step_limits(), lap),
+fn Thinning.lap(self, lap: [HeldVertex]) -> List<Vertex> {
+  proved require lap.size > 1,
+    is_ring_in(step_limits(), vertices_of(lap)),
     0 <= @tolerance <= 65_536
+  proved require lap[lap.size - 1].hold is :fixed
   proved require every i in 1..lap.size - 1 {
-    if must_stay(lap[i - 1], lap[i], lap[i + 1], @extent) { is_pinned[i] }
+    if must_stay(lap[i - 1].vertex, lap[i].vertex, lap[i + 1].vertex, @extent) {
+      lap[i].hold is :fixed
+    }
   }
 
   claim never panics
-  claim is_thinned_lap(lap, result, @extent, @tolerance)
+  claim result.size > 0 and is_thinned_lap(vertices_of(lap), result, @extent, @tolerance)
 
-  points = lap.map(vertex => vertex.point)
-  kept = paths.thin(points, is_pinned, @tolerance, shared)
+  points = lap.map(held => held.vertex.point)
+  prove points == vertices_of(lap).map(vertex => vertex.point)
+  var kept: List<Int> = [0]
+  for end in 1..lap.size {
+    invariant paths.is_begun(points, kept, @tolerance) and kept[kept.size - 1] < end
+    invariant if end == lap.size { kept[kept.size - 1] == end - 1 }
+    invariant every i in 0..end {
+      if lap[i].hold is :fixed { kept.has(i) }
+    }
 
-  items_at(lap, kept[..kept.size - 1])
-}
+    if lap[end].hold is not :fixed { continue }
+    stretch = lap[kept[kept.size - 1]..end]
+    if holds.shared_tolerance(stretch[1..]) is some(shared) {
+      paths.thin_up_to(end, points, min(shared, @tolerance), holds.is_backward(stretch), edit kept)
+    } else {
+      paths.thin_up_to(end, points, @tolerance, false, edit kept)
+    }
+  }
 
-fn items_at<Item: Plain>(items: [Item], indexes: [Int]) -> List<Item> {
-  proved require every index in indexes { 0 <= index < items.size }
-  claim never panics
-  claim result.size == indexes.size
-    and every j, index in indexes { identical(result[j], items[index]) }
-
-  indexes.map(index => items[index])
+  kept[..kept.size - 1].map(index => lap[index].vertex)
 }
 
 spec fn must_stay(before: Vertex, vertex: Vertex, after: Vertex, extent: Int) -> Bool {
@@ -155,35 +179,47 @@ spec fn must_stay(before: Vertex, vertex: Vertex, after: Vertex, extent: Int) ->
     or is_needed(before.point, vertex.point, after.point, extent)
 }
 
-fn Thinning.pins_of(self, ring: [Vertex], ties: [Tie]) -> List<Bool> {
-  proved require ring.size == ties.size > 0, is_ring_in(step_limits(), ring)
+// Fixes the vertices that the tile's seams, its artificial edges or a shared boundary need.
+fn Thinning.fix_needed_vertices(self, edit ring: List<HeldVertex>) {
+  proved require is_ring_in(step_limits(), vertices_of(ring))
   claim never panics
-  claim result.size == ring.size and result.has(true)
-  claim every i, vertex in ring {
-    before = ring[if i > 0 { i - 1 } else { ring.size - 1 }]
-    after = ring[if i + 1 < ring.size { i + 1 } else { 0 }]
-    if must_stay(before, vertex, after, @extent) { result[i] }
+  claim vertices_of(ring) == vertices_of(old ring)
+  claim every i, held in ring {
+    before = ring[if i > 0 { i - 1 } else { ring.size - 1 }].vertex
+    after = ring[if i + 1 < ring.size { i + 1 } else { 0 }].vertex
+    if must_stay(before, held.vertex, after, @extent) { held.hold is :fixed }
   }
 
-  pins = List.filled_by(ring.size, i => {
-    before = ring[if i > 0 { i - 1 } else { ring.size - 1 }]
-    after = ring[if i + 1 < ring.size { i + 1 } else { 0 }]
-    before.is_edge_artificial
-      or ring[i].is_edge_artificial
-      or @is_at_seam(before.point, ring[i].point, after.point)
-      or ties[i].pins(before.point, ring[i].point, after.point)
-  })
+  for i in 0..ring.size {
+    before = ring[if i > 0 { i - 1 } else { ring.size - 1 }].vertex
+    after = ring[if i + 1 < ring.size { i + 1 } else { 0 }].vertex
+    HeldVertex { vertex, hold, .. } = ring[i]
+    stays = before.is_edge_artificial
+      or vertex.is_edge_artificial
+      or @is_at_seam(before.point, vertex.point, after.point)
+      or hold.keeps(before.point, vertex.point, after.point)
+    if stays { ring[i].hold = :fixed }
+  }
+}
 
-  if pins.has(true) { return pins }
+// An island and the hole that it fills both choose this place, wherever they start.
+fn fix_least_place(edit ring: List<HeldVertex>) {
+  proved require ring.size > 0
+  claim never panics
+  claim vertices_of(ring) == vertices_of(old ring)
+  claim any held in ring { held.hold is :fixed }
 
-  // An island and the hole that it fills both choose this place, wherever they start.
   var least = 0
-  for i, vertex in ring {
-    if vertex.point.is_before(ring[least].point) { least = i }
+  for i, held in ring {
+    if held.vertex.point.is_before(ring[least].vertex.point) { least = i }
   }
 
-  anchors = ring.map(vertex => vertex.point == ring[least].point)
-  anchors
+  place = ring[least].vertex.point
+  for i in 0..ring.size {
+    invariant if i > least { ring[least].hold is :fixed }
+
+    if ring[i].vertex.point == place { ring[i].hold = :fixed }
+  }
 }
 
 // Whether a vertex is on the line through a side of the tile's square, or has an edge across one.

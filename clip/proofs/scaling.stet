@@ -1,7 +1,7 @@
 // What's left of a path once its edges of no length are gone.
 part of scaling
 
-pub proof fn tidying_drops_repeats(path: [Vertex], end: Point) {
+proof fn tidying_drops_repeats(path: [Vertex], end: Point) {
   claim has_no_repeats(tidied(path, end), end)
   claim tidied(path, end).is_empty() == every vertex in path { vertex.point == end }
 
