@@ -2,6 +2,7 @@
 // it.
 import ./clip/geometry { Bounds, Point, Segment, rounds_one_way }
 import ./clip/grid { Cell, Square }
+import ./clip/limits
 import ./clip/polygons
 import ./tileclip { Feature, Next, Options, Pyramid, Tile, TileId }
 
@@ -62,10 +63,10 @@ pub fn agree_one_above_the_other(north: Bounds, south: Bounds, segment: Segment)
 
 // Every tile of every pyramid is within these limits.
 pub spec fn is_in_range(square: Square, margin: Int) -> Bool {
-  -(1 << 60) <= min(square.left, square.top)
-    and max(square.left, square.top) + square.side <= 3 << 60
-    and square.side <= 1 << 61
-    and margin <= 1 << 61
+  -limits.coordinate <= min(square.left, square.top)
+    and max(square.left, square.top) + square.side <= limits.square_end
+    and square.side <= limits.side
+    and margin <= limits.margin
 }
 
 // With a margin, two tiles both have a seam point just where a slanted segment would pass from one

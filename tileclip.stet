@@ -9,6 +9,7 @@ import json { Json }
 import ./clip/geometry
 import ./clip/grid { Cell, Window }
 import ./clip/layout { Layout }
+import ./clip/limits
 import ./clip/lines
 import ./clip/paths
 import ./clip/polygons
@@ -118,9 +119,9 @@ pub fn Pyramid.new(features: [Feature<Label>], options: Options) -> Pyramid<Labe
 
 // Only thinning needs these, so they aren't looked for unless some ring may be thinned.
 fn boundaries_of<Label: Owned + Copy>(features: [Feature<Label>], tolerances: [Int]) -> Boundaries {
-  proved require every feature in features { feature.shape.is_within(geometry.limits()) }
+  proved require every feature in features { feature.shape.is_within(geometry.drawing_bounds()) }
   proved require tolerances.size == features.size,
-    every tolerance in tolerances { 0 <= tolerance <= 65_536 }
+    every tolerance in tolerances { limits.allow_tolerance(tolerance) }
   claim never panics
 
   var is_needed = false

@@ -111,11 +111,17 @@ pub spec fn Segment.passes_near(self, point: Point, reach: Int) -> Bool {
 
 // The limits within which nothing overflows.
 pub spec fn Point.is_in_range(self) -> Bool {
-  -(1 << 60) <= @x <= 1 << 60 and -(1 << 60) <= @y <= 1 << 60
+  -limits.coordinate <= @x <= limits.coordinate and -limits.coordinate <= @y <= limits.coordinate
 }
 
-pub spec fn limits() -> Bounds {
-  Bounds { left: -(1 << 60), top: -(1 << 60), right: 1 << 60, bottom: 1 << 60 }
+// No drawing goes beyond these.
+pub spec fn drawing_bounds() -> Bounds {
+  Bounds {
+    left: -limits.coordinate,
+    top: -limits.coordinate,
+    right: limits.coordinate,
+    bottom: limits.coordinate,
+  }
 }
 
 pub spec fn Segment.is_in_range(self) -> Bool { @from.is_in_range() and @to.is_in_range() }
@@ -125,8 +131,8 @@ pub spec fn are_in_range(points: [Point]) -> Bool {
 }
 
 pub spec fn Bounds.is_in_range(self) -> Bool {
-  -(3 << 60) <= @left <= @right <= min(5 << 60, @left + (6 << 60))
-    and -(3 << 60) <= @top <= @bottom <= min(5 << 60, @top + (6 << 60))
+  limits.window_start <= @left <= @right <= min(limits.window_end, @left + limits.window_side)
+    and limits.window_start <= @top <= @bottom <= min(limits.window_end, @top + limits.window_side)
 }
 
 pub spec fn Bounds.has_area(self) -> Bool { @left < @right and @top < @bottom }

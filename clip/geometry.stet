@@ -4,6 +4,8 @@
 
 part exact, proofs/geometry
 
+import ./limits
+
 pub data Point { x: Int, y: Int }
 
 internal fn Point.relative_to(self, origin: Point) -> Point {
@@ -25,7 +27,7 @@ pub fn Segment.reversed(self) -> Segment { Segment { from: @to, to: @from } }
 // This is positive for a point to the right of the segment's line, as seen when traveling along it,
 // negative for one to the left, and zero for one that's on it.
 pub fn Segment.turn_to(self, x: Int, y: Int) -> i128 {
-  proved require @is_in_range(), x.abs() <= 6 << 60, y.abs() <= 6 << 60
+  proved require @is_in_range(), x.abs() <= limits.reach, y.abs() <= limits.reach
   claim never panics
   claim result == @turn(x, y)
 
@@ -326,7 +328,9 @@ pub fn Bounds.seam_points(self, square: Bounds, segment: Segment) -> List<Point>
 
 fn Bounds.crossing_of_x(self, segment: Segment, x: Int) -> Point? {
   proved require @top <= @bottom, segment.is_slanted()
-  proved require @is_in_range(), segment.is_in_range(), -(3 << 60) <= x <= 5 << 60
+  proved require @is_in_range(),
+    segment.is_in_range(),
+    limits.window_start <= x <= limits.window_end
   claim never panics
   claim every point: Point { (result == point) == @has_crossing_of_x(segment, x, point) }
   claim @seams_at_x(segment, x) == if result is some(point) { [point] } else { [] }
@@ -337,7 +341,9 @@ fn Bounds.crossing_of_x(self, segment: Segment, x: Int) -> Point? {
 
 fn Bounds.crossing_of_y(self, segment: Segment, y: Int) -> Point? {
   proved require @left <= @right, segment.is_slanted()
-  proved require @is_in_range(), segment.is_in_range(), -(3 << 60) <= y <= 5 << 60
+  proved require @is_in_range(),
+    segment.is_in_range(),
+    limits.window_start <= y <= limits.window_end
   claim never panics
   claim every point: Point { (result == point) == @has_crossing_of_y(segment, y, point) }
   claim @seams_at_y(segment, y) == if result is some(point) { [point] } else { [] }

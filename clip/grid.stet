@@ -1,9 +1,10 @@
 // The squares of the pyramid, their margins, and which of them a point belongs to.
 import json { Json }
 import ./geometry { Bounds, Point, Segment }
+import ./limits
 
 // Within these limits, every difference of coordinates fits in an Int, and every product of two
-// differences in an i128.
+// differences in an i128. Claims have their own copies, in limits.stet.
 pub const max_coordinate = 1 << 60
 pub const max_side = 2 * max_coordinate
 pub const deepest_zoom = 61
@@ -27,7 +28,12 @@ pub spec fn TileId.parent(self) -> TileId {
 
 // An id that no pyramid has is left as it is.
 pub spec fn TileId.child(self, quarter: Quarter) -> TileId {
-  if not (0 <= @zoom <= 61 and 0 <= @x < 1 << 61 and 0 <= @y < 1 << 61) { return self }
+  if not (0 <= @zoom <= limits.zoom
+      and 0 <= @x < limits.tile_count
+      and 0 <= @y < limits.tile_count) {
+    return self
+  }
+
   TileId { zoom: @zoom + 1, x: 2 * @x + quarter.column, y: 2 * @y + quarter.row }
 }
 
@@ -73,7 +79,7 @@ pub spec fn Margin.exact_width(self, side: Int) -> Int {
 // Returns none for a margin that's negative, undefined or wider than `max_side`.
 internal fn Margin.width(self, side: Int) -> Int? {
   claim never panics
-  claim (result is not none) == (@is_valid() and 0 <= @exact_width(side) <= 1 << 61)
+  claim (result is not none) == (@is_valid() and 0 <= @exact_width(side) <= limits.margin)
   claim if result is some(width) { width == @exact_width(side) }
 
   width = match self {

@@ -9,7 +9,7 @@
 // holds, and thin them alike.
 import ./geometry { Point, Segment }
 import ./rim { Vertex }
-import ./scaling { step_limits }
+import ./scaling { step_bounds }
 
 // What thinning may do with a vertex. A number is the least tolerance of the rings that are there.
 pub type Hold =
@@ -31,7 +31,7 @@ pub fn Hold.joined(self, other: Hold) -> Hold {
 
 // Whether a vertex has to stay, given its neighbors in its scaled ring.
 pub fn Hold.keeps(self, before: Point, point: Point, after: Point) -> Bool {
-  proved require step_limits().has(before), step_limits().has(point), step_limits().has(after)
+  proved require step_bounds().has(before), step_bounds().has(point), step_bounds().has(after)
   claim never panics
 
   match self {
@@ -42,7 +42,7 @@ pub fn Hold.keeps(self, before: Point, point: Point, after: Point) -> Bool {
 }
 
 fn is_on_the_way(before: Point, point: Point, after: Point) -> Bool {
-  proved require step_limits().has(before), step_limits().has(point), step_limits().has(after)
+  proved require step_bounds().has(before), step_bounds().has(point), step_bounds().has(after)
   claim never panics
 
   Segment { from: before, to: after }.turn_to(point.x, point.y) == 0

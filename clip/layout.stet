@@ -5,6 +5,7 @@ import ./geometry { Bounds, Point }
 import ./grid {
   Cell, Margin, Square, TileId, Window, count_at, deepest_zoom, max_coordinate, max_side,
 }
+import ./limits
 import ./scaling { Scale, max_extent }
 
 pub data Options {
@@ -28,13 +29,13 @@ pub data Options {
 // Whether the options can be used with any drawing that they have room for. The default world
 // may be as large as any, so its margin is judged by the largest, and in steps by the smallest.
 pub spec fn are_usable(options: Options) -> Bool {
-  world = options.world else Square { side: 1 << 61 }
-  0 <= options.min_zoom <= options.max_zoom <= 61
+  world = options.world else Square { side: limits.side }
+  0 <= options.min_zoom <= options.max_zoom <= limits.zoom
     and world.top_left().is_in_range()
-    and 1 <= world.side <= 1 << 61
+    and 1 <= world.side <= limits.side
     and (options.world is none or world.side % (1 << options.max_zoom) == 0)
     and options.margin.is_valid()
-    and options.margin.exact_width(world.side) <= 1 << 61
+    and options.margin.exact_width(world.side) <= limits.margin
     and has_usable_detail(
       options,
       if options.world is none { 1 } else { world.side / (1 << options.max_zoom) },
@@ -44,7 +45,7 @@ pub spec fn are_usable(options: Options) -> Bool {
 // Whether the extent and tolerance can be used when the smallest tiles have this side.
 spec fn has_usable_detail(options: Options, side: Int) -> Bool {
   extent = options.extent else return options.tolerance == 0
-  1 <= extent <= 65_536
+  1 <= extent <= limits.extent
     and 0 <= options.tolerance <= extent
     and has_few_steps(options.margin, extent, side)
 }
@@ -57,12 +58,12 @@ pub spec fn is_usable_tolerance(tolerance: Int?, extent: Int?) -> Bool {
 spec fn has_few_steps(margin: Margin, extent: Int, side: Int) -> Bool {
   opaque
 
-  margin.exact_width(side) * extent <= side * 1_000_000
+  margin.exact_width(side) * extent <= side * limits.margin_steps
 }
 
 // Whether a rectangle is inside the limits, and inside the world if the options name one.
 pub spec fn has_room_for(options: Options, bounds: Bounds) -> Bool {
-  geometry.limits().contains(bounds)
+  geometry.drawing_bounds().contains(bounds)
     and if options.world is some(world) {
       world.holds(bounds.top_left()) and world.holds(Point { x: bounds.right, y: bounds.bottom })
     } else {
@@ -116,12 +117,12 @@ pub type Layout {
   pub readonly extent: Int?,
   pub readonly tolerance: Int,
 }
-  claim 0 <= @min_zoom <= @max_zoom <= 61
-  claim @world.top_left().is_in_range() and 1 <= @world.side <= 1 << 61
+  claim 0 <= @min_zoom <= @max_zoom <= limits.zoom
+  claim @world.top_left().is_in_range() and 1 <= @world.side <= limits.side
   claim @world.side % count_at(@max_zoom) == 0
-  claim @margin.is_valid() and @margin.exact_width(@world.side) <= 1 << 61
+  claim @margin.is_valid() and @margin.exact_width(@world.side) <= limits.margin
   claim if @extent is some(extent) {
-    1 <= extent <= 65_536
+    1 <= extent <= limits.extent
       and 0 <= @tolerance <= extent
       and has_few_steps(@margin, extent, side_of(@world, @max_zoom))
   } else {
@@ -152,7 +153,7 @@ pub spec fn Layout.cell_at(self, id: TileId) -> Cell {
   opaque
 
   claim if @has(id) { result.id == id and result.square.side == @side_at(id.zoom) }
-  claim if @has(id) { id.x < 1 << 61 and id.y < 1 << 61 }
+  claim if @has(id) { id.x < limits.tile_count and id.y < limits.tile_count }
   claim result.square.side >= 1
   claim @world.left <= result.square.left <= @world.left + @world.side - result.square.side
   claim @world.top <= result.square.top <= @world.top + @world.side - result.square.side
@@ -166,7 +167,7 @@ pub spec fn Layout.cell_at(self, id: TileId) -> Cell {
 }
 
 pub spec fn Layout.margin_at(self, id: TileId) -> Int {
-  claim 0 <= result <= 1 << 61
+  claim 0 <= result <= limits.margin
 
   margin_shrinks(@margin, @cell_at(id).square.side, @world.side)
   @margin.exact_width(@cell_at(id).square.side)
@@ -218,7 +219,7 @@ pub fn Layout.new(options: Options, boxes: [Bounds?]) -> Layout fails Problem {
   claim if succeeds {
     every box in boxes {
       if box is some(inner) {
-        result.world.bounds().contains(inner) and geometry.limits().contains(inner)
+        result.world.bounds().contains(inner) and geometry.drawing_bounds().contains(inner)
       }
     }
   }
@@ -242,9 +243,9 @@ pub fn Layout.new(options: Options, boxes: [Bounds?]) -> Layout fails Problem {
   if world.side % (1 << max_zoom) != 0 { fail :uneven_world }
   if first_outside(world.bounds(), boxes) is some(index) { fail :outside_world(index) }
   prove if margin.is_valid() {
-    0 <= margin.exact_width(world.side) <= margin.exact_width(1 << 61)
+    0 <= margin.exact_width(world.side) <= margin.exact_width(limits.side)
   } by {
-    margin_shrinks(margin, world.side, 1 << 61)
+    margin_shrinks(margin, world.side, limits.side)
   }
 
   if margin.width(world.side) is none { fail :bad_margin }
@@ -263,8 +264,8 @@ pub fn Layout.new(options: Options, boxes: [Bounds?]) -> Layout fails Problem {
 // `side` is that of the smallest tiles, where the margin comes to the most steps.
 fn check_detail(options: Options, side: Int) fails Problem {
   proved require options.margin.is_valid(),
-    1 <= side <= 1 << 61,
-    0 <= options.margin.exact_width(side) <= 1 << 61
+    1 <= side <= limits.side,
+    0 <= options.margin.exact_width(side) <= limits.margin
   claim never panics
   claim succeeds == has_usable_detail(options, side)
 
@@ -337,16 +338,16 @@ fn first_outside(bounds: Bounds, boxes: [Bounds?]) -> Int? {
 }
 
 fn fitted_world(boxes: [Bounds?], max_zoom: Int) -> Square {
-  proved require 0 <= max_zoom <= 61
+  proved require 0 <= max_zoom <= limits.zoom
   proved require every box in boxes {
     if box is some(inner) {
-      inner.has(inner.top_left()) and geometry.limits().contains(inner)
+      inner.has(inner.top_left()) and geometry.drawing_bounds().contains(inner)
     }
   }
 
   claim never panics
   claim result.top_left().is_in_range()
-    and 1 <= result.side <= 1 << 61
+    and 1 <= result.side <= limits.side
     and result.side % (1 << max_zoom) == 0
   claim every box in boxes {
     if box is some(inner) {
@@ -356,11 +357,11 @@ fn fitted_world(boxes: [Bounds?], max_zoom: Int) -> Square {
 
   var side = 1 << max_zoom
   all = Bounds.join_all(boxes.filter_map(box => box)) else return Square { side }
-  prove geometry.limits().contains(all) and all.has(all.top_left())
+  prove geometry.drawing_bounds().contains(all) and all.has(all.top_left())
   needed = max(all.right - all.left, all.bottom - all.top)
   spec var zoom = max_zoom
   while side < needed {
-    invariant max_zoom <= zoom <= 61 and side == 1 << zoom
+    invariant max_zoom <= zoom <= limits.zoom and side == 1 << zoom
     decreases needed - side
 
     side *= 2

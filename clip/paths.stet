@@ -6,14 +6,15 @@
 part proofs/paths
 
 import ./geometry { Along, Point, Segment }
-import ./scaling { step_limits }
+import ./limits
+import ./scaling { step_bounds }
 
 // Splitting a zigzag at its farthest vertex only takes one off the end, which would take quadratic
 // time. So after this many lopsided splits in a row, the next is made near the middle.
 const patience = 8
 
 spec fn is_in_steps(edge: Segment) -> Bool {
-  step_limits().has(edge.from) and step_limits().has(edge.to)
+  step_bounds().has(edge.from) and step_bounds().has(edge.to)
 }
 
 // Vertices that are still to be thinned. They start at the last vertex that was kept.
@@ -54,7 +55,7 @@ pub fn thin_up_to(
   is_backward: Bool,
   edit kept: List<Int>,
 ) {
-  proved require step_limits().has_all(points), 0 <= tolerance <= 65_536
+  proved require step_bounds().has_all(points), limits.allow_tolerance(tolerance)
   proved require kept.size > 0, 0 <= kept[kept.size - 1] < end < points.size
   claim never panics
   claim (old kept).is_prefix_of(kept) and kept[kept.size - 1] == end
@@ -92,7 +93,7 @@ pub fn thin_up_to(
 }
 
 fn Span.subspan(self, start: Int, from: Int, to: Int) -> Span {
-  proved require 0 <= start <= from < to <= @end <= 1 << 56, @lopsided_splits <= patience
+  proved require 0 <= start <= from < to <= @end <= limits.list_size, @lopsided_splits <= patience
   claim never panics
 
   is_lopsided = 4 * (to - from) > 3 * (@end - start)
@@ -102,8 +103,8 @@ fn Span.subspan(self, start: Int, from: Int, to: Int) -> Span {
 // Returns a vertex to keep, or none if one edge will do for the whole span. An edge of no length
 // never does, which is why a ring can't shrink to one place.
 fn Span.split(self, start: Int, points: [Point], tolerance: Int, is_backward: Bool) -> Int? {
-  proved require step_limits().has_all(points),
-    0 <= tolerance <= 65_536,
+  proved require step_bounds().has_all(points),
+    limits.allow_tolerance(tolerance),
     0 <= start < @end < points.size
   claim never panics
   claim if result is some(middle) {
@@ -136,7 +137,7 @@ fn Span.split(self, start: Int, points: [Point], tolerance: Int, is_backward: Bo
 // Of vertices that are equally far, it chooses the least place, and then the first visit there, or
 // going backward, the last.
 fn farthest(points: [Point], first: Int, last: Int, edge: Segment, is_backward: Bool) -> Int {
-  proved require step_limits().has_all(points), is_in_steps(edge), 0 <= first <= last < points.size
+  proved require step_bounds().has_all(points), is_in_steps(edge), 0 <= first <= last < points.size
   claim never panics
   claim first <= result <= last
   claim every index in first..last + 1 {
@@ -163,7 +164,7 @@ fn farthest(points: [Point], first: Int, last: Int, edge: Segment, is_backward: 
 // The square of a point's distance from the edge's nearest place. To keep it whole, it's multiplied
 // by the square of the edge's length, if it has any.
 fn gap(edge: Segment, point: Point) -> i128 {
-  proved require is_in_steps(edge), step_limits().has(point)
+  proved require is_in_steps(edge), step_bounds().has(point)
   claim never panics
   claim result == exact_gap(edge, point)
 
@@ -175,6 +176,7 @@ fn gap(edge: Segment, point: Point) -> i128 {
   i128(squared_length(Segment { from: nearest, to: point })) * max(length, 1)
 }
 
+// Steps differ by less than 2^21, so the sum of two squares is within 2^43.
 fn squared_length(edge: Segment) -> Int {
   proved require is_in_steps(edge)
   claim never panics

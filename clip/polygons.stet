@@ -3,6 +3,7 @@ part proofs/polygons
 
 import ./geometry { Bounds, Point, Segment, are_edges_of, segments_at }
 import ./grid { Window }
+import ./limits
 import ./rim { Passage, Rim, Vertex, is_ring_in, is_true_border }
 import ./strokes { path_of }
 import ./tallies { Edge, all_real, is_local_copy, start_of, tidied, zero }
@@ -68,7 +69,7 @@ spec fn count_in_paths(edge: Edge, paths: [List<Point>]) -> Int {
 // its first vertex again.
 pub type Rings { pub readonly vertices: List<Point>, pub readonly edges: ProofOnly<List<Int>> }
   claim are_edges_of(@vertices, @edges)
-  claim @edges.size <= 1 << 56  // So a winding number fits in an Int.
+  claim @edges.size <= limits.list_size  // So a winding number fits in an Int.
   claim is_closed(segments_at(@vertices, @edges))
 
 // Every edge of every ring, as the drawing has it.
@@ -429,7 +430,8 @@ fn tidy_all(edit rings: List<List<Vertex>>, window: Window) {
 fn tidy(edit ring: List<Vertex>, origin: Point) {
   proved require ring.size > 0,
     every vertex in ring {
-      (vertex.point.x - origin.x).abs() <= 6 << 60 and (vertex.point.y - origin.y).abs() <= 6 << 60
+      (vertex.point.x - origin.x).abs() <= limits.window_side
+        and (vertex.point.y - origin.y).abs() <= limits.window_side
     }
 
   claim never panics

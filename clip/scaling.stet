@@ -2,11 +2,13 @@
 part proofs/scaling
 
 import ./geometry { Bounds, Point, Segment, is_rounded }
+import ./limits
 import ./lines { LinePart }
 import ./rim { Vertex, edge_of, is_ring_in }
 import ./shapes { Piece }
 import ./tallies { start_of, tidied, zero }
 
+// Claims have their own copies of these, in limits.stet.
 pub const max_extent = 65_536
 pub const max_margin_steps = 1_000_000
 
@@ -14,33 +16,38 @@ pub const max_margin_steps = 1_000_000
 pub data Scale { extent: Int, side: Int, margin: Int }
 
 pub spec fn Scale.is_valid(self) -> Bool {
-  1 <= @extent <= 65_536
-    and 1 <= @side <= 1 << 61
-    and 0 <= @margin <= 1 << 61
-    and @margin * @extent <= @side * 1_000_000
+  1 <= @extent <= limits.extent
+    and 1 <= @side <= limits.side
+    and 0 <= @margin <= limits.margin
+    and @margin * @extent <= @side * limits.margin_steps
 }
 
 // The tile and its margin, in units.
 pub spec fn Scale.bounds(self) -> Bounds {
-  if not @is_valid() { return step_limits() }
+  if not @is_valid() { return step_bounds() }
   Bounds { left: -@margin, top: -@margin, right: @side + @margin, bottom: @side + @margin }
 }
 
 // No tile's steps go beyond these.
-pub spec fn step_limits() -> Bounds {
-  Bounds { left: -1_000_000, top: -1_000_000, right: 1_065_536, bottom: 1_065_536 }
+pub spec fn step_bounds() -> Bounds {
+  Bounds {
+    left: limits.first_step,
+    top: limits.first_step,
+    right: limits.last_step,
+    bottom: limits.last_step,
+  }
 }
 
 pub spec fn Scale.nearest_step(self, units: Int) -> Int {
   opaque
 
-  claim -1_000_000 <= result <= 1_065_536
+  claim limits.first_step <= result <= limits.last_step
   claim if @is_valid() and -@margin <= units <= @side + @margin {
     is_rounded(result, units * @extent, @side)
   }
 
   if not (@is_valid() and -@margin <= units <= @side + @margin) { return 0 }
-  prove -1_000_000 * @side <= units * @extent <= 1_065_536 * @side
+  prove limits.first_step * @side <= units * @extent <= limits.last_step * @side
   (2 * units * @extent + @side).floor_div(2 * @side)
 }
 
@@ -101,7 +108,7 @@ pub spec fn Scale.hides_ring(self, ring: [Vertex]) -> Bool {
 
 pub fn Scale.has_narrow_margin(self) -> Bool {
   claim never panics
-  claim result == (@margin * @extent <= @side * 1_000_000)
+  claim result == (@margin * @extent <= @side * limits.margin_steps)
 
   i128(@margin) * @extent <= i128(@side) * max_margin_steps
 }
@@ -130,7 +137,7 @@ pub fn Scale.part(self, part: LinePart) -> LinePart? {
   claim never panics
   claim (result is none) == @hides_part(part)
   claim if result is some(kept) {
-    @gives_part(part, kept) and kept.points.size > 0 and step_limits().has_all(kept.points)
+    @gives_part(part, kept) and kept.points.size > 0 and step_bounds().has_all(kept.points)
   }
 
   var points = part.points.map(point => @point(point))
@@ -158,7 +165,7 @@ pub fn Scale.ring<Item: Plain>(
     any edge: Segment { identical(item, make(scaled[i], edge)) }
   }
 
-  claim is_ring_in(step_limits(), scaled) and has_no_repeats(scaled, start_of(scaled, zero()))
+  claim is_ring_in(step_bounds(), scaled) and has_no_repeats(scaled, start_of(scaled, zero()))
   claim result.is_empty() == @hides_ring(ring)
 
   spec moved = ring.map(vertex => Vertex { ..vertex, point: @place_of(vertex.point) })

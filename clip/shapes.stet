@@ -119,7 +119,7 @@ pub spec fn Source.reaches(self, window: Window) -> Bool {
 // Returns the shape's source, and its share of a window that holds all of it.
 pub fn prepare(feature: Int, shape: Shape, window: Window) -> (Source, Share) {
   proved require window.is_valid(), shape.is_within(window.bounds)
-  proved require shape.is_within(geometry.limits())
+  proved require shape.is_within(geometry.drawing_bounds())
   claim never panics
   claim result.1.feature == feature
   claim result.0.is_made_from(shape)

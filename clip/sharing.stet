@@ -5,6 +5,7 @@
 // joins rings that don't. holds.stet says how they get from there to thinning.
 import ./geometry { Point, Segment, are_in_range }
 import ./holds { HeldVertex, Hold, vertices_of }
+import ./limits
 import ./rim { Vertex, edge_of, is_ring_in }
 import ./scaling { Scale }
 import ./shapes { Shape }
@@ -26,9 +27,9 @@ spec fn is_sound(edge: Segment) -> Bool { edge.is_in_range() and edge.from != ed
 
 // `tolerances` has one for each shape.
 pub fn Boundaries.new(drawing: [Shape], tolerances: [Int]) -> Boundaries {
-  proved require every shape in drawing { shape.is_within(geometry.limits()) }
+  proved require every shape in drawing { shape.is_within(geometry.drawing_bounds()) }
   proved require tolerances.size == drawing.size,
-    every tolerance in tolerances { 0 <= tolerance <= 65_536 }
+    every tolerance in tolerances { limits.allow_tolerance(tolerance) }
   claim never panics
 
   var found = Boundaries {}, edges = Map<Segment, KnownEdge>()
@@ -160,7 +161,9 @@ fn undirected(a: Point, b: Point) -> Segment {
 pub fn Boundaries.are_shared_by(self, feature: Int) -> Bool { @features.has(feature) }
 
 // No tile's corner is beyond these limits.
-pub spec fn is_corner(point: Point) -> Bool { max(point.x.abs(), point.y.abs()) <= 3 << 60 }
+pub spec fn is_corner(point: Point) -> Bool {
+  max(point.x.abs(), point.y.abs()) <= limits.square_end
+}
 
 // Gives each vertex of a scaled ring the holds of all those that came to its place. `cut` is the
 // ring before scaling, in a tile whose top left corner is at `origin`.

@@ -1,10 +1,11 @@
 // Drops the vertices that a scaled tile can do without, and keeps those that its seams need.
 import ./geometry { Point }
 import ./holds { HeldVertex, vertices_of }
+import ./limits
 import ./lines { LinePart }
 import ./paths
 import ./rim { Vertex, is_ring_in }
-import ./scaling { step_limits }
+import ./scaling { step_bounds }
 import ./shapes { Piece }
 
 // How to thin one feature, in steps.
@@ -96,7 +97,9 @@ spec fn is_needed(before: Point, point: Point, after: Point, side: Int) -> Bool 
 }
 
 pub fn Thinning.part(self, part: LinePart) -> LinePart {
-  proved require part.points.size > 0, step_limits().has_all(part.points), 0 <= @tolerance <= 65_536
+  proved require part.points.size > 0,
+    step_bounds().has_all(part.points),
+    limits.allow_tolerance(@tolerance)
   claim never panics
   claim is_thinned_part(part, result, @extent, @tolerance)
 
@@ -123,8 +126,8 @@ pub fn Thinning.part(self, part: LinePart) -> LinePart {
 // A ring is thinned as a path that starts and ends at a fixed vertex.
 pub fn Thinning.ring(self, take ring: List<HeldVertex>) -> List<Vertex> {
   proved require ring.size > 0,
-    is_ring_in(step_limits(), vertices_of(ring)),
-    0 <= @tolerance <= 65_536
+    is_ring_in(step_bounds(), vertices_of(ring)),
+    limits.allow_tolerance(@tolerance)
   claim never panics
   claim result.size > 0 and is_thinned_ring(vertices_of(old ring), result, @extent, @tolerance)
 
@@ -138,8 +141,8 @@ pub fn Thinning.ring(self, take ring: List<HeldVertex>) -> List<Vertex> {
 
 fn Thinning.lap(self, lap: [HeldVertex]) -> List<Vertex> {
   proved require lap.size > 1,
-    is_ring_in(step_limits(), vertices_of(lap)),
-    0 <= @tolerance <= 65_536
+    is_ring_in(step_bounds(), vertices_of(lap)),
+    limits.allow_tolerance(@tolerance)
   proved require lap[lap.size - 1].hold is :fixed
   proved require every i in 1..lap.size - 1 {
     if must_stay(lap[i - 1].vertex, lap[i].vertex, lap[i + 1].vertex, @extent) {
@@ -181,7 +184,7 @@ spec fn must_stay(before: Vertex, vertex: Vertex, after: Vertex, extent: Int) ->
 
 // Fixes the vertices that the tile's seams, its artificial edges or a shared boundary need.
 fn Thinning.fix_needed_vertices(self, edit ring: List<HeldVertex>) {
-  proved require is_ring_in(step_limits(), vertices_of(ring))
+  proved require is_ring_in(step_bounds(), vertices_of(ring))
   claim never panics
   claim vertices_of(ring) == vertices_of(old ring)
   claim every i, held in ring {

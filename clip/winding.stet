@@ -8,6 +8,7 @@
 part proofs/winding
 
 import ./geometry { Bounds, Point, Segment, segment_at, segments_at }
+import ./limits
 
 // The even-odd rule: a corner's probe is inside if an odd number of edges pass to its left.
 pub spec fn is_inside(edges: [Segment], corner: Point) -> Bool {
@@ -111,5 +112,5 @@ pub spec fn crossings_of(edge: Segment, start: Point, end: Point) -> Int {
 
 // Whether a corner is near enough to the drawing for nothing to overflow.
 pub spec fn is_near(corner: Point) -> Bool {
-  corner.x.abs() <= 6 << 60 and corner.y.abs() <= 6 << 60
+  corner.x.abs() <= limits.reach and corner.y.abs() <= limits.reach
 }

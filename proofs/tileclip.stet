@@ -29,7 +29,9 @@ spec fn branch_to(top: TileId, id: TileId) -> Int {
 }
 
 proof fn one_quarter_covers(top: TileId, id: TileId) {
-  require 0 <= top.zoom <= 61, 0 <= top.x < 1 << 61, 0 <= top.y < 1 << 61
+  require 0 <= top.zoom <= limits.zoom,
+    0 <= top.x < limits.tile_count,
+    0 <= top.y < limits.tile_count
   claim Int(top.child(:top_left).covers(id))
       + Int(top.child(:top_right).covers(id))
       + Int(top.child(:bottom_left).covers(id))

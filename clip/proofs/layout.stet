@@ -15,7 +15,7 @@ pub proof fn halves_evenly(layout: Layout, zoom: Int) {
 }
 
 pub proof fn count_is_a_shift(zoom: Int) {
-  require 0 <= zoom <= 61
+  require 0 <= zoom <= limits.zoom
   claim count_at(zoom) == 1 << zoom
 }
 
