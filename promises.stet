@@ -13,7 +13,7 @@ spec fn Pyramid.is_made_from(self, features: [Feature<Label>], options: Options)
       identical(@labels[index], feature.label)
         and @sources[index].is_made_from(feature.shape)
         and @tolerances[index] == (feature.tolerance else options.tolerance)
-        and feature.shape.is_within(@root.window.square)
+        and is_shape_in(@root.window.square, feature.shape)
     }
 }
 

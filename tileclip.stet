@@ -7,7 +7,7 @@ part promises, laws, proofs/tileclip
 
 import json { Json }
 import ./clip/geometry
-import ./clip/grid { Cell, Window }
+import ./clip/grid { Cell, Quarter, Window, child_of }
 import ./clip/layout { Layout }
 import ./clip/limits
 import ./clip/lines
@@ -16,21 +16,14 @@ import ./clip/polygons
 import ./clip/reducing { Reduction, is_reduced }
 import ./clip/rim
 import ./clip/scaling { Scale }
-import ./clip/shapes { Share, Source }
+import ./clip/shapes { Share, Source, is_piece_in, is_shape_in }
 import ./clip/sharing { Boundaries }
 import ./clip/strokes
 import ./clip/tallies
 
-pub type Quarter = grid.Quarter
-
-pub type Along = geometry.Along
-
-pub type Crossing = geometry.Crossing
-
-pub type Segment = geometry.Segment
-
-pub type Bounds = geometry.Bounds
-
+// An alias exports a type with all its `pub` methods, and each type that those mention would need
+// one too. So a claim's helper that takes an inner type, such as `is_shape_in`, is a plain
+// function.
 pub type Point = geometry.Point
 pub type Shape = shapes.Shape
 pub type Options = layout.Options
@@ -90,7 +83,7 @@ pub fn Pyramid.new(features: [Feature<Label>], options: Options) -> Pyramid<Labe
   // Nothing valid is refused.
   claim every room: geometry.Bounds {
     are_valid = every feature in features {
-      feature.shape.is_within(room)
+      is_shape_in(room, feature.shape)
         and layout.is_usable_tolerance(feature.tolerance, options.extent)
     }
 
@@ -119,7 +112,7 @@ pub fn Pyramid.new(features: [Feature<Label>], options: Options) -> Pyramid<Labe
 
 // Only thinning needs these, so they aren't looked for unless some ring may be thinned.
 fn boundaries_of<Label: Owned + Copy>(features: [Feature<Label>], tolerances: [Int]) -> Boundaries {
-  proved require every feature in features { feature.shape.is_within(geometry.drawing_bounds()) }
+  proved require every feature in features { is_shape_in(geometry.drawing_bounds(), feature.shape) }
   proved require tolerances.size == features.size,
     every tolerance in tolerances { limits.allow_tolerance(tolerance) }
   claim never panics
@@ -363,7 +356,7 @@ fn Pyramid.clip(self, node: Node) -> List<TileFeature<Label>> {
   claim every feature in result {
     @is_labeled(feature)
       and @sources[feature.index].is_cut_to(feature.piece, node.window)
-      and feature.piece.is_within(node.window.local_bounds())
+      and is_piece_in(node.window.local_bounds(), feature.piece)
   }
 
   claim every index, source in @sources {
@@ -398,7 +391,7 @@ fn reduced<Label: Owned + Copy>(
   proved require sharing.is_corner(origin), scale.is_valid(), are_in_order(features)
   proved require every tolerance in tolerances { 0 <= tolerance <= scale.extent }
   proved require every feature in features {
-    0 <= feature.index < tolerances.size and feature.piece.is_within(scale.bounds())
+    0 <= feature.index < tolerances.size and is_piece_in(scale.bounds(), feature.piece)
   }
 
   claim never panics

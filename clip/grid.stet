@@ -27,14 +27,14 @@ pub spec fn TileId.parent(self) -> TileId {
 }
 
 // An id that no pyramid has is left as it is.
-pub spec fn TileId.child(self, quarter: Quarter) -> TileId {
-  if not (0 <= @zoom <= limits.zoom
-      and 0 <= @x < limits.tile_count
-      and 0 <= @y < limits.tile_count) {
-    return self
+pub spec fn child_of(id: TileId, quarter: Quarter) -> TileId {
+  if not (0 <= id.zoom <= limits.zoom
+      and 0 <= id.x < limits.tile_count
+      and 0 <= id.y < limits.tile_count) {
+    return id
   }
 
-  TileId { zoom: @zoom + 1, x: 2 * @x + quarter.column, y: 2 * @y + quarter.row }
+  TileId { zoom: id.zoom + 1, x: 2 * id.x + quarter.column, y: 2 * id.y + quarter.row }
 }
 
 // Whether the other tile is this one, or comes from it by quartering.

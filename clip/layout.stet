@@ -3,7 +3,7 @@ part proofs/layout
 
 import ./geometry { Bounds, Point }
 import ./grid {
-  Cell, Margin, Square, TileId, Window, count_at, deepest_zoom, max_coordinate, max_side,
+  Cell, Margin, Square, TileId, Window, child_of, count_at, deepest_zoom, max_coordinate, max_side,
 }
 import ./limits
 import ./scaling { Scale, max_extent }

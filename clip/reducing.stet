@@ -6,7 +6,7 @@ import ./lines { LinePart }
 import ./polygons { Polygon }
 import ./rim { Vertex, is_ring_in }
 import ./scaling { Scale }
-import ./shapes { Piece }
+import ./shapes { Piece, is_piece_in }
 import ./sharing { Boundaries }
 import ./thinning { Thinning }
 
@@ -43,7 +43,7 @@ fn Reduction.thinning(self) -> Thinning {
 // Returns none if all of the piece comes to single places. For a point, a call would be a good part
 // of the work, so this is inline.
 pub inline fn Reduction.piece(self, piece: Piece) -> Piece? {
-  proved require @is_valid(), piece.is_within(@scale.bounds())
+  proved require @is_valid(), is_piece_in(@scale.bounds(), piece)
   claim never panics
   claim is_reduced(piece, result, @scale, @tolerance)
 

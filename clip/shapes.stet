@@ -13,8 +13,8 @@ import ./winding { is_closed, is_inside, winding_at }
 // its first point at its end, and needn't.
 pub type Shape = point(Point) | line(List<Point>) | polygon(List<List<Point>>)
 
-pub spec fn Shape.is_within(self, bounds: Bounds) -> Bool {
-  match self {
+pub spec fn is_shape_in(bounds: Bounds, shape: Shape) -> Bool {
+  match shape {
     :point(point) => bounds.has(point)
     :line(points) => bounds.has_all(points)
     :polygon(rings) => every ring in rings { bounds.has_all(ring) }
@@ -23,13 +23,15 @@ pub spec fn Shape.is_within(self, bounds: Bounds) -> Bool {
 
 pub fn bounds_of(shape: Shape) -> Bounds? {
   claim every bounds: Bounds {
-    if result is some(box) and shape.is_within(bounds) { bounds.contains(box) }
+    if result is some(box) and is_shape_in(bounds, shape) { bounds.contains(box) }
   }
 
   claim never panics
   claim if result is some(box) { box.has(box.top_left()) }
   claim every bounds: Bounds {
-    if result is none or (result is some(box) and bounds.contains(box)) { shape.is_within(bounds) }
+    if result is none or (result is some(box) and bounds.contains(box)) {
+      is_shape_in(bounds, shape)
+    }
   }
 
   match shape {
@@ -42,8 +44,8 @@ pub fn bounds_of(shape: Shape) -> Bounds? {
 // What a tile shows of one shape, measured from the top left corner of the tile's square.
 pub type Piece = point(Point) | line(List<LinePart>) | polygon(Polygon)
 
-pub spec fn Piece.is_within(self, bounds: Bounds) -> Bool {
-  match self {
+pub spec fn is_piece_in(bounds: Bounds, piece: Piece) -> Bool {
+  match piece {
     :point(point) => bounds.has(point)
     :line(parts) => every part in parts { bounds.has_all(part.points) }
     :polygon(polygon) => every ring in polygon.rings { is_ring_in(bounds, ring) }
@@ -118,8 +120,8 @@ pub spec fn Source.reaches(self, window: Window) -> Bool {
 
 // Returns the shape's source, and its share of a window that holds all of it.
 pub fn prepare(feature: Int, shape: Shape, window: Window) -> (Source, Share) {
-  proved require window.is_valid(), shape.is_within(window.bounds)
-  proved require shape.is_within(geometry.drawing_bounds())
+  proved require window.is_valid(), is_shape_in(window.bounds, shape)
+  proved require is_shape_in(geometry.drawing_bounds(), shape)
   claim never panics
   claim result.1.feature == feature
   claim result.0.is_made_from(shape)
@@ -244,7 +246,7 @@ pub fn Source.clip(self, share: Share, window: Window) -> Piece? {
   proved require window.is_valid(), @is_shared(share, window)
   claim never panics except [polygons.ring_is_broken]
   claim @is_cut_to(result, window)
-  claim if result is some(piece) { piece.is_within(window.local_bounds()) }
+  claim if result is some(piece) { is_piece_in(window.local_bounds(), piece) }
 
   proof share_is_enough(self, share, window, window)
   match self {

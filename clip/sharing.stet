@@ -8,7 +8,7 @@ import ./holds { HeldVertex, Hold, vertices_of }
 import ./limits
 import ./rim { Vertex, edge_of, is_ring_in }
 import ./scaling { Scale }
-import ./shapes { Shape }
+import ./shapes { Shape, is_shape_in }
 
 // `features` are those that share a boundary, and `holds` has each vertex that's on one.
 pub data Boundaries { features: Set<Int> = Set(), holds: Map<Point, Hold> = Map() }
@@ -27,7 +27,7 @@ spec fn is_sound(edge: Segment) -> Bool { edge.is_in_range() and edge.from != ed
 
 // `tolerances` has one for each shape.
 pub fn Boundaries.new(drawing: [Shape], tolerances: [Int]) -> Boundaries {
-  proved require every shape in drawing { shape.is_within(geometry.drawing_bounds()) }
+  proved require every shape in drawing { is_shape_in(geometry.drawing_bounds(), shape) }
   proved require tolerances.size == drawing.size,
     every tolerance in tolerances { limits.allow_tolerance(tolerance) }
   claim never panics

@@ -22,20 +22,20 @@ spec fn branch_to(top: TileId, id: TileId) -> Int {
 
   claim -1 <= result < 4
 
-  if top.child(:top_left).covers(id) { return 0 }
-  if top.child(:top_right).covers(id) { return 1 }
-  if top.child(:bottom_left).covers(id) { return 2 }
-  if top.child(:bottom_right).covers(id) { 3 } else { -1 }
+  if child_of(top, :top_left).covers(id) { return 0 }
+  if child_of(top, :top_right).covers(id) { return 1 }
+  if child_of(top, :bottom_left).covers(id) { return 2 }
+  if child_of(top, :bottom_right).covers(id) { 3 } else { -1 }
 }
 
 proof fn one_quarter_covers(top: TileId, id: TileId) {
   require 0 <= top.zoom <= limits.zoom,
     0 <= top.x < limits.tile_count,
     0 <= top.y < limits.tile_count
-  claim Int(top.child(:top_left).covers(id))
-      + Int(top.child(:top_right).covers(id))
-      + Int(top.child(:bottom_left).covers(id))
-      + Int(top.child(:bottom_right).covers(id))
+  claim Int(child_of(top, :top_left).covers(id))
+      + Int(child_of(top, :top_right).covers(id))
+      + Int(child_of(top, :bottom_left).covers(id))
+      + Int(child_of(top, :bottom_right).covers(id))
     == Int(top.covers(id) and id != top)
   decreases max(id.zoom, 0)
 
@@ -45,7 +45,7 @@ proof fn one_quarter_covers(top: TileId, id: TileId) {
 proof fn branches_are_quarters(plan: Layout, top: TileId, quarter: Quarter) {
   require plan.has(top)
   claim every id: TileId {
-    top.child(quarter).covers(id) == (branch_to(top, id) == Int(quarter))
+    child_of(top, quarter).covers(id) == (branch_to(top, id) == Int(quarter))
   } by {
     prove plan.cell_at(top).id == top
     one_quarter_covers(top, id)
@@ -78,7 +78,7 @@ proof fn Pyramid.adds_a_quarter(
 ) {
   require @layout.has(top),
     @are_all_before(top, Int(quarter), earlier),
-    @are_all_from(top.child(quarter), added)
+    @are_all_from(child_of(top, quarter), added)
   claim @are_all_before(top, Int(quarter) + 1, earlier + added)
 
   branches_are_quarters(@layout, top, quarter)

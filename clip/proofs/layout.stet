@@ -109,10 +109,10 @@ pub proof fn one_tile_owns_each_point(layout: Layout, zoom: Int, point: Point) {
 
 pub proof fn quarters_nest(layout: Layout, id: TileId, quarter: grid.Quarter) {
   require layout.has(id), id.zoom < layout.max_zoom
-  claim layout.has(id.child(quarter)) and id.covers(id.child(quarter))
-  claim layout.cell_at(id.child(quarter)).is_quarter_of(layout.cell_at(id))
+  claim layout.has(child_of(id, quarter)) and id.covers(child_of(id, quarter))
+  claim layout.cell_at(child_of(id, quarter)).is_quarter_of(layout.cell_at(id))
 
-  is_a_quarter_of_its_parent(layout, id.child(quarter))
+  is_a_quarter_of_its_parent(layout, child_of(id, quarter))
 }
 
 // A margin is rounded up to whole units, which counts for most in the smallest tiles.
