@@ -26,7 +26,8 @@ pub spec fn TileId.parent(self) -> TileId {
   TileId { zoom: max(@zoom - 1, 0), x: @x / 2, y: @y / 2 }
 }
 
-// An id that no pyramid has is left as it is.
+// An id that no pyramid has is left as it is. This isn't a method, or the package would have to
+// export Quarter with TileId.
 pub spec fn child_of(id: TileId, quarter: Quarter) -> TileId {
   if not (0 <= id.zoom <= limits.zoom
       and 0 <= id.x < limits.tile_count

@@ -13,6 +13,8 @@ import ./winding { is_closed, is_inside, winding_at }
 // its first point at its end, and needn't.
 pub type Shape = point(Point) | line(List<Point>) | polygon(List<List<Point>>)
 
+// This and `is_piece_in` aren't methods, or the package would have to export Bounds with their
+// types.
 pub spec fn is_shape_in(bounds: Bounds, shape: Shape) -> Bool {
   match shape {
     :point(point) => bounds.has(point)
