@@ -6,7 +6,7 @@
 
 pub module
 
-part cutting, promises, laws, proofs/tileclip
+part cutting, promises, proofs/tileclip
 
 import json { Json }
 import ./clip/geometry
@@ -14,15 +14,12 @@ import ./clip/grid { Cell, Quarter, Window, child_of }
 import ./clip/layout { Layout }
 import ./clip/limits
 import ./clip/lines
-import ./clip/paths
 import ./clip/polygons
 import ./clip/reducing { Reduction, is_reduced }
 import ./clip/rim
 import ./clip/scaling { Scale }
 import ./clip/shapes { Share, Source, is_piece_in, is_shape_in }
 import ./clip/sharing { Boundaries }
-import ./clip/strokes
-import ./clip/tallies
 
 // What a caller gives.
 pub type Point = geometry.Point

@@ -1,4 +1,4 @@
-// Lemmas for the claims in tileclip.stet.
+// Lemmas for the claims in tileclip.stet and cutting.stet, and for the first law in proved.stet.
 part of tileclip
 
 proof fn unshared_shapes_show_nothing(plan: Layout, sources: [Source], node: Node, id: TileId) {
@@ -84,7 +84,11 @@ proof fn Pyramid.adds_a_quarter(
   branches_are_quarters(@layout, top, quarter)
 }
 
-proof fn one_tile_has_the_point(
+internal spec fn has_feature<Label: Owned + Copy>(tile: Tile<Label>, index: Int) -> Bool {
+  any feature in tile.features { feature.index == index }
+}
+
+internal proof fn one_tile_has_the_point(
   pyramid: Pyramid<Int>,
   tiles: [Tile<Int>],
   shape: Shape,
