@@ -1,5 +1,5 @@
 import random
-import tileclip { Feature, LinePart, Options, Piece, Point, Pyramid, Square, Tile, TileId }
+import tileclip { Feature, LinePart, Options, Point, Pyramid, Square, TileId }
 import ../clip/geometry { Segment }
 import ./drawings { Border, Depth, Scene, Spots, max_zoom }
 import ./model { at }

@@ -1,6 +1,6 @@
 // Checks every tile of generated polygons, which may cross themselves, against the model.
 import random
-import tileclip { Point, Polygon, Tile, TileId }
+import tileclip { Point, Polygon }
 import ../clip/geometry { Bounds, Segment }
 import ./drawings { Border, Depth, Scene, Spot, Spots, all_ids }
 import ./model { Sample, at, covers }

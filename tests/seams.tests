@@ -1,6 +1,6 @@
 // Checks the vertices that a tile with a margin has where edges cross the sides of its square.
 import random
-import tileclip { Feature, Margin, Options, Point, Pyramid, Shape, Square, Tile, TileId }
+import tileclip { Feature, Margin, Options, Pyramid, Shape, Square, Tile, TileId }
 import ../clip/geometry { Bounds, Segment }
 import ./drawings { Border, Scene, Spots, all_ids }
 import ./model { at, covers, is_on }
