@@ -20,12 +20,21 @@ check() {
   printf '%s\n' "$1" | diff - "$scratch/printed"
 }
 
-# README.md's first block of code in a language.
+# One of README.md's blocks of code, by its language and its position among those, from 1.
 readme_block() {
-  sed -n "/^\`\`\`$1\$/,/^\`\`\`\$/p" "$package/README.md" | sed '1d; /^```$/,$d'
+  awk -v fence="\`\`\`$1" -v wanted="$2" '
+    $0 == "```" { is_inside = 0 }
+    is_inside { print }
+    $0 == fence && ++count == wanted { is_inside = 1 }
+  ' "$package/README.md"
 }
 
-readme_block stet | check "$(readme_block text)"
+readme_block stet 1 | check "$(readme_block text 1)"
+
+# The second example makes the same calls as the first, so it's only run.
+readme_block stet 2 > src/main.stet
+stet run src/main.stet > "$scratch/printed"
+readme_block text 2 | diff - "$scratch/printed"
 
 # This one makes every call, with every option, and with labels of several kinds.
 check '0/0/0 1/0/0 1/1/0 1/0/1 1/1/1
