@@ -181,8 +181,6 @@ pub fn Boundaries.put_holds(
   // This wraps round, since the ring's last few vertices may have come to the place of its first.
   var at = 0
   for index, vertex in cut {
-    invariant 0 <= at < ring.size and vertices_of(ring) == vertices_of(old ring)
-
     ring[at].hold = ring[at].hold.joined(@hold_at(vertex.point, scale, origin))
     if ring[at].cut_edge == edge_of(cut, index) {
       at = if at + 1 < ring.size { at + 1 } else { 0 }

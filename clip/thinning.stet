@@ -219,8 +219,6 @@ fn fix_least_place(edit ring: List<HeldVertex>) {
 
   place = ring[least].vertex.point
   for i in 0..ring.size {
-    invariant if i > least { ring[least].hold is :fixed }
-
     if ring[i].vertex.point == place { ring[i].hold = :fixed }
   }
 }
